@@ -1,0 +1,46 @@
+# Notes
+
+## Open questions
+- **Miles or kilometres?** The title says miles, but road trains are serviced by the kilometre. The app uses whole kilometres.
+- **What if a service was done partway through a trip?** The log can't say how much of the trip was left, so all of it counts after the service. The next one then comes early and never late.
+- **Does a job that reaches its distance exactly on arrival fall due on the road?** It's taken to, so that trailer isn't offered as a spare.
+- **May the manager do the others' work?** They may: they can log or correct any driver's trip, and claim and sign off a job in their own name.
+- **Who plans trips?** Drivers plan their own, and the manager plans anyone's.
+
+## Rules that must always hold
+Who may do what:
+- Only people whom a manager has invited can sign in. They all see the whole fleet, with its trips, jobs and plans. Only managers see email addresses.
+- Only a manager adds, changes or retires a trailer, sets its jobs, or manages people.
+- A driver logs, corrects, strikes out and plans only their own trips. A mechanic does none of that.
+- A driver can't claim a job, sign off a service or strike one out.
+
+Distance:
+- A trip adds its distance once to each trailer that it lists, and to no other.
+- No trailer is on two trips at once, so two drivers who shared a run can't both log it.
+- A trip counts before or after a service by when it happened, and never by when it was entered.
+- No trip or service is dated in the future.
+- A trip is never erased. Each correction keeps what it said before, and who changed it.
+
+The workshop:
+- A job has one mechanic at a time. Nobody takes it from them, though a manager can put it back on the board.
+- Only the mechanic who has claimed a job signs it off, once, and in their own name.
+- A sign-off is never edited or erased. Its mechanic or a manager can strike it out.
+
+Plans:
+- A plan shows every job that would fall due before the trip ends.
+- No trailer is offered as a spare if one of its jobs would fall due on the way.
+- No trailer is booked on two planned trips at once.
+
+## Other rules
+- A trip that arrived at the very time of a service counts before it. A trailer may leave on one trip at the very time that it arrives from another.
+- A device's clock may be five minutes fast before a time counts as the future.
+- A trip is 1 to 20,000 km, lasts up to 30 days, and has 1 to 12 trailers, counting dollies.
+- A job is due once it has run its whole distance. It's coming up in the last tenth of that, or if it would fall due on a planned trip. It can be claimed and done early.
+- A job counts from when the manager says it was last done, plus any distance since then that they say isn't in the log. A later sign-off starts it from nothing, and a sign-off can't be dated before the last one.
+- A trip or a sign-off that's struck out stays on show, counts for nothing, and can't be brought back.
+- Fleet numbers are unique, and so are the names of one trailer's jobs, whatever their case. Removing a job keeps its sign-offs.
+- A forecast counts the trailer's earlier planned trips too, including any that's past its time, until that's logged or cancelled. Logging a planned trip uses up the plan.
+- A spare is a trailer that isn't on this trip, booked on another at the same time, retired, or in the workshop with a claimed job.
+- A trip can't be planned to arrive in the past.
+- A trailer can't be retired while it's booked or has a claimed job. Once it is, its jobs leave the board, and it can only be added to trips that left before then.
+- A mechanic who is disabled, or becomes a driver, loses their claims.
