@@ -3,6 +3,9 @@
 pub const max_trailers = 12
 pub const longest_trip = 720h
 
+// How fast a device's clock may be before its "now" is refused as the future.
+pub const clock_slack = 5m
+
 pub type Place = Text
   where not it.is_blank() and it.char_count() <= 60, "Enter a place of up to 60 characters."
 

@@ -33,3 +33,28 @@ pub fn Actor.may(self, duty: Duty) -> Bool { has_duty(@role, duty) }
 pub fn Actor.permit(self, duty: Duty) {
   if not @may(duty) { fail calls.forbidden(refusal(duty)) }
 }
+
+// ## Trips
+
+pub fn Actor.may_act_for(self, driver_id: Str) -> Bool {
+  claim result == (@role == :manager or (@role == :driver and @id == driver_id))
+
+  @may(:manage) or (@may(:drive) and @id == driver_id)
+}
+
+// Refuses to put a trip in the name of someone whom the user can't act for, or who doesn't drive.
+// It may stay with its `present_driver`, even if they have since changed roles.
+pub fn permit_driver(tx: Tx, driver_id: Str, present_driver: Str? = none) {
+  actor = writer(tx)
+  actor.permit(:drive)
+  if not actor.may_act_for(driver_id) {
+    fail calls.forbidden("You can't put a trip in another driver's name.")
+  }
+
+  can_drive = tx.members.get(driver_id) is some(member) and drives(member.role)
+  if not can_drive and present_driver != driver_id {
+    fail calls.invalid("Choose one of the drivers.", field: "driver_id")
+  }
+}
+
+pub fn drives(rank: Int) -> Bool { has_duty(roles.with_rank(rank), :drive) }

@@ -2,8 +2,10 @@ import server/access_test { Customer }
 import server/scenarios { anonymous }
 import server/two_worlds
 import ./account { signed_in }
+import ./depot { add_trailer, run }
 import ./main { play }
 import ./people { invited }
+import ./trips
 
 // Everyone works on the one fleet, so this tests the roles, and doesn't keep users' data apart. It
 // finds each export by itself.
@@ -28,22 +30,26 @@ test "only a manager can tell what someone's email address is" with scenarios {
 }
 
 // These list what a role may use after `except`, so that a route that's added later is refused too.
-const not_for_everyone = """
+const beyond_reading = """
   /_calls/* except /_calls/account/* /_calls/reset/* /_calls/session /_calls/sign_out
   /_calls/trailers/list
   """
 
+const not_for_drivers = "{beyond_reading} /_calls/trips/*"
+
 fn set_up_users(name: Str) -> Customer {
   manager = signed_in("manager")
-  (driver, _) = invited("driver-{name}", :driver)
+  (driver, driver_id) = invited("driver-{name}", :driver)
   (mechanic, _) = invited("mechanic-{name}", :mechanic)
   (leaver, leaver_id) = invited("left-{name}", :manager)
   manager.send(Server.people.set_disabled(leaver_id, true))
+  trailer_id = add_trailer(manager, name)
+  _ = driver.send(Server.trips.log(run(driver_id, 500, -20, -10, [trailer_id])))
   Customer {
     people: [manager, copy driver, copy mechanic],
     refused: [
-      (driver, not_for_everyone),
-      (mechanic, not_for_everyone),
+      (driver, not_for_drivers),
+      (mechanic, beyond_reading),
       (
         leaver,
         "/_calls/* except /_calls/account/join /_calls/account/sign_in /_calls/reset/* /_calls/session /_calls/sign_out",

@@ -1,20 +1,12 @@
-fn hour(n: Int) -> Moment { Moment.epoch() + 1h * n }
-
-fn trip(km: Int, departure: Int, arrival: Int, trailer_ids: List<Text>) -> Journey {
-  Journey {
-    driver_id: "dee",
-    origin: "Here",
-    destination: "There",
-    km,
-    departure: hour(departure),
-    arrival: hour(arrival),
-    trailer_ids,
-  }
-}
+import ./depot { hour, run }
 
 // These are out of order, as they are when a trip is entered late.
 fn log() -> List<Journey> {
-  [trip(400, 20, 25, ["a"]), trip(1_000, 0, 10, ["a", "b"]), trip(30, 12, 13, ["b"])]
+  [
+    run("dee", 400, 20, 25, ["a"]),
+    run("dee", 1_000, 0, 10, ["a", "b"]),
+    run("dee", 30, 12, 13, ["b"]),
+  ]
 }
 
 test "a trailer has gone as far as the trips that it joined" {
@@ -28,8 +20,8 @@ test "a trip counts after a service unless it had arrived by then" {
 }
 
 test "trips overlap unless one has arrived when the other leaves" {
-  run = trip(100, 10, 20, ["a"])
-  expect not run.overlaps(hour(5), hour(10)) and not run.overlaps(hour(20), hour(25))
+  trip = run("dee", 100, 10, 20, ["a"])
+  expect not trip.overlaps(hour(5), hour(10)) and not trip.overlaps(hour(20), hour(25))
   (departure, arrival) = each((5, 11), (19, 25), (12, 13), (5, 25), (10, 20))
-  expect run.overlaps(hour(departure), hour(arrival))
+  expect trip.overlaps(hour(departure), hour(arrival))
 }

@@ -1,10 +1,15 @@
 // The rules that `State.rules` holds every change to. They don't call access.stet, so that one slip
 // can't change both what a mutation allows and what it's checked against.
 import server/saved_state { Tx }
+import ../share/journey { Journey, clock_slack, longest_trip }
 import ./roles { Role }
 import ./state { State }
 
 fn is_manager(tx: Tx) -> Bool { tx.role >= Role.manager.rank() }
+
+fn drives_or_manages(tx: Tx, driver_id: Str) -> Bool {
+  is_manager(tx) or (tx.role < Role.mechanic.rank() and driver_id == tx.user_id)
+}
 
 pub fn only_manager_names_others(before: State, after: State, tx: Tx) -> Bool {
   after.names.all_changes(before.names, (id, _, _) => id == tx.user_id or is_manager(tx))
@@ -15,4 +20,40 @@ pub fn only_manager_changes_trailers(before: State, after: State, tx: Tx) -> Boo
     before.trailers,
     (_, _, trailer) => is_manager(tx) and trailer is not none,
   )
+}
+
+// ## Trips
+
+pub fn drivers_change_only_own_trips(before: State, after: State, tx: Tx) -> Bool {
+  after.trips.all_old_rows(before.trips, trip => drives_or_manages(tx, trip.journey.driver_id))
+    and after.trips.all_new_values(
+      before.trips,
+      trip => trip.journey.driver_id,
+      id => drives_or_manages(tx, id),
+    )
+}
+
+pub fn trips_have_happened(before: State, after: State, tx: Tx) -> Bool {
+  after.trips.all_new_values(
+    before.trips,
+    trip => trip.journey.arrival,
+    arrival => arrival <= tx.now + clock_slack,
+  )
+}
+
+pub fn trips_have_their_trailers(before: State, after: State) -> Bool {
+  after.trips.all_changes(before.trips, (_, _, changed) => {
+    trip = changed else return true
+    trip.struck_out is not none or trip.journey.trailer_ids.all(id => {
+      after.trailers.has(id) and count_trips_during(after, id, trip.journey) == 1
+    })
+  })
+}
+
+fn count_trips_during(db: State, trailer_id: Str, run: Journey) -> Int {
+  nearby = db.trips
+    .all_by(it => it.trailer)
+    .after((trailer_id, run.departure))
+    .through((trailer_id, run.arrival + longest_trip))
+  nearby.values().count(other => other.journey.departure < run.arrival)
 }

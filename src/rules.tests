@@ -2,7 +2,8 @@
 // rule were weakened or removed.
 import server/saved_state
 import ../share/trailer_details { TrailerDetails }
-import ./state { Trailer }
+import ./depot { hour, run }
+import ./state { Stamp, Trailer, Trip }
 
 table Person | role: Role {
   dee        | :driver
@@ -12,19 +13,24 @@ table Person | role: Role {
   boss       | :manager
 }
 
-const now = Moment.epoch() + 1_000h
+fn by(person: Person) -> Stamp { Stamp { by_id: person.name, at: hour(0) } }
 
 fn trailer(number: Str) -> Trailer { Trailer { details: TrailerDetails { number } } }
+
+fn trip(driver: Person, departure: Int, arrival: Int, trailer_id: Str = "t1") -> Trip {
+  Trip { journey: run(driver.name, 500, departure, arrival, [trailer_id]), logged: by(driver) }
+}
 
 fn sample_state() -> State {
   var db = State {}
   db.trailers.insert("t1", trailer("T1"))
+  db.trips.insert("dee's", trip(:dee, -20, -10))
   db
 }
 
 fn is_allowed(person: Person, make_edit: fn(edit State)) -> Bool {
   before = sample_state()
-  var after = copy before, tx = saved_state.fake_tx(person.name, now, person.role.rank())
+  var after = copy before, tx = saved_state.fake_tx(person.name, hour(0), person.role.rank())
   make_edit(edit after)
   saved_state.run_rules(before, after, edit tx)
   tx.broken_rule is none
@@ -43,4 +49,20 @@ test "only a manager changes a trailer, and nobody erases one" {
   id = each("t1", "t2")
   expect who_may(db => db.trailers.put(id, trailer("T2"))) == [:boss]
   expect who_may(db => db.trailers.remove("t1")).is_empty()
+}
+
+test "a driver logs only their own trips" {
+  expect who_may(db => db.trips.put("new", trip(:dan, -5, 0))) == [:dan, :boss]
+  expect not is_allowed(:mick, db => db.trips.put("new", trip(:mick, -5, 0)))
+}
+
+test "no trip is dated in the future" {
+  expect who_may(db => db.trips.put("new", trip(:dan, -5, 1))).is_empty()
+}
+
+test "a trip's trailers exist, and are on no other trip at the time" {
+  expect is_allowed(:dan, db => db.trips.put("new", trip(:dan, -10, -5)))
+  expect who_may(db => db.trips.put("new", trip(:dan, -11, -5))).is_empty()
+  expect who_may(db => db.trips.put("new", trip(:dan, -30, -19))).is_empty()
+  expect who_may(db => db.trips.put("new", trip(:dan, -5, 0, "missing"))).is_empty()
 }

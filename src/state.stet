@@ -4,6 +4,7 @@ import unicode
 import server/members
 import server/saved_state
 import server/store
+import ../share/journey { Journey }
 import ../share/trailer_details { TrailerDetails }
 import ./roles { Role }
 import ./rules
@@ -21,10 +22,41 @@ pub TrailerIndexes is store.Indexes<Text, Trailer> {
   }
 }
 
+// Who did something, and when.
+pub data Stamp { by_id: Text, at: Moment }
+
+pub fn stamp(tx: saved_state.Tx) -> Stamp { Stamp { by_id: tx.user_id, at: tx.now } }
+
+pub data Correction { stamp: Stamp, was: Journey }
+
+pub data Trip {
+  journey: Journey,
+  logged: Stamp,
+  corrections: List<Correction> = [],
+  struck_out: Stamp? = none,
+} where journey.departure < journey.arrival
+
+// Each of these ends with the time of arrival.
+pub data TripIndexes {
+  arrival: store.Index<Moment>,
+  driver: store.Index<(Text, Moment)>,
+  trailer: store.Index<(Text, Moment)>,
+}
+
+pub TripIndexes is store.Indexes<Text, Trip> {
+  fn add_keys(edit self, _id: Text, trip: Trip) {
+    @arrival.add(trip.journey.arrival)
+    @driver.add((trip.journey.driver_id, trip.journey.arrival))
+    if trip.struck_out is not none { return }
+    for trailer_id in trip.journey.trailer_ids { @trailer.add((trailer_id, trip.journey.arrival)) }
+  }
+}
+
 // Everyone who can sign in may see all of these rows. Each table is keyed by id.
 pub type State {
   pub names: store.Table<Text, UserName> = store.Table(),
   pub trailers: store.Table<Text, Trailer, store.InMemory, TrailerIndexes> = store.Table(),
+  pub trips: store.Table<Text, Trip, store.InMemory, TripIndexes> = store.Table(),
 }
 
 pub State is store.Tables
@@ -47,7 +79,7 @@ pub State is saved_state.Stored {
 
   fn rules(before: State, after: State, edit tx: saved_state.Tx) {
     // A new table won't compile until it's listed here, as a reminder to give it rules.
-    State { names: _, trailers: _ } = after
+    State { names: _, trailers: _, trips: _ } = after
 
     kept_names = tx.keeps_rule(
       "only a manager names someone else",
@@ -60,5 +92,22 @@ pub State is saved_state.Stored {
       rules.only_manager_changes_trailers(before, after, tx),
     )
     proved require kept_trailers
+
+    kept_own_trips = tx.keeps_rule(
+      "a driver changes only their own trips",
+      rules.drivers_change_only_own_trips(before, after, tx),
+    )
+    proved require kept_own_trips
+
+    kept_past_trips =
+      tx.keeps_rule("no trip is dated in the future", rules.trips_have_happened(before, after, tx))
+    proved require kept_past_trips
+  }
+
+  fn invariants(before: State, after: State, edit checks: saved_state.Checks) {
+    checks.guard_rule(
+      "a trip's trailers exist, and are on no other trip at the time",
+      rules.trips_have_their_trailers(before, after),
+    )
   }
 }

@@ -5,6 +5,8 @@ import unicode
 import server/backend { Tx, User }
 import ../share/trailer_details { Kind, TrailerDetails }
 import ./access
+import ./distance
+import ./logbook
 import ./state { State, Trailer }
 
 pub data ListedTrailer { key id: Text, number: Text, kind: Kind, description: Text, total_km: Int }
@@ -14,7 +16,9 @@ pub ListedTrailer is fields.Fields
 export query list(_user: User, db: State) -> List<ListedTrailer> {
   db.trailers.all_by(it => it.number).map(row => {
     TrailerDetails { number, kind, description, starting_km } = row.value().details
-    ListedTrailer { id: row.key(), number, kind, description, total_km: starting_km }
+    id = row.key()
+    total_km = starting_km + distance.total_km(logbook.journeys_of(db, id), id)
+    ListedTrailer { id, number, kind, description, total_km }
   })
 }
 

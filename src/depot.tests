@@ -1,0 +1,70 @@
+// The small depot that most scenes start from.
+import time
+import server/scenarios { TestClient }
+import ../share/journey { Journey }
+import ../share/trailer_details { TrailerDetails }
+import ./account { signed_in }
+import ./people { invited }
+import ./trailers
+import ./trips
+
+// Dee and Dan drive, and Mick and Mo are mechanics. The trailers T1 to T3 have no distance yet.
+pub data Depot {
+  manager: TestClient,
+  dee: TestClient,
+  dan: TestClient,
+  mick: TestClient,
+  mo: TestClient,
+  dee_id: Text,
+  dan_id: Text,
+  mick_id: Text,
+  t1: Text,
+  t2: Text,
+  t3: Text,
+}
+
+pub fn open_depot() -> Depot {
+  manager = signed_in("manager")
+  ((dee, dee_id), (dan, dan_id)) = (invited("Dee"), invited("Dan"))
+  ((mick, mick_id), (mo, _)) = (invited("Mick", :mechanic), invited("Mo", :mechanic))
+  (t1, t2, t3) =
+    (add_trailer(manager, "T1"), add_trailer(manager, "T2"), add_trailer(manager, "T3"))
+  Depot { manager, dee, dan, mick, mo, dee_id, dan_id, mick_id, t1, t2, t3 }
+}
+
+pub fn add_trailer(manager: TestClient, number: Str) -> Text {
+  manager.send(Server.trailers.add(TrailerDetails { number }))
+}
+
+// Hours are counted from the start of a scene, so those in the past are negative.
+pub fn hour(n: Int) -> Moment {
+  (time.parse("2027-03-01T09:00:00Z") else panic("that's a time")) + 1h * n
+}
+
+pub fn run(
+  driver_id: Str,
+  km: Int,
+  departure: Int,
+  arrival: Int,
+  trailer_ids: List<Text>,
+) -> Journey {
+  Journey {
+    driver_id,
+    origin: "Alice Springs",
+    destination: "Darwin",
+    km,
+    departure: hour(departure),
+    arrival: hour(arrival),
+    trailer_ids,
+  }
+}
+
+// Has Dee log a trip, and returns its id.
+pub fn Depot.drive(self, km: Int, departure: Int, arrival: Int, trailer_ids: List<Text>) -> Text {
+  @dee.send(Server.trips.log(run(@dee_id, km, departure, arrival, trailer_ids)))
+}
+
+// How far each trailer has gone, in the order of their numbers.
+pub fn Depot.distances(self) -> List<Int> {
+  @mick.send(Server.trailers.list()).map(trailer => trailer.total_km)
+}

@@ -1,0 +1,33 @@
+// What's common to trips that have been driven and trips that are planned.
+import calls
+import ../share/journey { Journey, longest_trip }
+import ./state { State }
+
+// Refuses a journey whose times make no sense, or whose trailers weren't there to be pulled.
+pub fn check_is_possible(db: State, run: Journey) {
+  claim if succeeds { run.departure < run.arrival }
+
+  if run.arrival <= run.departure {
+    fail calls.invalid("The arrival has to be after the departure.", field: "arrival")
+  }
+
+  if run.arrival - run.departure > longest_trip {
+    fail calls.invalid("That's over 30 days on the road. Check the dates.", field: "arrival")
+  }
+
+  for id in run.trailer_ids {
+    trailer =
+      db.trailers.get(id) else fail trailer_refusal("One of those trailers isn't in the fleet.")
+    if trailer.retired_at is some(retired_at) and retired_at <= run.departure {
+      fail trailer_refusal("{trailer.details.number} was retired before this trip.")
+    }
+  }
+}
+
+pub fn trailer_refusal(message: Str) -> calls.CallError {
+  calls.invalid(message, field: "trailer_ids")
+}
+
+pub fn number_of(db: State, trailer_id: Str) -> Text {
+  db.trailers.get(trailer_id)?.details.number else panic("a trailer is never erased")
+}

@@ -1,0 +1,40 @@
+// Logging the trips that have been driven.
+import calls
+import server/backend { Tx, User }
+import ../share/journey { Journey, clock_slack }
+import ./access
+import ./account
+import ./journeys
+import ./state { State, Trip }
+
+export mutation log(_user: User, edit db: State, edit tx: Tx, run: Journey) -> Text {
+  access.permit_driver(tx, run.driver_id)
+  id = tx.new_id()
+  check_was_driven(db, tx.now, id, run)
+  db.trips.insert(id, Trip { journey: run, logged: state.stamp(tx) })
+  id
+}
+
+fn check_was_driven(db: State, now: Moment, id: Str, run: Journey) {
+  journeys.check_is_possible(db, run)
+  if run.arrival > now + clock_slack {
+    fail calls.invalid("That's in the future. Log a trip once it has arrived.", field: "arrival")
+  }
+
+  for trailer_id in run.trailer_ids { check_was_free(db, id, trailer_id, run) }
+}
+
+// This is what stops one run from being logged twice, by one driver or by two.
+fn check_was_free(db: State, trip_id: Str, trailer_id: Str, run: Journey) {
+  for row in db.trips
+      .all_by(it => it.trailer)
+      .under(trailer_id)
+      .after((trailer_id, run.departure)) {
+    other = row.value().journey
+    if row.key() == trip_id or not other.overlaps(run.departure, run.arrival) { continue }
+    (number, driver) = (journeys.number_of(db, trailer_id), account.name_of(db, other.driver_id))
+    fail journeys.trailer_refusal(
+      "{number} is already logged on {driver}'s trip from {other.route()} at that time. Check the times and trailers of both trips."
+    )
+  }
+}
