@@ -4,6 +4,7 @@ import calls
 import server/backend { Tx, User }
 import ./roles
 import ./roles { Role }
+import ./state { State, Trip }
 
 // Whoever is asking.
 pub type Actor { pub readonly id: Text, pub readonly role: Role }
@@ -58,3 +59,13 @@ pub fn permit_driver(tx: Tx, driver_id: Str, present_driver: Str? = none) {
 }
 
 pub fn drives(rank: Int) -> Bool { has_duty(roles.with_rank(rank), :drive) }
+
+pub fn Actor.trip_to_change(self, db: State, id: Str) -> Trip {
+  trip = db.trips.get(id) else fail calls.not_found("There's no such trip.")
+  if not @may_act_for(trip.journey.driver_id) {
+    fail calls.forbidden("Only its driver or the workshop manager can change a trip.")
+  }
+
+  if trip.struck_out is not none { fail calls.invalid("That trip has been struck out.") }
+  trip
+}

@@ -11,6 +11,13 @@ pub type UserName = state.UserName
 
 pub fn name_of(db: State, user_id: Str) -> Text { db.names.get(user_id) else "" }
 
+// A Stamp as the page shows it.
+pub data Signature { name: Text, at: Moment }
+
+pub fn signature(db: State, stamp: state.Stamp) -> Signature {
+  Signature { name: name_of(db, stamp.by_id), at: stamp.at }
+}
+
 // The page shows a button only if the matching answer here is true.
 pub data Me {
   id: Text,

@@ -1,6 +1,7 @@
 // What's common to trips that have been driven and trips that are planned.
 import calls
 import ../share/journey { Journey, longest_trip }
+import ./account
 import ./state { State }
 
 // Refuses a journey whose times make no sense, or whose trailers weren't there to be pulled.
@@ -30,4 +31,21 @@ pub fn trailer_refusal(message: Str) -> calls.CallError {
 
 pub fn number_of(db: State, trailer_id: Str) -> Text {
   db.trailers.get(trailer_id)?.details.number else panic("a trailer is never erased")
+}
+
+pub data TrailerTag { key id: Text, number: Text }
+
+// A journey, with names in place of its ids.
+pub data ShownJourney { journey: Journey, driver: Text, trailers: List<TrailerTag> }
+
+pub fn show(db: State, run: Journey) -> ShownJourney {
+  ShownJourney {
+    journey: run,
+    driver: account.name_of(db, run.driver_id),
+    trailers: run.trailer_ids.map(id => tag(db, id)),
+  }
+}
+
+pub fn tag(db: State, trailer_id: Str) -> TrailerTag {
+  TrailerTag { id: trailer_id, number: number_of(db, trailer_id) }
 }

@@ -3,13 +3,15 @@
 import server/saved_state { Tx }
 import ../share/journey { Journey, clock_slack, longest_trip }
 import ./roles { Role }
-import ./state { State }
+import ./state { Stamp, State, Trip }
 
 fn is_manager(tx: Tx) -> Bool { tx.role >= Role.manager.rank() }
 
 fn drives_or_manages(tx: Tx, driver_id: Str) -> Bool {
   is_manager(tx) or (tx.role < Role.mechanic.rank() and driver_id == tx.user_id)
 }
+
+fn is_stamped(stamp: Stamp, tx: Tx) -> Bool { stamp.by_id == tx.user_id and stamp.at == tx.now }
 
 pub fn only_manager_names_others(before: State, after: State, tx: Tx) -> Bool {
   after.names.all_changes(before.names, (id, _, _) => id == tx.user_id or is_manager(tx))
@@ -39,6 +41,32 @@ pub fn trips_have_happened(before: State, after: State, tx: Tx) -> Bool {
     trip => trip.journey.arrival,
     arrival => arrival <= tx.now + clock_slack,
   )
+}
+
+pub fn trips_keep_their_history(before: State, after: State, tx: Tx) -> Bool {
+  after.trips.all_changes(before.trips, (_, old_trip, new_trip) => {
+    was = old_trip else return true
+    trip = new_trip else return false
+    was.struck_out is none
+      and trip.logged == was.logged
+      and (is_correction(was, trip, tx) or is_striking_out(was, trip, tx))
+  })
+}
+
+fn is_correction(was: Trip, trip: Trip, tx: Tx) -> Bool {
+  count = was.corrections.size
+  trip.struck_out is none
+    and trip.corrections.size == count + 1
+    and trip.corrections[..count] == was.corrections[..]
+    and trip.corrections[count].was == was.journey
+    and is_stamped(trip.corrections[count].stamp, tx)
+}
+
+fn is_striking_out(was: Trip, trip: Trip, tx: Tx) -> Bool {
+  trip.journey == was.journey
+    and trip.corrections == was.corrections
+    and trip.struck_out is some(stamp)
+    and is_stamped(stamp, tx)
 }
 
 pub fn trips_have_their_trailers(before: State, after: State) -> Bool {

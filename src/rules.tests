@@ -3,7 +3,7 @@
 import server/saved_state
 import ../share/trailer_details { TrailerDetails }
 import ./depot { hour, run }
-import ./state { Stamp, Trailer, Trip }
+import ./state { Correction, Stamp, Trailer, Trip }
 
 table Person | role: Role {
   dee        | :driver
@@ -54,6 +54,31 @@ test "only a manager changes a trailer, and nobody erases one" {
 test "a driver logs only their own trips" {
   expect who_may(db => db.trips.put("new", trip(:dan, -5, 0))) == [:dan, :boss]
   expect not is_allowed(:mick, db => db.trips.put("new", trip(:mick, -5, 0)))
+}
+
+// Dee's trip, as `editor` would leave it by correcting it to `changed`.
+fn corrected(editor: Person, changed: Journey) -> Trip {
+  saved = trip(:dee, -20, -10)
+  Trip {
+    ..saved,
+    journey: changed,
+    corrections: [Correction { stamp: by(editor), was: saved.journey }],
+  }
+}
+
+test "a driver corrects only their own trips, and can't take or give one" {
+  person = each(Person.dee, Person.dan, Person.mick, Person.boss)
+  shorter = corrected(person, trip(:dee, -19, -10).journey)
+  expect is_allowed(person, db => db.trips.put("dee's", shorter)) == (person is :dee | :boss)
+  handed_over = corrected(person, trip(:dan, -20, -10).journey)
+  expect is_allowed(person, db => db.trips.put("dee's", handed_over)) == (person is :boss)
+}
+
+test "a trip is never erased, and keeps what it said before" {
+  expect who_may(db => db.trips.remove("dee's")).is_empty()
+  expect who_may(db => db.trips.put("dee's", trip(:dee, -19, -10))).is_empty()
+  struck_out = Trip { ..trip(:dee, -20, -10), struck_out: by(:dee) }
+  expect who_may(db => db.trips.put("dee's", struck_out)) == [:dee]
 }
 
 test "no trip is dated in the future" {

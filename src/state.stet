@@ -102,6 +102,12 @@ pub State is saved_state.Stored {
     kept_past_trips =
       tx.keeps_rule("no trip is dated in the future", rules.trips_have_happened(before, after, tx))
     proved require kept_past_trips
+
+    kept_trip_history = tx.keeps_rule(
+      "a trip is never erased, and keeps what it said before",
+      rules.trips_keep_their_history(before, after, tx),
+    )
+    proved require kept_trip_history
   }
 
   fn invariants(before: State, after: State, edit checks: saved_state.Checks) {

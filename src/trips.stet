@@ -1,11 +1,11 @@
-// Logging the trips that have been driven.
-import calls
+// Logging the trips that have been driven, and putting them right.
+import calls { Edit, Seen }
 import server/backend { Tx, User }
 import ../share/journey { Journey, clock_slack }
 import ./access
 import ./account
 import ./journeys
-import ./state { State, Trip }
+import ./state { Correction, State, Trip }
 
 export mutation log(_user: User, edit db: State, edit tx: Tx, run: Journey) -> Text {
   access.permit_driver(tx, run.driver_id)
@@ -13,6 +13,39 @@ export mutation log(_user: User, edit db: State, edit tx: Tx, run: Journey) -> T
   check_was_driven(db, tx.now, id, run)
   db.trips.insert(id, Trip { journey: run, logged: state.stamp(tx) })
   id
+}
+
+export mutation correct(
+  _user: User,
+  edit db: State,
+  edit tx: Tx,
+  id: Text,
+  change: Edit<Journey>,
+) -> Journey {
+  var trip = access.writer(tx).trip_to_change(db, id)
+  run = change.over(trip.journey)
+  if run == trip.journey { return run }
+
+  access.permit_driver(tx, run.driver_id, present_driver: trip.journey.driver_id)
+  check_was_driven(db, tx.now, id, run)
+  trip.corrections.push(Correction { stamp: state.stamp(tx), was: copy trip.journey })
+  trip.journey = run
+  db.trips.put(id, trip)
+  run
+}
+
+// For a trip that never happened. It stays in the log, and counts for nothing.
+export mutation strike_out(
+  _user: User,
+  edit db: State,
+  edit tx: Tx,
+  id: Text,
+  seen: Seen<Journey>,
+) {
+  var trip = access.writer(tx).trip_to_change(db, id)
+  seen.check_unchanged(trip.journey)
+  trip.struck_out = state.stamp(tx)
+  db.trips.put(id, trip)
 }
 
 fn check_was_driven(db: State, now: Moment, id: Str, run: Journey) {

@@ -1,7 +1,8 @@
 import tasks
 import server/scenarios { anonymous, kill, start }
-import ./depot { open_depot, run }
+import ./depot { hour, open_depot, run }
 import ./main { play }
+import ./trip_log
 
 with scenarios
 
@@ -77,5 +78,84 @@ test "only a driver or the manager logs that driver's trip" {
     expect yard.mick.send(for_mick) fails e and e.message.contains("Only drivers")
     expect yard.manager.send(for_mick) fails e and e.message == "Choose one of the drivers."
     expect yard.distances() == [100, 0, 0]
+  })
+}
+
+test "a correction moves the distance, and keeps what the trip said before" {
+  play(() => {
+    yard = open_depot()
+    wrong = run(yard.dee_id, 150, -20, -2, [yard.t1, yard.t2])
+    right = Journey { ..wrong, km: 1_500, trailer_ids: [yard.t2, yard.t3] }
+    id = yard.dee.send(Server.trips.log(wrong))
+    _ = yard.dee.send(Server.trips.correct(id, Edit.of(wrong, right)))
+    _ = yard.dee.send(Server.trips.correct(id, Edit.of(right, right)))
+    expect yard.distances() == [0, 1_500, 1_500]
+    corrections = yard.mick.send(Server.trip_log.one(id)).corrections
+    expect corrections.map(it => (copy it.signature.name, copy it.was.journey)) == [("Dee", wrong)]
+  })
+}
+
+test "a correction is held to the same rules as a new trip" {
+  play(() => {
+    yard = open_depot()
+    _ = yard.drive(100, -40, -30, [yard.t1])
+    saved = run(yard.dee_id, 200, -20, -10, [yard.t1])
+    id = yard.dee.send(Server.trips.log(saved))
+    (changed, reason) = each(
+      (Journey { ..saved, departure: hour(-31) }, "already logged"),
+      (Journey { ..saved, arrival: hour(2) }, "in the future"),
+      (Journey { ..saved, driver_id: yard.dan_id }, "another driver's name"),
+    )
+    expect yard.dee.send(Server.trips.correct(id, Edit.of(saved, changed))) fails e
+      and e.message.contains(reason)
+  })
+}
+
+test "nobody else but the manager corrects or strikes out a driver's trip" {
+  play(() => {
+    yard = open_depot()
+    saved = run(yard.dee_id, 200, -20, -10, [yard.t1])
+    id = yard.dee.send(Server.trips.log(saved))
+    correcting =
+      Server.trips.correct(id, Edit.of(saved, Journey { ..saved, km: 9, driver_id: yard.dan_id }))
+    for other in [copy yard.dan, copy yard.mick] {
+      expect not other.send(Server.trip_log.one(id)).may_change
+      expect other.send(correcting) fails e and e.kind is :forbidden
+      expect other.send(Server.trips.strike_out(id, Seen.of(saved))) fails e
+        and e.kind is :forbidden
+    }
+
+    _ = yard.manager.send(correcting)
+    expect yard.distances() == [9, 0, 0]
+  })
+}
+
+test "a screen that's out of date can't undo a correction, or strike out the corrected trip" {
+  play(() => {
+    yard = open_depot()
+    saved = run(yard.dee_id, 200, -20, -10, [yard.t1])
+    id = yard.dee.send(Server.trips.log(saved))
+    _ = yard.manager.send(Server.trips.correct(id, Edit.of(saved, Journey { ..saved, km: 250 })))
+    stale = Edit.of(saved, Journey { ..saved, destination: "Katherine" })
+    expect yard.dee.send(Server.trips.correct(id, stale)) fails e and e.code == "changed_elsewhere"
+    expect yard.dee.send(Server.trips.strike_out(id, Seen.of(saved))) fails e
+      and e.code == "changed_elsewhere"
+    expect yard.distances() == [250, 0, 0]
+  })
+}
+
+test "a trip that's struck out counts for nothing, and frees its trailers" {
+  play(() => {
+    yard = open_depot()
+    saved = run(yard.dee_id, 200, -20, -10, [yard.t1, yard.t2])
+    id = yard.dee.send(Server.trips.log(saved))
+    yard.dee.send(Server.trips.strike_out(id, Seen.of(saved)))
+    expect yard.dee.send(Server.trips.correct(id, Edit.of(saved, Journey {
+      ..saved,
+      km: 5,
+    }))) fails e and e.message == "That trip has been struck out."
+
+    _ = yard.drive(30, -20, -10, [yard.t1])
+    expect yard.distances() == [30, 0, 0]
   })
 }
