@@ -32,7 +32,7 @@ test "only a manager can tell what someone's email address is" with scenarios {
 // These list what a role may use after `except`, so that a route that's added later is refused too.
 const beyond_reading = """
   /_calls/* except /_calls/account/* /_calls/reset/* /_calls/session /_calls/sign_out
-  /_calls/trailers/list /_calls/trip_log/*
+  /_calls/trailers/list /_calls/trip_log/* /_calls/journeys/*
   """
 
 const not_for_drivers = "{beyond_reading} /_calls/trips/*"

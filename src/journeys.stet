@@ -1,8 +1,12 @@
 // What's common to trips that have been driven and trips that are planned.
 import calls
-import ../share/journey { Journey, longest_trip }
+import unicode
+import extra/text_order
+import server/backend { User }
+import ../share/journey { Journey, Place, TripKm, longest_trip }
+import ../share/trailer_details { Kind }
 import ./account
-import ./state { State }
+import ./state { State, Trailer }
 
 // Refuses a journey whose times make no sense, or whose trailers weren't there to be pulled.
 pub fn check_is_possible(db: State, run: Journey) {
@@ -48,4 +52,42 @@ pub fn show(db: State, run: Journey) -> ShownJourney {
 
 pub fn tag(db: State, trailer_id: Str) -> TrailerTag {
   TrailerTag { id: trailer_id, number: number_of(db, trailer_id) }
+}
+
+// ## What a form offers
+
+pub data TrailerChoice { key id: Text, number: Text, kind: Kind, is_retired: Bool }
+pub data Route { origin: Place, destination: Place, km: TripKm }
+
+export query trailer_choices(_user: User, db: State) -> List<TrailerChoice> {
+  var choices = db.trailers.all().map(row => {
+    Trailer { details, retired_at } = row.value()
+    TrailerChoice {
+      id: row.key(),
+      number: details.number,
+      kind: details.kind,
+      is_retired: retired_at is not none,
+    }
+  })
+
+  text_order.sort_by(edit choices, choice => choice.number)
+  choices
+}
+
+const routes_offered = 6
+const trips_searched = 100
+
+// The routes that were driven last, each with the distance that was last logged for it.
+export query recent_routes(_user: User, db: State) -> List<Route> {
+  var routes = Map<Text, Route>()
+  for row in db.trips.all_by(it => it.arrival).reversed().limit(trips_searched) {
+    trip = row.value()
+    name = unicode.name_key(trip.journey.route())
+    if trip.struck_out is not none or routes.has(name) { continue }
+    Journey { origin, destination, km, .. } = trip.journey
+    routes[name] = Route { origin, destination, km }
+    if routes.size == routes_offered { break }
+  }
+
+  routes.values()
 }

@@ -1,0 +1,84 @@
+import test_tabs { BrowserTab, css }
+import server/scenarios { wait }
+import ../depot { open_depot, run }
+import ../main { play }
+import ../trips
+
+with scenarios, test_tabs
+
+fn fill_in_trip(tab: BrowserTab) {
+  tab.type("From", "Katherine")
+  tab.type("To", "Kununurra")
+  tab.type("Distance in km", "1515")
+  tab.type("Departure", "2027-02-27T06:00")
+  tab.type("Arrival", "2027-02-28T14:30")
+}
+
+test "a driver logs a trip, and it's added once whatever the network does" {
+  play(() => {
+    yard = open_depot()
+    tab = yard.dee.open_tab("/trips")
+    expect tab.is_visible("No trips have been logged yet.")
+    tab.click("Log a trip")
+    fill_in_trip(tab)
+    tab.click("T1")
+    tab.click("T3")
+    tab.set_network(each(:ok, :lost_request(1), :lost_reply(1), :repeat(5s)))
+    tab.click("Log trip")
+    wait(45s)
+    expect tab.texts(css("tbody td"))
+      == ["Katherine to Kununurra", "28 Feb 2027, 2:30 pm", "Dee", "T1 T3", "1,515 km"]
+    expect yard.distances() == [1_515, 0, 1_515]
+  })
+}
+
+test "a mistake in a trip is explained, and what was typed stays" {
+  play(() => {
+    yard = open_depot()
+    _ = yard.drive(400, -30, -25, [yard.t2])
+    tab = yard.dan.open_tab("/trips/new")
+    fill_in_trip(tab)
+    tab.click("Log trip")
+    expect tab.has_text(css("form"), "Tick from 1 to 12 different trailers.")
+    tab.click("T2")
+    tab.click("Log trip")
+    expect tab.has_text(
+      css("form"),
+      "T2 is already logged on Dee's trip from Alice Springs to Darwin",
+    )
+    expect tab.value("From") == "Katherine"
+  })
+}
+
+test "the manager logs a recent route for a driver" {
+  play(() => {
+    yard = open_depot()
+    _ = yard.drive(1_497, -200, -180, [yard.t1])
+    tab = yard.manager.open_tab("/trips/new")
+    fill_in_trip(tab)
+    tab.click("Alice Springs to Darwin")
+    expect tab.texts(css("option")).sorted() == ["Choose a driver", "Dan", "Dee", "Manager"]
+    tab.type("Driver", "Dan")
+    tab.click("T1")
+    tab.click("Log trip")
+    expect tab.texts(css("tbody td:nth-child(3)")) == ["Dan", "Dee"]
+    expect yard.distances() == [2_994, 0, 0]
+  })
+}
+
+test "the log can be searched, and narrowed to a driver's own trips" {
+  play(() => {
+    yard = open_depot()
+    _ = yard.drive(100, -9, -8, [yard.t1])
+    _ = yard.drive(200, -30, -25, [yard.t2])
+    _ = yard.dan.send(Server.trips.log(run(yard.dan_id, 300, -20, -15, [yard.t2])))
+    (tab, distances) = (yard.dee.open_tab("/trips"), css("tbody td:last-child"))
+    expect tab.texts(distances) == ["100 km", "300 km", "200 km"]
+    tab.type(css("input[type=search]"), "t2")
+    wait(1s)
+    expect tab.texts(distances) == ["300 km", "200 km"]
+    tab.click("Only mine")
+    expect tab.texts(distances) == ["200 km"]
+    expect not yard.mick.open_tab("/trips").is_visible("Log a trip")
+  })
+}
