@@ -9,6 +9,7 @@ import ./reset_screens
 import ./sign_in { SignInForm }
 import ./trailers_screen
 import ./trip_forms
+import ./trip_screen
 import ./trips_screen
 
 // The page's settings, which an ordinary app leaves as they are.

@@ -82,3 +82,54 @@ test "the log can be searched, and narrowed to a driver's own trips" {
     expect not yard.mick.open_tab("/trips").is_visible("Log a trip")
   })
 }
+
+test "a driver corrects their trip, and then strikes it out" {
+  play(() => {
+    yard = open_depot()
+    tab = yard.dee.open_tab("/trips/{yard.drive(150, -20, -2, [yard.t1, yard.t2])}")
+    tab.click("Correct")
+    tab.type("Distance in km", "1500")
+    tab.click("T1")
+    tab.click("Save correction")
+    expect tab.texts(css(".facts dd"))
+      == ["1,500 km", "Dee", "28 Feb 2027, 1:00 pm", "1 Mar 2027, 7:00 am"]
+    expect tab.texts(css(".road a")) == ["T2"]
+    expect tab.has_text(css("ol"), "It had said: Alice Springs to Darwin · 150 km · Dee · T1, T2")
+    expect yard.distances() == [0, 1_500, 0]
+
+    tab.click("Strike out")
+    tab.click("Strike it out")
+    expect tab.has_text(css(".alert"), "Dee struck this trip out") and not tab.is_visible("Correct")
+    expect yard.distances() == [0, 0, 0]
+    tab.click("Trips")
+    expect tab.texts(css("td .badge")) == ["Struck out"]
+  })
+}
+
+test "another driver can read a trip, but isn't offered a way to change it" {
+  play(() => {
+    yard = open_depot()
+    id = yard.drive(150, -20, -2, [yard.t1])
+    tab = yard.dan.open_tab("/trips/{id}")
+    expect tab.is_visible("150 km")
+      and not tab.is_visible("Correct")
+      and not tab.is_visible("Strike out")
+    tab.visit("/trips/{id}/correct")
+    expect tab.is_visible("Only its driver or the workshop manager can change a trip.")
+  })
+}
+
+test "two people who correct a trip at once don't undo each other" {
+  play(() => {
+    yard = open_depot()
+    address = "/trips/{yard.drive(150, -20, -2, [yard.t1])}/correct"
+    (cab, office) = (yard.dee.open_tab(address), yard.manager.open_tab(address))
+    cab.click("T2")
+    office.type("Distance in km", "1500")
+    office.click("Save correction")
+    cab.click("Save correction")
+    expect yard.distances() == [1_500, 0, 0]
+    cab.click("Save correction")
+    expect yard.distances() == [1_500, 1_500, 0]
+  })
+}
