@@ -4,7 +4,7 @@ import calls
 import server/backend { Tx, User }
 import ./roles
 import ./roles { Role }
-import ./state { State, Trip }
+import ./state { Job, State, Trip }
 
 // Whoever is asking.
 pub type Actor { pub readonly id: Text, pub readonly role: Role }
@@ -68,4 +68,15 @@ pub fn Actor.trip_to_change(self, db: State, id: Str) -> Trip {
 
   if trip.struck_out is not none { fail calls.invalid("That trip has been struck out.") }
   trip
+}
+
+// ## The workshop
+
+fn saved_job(db: State, id: Str) -> Job {
+  db.jobs.get(id) else fail calls.not_found("That job has been removed.")
+}
+
+pub fn Actor.job_to_set(self, db: State, id: Str) -> Job {
+  @permit(:manage)
+  saved_job(db, id)
 }

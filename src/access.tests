@@ -1,8 +1,10 @@
 import server/access_test { Customer }
 import server/scenarios { anonymous }
 import server/two_worlds
+import ../share/schedule { Schedule }
 import ./account { signed_in }
-import ./depot { add_trailer, run }
+import ./depot { add_trailer, hour, run }
+import ./jobs
 import ./main { play }
 import ./people { invited }
 import ./trips
@@ -32,7 +34,7 @@ test "only a manager can tell what someone's email address is" with scenarios {
 // These list what a role may use after `except`, so that a route that's added later is refused too.
 const beyond_reading = """
   /_calls/* except /_calls/account/* /_calls/reset/* /_calls/session /_calls/sign_out
-  /_calls/trailers/list /_calls/trip_log/* /_calls/journeys/*
+  /_calls/trailers/list /_calls/trip_log/* /_calls/journeys/* /_calls/jobs/of_trailer
   """
 
 const not_for_drivers = "{beyond_reading} /_calls/trips/*"
@@ -45,6 +47,12 @@ fn set_up_users(name: Str) -> Customer {
   manager.send(Server.people.set_disabled(leaver_id, true))
   trailer_id = add_trailer(manager, name)
   _ = driver.send(Server.trips.log(run(driver_id, 500, -20, -10, [trailer_id])))
+  manager.send(Server.jobs.add([trailer_id], Schedule {
+    title: name,
+    every_km: 400,
+    last_done: hour(-99),
+  }))
+
   Customer {
     people: [manager, copy driver, copy mechanic],
     refused: [

@@ -2,8 +2,10 @@
 import time
 import server/scenarios { TestClient }
 import ../share/journey { Journey }
+import ../share/schedule { Schedule }
 import ../share/trailer_details { TrailerDetails }
 import ./account { signed_in }
+import ./jobs { ShownJob }
 import ./people { invited }
 import ./trailers
 import ./trips
@@ -67,4 +69,18 @@ pub fn Depot.drive(self, km: Int, departure: Int, arrival: Int, trailer_ids: Lis
 // How far each trailer has gone, in the order of their numbers.
 pub fn Depot.distances(self) -> List<Int> {
   @mick.send(Server.trailers.list()).map(trailer => trailer.total_km)
+}
+
+// Sets a job that was last done before any of a scene's trips.
+pub fn Depot.set_job(self, trailer_id: Str, title: Str, every_km: Int) {
+  @manager.send(Server.jobs.add([trailer_id], Schedule {
+    title,
+    every_km,
+    last_done: hour(-1_000),
+  }))
+}
+
+pub fn Depot.job(self, trailer_id: Str, title: Str) -> ShownJob {
+  shown = @mick.send(Server.jobs.of_trailer(trailer_id))
+  shown.first_where(job => job.schedule.title == title) else panic("there's no such job")
 }

@@ -85,3 +85,11 @@ fn count_trips_during(db: State, trailer_id: Str, run: Journey) -> Int {
     .through((trailer_id, run.arrival + longest_trip))
   nearby.values().count(other => other.journey.departure < run.arrival)
 }
+
+// ## The workshop
+
+pub fn only_manager_sets_jobs(before: State, after: State, tx: Tx) -> Bool {
+  is_manager(tx) or after.jobs.all_changes(before.jobs, (_, old_job, new_job) => {
+    old_job?.schedule == new_job?.schedule and old_job?.trailer_id == new_job?.trailer_id
+  })
+}

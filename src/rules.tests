@@ -1,9 +1,10 @@
 // These tests break each rule on purpose. The mutations never do, so nothing else would notice if a
 // rule were weakened or removed.
 import server/saved_state
+import ../share/schedule { Schedule }
 import ../share/trailer_details { TrailerDetails }
 import ./depot { hour, run }
-import ./state { Correction, Stamp, Trailer, Trip }
+import ./state { Correction, Job, Stamp, Trailer, Trip }
 
 table Person | role: Role {
   dee        | :driver
@@ -21,10 +22,15 @@ fn trip(driver: Person, departure: Int, arrival: Int, trailer_id: Str = "t1") ->
   Trip { journey: run(driver.name, 500, departure, arrival, [trailer_id]), logged: by(driver) }
 }
 
+fn job(title: Str, every_km: Int = 1_000) -> Job {
+  Job { trailer_id: "t1", schedule: Schedule { title, every_km, last_done: hour(-99) } }
+}
+
 fn sample_state() -> State {
   var db = State {}
   db.trailers.insert("t1", trailer("T1"))
   db.trips.insert("dee's", trip(:dee, -20, -10))
+  db.jobs.insert("free", job("Grease"))
   db
 }
 
@@ -90,4 +96,10 @@ test "a trip's trailers exist, and are on no other trip at the time" {
   expect who_may(db => db.trips.put("new", trip(:dan, -11, -5))).is_empty()
   expect who_may(db => db.trips.put("new", trip(:dan, -30, -19))).is_empty()
   expect who_may(db => db.trips.put("new", trip(:dan, -5, 0, "missing"))).is_empty()
+}
+
+test "only a manager sets jobs" {
+  expect who_may(db => db.jobs.put("new", job("Tyres"))) == [:boss]
+  expect who_may(db => db.jobs.put("free", job("Grease", 9_000))) == [:boss]
+  expect who_may(db => db.jobs.remove("free")) == [:boss]
 }

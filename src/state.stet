@@ -5,6 +5,7 @@ import server/members
 import server/saved_state
 import server/store
 import ../share/journey { Journey }
+import ../share/schedule { Schedule }
 import ../share/trailer_details { TrailerDetails }
 import ./roles { Role }
 import ./rules
@@ -52,11 +53,23 @@ pub TripIndexes is store.Indexes<Text, Trip> {
   }
 }
 
+pub data Job { trailer_id: Text, schedule: Schedule }
+
+pub data JobIndexes { trailer: store.Index<Text>, title: store.Index<(Text, Text)> }
+
+pub JobIndexes is store.Indexes<Text, Job> {
+  fn add_keys(edit self, _id: Text, job: Job) {
+    @trailer.add(job.trailer_id)
+    @title.add_unique((job.trailer_id, unicode.name_key(job.schedule.title)))
+  }
+}
+
 // Everyone who can sign in may see all of these rows. Each table is keyed by id.
 pub type State {
   pub names: store.Table<Text, UserName> = store.Table(),
   pub trailers: store.Table<Text, Trailer, store.InMemory, TrailerIndexes> = store.Table(),
   pub trips: store.Table<Text, Trip, store.InMemory, TripIndexes> = store.Table(),
+  pub jobs: store.Table<Text, Job, store.InMemory, JobIndexes> = store.Table(),
 }
 
 pub State is store.Tables
@@ -79,7 +92,7 @@ pub State is saved_state.Stored {
 
   fn rules(before: State, after: State, edit tx: saved_state.Tx) {
     // A new table won't compile until it's listed here, as a reminder to give it rules.
-    State { names: _, trailers: _, trips: _ } = after
+    State { names: _, trailers: _, trips: _, jobs: _ } = after
 
     kept_names = tx.keeps_rule(
       "only a manager names someone else",
@@ -108,6 +121,10 @@ pub State is saved_state.Stored {
       rules.trips_keep_their_history(before, after, tx),
     )
     proved require kept_trip_history
+
+    kept_schedules =
+      tx.keeps_rule("only a manager sets jobs", rules.only_manager_sets_jobs(before, after, tx))
+    proved require kept_schedules
   }
 
   fn invariants(before: State, after: State, edit checks: saved_state.Checks) {
