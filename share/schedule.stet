@@ -6,6 +6,8 @@ pub type JobTitle = Text
 
 pub type Interval = Int where 1 <= it <= 9_999_999, "Enter whole kilometres, from 1 to 9,999,999."
 
+pub type ServiceNote = Text where it.char_count() <= 1_000, "Keep the note to 1,000 characters."
+
 // `last_done` and `unlogged_km` give the count its start, until there's a later sign-off.
 pub data Schedule {
   title: JobTitle,

@@ -2,6 +2,7 @@
 // themselves. Queries ask them too, so the page offers only what the server would allow.
 import calls
 import server/backend { Tx, User }
+import ./account
 import ./roles
 import ./roles { Role }
 import ./state { Job, State, Trip }
@@ -79,4 +80,32 @@ fn saved_job(db: State, id: Str) -> Job {
 pub fn Actor.job_to_set(self, db: State, id: Str) -> Job {
   @permit(:manage)
   saved_job(db, id)
+}
+
+pub type JobAction = claim_it | sign_off | hand_back
+
+pub fn Actor.may_work_on(self, job: Job, action: JobAction) -> Bool {
+  claim if @role == :driver { not result }
+
+  // The rules would all hold if every job were refused, so these say that one isn't.
+  claim if @role == :mechanic and action == :claim_it { result == (job.claimed is none) }
+  claim if @role == :mechanic and action != :claim_it { result == (job.claimed?.by_id == @id) }
+
+  is_mine = job.claimed?.by_id == @id
+  @may(:repair) and match action {
+    :claim_it => job.claimed is none
+    :sign_off => is_mine
+    :hand_back => is_mine or (job.claimed is not none and @may(:manage))
+  }
+}
+
+pub fn Actor.job_to_work_on(self, db: State, id: Str, action: JobAction) -> Job {
+  @permit(:repair)
+  job = saved_job(db, id)
+  if @may_work_on(job, action) { return job }
+
+  stamp = job.claimed else fail calls.invalid(
+    "That job isn't claimed. It may just have been signed off or handed back."
+  )
+  fail calls.invalid("{account.name_of(db, stamp.by_id)} has claimed that job.")
 }

@@ -38,6 +38,7 @@ const beyond_reading = """
   """
 
 const not_for_drivers = "{beyond_reading} /_calls/trips/*"
+const not_for_mechanics = "{beyond_reading} /_calls/workshop/*"
 
 fn set_up_users(name: Str) -> Customer {
   manager = signed_in("manager")
@@ -57,7 +58,7 @@ fn set_up_users(name: Str) -> Customer {
     people: [manager, copy driver, copy mechanic],
     refused: [
       (driver, not_for_drivers),
-      (mechanic, beyond_reading),
+      (mechanic, not_for_mechanics),
       (
         leaver,
         "/_calls/* except /_calls/account/join /_calls/account/sign_in /_calls/reset/* /_calls/session /_calls/sign_out",

@@ -1,14 +1,16 @@
 // The small depot that most scenes start from.
+import calls { Seen }
 import time
 import server/scenarios { TestClient }
 import ../share/journey { Journey }
 import ../share/schedule { Schedule }
 import ../share/trailer_details { TrailerDetails }
 import ./account { signed_in }
-import ./jobs { ShownJob }
+import ./jobs { JobCard, ShownJob }
 import ./people { invited }
 import ./trailers
 import ./trips
+import ./workshop
 
 // Dee and Dan drive, and Mick and Mo are mechanics. The trailers T1 to T3 have no distance yet.
 pub data Depot {
@@ -83,4 +85,19 @@ pub fn Depot.set_job(self, trailer_id: Str, title: Str, every_km: Int) {
 pub fn Depot.job(self, trailer_id: Str, title: Str) -> ShownJob {
   shown = @mick.send(Server.jobs.of_trailer(trailer_id))
   shown.first_where(job => job.schedule.title == title) else panic("there's no such job")
+}
+
+pub fn Depot.card(self, trailer_id: Str, title: Str) -> Seen<JobCard> {
+  Seen.of(@job(trailer_id, title).card)
+}
+
+// Has Mick claim a job.
+pub fn Depot.claim_job(self, trailer_id: Str, title: Str) {
+  @mick.send(Server.workshop.claim_job(@card(trailer_id, title)))
+}
+
+// Has Mick claim a job, and sign it off as done at that hour.
+pub fn Depot.service(self, trailer_id: Str, title: Str, done: Int) {
+  @claim_job(trailer_id, title)
+  @mick.send(Server.workshop.sign_off(@card(trailer_id, title), hour(done), ""))
 }

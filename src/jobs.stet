@@ -5,33 +5,55 @@ import server/backend { Tx, User }
 import ../share/journey { clock_slack }
 import ../share/schedule { Schedule, Wear }
 import ./access
+import ./access { Actor, JobAction }
+import ./account
+import ./account { Signature }
 import ./journeys
 import ./journeys { TrailerTag }
 import ./state { Job, State }
 import ./upkeep
 import ./upkeep { JobStatus }
 
+// What a mechanic was looking at when they acted on a job. A job comes round again, so this names
+// the last service to say which round it was.
+pub data JobCard { job_id: Text, title: Text, last_service_id: Text?, mechanic_id: Text? }
+
+pub fn card(db: State, job_id: Str, job: Job) -> JobCard {
+  JobCard {
+    job_id,
+    title: job.schedule.title,
+    last_service_id: upkeep.start_of(db, job_id, job).service_id,
+    mechanic_id: job.claimed?.by_id,
+  }
+}
+
 pub data ShownJob {
   key id: Text,
+  card: JobCard,
   trailer: TrailerTag,
   schedule: Schedule,
   last_done: Moment,
   wear: Wear,
+  claimed: Signature?,
+  actions: List<JobAction>,
 }
 
-pub fn show(db: State, status: JobStatus) -> ShownJob {
+pub fn show(db: State, actor: Actor, status: JobStatus) -> ShownJob {
   JobStatus { id, job, start, wear } = status
   ShownJob {
     id,
+    card: card(db, id, job),
     trailer: journeys.tag(db, job.trailer_id),
     schedule: job.schedule,
     last_done: start.at,
     wear,
+    claimed: job.claimed.map(stamp => account.signature(db, stamp)),
+    actions: JobAction.all.filter(action => actor.may_work_on(job, action)),
   }
 }
 
-export query of_trailer(_user: User, db: State, trailer_id: Text) -> List<ShownJob> {
-  upkeep.jobs_of(db, trailer_id).map(status => show(db, status))
+export query of_trailer(user: User, db: State, trailer_id: Text) -> List<ShownJob> {
+  upkeep.jobs_of(db, trailer_id).map(status => show(db, access.reader(user), status))
 }
 
 // Each trailer gets a job of its own, which can then be changed by itself.
@@ -69,7 +91,16 @@ export mutation update(
 export mutation remove(_user: User, edit db: State, edit tx: Tx, id: Text, seen: Seen<Schedule>) {
   job = access.writer(tx).job_to_set(db, id)
   seen.check_unchanged(job.schedule)
+  check_is_unclaimed(db, job)
   db.jobs.remove(id)
+}
+
+// Keeps a job from vanishing while someone is working on it.
+pub fn check_is_unclaimed(db: State, job: Job) {
+  mechanic = account.name_of(db, job.claimed?.by_id else return)
+  fail calls.invalid(
+    "{mechanic} has claimed “{job.schedule.title}”. It has to be signed off or handed back first."
+  )
 }
 
 fn check_schedule(db: State, now: Moment, id: Str, job: Job) {

@@ -67,3 +67,25 @@ test "only the manager sets, changes or removes a job" {
     expect yard.dee.send(Server.jobs.of_trailer(yard.t1)).is_empty()
   })
 }
+
+test "a sign-off clears the distance that wasn't logged, and a later edit doesn't bring it back" {
+  play(() => {
+    yard = open_depot()
+    worn = Schedule { ..brakes(), unlogged_km: 4_000 }
+    yard.manager.send(Server.jobs.add([yard.t1], worn))
+    yard.service(yard.t1, "Brakes", each(-50, -10))
+    change = Edit.of(worn, Schedule { ..worn, every_km: 6_000 })
+    _ = yard.manager.send(Server.jobs.update(yard.job(yard.t1, "Brakes").id, change))
+    expect yard.job(yard.t1, "Brakes").wear.km_left() == 6_000
+  })
+}
+
+test "a job can't be removed from under its mechanic" {
+  play(() => {
+    yard = open_depot()
+    yard.manager.send(Server.jobs.add([yard.t1], brakes()))
+    yard.claim_job(yard.t1, "Brakes")
+    removing = Server.jobs.remove(yard.job(yard.t1, "Brakes").id, Seen.of(brakes()))
+    expect yard.manager.send(removing) fails e and e.message.contains("Mick has claimed “Brakes”")
+  })
+}

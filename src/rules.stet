@@ -6,9 +6,10 @@ import ./roles { Role }
 import ./state { Stamp, State, Trip }
 
 fn is_manager(tx: Tx) -> Bool { tx.role >= Role.manager.rank() }
+fn is_in_workshop(tx: Tx) -> Bool { tx.role >= Role.mechanic.rank() }
 
 fn drives_or_manages(tx: Tx, driver_id: Str) -> Bool {
-  is_manager(tx) or (tx.role < Role.mechanic.rank() and driver_id == tx.user_id)
+  is_manager(tx) or (not is_in_workshop(tx) and driver_id == tx.user_id)
 }
 
 fn is_stamped(stamp: Stamp, tx: Tx) -> Bool { stamp.by_id == tx.user_id and stamp.at == tx.now }
@@ -91,5 +92,29 @@ fn count_trips_during(db: State, trailer_id: Str, run: Journey) -> Int {
 pub fn only_manager_sets_jobs(before: State, after: State, tx: Tx) -> Bool {
   is_manager(tx) or after.jobs.all_changes(before.jobs, (_, old_job, new_job) => {
     old_job?.schedule == new_job?.schedule and old_job?.trailer_id == new_job?.trailer_id
+  })
+}
+
+pub fn claims_are_respected(before: State, after: State, tx: Tx) -> Bool {
+  after.jobs.all_changes(
+    before.jobs,
+    (_, old_job, new_job) => match (old_job?.claimed, new_job?.claimed) {
+      (none, some(stamp)) => is_in_workshop(tx) and is_stamped(stamp, tx)
+      (some(stamp), none) => stamp.by_id == tx.user_id or is_manager(tx)
+      (old_claim, new_claim) => old_claim == new_claim
+    },
+  )
+}
+
+// A sign-off uses up the claim, and is for work that has been done.
+pub fn only_claimant_signs_off(before: State, after: State, tx: Tx) -> Bool {
+  after.services.all_changes(before.services, (_, old_service, new_service) => {
+    if old_service is not none { return true }
+    service = new_service else return true
+    is_in_workshop(tx)
+      and is_stamped(service.signed, tx)
+      and before.jobs.get(service.job_id)?.claimed?.by_id == tx.user_id
+      and after.jobs.get(service.job_id)?.claimed is none
+      and service.done_at <= tx.now + clock_slack
   })
 }

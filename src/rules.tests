@@ -4,7 +4,7 @@ import server/saved_state
 import ../share/schedule { Schedule }
 import ../share/trailer_details { TrailerDetails }
 import ./depot { hour, run }
-import ./state { Correction, Job, Stamp, Trailer, Trip }
+import ./state { Correction, Job, Service, Stamp, Trailer, Trip }
 
 table Person | role: Role {
   dee        | :driver
@@ -26,11 +26,28 @@ fn job(title: Str, every_km: Int = 1_000) -> Job {
   Job { trailer_id: "t1", schedule: Schedule { title, every_km, last_done: hour(-99) } }
 }
 
+fn brakes_claimed_by(mechanic: Person) -> Job { Job { ..job("Brakes"), claimed: by(mechanic) } }
+
+fn service(mechanic: Person, job_id: Str, done: Int = 0) -> Service {
+  Service {
+    job_id,
+    trailer_id: "t1",
+    title: "Brakes",
+    done_at: hour(done),
+    note: "",
+    signed: by(mechanic),
+  }
+}
+
 fn sample_state() -> State {
   var db = State {}
   db.trailers.insert("t1", trailer("T1"))
   db.trips.insert("dee's", trip(:dee, -20, -10))
   db.jobs.insert("free", job("Grease"))
+  db.jobs.insert("mick's", brakes_claimed_by(:mick))
+
+  // This stands for a claim that was left over from when Dee was a mechanic.
+  db.jobs.insert("dee's", Job { ..job("Lights"), claimed: by(:dee) })
   db
 }
 
@@ -102,4 +119,28 @@ test "only a manager sets jobs" {
   expect who_may(db => db.jobs.put("new", job("Tyres"))) == [:boss]
   expect who_may(db => db.jobs.put("free", job("Grease", 9_000))) == [:boss]
   expect who_may(db => db.jobs.remove("free")) == [:boss]
+}
+
+test "mechanics claim jobs for themselves, and never take another's" {
+  expect who_may(db => db.jobs.put("free", Job { ..job("Grease"), claimed: by(:mo) })) == [:mo]
+  expect who_may(db => db.jobs.put("free", Job { ..job("Grease"), claimed: by(:dee) })).is_empty()
+  expect who_may(db => db.jobs.put("mick's", brakes_claimed_by(:mo))).is_empty()
+  expect who_may(db => db.jobs.put("mick's", job("Brakes"))) == [:mick, :boss]
+}
+
+fn sign_off(edit db: State, signed: Service) {
+  db.services.put("new", signed)
+  _ = db.jobs.update(signed.job_id, saved => { saved.claimed = none })
+}
+
+test "only the mechanic who has claimed a job signs it off" {
+  expect who_may(db => sign_off(edit db, service(:mick, "mick's"))) == [:mick]
+  expect who_may(db => db.services.put("new", service(:mick, "mick's"))).is_empty()
+  refused = each(
+    service(:boss, "mick's"),
+    service(:mick, "free"),
+    service(:dee, "dee's"),
+    service(:mick, "mick's", 1),
+  )
+  expect who_may(db => sign_off(edit db, refused)).is_empty()
 }

@@ -5,7 +5,7 @@ import server/members
 import server/saved_state
 import server/store
 import ../share/journey { Journey }
-import ../share/schedule { Schedule }
+import ../share/schedule { JobTitle, Schedule, ServiceNote }
 import ../share/trailer_details { TrailerDetails }
 import ./roles { Role }
 import ./rules
@@ -53,7 +53,7 @@ pub TripIndexes is store.Indexes<Text, Trip> {
   }
 }
 
-pub data Job { trailer_id: Text, schedule: Schedule }
+pub data Job { trailer_id: Text, schedule: Schedule, claimed: Stamp? = none }
 
 pub data JobIndexes { trailer: store.Index<Text>, title: store.Index<(Text, Text)> }
 
@@ -64,12 +64,31 @@ pub JobIndexes is store.Indexes<Text, Job> {
   }
 }
 
+// A service keeps its job's trailer and title, so that it still makes sense if the job is removed.
+pub data Service {
+  job_id: Text,
+  trailer_id: Text,
+  title: JobTitle,
+  done_at: Moment,
+  note: ServiceNote,
+  signed: Stamp,
+}
+
+pub data ServiceIndexes { job: store.Index<(Text, Moment)> }
+
+pub ServiceIndexes is store.Indexes<Text, Service> {
+  fn add_keys(edit self, _id: Text, service: Service) {
+    @job.add((service.job_id, service.done_at))
+  }
+}
+
 // Everyone who can sign in may see all of these rows. Each table is keyed by id.
 pub type State {
   pub names: store.Table<Text, UserName> = store.Table(),
   pub trailers: store.Table<Text, Trailer, store.InMemory, TrailerIndexes> = store.Table(),
   pub trips: store.Table<Text, Trip, store.InMemory, TripIndexes> = store.Table(),
   pub jobs: store.Table<Text, Job, store.InMemory, JobIndexes> = store.Table(),
+  pub services: store.Table<Text, Service, store.InMemory, ServiceIndexes> = store.Table(),
 }
 
 pub State is store.Tables
@@ -92,7 +111,7 @@ pub State is saved_state.Stored {
 
   fn rules(before: State, after: State, edit tx: saved_state.Tx) {
     // A new table won't compile until it's listed here, as a reminder to give it rules.
-    State { names: _, trailers: _, trips: _, jobs: _ } = after
+    State { names: _, trailers: _, trips: _, jobs: _, services: _ } = after
 
     kept_names = tx.keeps_rule(
       "only a manager names someone else",
@@ -125,6 +144,18 @@ pub State is saved_state.Stored {
     kept_schedules =
       tx.keeps_rule("only a manager sets jobs", rules.only_manager_sets_jobs(before, after, tx))
     proved require kept_schedules
+
+    kept_claims = tx.keeps_rule(
+      "mechanics claim jobs for themselves, and never take another's",
+      rules.claims_are_respected(before, after, tx),
+    )
+    proved require kept_claims
+
+    kept_sign_offs = tx.keeps_rule(
+      "only the mechanic who has claimed a job signs it off",
+      rules.only_claimant_signs_off(before, after, tx),
+    )
+    proved require kept_sign_offs
   }
 
   fn invariants(before: State, after: State, edit checks: saved_state.Checks) {

@@ -7,12 +7,12 @@ import ./state { Job, State }
 pub data JobStatus { id: Text, job: Job, start: Start, wear: Wear }
 
 // What a job's distance is counted from.
-pub data Start { at: Moment, unlogged_km: Int = 0 }
+pub data Start { at: Moment, unlogged_km: Int = 0, service_id: Text? = none }
 
 // The most pressing job comes first.
 pub fn jobs_of(db: State, trailer_id: Str) -> List<JobStatus> {
   jobs = db.jobs.all_with_key(it => it.trailer, trailer_id).to_list()
-  starts = jobs.map(((_, job)) => start_of(job))
+  starts = jobs.map(((id, job)) => start_of(db, id, job))
   earliest = starts.map(start => start.at).min() else return []
   trips = logbook.journeys_since(db, trailer_id, earliest)
 
@@ -31,6 +31,12 @@ pub fn jobs_of(db: State, trailer_id: Str) -> List<JobStatus> {
   statuses.sorted_by(status => status.wear.km_left())
 }
 
-pub fn start_of(job: Job) -> Start {
+// That's the latest sign-off, unless the manager has given a later time.
+pub fn start_of(db: State, job_id: Str, job: Job) -> Start {
+  latest = db.services.all_by(it => it.job).under(job_id).reversed().limit(1).to_list()
+  if latest.first() is some((service_id, service)) and service.done_at >= job.schedule.last_done {
+    return Start { at: service.done_at, service_id }
+  }
+
   Start { at: job.schedule.last_done, unlogged_km: job.schedule.unlogged_km }
 }

@@ -1,0 +1,66 @@
+// Claiming a job, handing it back and signing it off.
+import calls { Seen }
+import server/backend { Tx, User }
+import ../share/journey { clock_slack }
+import ../share/schedule { ServiceNote }
+import ./access
+import ./jobs
+import ./jobs { JobCard }
+import ./state { Service, State }
+import ./upkeep
+
+export mutation claim_job(_user: User, edit db: State, edit tx: Tx, seen: Seen<JobCard>) {
+  id = seen.value.job_id
+  var job = access.writer(tx).job_to_work_on(db, id, :claim_it)
+  seen.check_unchanged(
+    jobs.card(db, id, job),
+    message: "That job has just been signed off or changed. Have another look.",
+  )
+  job.claimed = state.stamp(tx)
+  db.jobs.put(id, job)
+}
+
+export mutation hand_back(_user: User, edit db: State, edit tx: Tx, seen: Seen<JobCard>) {
+  id = seen.value.job_id
+  var job = access.writer(tx).job_to_work_on(db, id, :hand_back)
+  seen.check_unchanged(jobs.card(db, id, job))
+  job.claimed = none
+  db.jobs.put(id, job)
+}
+
+// `done_at` is none for work that has just been finished.
+export mutation sign_off(
+  _user: User,
+  edit db: State,
+  edit tx: Tx,
+  seen: Seen<JobCard>,
+  done_at: Moment?,
+  note: ServiceNote,
+) {
+  job_id = seen.value.job_id
+  var job = access.writer(tx).job_to_work_on(db, job_id, :sign_off)
+  seen.check_unchanged(jobs.card(db, job_id, job))
+  service = Service {
+    job_id,
+    trailer_id: job.trailer_id,
+    title: job.schedule.title,
+    done_at: done_at else tx.now,
+    note,
+    signed: state.stamp(tx),
+  }
+
+  check_time(service.done_at, upkeep.start_of(db, job_id, job).at, tx.now)
+  db.services.insert(tx.new_id(), service)
+  job.claimed = none
+  db.jobs.put(job_id, job)
+}
+
+fn check_time(done_at: Moment, last_done: Moment, now: Moment) {
+  if done_at > now + clock_slack {
+    fail calls.invalid("That's in the future. Sign a job off once it's done.", field: "done_at")
+  }
+
+  if done_at < last_done {
+    fail calls.invalid("That's before this job was last done. Check the date.", field: "done_at")
+  }
+}
