@@ -5,7 +5,7 @@ import server/backend { Tx, User }
 import ./account
 import ./roles
 import ./roles { Role }
-import ./state { Job, State, Trip }
+import ./state { Job, Service, State, Trip }
 
 // Whoever is asking.
 pub type Actor { pub readonly id: Text, pub readonly role: Role }
@@ -108,4 +108,18 @@ pub fn Actor.job_to_work_on(self, db: State, id: Str, action: JobAction) -> Job 
     "That job isn't claimed. It may just have been signed off or handed back."
   )
   fail calls.invalid("{account.name_of(db, stamp.by_id)} has claimed that job.")
+}
+
+pub fn Actor.may_strike_out(self, service: Service) -> Bool {
+  @may(:manage) or (@may(:repair) and service.signed.by_id == @id)
+}
+
+pub fn Actor.service_to_strike_out(self, db: State, id: Str) -> Service {
+  @permit(:repair)
+  service = db.services.get(id) else fail calls.not_found("There's no such sign-off.")
+  if not @may_strike_out(service) {
+    fail calls.forbidden("Only its mechanic or the workshop manager can strike out a sign-off.")
+  }
+
+  service
 }

@@ -35,10 +35,11 @@ test "only a manager can tell what someone's email address is" with scenarios {
 const beyond_reading = """
   /_calls/* except /_calls/account/* /_calls/reset/* /_calls/session /_calls/sign_out
   /_calls/trailers/list /_calls/trip_log/* /_calls/journeys/* /_calls/jobs/of_trailer
+  /_calls/services/recent
   """
 
 const not_for_drivers = "{beyond_reading} /_calls/trips/*"
-const not_for_mechanics = "{beyond_reading} /_calls/workshop/*"
+const not_for_mechanics = "{beyond_reading} /_calls/workshop/* /_calls/services/strike_out"
 
 fn set_up_users(name: Str) -> Customer {
   manager = signed_in("manager")

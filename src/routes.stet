@@ -7,6 +7,7 @@ import ./jobs
 import ./journeys
 import ./people
 import ./reset
+import ./services
 import ./state { database }
 import ./trailers
 import ./trip_log
@@ -27,6 +28,7 @@ pub fn add(edit router: backend.Router) {
   journeys.add_routes(edit router)
   people.add_routes(edit router)
   reset.add_routes(edit router)
+  services.add_routes(edit router)
   trailers.add_routes(edit router)
   trip_log.add_routes(edit router)
   trips.add_routes(edit router)

@@ -3,7 +3,7 @@
 import server/saved_state { Tx }
 import ../share/journey { Journey, clock_slack, longest_trip }
 import ./roles { Role }
-import ./state { Stamp, State, Trip }
+import ./state { Service, Stamp, State, Trip }
 
 fn is_manager(tx: Tx) -> Bool { tx.role >= Role.manager.rank() }
 fn is_in_workshop(tx: Tx) -> Bool { tx.role >= Role.mechanic.rank() }
@@ -116,5 +116,16 @@ pub fn only_claimant_signs_off(before: State, after: State, tx: Tx) -> Bool {
       and before.jobs.get(service.job_id)?.claimed?.by_id == tx.user_id
       and after.jobs.get(service.job_id)?.claimed is none
       and service.done_at <= tx.now + clock_slack
+  })
+}
+
+pub fn sign_offs_stand(before: State, after: State, tx: Tx) -> Bool {
+  after.services.all_changes(before.services, (_, old_service, new_service) => {
+    was = old_service else return true
+    stamp = new_service?.struck_out else return false
+    was.struck_out is none
+      and new_service == Service { ..was, struck_out: stamp }
+      and is_stamped(stamp, tx)
+      and (is_manager(tx) or (is_in_workshop(tx) and was.signed.by_id == tx.user_id))
   })
 }

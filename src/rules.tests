@@ -45,6 +45,7 @@ fn sample_state() -> State {
   db.trips.insert("dee's", trip(:dee, -20, -10))
   db.jobs.insert("free", job("Grease"))
   db.jobs.insert("mick's", brakes_claimed_by(:mick))
+  db.services.insert("mo's", service(:mo, "free", -5))
 
   // This stands for a claim that was left over from when Dee was a mechanic.
   db.jobs.insert("dee's", Job { ..job("Lights"), claimed: by(:dee) })
@@ -143,4 +144,16 @@ test "only the mechanic who has claimed a job signs it off" {
     service(:mick, "mick's", 1),
   )
   expect who_may(db => sign_off(edit db, refused)).is_empty()
+}
+
+test "a sign-off is never edited or erased, and only its mechanic or a manager strikes it out" {
+  expect who_may(db => db.services.remove("mo's")).is_empty()
+  expect who_may(db => db.services.put("mo's", service(:mo, "free", -1))).is_empty()
+  person = each(Person.dee, Person.mick, Person.mo, Person.boss)
+  struck_out = Service { ..service(:mo, "free", -5), struck_out: by(person) }
+  expect is_allowed(person, db => db.services.put("mo's", struck_out)) == (person is :mo | :boss)
+  expect not is_allowed(person, db => db.services.put("mo's", Service {
+    ..struck_out,
+    note: "New",
+  }))
 }

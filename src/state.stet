@@ -72,13 +72,14 @@ pub data Service {
   done_at: Moment,
   note: ServiceNote,
   signed: Stamp,
+  struck_out: Stamp? = none,
 }
 
 pub data ServiceIndexes { job: store.Index<(Text, Moment)> }
 
 pub ServiceIndexes is store.Indexes<Text, Service> {
   fn add_keys(edit self, _id: Text, service: Service) {
-    @job.add((service.job_id, service.done_at))
+    if service.struck_out is none { @job.add((service.job_id, service.done_at)) }
   }
 }
 
@@ -156,6 +157,12 @@ pub State is saved_state.Stored {
       rules.only_claimant_signs_off(before, after, tx),
     )
     proved require kept_sign_offs
+
+    kept_services = tx.keeps_rule(
+      "a sign-off is never edited or erased, and only its mechanic or a manager strikes it out",
+      rules.sign_offs_stand(before, after, tx),
+    )
+    proved require kept_services
   }
 
   fn invariants(before: State, after: State, edit checks: saved_state.Checks) {
