@@ -25,3 +25,11 @@ pub data TrailerDetails {
   description: Description = "",
   starting_km: UnloggedKm = 0,
 }
+
+pub table Condition | label: Str {
+  due               | "Job due"
+  soon              | "Coming up"
+  fine              | "Up to date"
+  no_jobs           | "No jobs set"
+  retired           | "Retired"
+}

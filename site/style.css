@@ -13,6 +13,7 @@
 .struck-out { text-decoration: line-through; color: var(--muted-foreground) }
 .pair { display: grid; grid-template-columns: repeat(auto-fit, minmax(13rem, 1fr)); gap: 1rem; align-items: start }
 .form-page { width: 100%; max-width: 44rem; margin-inline: auto }
+.hint { display: block; margin-top: .25rem; color: var(--muted-foreground) }
 td small { display: block; color: var(--muted-foreground) }
 
 .sign-in { width: 100%; max-width: 24rem; margin-inline: auto }

@@ -5,7 +5,7 @@ import server/backend { Tx, User }
 import ./account
 import ./roles
 import ./roles { Role }
-import ./state { Job, Service, State, Trip }
+import ./state { Job, Service, State, Trailer, Trip }
 
 // Whoever is asking.
 pub type Actor { pub readonly id: Text, pub readonly role: Role }
@@ -34,6 +34,17 @@ pub fn Actor.may(self, duty: Duty) -> Bool { has_duty(@role, duty) }
 
 pub fn Actor.permit(self, duty: Duty) {
   if not @may(duty) { fail calls.forbidden(refusal(duty)) }
+}
+
+// ## Trailers
+
+pub fn trailer(db: State, id: Str) -> Trailer {
+  db.trailers.get(id) else fail calls.not_found("There's no such trailer.")
+}
+
+pub fn Actor.trailer_to_change(self, db: State, id: Str) -> Trailer {
+  @permit(:manage)
+  trailer(db, id)
 }
 
 // ## Trips

@@ -67,7 +67,7 @@ export mutation add(
   access.writer(tx).permit(:manage)
   if trailer_ids.is_empty() { fail journeys.trailer_refusal("Tick at least one trailer.") }
   for trailer_id in trailer_ids {
-    if not db.trailers.has(trailer_id) { fail calls.not_found("There's no such trailer.") }
+    _ = access.trailer(db, trailer_id)
     (id, job) = (tx.new_id(), Job { trailer_id, schedule })
     check_schedule(db, tx.now, id, job)
     db.jobs.insert(id, job)

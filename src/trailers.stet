@@ -1,25 +1,76 @@
 // The fleet's trailers.
-import calls
+import calls { Edit }
 import fields
 import unicode
+import extra/text_order
 import server/backend { Tx, User }
-import ../share/trailer_details { Kind, TrailerDetails }
+import ../share/schedule { Urgency }
+import ../share/trailer_details { Condition, Kind, TrailerDetails }
 import ./access
 import ./distance
+import ./jobs
 import ./logbook
 import ./state { State, Trailer }
+import ./upkeep
 
-pub data ListedTrailer { key id: Text, number: Text, kind: Kind, description: Text, total_km: Int }
+// This is flat so that the page's table can sort and filter by each field.
+pub data ListedTrailer {
+  key id: Text,
+  number: Text,
+  kind: Kind,
+  description: Text,
+  total_km: Int,
+  condition: Condition,
+  next_job: Text,
+  km_to_next_job: Int?,
+}
 
 pub ListedTrailer is fields.Fields
 
 export query list(_user: User, db: State) -> List<ListedTrailer> {
-  db.trailers.all_by(it => it.number).map(row => {
-    TrailerDetails { number, kind, description, starting_km } = row.value().details
-    id = row.key()
-    total_km = starting_km + distance.total_km(logbook.journeys_of(db, id), id)
-    ListedTrailer { id, number, kind, description, total_km }
-  })
+  var fleet = db.trailers.all().map(row => listed(db, row.key(), row.value()))
+  text_order.sort_by(edit fleet, trailer => trailer.number)
+  fleet.sorted_by(trailer => trailer.condition is :retired)
+}
+
+fn listed(db: State, id: Str, trailer: Trailer) -> ListedTrailer {
+  is_retired = trailer.retired_at is not none
+  statuses = upkeep.jobs_of(db, id)
+  urgencies = statuses.map(status => status.wear.urgency())
+  next = if is_retired { none } else { statuses.first() }
+  ListedTrailer {
+    id,
+    number: trailer.details.number,
+    kind: trailer.details.kind,
+    description: trailer.details.description,
+    total_km: total_km(db, id, trailer),
+    condition: condition(is_retired, urgencies.min_by(urgency => Int(urgency))),
+    next_job: next?.job.schedule.title else "",
+    km_to_next_job: next?.wear.km_left(),
+  }
+}
+
+table condition(is_retired: Bool, worst: Urgency?) -> Condition {
+  true  | _           => :retired
+  false | none        => :no_jobs
+  false | some(:due)  => :due
+  false | some(:soon) => :soon
+  false | some(:fine) => :fine
+}
+
+fn total_km(db: State, id: Str, trailer: Trailer) -> Int {
+  trailer.details.starting_km + distance.total_km(logbook.journeys_of(db, id), id)
+}
+
+pub data ShownTrailer { details: TrailerDetails, total_km: Int, retired_at: Moment? }
+
+export query one(_user: User, db: State, id: Text) -> ShownTrailer {
+  trailer = access.trailer(db, id)
+  ShownTrailer {
+    details: trailer.details,
+    total_km: total_km(db, id, trailer),
+    retired_at: trailer.retired_at,
+  }
 }
 
 export mutation add(_user: User, edit db: State, edit tx: Tx, details: TrailerDetails) -> Text {
@@ -28,6 +79,32 @@ export mutation add(_user: User, edit db: State, edit tx: Tx, details: TrailerDe
   check_number_is_free(db, id, details.number)
   db.trailers.insert(id, Trailer { details })
   id
+}
+
+export mutation update(
+  _user: User,
+  edit db: State,
+  edit tx: Tx,
+  id: Text,
+  change: Edit<TrailerDetails>,
+) -> TrailerDetails {
+  var trailer = access.writer(tx).trailer_to_change(db, id)
+  trailer.details = change.over(trailer.details)
+  check_number_is_free(db, id, trailer.details.number)
+  db.trailers.put(id, trailer)
+  trailer.details
+}
+
+export mutation set_retired(_user: User, edit db: State, edit tx: Tx, id: Text, is_retired: Bool) {
+  var trailer = access.writer(tx).trailer_to_change(db, id)
+  if is_retired == (trailer.retired_at is not none) { return }
+  if is_retired { check_is_unneeded(db, id) }
+  trailer.retired_at = if is_retired { tx.now } else { none }
+  db.trailers.put(id, trailer)
+}
+
+fn check_is_unneeded(db: State, id: Str) {
+  for row in db.jobs.all_with_key(it => it.trailer, id) { jobs.check_is_unclaimed(db, row.value()) }
 }
 
 fn check_number_is_free(db: State, id: Str, number: Str) {

@@ -1,16 +1,38 @@
-import test_tabs { css }
-import server/scenarios
-import ./account { signed_in }
+import server/scenarios { wait }
+import ./depot { open_depot }
 import ./main { play }
 
 with scenarios
 
-test "a trailer is listed, and its number can't be used twice" with test_tabs {
+test "a fleet number can't be used twice" {
   play(() => {
-    manager = signed_in("manager")
-    _ = manager.send(Server.trailers.add(TrailerDetails { number: "T1", starting_km: 1_200 }))
-    expect manager.send(Server.trailers.add(TrailerDetails { number: " t1" })) fails e
+    yard = open_depot()
+    taken = TrailerDetails { number: " t1" }
+    expect yard.manager.send(Server.trailers.add(taken)) fails e
       and e.message == "There's already a trailer T1."
-    expect manager.open_tab("/").texts(css("tbody td")) == ["T1", "Flat top", "1,200 km"]
+    renaming = Server.trailers.update(yard.t2, Edit.of(TrailerDetails { number: "T2" }, taken))
+    expect yard.manager.send(renaming) fails e and e.message == "There's already a trailer T1."
+  })
+}
+
+test "a retired trailer can only join a trip that left before it was retired" {
+  play(() => {
+    yard = open_depot()
+    yard.manager.send(Server.trailers.set_retired(yard.t3, true))
+    wait(3h)
+    expect yard.drive(50, 1, 2, [yard.t3]) fails e
+      and e.message == "T3 was retired before this trip."
+    _ = yard.drive(400, -9, -1, [yard.t3])
+    expect yard.distances() == [0, 0, 400]
+  })
+}
+
+test "a trailer isn't retired while a mechanic is working on it" {
+  play(() => {
+    yard = open_depot()
+    yard.set_job(yard.t1, "Brakes", 1_000)
+    yard.claim_job(yard.t1, "Brakes")
+    expect yard.manager.send(Server.trailers.set_retired(yard.t1, true)) fails e
+      and e.message.contains("Mick has claimed")
   })
 }

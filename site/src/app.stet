@@ -7,6 +7,7 @@ import ./account_screen
 import ./people_screen
 import ./reset_screens
 import ./sign_in { SignInForm }
+import ./trailer_screen
 import ./trailers_screen
 import ./trip_forms
 import ./trip_screen

@@ -1,0 +1,63 @@
+// One trailer.
+import widgets/dialog
+import ../../src/account
+import ../../src/trailers { ShownTrailer }
+import ./shell { Shell }
+import ./trailer_forms { EditTrailerDialog }
+import ./wording { km, when }
+
+view TrailerScreen(id: Text) at "/trailers/{id}" in Shell {
+  live me = await Server.account.me()
+  live trailer = await Server.trailers.one(id)
+  live details = @trailer.details
+
+  <title>{@details.number}</title>
+  <header>
+    <hgroup>
+      <h1>{@details.number}</h1>
+      <p>
+        {@details.kind.label}
+        if not @details.description.is_blank() { " · {@details.description}" }
+      </p>
+    </hgroup>
+    <Odometer total_km={@trailer.total_km}/>
+    if @me.may_manage { <ManagerButtons id={id} trailer={@trailer}/> }
+  </header>
+  if @trailer.retired_at is some(retired_at) {
+    <p class="alert">"This trailer was retired on {when(retired_at)}."</p>
+  }
+}
+
+view Odometer(total_km: Int) {
+  <div class="odometer" role="img" aria-label="{km(total_km)} in all">
+    for i, digit in total_km.zero_pad(7).bytes key i { <span class="digit">"{Char(digit)}"</span> }
+    <span class="unit">"km"</span>
+  </div>
+}
+
+view ManagerButtons(id: Text, trailer: ShownTrailer) {
+  var is_editing = false
+
+  <button on.click={@is_editing = true}>"Edit"</button>
+  if trailer.retired_at is none {
+    <button
+      on.click={
+        detail = "Its jobs will leave the board, and its history will stay."
+        if await dialog.confirm(
+          "Retire {trailer.details.number}?",
+          detail: detail,
+          accept: "Retire it",
+        ) {
+          await Server.trailers.set_retired(id, true)
+        }
+      }
+    >
+      "Retire"
+    </button>
+  } else {
+    <button on.click={await Server.trailers.set_retired(id, false)}>"Bring back"</button>
+  }
+  if @is_editing {
+    <EditTrailerDialog id={id} saved={trailer.details} on.close={@is_editing = false}/>
+  }
+}

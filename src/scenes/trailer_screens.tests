@@ -1,0 +1,54 @@
+import test_tabs { css }
+import server/scenarios
+import ../depot { add_trailer, open_depot }
+import ../main { play }
+
+with scenarios, test_tabs
+
+test "the manager adds a trailer, edits it, retires it and brings it back" {
+  play(() => {
+    tab = open_depot().manager.open_tab("/")
+    tab.click("Add a trailer")
+    tab.type("Fleet number", "F7")
+    tab.type("Kind of trailer", "Fridge van")
+    tab.type("Starting distance in km", "1200")
+    tab.click("Add trailer")
+    expect tab.name_of(css(".odometer")) == "1,200 km in all"
+      and tab.texts(css(".digit")).join("") == "0001200"
+    tab.click("Edit")
+    tab.type("Description", "Blue doors")
+    tab.click("Save")
+    expect tab.is_visible("Fridge van · Blue doors")
+
+    tab.click("Retire")
+    tab.click("Retire it")
+    tab.click("Trailers")
+    expect tab.texts(css("tr:last-child .status")) == ["Retired"]
+    tab.click("F7")
+    tab.click("Bring back")
+    expect tab.is_visible("Retire") and tab.count(css(".alert")) == 0
+  })
+}
+
+test "the fleet shows each trailer's distance and its next job" {
+  play(() => {
+    yard = open_depot()
+    _ = add_trailer(yard.manager, "T10")
+    yard.set_job(yard.t1, "Tyres", 9_000)
+    yard.set_job(yard.t1, "Brakes", 1_000)
+    yard.set_job(yard.t2, "Grease", 2_000)
+    yard.set_job(yard.t3, "Grease", 2_000)
+    _ = yard.drive(1_500, -50, -30, [yard.t1, yard.t2])
+    _ = yard.drive(320, -30, -25, [yard.t2])
+    tab = yard.mick.open_tab("/")
+    expect tab.texts(css("tbody td")).chunks(6).map(row => row.join("|")) == [
+      "T1|Flat top|Job due|Brakes|500 km over|1,500 km",
+      "T2|Flat top|Coming up|Grease|180 km to go|1,820 km",
+      "T3|Flat top|Up to date|Grease|2,000 km to go|0 km",
+      "T10|Flat top|No jobs set|||0 km",
+    ]
+    expect not tab.is_visible("Add a trailer")
+    tab.click("T2")
+    expect tab.name_of(css(".odometer")) == "1,820 km in all" and not tab.is_visible("Retire")
+  })
+}
