@@ -3,7 +3,7 @@
 /* The build works out the page's colors from this one. `stet doc PAGE-PARTS.look` has the other settings, and the classes. */
 @palette { color: #1f5673; gray: warm }
 
-:root { --bitumen: #26221f; --road-paint: #f6c026 }
+:root { --bitumen: #26221f; --road-paint: #f6c026; --stop: #c23a2b; --caution: #e39a12; --go: #3d9160 }
 
 /* The bar is a strip of road, with a painted line along its edge. */
 .shell > header { background: var(--bitumen); border-bottom: 3px dashed var(--road-paint); box-shadow: 0 4px var(--bitumen) }
@@ -29,3 +29,7 @@ fieldset[name=code] { display: contents }
 .tick { display: flex; align-items: center; gap: .6rem; padding: .45rem .65rem; border: 1px solid var(--border); border-radius: var(--radius); cursor: pointer }
 .tick small { display: block; color: var(--muted-foreground) }
 .tick:has(:checked) { border-color: var(--primary); background: color-mix(in srgb, var(--primary) 10%, transparent) }
+
+.tiles { display: grid; grid-template-columns: repeat(auto-fill, minmax(min(19rem, 100%), 1fr)); gap: .75rem; padding: 0; list-style: none }
+.tile-buttons { display: flex; flex-wrap: wrap; align-items: center; justify-content: end; gap: .4rem; margin-top: auto }
+.tiles:not(:has(li)), .tile-buttons:not(:has(*)) { display: none }

@@ -38,7 +38,7 @@ circle { fill: #d6d0c8; stroke: var(--tyre); stroke-width: 5.5 }
 }
 .trailer:hover { text-decoration: underline }
 .trailer:first-of-type { margin-left: -36px }
-.trailer.flagged { background: #b92d22; color: white }
+.trailer.flagged { background: var(--stop); color: white }
 
 /* These are the drawbar and the wheels. */
 .trailer::before { content: ""; position: absolute; inset: auto 100% -4px auto; width: 9px; border-top: 3px solid var(--tyre) }

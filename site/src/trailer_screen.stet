@@ -1,14 +1,17 @@
 // One trailer.
 import widgets/dialog
 import ../../src/account
+import ../../src/jobs
 import ../../src/trailers { ShownTrailer }
 import ./shell { Shell }
 import ./trailer_forms { EditTrailerDialog }
+import ./trailer_jobs { TrailerJobs }
 import ./wording { km, when }
 
 view TrailerScreen(id: Text) at "/trailers/{id}" in Shell {
   live me = await Server.account.me()
   live trailer = await Server.trailers.one(id)
+  live its_jobs = await Server.jobs.of_trailer(id)
   live details = @trailer.details
 
   <title>{@details.number}</title>
@@ -26,6 +29,7 @@ view TrailerScreen(id: Text) at "/trailers/{id}" in Shell {
   if @trailer.retired_at is some(retired_at) {
     <p class="alert">"This trailer was retired on {when(retired_at)}."</p>
   }
+  <TrailerJobs trailer_id={id} shown={@its_jobs} may_manage={@me.may_manage}/>
 }
 
 view Odometer(total_km: Int) {

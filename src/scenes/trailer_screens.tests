@@ -52,3 +52,35 @@ test "the fleet shows each trailer's distance and its next job" {
     expect tab.name_of(css(".odometer")) == "1,820 km in all" and not tab.is_visible("Retire")
   })
 }
+
+test "the manager sets a job for two trailers, then changes and removes one of them" {
+  play(() => {
+    yard = open_depot()
+    _ = yard.drive(1_500, -50, -30, [yard.t1])
+    tab = yard.manager.open_tab("/trailers/{yard.t1}")
+    tab.click("Set a job")
+    tab.type("Job", "Brakes")
+    tab.type("Repeat every (km)", "8000")
+    tab.type("Last done", "2027-02-01T08:00")
+    tab.type("Extra km since then", "500")
+    tab.click("Set the same job for other trailers")
+    tab.click("T3")
+    tab.click("Set job")
+    expect tab.texts(css(".job span"))
+      == ["6,000 km to go", "2,000 of 8,000 km", "Last done 1 Feb 2027"]
+    expect tab.attribute(css(".fill-fine"), "style") == "width: 25%;"
+
+    tab.click("More for Brakes")
+    tab.click("Edit job")
+    tab.type("Repeat every (km)", "1900")
+    tab.click("Save")
+    expect tab.texts(css(".job .badge.danger")) == ["100 km over"]
+    expect tab.attribute(css(".fill-due"), "style") == "width: 100%;"
+
+    tab.click("More for Brakes")
+    tab.click("Remove job")
+    tab.click("Remove it")
+    expect tab.is_visible("No jobs are set for this trailer, so nothing will ever fall due.")
+    expect yard.job(yard.t3, "Brakes").wear.km_left() == 7_500
+  })
+}

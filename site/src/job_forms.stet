@@ -1,0 +1,102 @@
+// Setting a repeating job, and changing one.
+import editing { Draft }
+import widgets/dialog { AlertDialog }
+import ../../share/schedule { Schedule }
+import ../../src/jobs { ShownJob }
+import ../../src/journeys
+import ./layout { Field }
+
+pub view NewJobDialog(trailer_id: Text, on.close) {
+  var draft = Draft<Schedule>.blank()
+
+  <AlertDialog aria-label="New job" on.close={on.close()}>
+    <form
+      edits={edit @draft}
+      key={trailer_id}
+      on.submit={
+        await Server.jobs.add(form)
+        on.close()
+      }
+    >
+      <h2>"New repeating job"</h2>
+      <input type="hidden" name="trailer_ids" value={trailer_id}/>
+      <ScheduleFields draft={edit @draft} shows_start={true}/>
+      <OtherTrailers trailer_id={trailer_id}/>
+      <footer>
+        <button type="button" on.click={on.close()}>"Cancel"</button>
+        <button class="primary">"Set job"</button>
+      </footer>
+    </form>
+  </AlertDialog>
+}
+
+view OtherTrailers(trailer_id: Str) {
+  live fleet = Server.journeys.trailer_choices()
+
+  others =
+    (@fleet else return).filter(trailer => trailer.id != trailer_id and not trailer.is_retired)
+
+  if not others.is_empty() {
+    <details>
+      <summary>"Set the same job for other trailers"</summary>
+      <div class="ticks">
+        for trailer in others {
+          <label class="tick">
+            <input
+              type="checkbox"
+              name="trailer_ids"
+              aria-label={trailer.number}
+              value={trailer.id}
+            />
+            <span><b>{trailer.number}</b><small>{trailer.kind.label}</small></span>
+          </label>
+        }
+      </div>
+    </details>
+  }
+}
+
+pub view EditJobDialog(job: ShownJob, on.close) {
+  var draft = Draft.of(job.schedule)
+
+  <AlertDialog aria-label="Change a job" on.close={on.close()}>
+    <form
+      edits={edit @draft}
+      key={job.id}
+      on.submit={
+        await Server.jobs.update(job.id, form)
+        on.close()
+      }
+    >
+      <h2>"Change a job on {job.trailer.number}"</h2>
+
+      // Once a job has been signed off, its count goes from there.
+      <ScheduleFields draft={edit @draft} shows_start={job.card.last_service_id is none}/>
+      <footer>
+        <button type="button" on.click={on.close()}>"Cancel"</button>
+        <button class="primary">"Save"</button>
+      </footer>
+    </form>
+  </AlertDialog>
+}
+
+view ScheduleFields(edit draft: Draft<Schedule>, shows_start: Bool) {
+  <Field label="Job" placeholder="Grease and inspect" value={edit @draft.title} required autofocus/>
+  <Field label="Repeat every (km)" value={edit @draft.every_km} inputmode="numeric" required/>
+  if shows_start {
+    <Field
+      label="Last done"
+      hint="Every trip since then counts, even one that's logged later."
+      type="datetime-local"
+      value={edit @draft.last_done}
+      required
+    />
+    <Field
+      label="Extra km since then"
+      hint="Any distance on trips that will never be logged here."
+      value={edit @draft.unlogged_km}
+      inputmode="numeric"
+      required
+    />
+  }
+}
