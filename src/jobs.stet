@@ -48,8 +48,14 @@ pub fn show(db: State, actor: Actor, status: JobStatus) -> ShownJob {
     last_done: start.at,
     wear,
     claimed: job.claimed.map(stamp => account.signature(db, stamp)),
-    actions: JobAction.all.filter(action => actor.may_work_on(job, action)),
+    actions: JobAction.all.filter(
+      action => actor.may_work_on(job, action) and not is_retired(db, job)
+    ),
   }
+}
+
+pub fn is_retired(db: State, job: Job) -> Bool {
+  db.trailers.get(job.trailer_id)?.retired_at is not none
 }
 
 export query of_trailer(user: User, db: State, trailer_id: Text) -> List<ShownJob> {

@@ -1,4 +1,5 @@
 import server/scenarios { wait }
+import ./board
 import ./depot { open_depot }
 import ./main { play }
 
@@ -34,5 +35,20 @@ test "a trailer isn't retired while a mechanic is working on it" {
     yard.claim_job(yard.t1, "Brakes")
     expect yard.manager.send(Server.trailers.set_retired(yard.t1, true)) fails e
       and e.message.contains("Mick has claimed")
+  })
+}
+
+test "a retired trailer's jobs leave the board and can't be claimed, until it's brought back" {
+  play(() => {
+    yard = open_depot()
+    yard.set_job(yard.t1, "Brakes", 1_000)
+    _ = yard.drive(1_200, -20, -2, [yard.t1])
+    yard.manager.send(Server.trailers.set_retired(yard.t1, true))
+    expect yard.mick.send(Server.board.current()).entries.is_empty()
+    expect yard.job(yard.t1, "Brakes").actions.is_empty()
+    expect yard.claim_job(yard.t1, "Brakes") fails e
+      and e.message == "That trailer has been retired."
+    yard.manager.send(Server.trailers.set_retired(yard.t1, false))
+    expect yard.mick.send(Server.board.current()).entries.map(entry => entry.lane) == [:due]
   })
 }

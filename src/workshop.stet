@@ -16,6 +16,7 @@ export mutation claim_job(_user: User, edit db: State, edit tx: Tx, seen: Seen<J
     jobs.card(db, id, job),
     message: "That job has just been signed off or changed. Have another look.",
   )
+  if jobs.is_retired(db, job) { fail calls.invalid("That trailer has been retired.") }
   job.claimed = state.stamp(tx)
   db.jobs.put(id, job)
 }

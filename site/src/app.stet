@@ -1,7 +1,9 @@
 // The page. Each screen is a view with an address. To add one, write it in a file of its own and
 // import that file here.
 import calls { CallError }
+import router
 import site
+import ../../src/account
 import ./layout { Layout }
 import ./account_screen
 import ./people_screen
@@ -12,9 +14,19 @@ import ./trailers_screen
 import ./trip_forms
 import ./trip_screen
 import ./trips_screen
+import ./workshop_screen
 
 // The page's settings, which an ordinary app leaves as they are.
 const config = site.Config {}
+
+// Each person starts where most of their work is.
+view Home() at "/" in Layout {
+  live me = await Server.account.me()
+
+  task redirect {
+    if @me.may_repair { router.replace("/workshop") } else { router.replace("/trips") }
+  }
+}
 
 // This takes a screen's place if there's no such address, or if a query that the screen awaits is
 // refused.

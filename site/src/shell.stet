@@ -17,7 +17,12 @@ pub view Shell(children: view()) in Layout {
     <header class="dark">
       <a class="brand" href="/"><Icon name={icons.truck}/>"Miles Behind the Truck"</a>
       <nav>
-        <a href="/" aria-current={current("trailers")}><Icon name={icons.container}/>"Trailers"</a>
+        <a href="/workshop" aria-current={current("workshop")}>
+          <Icon name={icons.wrench}/>"Workshop"
+        </a>
+        <a href="/trailers" aria-current={current("trailers")}>
+          <Icon name={icons.container}/>"Trailers"
+        </a>
         <a href="/trips" aria-current={current("trips")}><Icon name={icons.route}/>"Trips"</a>
         if @me.may_manage {
           <a href="/people" aria-current={current("people")}><Icon name={icons.users}/>"People"</a>

@@ -9,7 +9,7 @@ import ./shell { Shell }
 import ./trailer_forms { NewTrailerDialog }
 import ./wording { km, km_to_go }
 
-view TrailersScreen() at "/" in Shell {
+view TrailersScreen() at "/trailers" in Shell {
   live me = await Server.account.me()
   live fleet = await Server.trailers.list()
   live kinds = Kind.all.map(it => FilterOption { value: it.name, label: it.label })

@@ -7,7 +7,7 @@ with scenarios, test_tabs
 
 test "the manager adds a trailer, edits it, retires it and brings it back" {
   play(() => {
-    tab = open_depot().manager.open_tab("/")
+    tab = open_depot().manager.open_tab("/trailers")
     tab.click("Add a trailer")
     tab.type("Fleet number", "F7")
     tab.type("Kind of trailer", "Fridge van")
@@ -40,7 +40,7 @@ test "the fleet shows each trailer's distance and its next job" {
     yard.set_job(yard.t3, "Grease", 2_000)
     _ = yard.drive(1_500, -50, -30, [yard.t1, yard.t2])
     _ = yard.drive(320, -30, -25, [yard.t2])
-    tab = yard.mick.open_tab("/")
+    tab = yard.mick.open_tab("/trailers")
     expect tab.texts(css("tbody td")).chunks(6).map(row => row.join("|")) == [
       "T1|Flat top|Job due|Brakes|500 km over|1,500 km",
       "T2|Flat top|Coming up|Grease|180 km to go|1,820 km",

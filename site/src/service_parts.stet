@@ -1,0 +1,37 @@
+// A sign-off, as it's listed in the workshop and in a trailer's history.
+import widgets/dialog
+import ../../src/services { ShownService }
+
+pub view ServiceText(service: ShownService) {
+  <div>
+    <b class.struck-out={service.struck_out is not none}>{service.title}</b>
+    if service.struck_out is some(struck) {
+      " " <span class="badge">"Struck out by {struck.name}"</span>
+    }
+    if not service.note.is_blank() { <small>{service.note}</small> }
+  </div>
+}
+
+pub view StrikeOutService(service: ShownService) {
+  live name = "{service.title} on {service.trailer.number}"
+
+  if service.may_strike_out {
+    <button
+      class="ghost small"
+      aria-label="Strike out {@name}"
+      on.click={
+        detail = "The job will count as if this service had never been done. This can't be undone."
+        if await dialog.confirm(
+          "Strike out {@name}?",
+          detail: detail,
+          accept: "Strike it out",
+          is_destructive: true,
+        ) {
+          await Server.services.strike_out(service.id)
+        }
+      }
+    >
+      "Strike out"
+    </button>
+  }
+}

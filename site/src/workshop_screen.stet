@@ -1,0 +1,95 @@
+// The board where mechanics pick up their work.
+import icons { Icon }
+import ../../src/account
+import ../../src/board { Board, BoardJob, Lane }
+import ../../src/services { ShownService }
+import ./job_tile { JobTile }
+import ./plates { PlateLink }
+import ./service_parts { ServiceText, StrikeOutService }
+import ./shell { Shell }
+import ./wording { when }
+import ./work_buttons { WorkButtons }
+
+view WorkshopScreen() at "/workshop" in Shell {
+  live me = await Server.account.me()
+  live current = await Server.board.current()
+  live recent = await Server.services.recent()
+
+  <title>"Workshop"</title>
+  <header>
+    <hgroup>
+      <h1>"Workshop"</h1><p>"Jobs come onto the board as the trailers run up their distance."</p>
+    </hgroup>
+  </header>
+  if @current.job_count == 0 {
+    <GettingStarted board={@current} may_manage={@me.may_manage}/>
+  } else {
+    <div class="lanes">
+      for lane in Lane.all {
+        <BoardLane lane={lane} entries={@current.entries.filter(entry => entry.lane == lane)}/>
+      }
+    </div>
+  }
+  if not @recent.is_empty() { <RecentServices recent={@recent}/> }
+}
+
+table heading(lane: Lane) -> Str {
+  :due       => "Due now"
+  :coming_up => "Coming up"
+  :claimed   => "In the workshop"
+}
+
+table when_empty(lane: Lane) -> Str {
+  :due       => "No job is waiting."
+  :coming_up => "Nothing is close to due."
+  :claimed   => "Nobody has claimed a job."
+}
+
+view BoardLane(lane: Lane, entries: [BoardJob]) {
+  <div class="lane lane-{lane.name}">
+    <h2>"{heading(lane)} " <span class="tally">"{entries.size}"</span></h2>
+    if entries.is_empty() { <p class="muted">{when_empty(lane)}</p> }
+    <ul class="tiles">
+      for entry in entries key entry.job.id {
+        <JobTile job={entry.job} shows_trailer={true}>
+          <div class="tile-buttons"><WorkButtons job={entry.job}/></div>
+        </JobTile>
+      }
+    </ul>
+  </div>
+}
+
+view GettingStarted(board: Board, may_manage: Bool) {
+  <div class="empty">
+    <Icon name={icons.wrench}/>
+    <h2>"No jobs have been set yet"</h2>
+    if not may_manage {
+      <p>"The workshop manager sets each trailer's repeating jobs."</p>
+    } else if board.trailer_count == 0 {
+      <p>
+        "Add your trailers and set their repeating jobs. Then invite your drivers and mechanics."
+      </p>
+    } else {
+      <p>"Open a trailer, and say how far it may run between jobs."</p>
+    }
+    if may_manage {
+      <a class="button primary" href="/trailers">"Go to the trailers"</a>
+    }
+  </div>
+}
+
+view RecentServices(recent: [ShownService]) {
+  <section>
+    <h2>"Latest sign-offs"</h2>
+    <ul class="list">
+      for service in recent {
+        <li>
+          <PlateLink trailer={service.trailer}/>
+          <ServiceText service={service}/>
+          <StrikeOutService service={service}/>
+          <span class="muted">"{service.mechanic}, {when(service.done_at)}"</span>
+        </li>
+      }
+    </ul>
+  </section>
+}
