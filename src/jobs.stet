@@ -73,6 +73,8 @@ export mutation add(
   access.writer(tx).permit(:manage)
   if trailer_ids.is_empty() { fail journeys.trailer_refusal("Tick at least one trailer.") }
   for trailer_id in trailer_ids {
+    invariant every id: Text { db.jobs.row(id)?.claimed == (old db).jobs.row(id)?.claimed }
+
     _ = access.trailer(db, trailer_id)
     (id, job) = (tx.new_id(), Job { trailer_id, schedule })
     check_schedule(db, tx.now, id, job)
