@@ -33,3 +33,7 @@ fieldset[name=code] { display: contents }
 .tiles { display: grid; grid-template-columns: repeat(auto-fill, minmax(min(19rem, 100%), 1fr)); gap: .75rem; padding: 0; list-style: none }
 .tile-buttons { display: flex; flex-wrap: wrap; align-items: center; justify-content: end; gap: .4rem; margin-top: auto }
 .tiles:not(:has(li)), .tile-buttons:not(:has(*)) { display: none }
+
+.event { display: flex; align-items: center; gap: .6rem }
+.event > svg { flex: none; color: var(--muted-foreground) }
+tr:has(.serviced) { --row-background: color-mix(in srgb, var(--road-paint) 12%, var(--background)) }

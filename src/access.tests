@@ -35,7 +35,7 @@ test "only a manager can tell what someone's email address is" with scenarios {
 const beyond_reading = """
   /_calls/* except /_calls/account/* /_calls/reset/* /_calls/session /_calls/sign_out
   /_calls/trailers/list /_calls/trip_log/* /_calls/journeys/* /_calls/jobs/of_trailer
-  /_calls/services/recent /_calls/trailers/one /_calls/board/*
+  /_calls/services/recent /_calls/trailers/one /_calls/board/* /_calls/history/*
   """
 
 const not_for_drivers = "{beyond_reading} /_calls/trips/*"

@@ -75,10 +75,11 @@ pub data Service {
   struck_out: Stamp? = none,
 }
 
-pub data ServiceIndexes { job: store.Index<(Text, Moment)> }
+pub data ServiceIndexes { trailer: store.Index<Text>, job: store.Index<(Text, Moment)> }
 
 pub ServiceIndexes is store.Indexes<Text, Service> {
   fn add_keys(edit self, _id: Text, service: Service) {
+    @trailer.add(service.trailer_id)
     if service.struck_out is none { @job.add((service.job_id, service.done_at)) }
   }
 }

@@ -39,7 +39,7 @@ export query list(user: User, db: State, query: Query, only_mine: Bool) -> Serve
   ServerPage { rows: page.rows.map(id => listed(db, id)), total: page.total, query: page.query }
 }
 
-fn listed(db: State, id: Str) -> ListedTrip {
+pub fn listed(db: State, id: Str) -> ListedTrip {
   trip = db.trips.get(id) else panic("an index has only saved trips")
   ListedTrip {
     id,

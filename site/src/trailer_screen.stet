@@ -1,17 +1,25 @@
-// One trailer.
+// One trailer, with its jobs and its history.
+import extra/data_table { Query }
 import widgets/dialog
 import ../../src/account
+import ../../src/history
 import ../../src/jobs
 import ../../src/trailers { ShownTrailer }
 import ./shell { Shell }
 import ./trailer_forms { EditTrailerDialog }
+import ./trailer_history { TrailerHistory }
 import ./trailer_jobs { TrailerJobs }
 import ./wording { km, when }
 
-view TrailerScreen(id: Text) at "/trailers/{id}" in Shell {
+view TrailerScreen(
+  id: Text,
+  edit page: Int = 1,
+  edit page_size: Int = 25,
+) at "/trailers/{id}" in Shell {
   live me = await Server.account.me()
   live trailer = await Server.trailers.one(id)
   live its_jobs = await Server.jobs.of_trailer(id)
+  live past = await Server.history.of_trailer(id, Query { page: @page, page_size: @page_size })
   live details = @trailer.details
 
   <title>{@details.number}</title>
@@ -30,6 +38,7 @@ view TrailerScreen(id: Text) at "/trailers/{id}" in Shell {
     <p class="alert">"This trailer was retired on {when(retired_at)}."</p>
   }
   <TrailerJobs trailer_id={id} shown={@its_jobs} may_manage={@me.may_manage}/>
+  <TrailerHistory found={@past} on.query={(@page, @page_size) = (value.page, value.page_size)}/>
 }
 
 view Odometer(total_km: Int) {

@@ -1,7 +1,9 @@
 import test_tabs { css }
 import server/scenarios
+import ../../share/trailer_details { TrailerDetails }
 import ../depot { add_trailer, open_depot }
 import ../main { play }
+import ../trailers
 
 with scenarios, test_tabs
 
@@ -82,5 +84,29 @@ test "the manager sets a job for two trailers, then changes and removes one of t
     tab.click("Remove it")
     expect tab.is_visible("No jobs are set for this trailer, so nothing will ever fall due.")
     expect yard.job(yard.t3, "Brakes").wear.km_left() == 7_500
+  })
+}
+
+test "a trailer's history puts trips that were entered late on their own side of a service" {
+  play(() => {
+    yard = open_depot()
+    id = yard.manager.send(Server.trailers.add(TrailerDetails {
+      number: "F7",
+      starting_km: 50_000,
+    }))
+
+    yard.set_job(id, "Brakes", 8_000)
+    yard.service(id, "Brakes", -24)
+    _ = yard.drive(300, -10, -5, [id])
+    _ = yard.drive(1_500, -50, -24, [id, yard.t1])
+    _ = yard.drive(77, -9, -8, [yard.t1])
+    tab = yard.dan.open_tab("/trailers/{id}")
+    expect tab.texts(css("tbody td")).chunks(5).map(row => row.join("|")) == [
+      "Alice Springs to Darwin|1 Mar 2027, 4:00 am|Dee|+300 km|51,800 km",
+      "Brakes|28 Feb 2027, 9:00 am|Mick||51,500 km",
+      "Alice Springs to Darwin|28 Feb 2027, 9:00 am|Dee|+1,500 km|51,500 km",
+    ]
+    expect tab.name_of(css(".odometer")) == "51,800 km in all" and tab.is_visible("300 of 8,000 km")
+    expect tab.count(css(".job button")) == 0 and not tab.is_visible("Set a job")
   })
 }
