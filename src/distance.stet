@@ -11,7 +11,7 @@ pub fn km_since(trips: [Journey], trailer_id: Str, moment: Moment) -> Int {
   trips.sum(trip => if trip.arrival > moment { km_on(trip, trailer_id) } else { 0 })
 }
 
-fn km_on(trip: Journey, trailer_id: Str) -> Int {
+pub fn km_on(trip: Journey, trailer_id: Str) -> Int {
   if trip.trailer_ids.has(trailer_id) { trip.km } else { 0 }
 }
 

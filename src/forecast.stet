@@ -1,0 +1,146 @@
+// What a planned trip would do to each trailer's jobs. Nothing here reads the store.
+import ../share/journey { Journey, TripKm }
+import ../share/schedule { Wear }
+import ../share/trailer_details { Kind }
+import ./distance
+import ./journeys { TrailerTag }
+
+// As much of a trip as a forecast needs. It may have no trailers yet.
+pub data Proposal { km: TripKm, departure: Moment, arrival: Moment, trailer_ids: List<Text> }
+
+pub data JobWear { id: Text, title: Text, last_done: Moment, wear: Wear, is_claimed: Bool }
+pub data Candidate { trailer: TrailerTag, kind: Kind, is_retired: Bool, jobs: List<JobWear> }
+
+// `after_km` is how far into the trip the job falls due, or 0 if it's due before the trip leaves.
+pub data FallingDue { key job_id: Text, title: Text, after_km: Int }
+
+pub type Obstacle = retired | booked(route: Text) | in_workshop
+
+pub data Outlook {
+  trailer: TrailerTag,
+  kind: Kind,
+  obstacle: Obstacle?,
+  planned_km: Int,  // This is the distance of its earlier planned trips.
+  falling_due: List<FallingDue>,
+  km_left_on_arrival: Int?,  // This is none if it has no jobs.
+}
+
+pub data Forecast {
+  km: TripKm,
+  train: List<Outlook>,
+  spares: List<Outlook>,
+  ruled_out: List<Outlook>,
+}
+
+// `plans` are the other planned trips.
+pub fn forecast(fleet: [Candidate], plans: [Journey], trip: Proposal) -> Forecast {
+  claim result.train
+    == fleet.filter(it => trip.trailer_ids.has(it.trailer.id)).map(it => outlook(it, plans, trip))
+  claim result.spares
+    == fleet.filter(it => is_spare(it, plans, trip)).map(it => outlook(it, plans, trip))
+
+  train = fleet.filter(it => trip.trailer_ids.has(it.trailer.id))
+  spares = fleet.filter(it => is_spare(it, plans, trip))
+  ruled_out = fleet.filter(it => not (it.is_retired or train.has(it) or spares.has(it)))
+  Forecast {
+    km: trip.km,
+    train: train.map(it => outlook(it, plans, trip)),
+    spares: spares.map(it => outlook(it, plans, trip)),
+    ruled_out: ruled_out.map(it => outlook(it, plans, trip)),
+  }
+}
+
+fn is_spare(candidate: Candidate, plans: [Journey], trip: Proposal) -> Bool {
+  spec id = candidate.trailer.id
+  spec is_free = not trip.trailer_ids.has(id) and is_unbooked(id, plans, trip)
+  spec is_fit = every job in candidate.jobs {
+    not job.is_claimed and run_on_arrival(job, id, plans, trip) < job.wear.every_km
+  }
+
+  claim result == (is_free and is_fit and not candidate.is_retired)
+
+  // Whatever else is planned, a spare never needs more distance than one of its jobs has left.
+  claim if result {
+    every job in candidate.jobs { job.wear.run_km + trip.km < job.wear.every_km }
+  }
+
+  not trip.trailer_ids.has(candidate.trailer.id)
+    and obstacle(candidate, plans, trip) is none
+    and candidate.jobs.all(
+      job => km_left_at(trip.departure, job, candidate.trailer.id, plans) > trip.km
+    )
+}
+
+fn outlook(candidate: Candidate, plans: [Journey], trip: Proposal) -> Outlook {
+  // Nobody sets off unwarned of a job that would fall due before they arrive.
+  claim every job in candidate.jobs {
+    if run_on_arrival(job, candidate.trailer.id, plans, trip) >= job.wear.every_km {
+      any due in result.falling_due { due.job_id == job.id }
+    }
+  }
+
+  id = candidate.trailer.id
+  ahead = candidate.jobs.map(job => FallingDue {
+    job_id: job.id,
+    title: job.title,
+    after_km: max(0, km_left_at(trip.departure, job, id, plans)),
+  })
+
+  Outlook {
+    trailer: candidate.trailer,
+    kind: candidate.kind,
+    obstacle: obstacle(candidate, plans, trip),
+    planned_km: plans.sum(plan => if plan.departure < trip.departure {
+      distance.km_on(plan, id)
+    } else {
+      0
+    }),
+    falling_due: ahead.filter(due => due.after_km <= trip.km),
+    km_left_on_arrival: ahead.map(due => due.after_km - trip.km).min(),
+  }
+}
+
+fn obstacle(candidate: Candidate, plans: [Journey], trip: Proposal) -> Obstacle? {
+  claim (result is none)
+    == (not candidate.is_retired
+      and is_unbooked(candidate.trailer.id, plans, trip)
+      and every job in candidate.jobs { not job.is_claimed })
+
+  if candidate.is_retired { return :retired }
+  for plan in plans {
+    if plan.trailer_ids.has(candidate.trailer.id) and plan.overlaps(trip.departure, trip.arrival) {
+      return :booked(plan.route())
+    }
+  }
+
+  if candidate.jobs.any(job => job.is_claimed) { :in_workshop } else { none }
+}
+
+// How far a job will be from due at `departure`, once the trips planned before then have been run.
+pub fn km_left_at(departure: Moment, job: JobWear, trailer_id: Str, plans: [Journey]) -> Int {
+  job.wear.km_left() - plans.sum(plan => {
+    counts = plan.departure < departure and plan.arrival > job.last_done
+    if counts { distance.km_on(plan, trailer_id) } else { 0 }
+  })
+}
+
+// How far the trailer will have gone since the job was last done, when this trip arrives.
+spec fn run_on_arrival(job: JobWear, trailer_id: Str, plans: [Journey], trip: Proposal) -> Int {
+  job.wear.run_km + trip.km + plans.sum(plan => {
+    if plan.trailer_ids.has(trailer_id)
+        and job.last_done < plan.arrival
+        and plan.departure < trip.departure {
+      plan.km
+    } else {
+      0
+    }
+  })
+}
+
+spec fn is_unbooked(trailer_id: Str, plans: [Journey], trip: Proposal) -> Bool {
+  every plan in plans {
+    not plan.trailer_ids.has(trailer_id)
+      or plan.arrival <= trip.departure
+      or trip.arrival <= plan.departure
+  }
+}
