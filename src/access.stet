@@ -2,6 +2,7 @@
 // themselves. Queries ask them too, so the page offers only what the server would allow.
 import calls
 import server/backend { Tx, User }
+import ../share/journey { Journey }
 import ./account
 import ./roles
 import ./roles { Role }
@@ -80,6 +81,21 @@ pub fn Actor.trip_to_change(self, db: State, id: Str) -> Trip {
 
   if trip.struck_out is not none { fail calls.invalid("That trip has been struck out.") }
   trip
+}
+
+pub fn plan(db: State, id: Str) -> Journey {
+  db.plans.get(id)?.journey
+    else fail calls.not_found("That planned trip has been logged or cancelled.")
+}
+
+pub fn Actor.plan_to_change(self, db: State, id: Str) -> Journey {
+  @permit(:drive)
+  saved = plan(db, id)
+  if not @may_act_for(saved.driver_id) {
+    fail calls.forbidden("Only its driver or the workshop manager can change a planned trip.")
+  }
+
+  saved
 }
 
 // ## The workshop

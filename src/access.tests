@@ -38,7 +38,7 @@ const beyond_reading = """
   /_calls/services/recent /_calls/trailers/one /_calls/board/* /_calls/history/*
   """
 
-const not_for_drivers = "{beyond_reading} /_calls/trips/*"
+const not_for_drivers = "{beyond_reading} /_calls/trips/* /_calls/plans/*"
 const not_for_mechanics = "{beyond_reading} /_calls/workshop/* /_calls/services/strike_out"
 
 fn set_up_users(name: Str) -> Customer {

@@ -8,6 +8,7 @@ import ../share/trailer_details { TrailerDetails }
 import ./account { signed_in }
 import ./jobs { JobCard, ShownJob }
 import ./people { invited }
+import ./plans
 import ./trailers
 import ./trips
 import ./workshop
@@ -66,6 +67,11 @@ pub fn run(
 // Has Dee log a trip, and returns its id.
 pub fn Depot.drive(self, km: Int, departure: Int, arrival: Int, trailer_ids: List<Text>) -> Text {
   @dee.send(Server.trips.log(run(@dee_id, km, departure, arrival, trailer_ids)))
+}
+
+// Has Dee plan a trip, and returns its id.
+pub fn Depot.plan(self, km: Int, departure: Int, arrival: Int, trailer_ids: List<Text>) -> Text {
+  @dee.send(Server.plans.add(run(@dee_id, km, departure, arrival, trailer_ids)))
 }
 
 // How far each trailer has gone, in the order of their numbers.

@@ -8,6 +8,7 @@ import ./history
 import ./jobs
 import ./journeys
 import ./people
+import ./plans
 import ./reset
 import ./services
 import ./state { database }
@@ -31,6 +32,7 @@ pub fn add(edit router: backend.Router) {
   jobs.add_routes(edit router)
   journeys.add_routes(edit router)
   people.add_routes(edit router)
+  plans.add_routes(edit router)
   reset.add_routes(edit router)
   services.add_routes(edit router)
   trailers.add_routes(edit router)

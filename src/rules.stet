@@ -129,3 +129,33 @@ pub fn sign_offs_stand(before: State, after: State, tx: Tx) -> Bool {
       and (is_manager(tx) or (is_in_workshop(tx) and was.signed.by_id == tx.user_id))
   })
 }
+
+// ## Plans
+
+pub fn drivers_change_only_own_plans(before: State, after: State, tx: Tx) -> Bool {
+  after.plans.all_old_rows(before.plans, plan => drives_or_manages(tx, plan.journey.driver_id))
+    and after.plans.all_new_values(
+      before.plans,
+      plan => plan.journey.driver_id,
+      id => drives_or_manages(tx, id),
+    )
+}
+
+pub fn plans_have_their_trailers(before: State, after: State) -> Bool {
+  after.plans.all_new_values(
+    before.plans,
+    plan => plan.journey,
+    run => {
+      run.trailer_ids.all(id => after.trailers.has(id) and count_plans_during(after, id, run) == 1)
+    },
+  )
+}
+
+fn count_plans_during(db: State, trailer_id: Str, run: Journey) -> Int {
+  db.plans.all().values().count(plan => {
+    other = plan.journey
+    other.trailer_ids.has(trailer_id)
+      and other.departure < run.arrival
+      and run.departure < other.arrival
+  })
+}

@@ -4,7 +4,7 @@ import server/saved_state
 import ../share/schedule { Schedule }
 import ../share/trailer_details { TrailerDetails }
 import ./depot { hour, run }
-import ./state { Correction, Job, Service, Stamp, Trailer, Trip }
+import ./state { Correction, Job, Plan, Service, Stamp, Trailer, Trip }
 
 table Person | role: Role {
   dee        | :driver
@@ -20,6 +20,10 @@ fn trailer(number: Str) -> Trailer { Trailer { details: TrailerDetails { number 
 
 fn trip(driver: Person, departure: Int, arrival: Int, trailer_id: Str = "t1") -> Trip {
   Trip { journey: run(driver.name, 500, departure, arrival, [trailer_id]), logged: by(driver) }
+}
+
+fn plan(driver: Person, departure: Int, arrival: Int, trailer_id: Str = "t1") -> Plan {
+  Plan { journey: run(driver.name, 500, departure, arrival, [trailer_id]) }
 }
 
 fn job(title: Str, every_km: Int = 1_000) -> Job {
@@ -43,6 +47,7 @@ fn sample_state() -> State {
   var db = State {}
   db.trailers.insert("t1", trailer("T1"))
   db.trips.insert("dee's", trip(:dee, -20, -10))
+  db.plans.insert("dee's", plan(:dee, 10, 20))
   db.jobs.insert("free", job("Grease"))
   db.jobs.insert("mick's", brakes_claimed_by(:mick))
   db.services.insert("mo's", service(:mo, "free", -5))
@@ -156,4 +161,15 @@ test "a sign-off is never edited or erased, and only its mechanic or a manager s
     ..struck_out,
     note: "New",
   }))
+}
+
+test "a driver changes only their own plans" {
+  expect who_may(db => db.plans.put("new", plan(:dan, 20, 30))) == [:dan, :boss]
+  expect who_may(db => db.plans.put("dee's", plan(:dan, 10, 20))) == [:boss]
+  expect who_may(db => db.plans.remove("dee's")) == [:dee, :boss]
+}
+
+test "a plan's trailers exist, and are booked on no other at the time" {
+  expect who_may(db => db.plans.put("new", plan(:dan, 19, 30))).is_empty()
+  expect who_may(db => db.plans.put("new", plan(:dan, 20, 30, "missing"))).is_empty()
 }

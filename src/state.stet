@@ -84,6 +84,8 @@ pub ServiceIndexes is store.Indexes<Text, Service> {
   }
 }
 
+pub data Plan { journey: Journey } where journey.departure < journey.arrival
+
 // Everyone who can sign in may see all of these rows. Each table is keyed by id.
 pub type State {
   pub names: store.Table<Text, UserName> = store.Table(),
@@ -91,6 +93,9 @@ pub type State {
   pub trips: store.Table<Text, Trip, store.InMemory, TripIndexes> = store.Table(),
   pub jobs: store.Table<Text, Job, store.InMemory, JobIndexes> = store.Table(),
   pub services: store.Table<Text, Service, store.InMemory, ServiceIndexes> = store.Table(),
+
+  // A plan goes once it's logged or cancelled, so there are few enough to need no index.
+  pub plans: store.Table<Text, Plan> = store.Table(),
 }
 
 pub State is store.Tables
@@ -113,7 +118,7 @@ pub State is saved_state.Stored {
 
   fn rules(before: State, after: State, edit tx: saved_state.Tx) {
     // A new table won't compile until it's listed here, as a reminder to give it rules.
-    State { names: _, trailers: _, trips: _, jobs: _, services: _ } = after
+    State { names: _, trailers: _, trips: _, jobs: _, services: _, plans: _ } = after
 
     kept_names = tx.keeps_rule(
       "only a manager names someone else",
@@ -164,12 +169,22 @@ pub State is saved_state.Stored {
       rules.sign_offs_stand(before, after, tx),
     )
     proved require kept_services
+
+    kept_own_plans = tx.keeps_rule(
+      "a driver changes only their own plans",
+      rules.drivers_change_only_own_plans(before, after, tx),
+    )
+    proved require kept_own_plans
   }
 
   fn invariants(before: State, after: State, edit checks: saved_state.Checks) {
     checks.guard_rule(
       "a trip's trailers exist, and are on no other trip at the time",
       rules.trips_have_their_trailers(before, after),
+    )
+    checks.guard_rule(
+      "a plan's trailers exist, and are booked on no other at the time",
+      rules.plans_have_their_trailers(before, after),
     )
   }
 }

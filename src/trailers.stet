@@ -104,6 +104,10 @@ export mutation set_retired(_user: User, edit db: State, edit tx: Tx, id: Text, 
 }
 
 fn check_is_unneeded(db: State, id: Str) {
+  if db.plans.all().values().first_where(plan => plan.journey.trailer_ids.has(id)) is some(plan) {
+    fail calls.invalid("It's booked from {plan.journey.route()}. Take it off that plan first.")
+  }
+
   for row in db.jobs.all_with_key(it => it.trailer, id) { jobs.check_is_unclaimed(db, row.value()) }
 }
 

@@ -8,6 +8,10 @@ import ./journeys
 import ./state { Correction, State, Trip }
 
 export mutation log(_user: User, edit db: State, edit tx: Tx, run: Journey) -> Text {
+  add_to_log(edit db, edit tx, run)
+}
+
+pub fn add_to_log(edit db: State, edit tx: Tx, run: Journey) -> Text {
   access.permit_driver(tx, run.driver_id)
   id = tx.new_id()
   check_was_driven(db, tx.now, id, run)

@@ -1,0 +1,82 @@
+// Planning a trip, changing the plan, and logging it once it has been driven.
+import calls { Edit, Seen }
+import server/backend { Tx, User }
+import ../share/journey { Journey }
+import ./access
+import ./account
+import ./journeys
+import ./state { Plan, State }
+import ./trips
+
+export mutation add(_user: User, edit db: State, edit tx: Tx, run: Journey) -> Text {
+  access.permit_driver(tx, run.driver_id)
+  id = tx.new_id()
+  check_can_be_booked(db, id, run)
+  check_is_ahead(run, tx.now)
+  db.plans.insert(id, Plan { journey: run })
+  id
+}
+
+export mutation update(
+  _user: User,
+  edit db: State,
+  edit tx: Tx,
+  id: Text,
+  change: Edit<Journey>,
+) -> Journey {
+  saved = access.writer(tx).plan_to_change(db, id)
+  run = change.over(saved)
+  access.permit_driver(tx, run.driver_id, present_driver: saved.driver_id)
+  check_can_be_booked(db, id, run)
+  if run.arrival != saved.arrival { check_is_ahead(run, tx.now) }
+  db.plans.put(id, Plan { journey: run })
+  run
+}
+
+export mutation cancel(_user: User, edit db: State, edit tx: Tx, id: Text, seen: Seen<Journey>) {
+  seen.check_unchanged(access.writer(tx).plan_to_change(db, id))
+  db.plans.remove(id)
+}
+
+// `run` is the trip as it really went. The plan goes in the same change, so that its distance is
+// never counted as both planned and driven.
+export mutation log_as_driven(
+  _user: User,
+  edit db: State,
+  edit tx: Tx,
+  id: Text,
+  run: Journey,
+) -> Text {
+  _ = access.writer(tx).plan_to_change(db, id)
+  db.plans.remove(id)
+  trips.add_to_log(edit db, edit tx, run)
+}
+
+fn check_is_ahead(run: Journey, now: Moment) {
+  if run.arrival <= now {
+    fail calls.invalid(
+      "That time has passed. If the trip has been driven, log it instead.",
+      field: "arrival",
+    )
+  }
+}
+
+fn check_can_be_booked(db: State, id: Str, run: Journey) {
+  journeys.check_is_possible(db, run)
+  for row in db.plans.all() {
+    other = row.value().journey
+    if row.key() == id or not other.overlaps(run.departure, run.arrival) { continue }
+    taken_id = run.trailer_ids.first_where(it => other.trailer_ids.has(it)) else continue
+    (number, driver) = (journeys.number_of(db, taken_id), account.name_of(db, other.driver_id))
+    fail journeys.trailer_refusal(
+      "{number} is booked on {driver}'s trip from {other.route()} at that time."
+    )
+  }
+
+  for trailer_id in run.trailer_ids {
+    trailer = access.trailer(db, trailer_id)
+    if trailer.retired_at is not none {
+      fail journeys.trailer_refusal("{trailer.details.number} has been retired.")
+    }
+  }
+}
