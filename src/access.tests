@@ -36,6 +36,7 @@ const beyond_reading = """
   /_calls/* except /_calls/account/* /_calls/reset/* /_calls/session /_calls/sign_out
   /_calls/trailers/list /_calls/trip_log/* /_calls/journeys/* /_calls/jobs/of_trailer
   /_calls/services/recent /_calls/trailers/one /_calls/board/* /_calls/history/*
+  /_calls/outlooks/*
   """
 
 const not_for_drivers = "{beyond_reading} /_calls/trips/* /_calls/plans/*"

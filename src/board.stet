@@ -1,6 +1,9 @@
 // The workshop's board, which hands out the jobs that distance has brought round.
 import server/backend { User }
+import ../share/journey { Journey }
 import ./access
+import ./forecast
+import ./outlooks
 import ./jobs
 import ./jobs { ShownJob }
 import ./state { State }
@@ -9,7 +12,10 @@ import ./upkeep { JobStatus }
 
 pub type Lane = due | coming_up | claimed
 
-pub data BoardJob { lane: Lane, job: ShownJob }
+// The first planned trip that a job wouldn't last through.
+pub data NeededFor { plan_id: Text, destination: Text, departure: Moment }
+
+pub data BoardJob { lane: Lane, job: ShownJob, needed_for: NeededFor? }
 
 // The counts include what isn't on the board, so that the page can tell a new fleet from one that's
 // up to date.
@@ -18,13 +24,19 @@ pub data Board { entries: List<BoardJob> = [], trailer_count: Int = 0, job_count
 // The jobs with the least distance left come first.
 export query current(user: User, db: State) -> Board {
   var board = Board {}
+  plans = outlooks.plans_in_order(db)
   for row in db.trailers.all() {
     if row.value().retired_at is not none { continue }
     board.trailer_count += 1
     for status in upkeep.jobs_of(db, row.key()) {
       board.job_count += 1
-      lane = lane_of(status) else continue
-      board.entries.push(BoardJob { lane, job: jobs.show(db, access.reader(user), status) })
+      needed_for = first_need(status, plans)
+      lane = lane_of(status, needed_for is not none) else continue
+      board.entries.push(BoardJob {
+        lane,
+        job: jobs.show(db, access.reader(user), status),
+        needed_for,
+      })
     }
   }
 
@@ -32,13 +44,28 @@ export query current(user: User, db: State) -> Board {
   board
 }
 
-fn lane_of(status: JobStatus) -> Lane? {
+fn first_need(status: JobStatus, plans: Map<Text, Journey>) -> NeededFor? {
+  (trailer_id, job) = (status.job.trailer_id, outlooks.job_wear(status))
+  var earlier = List<Journey>()
+  for plan_id, plan in plans {
+    if not plan.trailer_ids.has(trailer_id) { continue }
+    if forecast.km_left_at(plan.departure, job, trailer_id, earlier) <= plan.km {
+      return NeededFor { plan_id, destination: plan.destination, departure: plan.departure }
+    }
+
+    earlier.push(plan)
+  }
+
+  none
+}
+
+fn lane_of(status: JobStatus, is_needed: Bool) -> Lane? {
   claim if status.wear.run_km >= status.wear.every_km { result is some(:due | :claimed) }
 
   if status.job.claimed is not none { return :claimed }
   match status.wear.urgency() {
     :due => :due
     :soon => :coming_up
-    :fine => none
+    :fine => if is_needed { :coming_up } else { none }
   }
 }

@@ -5,6 +5,7 @@ import ../share/journey { Journey }
 import ./access
 import ./account
 import ./journeys
+import ./outlooks
 import ./state { Plan, State }
 import ./trips
 
@@ -31,6 +32,29 @@ export mutation update(
   if run.arrival != saved.arrival { check_is_ahead(run, tx.now) }
   db.plans.put(id, Plan { journey: run })
   run
+}
+
+export mutation swap(
+  _user: User,
+  edit db: State,
+  edit tx: Tx,
+  id: Text,
+  seen: Seen<Journey>,
+  trailer_id: Text,
+  spare_id: Text,
+) {
+  saved = access.writer(tx).plan_to_change(db, id)
+  seen.check_unchanged(saved)
+  if not saved.trailer_ids.has(trailer_id) {
+    fail calls.invalid("That trailer isn't on this trip.")
+  }
+
+  if outlooks.forecast_among(db, [spare_id], id, outlooks.proposal(saved)).spares.is_empty() {
+    fail calls.invalid("{journeys.number_of(db, spare_id)} is no longer a spare for this trip.")
+  }
+
+  trailer_ids = saved.trailer_ids.map(it => if it == trailer_id { spare_id } else { it })
+  db.plans.put(id, Plan { journey: Journey { ..saved, trailer_ids } })
 }
 
 export mutation cancel(_user: User, edit db: State, edit tx: Tx, id: Text, seen: Seen<Journey>) {

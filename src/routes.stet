@@ -7,6 +7,7 @@ import ./board
 import ./history
 import ./jobs
 import ./journeys
+import ./outlooks
 import ./people
 import ./plans
 import ./reset
@@ -31,6 +32,7 @@ pub fn add(edit router: backend.Router) {
   history.add_routes(edit router)
   jobs.add_routes(edit router)
   journeys.add_routes(edit router)
+  outlooks.add_routes(edit router)
   people.add_routes(edit router)
   plans.add_routes(edit router)
   reset.add_routes(edit router)
