@@ -37,3 +37,6 @@ fieldset[name=code] { display: contents }
 .event { display: flex; align-items: center; gap: .6rem }
 .event > svg { flex: none; color: var(--muted-foreground) }
 tr:has(.serviced) { --row-background: color-mix(in srgb, var(--road-paint) 12%, var(--background)) }
+
+.tiles.broad { grid-template-columns: repeat(auto-fill, minmax(min(28rem, 100%), 1fr)) }
+.tiles.single { grid-template-columns: minmax(0, 1fr) }

@@ -7,6 +7,8 @@ import ../../src/account
 import ./layout { Layout }
 import ./account_screen
 import ./people_screen
+import ./plan_screen
+import ./plans_screen
 import ./reset_screens
 import ./sign_in { SignInForm }
 import ./trailer_screen

@@ -24,6 +24,7 @@ pub view Shell(children: view()) in Layout {
           <Icon name={icons.container}/>"Trailers"
         </a>
         <a href="/trips" aria-current={current("trips")}><Icon name={icons.route}/>"Trips"</a>
+        <a href="/plans" aria-current={current("plans")}><Icon name={icons.signpost}/>"Plans"</a>
         if @me.may_manage {
           <a href="/people" aria-current={current("people")}><Icon name={icons.users}/>"People"</a>
         }

@@ -4,6 +4,7 @@
 .lane-coming_up { border-color: var(--caution) }
 .lane-claimed { border-color: var(--primary) }
 .lane > h2, .lane > p { margin: 0; padding-inline: .4rem }
+.need { display: flex; align-items: center; gap: .4rem; font-size: .9em; font-weight: 600; text-decoration: none }
 .tally { margin-inline-start: .25rem; color: var(--muted-foreground); font-weight: 400 }
 
 /* In one column, the work in hand comes first. */

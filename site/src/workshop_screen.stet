@@ -52,6 +52,11 @@ view BoardLane(lane: Lane, entries: [BoardJob]) {
     <ul class="tiles">
       for entry in entries key entry.job.id {
         <JobTile job={entry.job} shows_trailer={true}>
+          if entry.needed_for is some(need) {
+            <a class="need" href="/plans/{need.plan_id}">
+              <Icon name={icons.signpost}/>"Needed for {need.destination} by {when(need.departure)}"
+            </a>
+          }
           <div class="tile-buttons"><WorkButtons job={entry.job}/></div>
         </JobTile>
       }

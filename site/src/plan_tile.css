@@ -1,0 +1,2 @@
+.plan { display: flex; flex-direction: column; gap: .75rem; min-width: 0; padding: 1rem; margin: 0 }
+.plan h3, .plan p { margin: 0 }

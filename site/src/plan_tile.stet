@@ -1,0 +1,32 @@
+// A planned trip as a card, with its forecast in a few words.
+import ../../src/outlooks { ShownPlan }
+import ./road_train { RoadTrain }
+import ./wording { km, when }
+
+pub view PlanTile(plan: ShownPlan) {
+  run = plan.shown.journey
+  due_count = plan.forecast.train.sum(outlook => outlook.falling_due.size)
+
+  <li class="card plan">
+    <div>
+      <h3><a href="/plans/{plan.id}">{run.route()}</a></h3>
+      <p class="muted">"{when(run.departure)} · {km(run.km)} · {plan.shown.driver}"</p>
+    </div>
+    <PlannedTrain plan={plan}/>
+    <div class="row">
+      if due_count == 0 {
+        <span class="badge success">"No job falls due"</span>
+      } else {
+        <span class="badge danger">{due_count.with_noun("job falls due", "jobs fall due")}</span>
+      }
+      if plan.stage is :on_the_road { <span class="badge">"Due to have left"</span> }
+      if plan.stage is :awaiting_log { <span class="badge warning">"Waiting to be logged"</span> }
+    </div>
+  </li>
+}
+
+pub view PlannedTrain(plan: ShownPlan) {
+  troubled = plan.forecast.train.filter(outlook => not outlook.falling_due.is_empty())
+
+  <RoadTrain trailers={plan.shown.trailers} flagged={troubled.map(outlook => outlook.trailer.id)}/>
+}

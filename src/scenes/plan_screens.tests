@@ -1,0 +1,74 @@
+import test_tabs { css }
+import server/scenarios { becomes_true, wait }
+import ../depot { Depot, add_trailer, open_depot }
+import ../main { play }
+
+with scenarios, test_tabs
+
+// T1 has 600 km left on its brakes and is overdue for grease. T2 has 1,500 km left, T3 has 4,000
+// km, and T4 has no jobs.
+fn worn_depot() -> Depot {
+  yard = open_depot()
+  _ = add_trailer(yard.manager, "T4")
+  yard.set_job(yard.t1, "Brakes", 1_000)
+  yard.set_job(yard.t1, "Grease", 300)
+  yard.set_job(yard.t2, "Tyres", 1_900)
+  yard.set_job(yard.t3, "Tyres", 4_000)
+  _ = yard.drive(400, -10, -5, [yard.t1, yard.t2])
+  yard
+}
+
+test "a plan shows where each job falls due, and which spares would make it" {
+  play(() => {
+    yard = worn_depot()
+    tab = yard.dee.open_tab("/plans/{yard.plan(1_500, 20, 40, [yard.t1])}")
+    expect tab.texts(css(".falling-due li"))
+      == ["Grease is due before it leaves", "Brakes falls due 600 km in"]
+    expect tab.texts(css(".spares a")) == ["T3", "T4"]
+    expect tab.texts(css(".spares small"))
+      == ["It arrives with 2,500 km to its next job.", "It has no jobs set."]
+    tab.click("Why not the others?")
+    expect tab.texts(css(".ruled-out a, .ruled-out small"))
+      == ["T2", "Tyres falls due 1,500 km in."]
+
+    yard.service(yard.t1, "Grease", 0)
+    expect becomes_true(5s, () => tab.is_visible("Grease falls due 300 km in"))
+    expect tab.attribute(css(".clear"), "style") == "width: 20%;"
+    expect tab.attribute(css(".post:last-child"), "style") == "left: 40%;"
+  })
+}
+
+test "a driver swaps in a spare, and then cancels the plan" {
+  play(() => {
+    yard = worn_depot()
+    tab = yard.dee.open_tab("/plans/{yard.plan(1_000, 20, 40, [yard.t1, yard.t2])}")
+    expect tab.texts(css(".road .flagged")) == ["T1"]
+    tab.click("Swap T1")
+    tab.click("T3 · Flat top")
+    expect tab.texts(css(".road a")) == ["T3", "T2"] and tab.count(css(".flagged")) == 0
+    expect tab.texts(css(".spares a")) == ["T4"]
+    tab.click("Cancel plan")
+    tab.click("Cancel it")
+    expect tab.is_visible("No trips are planned.")
+  })
+}
+
+test "plans are listed as they leave, and one that's past its time still counts" {
+  play(() => {
+    yard = worn_depot()
+    later = yard.plan(900, 50, 60, [yard.t2])
+    _ = yard.plan(1_000, 1, 2, [yard.t2])
+    wait(3h)
+    tab = yard.dan.open_tab("/plans")
+    expect tab.texts(css(".plan p"))
+      == ["1 Mar 2027, 10:00 am · 1,000 km · Dee", "3 Mar 2027, 11:00 am · 900 km · Dee"]
+    expect tab.texts(css(".plan .badge"))
+      == ["No job falls due", "Waiting to be logged", "1 job falls due"]
+
+    tab.click("Workshop")
+    tab.click("Needed for Darwin by 3 Mar 2027, 11:00 am")
+    expect tab.address() == "/plans/{later}" and tab.is_visible("Tyres falls due 500 km in")
+    expect tab.is_visible("It has 1,000 km of planned trips before this one.")
+    expect tab.count(css("main button")) == 0
+  })
+}
