@@ -7,6 +7,7 @@ import ../../src/account
 import ./layout { Layout }
 import ./account_screen
 import ./people_screen
+import ./plan_forms
 import ./plan_screen
 import ./plans_screen
 import ./reset_screens

@@ -64,6 +64,8 @@ view PlanButtons(plan: ShownPlan) {
   >
     "Cancel plan"
   </button>
+  <a class="button" href="/plans/{plan.id}/edit">"Change"</a>
+  <a class="button primary" href="/plans/{plan.id}/log">"Log as driven"</a>
 }
 
 // Spares of the same kind come first, since they can carry the same load.

@@ -4,6 +4,8 @@ import router
 import widgets/toasts
 import ../../share/journey { Journey }
 import ../../src/account { Me }
+import ../../src/outlooks { ShownPlan }
+import ../../src/plans
 import ../../src/trip_log
 import ../../src/trips
 import ./journey_fields { JourneyFields }
@@ -11,11 +13,13 @@ import ./shell { Shell }
 
 view LogTripScreen() at "/trips/new" in Shell {
   live me = await Server.account.me()
+  live planned = await Server.outlooks.list()
 
   <title>"Log a trip"</title>
   <div class="form-page stack">
     <h1>"Log a trip"</h1>
     if @me.may_drive {
+      <OwnPlans me={@me} planned={@planned}/>
       <NewTripForm me={@me}/>
     } else {
       <p class="alert">"Only drivers and the workshop manager can log trips."</p>
@@ -23,18 +27,63 @@ view LogTripScreen() at "/trips/new" in Shell {
   </div>
 }
 
-// The times start blank. A default of "now" would put a trip that's entered late on the wrong side
-// of a service.
-view NewTripForm(me: Me) {
-  var draft =
-    Draft<Journey>.blank().preset((edit new) => if not me.may_manage { new.driver_id.set(me.id) })
+// A planned trip that's logged afresh would go on counting in the forecasts, so this offers those.
+view OwnPlans(me: Me, planned: [ShownPlan]) {
+  mine = planned.filter(plan => plan.shown.journey.driver_id == me.id and plan.stage is not :ahead)
+
+  for plan in mine {
+    <p class="alert">
+      <span>
+        "Is it your planned trip from {plan.shown.journey.route()}? "
+        <a href="/plans/{plan.id}/log">"Log it from the plan"</a>
+      </span>
+    </p>
+  }
+}
+
+view LogPlanScreen(id: Text) at "/plans/{id}/log" in Shell {
+  live me = await Server.account.me()
+  live plan = await Server.outlooks.one(id)
+
+  <title>"Log a planned trip"</title>
+  <div class="form-page stack">
+    <hgroup>
+      <h1>"Log a planned trip"</h1>
+      <p>"Say when it really left and arrived, and change whatever didn't go to plan."</p>
+    </hgroup>
+    if @plan.may_change {
+      <NewTripForm me={@me} plan={@plan}/>
+    } else {
+      <p class="alert">"Only its driver or the workshop manager can log this trip."</p>
+    }
+  </div>
+}
+
+// The times start blank. A default of now, or of the plan's, could put the trip on the wrong side
+// of a service without anyone noticing.
+fn start_trip(edit draft: Draft<Journey>, me: Me, plan: ShownPlan?) {
+  if not me.may_manage { draft.driver_id.set(me.id) }
+  planned = plan?.shown.journey else return
+  draft.driver_id.set(planned.driver_id)
+  draft.origin.set(planned.origin)
+  draft.destination.set(planned.destination)
+  draft.km.set(planned.km)
+  draft.trailer_ids.set(planned.trailer_ids)
+}
+
+view NewTripForm(me: Me, plan: ShownPlan? = none) {
+  var draft = Draft<Journey>.blank().preset((edit new) => start_trip(edit new, me, plan))
 
   <form
     class="card"
     edits={edit @draft}
     key={1}
     on.submit={
-      _ = await Server.trips.log(form)
+      if plan is some(driven) {
+        _ = await Server.plans.log_as_driven(driven.id, form)
+      } else {
+        _ = await Server.trips.log(form)
+      }
       form.reset()
       toasts.show("The trip is in the log.", kind: :success)
       router.push("/trips")

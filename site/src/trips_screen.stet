@@ -2,7 +2,9 @@
 import icons { Icon }
 import extra/data_table { DataTable, Query }
 import ../../src/account
+import ../../src/outlooks
 import ../../src/trip_log { ListedTrip }
+import ./plan_tile { PlanTile }
 import ./plates { Plates }
 import ./shell { Shell }
 import ./wording { km, when }
@@ -16,6 +18,8 @@ view TripsScreen(
   edit mine: Bool = false,
 ) at "/trips" in Shell {
   live me = await Server.account.me()
+  live planned = await Server.outlooks.list()
+  live my_plans = @planned.filter(plan => plan.shown.journey.driver_id == @me.id)
   live found = await Server.trip_log.list(
     Query { search: @search, filter: @filter, sort: @sort, page: @page, page_size: @page_size },
     @mine,
@@ -55,6 +59,13 @@ view TripsScreen(
       <a class="button primary" href="/trips/new"><Icon name={icons.plus}/>"Log a trip"</a>
     }
   </header>
+  if not @my_plans.is_empty() {
+    <h2>"Your next trips"</h2>
+    <ul class="tiles broad">
+      for i, plan in @my_plans if i < 2 { <PlanTile plan={plan}/> }
+    </ul>
+    <h2>"The log"</h2>
+  }
   <DataTable table={@table} label="Trips" empty="No trips have been logged yet.">
     view filters() {
       if @me.may_drive {

@@ -1,4 +1,4 @@
-import test_tabs { css }
+import test_tabs { css, role }
 import server/scenarios { becomes_true, wait }
 import ../depot { Depot, add_trailer, open_depot }
 import ../main { play }
@@ -70,5 +70,47 @@ test "plans are listed as they leave, and one that's past its time still counts"
     expect tab.address() == "/plans/{later}" and tab.is_visible("Tyres falls due 500 km in")
     expect tab.is_visible("It has 1,000 km of planned trips before this one.")
     expect tab.count(css("main button")) == 0
+  })
+}
+
+test "the forecast follows a plan as it's typed, and as it's changed" {
+  play(() => {
+    tab = worn_depot().dee.open_tab("/plans")
+    tab.click("Plan a trip")
+    tab.click("Alice Springs to Darwin")
+    tab.type("Departure", "2027-03-02T06:00")
+    tab.type("Arrival", "2027-03-03T06:00")
+    expect tab.texts(css(".spares a")) == ["T3", "T2", "T4"]
+    tab.click(role(:checkbox, "T2"))
+    expect tab.texts(css(".outlook p")) == ["It arrives with 1,100 km to its next job."]
+    tab.click("Save plan")
+
+    tab.click("Change")
+    tab.type("Distance in km", "4000")
+    expect tab.texts(css(".falling-due li, .outlook p")) == ["Tyres falls due 1,500 km in"]
+    expect tab.texts(css(".spares a")) == ["T4"]
+    tab.click("Save plan")
+    expect tab.texts(css(".facts dd"))[0] == "4,000 km" and tab.texts(css(".flagged")) == ["T2"]
+  })
+}
+
+test "a driver is led to log their planned trip from its plan, which uses the plan up" {
+  play(() => {
+    yard = worn_depot()
+    _ = yard.plan(1_000, 1, 20, [yard.t2, yard.t3])
+    wait(30h)
+    expect yard.dan.open_tab("/trips").count(css(".plan")) == 0
+    tab = yard.dee.open_tab("/trips")
+    expect tab.is_visible("Waiting to be logged")
+    tab.click("Log a trip")
+    tab.click("Log it from the plan")
+    expect tab.value("Distance in km") == "1000" and tab.value("Arrival") == ""
+    tab.type("Departure", "2027-03-01T12:00")
+    tab.type("Arrival", "2027-03-02T09:00")
+    tab.set_network(each(:ok, :lost_reply(1)))
+    tab.click("Log trip")
+    wait(45s)
+    expect tab.address() == "/trips" and tab.count(css(".plan")) == 0
+    expect yard.distances() == [400, 1_400, 1_000, 0]
   })
 }
