@@ -44,3 +44,4 @@ Plans:
 - A trip can't be planned to arrive in the past.
 - A trailer can't be retired while it's booked or has a claimed job. Once it is, its jobs leave the board, and it can only be added to trips that left before then.
 - A mechanic who is disabled, or becomes a driver, loses their claims.
+- Only a manager can change their own name, so that nobody passes as someone else.

@@ -1,6 +1,6 @@
 // Joining, signing in, and a user's own account.
-import calls
-import server/backend { Password, Session, User }
+import calls { Edit }
+import server/backend { Password, Session, Staff, Tx, User }
 import ../share/joining { anyone_may_join }
 import ./access
 import ./account_mail
@@ -38,6 +38,19 @@ export query me(user: User, db: State) -> Me {
     may_repair: actor.may(:repair),
     may_manage: actor.may(:manage),
   }
+}
+
+// The first manager starts out as "Manager". The others keep the names that they were invited by,
+// so that nobody can make their trips or sign-offs look like someone else's.
+export mutation rename(
+  _staff: Staff,
+  edit db: State,
+  edit tx: Tx,
+  change: Edit<UserName>,
+) -> UserName {
+  name = change.over(db.names.get(tx.user_id) else fail calls.not_found())
+  db.names.put(tx.user_id, name)
+  name
 }
 
 // The page calls this twice: the first call mails a code, and the second brings it. Without that, a

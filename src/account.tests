@@ -1,5 +1,5 @@
 // Scenes get their users from `joined` and `signed_in`, and from people.tests.
-import test_tabs { BrowserTab, open_tab }
+import test_tabs { BrowserTab, css, open_tab }
 import server/scenarios {
   Checkpoint, Reply, TestClient, anonymous, as_user, becomes_true, checkpoint, last_as_reply,
 }
@@ -62,5 +62,16 @@ test "nobody joins without the code that was mailed to their address" with scena
     refusal = if anyone_may_join { "That code is wrong" } else { "You need an invitation" }
     expect post_join("bo", code).contains(refusal)
     expect anonymous().send(Server.account.sign_in("bo@example.com", "a-password")) fails _
+  })
+}
+
+test "a manager can change their name, and nobody else can" with scenarios, test_tabs {
+  play(() => {
+    tab = signed_in("manager").open_tab("/account")
+    tab.type("Your name", "Raelene")
+    tab.click("Change name")
+    expect tab.has_text(css(".account-link"), "Raelene")
+    expect joined("ann").send(Server.account.rename(Edit.of("ann", "bo"))) fails e
+      and e.kind is :forbidden
   })
 }

@@ -14,8 +14,12 @@ fn drives_or_manages(tx: Tx, driver_id: Str) -> Bool {
 
 fn is_stamped(stamp: Stamp, tx: Tx) -> Bool { stamp.by_id == tx.user_id and stamp.at == tx.now }
 
-pub fn only_manager_names_others(before: State, after: State, tx: Tx) -> Bool {
-  after.names.all_changes(before.names, (id, _, _) => id == tx.user_id or is_manager(tx))
+// If share/joining.stet lets people join by themselves, they give their own name as they do.
+pub fn only_manager_names_people(before: State, after: State, tx: Tx) -> Bool {
+  after.names.all_changes(
+    before.names,
+    (id, old_name, _) => is_manager(tx) or (id == tx.user_id and old_name is none),
+  )
 }
 
 pub fn only_manager_changes_trailers(before: State, after: State, tx: Tx) -> Bool {

@@ -45,6 +45,7 @@ fn service(mechanic: Person, job_id: Str, done: Int = 0) -> Service {
 
 fn sample_state() -> State {
   var db = State {}
+  db.names.insert("dee", "Dee")
   db.trailers.insert("t1", trailer("T1"))
   db.trips.insert("dee's", trip(:dee, -20, -10))
   db.plans.insert("dee's", plan(:dee, 10, 20))
@@ -70,8 +71,9 @@ fn who_may(make_edit: fn(edit State)) -> List<Person> {
   Person.all.filter(person => is_allowed(person, make_edit))
 }
 
-test "only a manager names someone else" {
-  expect who_may(db => db.names.put("dee", "Dee")) == [:dee, :boss]
+test "only a manager changes a name" {
+  expect who_may(db => db.names.put("dee", "Mick")) == [:boss]
+  expect who_may(db => db.names.put("dan", "Dan")) == [:dan, :boss]
 }
 
 test "only a manager changes a trailer, and nobody erases one" {

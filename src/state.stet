@@ -121,8 +121,8 @@ pub State is saved_state.Stored {
     State { names: _, trailers: _, trips: _, jobs: _, services: _, plans: _ } = after
 
     kept_names = tx.keeps_rule(
-      "only a manager names someone else",
-      rules.only_manager_names_others(before, after, tx),
+      "only a manager changes a name",
+      rules.only_manager_names_people(before, after, tx),
     )
     proved require kept_names
 

@@ -29,6 +29,16 @@ export mutation hand_back(_user: User, edit db: State, edit tx: Tx, seen: Seen<J
   db.jobs.put(id, job)
 }
 
+// Puts the jobs of someone who has left the workshop back on the board.
+pub fn release_claims(edit db: State, mechanic_id: Str) {
+  for id in db.jobs.all().keys() {
+    var job = db.jobs.get(id) else continue
+    if job.claimed?.by_id != mechanic_id { continue }
+    job.claimed = none
+    db.jobs.put(id, job)
+  }
+}
+
 // `done_at` is none for work that has just been finished.
 export mutation sign_off(
   _user: User,

@@ -2,6 +2,7 @@ import tasks
 import server/scenarios { kill, start }
 import ./depot { hour, open_depot }
 import ./main { play }
+import ./people
 
 with scenarios
 
@@ -119,5 +120,25 @@ test "a sign-off can't be dated in the future, or before the last one" {
     yard.service(yard.t1, "Brakes", -10)
     (done, reason) = each((1, "in the future"), (-11, "before this job was last done"))
     expect yard.service(yard.t1, "Brakes", done) fails e and e.message.contains(reason)
+  })
+}
+
+test "a mechanic who leaves or becomes a driver loses their claims, and the others keep theirs" {
+  play(() => {
+    yard = open_depot()
+    yard.set_job(yard.t1, "Brakes", 1_000)
+    yard.set_job(yard.t1, "Grease", 1_000)
+    yard.claim_job(yard.t1, "Brakes")
+    yard.mo.send(Server.workshop.claim_job(yard.card(yard.t1, "Grease")))
+    signing = Server.workshop.sign_off(yard.card(yard.t1, "Brakes"), none, "")
+    yard.manager.send(
+      each(
+        Server.people.set_role(yard.mick_id, :driver),
+        Server.people.set_disabled(yard.mick_id, true),
+      )
+    )
+    expect yard.mo.send(Server.jobs.of_trailer(yard.t1)).filter_map(job => job.claimed?.name)
+      == ["Mo"]
+    expect yard.mick.send(signing) fails e and e.kind is :forbidden | :signed_out
   })
 }

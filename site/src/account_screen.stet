@@ -1,13 +1,32 @@
 // A user's own account.
-import ../../src/account
+import editing { Draft }
+import ../../src/account { UserName }
 import ./layout { Field }
 import ./shell { Shell }
 
 view AccountScreen() at "/account" in Shell {
-  var is_changed = false
+  live me = await Server.account.me()
 
   <title>"Your account"</title>
-  <h1>"Your account"</h1>
+  <div class="form-page stack">
+    <h1>"Your account"</h1>
+    if @me.may_manage and UserName.of(@me.name) is some(name) { <NameForm name={name}/> }
+    <PasswordForm/>
+  </div>
+}
+
+view NameForm(name: UserName) {
+  var draft = Draft.of(name)
+
+  <form class="card" edits={edit @draft} key={1} on.submit={await Server.account.rename(form)}>
+    <Field label="Your name" value={edit @draft} required autocomplete="name"/>
+    <footer><button>"Change name"</button></footer>
+  </form>
+}
+
+view PasswordForm() {
+  var is_changed = false
+
   <form
     class="card"
     on.submit={
@@ -31,9 +50,9 @@ view AccountScreen() at "/account" in Shell {
       required
       autocomplete="new-password"
     />
-    <button class="primary">"Change password"</button>
     <p role="status">
       if @is_changed { "Your password has been changed." }
     </p>
+    <footer><button>"Change password"</button></footer>
   </form>
 }
