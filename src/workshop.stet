@@ -32,6 +32,11 @@ export mutation hand_back(_user: User, edit db: State, edit tx: Tx, seen: Seen<J
 // Puts the jobs of someone who has left the workshop back on the board.
 pub fn release_claims(edit db: State, mechanic_id: Str) {
   for id in db.jobs.all().keys() {
+    invariant every job_id: Text {
+      db.jobs.row(job_id)?.claimed is none
+        or db.jobs.row(job_id)?.claimed == (old db).jobs.row(job_id)?.claimed
+    }
+
     var job = db.jobs.get(id) else continue
     if job.claimed?.by_id != mechanic_id { continue }
     job.claimed = none
