@@ -4,7 +4,7 @@ import calls { CallError }
 import router
 import site
 import ../../src/account
-import ./layout { Layout }
+import ./layout { Gate, Layout }
 import ./account_screen
 import ./people_screen
 import ./plan_forms
@@ -34,11 +34,13 @@ view Home() at "/" in Layout {
 // This takes a screen's place if there's no such address, or if a query that the screen awaits is
 // refused.
 view ErrorPage(error: CallError) at else in Layout {
-  // If a session has just ended, the layout is already offering a sign-in.
-  if error.kind is :signed_out and not Server.session_ended {
-    <SignInForm/>
-  } else {
-    <h1>{error.message}</h1>
-    <a href="/">"Go to the start"</a>
-  }
+  <Gate>
+    // If a session has just ended, the layout is already offering a sign-in.
+    if error.kind is :signed_out and not Server.session_ended {
+      <SignInForm/>
+    } else {
+      <h1>{error.message}</h1>
+      <a href="/">"Go to the start"</a>
+    }
+  </Gate>
 }

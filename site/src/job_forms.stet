@@ -39,6 +39,7 @@ view OtherTrailers(trailer_id: Str) {
   if not others.is_empty() {
     <details>
       <summary>"Set the same job for other trailers"</summary>
+      <p class="muted">"Each starts from the same time and extra km, which you can then edit."</p>
       <div class="ticks">
         for trailer in others {
           <label class="tick">

@@ -1,4 +1,4 @@
-.routes { display: flex; flex-wrap: wrap; gap: .4rem }
+.routes { display: flex; flex-wrap: wrap; align-items: center; gap: .4rem }
 .routes button { border-radius: 1rem; flex: none }
 
 @media (max-width: 40rem) {

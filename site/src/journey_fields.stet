@@ -39,6 +39,7 @@ view RecentRoutes(on.pick: Route) {
 
   if @recent is some(routes) and not routes.is_empty() {
     <div class="routes" role="group" aria-label="Recent routes">
+      <small class="muted">"Recent"</small>
       for i, route in routes key i {
         <button type="button" class="small" on.click={on.pick(route)}>
           "{route.origin} to {route.destination}"

@@ -1,4 +1,5 @@
 // What the screens share.
+import ./road_train { Banner }
 import ./sign_in { SignInAgain }
 
 // Goes around every screen.
@@ -11,6 +12,17 @@ pub view Layout(children: view()) {
 
   // The last title wins, and the screen's may be private.
   if Server.session_ended { <title>"Sign in again"</title> }
+}
+
+// Goes around the screens that need no account.
+pub view GateLayout(children: view()) in Layout { <main><Gate>children()</Gate></main> }
+
+// This has no <main>, since an error may be drawn inside the shell's.
+pub view Gate(children: view()) {
+  <div class="stack gate">
+    <Banner/>
+    children()
+  </div>
 }
 
 // An input and its label. If what's typed is refused, Stet puts the reason after the label, inside

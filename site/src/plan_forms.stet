@@ -27,7 +27,7 @@ view NewPlanForm(me: Me) {
   var draft =
     Draft<Journey>.blank().preset((edit new) => if not me.may_manage { new.driver_id.set(me.id) })
 
-  <div class="planner">
+  <div class="with-aside">
     <form
       class="card"
       edits={edit @draft}
@@ -63,7 +63,7 @@ view EditPlanScreen(id: Text) at "/plans/{id}/edit" in Shell {
 view EditPlanForm(id: Text, saved: Journey) {
   var draft = Draft.of(saved)
 
-  <div class="planner">
+  <div class="with-aside">
     <form
       class="card"
       edits={edit @draft}

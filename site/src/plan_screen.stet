@@ -27,8 +27,8 @@ view PlanScreen(id: Text) at "/plans/{id}" in Shell {
   }
   <PlannedTrain plan={@plan}/>
   <JourneyFacts shown={@plan.shown}/>
-  <div class="columns">
-    <section class="wide">
+  <div class="with-aside">
+    <section class="stack">
       <h2>"On the road"</h2>
       <ul class="tiles single">
         for outlook in @plan.forecast.train key outlook.trailer.id {
@@ -38,7 +38,7 @@ view PlanScreen(id: Text) at "/plans/{id}" in Shell {
         }
       </ul>
     </section>
-    <section>
+    <section class="stack">
       <h2>"Spares that would make it"</h2>
       <Spares forecast={@plan.forecast}/>
     </section>

@@ -41,9 +41,22 @@ circle { fill: #d6d0c8; stroke: var(--tyre); stroke-width: 5.5 }
 .trailer.flagged { background: var(--stop); color: white }
 
 /* These are the drawbar and the wheels. */
-.trailer::before { content: ""; position: absolute; inset: auto 100% -4px auto; width: 9px; border-top: 3px solid var(--tyre) }
-.trailer::after { content: ""; position: absolute; inset: auto 2px -18px auto; width: 36px; height: 18px; background: var(--wheel) 0 0 / 18px 18px }
+.trailer::before {
+  content: "";
+  position: absolute;
+  inset: auto 100% -4px auto;
+  width: 9px;
+  border-top: 3px solid var(--tyre);
+}
+.trailer::after {
+  content: "";
+  position: absolute;
+  inset: auto 2px -18px auto;
+  width: 36px;
+  height: 18px;
+  background: var(--wheel) 0 0 / 18px 18px;
+}
 
-.facts { display: grid; grid-template-columns: repeat(auto-fit, minmax(9.5rem, 1fr)); gap: 1rem; margin: 0 }
+.facts { display: grid; grid-template-columns: repeat(auto-fit, minmax(9.5rem, 1fr)); gap: 1rem }
 .facts dt { color: var(--muted-foreground); font-size: .9em }
 .facts dd { margin: 0; font-weight: 600 }

@@ -2,12 +2,13 @@
 import widgets/dialog
 import ../../src/services { ShownService }
 
-pub view ServiceText(service: ShownService) {
+pub view ServiceText(service: ShownService, byline: Str = "") {
   <div>
     <b class.struck-out={service.struck_out is not none}>{service.title}</b>
     if service.struck_out is some(struck) {
       " " <span class="badge">"Struck out by {struck.name}"</span>
     }
+    if not byline.is_empty() { <small>{byline}</small> }
     if not service.note.is_blank() { <small>{service.note}</small> }
   </div>
 }
@@ -17,7 +18,7 @@ pub view StrikeOutService(service: ShownService) {
 
   if service.may_strike_out {
     <button
-      class="ghost small"
+      class="small"
       aria-label="Strike out {@name}"
       on.click={
         detail = "The job will count as if this service had never been done. This can't be undone."

@@ -15,7 +15,9 @@ pub view Shell(children: view()) in Layout {
 
   <div class="shell">
     <header class="dark">
-      <a class="brand" href="/"><Icon name={icons.truck}/>"Miles Behind the Truck"</a>
+      <a class="brand" href="/" aria-label="Miles Behind the Truck">
+        <Icon name={icons.truck}/><span>"Miles Behind the Truck"</span>
+      </a>
       <nav>
         <a href="/workshop" aria-current={current("workshop")}>
           <Icon name={icons.wrench}/>"Workshop"

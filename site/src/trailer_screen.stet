@@ -32,7 +32,9 @@ view TrailerScreen(
       </p>
     </hgroup>
     <Odometer total_km={@trailer.total_km}/>
-    if @me.may_manage { <ManagerButtons id={id} trailer={@trailer}/> }
+    if @me.may_manage {
+      <div class="row"><ManagerButtons id={id} trailer={@trailer}/></div>
+    }
   </header>
   if @trailer.retired_at is some(retired_at) {
     <p class="alert">"This trailer was retired on {when(retired_at)}."</p>

@@ -17,7 +17,7 @@ pub view WorkButtons(job: ShownJob) {
     <div class="mechanic">
       <Avatar name={claimed.name}/>
       <span>
-        <b>{claimed.name}</b><small><RelativeTime at={claimed.at} is_past={true}/></small>
+        <b>{claimed.name}</b><small>"Claimed "<RelativeTime at={claimed.at} is_past={true}/></small>
       </span>
     </div>
   }

@@ -90,9 +90,8 @@ view RecentServices(recent: [ShownService]) {
       for service in recent {
         <li>
           <PlateLink trailer={service.trailer}/>
-          <ServiceText service={service}/>
+          <ServiceText service={service} byline="{service.mechanic}, {when(service.done_at)}"/>
           <StrikeOutService service={service}/>
-          <span class="muted">"{service.mechanic}, {when(service.done_at)}"</span>
         </li>
       }
     </ul>

@@ -1,0 +1,1 @@
+.with-aside { padding-top: 1.5rem; border-top: 1px solid var(--border) }
