@@ -35,7 +35,8 @@ Plans:
 - A trip that arrived at the very time of a service counts before it. A trailer may leave on one trip at the very time that it arrives from another.
 - A device's clock may be five minutes fast before a time counts as the future.
 - A trip is 1 to 20,000 km, lasts up to 30 days, and has 1 to 12 trailers, counting dollies.
-- A job is due once it has run its whole distance. It's coming up in the last tenth of that, or if it would fall due on a planned trip. It can be claimed and done early.
+- A job is due once it has run its whole distance. It's coming up in the last tenth of that, and can be claimed and done at any time.
+- The board also has any job that would fall due on a planned trip. Those come first, by when the trip leaves, and the rest go by distance left.
 - A job counts from when the manager says it was last done, plus any distance since then that they say isn't in the log. A later sign-off starts it from nothing, and a sign-off can't be dated before the last one.
 - A trip or a sign-off that's struck out stays on show, counts for nothing, and can't be brought back.
 - Fleet numbers are unique, and so are the names of one trailer's jobs, whatever their case. Removing a job keeps its sign-offs.

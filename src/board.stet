@@ -21,7 +21,6 @@ pub data BoardJob { lane: Lane, job: ShownJob, needed_for: NeededFor? }
 // up to date.
 pub data Board { entries: List<BoardJob> = [], trailer_count: Int = 0, job_count: Int = 0 }
 
-// The jobs with the least distance left come first.
 export query current(user: User, db: State) -> Board {
   var board = Board {}
   plans = outlooks.plans_in_order(db)
@@ -40,8 +39,13 @@ export query current(user: User, db: State) -> Board {
     }
   }
 
-  board.entries.sort_by(entry => entry.job.wear.km_left())
+  board.entries.sort_by(priority)
   board
+}
+
+// A job that a trip is waiting for comes first, by when that leaves. The rest go by distance left.
+fn priority(entry: BoardJob) -> (Int, Int) {
+  (entry.needed_for?.departure.ms() else Int.max_value(), entry.job.wear.km_left())
 }
 
 fn first_need(status: JobStatus, plans: Map<Text, Journey>) -> NeededFor? {

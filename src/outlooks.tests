@@ -59,3 +59,17 @@ test "a spare is swapped in only if it's still a spare" {
     expect yard.manager.send(swapping) fails e and e.code == "changed_elsewhere"
   })
 }
+
+test "the board puts first the jobs that the next trips are waiting for" {
+  play(() => {
+    yard = open_depot()
+    yard.set_job(yard.t1, "Brakes", 100)
+    yard.set_job(yard.t2, "Brakes", 200)
+    yard.set_job(yard.t3, "Brakes", 300)
+    _ = yard.drive(900, -9, -1, [yard.t1, yard.t2, yard.t3])
+    _ = yard.plan(50, 30, 31, [yard.t2])
+    _ = yard.plan(50, 10, 11, [yard.t3])
+    entries = yard.mick.send(Server.board.current()).entries
+    expect entries.map(entry => entry.job.trailer.number) == ["T3", "T2", "T1"]
+  })
+}
