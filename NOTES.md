@@ -44,5 +44,5 @@ Plans:
 - A spare is a trailer that isn't on this trip, booked on another at the same time, retired, or in the workshop with a claimed job.
 - A trip can't be planned to arrive in the past.
 - A trailer can't be retired while it's booked or has a claimed job. Once it is, its jobs leave the board, and it can only be added to trips that left before then.
-- A mechanic who is disabled, or becomes a driver, loses their claims.
+- A mechanic who is disabled, or becomes a driver, loses their claims. A driver who is disabled keeps their trips and plans, and can be given no more.
 - Only a manager can change their own name, so that nobody passes as someone else.

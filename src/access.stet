@@ -2,6 +2,7 @@
 // themselves. Queries ask them too, so the page offers only what the server would allow.
 import calls
 import server/backend { Tx, User }
+import server/members { Member }
 import ../share/journey { Journey }
 import ./account
 import ./roles
@@ -57,7 +58,7 @@ pub fn Actor.may_act_for(self, driver_id: Str) -> Bool {
 }
 
 // Refuses to put a trip in the name of someone whom the user can't act for, or who doesn't drive.
-// It may stay with its `present_driver`, even if they have since changed roles.
+// It may stay with its `present_driver`, even if they have since left or changed roles.
 pub fn permit_driver(tx: Tx, driver_id: Str, present_driver: Str? = none) {
   actor = writer(tx)
   actor.permit(:drive)
@@ -65,13 +66,15 @@ pub fn permit_driver(tx: Tx, driver_id: Str, present_driver: Str? = none) {
     fail calls.forbidden("You can't put a trip in another driver's name.")
   }
 
-  can_drive = tx.members.get(driver_id) is some(member) and drives(member.role)
+  can_drive = tx.members.get(driver_id) is some(member) and drives(member)
   if not can_drive and present_driver != driver_id {
     fail calls.invalid("Choose one of the drivers.", field: "driver_id")
   }
 }
 
-pub fn drives(rank: Int) -> Bool { has_duty(roles.with_rank(rank), :drive) }
+pub fn drives(member: Member) -> Bool {
+  not member.disabled and has_duty(roles.with_rank(member.role), :drive)
+}
 
 pub fn Actor.trip_to_change(self, db: State, id: Str) -> Trip {
   trip = db.trips.get(id) else fail calls.not_found("There's no such trip.")

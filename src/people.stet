@@ -49,7 +49,7 @@ export query list(staff: Staff) -> List<Person> {
     role: roles.with_rank(member.role),
     is_invited: member.invited,
     is_disabled: member.disabled,
-    may_drive: access.drives(member.role),
+    may_drive: access.drives(member),
     may_change: member.id != staff.id,
   })
 }

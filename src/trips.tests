@@ -2,6 +2,7 @@ import tasks
 import server/scenarios { anonymous, kill, start }
 import ./depot { hour, open_depot, run }
 import ./main { play }
+import ./people
 import ./trip_log
 
 with scenarios
@@ -157,5 +158,18 @@ test "a trip that's struck out counts for nothing, and frees its trailers" {
 
     _ = yard.drive(30, -20, -10, [yard.t1])
     expect yard.distances() == [30, 0, 0]
+  })
+}
+
+test "a driver who has left gets no new trips, though the manager can correct their old ones" {
+  play(() => {
+    yard = open_depot()
+    saved = run(yard.dee_id, 200, -20, -10, [yard.t1])
+    id = yard.dee.send(Server.trips.log(saved))
+    yard.manager.send(Server.people.set_disabled(yard.dee_id, true))
+    another = Server.trips.log(run(yard.dee_id, 100, -5, -1, [yard.t2]))
+    expect yard.manager.send(another) fails e and e.message == "Choose one of the drivers."
+    _ = yard.manager.send(Server.trips.correct(id, Edit.of(saved, Journey { ..saved, km: 250 })))
+    expect yard.distances() == [250, 0, 0]
   })
 }

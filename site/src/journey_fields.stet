@@ -58,9 +58,7 @@ view DriverField(edit draft: Draft<Journey>) {
         "Driver"
         <select value={edit @draft.driver_id} required>
           <option value="">"Choose a driver"</option>
-          for person in everyone
-              if (person.may_drive and not person.is_disabled)
-                or person.id == @draft.driver_id.text() {
+          for person in everyone if person.may_drive or person.id == @draft.driver_id.text() {
             <option value={person.id}>{person.name}</option>
           }
         </select>
