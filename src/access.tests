@@ -3,7 +3,7 @@ import server/scenarios { anonymous }
 import server/two_worlds
 import ../share/schedule { Schedule }
 import ./account { signed_in }
-import ./depot { add_trailer, hour, run }
+import ./depot { add_trailer, hour, open_depot, run }
 import ./jobs
 import ./main { play }
 import ./people { invited }
@@ -19,15 +19,20 @@ test "each route refuses the roles that it isn't for" with scenarios {
 // This plays a scene twice, changing only the secret, and fails if any route then sends an outsider
 // something different.
 test "only a manager can tell what someone's email address is" with scenarios {
-  set_time_limit(5m)
+  set_time_limit(10m)
   two_worlds.run(play, worlds => {
-    manager = signed_in("manager")
+    yard = open_depot()
+    manager = yard.manager
     _ = worlds.secretly_either(
       owner: manager,
-      outsiders: [invited("bo", :driver).0, invited("cy", :mechanic).0, anonymous()],
+      outsiders: [copy yard.dee, copy yard.mick, anonymous()],
       () => manager.post_call(Server.people.invite("Ann", "ann@example.com", :driver)),
       () => manager.post_call(Server.people.invite("Ann", "amy@example.com", :driver)),
     )
+
+    // The test can't make up valid journeys by itself, so these show it how.
+    _ = yard.drive(100, -5, -1, [yard.t1])
+    _ = yard.plan(100, 1, 5, [yard.t1])
   })
 }
 
@@ -41,6 +46,11 @@ const beyond_reading = """
 
 const not_for_drivers = "{beyond_reading} /_calls/trips/* /_calls/plans/*"
 const not_for_mechanics = "{beyond_reading} /_calls/workshop/* /_calls/services/strike_out"
+
+const not_for_leavers = """
+  /_calls/* except /_calls/account/join /_calls/account/sign_in /_calls/reset/* /_calls/session
+  /_calls/sign_out
+  """
 
 fn set_up_users(name: Str) -> Customer {
   manager = signed_in("manager")
@@ -58,13 +68,6 @@ fn set_up_users(name: Str) -> Customer {
 
   Customer {
     people: [manager, copy driver, copy mechanic],
-    refused: [
-      (driver, not_for_drivers),
-      (mechanic, not_for_mechanics),
-      (
-        leaver,
-        "/_calls/* except /_calls/account/join /_calls/account/sign_in /_calls/reset/* /_calls/session /_calls/sign_out",
-      ),
-    ],
+    refused: [(driver, not_for_drivers), (mechanic, not_for_mechanics), (leaver, not_for_leavers)],
   }
 }

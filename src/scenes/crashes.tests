@@ -1,0 +1,39 @@
+// Each of these sends a call while the server is killed or its disk fails, and then sends it again
+// as the page would.
+import server/scenarios { wait }
+import ../depot { open_depot, run }
+import ../main { play }
+import ../outlooks
+import ../plans
+import ../services
+import ../workshop
+
+with scenarios
+
+test "a planned trip becomes exactly one logged trip" {
+  set_time_limit(3m)
+  play(() => {
+    yard = open_depot()
+    id = yard.plan(700, -9, 1, [yard.t1, yard.t2])
+    logging = Server.plans.log_as_driven(id, run(yard.dee_id, 710, -9, 0, [yard.t1, yard.t2]))
+    same_call = yard.dee.with_header("idempotency-key", "k1")
+    _ = simulate(() => same_call.post_call(logging))
+    _ = same_call.send(logging)
+    expect yard.distances() == [710, 710, 0] and yard.dee.send(Server.outlooks.list()).is_empty()
+  })
+}
+
+test "a claimed job gets exactly one sign-off" {
+  set_time_limit(3m)
+  play(() => {
+    yard = open_depot()
+    yard.set_job(yard.t1, "Brakes", 1_000)
+    yard.claim_job(yard.t1, "Brakes")
+    signing = Server.workshop.sign_off(yard.card(yard.t1, "Brakes"), none, "")
+    same_call = yard.mick.with_header("idempotency-key", "k1")
+    _ = simulate(() => same_call.post_call(signing))
+    same_call.send(signing)
+    expect yard.mo.send(Server.services.recent()).size == 1
+      and yard.job(yard.t1, "Brakes").claimed is none
+  })
+}
