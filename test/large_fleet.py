@@ -1,0 +1,117 @@
+#!/usr/bin/env python3
+"""Fills the built server with years of a large fleet's trips, entered out of order, and checks every
+distance. It also prints how long each screen's query takes."""
+import datetime
+import http.client
+import json
+import os
+import random
+import subprocess
+import tempfile
+import time
+import uuid
+from concurrent.futures import ThreadPoolExecutor
+
+TRAILERS, JOBS_EACH, ROUNDS = 120, 5, 250  # Each round has every trailer on a trip, three at a time.
+START = datetime.datetime.now(datetime.timezone.utc) - datetime.timedelta(days=4 * ROUNDS + 10)
+LOGIN = {"email": "manager@example.com", "password": "a-password"}
+
+
+def day(number):
+    return (START + datetime.timedelta(days=number)).strftime("%Y-%m-%dT%H:%M:00.000Z")
+
+
+class Client:
+    def __init__(self, port):
+        self.port, self.cookie = port, ""
+
+    def call(self, export, **arguments):
+        connection = http.client.HTTPConnection("127.0.0.1", self.port, timeout=60)
+        connection.request("POST", f"/_calls/{export}", json.dumps(arguments), {
+            "content-type": "application/json",
+            "origin": f"http://127.0.0.1:{self.port}",
+            "cookie": self.cookie,
+            "idempotency-key": uuid.uuid4().hex,
+        })
+        reply = connection.getresponse()
+        body = reply.read()
+        connection.close()
+        assert reply.status == 200, (export, reply.status, body)
+        if cookies := reply.headers.get_all("set-cookie"):
+            self.cookie = "; ".join(cookie.split(";")[0] for cookie in cookies)
+        return json.loads(body)
+
+    def sign_in(self):
+        for _ in range(300):
+            try:
+                return self.call("account/sign_in", **LOGIN)
+            except ConnectionRefusedError:
+                time.sleep(0.1)
+        raise TimeoutError("the server didn't start")
+
+    def timed(self, export, **arguments):
+        began = time.monotonic()
+        result = self.call(export, **arguments)
+        print(f"{export}: {(time.monotonic() - began) * 1000:.0f} ms")
+        return result
+
+
+def round_of_trips(dice, driver_id, fleet, first_day):
+    order = dice.sample(fleet, len(fleet))
+    return [{
+        "driver_id": driver_id, "origin": "Alice Springs", "destination": "Darwin",
+        "km": dice.randint(200, 3000), "departure": day(first_day), "arrival": day(first_day + 2),
+        "trailer_ids": order[at:at + 3],
+    } for at in range(0, len(order), 3)]
+
+
+def check(client):
+    dice, driver_id = random.Random(1), client.call("account/me")["id"]
+    fleet = [client.call("trailers/add", details={
+        "number": f"T{n}", "kind": "tanker", "description": "", "starting_km": 0,
+    }) for n in range(TRAILERS)]
+    for n in range(JOBS_EACH):
+        client.call("jobs/add", trailer_ids=fleet, schedule={
+            "title": f"Job {n}", "every_km": 10_000, "last_done": day(200 * n), "unlogged_km": 0,
+        })
+    trips = [trip for n in range(ROUNDS) for trip in round_of_trips(dice, driver_id, fleet, 4 * n)]
+    dice.shuffle(trips)
+    with ThreadPoolExecutor(8) as pool:
+        list(pool.map(lambda trip: client.call("trips/log", run=trip), trips))
+    planned = round_of_trips(dice, driver_id, fleet, 4 * ROUNDS + 20)
+    plan_ids = [client.call("plans/add", run=plan) for plan in planned]
+
+    joined = {id: [trip for trip in trips if id in trip["trailer_ids"]] for id in fleet}
+    totals = {trailer["id"]: trailer["total_km"] for trailer in client.timed("trailers/list")}
+    assert totals == {id: sum(trip["km"] for trip in joined[id]) for id in fleet}
+
+    # No job has been done for months, so they're all on the board.
+    jobs = [entry["job"] for entry in client.timed("board/current")["entries"]]
+    assert len(jobs) == TRAILERS * JOBS_EACH
+    for job in jobs:
+        since = [trip for trip in joined[job["trailer"]["id"]] if trip["arrival"] > job["last_done"]]
+        assert job["wear"]["run_km"] == sum(trip["km"] for trip in since)
+
+    query = {"search": "darwin", "filter": "", "sort": "", "page": 1, "page_size": 25}
+    assert client.timed("trip_log/list", query=query, only_mine=False)["total"] == len(trips)
+    assert client.timed("history/of_trailer", trailer_id=fleet[0], query=query)["total"] == ROUNDS
+    assert len(client.timed("outlooks/list")) == len(planned)
+    assert len(client.timed("outlooks/one", id=plan_ids[0])["forecast"]["ruled_out"]) == TRAILERS - 3
+
+
+def main():
+    with tempfile.TemporaryDirectory() as folder:
+        server = subprocess.Popen([os.environ["PROGRAM"]], stderr=subprocess.DEVNULL, env={
+            **os.environ, "DATA": folder,
+            "ADMIN_EMAIL": LOGIN["email"], "ADMIN_PASSWORD": LOGIN["password"],
+        })
+        try:
+            client = Client(int(os.environ["PORT"]))
+            client.sign_in()
+            check(client)
+        finally:
+            server.terminate()
+            server.wait()
+
+
+main()
