@@ -1,7 +1,9 @@
 import test_tabs { css, role }
 import server/scenarios { becomes_true, wait }
+import ../../share/trailer_details { TrailerDetails }
 import ../depot { Depot, add_trailer, open_depot }
 import ../main { play }
+import ../trailers
 
 with scenarios, test_tabs
 
@@ -112,5 +114,25 @@ test "a driver is led to log their planned trip from its plan, which uses the pl
     wait(45s)
     expect tab.address() == "/trips" and tab.count(css(".plan")) == 0
     expect yard.distances() == [400, 1_400, 1_000, 0]
+  })
+}
+
+test "a plan counts its jobs, offers spares of the same kind first, and says why others are out" {
+  play(() => {
+    yard = worn_depot()
+    _ = yard.manager.send(Server.trailers.add(TrailerDetails { number: "A1", kind: :tanker }))
+    _ = yard.plan(1_000, -1, 20, [yard.t1])
+    _ = yard.plan(50, 5, 6, [yard.t2])
+    yard.claim_job(yard.t3, "Tyres")
+    tab = yard.manager.open_tab("/plans")
+    expect tab.texts(css(".plan .badge"))
+      == ["2 jobs fall due", "Due to have left", "No job falls due"]
+    tab.click(css(".plan:first-child h3 a"))
+    expect tab.texts(css(".outlook .badge")) == ["2 jobs fall due"]
+    tab.click("Why not the others?")
+    expect tab.texts(css(".ruled-out small"))
+      == ["It's booked from Alice Springs to Darwin at that time.", "It's in the workshop now."]
+    tab.click("Swap T1")
+    expect tab.texts(role(:menuitem)) == ["T4 · Flat top", "A1 · Tanker"]
   })
 }

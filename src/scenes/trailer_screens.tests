@@ -110,3 +110,29 @@ test "a trailer's history puts trips that were entered late on their own side of
     expect tab.count(css(".job button")) == 0 and not tab.is_visible("Set a job")
   })
 }
+
+test "a long history goes on over pages, and a job shows when it was last signed off" {
+  play(() => {
+    yard = open_depot()
+    yard.set_job(yard.t1, "Brakes", 8_000)
+    for n in 1..=26 { _ = yard.drive(100, -2 * n - 1, -2 * n, [yard.t1]) }
+    yard.service(yard.t1, "Brakes", -1)
+    tab = yard.mo.open_tab("/trailers/{yard.t1}")
+    expect tab.is_visible("Last done 1 Mar 2027")
+    tab.click("Next page")
+    expect tab.texts(css("tbody td:last-child")) == ["200 km", "100 km"]
+  })
+}
+
+test "a trailer is coming up if any of its jobs is, even one that isn't next" {
+  play(() => {
+    yard = open_depot()
+    yard.set_job(yard.t1, "Bearings", 20_000)
+    yard.set_job(yard.t1, "Grease", 500)
+    _ = yard.drive(19_000, -400, -5, [yard.t1])
+    yard.service(yard.t1, "Grease", -1)
+    tab = yard.mo.open_tab("/trailers")
+    expect tab.texts(css("tbody tr:first-child td")).join("|")
+      == "T1|Flat top|Coming up|Grease|500 km to go|19,000 km"
+  })
+}

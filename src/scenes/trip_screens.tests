@@ -1,3 +1,4 @@
+import calls { Seen }
 import test_tabs { BrowserTab, css }
 import server/scenarios { wait }
 import ../depot { open_depot, run }
@@ -131,5 +132,20 @@ test "two people who correct a trip at once don't undo each other" {
     expect yard.distances() == [1_500, 0, 0]
     cab.click("Save correction")
     expect yard.distances() == [1_500, 1_500, 0]
+  })
+}
+
+test "a recent route has the distance of its latest trip that wasn't struck out" {
+  play(() => {
+    yard = open_depot()
+    _ = yard.drive(1_497, -100, -80, [yard.t1])
+    _ = yard.drive(1_600, -200, -180, [yard.t1])
+    mistake = run(yard.dee_id, 15, -30, -10, [yard.t1])
+    yard.dee.send(
+      Server.trips.strike_out(yard.dee.send(Server.trips.log(mistake)), Seen.of(mistake))
+    )
+    tab = yard.dan.open_tab("/trips/new")
+    tab.click("Alice Springs to Darwin")
+    expect tab.value("Distance in km") == "1497"
   })
 }
