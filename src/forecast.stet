@@ -79,6 +79,14 @@ fn outlook(candidate: Candidate, plans: [Journey], trip: Proposal) -> Outlook {
     }
   }
 
+  // Nor is there a warning about a job that would last.
+  claim every due in result.falling_due {
+    any job in candidate.jobs {
+      job.id == due.job_id
+        and run_on_arrival(job, candidate.trailer.id, plans, trip) >= job.wear.every_km
+    }
+  }
+
   id = candidate.trailer.id
   ahead = candidate.jobs.map(job => FallingDue {
     job_id: job.id,
@@ -90,11 +98,7 @@ fn outlook(candidate: Candidate, plans: [Journey], trip: Proposal) -> Outlook {
     trailer: candidate.trailer,
     kind: candidate.kind,
     obstacle: obstacle(candidate, plans, trip),
-    planned_km: plans.sum(plan => if plan.departure < trip.departure {
-      distance.km_on(plan, id)
-    } else {
-      0
-    }),
+    planned_km: km_planned_before(trip.departure, id, plans),
     falling_due: ahead.filter(due => due.after_km <= trip.km),
     km_left_on_arrival: ahead.map(due => due.after_km - trip.km).min(),
   }
@@ -114,6 +118,10 @@ fn obstacle(candidate: Candidate, plans: [Journey], trip: Proposal) -> Obstacle?
   }
 
   if candidate.jobs.any(job => job.is_claimed) { :in_workshop } else { none }
+}
+
+fn km_planned_before(departure: Moment, trailer_id: Str, plans: [Journey]) -> Int {
+  plans.sum(plan => if plan.departure < departure { distance.km_on(plan, trailer_id) } else { 0 })
 }
 
 // How far a job will be from due at `departure`, once the trips planned before then have been run.
