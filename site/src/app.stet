@@ -19,8 +19,8 @@ import ./trip_screen
 import ./trips_screen
 import ./workshop_screen
 
-// The page's settings, which an ordinary app leaves as they are.
-const config = site.Config {}
+// The first screen depends on who is signed in, so there's nothing to draw in advance.
+const config = site.Config { render: :in_browser }
 
 // Each person starts where most of their work is.
 view Home() at "/" in Layout {
