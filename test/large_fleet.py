@@ -2,6 +2,7 @@
 """Fills the built server with years of a large fleet's trips, entered out of order, and checks every
 distance. It also prints how long each screen's query takes."""
 import datetime
+import fcntl
 import http.client
 import json
 import os
@@ -99,7 +100,13 @@ def check(client):
     assert len(client.timed("outlooks/one", id=plan_ids[0])["forecast"]["ruled_out"]) == TRAILERS - 3
 
 
+def wait_for_turn():
+    """Locks this folder until the script ends. play.sh does too, since it can fail beside this load."""
+    fcntl.flock(os.open(os.path.dirname(os.path.abspath(__file__)), os.O_RDONLY), fcntl.LOCK_EX)
+
+
 def main():
+    wait_for_turn()
     with tempfile.TemporaryDirectory() as folder:
         server = subprocess.Popen([os.environ["PROGRAM"]], stderr=subprocess.DEVNULL, env={
             **os.environ, "DATA": folder,
