@@ -1,105 +1,159 @@
-// Compares the server with a plain model, as trips and services are entered and put right in any
-// order. The times are drawn from a few hours, so that many of them tie or overlap.
-import calls { Edit, Seen }
+// Compares the server with a plain model, as things are entered and put right in any order. The
+// times are drawn from a few hours, so that many of them tie or overlap.
 import random
+import extra/data_table { Query }
 import server/scenarios
 import ../../share/journey { Journey }
-import ../depot { Depot, hour, open_depot, run }
+import ../../share/schedule { Schedule }
+import ../board
+import ../depot { hour, open_depot, run }
+import ../history
+import ../jobs
 import ../main { play }
-import ../services
-import ../trips
+import ../trailers
+import ./paper
+import ./steps { Model }
 
-data SignOff { trailer_id: Text, done: Int }
+with scenarios
 
-// Both are by id, and hold only what hasn't been struck out.
-data Model { trips: Map<Text, Journey> = Map(), sign_offs: Map<Text, SignOff> = Map() }
-
-test "every distance matches a plain model" with scenarios {
+test "every distance matches a plain model" {
   set_time_limit(3m)
   seed = each(0..8)
   play(() => {
-    yard = open_depot()
-    fleet: List<Text> = [yard.t1, yard.t2, yard.t3]
-    for id in fleet { yard.set_job(id, "Brakes", 1_000) }
-    var model = Model {}, dice = random.new(seed)
+    var model = Model(open_depot()), dice = random.new(seed)
+    fleet = model.paper.trailers.keys()
+    brakes = Schedule { title: "Brakes", every_km: 1_000, last_done: hour(-1_000) }
+    for id in fleet { model.set_job(id, brakes) }
     for _ in 0..60 {
       (start, pick, ticks) = (dice.below(20) - 30, dice.below(100), dice.below(7) + 1)
       train = [0, 1, 2].filter(i => (ticks >> i) % 2 == 1).map(i => fleet[i])
-      trip = run(yard.dee_id, dice.below(900) + 1, start, start + dice.below(3) + 1, train)
+      trip = run(model.yard.dee_id, dice.below(900) + 1, start, start + dice.below(3) + 1, train)
+      trip_id = picked(model.paper.trips.keys(), pick)
+      sign_off_id = picked(model.paper.sign_offs.keys(), pick)
       match dice.below(9) {
-        0..=2 => model.log(yard, trip)
-        3..=4 => model.correct(yard, pick, trip)
-        5 => model.strike_out_trip(yard, pick)
-        6..=7 => model.sign_off(yard, SignOff { trailer_id: fleet[pick % 3], done: start })
-        else => model.strike_out_sign_off(yard, pick)
+        0..=2 => model.log(trip)
+        3..=4 => if trip_id is some(id) { model.correct(id, trip) }
+        5 => if trip_id is some(id) { model.strike_out_trip(id) }
+        6..=7 => model.service(model.paper.jobs.keys()[pick % 3], hour(start))
+        else => if sign_off_id is some(id) { model.strike_out_sign_off(id) }
       }
 
-      expect yard.distances() == fleet.map(id => model.km_after(id, -1_000))
-      for id in fleet {
-        expect yard.job(id, "Brakes").wear.run_km == model.km_after(id, model.last_done(id))
-      }
+      compare_trailers(model)
     }
   })
 }
 
-fn Model.last_done(self, trailer_id: Str) -> Int {
-  @sign_offs.values().filter(it => it.trailer_id == trailer_id).map(it => it.done).max() else -1_000
-}
-
-fn Model.km_after(self, trailer_id: Str, since: Int) -> Int {
-  var km = 0
-  for _, trip in @trips {
-    if trip.trailer_ids.has(trailer_id) and hour(since) < trip.arrival { km += trip.km }
-  }
-
-  km
-}
-
-fn Model.has_room_for(self, id: Str, trip: Journey) -> Bool {
-  @trips.all((other_id, other) => {
-    other_id == id
-      or max(other.departure, trip.departure) >= min(other.arrival, trip.arrival)
-      or not other.trailer_ids.any(it => trip.trailer_ids.has(it))
+test "every figure and refusal matches a plain model of the whole depot" {
+  set_time_limit(5m)
+  seed = each(0..8)
+  play(() => {
+    var model = Model(open_depot()), dice = random.new(seed)
+    model.add_trailer("T4", 50_000)
+    for id in model.paper.trailers.keys() { model.set_job(id, drawn_schedule(edit dice, -12)) }
+    for _ in 0..100 {
+      take_any_step(edit model, edit dice)
+      compare_trailers(model)
+      compare_history(model, picked(model.paper.trailers.keys(), dice.below(100)) else never)
+      compare_board(model)
+    }
   })
 }
 
-fn Model.log(edit self, yard: Depot, trip: Journey) {
-  call = Server.trips.log(trip)
-  if @has_room_for("", trip) {
-    @trips[yard.dee.send(call)] = trip
-  } else {
-    expect yard.dee.send(call) fails e and e.message.contains("already logged")
-  }
-}
-
-fn Model.correct(edit self, yard: Depot, pick: Int, trip: Journey) {
-  id = picked(@trips.keys(), pick) else return
-  call = Server.trips.correct(id, Edit.of(@trips.get(id) else never, trip))
-  if @has_room_for(id, trip) {
-    _ = yard.dee.send(call)
-    @trips[id] = trip
-  } else {
-    expect yard.dee.send(call) fails e and e.message.contains("already logged")
-  }
-}
-
-fn Model.strike_out_trip(edit self, yard: Depot, pick: Int) {
-  id = picked(@trips.keys(), pick) else return
-  yard.dee.send(Server.trips.strike_out(id, Seen.of(@trips.swap_remove(id) else never)))
-}
-
-fn Model.sign_off(edit self, yard: Depot, drawn: SignOff) {
-  signed = SignOff { ..drawn, done: max(drawn.done, @last_done(drawn.trailer_id)) }
-  yard.service(signed.trailer_id, "Brakes", signed.done)
-  @sign_offs[yard.mick.send(Server.services.recent())[0].id] = signed
-}
-
-fn Model.strike_out_sign_off(edit self, yard: Depot, pick: Int) {
-  id = picked(@sign_offs.keys(), pick) else return
-  yard.mick.send(Server.services.strike_out(id))
-  _ = @sign_offs.swap_remove(id)
-}
+// ## Drawing a step
 
 fn picked(ids: [Text], pick: Int) -> Text? {
   if ids.is_empty() { none } else { ids[pick % ids.size] }
+}
+
+// Distances are in hundreds, so that a job often reaches its distance exactly.
+fn drawn_schedule(edit dice: random.Rng, done: Int) -> Schedule {
+  Schedule {
+    title: ["Brakes", "Grease", "Tyres"][dice.below(3)],
+    every_km: 500 + 500 * dice.below(3),
+    last_done: hour(done),
+    unlogged_km: 100 * dice.below(5),
+  }
+}
+
+fn drawn_run(model: Model, edit dice: random.Rng, start: Int) -> Journey {
+  var fleet = model.paper.trailers.keys()
+  dice.shuffle(edit fleet)
+  fleet.truncate(1 + dice.below(2))
+  run(model.yard.dee_id, 100 + 100 * dice.below(5), start, start + 1 + dice.below(3), fleet)
+}
+
+fn take_any_step(edit model: Model, edit dice: random.Rng) {
+  (past, pick) = (model.hours + 1 - dice.below(14), dice.below(60))
+  (trip, schedule) = (drawn_run(model, edit dice, past), drawn_schedule(edit dice, past))
+  trailer_id = picked(model.paper.trailers.keys(), pick) else never
+  trip_id = picked(model.paper.trips.keys(), pick)
+  job_id = picked(model.paper.jobs.keys(), pick)
+  claimed_id = picked(model.paper.jobs.keys().filter(id => model.paper.job(id).is_claimed), pick)
+  sign_off_id = picked(model.paper.sign_offs.keys(), pick)
+  match dice.below(24) {
+    0..=4 => model.log(trip)
+    5..=6 => if trip_id is some(id) { model.correct(id, trip) }
+    7 => if trip_id is some(id) { model.strike_out_trip(id) }
+    8..=9 => model.set_job(trailer_id, schedule)
+    10..=11 => if job_id is some(id) { model.edit_job(id, schedule) }
+    12 => if job_id is some(id) { model.remove_job(id) }
+    13 => if job_id is some(id) { model.claim_job(id) }
+    14 => if job_id is some(id) { model.hand_back(id) }
+    15 => if claimed_id is some(id) { model.sign_off(id, hour(past)) }
+    16..=17 => if job_id is some(id) { model.service(id, hour(past)) }
+    18 => if sign_off_id is some(id) { model.strike_out_sign_off(id) }
+    19 => model.set_retired(trailer_id, true)
+    20..=21 => model.set_retired(trailer_id, false)
+    else => model.let_an_hour_pass()
+  }
+}
+
+// ## Comparing
+
+fn compare_trailers(model: Model) {
+  (paper, reader) = (model.paper, model.yard.mo)
+  fleet = reader.send(Server.trailers.list())
+  expect fleet.map(it => it.id).sorted() == paper.trailers.keys().sorted()
+  for trailer in fleet {
+    job_ids = paper.job_ids(trailer.id)
+    kms_left = job_ids.map(id => paper.km_left(id)).sorted()
+    expect trailer.total_km == paper.odometer(trailer.id)
+    expect trailer.condition == paper.condition(trailer.id)
+    expect trailer.km_to_next_job
+      == if paper.is_retired(trailer.id) { none } else { kms_left.min() }
+
+    shown = reader.send(Server.jobs.of_trailer(trailer.id))
+    expect shown.map(job => job.id).sorted() == job_ids.sorted()
+    expect shown.map(job => job.wear.km_left()) == kms_left
+    for job in shown {
+      expect job.wear.km_left() == paper.km_left(job.id)
+      expect job.wear.every_km == paper.job(job.id).schedule.every_km
+      expect job.last_done == paper.last_done(job.id).0
+    }
+  }
+}
+
+fn compare_history(model: Model, trailer_id: Str) {
+  (paper, reader) = (model.paper, model.yard.mo)
+  expect reader.send(Server.trailers.one(trailer_id)).total_km == paper.odometer(trailer_id)
+  entries = reader.send(Server.history.of_trailer(trailer_id, Query { page_size: 100 })).rows
+  expect entries.map(entry => entry.at).reversed().is_sorted()
+  expect entries.count(entry => entry.event is :trip(_))
+    == paper.trips.count((_, trip) => trip.trailer_ids.has(trailer_id))
+  for entry in entries {
+    expect entry.total_km == paper.odometer_at(trailer_id, entry.at)
+  }
+}
+
+fn compare_board(model: Model) {
+  paper = model.paper
+  entries = model.yard.mo.send(Server.board.current()).entries
+  expect entries.map(entry => entry.job.id).sorted()
+    == paper.jobs.keys().filter(id => paper.lane(id) is not none).sorted()
+  for entry in entries {
+    expect entry.lane == paper.lane(entry.job.id)
+    expect entry.job.wear.km_left() == paper.km_left(entry.job.id)
+  }
+
+  expect entries.map(entry => paper.km_left(entry.job.id)).is_sorted()
 }

@@ -1,0 +1,162 @@
+// Each step is taken both on the server and on paper. The paper says whether it has to be refused.
+import calls { Edit, ExportCall, Seen }
+import server/scenarios { TestClient, wait }
+import ../../share/journey { Journey }
+import ../../share/schedule { Schedule }
+import ../../share/trailer_details { TrailerDetails }
+import ../depot { Depot, hour }
+import ../jobs { JobCard }
+import ../services
+import ../trailers
+import ../trips
+import ../workshop
+import ./paper { Paper, PaperJob, PaperTrailer, SignOff, clashes }
+
+// `hours` is how many have passed since the scene began.
+pub data Model { yard: Depot, paper: Paper, hours: Int = 0 }
+
+pub fn Model.new(take yard: Depot) -> Model {
+  trailers = Map.of([yard.t1, yard.t2, yard.t3], id => (id, PaperTrailer {}))
+  Model { yard, paper: Paper { trailers } }
+}
+
+// Returns none if the call was refused, which it has to be just if there's a reason.
+fn attempt<T: Owned>(client: TestClient, call: ExportCall<T>, refusal: Str?) -> T? {
+  reason = refusal else return client.send(call)
+  expect client.send(call) fails e and e.message.contains(reason)
+  none
+}
+
+pub fn Model.let_an_hour_pass(edit self) {
+  wait(1h)
+  @hours += 1
+}
+
+// ## Trailers
+
+pub fn Model.add_trailer(edit self, number: Str, starting_km: Int) {
+  id = @yard.manager.send(Server.trailers.add(TrailerDetails { number, starting_km }))
+  @paper.trailers[id] = PaperTrailer { starting_km }
+}
+
+pub fn Model.set_retired(edit self, id: Str, is_retired: Bool) {
+  if is_retired == @paper.is_retired(id) { return }
+  refusal = if is_retired { @why_needed(id) } else { none }
+  if attempt(@yard.manager, Server.trailers.set_retired(id, is_retired), refusal) is none { return }
+
+  // The scene's calls take a little time, so it's a little after the hour.
+  retired_at = if is_retired { some(hour(@hours) + 1m) } else { none }
+  @paper.trailers[id] = PaperTrailer { ..@paper.trailer(id), retired_at }
+}
+
+fn Model.why_needed(self, trailer_id: Str) -> Str? {
+  if @paper.is_in_workshop(trailer_id) { "has claimed" } else { none }
+}
+
+// ## Trips
+
+fn Model.why_not_driven(self, id: Str, trip: Journey) -> Str? {
+  if @left_after_retiring(trip) { return "retired" }
+  if trip.arrival > hour(@hours) { return "in the future" }
+  if clashes(@paper.trips, id, trip) { "already logged" } else { none }
+}
+
+fn Model.left_after_retiring(self, run: Journey) -> Bool {
+  run.trailer_ids.any(id => @paper.trailer(id).retired_at is some(at) and at <= run.departure)
+}
+
+pub fn Model.log(edit self, trip: Journey) {
+  id = attempt(@yard.dee, Server.trips.log(trip), @why_not_driven("", trip)) else return
+  @paper.trips[id] = trip
+}
+
+pub fn Model.correct(edit self, id: Str, trip: Journey) {
+  call = Server.trips.correct(id, Edit.of(@paper.trips.get(id) else never, trip))
+  if attempt(@yard.dee, call, @why_not_driven(id, trip)) is not none { @paper.trips[id] = trip }
+}
+
+pub fn Model.strike_out_trip(edit self, id: Str) {
+  @yard.dee.send(Server.trips.strike_out(id, Seen.of(@paper.trips.swap_remove(id) else never)))
+}
+
+// ## Jobs
+
+fn Model.why_not_set(self, id: Str, job: PaperJob) -> Str? {
+  if job.schedule.last_done > hour(@hours) { return "in the future" }
+  is_taken = @paper.job_ids(job.trailer_id).any(
+    other_id => other_id != id and @paper.job(other_id).schedule.title == job.schedule.title
+  )
+  if is_taken { "already has a job" } else { none }
+}
+
+pub fn Model.set_job(edit self, trailer_id: Str, schedule: Schedule) {
+  job = PaperJob { trailer_id, schedule }
+  call = Server.jobs.add([trailer_id], schedule)
+  if attempt(@yard.manager, call, @why_not_set("", job)) is none { return }
+  @paper.jobs[@yard.job(trailer_id, schedule.title).id] = job
+}
+
+pub fn Model.edit_job(edit self, id: Str, schedule: Schedule) {
+  job = PaperJob { ..@paper.job(id), schedule }
+  call = Server.jobs.update(id, Edit.of(@paper.job(id).schedule, schedule))
+  if attempt(@yard.manager, call, @why_not_set(id, job)) is not none { @paper.jobs[id] = job }
+}
+
+pub fn Model.remove_job(edit self, id: Str) {
+  job = @paper.job(id)
+  refusal: Str? = if job.is_claimed { "has claimed" } else { none }
+  if attempt(@yard.manager, Server.jobs.remove(id, Seen.of(job.schedule)), refusal) is not none {
+    _ = @paper.jobs.swap_remove(id)
+  }
+}
+
+// ## The workshop
+
+fn Model.card(self, job_id: Str) -> Seen<JobCard> {
+  job = @paper.job(job_id)
+  @yard.card(job.trailer_id, job.schedule.title)
+}
+
+fn Model.mark_claimed(edit self, job_id: Str, is_claimed: Bool) {
+  @paper.jobs[job_id] = PaperJob { ..@paper.job(job_id), is_claimed }
+}
+
+pub fn Model.claim_job(edit self, id: Str) {
+  job = @paper.job(id)
+  var refusal: Str? = none
+  if job.is_claimed { refusal = "has claimed" }
+  if @paper.is_retired(job.trailer_id) { refusal = "retired" }
+  if attempt(@yard.mick, Server.workshop.claim_job(@card(id)), refusal) is not none {
+    @mark_claimed(id, true)
+  }
+}
+
+pub fn Model.hand_back(edit self, id: Str) {
+  refusal: Str? = if @paper.job(id).is_claimed { none } else { "isn't claimed" }
+  _ = attempt(@yard.mick, Server.workshop.hand_back(@card(id)), refusal)
+  @mark_claimed(id, false)
+}
+
+fn Model.why_not_signed(self, job_id: Str, done_at: Moment) -> Str? {
+  if not @paper.job(job_id).is_claimed { return "isn't claimed" }
+  if done_at > hour(@hours) { return "in the future" }
+  if done_at < @paper.last_done(job_id).0 { "before this job was last done" } else { none }
+}
+
+pub fn Model.sign_off(edit self, job_id: Str, done_at: Moment) {
+  call = Server.workshop.sign_off(@card(job_id), done_at, "")
+  if attempt(@yard.mick, call, @why_not_signed(job_id, done_at)) is none { return }
+  @mark_claimed(job_id, false)
+  @paper.sign_offs[@yard.mick.send(Server.services.recent())[0].id] = SignOff { job_id, done_at }
+}
+
+// Claims a job and signs it off, no earlier than it may be.
+pub fn Model.service(edit self, job_id: Str, done_at: Moment) {
+  @claim_job(job_id)
+  @sign_off(job_id, max(done_at, @paper.last_done(job_id).0))
+}
+
+pub fn Model.strike_out_sign_off(edit self, id: Str) {
+  @yard.mick.send(Server.services.strike_out(id))
+  _ = @paper.sign_offs.swap_remove(id)
+}
