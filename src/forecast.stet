@@ -22,7 +22,7 @@ pub data Outlook {
   obstacle: Obstacle?,
   planned_km: Int,  // This is the distance of its earlier planned trips.
   falling_due: List<FallingDue>,
-  km_left_on_arrival: Int?,  // This is none if it has no jobs.
+  km_left_on_arrival: Int?,  // This is negative if a job is overdue, and none if it has no jobs.
 }
 
 pub data Forecast {
@@ -88,6 +88,7 @@ fn outlook(candidate: Candidate, plans: [Journey], trip: Proposal) -> Outlook {
   }
 
   id = candidate.trailer.id
+  kms_left = candidate.jobs.map(job => km_left_at(trip.departure, job, id, plans))
   ahead = candidate.jobs.map(job => FallingDue {
     job_id: job.id,
     title: job.title,
@@ -100,7 +101,7 @@ fn outlook(candidate: Candidate, plans: [Journey], trip: Proposal) -> Outlook {
     obstacle: obstacle(candidate, plans, trip),
     planned_km: km_planned_before(trip.departure, id, plans),
     falling_due: ahead.filter(due => due.after_km <= trip.km),
-    km_left_on_arrival: ahead.map(due => due.after_km - trip.km).min(),
+    km_left_on_arrival: kms_left.min().map(left => left - trip.km),
   }
 }
 

@@ -24,6 +24,11 @@ test "a job falls due on the road up to the very last kilometre" {
   expect found.train[0].falling_due.map(due => due.after_km) == [0, 0, 400, 1_000]
 }
 
+test "a job that's overdue when the trip leaves is that much more overdue on arrival" {
+  found = forecast([trailer("a", [400, -5])], [], proposal(["a"]))
+  expect found.train[0].km_left_on_arrival == -1_005
+}
+
 test "a spare has to make the whole journey" {
   fleet = [
     trailer("a", [9_000]),

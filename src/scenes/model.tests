@@ -7,11 +7,13 @@ import ../../share/journey { Journey }
 import ../../share/schedule { Schedule }
 import ../board
 import ../depot { hour, open_depot, run }
+import ../forecast { Forecast, Outlook, Proposal }
 import ../history
 import ../jobs
 import ../main { play }
+import ../outlooks
 import ../trailers
-import ./paper
+import ./paper { Paper }
 import ./steps { Model }
 
 with scenarios
@@ -50,11 +52,18 @@ test "every figure and refusal matches a plain model of the whole depot" {
     var model = Model(open_depot()), dice = random.new(seed)
     model.add_trailer("T4", 50_000)
     for id in model.paper.trailers.keys() { model.set_job(id, drawn_schedule(edit dice, -12)) }
-    for _ in 0..100 {
-      take_any_step(edit model, edit dice)
+    for _ in 0..150 {
+      if dice.below(3) == 0 {
+        change_plans(edit model, edit dice)
+      } else {
+        change_records(edit model, edit dice)
+      }
+
       compare_trailers(model)
       compare_history(model, picked(model.paper.trailers.keys(), dice.below(100)) else never)
       compare_board(model)
+      compare_plans(model)
+      compare_preview(model, drawn_plan(model, edit dice), dice.below(100))
     }
   })
 }
@@ -82,7 +91,30 @@ fn drawn_run(model: Model, edit dice: random.Rng, start: Int) -> Journey {
   run(model.yard.dee_id, 100 + 100 * dice.below(5), start, start + 1 + dice.below(3), fleet)
 }
 
-fn take_any_step(edit model: Model, edit dice: random.Rng) {
+fn drawn_plan(model: Model, edit dice: random.Rng) -> Journey {
+  start = model.hours - 3 + dice.below(10)
+  drawn_run(model, edit dice, start)
+}
+
+fn change_plans(edit model: Model, edit dice: random.Rng) {
+  (planned, pick) = (drawn_plan(model, edit dice), dice.below(60))
+  id = picked(model.paper.plans.keys(), pick) else return model.plan(planned)
+  saved = model.paper.plan(id)
+  match dice.below(12) {
+    0..=4 => model.plan(planned)
+    5 => model.change_plan(id, planned)
+    6 => model.change_plan(id, Journey {
+      ..saved,
+      km: planned.km,
+      trailer_ids: planned.trailer_ids,
+    })
+    7..=9 => model.swap(id, planned.trailer_ids[0])
+    10 => model.cancel(id)
+    else => model.log_as_driven(id, Journey { ..saved, km: planned.km })
+  }
+}
+
+fn change_records(edit model: Model, edit dice: random.Rng) {
   (past, pick) = (model.hours + 1 - dice.below(14), dice.below(60))
   (trip, schedule) = (drawn_run(model, edit dice, past), drawn_schedule(edit dice, past))
   trailer_id = picked(model.paper.trailers.keys(), pick) else never
@@ -152,8 +184,52 @@ fn compare_board(model: Model) {
     == paper.jobs.keys().filter(id => paper.lane(id) is not none).sorted()
   for entry in entries {
     expect entry.lane == paper.lane(entry.job.id)
+    expect entry.needed_for?.plan_id == paper.needed_for(entry.job.id)
     expect entry.job.wear.km_left() == paper.km_left(entry.job.id)
   }
 
-  expect entries.map(entry => paper.km_left(entry.job.id)).is_sorted()
+  expect entries.map(entry => paper.place_on_board(entry.job.id)).is_sorted()
 }
+
+fn compare_plans(model: Model) {
+  (paper, reader) = (model.paper, model.yard.mo)
+  listed = reader.send(Server.outlooks.list())
+  expect listed.map(plan => plan.id).sorted() == paper.plans.keys().sorted()
+  expect listed.map(plan => paper.plan(plan.id).departure).is_sorted()
+  for plan in listed {
+    shown = reader.send(Server.outlooks.one(plan.id))
+    expect shown.shown.journey == paper.plan(plan.id)
+      and shown.forecast.train == plan.forecast.train
+    compare_forecast(paper, plan.id, paper.plan(plan.id), shown.forecast)
+  }
+}
+
+// Half of these are for a new plan, and the rest for a change to one.
+fn compare_preview(model: Model, planned: Journey, pick: Int) {
+  plan_id = if pick < 50 { picked(model.paper.plans.keys(), pick) } else { none }
+  Journey { km, departure, arrival, trailer_ids, .. } = planned
+  call = Server.outlooks.preview(plan_id, Proposal { km, departure, arrival, trailer_ids })
+  compare_forecast(model.paper, plan_id else "", planned, model.yard.dee.send(call))
+}
+
+fn compare_forecast(paper: Paper, plan_id: Str, planned: Journey, shown: Forecast) {
+  fleet = paper.trailers.keys().sorted()
+  spare_ids = fleet.filter(id => paper.is_spare(id, plan_id, planned))
+  expect ids(shown.train) == planned.trailer_ids.sorted()
+  expect ids(shown.spares) == spare_ids
+  expect ids(shown.ruled_out) == fleet.filter(
+    id => not (planned.trailer_ids.has(id) or spare_ids.has(id) or paper.is_retired(id))
+  )
+
+  later = paper.when_leaving(plan_id, planned)
+  for outlook in shown.train + shown.spares + shown.ruled_out {
+    id = outlook.trailer.id
+    expect outlook.falling_due.map(due => (due.job_id, due.after_km)).sorted()
+      == paper.falling_due(id, plan_id, planned)
+    expect outlook.planned_km == later.odometer(id) - paper.odometer(id)
+    expect outlook.km_left_on_arrival
+      == paper.job_ids(id).map(job_id => later.km_left(job_id) - planned.km).min()
+  }
+}
+
+fn ids(shown: [Outlook]) -> List<Text> { shown.map(outlook => outlook.trailer.id).sorted() }

@@ -9,16 +9,18 @@ pub data PaperTrailer { starting_km: Int = 0, retired_at: Moment? = none }
 pub data PaperJob { trailer_id: Text, schedule: Schedule, is_claimed: Bool = false }
 pub data SignOff { job_id: Text, done_at: Moment }
 
-// Each is by id, and holds only what hasn't been struck out or removed.
+// Each is by id, and holds only what hasn't been struck out, removed or used up.
 pub data Paper {
   trailers: Map<Text, PaperTrailer> = Map(),
   trips: Map<Text, Journey> = Map(),
   jobs: Map<Text, PaperJob> = Map(),
   sign_offs: Map<Text, SignOff> = Map(),
+  plans: Map<Text, Journey> = Map(),
 }
 
 pub fn Paper.trailer(self, id: Str) -> PaperTrailer { @trailers.get(id) else never }
 pub fn Paper.job(self, id: Str) -> PaperJob { @jobs.get(id) else never }
+pub fn Paper.plan(self, id: Str) -> Journey { @plans.get(id) else never }
 pub fn Paper.is_retired(self, id: Str) -> Bool { @trailer(id).retired_at is not none }
 
 pub fn Paper.job_ids(self, trailer_id: Str) -> List<Text> {
@@ -84,7 +86,48 @@ pub fn Paper.condition(self, trailer_id: Str) -> Condition {
   if ids.any(id => @is_close(id)) { :soon } else { :fine }
 }
 
+// ## Plans
+
+// The depot as it will be when `run` leaves, with the other plans that leave before it in the log.
+pub fn Paper.when_leaving(self, plan_id: Str, run: Journey) -> Paper {
+  var later = copy self
+  for id, plan in @plans {
+    if id != plan_id and plan.departure < run.departure { later.trips[id] = plan }
+  }
+
+  later
+}
+
+// The jobs that wouldn't last through `run`, each with how far it would get.
+pub fn Paper.falling_due(self, trailer_id: Str, plan_id: Str, run: Journey) -> List<(Text, Int)> {
+  later = @when_leaving(plan_id, run)
+  due_ids = @job_ids(trailer_id).filter(id => later.km_left(id) <= run.km)
+  due_ids.map(id => (id, max(later.km_left(id), 0))).sorted()
+}
+
+pub fn Paper.is_spare(self, trailer_id: Str, plan_id: Str, run: Journey) -> Bool {
+  not run.trailer_ids.has(trailer_id)
+    and not @is_retired(trailer_id)
+    and not @is_in_workshop(trailer_id)
+    and not clashes(@plans, plan_id, Journey { ..run, trailer_ids: [trailer_id] })
+    and @falling_due(trailer_id, plan_id, run).is_empty()
+}
+
+// The trailer's plans, with the next to leave first.
+pub fn Paper.plan_ids(self, trailer_id: Str) -> List<Text> {
+  booked = @plans.keys().filter(id => @plan(id).trailer_ids.has(trailer_id))
+  booked.sorted_by(id => @plan(id).departure)
+}
+
 // ## The board
+
+// The first plan whose forecast warns of the job.
+pub fn Paper.needed_for(self, job_id: Str) -> Text? {
+  trailer_id = @job(job_id).trailer_id
+  @plan_ids(trailer_id).first_where(id => {
+    @falling_due(trailer_id, id, @plan(id)).any(due => due.0 == job_id)
+  })
+}
 
 // Returns none if the job isn't on the board.
 pub fn Paper.lane(self, job_id: Str) -> Lane? {
@@ -92,5 +135,11 @@ pub fn Paper.lane(self, job_id: Str) -> Lane? {
   if @is_retired(job.trailer_id) { return none }
   if job.is_claimed { return :claimed }
   if @km_left(job_id) <= 0 { return :due }
-  if @is_close(job_id) { :coming_up } else { none }
+  if @is_close(job_id) or @needed_for(job_id) is not none { :coming_up } else { none }
+}
+
+// The board is in order of this.
+pub fn Paper.place_on_board(self, job_id: Str) -> (Bool, Int, Int) {
+  leaves = @needed_for(job_id).map(id => @plan(id).departure.ms())
+  (leaves is none, leaves else 0, @km_left(job_id))
 }

@@ -6,6 +6,7 @@ import ../../share/schedule { Schedule }
 import ../../share/trailer_details { TrailerDetails }
 import ../depot { Depot, hour }
 import ../jobs { JobCard }
+import ../plans
 import ../services
 import ../trailers
 import ../trips
@@ -50,6 +51,7 @@ pub fn Model.set_retired(edit self, id: Str, is_retired: Bool) {
 }
 
 fn Model.why_needed(self, trailer_id: Str) -> Str? {
+  if not @paper.plan_ids(trailer_id).is_empty() { return "booked" }
   if @paper.is_in_workshop(trailer_id) { "has claimed" } else { none }
 }
 
@@ -159,4 +161,47 @@ pub fn Model.service(edit self, job_id: Str, done_at: Moment) {
 pub fn Model.strike_out_sign_off(edit self, id: Str) {
   @yard.mick.send(Server.services.strike_out(id))
   _ = @paper.sign_offs.swap_remove(id)
+}
+
+// ## Plans
+
+fn Model.why_not_planned(self, id: Str, run: Journey) -> Str? {
+  if @left_after_retiring(run) { return "retired" }
+  if clashes(@paper.plans, id, run) { return "is booked on" }
+  if run.trailer_ids.any(it => @paper.is_retired(it)) { return "retired" }
+  is_same_arrival = @paper.plans.get(id)?.arrival == run.arrival
+  if run.arrival <= hour(@hours) and not is_same_arrival { "has passed" } else { none }
+}
+
+pub fn Model.plan(edit self, run: Journey) {
+  id = attempt(@yard.dee, Server.plans.add(run), @why_not_planned("", run)) else return
+  @paper.plans[id] = run
+}
+
+pub fn Model.change_plan(edit self, id: Str, run: Journey) {
+  call = Server.plans.update(id, Edit.of(@paper.plan(id), run))
+  if attempt(@yard.dee, call, @why_not_planned(id, run)) is not none { @paper.plans[id] = run }
+}
+
+// Puts `spare_id` in place of the plan's last trailer.
+pub fn Model.swap(edit self, id: Str, spare_id: Str) {
+  run = @paper.plan(id)
+  last = run.trailer_ids.size - 1
+  call = Server.plans.swap(id, Seen.of(run), run.trailer_ids[last], spare_id)
+  refusal: Str? = if @paper.is_spare(spare_id, id, run) { none } else { "no longer a spare" }
+  if attempt(@yard.dee, call, refusal) is none { return }
+  var trailer_ids: List<Text> = run.trailer_ids
+  trailer_ids[last] = spare_id
+  @paper.plans[id] = Journey { ..run, trailer_ids }
+}
+
+pub fn Model.cancel(edit self, id: Str) {
+  @yard.dee.send(Server.plans.cancel(id, Seen.of(@paper.plans.swap_remove(id) else never)))
+}
+
+pub fn Model.log_as_driven(edit self, id: Str, trip: Journey) {
+  call = Server.plans.log_as_driven(id, trip)
+  trip_id = attempt(@yard.dee, call, @why_not_driven("", trip)) else return
+  _ = @paper.plans.swap_remove(id)
+  @paper.trips[trip_id] = trip
 }
