@@ -73,7 +73,17 @@ export mutation add(
   access.writer(tx).permit(:manage)
   if trailer_ids.is_empty() { fail journeys.trailer_refusal("Tick at least one trailer.") }
   for trailer_id in trailer_ids {
-    invariant every id: Text { db.jobs.row(id)?.claimed == (old db).jobs.row(id)?.claimed }
+    invariant every id: Text {
+      if (old db).jobs.row(id) is some(was) { db.jobs.row(id) == was }
+    }
+
+    invariant every id: Text {
+      if (old db).jobs.row(id) is none and db.jobs.row(id) is some(added) {
+        added.claimed is none
+          and added.schedule.last_done <= tx.now + clock_slack
+          and db.trailers.has(added.trailer_id)
+      }
+    }
 
     _ = access.trailer(db, trailer_id)
     (id, job) = (tx.new_id(), Job { trailer_id, schedule })

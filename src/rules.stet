@@ -48,6 +48,14 @@ pub fn trips_have_happened(before: State, after: State, tx: Tx) -> Bool {
   )
 }
 
+pub fn new_trips_have_no_history(before: State, after: State, tx: Tx) -> Bool {
+  after.trips.all_changes(before.trips, (_, old_trip, new_trip) => {
+    if old_trip is not none { return true }
+    trip = new_trip else return true
+    is_stamped(trip.logged, tx) and trip.corrections.is_empty() and trip.struck_out is none
+  })
+}
+
 pub fn trips_keep_their_history(before: State, after: State, tx: Tx) -> Bool {
   after.trips.all_changes(before.trips, (_, old_trip, new_trip) => {
     was = old_trip else return true
@@ -99,6 +107,33 @@ pub fn only_manager_sets_jobs(before: State, after: State, tx: Tx) -> Bool {
   })
 }
 
+// If a job moved, one trailer's sign-offs would count for another.
+pub fn jobs_stay_with_their_trailers(before: State, after: State) -> Bool {
+  after.jobs.all_changes(before.jobs, (_, old_job, new_job) => {
+    job = new_job else return true
+    if old_job is some(was) {
+      was.trailer_id == job.trailer_id
+    } else {
+      after.trailers.has(job.trailer_id)
+    }
+  })
+}
+
+pub fn jobs_were_last_done_in_the_past(before: State, after: State, tx: Tx) -> Bool {
+  after.jobs.all_new_values(
+    before.jobs,
+    job => job.schedule.last_done,
+    last_done => last_done <= tx.now + clock_slack,
+  )
+}
+
+pub fn claimed_jobs_stay(before: State, after: State) -> Bool {
+  after.jobs.all_changes(
+    before.jobs,
+    (_, old_job, new_job) => old_job?.claimed is none or new_job is not none,
+  )
+}
+
 pub fn claims_are_respected(before: State, after: State, tx: Tx) -> Bool {
   after.jobs.all_changes(
     before.jobs,
@@ -110,16 +145,39 @@ pub fn claims_are_respected(before: State, after: State, tx: Tx) -> Bool {
   )
 }
 
+fn all_new_sign_offs(before: State, after: State, rule: fn(Text, Service) -> Bool) -> Bool {
+  after.services.all_changes(before.services, (id, old_service, new_service) => {
+    old_service is not none or rule(id, new_service else return true)
+  })
+}
+
 // A sign-off uses up the claim, and is for work that has been done.
 pub fn only_claimant_signs_off(before: State, after: State, tx: Tx) -> Bool {
-  after.services.all_changes(before.services, (_, old_service, new_service) => {
-    if old_service is not none { return true }
-    service = new_service else return true
+  all_new_sign_offs(before, after, (_, service) => {
     is_in_workshop(tx)
       and is_stamped(service.signed, tx)
       and before.jobs.get(service.job_id)?.claimed?.by_id == tx.user_id
       and after.jobs.get(service.job_id)?.claimed is none
       and service.done_at <= tx.now + clock_slack
+  })
+}
+
+pub fn a_claim_gets_one_sign_off(before: State, after: State) -> Bool {
+  all_new_sign_offs(before, after, (id, service) => {
+    all_new_sign_offs(
+      before,
+      after,
+      (other_id, other) => other_id == id or other.job_id != service.job_id,
+    )
+  })
+}
+
+pub fn sign_offs_match_their_jobs(before: State, after: State) -> Bool {
+  all_new_sign_offs(before, after, (_, service) => {
+    job = before.jobs.get(service.job_id) else return false
+    service.trailer_id == job.trailer_id
+      and service.title == job.schedule.title
+      and service.struck_out is none
   })
 }
 

@@ -47,6 +47,7 @@ fn sample_state() -> State {
   var db = State {}
   db.names.insert("dee", "Dee")
   db.trailers.insert("t1", trailer("T1"))
+  db.trailers.insert("spare", trailer("Spare"))
   db.trips.insert("dee's", trip(:dee, -20, -10))
   db.plans.insert("dee's", plan(:dee, 10, 20))
   db.jobs.insert("free", job("Grease"))
@@ -82,9 +83,28 @@ test "only a manager changes a trailer, and nobody erases one" {
   expect who_may(db => db.trailers.remove("t1")).is_empty()
 }
 
+// Returns everyone whom the rules would let log this trip under their own stamp.
+fn who_may_log(new_trip: Trip) -> List<Person> {
+  Person.all.filter(person => {
+    is_allowed(person, db => db.trips.put("new", Trip { ..new_trip, logged: by(person) }))
+  })
+}
+
 test "a driver logs only their own trips" {
-  expect who_may(db => db.trips.put("new", trip(:dan, -5, 0))) == [:dan, :boss]
+  expect who_may_log(trip(:dan, -5, 0)) == [:dan, :boss]
   expect not is_allowed(:mick, db => db.trips.put("new", trip(:mick, -5, 0)))
+}
+
+test "a new trip says who logged it, and has no history" {
+  fresh = trip(:dan, -5, 0)
+  expect who_may(db => db.trips.put("new", fresh)) == [:dan]
+  forged = each(
+    Trip { ..fresh, logged: by(:dee) },
+    Trip { ..fresh, logged: Stamp { by_id: "dan", at: hour(-1) } },
+    Trip { ..fresh, corrections: [Correction { stamp: by(:dan), was: fresh.journey }] },
+    Trip { ..fresh, struck_out: by(:dan) },
+  )
+  expect who_may(db => db.trips.put("new", forged)).is_empty()
 }
 
 // Dee's trip, as `editor` would leave it by correcting it to `changed`.
@@ -112,15 +132,13 @@ test "a trip is never erased, and keeps what it said before" {
   expect who_may(db => db.trips.put("dee's", struck_out)) == [:dee]
 }
 
-test "no trip is dated in the future" {
-  expect who_may(db => db.trips.put("new", trip(:dan, -5, 1))).is_empty()
-}
+test "no trip is dated in the future" { expect who_may_log(trip(:dan, -5, 1)).is_empty() }
 
 test "a trip's trailers exist, and are on no other trip at the time" {
   expect is_allowed(:dan, db => db.trips.put("new", trip(:dan, -10, -5)))
-  expect who_may(db => db.trips.put("new", trip(:dan, -11, -5))).is_empty()
-  expect who_may(db => db.trips.put("new", trip(:dan, -30, -19))).is_empty()
-  expect who_may(db => db.trips.put("new", trip(:dan, -5, 0, "missing"))).is_empty()
+  expect who_may_log(trip(:dan, -11, -5)).is_empty()
+  expect who_may_log(trip(:dan, -30, -19)).is_empty()
+  expect who_may_log(trip(:dan, -5, 0, "missing")).is_empty()
 }
 
 test "only a manager sets jobs" {
@@ -128,6 +146,22 @@ test "only a manager sets jobs" {
   expect who_may(db => db.jobs.put("free", job("Grease", 9_000))) == [:boss]
   expect who_may(db => db.jobs.remove("free")) == [:boss]
 }
+
+test "a job stays with the trailer that it was set for" {
+  expect who_may(db => db.jobs.put("new", Job { ..job("Tyres"), trailer_id: "spare" })) == [:boss]
+  expect who_may(db => db.jobs.put("new", Job { ..job("Tyres"), trailer_id: "missing" })).is_empty()
+  expect who_may(db => db.jobs.put("free", Job { ..job("Grease"), trailer_id: "spare" })).is_empty()
+}
+
+test "no job was last done in the future" {
+  var changed = job("Grease")
+  changed.schedule.last_done = hour(0) + 5m
+  expect who_may(db => db.jobs.put("free", changed)) == [:boss]
+  changed.schedule.last_done = hour(0) + 6m
+  expect who_may(db => db.jobs.put("free", changed)).is_empty()
+}
+
+test "a claimed job isn't removed" { expect who_may(db => db.jobs.remove("mick's")).is_empty() }
 
 test "mechanics claim jobs for themselves, and never take another's" {
   expect who_may(db => db.jobs.put("free", Job { ..job("Grease"), claimed: by(:mo) })) == [:mo]
@@ -146,11 +180,28 @@ test "only the mechanic who has claimed a job signs it off" {
   expect who_may(db => db.services.put("new", service(:mick, "mick's"))).is_empty()
   refused = each(
     service(:boss, "mick's"),
-    service(:mick, "free"),
-    service(:dee, "dee's"),
+    Service { ..service(:mick, "free"), title: "Grease" },
+    Service { ..service(:dee, "dee's"), title: "Lights" },
     service(:mick, "mick's", 1),
   )
   expect who_may(db => sign_off(edit db, refused)).is_empty()
+}
+
+test "a claim gets one sign-off" {
+  expect not is_allowed(:mick, db => {
+    sign_off(edit db, service(:mick, "mick's"))
+    db.services.put("again", service(:mick, "mick's"))
+  })
+}
+
+test "a new sign-off names its job's trailer and title, and isn't struck out" {
+  signed = service(:mick, "mick's")
+  forged = each(
+    Service { ..signed, trailer_id: "spare" },
+    Service { ..signed, title: "Grease" },
+    Service { ..signed, struck_out: by(:mick) },
+  )
+  expect who_may(db => sign_off(edit db, forged)).is_empty()
 }
 
 test "a sign-off is never edited or erased, and only its mechanic or a manager strikes it out" {

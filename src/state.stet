@@ -142,6 +142,12 @@ pub State is saved_state.Stored {
       tx.keeps_rule("no trip is dated in the future", rules.trips_have_happened(before, after, tx))
     proved require kept_past_trips
 
+    kept_new_trips = tx.keeps_rule(
+      "a new trip says who logged it, and has no history",
+      rules.new_trips_have_no_history(before, after, tx),
+    )
+    proved require kept_new_trips
+
     kept_trip_history = tx.keeps_rule(
       "a trip is never erased, and keeps what it said before",
       rules.trips_keep_their_history(before, after, tx),
@@ -151,6 +157,22 @@ pub State is saved_state.Stored {
     kept_schedules =
       tx.keeps_rule("only a manager sets jobs", rules.only_manager_sets_jobs(before, after, tx))
     proved require kept_schedules
+
+    kept_job_trailers = tx.keeps_rule(
+      "a job stays with the trailer that it was set for",
+      rules.jobs_stay_with_their_trailers(before, after),
+    )
+    proved require kept_job_trailers
+
+    kept_past_jobs = tx.keeps_rule(
+      "no job was last done in the future",
+      rules.jobs_were_last_done_in_the_past(before, after, tx),
+    )
+    proved require kept_past_jobs
+
+    kept_claimed_jobs =
+      tx.keeps_rule("a claimed job isn't removed", rules.claimed_jobs_stay(before, after))
+    proved require kept_claimed_jobs
 
     kept_claims = tx.keeps_rule(
       "mechanics claim jobs for themselves, and never take another's",
@@ -163,6 +185,16 @@ pub State is saved_state.Stored {
       rules.only_claimant_signs_off(before, after, tx),
     )
     proved require kept_sign_offs
+
+    kept_single_sign_offs =
+      tx.keeps_rule("a claim gets one sign-off", rules.a_claim_gets_one_sign_off(before, after))
+    proved require kept_single_sign_offs
+
+    kept_matching_sign_offs = tx.keeps_rule(
+      "a new sign-off names its job's trailer and title, and isn't struck out",
+      rules.sign_offs_match_their_jobs(before, after),
+    )
+    proved require kept_matching_sign_offs
 
     kept_services = tx.keeps_rule(
       "a sign-off is never edited or erased, and only its mechanic or a manager strikes it out",

@@ -6,7 +6,7 @@ import ../share/schedule { ServiceNote }
 import ./access
 import ./jobs
 import ./jobs { JobCard }
-import ./state { Service, State }
+import ./state { Job, Service, State }
 import ./upkeep
 
 export mutation claim_job(_user: User, edit db: State, edit tx: Tx, seen: Seen<JobCard>) {
@@ -33,8 +33,9 @@ export mutation hand_back(_user: User, edit db: State, edit tx: Tx, seen: Seen<J
 pub fn release_claims(edit db: State, mechanic_id: Str) {
   for id in db.jobs.all().keys() {
     invariant every job_id: Text {
-      db.jobs.row(job_id)?.claimed is none
-        or db.jobs.row(job_id)?.claimed == (old db).jobs.row(job_id)?.claimed
+      db.jobs.row(job_id) == (old db).jobs.row(job_id)
+        or ((old db).jobs.row(job_id) is some(was)
+          and db.jobs.row(job_id) == Job { ..was, claimed: none })
     }
 
     var job = db.jobs.get(id) else continue

@@ -85,9 +85,8 @@ pub fn Model.strike_out_trip(edit self, id: Str) {
 
 fn Model.why_not_set(self, id: Str, job: PaperJob) -> Str? {
   if job.schedule.last_done > hour(@hours) { return "in the future" }
-  is_taken = @paper.job_ids(job.trailer_id).any(
-    other_id => other_id != id and @paper.job(other_id).schedule.title == job.schedule.title
-  )
+  is_taken = @paper.job_ids(job.trailer_id)
+    .any(other_id => other_id != id and @paper.job(other_id).schedule.title == job.schedule.title)
   if is_taken { "already has a job" } else { none }
 }
 
