@@ -181,6 +181,23 @@ pub fn sign_offs_match_their_jobs(before: State, after: State) -> Bool {
   })
 }
 
+pub fn sign_offs_are_in_order(before: State, after: State) -> Bool {
+  all_new_sign_offs(before, after, (_, service) => {
+    job = before.jobs.get(service.job_id) else return false
+    service.done_at >= job.schedule.last_done
+      and standing_sign_offs(before, service.job_id)
+        .all(((_, other)) => other.done_at <= service.done_at)
+  })
+}
+
+fn standing_sign_offs(db: State, job_id: Str) -> List<(Text, Service)> {
+  claim every (id, service) in result {
+    db.services.row(id) == service and service.job_id == job_id and service.struck_out is none
+  }
+
+  db.services.all_by(it => it.job).under(job_id).to_list()
+}
+
 pub fn sign_offs_stand(before: State, after: State, tx: Tx) -> Bool {
   after.services.all_changes(before.services, (_, old_service, new_service) => {
     was = old_service else return true

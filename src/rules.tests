@@ -53,6 +53,9 @@ fn sample_state() -> State {
   db.jobs.insert("free", job("Grease"))
   db.jobs.insert("mick's", brakes_claimed_by(:mick))
   db.services.insert("mo's", service(:mo, "free", -5))
+  db.services.insert("earlier", service(:mo, "mick's", -30))
+  db.services.insert("struck out", Service { ..service(:mo, "mick's", -20), struck_out: by(:mo) })
+  db.jobs.insert("never done", Job { ..job("Kingpin"), claimed: by(:mick) })
 
   // This stands for a claim that was left over from when Dee was a mechanic.
   db.jobs.insert("dee's", Job { ..job("Lights"), claimed: by(:dee) })
@@ -202,6 +205,14 @@ test "a new sign-off names its job's trailer and title, and isn't struck out" {
     Service { ..signed, struck_out: by(:mick) },
   )
   expect who_may(db => sign_off(edit db, forged)).is_empty()
+}
+
+test "a sign-off isn't dated before its job was last done" {
+  (job_id, title, last_done) = each(("mick's", "Brakes", -30), ("never done", "Kingpin", -99))
+  on_time = Service { ..service(:mick, job_id, last_done), title }
+  expect is_allowed(:mick, db => sign_off(edit db, on_time))
+  expect who_may(db => sign_off(edit db, Service { ..on_time, done_at: hour(last_done - 1) }))
+    .is_empty()
 }
 
 test "a sign-off is never edited or erased, and only its mechanic or a manager strikes it out" {

@@ -196,6 +196,12 @@ pub State is saved_state.Stored {
     )
     proved require kept_matching_sign_offs
 
+    kept_sign_off_order = tx.keeps_rule(
+      "a sign-off isn't dated before its job was last done",
+      rules.sign_offs_are_in_order(before, after),
+    )
+    proved require kept_sign_off_order
+
     kept_services = tx.keeps_rule(
       "a sign-off is never edited or erased, and only its mechanic or a manager strikes it out",
       rules.sign_offs_stand(before, after, tx),

@@ -2,7 +2,9 @@
 import ../share/schedule { Wear }
 import ./distance
 import ./logbook
-import ./state { Job, State }
+import ./reckoning
+import ./reckoning { stands_for }
+import ./state { Job, Service, State }
 
 pub data JobStatus { id: Text, job: Job, start: Start, wear: Wear }
 
@@ -33,10 +35,33 @@ pub fn jobs_of(db: State, trailer_id: Str) -> List<JobStatus> {
 
 // That's the latest sign-off, unless the manager has given a later time.
 pub fn start_of(db: State, job_id: Str, job: Job) -> Start {
-  latest = db.services.all_by(it => it.job).under(job_id).reversed().limit(1).to_list()
-  if latest.first() is some((service_id, service)) and service.done_at >= job.schedule.last_done {
+  claim (result.at, result.unlogged_km) == reckoning.count_from(db, job_id, job)
+
+  // No sign-off that stands is passed over.
+  claim every id: Text {
+    if db.services.row(id) is some(service) and stands_for(service, job_id) {
+      service.done_at <= result.at
+    }
+  }
+
+  if latest_sign_off(db, job_id) is some((service_id, service))
+      and service.done_at >= job.schedule.last_done {
     return Start { at: service.done_at, service_id }
   }
 
   Start { at: job.schedule.last_done, unlogged_km: job.schedule.unlogged_km }
+}
+
+fn latest_sign_off(db: State, job_id: Str) -> (Text, Service)? {
+  claim if result is some((id, latest)) {
+    db.services.row(id) == latest and stands_for(latest, job_id)
+  }
+
+  claim every id: Text {
+    if db.services.row(id) is some(other) and stands_for(other, job_id) {
+      result is some((_, latest)) and other.done_at <= latest.done_at
+    }
+  }
+
+  db.services.all_by(it => it.job).under(job_id).reversed().limit(1).to_list().first()
 }
