@@ -6,6 +6,7 @@ import ./access
 import ./account
 import ./journeys
 import ./outlooks
+import ./reckoning
 import ./state { Plan, State }
 import ./trips
 
@@ -54,7 +55,9 @@ export mutation swap(
   }
 
   trailer_ids = saved.trailer_ids.map(it => if it == trailer_id { spare_id } else { it })
-  db.plans.put(id, Plan { journey: Journey { ..saved, trailer_ids } })
+  run = Journey { ..saved, trailer_ids }
+  check_can_be_booked(db, id, run)
+  db.plans.put(id, Plan { journey: run })
 }
 
 export mutation cancel(_user: User, edit db: State, edit tx: Tx, id: Text, seen: Seen<Journey>) {
@@ -86,8 +89,18 @@ fn check_is_ahead(run: Journey, now: Moment) {
 }
 
 fn check_can_be_booked(db: State, id: Str, run: Journey) {
+  claim if succeeds { reckoning.can_be_booked(db, id, run) }
+
   journeys.check_is_possible(db, run)
   for row in db.plans.all() {
+    invariant every other_id: Text {
+      if other_id != id
+          and db.plans.row(other_id) is some(plan)
+          and not _rest.rows_left().has(other_id) {
+        reckoning.are_apart(run, plan.journey)
+      }
+    }
+
     other = row.value().journey
     if row.key() == id or not other.overlaps(run.departure, run.arrival) { continue }
     taken_id = run.trailer_ids.first_where(it => other.trailer_ids.has(it)) else continue

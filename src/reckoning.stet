@@ -1,6 +1,7 @@
 // What the saved rows mean, by the rules in SPEC.md and NOTES.md. These definitions never run, so
 // they read whole tables and use no index. The server's figures are proved equal to them, and they
 // call none of its code, so that one slip can't change both.
+import ../share/journey { Journey }
 import ./state { Job, Service, State }
 
 // ## When a job was last done
@@ -32,4 +33,58 @@ pub spec fn count_from(db: State, job_id: Str, job: Job) -> (Moment, Int) {
     some(done_at) if done_at >= job.schedule.last_done => (done_at, 0)
     else => (job.schedule.last_done, job.schedule.unlogged_km)
   }
+}
+
+// ## Bookings
+
+// Whether no trailer is on both at once.
+pub spec fn are_apart(one: Journey, other: Journey) -> Bool {
+  opaque
+  one.arrival <= other.departure
+    or other.arrival <= one.departure
+    or every id in one.trailer_ids { not other.trailer_ids.has(id) }
+}
+
+pub spec fn can_be_booked(db: State, plan_id: Str, run: Journey) -> Bool {
+  (every id in run.trailer_ids {
+    db.trailers.row(id) is some(trailer) and trailer.retired_at is none
+  })
+    and every id: Text {
+      if id != plan_id and db.plans.row(id) is some(other) { are_apart(run, other.journey) }
+    }
+}
+
+// Whether the trailer is on no plan, and has no claimed job.
+pub spec fn is_unneeded(db: State, trailer_id: Str) -> Bool {
+  opaque
+  (every id: Text {
+    if db.plans.row(id) is some(plan) { not plan.journey.trailer_ids.has(trailer_id) }
+  })
+    and every id: Text {
+      if db.jobs.row(id) is some(job) and job.trailer_id == trailer_id { job.claimed is none }
+    }
+}
+
+// ## What's true of all the rows
+
+pub spec fn no_trailer_is_booked_twice(db: State) -> Bool {
+  every id: Text {
+    every other_id: Text {
+      if id != other_id
+          and db.plans.row(id) is some(plan)
+          and db.plans.row(other_id) is some(other) {
+        are_apart(plan.journey, other.journey)
+      }
+    }
+  }
+}
+
+pub spec fn no_retired_trailer_is_needed(db: State) -> Bool {
+  every id: Text {
+    if db.trailers.row(id)?.retired_at is not none { is_unneeded(db, id) }
+  }
+}
+
+pub proof fn a_new_server_keeps_the_rules() {
+  claim no_trailer_is_booked_twice(State {}) and no_retired_trailer_is_needed(State {})
 }

@@ -2,6 +2,7 @@
 // can't change both what a mutation allows and what it's checked against.
 import server/saved_state { Tx }
 import ../share/journey { Journey, clock_slack, longest_trip }
+import ./reckoning
 import ./roles { Role }
 import ./state { Service, Stamp, State, Trip }
 
@@ -220,21 +221,83 @@ pub fn drivers_change_only_own_plans(before: State, after: State, tx: Tx) -> Boo
     )
 }
 
-pub fn plans_have_their_trailers(before: State, after: State) -> Bool {
+pub fn plans_are_ahead(before: State, after: State, tx: Tx) -> Bool {
   after.plans.all_new_values(
     before.plans,
-    plan => plan.journey,
+    plan => plan.journey.arrival,
+    arrival => arrival > tx.now,
+  )
+}
+
+pub fn plans_have_their_trailers(before: State, after: State) -> Bool {
+  after.plans.all_changes(before.plans, (id, _, changed) => {
+    plan = changed else return true
+    has_its_trailers(after, id, plan.journey)
+  })
+}
+
+fn has_its_trailers(db: State, plan_id: Str, run: Journey) -> Bool {
+  claim result == reckoning.can_be_booked(db, plan_id, run)
+
+  for id in run.trailer_ids {
+    if not db.trailers.has(id) or is_retired(db, id) { return false }
+  }
+
+  for (id, other) in db.plans.all().to_list() {
+    prove identical(db.plans.row(id), some(other))
+    if id != plan_id and clash(run, other.journey) { return false }
+  }
+
+  true
+}
+
+fn clash(one: Journey, other: Journey) -> Bool {
+  claim result == not reckoning.are_apart(one, other)
+
+  one.departure < other.arrival
+    and other.departure < one.arrival
+    and one.trailer_ids.any(id => other.trailer_ids.has(id))
+}
+
+// ## Retired trailers
+
+fn is_retired(db: State, trailer_id: Str) -> Bool {
+  db.trailers.get(trailer_id)?.retired_at is not none
+}
+
+pub fn trips_left_before_retirement(before: State, after: State) -> Bool {
+  after.trips.all_new_values(
+    before.trips,
+    trip => trip.journey,
     run => {
-      run.trailer_ids.all(id => after.trailers.has(id) and count_plans_during(after, id, run) == 1)
+      run.trailer_ids.all(id => {
+        after.trailers.get(id) is some(trailer)
+          and not (trailer.retired_at is some(at) and at <= run.departure)
+      })
     },
   )
 }
 
-fn count_plans_during(db: State, trailer_id: Str, run: Journey) -> Int {
-  db.plans.all().values().count(plan => {
-    other = plan.journey
-    other.trailer_ids.has(trailer_id)
-      and other.departure < run.arrival
-      and run.departure < other.arrival
+pub fn claimed_jobs_are_in_service(before: State, after: State) -> Bool {
+  after.jobs.all_changes(before.jobs, (_, old_job, new_job) => {
+    job = new_job else return true
+    was_claimed = old_job?.claimed is not none and old_job?.trailer_id == job.trailer_id
+    was_claimed or job.claimed is none or not is_retired(after, job.trailer_id)
   })
+}
+
+pub fn needed_trailers_stay(before: State, after: State) -> Bool {
+  after.trailers.all_changes(before.trailers, (id, _, _) => {
+    is_retired(before, id) or not is_retired(after, id) or is_unneeded(after, id)
+  })
+}
+
+fn is_unneeded(db: State, trailer_id: Str) -> Bool {
+  claim result == reckoning.is_unneeded(db, trailer_id)
+
+  db.plans.all().to_list().all(((_, plan)) => not plan.journey.trailer_ids.has(trailer_id))
+    and db.jobs
+      .all_with_key(it => it.trailer, trailer_id)
+      .to_list()
+      .all(((_, job)) => job.claimed is none)
 }

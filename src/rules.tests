@@ -18,6 +18,10 @@ fn by(person: Person) -> Stamp { Stamp { by_id: person.name, at: hour(0) } }
 
 fn trailer(number: Str) -> Trailer { Trailer { details: TrailerDetails { number } } }
 
+fn retired(number: Str, at: Int = 0) -> Trailer {
+  Trailer { ..trailer(number), retired_at: hour(at) }
+}
+
 fn trip(driver: Person, departure: Int, arrival: Int, trailer_id: Str = "t1") -> Trip {
   Trip { journey: run(driver.name, 500, departure, arrival, [trailer_id]), logged: by(driver) }
 }
@@ -48,6 +52,7 @@ fn sample_state() -> State {
   db.names.insert("dee", "Dee")
   db.trailers.insert("t1", trailer("T1"))
   db.trailers.insert("spare", trailer("Spare"))
+  db.trailers.insert("retired", retired("Retired", -8))
   db.trips.insert("dee's", trip(:dee, -20, -10))
   db.plans.insert("dee's", plan(:dee, 10, 20))
   db.jobs.insert("free", job("Grease"))
@@ -63,7 +68,10 @@ fn sample_state() -> State {
 }
 
 fn is_allowed(person: Person, make_edit: fn(edit State)) -> Bool {
-  before = sample_state()
+  is_allowed_from(sample_state(), person, make_edit)
+}
+
+fn is_allowed_from(before: State, person: Person, make_edit: fn(edit State)) -> Bool {
   var after = copy before, tx = saved_state.fake_tx(person.name, hour(0), person.role.rank())
   make_edit(edit after)
   saved_state.run_rules(before, after, edit tx)
@@ -233,7 +241,39 @@ test "a driver changes only their own plans" {
   expect who_may(db => db.plans.remove("dee's")) == [:dee, :boss]
 }
 
-test "a plan's trailers exist, and are booked on no other at the time" {
+test "no trip is planned to arrive in the past" {
+  expect is_allowed(:dan, db => db.plans.put("new", plan(:dan, -5, 1)))
+  expect who_may(db => db.plans.put("new", plan(:dan, -5, 0))).is_empty()
+}
+
+test "a plan's trailers are in service, and are booked on no other at the time" {
+  expect is_allowed(:dan, db => db.plans.put("new", plan(:dan, 10, 20, "spare")))
+  expect who_may(db => db.plans.put("new", plan(:dan, 20, 30, "retired"))).is_empty()
   expect who_may(db => db.plans.put("new", plan(:dan, 19, 30))).is_empty()
   expect who_may(db => db.plans.put("new", plan(:dan, 20, 30, "missing"))).is_empty()
+}
+
+test "a trailer joins no trip that left after it was retired" {
+  expect who_may_log(trip(:dan, -9, -1, "retired")) == [:dan, :boss]
+  expect who_may_log(trip(:dan, -8, -1, "retired")).is_empty()
+}
+
+test "a claimed job's trailer is in service" {
+  (trailer_id, allowed) = each(("spare", true), ("retired", false))
+  claimed = Job { ..brakes_claimed_by(:boss), trailer_id }
+  expect is_allowed(:boss, db => db.jobs.put("new", claimed)) == allowed
+}
+
+// Gives the spare trailer a job, and perhaps a plan, and then tries to retire it.
+fn may_retire_spare(its_job: Job, its_plan: Plan?) -> Bool {
+  var before = sample_state()
+  before.jobs.put("new", Job { ..its_job, trailer_id: "spare" })
+  if its_plan is some(booking) { before.plans.put("new", booking) }
+  is_allowed_from(before, :boss, db => db.trailers.put("spare", retired("Spare")))
+}
+
+test "a trailer isn't retired while it's booked or has a claimed job" {
+  expect may_retire_spare(job("Brakes"), none)
+  expect not may_retire_spare(job("Brakes"), plan(:dan, 10, 20, "spare"))
+  expect not may_retire_spare(brakes_claimed_by(:mick), none)
 }

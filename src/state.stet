@@ -7,6 +7,7 @@ import server/store
 import ../share/journey { Journey }
 import ../share/schedule { JobTitle, Schedule, ServiceNote }
 import ../share/trailer_details { TrailerDetails }
+import ./reckoning { no_retired_trailer_is_needed, no_trailer_is_booked_twice }
 import ./roles { Role }
 import ./rules
 
@@ -154,6 +155,12 @@ pub State is saved_state.Stored {
     )
     proved require kept_trip_history
 
+    kept_retirements = tx.keeps_rule(
+      "a trailer joins no trip that left after it was retired",
+      rules.trips_left_before_retirement(before, after),
+    )
+    proved require kept_retirements
+
     kept_schedules =
       tx.keeps_rule("only a manager sets jobs", rules.only_manager_sets_jobs(before, after, tx))
     proved require kept_schedules
@@ -208,11 +215,23 @@ pub State is saved_state.Stored {
     )
     proved require kept_services
 
+    kept_future_plans = tx.keeps_rule(
+      "no trip is planned to arrive in the past",
+      rules.plans_are_ahead(before, after, tx),
+    )
+    proved require kept_future_plans
+
     kept_own_plans = tx.keeps_rule(
       "a driver changes only their own plans",
       rules.drivers_change_only_own_plans(before, after, tx),
     )
     proved require kept_own_plans
+
+    // `invariants` tests the rows that a change edits. These say what follows for all of them.
+    if not tx.skips_proof {
+      proved require if no_trailer_is_booked_twice(before) { no_trailer_is_booked_twice(after) }
+      proved require if no_retired_trailer_is_needed(before) { no_retired_trailer_is_needed(after) }
+    }
   }
 
   fn invariants(before: State, after: State, edit checks: saved_state.Checks) {
@@ -220,9 +239,23 @@ pub State is saved_state.Stored {
       "a trip's trailers exist, and are on no other trip at the time",
       rules.trips_have_their_trailers(before, after),
     )
-    checks.guard_rule(
-      "a plan's trailers exist, and are booked on no other at the time",
+
+    kept_bookings = checks.keeps_rule(
+      "a plan's trailers are in service, and are booked on no other at the time",
       rules.plans_have_their_trailers(before, after),
     )
+    proved require kept_bookings
+
+    kept_workshop = checks.keeps_rule(
+      "a claimed job's trailer is in service",
+      rules.claimed_jobs_are_in_service(before, after),
+    )
+    proved require kept_workshop
+
+    kept_fleet = checks.keeps_rule(
+      "a trailer isn't retired while it's booked or has a claimed job",
+      rules.needed_trailers_stay(before, after),
+    )
+    proved require kept_fleet
   }
 }

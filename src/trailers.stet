@@ -10,6 +10,7 @@ import ./access
 import ./distance
 import ./jobs
 import ./logbook
+import ./reckoning
 import ./state { State, Trailer }
 import ./upkeep
 
@@ -104,6 +105,8 @@ export mutation set_retired(_user: User, edit db: State, edit tx: Tx, id: Text, 
 }
 
 fn check_is_unneeded(db: State, id: Str) {
+  claim succeeds == reckoning.is_unneeded(db, id)
+
   if db.plans.all().values().first_where(plan => plan.journey.trailer_ids.has(id)) is some(plan) {
     fail calls.invalid("It's booked from {plan.journey.route()}. Take it off that plan first.")
   }
