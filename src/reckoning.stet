@@ -2,7 +2,56 @@
 // they read whole tables and use no index. The server's figures are proved equal to them, and they
 // call none of its code, so that one slip can't change both.
 import ../share/journey { Journey }
-import ./state { Job, Service, State }
+import ./distance { Leg }
+import ./state { Job, Service, State, Trip }
+
+// ## Distance
+
+pub spec fn has_pulled(trip: Trip, trailer_id: Str) -> Bool {
+  trip.struck_out is none and trip.journey.trailer_ids.has(trailer_id)
+}
+
+pub spec fn leg_of(trip: Trip) -> Leg { Leg { km: trip.journey.km, arrival: trip.journey.arrival } }
+
+pub spec fn legs(log: [(Text, Trip)], trailer_id: Str) -> [Leg] {
+  log.filter(((_, trip)) => has_pulled(trip, trailer_id)).map(((_, trip)) => leg_of(trip))
+}
+
+pub spec fn km_logged(log: [(Text, Trip)], trailer_id: Str) -> Int {
+  legs(log, trailer_id).sum(leg => leg.km)
+}
+
+pub spec fn km_logged_after(log: [(Text, Trip)], trailer_id: Str, moment: Moment) -> Int {
+  legs(log, trailer_id).sum(leg => if moment < leg.arrival { leg.km } else { 0 })
+}
+
+// Wherever a trip is in the log, it adds its distance once to each of its trailers, and nothing to
+// any other. One that's struck out adds nothing.
+pub proof fn a_trip_counts_once(log: [(Text, Trip)], at: Size, id: Text) {
+  require at < log.size
+
+  spec trip = log[at].1
+  spec added = km_logged(log, id) - km_logged(log[..at] + log[at + 1..], id)
+  claim added == if trip.struck_out is none and trip.journey.trailer_ids.has(id) { trip.journey.km } else { 0 }
+}
+
+// Only a trip's own times say which side of a service it's on, and not its place in the log, or
+// when it was entered.
+pub proof fn a_trip_counts_by_when_it_happened(log: [(Text, Trip)], at: Size, id: Text, service: Moment) {
+  require at < log.size
+
+  spec trip = log[at].1
+  spec added = km_logged_after(log, id, service) - km_logged_after(log[..at] + log[at + 1..], id, service)
+  claim if trip.journey.arrival <= service or not has_pulled(trip, id) { added == 0 }
+
+  // No distance that might have been run since the service is left out.
+  claim if service < trip.journey.arrival and has_pulled(trip, id) { added == trip.journey.km }
+}
+
+// How far the trailer has gone in all.
+pub spec fn odometer(db: State, trailer_id: Str) -> Int {
+  (db.trailers.row(trailer_id)?.details.starting_km else 0) + km_logged(db.trips.entries(), trailer_id)
+}
 
 // ## When a job was last done
 

@@ -7,7 +7,7 @@ import server/store
 import ../share/journey { Journey }
 import ../share/schedule { JobTitle, Schedule, ServiceNote }
 import ../share/trailer_details { TrailerDetails }
-import ./reckoning { no_retired_trailer_is_needed, no_trailer_is_booked_twice }
+import ./reckoning { has_pulled, no_retired_trailer_is_needed, no_trailer_is_booked_twice }
 import ./roles { Role }
 import ./rules
 
@@ -38,19 +38,37 @@ pub data Trip {
   struck_out: Stamp? = none,
 } where journey.departure < journey.arrival
 
-// Each of these ends with the time of arrival.
+pub const last_volume = 100
+
+// A trailer's logbook has a volume for each year since 1970, and its last takes any later trips.
+pub fn volume_of(arrival: Moment) -> Int { (arrival.ms() / (365 * 24h).ms()).clamp(0, last_volume) }
+
+// Each of these ends with the time of arrival. A trip has several keys, so a proof can't follow a
+// range of `trailer`. It can follow a look-up in `volume`, so distances are worked out from that.
 pub data TripIndexes {
   arrival: store.Index<Moment>,
   driver: store.Index<(Text, Moment)>,
   trailer: store.Index<(Text, Moment)>,
+  volume: store.Index<(Text, Int)>,
 }
 
 pub TripIndexes is store.Indexes<Text, Trip> {
   fn add_keys(edit self, _id: Text, trip: Trip) {
+    claim every id: Text {
+      every number: Int {
+        @volume.has((id, number))
+          == ((old @volume).has((id, number))
+            or (has_pulled(trip, id) and number == volume_of(trip.journey.arrival)))
+      }
+    }
+
     @arrival.add(trip.journey.arrival)
     @driver.add((trip.journey.driver_id, trip.journey.arrival))
     if trip.struck_out is not none { return }
-    for trailer_id in trip.journey.trailer_ids { @trailer.add((trailer_id, trip.journey.arrival)) }
+    for trailer_id in trip.journey.trailer_ids {
+      @trailer.add((trailer_id, trip.journey.arrival))
+      @volume.add((trailer_id, volume_of(trip.journey.arrival)))
+    }
   }
 }
 

@@ -29,12 +29,20 @@ pub data ListedTrailer {
 pub ListedTrailer is fields.Fields
 
 export query list(_user: User, db: State) -> List<ListedTrailer> {
-  var fleet = db.trailers.all().map(row => listed(db, row.key(), row.value()))
+  claim succeeds and result.size == db.trailers.entries().size
+  claim succeeds
+    and every trailer in result { trailer.total_km == reckoning.odometer(db, trailer.id) }
+
+  var fleet = db.trailers.all().to_list().map(((id, trailer)) => listed(db, id, trailer))
   text_order.sort_by(edit fleet, trailer => trailer.number)
   fleet.sorted_by(trailer => trailer.condition is :retired)
 }
 
 fn listed(db: State, id: Str, trailer: Trailer) -> ListedTrailer {
+  claim if db.trailers.row(id) == trailer {
+    result.id == id and result.total_km == reckoning.odometer(db, id)
+  }
+
   is_retired = trailer.retired_at is not none
   statuses = upkeep.jobs_of(db, id)
   urgencies = statuses.map(status => status.wear.urgency())
@@ -60,12 +68,16 @@ table condition(is_retired: Bool, worst: Urgency?) -> Condition {
 }
 
 fn total_km(db: State, id: Str, trailer: Trailer) -> Int {
-  trailer.details.starting_km + distance.total_km(logbook.journeys_of(db, id), id)
+  claim result == trailer.details.starting_km + reckoning.km_logged(db.trips.entries(), id)
+
+  trailer.details.starting_km + distance.total_km(logbook.legs_of(db, id))
 }
 
 pub data ShownTrailer { details: TrailerDetails, total_km: Int, retired_at: Moment? }
 
 export query one(_user: User, db: State, id: Text) -> ShownTrailer {
+  claim if succeeds { result.total_km == reckoning.odometer(db, id) }
+
   trailer = access.trailer(db, id)
   ShownTrailer {
     details: trailer.details,

@@ -16,12 +16,12 @@ pub fn jobs_of(db: State, trailer_id: Str) -> List<JobStatus> {
   jobs = db.jobs.all_with_key(it => it.trailer, trailer_id).to_list()
   starts = jobs.map(((id, job)) => start_of(db, id, job))
   earliest = starts.map(start => start.at).min() else return []
-  trips = logbook.journeys_since(db, trailer_id, earliest)
+  legs = logbook.legs_since(db, trailer_id, earliest)
 
   var statuses = List<JobStatus>()
   for i, start in starts {
     (id, job) = jobs[i]
-    run_km = start.unlogged_km + distance.km_since(trips, trailer_id, start.at)
+    run_km = start.unlogged_km + distance.km_since(legs, start.at)
     statuses.push(JobStatus {
       id,
       job,
