@@ -10,7 +10,9 @@ import ./state { State, Trailer }
 
 // Refuses a journey whose times make no sense, or whose trailers weren't there to be pulled.
 pub fn check_is_possible(db: State, run: Journey) {
-  claim if succeeds { run.departure < run.arrival }
+  claim if succeeds {
+    run.departure < run.arrival and run.arrival - run.departure <= longest_trip
+  }
 
   if run.arrival <= run.departure {
     fail calls.invalid("The arrival has to be after the departure.", field: "arrival")

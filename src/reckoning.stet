@@ -32,16 +32,27 @@ pub proof fn a_trip_counts_once(log: [(Text, Trip)], at: Size, id: Text) {
 
   spec trip = log[at].1
   spec added = km_logged(log, id) - km_logged(log[..at] + log[at + 1..], id)
-  claim added == if trip.struck_out is none and trip.journey.trailer_ids.has(id) { trip.journey.km } else { 0 }
+  claim added
+    == if trip.struck_out is none and trip.journey.trailer_ids.has(id) {
+      trip.journey.km
+    } else {
+      0
+    }
 }
 
 // Only a trip's own times say which side of a service it's on, and not its place in the log, or
 // when it was entered.
-pub proof fn a_trip_counts_by_when_it_happened(log: [(Text, Trip)], at: Size, id: Text, service: Moment) {
+pub proof fn a_trip_counts_by_when_it_happened(
+  log: [(Text, Trip)],
+  at: Size,
+  id: Text,
+  service: Moment,
+) {
   require at < log.size
 
   spec trip = log[at].1
-  spec added = km_logged_after(log, id, service) - km_logged_after(log[..at] + log[at + 1..], id, service)
+  spec added =
+    km_logged_after(log, id, service) - km_logged_after(log[..at] + log[at + 1..], id, service)
   claim if trip.journey.arrival <= service or not has_pulled(trip, id) { added == 0 }
 
   // No distance that might have been run since the service is left out.
@@ -50,7 +61,8 @@ pub proof fn a_trip_counts_by_when_it_happened(log: [(Text, Trip)], at: Size, id
 
 // How far the trailer has gone in all.
 pub spec fn odometer(db: State, trailer_id: Str) -> Int {
-  (db.trailers.row(trailer_id)?.details.starting_km else 0) + km_logged(db.trips.entries(), trailer_id)
+  (db.trailers.row(trailer_id)?.details.starting_km else 0)
+    + km_logged(db.trips.entries(), trailer_id)
 }
 
 // ## When a job was last done
@@ -84,7 +96,7 @@ pub spec fn count_from(db: State, job_id: Str, job: Job) -> (Moment, Int) {
   }
 }
 
-// ## Bookings
+// ## Sharing trailers
 
 // Whether no trailer is on both at once.
 pub spec fn are_apart(one: Journey, other: Journey) -> Bool {
@@ -92,6 +104,14 @@ pub spec fn are_apart(one: Journey, other: Journey) -> Bool {
   one.arrival <= other.departure
     or other.arrival <= one.departure
     or every id in one.trailer_ids { not other.trailer_ids.has(id) }
+}
+
+pub spec fn is_apart_from_other_trips(db: State, trip_id: Str, run: Journey) -> Bool {
+  every id: Text {
+    if id != trip_id and db.trips.row(id) is some(other) and other.struck_out is none {
+      are_apart(run, other.journey)
+    }
+  }
 }
 
 pub spec fn can_be_booked(db: State, plan_id: Str, run: Journey) -> Bool {
@@ -116,6 +136,14 @@ pub spec fn is_unneeded(db: State, trailer_id: Str) -> Bool {
 
 // ## What's true of all the rows
 
+pub spec fn no_trailer_is_on_two_trips(db: State) -> Bool {
+  every id: Text {
+    if db.trips.row(id) is some(trip) and trip.struck_out is none {
+      is_apart_from_other_trips(db, id, trip.journey)
+    }
+  }
+}
+
 pub spec fn no_trailer_is_booked_twice(db: State) -> Bool {
   every id: Text {
     every other_id: Text {
@@ -135,5 +163,7 @@ pub spec fn no_retired_trailer_is_needed(db: State) -> Bool {
 }
 
 pub proof fn a_new_server_keeps_the_rules() {
-  claim no_trailer_is_booked_twice(State {}) and no_retired_trailer_is_needed(State {})
+  claim no_trailer_is_on_two_trips(State {})
+  claim no_trailer_is_booked_twice(State {})
+  claim no_retired_trailer_is_needed(State {})
 }

@@ -83,6 +83,14 @@ fn is_striking_out(was: Trip, trip: Trip, tx: Tx) -> Bool {
     and is_stamped(stamp, tx)
 }
 
+pub fn trips_are_not_too_long(before: State, after: State) -> Bool {
+  after.trips.all_new_values(
+    before.trips,
+    trip => trip.journey.arrival - trip.journey.departure,
+    length => length <= longest_trip,
+  )
+}
+
 pub fn trips_have_their_trailers(before: State, after: State) -> Bool {
   after.trips.all_changes(before.trips, (_, _, changed) => {
     trip = changed else return true
@@ -92,6 +100,7 @@ pub fn trips_have_their_trailers(before: State, after: State) -> Bool {
   })
 }
 
+// By the rule on a trip's length, none that arrives later than these can overlap `run`.
 fn count_trips_during(db: State, trailer_id: Str, run: Journey) -> Int {
   nearby = db.trips
     .all_by(it => it.trailer)

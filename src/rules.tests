@@ -145,6 +145,11 @@ test "a trip is never erased, and keeps what it said before" {
 
 test "no trip is dated in the future" { expect who_may_log(trip(:dan, -5, 1)).is_empty() }
 
+test "no trip lasts over 30 days" {
+  expect who_may_log(trip(:dan, -720, 0, "spare")) == [:dan, :boss]
+  expect who_may_log(trip(:dan, -721, 0, "spare")).is_empty()
+}
+
 test "a trip's trailers exist, and are on no other trip at the time" {
   expect is_allowed(:dan, db => db.trips.put("new", trip(:dan, -10, -5)))
   expect who_may_log(trip(:dan, -11, -5)).is_empty()

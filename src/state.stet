@@ -7,7 +7,9 @@ import server/store
 import ../share/journey { Journey }
 import ../share/schedule { JobTitle, Schedule, ServiceNote }
 import ../share/trailer_details { TrailerDetails }
-import ./reckoning { has_pulled, no_retired_trailer_is_needed, no_trailer_is_booked_twice }
+import ./reckoning {
+  has_pulled, no_retired_trailer_is_needed, no_trailer_is_booked_twice, no_trailer_is_on_two_trips,
+}
 import ./roles { Role }
 import ./rules
 
@@ -247,12 +249,18 @@ pub State is saved_state.Stored {
 
     // `invariants` tests the rows that a change edits. These say what follows for all of them.
     if not tx.skips_proof {
+      proved require if no_trailer_is_on_two_trips(before) { no_trailer_is_on_two_trips(after) }
       proved require if no_trailer_is_booked_twice(before) { no_trailer_is_booked_twice(after) }
       proved require if no_retired_trailer_is_needed(before) { no_retired_trailer_is_needed(after) }
     }
   }
 
   fn invariants(before: State, after: State, edit checks: saved_state.Checks) {
+    kept_lengths =
+      checks.keeps_rule("no trip lasts over 30 days", rules.trips_are_not_too_long(before, after))
+    proved require kept_lengths
+
+    // This walks the `trailer` index, so it's a second opinion on what `rules` proves of the trips.
     checks.guard_rule(
       "a trip's trailers exist, and are on no other trip at the time",
       rules.trips_have_their_trailers(before, after),

@@ -5,7 +5,8 @@ import ../share/journey { Journey, clock_slack }
 import ./access
 import ./account
 import ./journeys
-import ./state { Correction, State, Trip }
+import ./reckoning
+import ./state { Correction, State, Trip, last_volume, volume_of }
 
 export mutation log(_user: User, edit db: State, edit tx: Tx, run: Journey) -> Text {
   add_to_log(edit db, edit tx, run)
@@ -53,6 +54,8 @@ export mutation strike_out(
 }
 
 fn check_was_driven(db: State, now: Moment, id: Str, run: Journey) {
+  claim if succeeds { reckoning.is_apart_from_other_trips(db, id, run) }
+
   journeys.check_is_possible(db, run)
   if run.arrival > now + clock_slack {
     fail calls.invalid("That's in the future. Log a trip once it has arrived.", field: "arrival")
@@ -63,15 +66,40 @@ fn check_was_driven(db: State, now: Moment, id: Str, run: Journey) {
 
 // This is what stops one run from being logged twice, by one driver or by two.
 fn check_was_free(db: State, trip_id: Str, trailer_id: Str, run: Journey) {
-  for row in db.trips
-      .all_by(it => it.trailer)
-      .under(trailer_id)
-      .after((trailer_id, run.departure)) {
-    other = row.value().journey
-    if row.key() == trip_id or not other.overlaps(run.departure, run.arrival) { continue }
-    (number, driver) = (journeys.number_of(db, trailer_id), account.name_of(db, other.driver_id))
-    fail journeys.trailer_refusal(
-      "{number} is already logged on {driver}'s trip from {other.route()} at that time. Check the times and trailers of both trips."
-    )
+  claim succeeds == every id: Text { id == trip_id or not was_using(db, id, trailer_id, run) }
+
+  for number in volume_of(run.departure)..last_volume + 1 {
+    invariant every id: Text {
+      if id != trip_id and was_using(db, id, trailer_id, run) and db.trips.row(id) is some(trip) {
+        volume_of(trip.journey.arrival) >= number
+      }
+    }
+
+    for row in db.trips.all_with_key(it => it.volume, (trailer_id, number)) {
+      invariant every id: Text {
+        if id != trip_id and was_using(db, id, trailer_id, run) and db.trips.row(id) is some(trip) {
+          volume_of(trip.journey.arrival) > number or _rest.rows_left().has(id)
+        }
+      }
+
+      overlaps = row.read(trip => trip.journey.overlaps(run.departure, run.arrival))
+      if overlaps and row.key() != trip_id {
+        fail already_logged(db, trailer_id, row.value().journey)
+      }
+    }
   }
+}
+
+spec fn was_using(db: State, trip_id: Str, trailer_id: Str, run: Journey) -> Bool {
+  db.trips.row(trip_id) is some(trip)
+    and reckoning.has_pulled(trip, trailer_id)
+    and trip.journey.departure < run.arrival
+    and run.departure < trip.journey.arrival
+}
+
+fn already_logged(db: State, trailer_id: Str, other: Journey) -> calls.CallError {
+  (number, driver) = (journeys.number_of(db, trailer_id), account.name_of(db, other.driver_id))
+  journeys.trailer_refusal(
+    "{number} is already logged on {driver}'s trip from {other.route()} at that time. Check the times and trailers of both trips."
+  )
 }

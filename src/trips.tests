@@ -67,6 +67,20 @@ test "a trip that can't have happened is refused, with the reason" {
   })
 }
 
+// The logbook begins a new volume 1,761 hours before a scene starts.
+test "a trip of the longest kind still holds its trailers, even into the next volume" {
+  play(() => {
+    yard = open_depot()
+    expect volume_of(hour(-1_762)) != volume_of(hour(-1_761))
+    long = (-2_480, -1_760)
+    short = (-2_481, -2_479)
+    (first, second) = each((long, short), (short, long))
+    _ = yard.drive(900, first.0, first.1, [yard.t1])
+    expect yard.drive(100, second.0, second.1, [yard.t1]) fails e
+      and e.message.contains("already logged")
+  })
+}
+
 test "only a driver or the manager logs that driver's trip" {
   play(() => {
     yard = open_depot()
