@@ -10,6 +10,7 @@ import ./account
 import ./account { Signature }
 import ./journeys
 import ./journeys { TrailerTag }
+import ./reckoning
 import ./state { Job, State }
 import ./upkeep
 import ./upkeep { JobStatus }
@@ -39,6 +40,9 @@ pub data ShownJob {
 }
 
 pub fn show(db: State, actor: Actor, status: JobStatus) -> ShownJob {
+  claim result.id == status.id and result.trailer.id == status.job.trailer_id
+  claim result.last_done == status.start.at and result.wear == status.wear
+
   JobStatus { id, job, start, wear } = status
   ShownJob {
     id,
@@ -59,6 +63,16 @@ pub fn is_retired(db: State, job: Job) -> Bool {
 }
 
 export query of_trailer(user: User, db: State, trailer_id: Text) -> List<ShownJob> {
+  claim succeeds and every job in result {
+    job.trailer.id == trailer_id and reckoning.are_figures_of(db, job.id, job.last_done, job.wear)
+  }
+
+  claim succeeds and every id: Text {
+    if db.jobs.row(id)?.trailer_id == trailer_id {
+      any job in result { job.id == id }
+    }
+  }
+
   upkeep.jobs_of(db, trailer_id).map(status => show(db, access.reader(user), status))
 }
 

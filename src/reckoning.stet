@@ -2,6 +2,7 @@
 // they read whole tables and use no index. The server's figures are proved equal to them, and they
 // call none of its code, so that one slip can't change both.
 import ../share/journey { Journey }
+import ../share/schedule { Wear }
 import ./distance { Leg }
 import ./state { Job, Service, State, Trip }
 
@@ -65,7 +66,7 @@ pub spec fn odometer(db: State, trailer_id: Str) -> Int {
     + km_logged(db.trips.entries(), trailer_id)
 }
 
-// ## When a job was last done
+// ## Jobs
 
 pub spec fn stands_for(service: Service, job_id: Str) -> Bool {
   service.job_id == job_id and service.struck_out is none
@@ -94,6 +95,25 @@ pub spec fn count_from(db: State, job_id: Str, job: Job) -> (Moment, Int) {
     some(done_at) if done_at >= job.schedule.last_done => (done_at, 0)
     else => (job.schedule.last_done, job.schedule.unlogged_km)
   }
+}
+
+// How far the trailer has gone since the job was last done.
+pub spec fn km_run(db: State, job_id: Str, job: Job) -> Int {
+  opaque
+  (last_done, unlogged_km) = count_from(db, job_id, job)
+  unlogged_km + km_logged_after(db.trips.entries(), job.trailer_id, last_done)
+}
+
+pub spec fn km_left(db: State, job_id: Str, job: Job) -> Int {
+  job.schedule.every_km - km_run(db, job_id, job)
+}
+
+// Whether these are the right figures for the saved job with that id.
+pub spec fn are_figures_of(db: State, job_id: Str, last_done: Moment, wear: Wear) -> Bool {
+  db.jobs.row(job_id) is some(job)
+    and last_done == count_from(db, job_id, job).0
+    and wear.every_km == job.schedule.every_km
+    and wear.run_km == km_run(db, job_id, job)
 }
 
 // ## Sharing trailers

@@ -28,10 +28,34 @@ pub data ListedTrailer {
 
 pub ListedTrailer is fields.Fields
 
+spec fn is_right(shown: ListedTrailer, db: State) -> Bool {
+  opaque
+  shown.total_km == reckoning.odometer(db, shown.id)
+    and if db.trailers.row(shown.id)?.retired_at is none { shows_nearest_job(shown, db) }
+}
+
+// No job has less distance left than the figure that's shown, and that's one job's own figure.
+spec fn shows_nearest_job(shown: ListedTrailer, db: State) -> Bool {
+  (every id: Text {
+    if db.jobs.row(id) is some(job) and job.trailer_id == shown.id {
+      shown.km_to_next_job is some(nearest) and nearest <= reckoning.km_left(db, id, job)
+    }
+  })
+    and if shown.km_to_next_job is some(nearest) {
+      any id: Text {
+        db.jobs.row(id) is some(job)
+          and job.trailer_id == shown.id
+          and nearest == reckoning.km_left(db, id, job)
+      }
+    }
+}
+
 export query list(_user: User, db: State) -> List<ListedTrailer> {
-  claim succeeds and result.size == db.trailers.entries().size
-  claim succeeds
-    and every trailer in result { trailer.total_km == reckoning.odometer(db, trailer.id) }
+  claim succeeds and every (id, _) in db.trailers.entries() {
+    any trailer in result { trailer.id == id }
+  }
+
+  claim succeeds and every trailer in result { is_right(trailer, db) }
 
   var fleet = db.trailers.all().to_list().map(((id, trailer)) => listed(db, id, trailer))
   text_order.sort_by(edit fleet, trailer => trailer.number)
@@ -39,9 +63,7 @@ export query list(_user: User, db: State) -> List<ListedTrailer> {
 }
 
 fn listed(db: State, id: Str, trailer: Trailer) -> ListedTrailer {
-  claim if db.trailers.row(id) == trailer {
-    result.id == id and result.total_km == reckoning.odometer(db, id)
-  }
+  claim if db.trailers.row(id) == trailer { result.id == id and is_right(result, db) }
 
   is_retired = trailer.retired_at is not none
   statuses = upkeep.jobs_of(db, id)

@@ -1,6 +1,7 @@
 // Works out where each of a trailer's jobs stands.
 import ../share/schedule { Wear }
 import ./distance
+import ./distance { Leg }
 import ./logbook
 import ./reckoning
 import ./reckoning { stands_for }
@@ -11,8 +12,27 @@ pub data JobStatus { id: Text, job: Job, start: Start, wear: Wear }
 // What a job's distance is counted from.
 pub data Start { at: Moment, unlogged_km: Int = 0, service_id: Text? = none }
 
+pub spec fn is_right(status: JobStatus, db: State) -> Bool {
+  identical(db.jobs.row(status.id), some(status.job))
+    and reckoning.are_figures_of(db, status.id, status.start.at, status.wear)
+}
+
 // The most pressing job comes first.
 pub fn jobs_of(db: State, trailer_id: Str) -> List<JobStatus> {
+  claim every status in result { is_right(status, db) and status.job.trailer_id == trailer_id }
+  claim every id: Text {
+    if db.jobs.row(id)?.trailer_id == trailer_id {
+      any status in result { status.id == id }
+    }
+  }
+
+  claim every i in 0..result.size {
+    every j in 0..i {
+      result[j].wear.every_km - result[j].wear.run_km
+        <= result[i].wear.every_km - result[i].wear.run_km
+    }
+  }
+
   jobs = db.jobs.all_with_key(it => it.trailer, trailer_id).to_list()
   starts = jobs.map(((id, job)) => start_of(db, id, job))
   earliest = starts.map(start => start.at).min() else return []
@@ -20,8 +40,15 @@ pub fn jobs_of(db: State, trailer_id: Str) -> List<JobStatus> {
 
   var statuses = List<JobStatus>()
   for i, start in starts {
+    invariant statuses.size == i and every k in 0..i { statuses[k].id == jobs[k].0 }
+    invariant every status in statuses {
+      is_right(status, db) and status.job.trailer_id == trailer_id
+    }
+
     (id, job) = jobs[i]
+    proof older_legs_add_nothing(db, trailer_id, legs, earliest, start.at)
     run_km = start.unlogged_km + distance.km_since(legs, start.at)
+    prove run_km == reckoning.km_run(db, id, job)
     statuses.push(JobStatus {
       id,
       job,
@@ -31,6 +58,22 @@ pub fn jobs_of(db: State, trailer_id: Str) -> List<JobStatus> {
   }
 
   statuses.sorted_by(status => status.wear.km_left())
+}
+
+proof fn older_legs_add_nothing(
+  db: State,
+  trailer_id: Str,
+  legs: [Leg],
+  earliest: Moment,
+  moment: Moment,
+) {
+  require earliest <= moment
+  require is_permutation(
+    legs,
+    reckoning.legs(db.trips.entries(), trailer_id).filter(leg => leg.arrival > earliest),
+  )
+  claim legs.sum(leg => if leg.arrival > moment { leg.km } else { 0 })
+    == reckoning.km_logged_after(db.trips.entries(), trailer_id, moment)
 }
 
 // That's the latest sign-off, unless the manager has given a later time.
