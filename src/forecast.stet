@@ -87,6 +87,11 @@ fn outlook(candidate: Candidate, plans: [Journey], trip: Proposal) -> Outlook {
     }
   }
 
+  claim is_outlook_of(result, candidate, plans, trip)
+
+  // Each warning is for a place on this trip's road.
+  claim every due in result.falling_due { 0 <= due.after_km <= trip.km }
+
   id = candidate.trailer.id
   kms_left = candidate.jobs.map(job => km_left_at(trip.departure, job, id, plans))
   ahead = candidate.jobs.map(job => FallingDue {
@@ -94,6 +99,12 @@ fn outlook(candidate: Candidate, plans: [Journey], trip: Proposal) -> Outlook {
     title: job.title,
     after_km: max(0, km_left_at(trip.departure, job, id, plans)),
   })
+
+  prove every i, job in candidate.jobs {
+    kms_left[i] == trip.km + left_on_arrival(job, id, plans, trip)
+      and ahead[i].job_id == job.id
+      and ahead[i].after_km == max(0, kms_left[i])
+  }
 
   Outlook {
     trailer: candidate.trailer,
@@ -131,6 +142,44 @@ pub fn km_left_at(departure: Moment, job: JobWear, trailer_id: Str, plans: [Jour
     counts = plan.departure < departure and plan.arrival > job.last_done
     if counts { distance.km_on(plan, trailer_id) } else { 0 }
   })
+}
+
+// Whether each figure in `shown` is right for the candidate.
+pub spec fn is_outlook_of(
+  shown: Outlook,
+  candidate: Candidate,
+  plans: [Journey],
+  trip: Proposal,
+) -> Bool {
+  opaque
+  id = candidate.trailer.id
+  shown.trailer.id == id
+    and (every job in candidate.jobs {
+      left = left_on_arrival(job, id, plans, trip)
+      (shown.km_left_on_arrival is some(least) and least <= left)
+        and if left <= 0 {
+          any due in shown.falling_due { due.job_id == job.id }
+        }
+    })
+    and (every due in shown.falling_due {
+      any job in candidate.jobs {
+        left = left_on_arrival(job, id, plans, trip)
+        job.id == due.job_id and left <= 0 and due.after_km == max(0, trip.km + left)
+      }
+    })
+    and if shown.km_left_on_arrival is some(least) {
+      any job in candidate.jobs { least == left_on_arrival(job, id, plans, trip) }
+    }
+}
+
+pub spec fn left_on_arrival(
+  job: JobWear,
+  trailer_id: Str,
+  plans: [Journey],
+  trip: Proposal,
+) -> Int {
+  opaque
+  job.wear.every_km - run_on_arrival(job, trailer_id, plans, trip)
 }
 
 // How far the trailer will have gone since the job was last done, when this trip arrives.
