@@ -6,7 +6,7 @@ import ./forecast
 import ./outlooks
 import ./jobs
 import ./jobs { ShownJob }
-import ./state { State }
+import ./state { Plan, State }
 import ./upkeep
 import ./upkeep { JobStatus }
 
@@ -48,10 +48,11 @@ fn priority(entry: BoardJob) -> (Int, Int) {
   (entry.needed_for?.departure.ms() else Int.max_value(), entry.job.wear.km_left())
 }
 
-fn first_need(status: JobStatus, plans: Map<Text, Journey>) -> NeededFor? {
+fn first_need(status: JobStatus, plans: [(Text, Plan)]) -> NeededFor? {
   (trailer_id, job) = (status.job.trailer_id, outlooks.job_wear(status))
   var earlier = List<Journey>()
-  for plan_id, plan in plans {
+  for (plan_id, booking) in plans {
+    plan = booking.journey
     if not plan.trailer_ids.has(trailer_id) { continue }
     if forecast.km_left_at(plan.departure, job, trailer_id, earlier) <= plan.km {
       return NeededFor { plan_id, destination: plan.destination, departure: plan.departure }

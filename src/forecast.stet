@@ -38,6 +38,7 @@ pub fn forecast(fleet: [Candidate], plans: [Journey], trip: Proposal) -> Forecas
     == fleet.filter(it => trip.trailer_ids.has(it.trailer.id)).map(it => outlook(it, plans, trip))
   claim result.spares
     == fleet.filter(it => is_spare(it, plans, trip)).map(it => outlook(it, plans, trip))
+  claim is_forecast_of(result, fleet, plans, trip)
 
   train = fleet.filter(it => trip.trailer_ids.has(it.trailer.id))
   spares = fleet.filter(it => is_spare(it, plans, trip))
@@ -51,13 +52,7 @@ pub fn forecast(fleet: [Candidate], plans: [Journey], trip: Proposal) -> Forecas
 }
 
 fn is_spare(candidate: Candidate, plans: [Journey], trip: Proposal) -> Bool {
-  spec id = candidate.trailer.id
-  spec is_free = not trip.trailer_ids.has(id) and is_unbooked(id, plans, trip)
-  spec is_fit = every job in candidate.jobs {
-    not job.is_claimed and run_on_arrival(job, id, plans, trip) < job.wear.every_km
-  }
-
-  claim result == (is_free and is_fit and not candidate.is_retired)
+  claim result == can_stand_in(candidate, plans, trip)
 
   // Whatever else is planned, a spare never needs more distance than one of its jobs has left.
   claim if result {
@@ -144,6 +139,43 @@ pub fn km_left_at(departure: Moment, job: JobWear, trailer_id: Str, plans: [Jour
   })
 }
 
+// Whether each trailer is in the right list, with the right figures.
+pub spec fn is_forecast_of(
+  shown: Forecast,
+  fleet: [Candidate],
+  plans: [Journey],
+  trip: Proposal,
+) -> Bool {
+  (every one in shown.train + shown.spares + shown.ruled_out {
+    any it in fleet { is_outlook_of(one, it, plans, trip) }
+  })
+    and (every one in shown.train { trip.trailer_ids.has(one.trailer.id) })
+    and (every one in shown.spares {
+      any it in fleet {
+        it.trailer.id == one.trailer.id and can_stand_in(it, plans, trip)
+      }
+    })
+    and every it in fleet {
+      (if trip.trailer_ids.has(it.trailer.id) {
+        any one in shown.train { one.trailer.id == it.trailer.id }
+      })
+        and if can_stand_in(it, plans, trip) {
+          any one in shown.spares { one.trailer.id == it.trailer.id }
+        }
+    }
+}
+
+pub spec fn can_stand_in(candidate: Candidate, plans: [Journey], trip: Proposal) -> Bool {
+  opaque
+  id = candidate.trailer.id
+  not candidate.is_retired
+    and not trip.trailer_ids.has(id)
+    and is_unbooked(id, plans, trip)
+    and every job in candidate.jobs {
+      not job.is_claimed and run_on_arrival(job, id, plans, trip) < job.wear.every_km
+    }
+}
+
 // Whether each figure in `shown` is right for the candidate.
 pub spec fn is_outlook_of(
   shown: Outlook,
@@ -195,7 +227,7 @@ spec fn run_on_arrival(job: JobWear, trailer_id: Str, plans: [Journey], trip: Pr
   })
 }
 
-spec fn is_unbooked(trailer_id: Str, plans: [Journey], trip: Proposal) -> Bool {
+pub spec fn is_unbooked(trailer_id: Str, plans: [Journey], trip: Proposal) -> Bool {
   every plan in plans {
     not plan.trailer_ids.has(trailer_id)
       or plan.arrival <= trip.departure

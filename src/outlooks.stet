@@ -5,12 +5,15 @@ import ../share/journey { Journey }
 import ./access
 import ./access { Actor }
 import ./forecast
-import ./forecast { Candidate, Forecast, JobWear, Proposal }
+import ./forecast { Candidate, Forecast, JobWear, Outlook, Proposal }
 import ./journeys
 import ./journeys { ShownJourney }
-import ./state { State }
+import ./reckoning
+import ./state { Plan, State }
 import ./upkeep
 import ./upkeep { JobStatus }
+
+part proofs/outlooks
 
 pub type Stage = ahead | on_the_road | awaiting_log
 
@@ -24,25 +27,67 @@ pub data ShownPlan {
 
 // These forecasts cover only each plan's own trailers, and so have no spares.
 export query list(user: User, db: State, now: Now) -> List<ShownPlan> {
-  plans_in_order(db).map((id, plan) => show(db, access.reader(user), now, id, plan.trailer_ids))
+  claim if succeeds {
+    every shown in result { is_forecast_of(shown.id, shown.forecast, db) }
+  }
+
+  claim if succeeds {
+    every (id, _) in db.plans.entries() {
+      any shown in result { shown.id == id }
+    }
+  }
+
+  plans_in_order(db)
+    .map(((id, plan)) => show(db, access.reader(user), now, id, plan.journey.trailer_ids))
 }
 
 export query one(user: User, db: State, now: Now, id: Text) -> ShownPlan {
+  claim if succeeds { is_forecast_of(id, result.forecast, db) }
+  claim if succeeds {
+    db.plans.row(id) is some(plan)
+      and covers_the_fleet(result.forecast, db, id, proposal(plan.journey))
+  }
+
   show(db, access.reader(user), now, id, db.trailers.all().keys())
 }
 
 // The forecast for a form that's being filled in. `plan_id` is the plan that it would replace.
 export query preview(_user: User, db: State, plan_id: Text?, trip: Proposal) -> Forecast {
+  claim if succeeds {
+    is_right(result, db, plan_id, trip) and covers_the_fleet(result, db, plan_id, trip)
+  }
+
   forecast_among(db, db.trailers.all().keys(), plan_id, trip)
 }
 
-// The plans by id, with the next to leave first.
-pub fn plans_in_order(db: State) -> Map<Text, Journey> {
-  in_order = db.plans.all().to_list().sorted_by(((_, plan)) => plan.journey.departure)
-  Map.of(in_order, ((id, plan)) => (id, plan.journey))
+// The plans and their ids, with the next to leave first.
+pub fn plans_in_order(db: State) -> List<(Text, Plan)> {
+  claim is_permutation(result, db.plans.entries())
+  claim every i in 0..result.size {
+    every j in 0..i {
+      result[j].1.journey.departure <= result[i].1.journey.departure
+    }
+  }
+
+  db.plans.all().to_list().sorted_by(((_, plan)) => plan.journey.departure)
+}
+
+fn other_plans(db: State, plan_id: Str?) -> List<Journey> {
+  claim is_permutation(result, reckoning.other_plans(db, plan_id))
+
+  plans_in_order(db).filter(((id, _)) => plan_id != id).map(((_, plan)) => plan.journey)
 }
 
 fn show(db: State, actor: Actor, now: Moment, id: Str, trailer_ids: [Text]) -> ShownPlan {
+  claim if succeeds {
+    result.id == id
+      and db.plans.row(id) is some(plan)
+      and is_right(result.forecast, db, id, proposal(plan.journey))
+      and every it in trailer_ids {
+        is_covered(it, result.forecast, db, id, proposal(plan.journey))
+      }
+  }
+
   plan = access.plan(db, id)
   ShownPlan {
     id,
@@ -59,19 +104,53 @@ fn stage(plan: Journey, now: Moment) -> Stage {
 }
 
 pub fn proposal(plan: Journey) -> Proposal {
+  claim result.km == plan.km and result.trailer_ids == plan.trailer_ids
+  claim result.departure == plan.departure and result.arrival == plan.arrival
+
   Journey { km, departure, arrival, trailer_ids, .. } = plan
   Proposal { km, departure, arrival, trailer_ids }
 }
 
-pub fn forecast_among(db: State, trailer_ids: [Text], plan_id: Str?, trip: Proposal) -> Forecast {
+pub fn is_offered(db: State, trailer_id: Text, plan_id: Text, plan: Journey) -> Bool {
+  claim if succeeds { result == is_spare(db, trailer_id, plan_id, proposal(plan)) }
+
+  found = forecast_among(db, [trailer_id], plan_id, proposal(plan))
+  found.spares.any(it => it.trailer.id == trailer_id)
+}
+
+fn forecast_among(db: State, trailer_ids: [Text], plan_id: Str?, trip: Proposal) -> Forecast {
+  claim if succeeds { is_right(result, db, plan_id, trip) }
+
+  claim if succeeds {
+    every id in trailer_ids { is_covered(id, result, db, plan_id, trip) }
+  }
+
+  fleet = candidates(db, trailer_ids)
+  others = other_plans(db, plan_id)
+  found = forecast.forecast(fleet, others, trip)
+  proof forecasts_agree(found, fleet, others, db, plan_id, trip)
+  found
+}
+
+fn candidates(db: State, trailer_ids: [Text]) -> List<Candidate> {
+  claim if succeeds {
+    every it in result { is_saved(it, db) }
+  }
+
+  claim if succeeds {
+    every id in trailer_ids {
+      any it in result { it.trailer.id == id }
+    }
+  }
+
   var fleet = trailer_ids.map(id => candidate(db, id))
   text_order.sort_by(edit fleet, it => it.trailer.number)
-  var others = plans_in_order(db)
-  others.retain((id, _) => plan_id != id)
-  forecast.forecast(fleet, others.values(), trip)
+  fleet
 }
 
 fn candidate(db: State, id: Str) -> Candidate {
+  claim if succeeds { result.trailer.id == id and is_saved(result, db) }
+
   trailer = access.trailer(db, id)
   Candidate {
     trailer: journeys.tag(db, id),
@@ -90,4 +169,91 @@ pub fn job_wear(status: JobStatus) -> JobWear {
     wear,
     is_claimed: job.claimed is not none,
   }
+}
+
+// ## What a forecast has to say, going by the saved rows
+
+// It's true of that plan, and has each of the plan's own trailers.
+pub spec fn is_forecast_of(plan_id: Text, shown: Forecast, db: State) -> Bool {
+  db.plans.row(plan_id) is some(plan)
+    and is_right(shown, db, plan_id, proposal(plan.journey))
+    and every id in plan.journey.trailer_ids {
+      if db.trailers.row(id) is not none {
+        any it in shown.train { it.trailer.id == id }
+      }
+    }
+}
+
+spec fn covers_the_fleet(shown: Forecast, db: State, plan_id: Str?, trip: Proposal) -> Bool {
+  every id: Text {
+    if db.trailers.row(id) is not none { is_covered(id, shown, db, plan_id, trip) }
+  }
+}
+
+// All that it shows is true.
+pub spec fn is_right(shown: Forecast, db: State, plan_id: Str?, trip: Proposal) -> Bool {
+  (every it in shown.train + shown.spares + shown.ruled_out {
+    has_right_figures(it, db, plan_id, trip)
+  })
+    and (every it in shown.train { trip.trailer_ids.has(it.trailer.id) })
+    and every it in shown.spares { is_spare(db, it.trailer.id, plan_id, trip) }
+}
+
+// It doesn't leave this trailer out of the train, or out of the spares.
+pub spec fn is_covered(
+  id: Text,
+  shown: Forecast,
+  db: State,
+  plan_id: Str?,
+  trip: Proposal,
+) -> Bool {
+  (if trip.trailer_ids.has(id) {
+    any it in shown.train { it.trailer.id == id }
+  })
+    and if is_spare(db, id, plan_id, trip) {
+      any it in shown.spares { it.trailer.id == id }
+    }
+}
+
+// It warns of just the jobs that fall due by arrival, says where, and says how far the nearest is
+// from due on arrival.
+pub spec fn has_right_figures(shown: Outlook, db: State, plan_id: Str?, trip: Proposal) -> Bool {
+  opaque
+  (every id: Text {
+    if db.jobs.row(id) is some(job) and job.trailer_id == shown.trailer.id {
+      left = reckoning.km_left_on_leaving(db, id, job, plan_id, trip.departure)
+      (shown.km_left_on_arrival is some(least) and least <= left - trip.km)
+        and if left <= trip.km {
+          any due in shown.falling_due { due.job_id == id }
+        }
+    }
+  })
+    and (every due in shown.falling_due {
+      db.jobs.row(due.job_id) is some(job)
+        and job.trailer_id == shown.trailer.id
+        and reckoning.km_left_on_leaving(db, due.job_id, job, plan_id, trip.departure) <= trip.km
+        and due.after_km
+          == max(0, reckoning.km_left_on_leaving(db, due.job_id, job, plan_id, trip.departure))
+    })
+    and if shown.km_left_on_arrival is some(least) {
+      any id: Text {
+        db.jobs.row(id) is some(job)
+          and job.trailer_id == shown.trailer.id
+          and least == reckoning.km_left_on_leaving(db, id, job, plan_id, trip.departure) - trip.km
+      }
+    }
+}
+
+pub spec fn is_spare(db: State, trailer_id: Text, plan_id: Str?, trip: Proposal) -> Bool {
+  opaque
+  db.trailers.row(trailer_id) is some(trailer)
+    and trailer.retired_at is none
+    and not trip.trailer_ids.has(trailer_id)
+    and forecast.is_unbooked(trailer_id, reckoning.other_plans(db, plan_id), trip)
+    and every id: Text {
+      if db.jobs.row(id) is some(job) and job.trailer_id == trailer_id {
+        job.claimed is none
+          and reckoning.km_left_on_leaving(db, id, job, plan_id, trip.departure) > trip.km
+      }
+    }
 }

@@ -44,13 +44,18 @@ export mutation swap(
   trailer_id: Text,
   spare_id: Text,
 ) {
+  claim if succeeds {
+    (old db).plans.row(id) is some(was)
+      and outlooks.is_spare(old db, spare_id, id, outlooks.proposal(was.journey))
+  }
+
   saved = access.writer(tx).plan_to_change(db, id)
   seen.check_unchanged(saved)
   if not saved.trailer_ids.has(trailer_id) {
     fail calls.invalid("That trailer isn't on this trip.")
   }
 
-  if outlooks.forecast_among(db, [spare_id], id, outlooks.proposal(saved)).spares.is_empty() {
+  if not outlooks.is_offered(db, spare_id, id, saved) {
     fail calls.invalid("{journeys.number_of(db, spare_id)} is no longer a spare for this trip.")
   }
 

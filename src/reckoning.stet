@@ -116,6 +116,34 @@ pub spec fn are_figures_of(db: State, job_id: Str, last_done: Moment, wear: Wear
     and wear.run_km == km_run(db, job_id, job)
 }
 
+// ## Forecasts
+
+// `plan_id` is the plan that a forecast is for, or that it would replace.
+pub spec fn other_plans(db: State, plan_id: Str?) -> [Journey] {
+  db.plans.entries().filter(((id, _)) => plan_id != id).map(((_, plan)) => plan.journey)
+}
+
+// How far the job will be from due at `departure`, after the other plans that leave before then.
+pub spec fn km_left_on_leaving(
+  db: State,
+  job_id: Str,
+  job: Job,
+  plan_id: Str?,
+  departure: Moment,
+) -> Int {
+  opaque
+  last_done = count_from(db, job_id, job).0
+  km_left(db, job_id, job) - other_plans(db, plan_id).sum(plan => {
+    if plan.trailer_ids.has(job.trailer_id)
+        and last_done < plan.arrival
+        and plan.departure < departure {
+      plan.km
+    } else {
+      0
+    }
+  })
+}
+
 // ## Sharing trailers
 
 // Whether no trailer is on both at once.
