@@ -2,13 +2,19 @@
 import server/backend { User }
 import ../share/journey { Journey }
 import ./access
+import ./access { Actor }
 import ./forecast
+import ./forecast { Forecast }
 import ./outlooks
 import ./jobs
 import ./jobs { ShownJob }
+import ./reckoning
+import ./reckoning { falls_due_on }
 import ./state { Plan, State }
 import ./upkeep
 import ./upkeep { JobStatus }
+
+part proofs/board
 
 pub type Lane = due | coming_up | claimed
 
@@ -22,25 +28,49 @@ pub data BoardJob { lane: Lane, job: ShownJob, needed_for: NeededFor? }
 pub data Board { entries: List<BoardJob> = [], trailer_count: Int = 0, job_count: Int = 0 }
 
 export query current(user: User, db: State) -> Board {
+  claim succeeds and every entry in result.entries { is_right(entry, db) }
+  claim succeeds and every id: Text {
+    if is_in_service(db, id) and needs_attention(db, id) {
+      any entry in result.entries { entry.job.id == id }
+    }
+  }
+
   var board = Board {}
   plans = outlooks.plans_in_order(db)
-  for row in db.trailers.all() {
-    if row.value().retired_at is not none { continue }
-    board.trailer_count += 1
-    for status in upkeep.jobs_of(db, row.key()) {
-      board.job_count += 1
-      needed_for = first_need(status, plans)
-      lane = lane_of(status, needed_for is not none) else continue
-      board.entries.push(BoardJob {
-        lane,
-        job: jobs.show(db, access.reader(user), status),
-        needed_for,
-      })
+  fleet = db.trailers.all().to_list()
+  for at, (trailer_id, trailer) in fleet {
+    invariant every entry in board.entries { is_right(entry, db) }
+    invariant every i in 0..at {
+      if fleet[i].1.retired_at is none { has_jobs_of(fleet[i].0, board.entries, db) }
     }
+
+    if trailer.retired_at is not none { continue }
+    statuses = upkeep.jobs_of(db, trailer_id)
+    board.trailer_count += 1
+    board.job_count += statuses.size
+    added = statuses.filter_map(status => entry_for(db, access.reader(user), status, plans))
+    prove has_jobs_of(trailer_id, added, db)
+    board.entries.append(added)
   }
 
   board.entries.sort_by(priority)
   board
+}
+
+// Returns none if the job can wait.
+fn entry_for(db: State, actor: Actor, status: JobStatus, plans: [(Text, Plan)]) -> BoardJob? {
+  spec is_given_right = upkeep.is_right(status, db)
+    and outlooks.are_in_order(plans, db)
+    and is_in_service(db, status.id)
+  claim if is_given_right { (result is not none) == needs_attention(db, status.id) }
+  claim if is_given_right and result is some(entry) {
+    entry.job.id == status.id and is_right(entry, db)
+  }
+
+  needed_for = first_need(status, plans)
+  proof needs_agree(needed_for, status, plans, db)
+  lane = try lane_of(status, needed_for is not none)
+  BoardJob { lane, job: jobs.show(db, actor, status), needed_for }
 }
 
 // A job that a trip is waiting for comes first, by when that leaves. The rest go by distance left.
@@ -49,12 +79,18 @@ fn priority(entry: BoardJob) -> (Int, Int) {
 }
 
 fn first_need(status: JobStatus, plans: [(Text, Plan)]) -> NeededFor? {
+  claim is_first_in(plans, result, status)
+
   (trailer_id, job) = (status.job.trailer_id, outlooks.job_wear(status))
   var earlier = List<Journey>()
-  for (plan_id, booking) in plans {
+  for at, (plan_id, booking) in plans {
+    invariant identical(earlier, booked(plans[..at], trailer_id))
+    invariant every i in 0..at { not is_needed_at(i, plans, status) }
+
     plan = booking.journey
     if not plan.trailer_ids.has(trailer_id) { continue }
     if forecast.km_left_at(plan.departure, job, trailer_id, earlier) <= plan.km {
+      prove is_needed_at(at, plans, status)
       return NeededFor { plan_id, destination: plan.destination, departure: plan.departure }
     }
 
@@ -66,11 +102,74 @@ fn first_need(status: JobStatus, plans: [(Text, Plan)]) -> NeededFor? {
 
 fn lane_of(status: JobStatus, is_needed: Bool) -> Lane? {
   claim if status.wear.run_km >= status.wear.every_km { result is some(:due | :claimed) }
+  claim if is_needed { result is not none }
 
   if status.job.claimed is not none { return :claimed }
   match status.wear.urgency() {
     :due => :due
     :soon => :coming_up
     :fine => if is_needed { :coming_up } else { none }
+  }
+}
+
+// ## What the board has to say, going by the saved rows
+
+spec fn is_in_service(db: State, job_id: Text) -> Bool {
+  db.jobs.row(job_id) is some(job)
+    and db.trailers.row(job.trailer_id) is some(trailer)
+    and trailer.retired_at is none
+}
+
+// It's claimed, or due, or in the last tenth of its distance, or won't last through a plan.
+spec fn needs_attention(db: State, job_id: Text) -> Bool {
+  opaque
+  db.jobs.row(job_id) is some(job)
+    and (job.claimed is not none
+      or reckoning.km_left(db, job_id, job) * 10 <= job.schedule.every_km
+      or any plan_id: Text { falls_due_on(db, job_id, plan_id) })
+}
+
+spec fn is_right(entry: BoardJob, db: State) -> Bool {
+  opaque
+  id = entry.job.id
+  db.jobs.row(id) is some(job)
+    and is_in_service(db, id)
+    and needs_attention(db, id)
+    and reckoning.are_figures_of(db, id, entry.job.last_done, entry.job.wear)
+    and (entry.lane == :claimed) == (job.claimed is not none)
+    and (entry.lane == :due) == (job.claimed is none and reckoning.km_left(db, id, job) <= 0)
+    and is_first_need(entry.needed_for, id, db)
+}
+
+// It names the first plan on which the job falls due, and is none only if there's no such plan.
+spec fn is_first_need(needed_for: NeededFor?, job_id: Text, db: State) -> Bool {
+  (if needed_for is some(need) {
+    falls_due_on(db, job_id, need.plan_id)
+      and db.plans.row(need.plan_id)?.journey.departure == need.departure
+  })
+    and every plan_id: Text {
+      if falls_due_on(db, job_id, plan_id) and db.plans.row(plan_id) is some(plan) {
+        needed_for is some(need) and need.departure <= plan.journey.departure
+      }
+    }
+}
+
+// The board and a plan's screen work this out separately. Given what each is proved to show, the
+// board names only a plan that warns of the job, and no plan that leaves earlier does.
+pub proof fn the_board_agrees_with_the_forecast(
+  db: State,
+  entry: BoardJob,
+  plan_id: Text,
+  shown: Forecast,
+) {
+  require is_right(entry, db), outlooks.is_forecast_of(plan_id, shown, db)
+
+  spec warns = any it in shown.train {
+    any due in it.falling_due { due.job_id == entry.job.id }
+  }
+
+  claim if entry.needed_for?.plan_id == plan_id { warns }
+  claim if warns and db.plans.row(plan_id) is some(plan) {
+    entry.needed_for is some(need) and need.departure <= plan.journey.departure
   }
 }

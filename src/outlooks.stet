@@ -62,14 +62,15 @@ export query preview(_user: User, db: State, plan_id: Text?, trip: Proposal) -> 
 
 // The plans and their ids, with the next to leave first.
 pub fn plans_in_order(db: State) -> List<(Text, Plan)> {
-  claim is_permutation(result, db.plans.entries())
-  claim every i in 0..result.size {
-    every j in 0..i {
-      result[j].1.journey.departure <= result[i].1.journey.departure
-    }
-  }
+  claim are_in_order(result, db)
 
   db.plans.all().to_list().sorted_by(((_, plan)) => plan.journey.departure)
+}
+
+pub spec fn are_in_order(plans: [(Text, Plan)], db: State) -> Bool {
+  is_permutation(plans, db.plans.entries()) and every i in 0..plans.size {
+    every j in 0..i { plans[j].1.journey.departure <= plans[i].1.journey.departure }
+  }
 }
 
 fn other_plans(db: State, plan_id: Str?) -> List<Journey> {

@@ -144,6 +144,13 @@ pub spec fn km_left_on_leaving(
   })
 }
 
+pub spec fn falls_due_on(db: State, job_id: Text, plan_id: Text) -> Bool {
+  db.jobs.row(job_id) is some(job)
+    and db.plans.row(plan_id) is some(plan)
+    and plan.journey.trailer_ids.has(job.trailer_id)
+    and km_left_on_leaving(db, job_id, job, plan_id, plan.journey.departure) <= plan.journey.km
+}
+
 // ## Sharing trailers
 
 // Whether no trailer is on both at once.
