@@ -79,6 +79,8 @@ export mutation withdraw(staff: Staff, edit _db: State, edit tx: Tx, id: Text) {
 }
 
 export mutation set_role(staff: Staff, edit db: State, edit tx: Tx, id: Text, role: Role) {
+  claim if succeeds and role is :driver { workshop.has_no_claims(db, id) }
+
   members.set_role(edit tx, id, role.rank(), members.as_staff(staff), database)
   if role is :driver { workshop.release_claims(edit db, id) }
 }
@@ -91,6 +93,8 @@ export mutation set_disabled(
   id: Text,
   is_disabled: Bool,
 ) {
+  claim if succeeds and is_disabled { workshop.has_no_claims(db, id) }
+
   if is_disabled {
     members.disable(edit tx, id, members.as_staff(staff), database)
     workshop.release_claims(edit db, id)

@@ -79,6 +79,10 @@ export mutation log_as_driven(
   id: Text,
   run: Journey,
 ) -> Text {
+  claim if succeeds {
+    trips.is_added(run, result, old db, db) and db.plans.row(id) is none
+  }
+
   _ = access.writer(tx).plan_to_change(db, id)
   db.plans.remove(id)
   trips.add_to_log(edit db, edit tx, run)

@@ -9,15 +9,31 @@ import ./reckoning
 import ./state { Correction, State, Trip, last_volume, volume_of }
 
 export mutation log(_user: User, edit db: State, edit tx: Tx, run: Journey) -> Text {
+  claim if succeeds { is_added(run, result, old db, db) }
+
   add_to_log(edit db, edit tx, run)
 }
 
 pub fn add_to_log(edit db: State, edit tx: Tx, run: Journey) -> Text {
+  claim if succeeds { is_added(run, result, old db, db) }
+
   access.permit_driver(tx, run.driver_id)
   id = tx.new_id()
   check_was_driven(db, tx.now, id, run)
   db.trips.insert(id, Trip { journey: run, logged: state.stamp(tx) })
   id
+}
+
+// The log has gained this trip, just as it was given, and nothing else.
+pub spec fn is_added(run: Journey, id: Text, before: State, after: State) -> Bool {
+  before.trips.row(id) is none and is_saved_alone(run, id, before, after)
+}
+
+spec fn is_saved_alone(run: Journey, id: Text, before: State, after: State) -> Bool {
+  after.trips.differs_only_at(before.trips, id)
+    and after.trips.row(id) is some(trip)
+    and trip.journey == run
+    and trip.struck_out is none
 }
 
 export mutation correct(
@@ -27,6 +43,8 @@ export mutation correct(
   id: Text,
   change: Edit<Journey>,
 ) -> Journey {
+  claim if succeeds { is_saved_alone(result, id, old db, db) }
+
   var trip = access.writer(tx).trip_to_change(db, id)
   run = change.over(trip.journey)
   if run == trip.journey { return run }

@@ -6,6 +6,7 @@ import ../share/schedule { ServiceNote }
 import ./access
 import ./jobs
 import ./jobs { JobCard }
+import ./reckoning
 import ./state { Job, Service, State }
 import ./upkeep
 
@@ -31,7 +32,11 @@ export mutation hand_back(_user: User, edit db: State, edit tx: Tx, seen: Seen<J
 
 // Puts the jobs of someone who has left the workshop back on the board.
 pub fn release_claims(edit db: State, mechanic_id: Str) {
-  for id in db.jobs.all().keys() {
+  claim has_no_claims(db, mechanic_id)
+
+  ids = db.jobs.all().keys()
+  for at, id in ids {
+    invariant every i in 0..at { db.jobs.row(ids[i])?.claimed?.by_id != mechanic_id }
     invariant every job_id: Text {
       db.jobs.row(job_id) == (old db).jobs.row(job_id)
         or ((old db).jobs.row(job_id) is some(was)
@@ -45,6 +50,10 @@ pub fn release_claims(edit db: State, mechanic_id: Str) {
   }
 }
 
+pub spec fn has_no_claims(db: State, mechanic_id: Str) -> Bool {
+  every id: Text { db.jobs.row(id)?.claimed?.by_id != mechanic_id }
+}
+
 // `done_at` is none for work that has just been finished.
 export mutation sign_off(
   _user: User,
@@ -54,6 +63,12 @@ export mutation sign_off(
   done_at: Moment?,
   note: ServiceNote,
 ) {
+  // The job then counts from the time that was given, with nothing carried over.
+  claim if succeeds {
+    db.jobs.row(seen.value.job_id) is some(job)
+      and reckoning.count_from(db, seen.value.job_id, job) == (done_at else old tx.now, 0)
+  }
+
   job_id = seen.value.job_id
   var job = access.writer(tx).job_to_work_on(db, job_id, :sign_off)
   seen.check_unchanged(jobs.card(db, job_id, job))
