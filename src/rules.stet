@@ -279,10 +279,9 @@ pub fn trips_left_before_retirement(before: State, after: State) -> Bool {
     before.trips,
     trip => trip.journey,
     run => {
-      run.trailer_ids.all(id => {
-        after.trailers.get(id) is some(trailer)
-          and not (trailer.retired_at is some(at) and at <= run.departure)
-      })
+      not run.trailer_ids.any(
+        id => after.trailers.get(id)?.retired_at is some(at) and at <= run.departure
+      )
     },
   )
 }

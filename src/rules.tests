@@ -143,7 +143,49 @@ test "a trip is never erased, and keeps what it said before" {
   expect who_may(db => db.trips.put("dee's", struck_out)) == [:dee]
 }
 
-test "no trip is dated in the future" { expect who_may_log(trip(:dan, -5, 1)).is_empty() }
+// Whether Dee may replace her trip, if it stands as `was`.
+fn may_replace(was: Trip, now: Trip) -> Bool {
+  var before = sample_state()
+  before.trips.put("dee's", was)
+  is_allowed_from(before, :dee, db => db.trips.put("dee's", now))
+}
+
+test "a correction adds to a trip's history, and rewrites none of it" {
+  was = corrected(:boss, trip(:dee, -19, -10).journey)
+  (first, second) = (was.corrections[0], Correction { stamp: by(:dee), was: was.journey })
+  now = Trip { ..was, journey: trip(:dee, -18, -10).journey, corrections: [first, second] }
+  expect may_replace(was, now)
+  forged = each(
+    Trip { ..now, logged: by(:boss) },
+    Trip { ..now, corrections: [second] },
+    Trip { ..now, corrections: [second, second] },
+    Trip { ..now, corrections: [first, Correction { ..second, was: now.journey }] },
+    Trip { ..now, corrections: [first, Correction { ..second, stamp: by(:boss) }] },
+    Trip { ..now, struck_out: by(:boss) },
+  )
+  expect not may_replace(was, forged)
+}
+
+test "striking out a trip changes nothing else, and it can't be brought back" {
+  was = corrected(:boss, trip(:dee, -19, -10).journey)
+  struck_out = Trip { ..was, struck_out: by(:dee) }
+  expect may_replace(was, struck_out)
+  expect not may_replace(was, Trip { ..struck_out, journey: trip(:dee, -18, -10).journey })
+  expect not may_replace(was, Trip { ..struck_out, corrections: [] })
+
+  var revived = copy was
+  revived.corrections.push(Correction { stamp: by(:dee), was: was.journey })
+  expect not may_replace(struck_out, revived)
+}
+
+test "no trip is dated in the future" {
+  expect who_may_log(trip(:dan, -5, 1)).is_empty()
+  var early = trip(:dan, -5, 0)
+  early.journey.arrival += 5m
+  expect who_may_log(early) == [:dan, :boss]
+  early.journey.arrival += 1ms
+  expect who_may_log(early).is_empty()
+}
 
 test "no trip lasts over 30 days" {
   expect who_may_log(trip(:dan, -720, 0, "spare")) == [:dan, :boss]
@@ -155,6 +197,16 @@ test "a trip's trailers exist, and are on no other trip at the time" {
   expect who_may_log(trip(:dan, -11, -5)).is_empty()
   expect who_may_log(trip(:dan, -30, -19)).is_empty()
   expect who_may_log(trip(:dan, -5, 0, "missing")).is_empty()
+}
+
+test "even the longest trip is seen to overlap one that arrives as it's leaving" {
+  var before = sample_state()
+  before.trips.put("long", trip(:dee, -720, 0, "spare"))
+  expect not is_allowed_from(
+    before,
+    :dan,
+    db => db.trips.put("new", trip(:dan, -725, -719, "spare")),
+  )
 }
 
 test "only a manager sets jobs" {
@@ -186,8 +238,8 @@ test "mechanics claim jobs for themselves, and never take another's" {
   expect who_may(db => db.jobs.put("mick's", job("Brakes"))) == [:mick, :boss]
 }
 
-fn sign_off(edit db: State, signed: Service) {
-  db.services.put("new", signed)
+fn sign_off(edit db: State, signed: Service, id: Str = "new") {
+  db.services.put(id, signed)
   _ = db.jobs.update(signed.job_id, saved => { saved.claimed = none })
 }
 
@@ -199,11 +251,17 @@ test "only the mechanic who has claimed a job signs it off" {
     Service { ..service(:mick, "free"), title: "Grease" },
     Service { ..service(:dee, "dee's"), title: "Lights" },
     service(:mick, "mick's", 1),
+    Service { ..service(:mick, "mick's"), done_at: hour(0) + 5m + 1ms },
   )
   expect who_may(db => sign_off(edit db, refused)).is_empty()
 }
 
 test "a claim gets one sign-off" {
+  expect is_allowed(:mick, db => {
+    sign_off(edit db, service(:mick, "mick's"))
+    sign_off(edit db, Service { ..service(:mick, "never done"), title: "Kingpin" }, id: "other")
+  })
+
   expect not is_allowed(:mick, db => {
     sign_off(edit db, service(:mick, "mick's"))
     db.services.put("again", service(:mick, "mick's"))
@@ -238,6 +296,21 @@ test "a sign-off is never edited or erased, and only its mechanic or a manager s
     ..struck_out,
     note: "New",
   }))
+}
+
+test "a sign-off is struck out once, in the striker's own name, and never by a driver" {
+  standing = service(:mo, "mick's", -20)
+  expect who_may(db => db.services.put("struck out", standing)).is_empty()
+  expect who_may(db => db.services.put("struck out", Service { ..standing, struck_out: by(:boss) }))
+    .is_empty()
+  by_mo = Service { ..service(:mo, "free", -5), struck_out: by(:mo) }
+  expect who_may(db => db.services.put("mo's", by_mo)) == [:mo]
+
+  // Dee signed this off when she was a mechanic.
+  var before = sample_state()
+  before.services.put("dee's", service(:dee, "free"))
+  by_dee = Service { ..service(:dee, "free"), struck_out: by(:dee) }
+  expect not is_allowed_from(before, :dee, db => db.services.put("dee's", by_dee))
 }
 
 test "a driver changes only their own plans" {
