@@ -1,7 +1,10 @@
+import tasks
 import server/scenarios { wait }
 import ./board
-import ./depot { open_depot }
+import ./depot { open_depot, run }
 import ./main { play }
+import ./plans
+import ./workshop
 
 with scenarios
 
@@ -50,5 +53,26 @@ test "a retired trailer's jobs leave the board and can't be claimed, until it's 
       and e.message == "That trailer has been retired."
     yard.manager.send(Server.trailers.set_retired(yard.t1, false))
     expect yard.mick.send(Server.board.current()).entries.map(entry => entry.lane) == [:due]
+  })
+}
+
+test "if a trailer is retired just as it's booked and claimed, either that or they are refused" {
+  set_time_limit(3m)
+  play(() => {
+    yard = open_depot()
+    yard.set_job(yard.t1, "Brakes", 1_000)
+    claiming = Server.workshop.claim_job(yard.card(yard.t1, "Brakes"))
+    simulate(only: [], () => {
+      replies = tasks.map_index(3, i => match i {
+        0 => yard.manager.post_call(Server.trailers.set_retired(yard.t1, true))
+        1 => yard.dee.post_call(Server.plans.add(run(yard.dee_id, 100, 1, 9, [yard.t1])))
+        else => yard.mick.post_call(claiming)
+      })
+
+      is_retired = yard.mo.send(Server.trailers.one(yard.t1)).retired_at is not none
+      expect replies.map(reply => reply.status() == 200)
+        == [is_retired, not is_retired, not is_retired]
+      expect replies.all(reply => reply.status() < 500)
+    })
   })
 }
