@@ -133,6 +133,7 @@ spec fn is_right(entry: BoardJob, db: State) -> Bool {
   opaque
   id = entry.job.id
   db.jobs.row(id) is some(job)
+    and entry.job.trailer.id == job.trailer_id
     and is_in_service(db, id)
     and needs_attention(db, id)
     and reckoning.are_figures_of(db, id, entry.job.last_done, entry.job.wear)

@@ -27,6 +27,10 @@ pub data ShownPlan {
 
 // These forecasts cover only each plan's own trailers, and so have no spares.
 export query list(user: User, db: State, now: Now) -> List<ShownPlan> {
+  claim if every (_, plan) in db.plans.entries() { all_exist(plan.journey.trailer_ids, db) } {
+    succeeds
+  }
+
   claim if succeeds {
     every shown in result { is_forecast_of(shown.id, shown.forecast, db) }
   }
@@ -42,6 +46,7 @@ export query list(user: User, db: State, now: Now) -> List<ShownPlan> {
 }
 
 export query one(user: User, db: State, now: Now, id: Text) -> ShownPlan {
+  claim succeeds == (db.plans.row(id) is not none)
   claim if succeeds { is_forecast_of(id, result.forecast, db) }
   claim if succeeds {
     db.plans.row(id) is some(plan)
@@ -53,9 +58,9 @@ export query one(user: User, db: State, now: Now, id: Text) -> ShownPlan {
 
 // The forecast for a form that's being filled in. `plan_id` is the plan that it would replace.
 export query preview(_user: User, db: State, plan_id: Text?, trip: Proposal) -> Forecast {
-  claim if succeeds {
-    is_right(result, db, plan_id, trip) and covers_the_fleet(result, db, plan_id, trip)
-  }
+  claim succeeds
+    and is_right(result, db, plan_id, trip)
+    and covers_the_fleet(result, db, plan_id, trip)
 
   forecast_among(db, db.trailers.all().keys(), plan_id, trip)
 }
@@ -80,6 +85,7 @@ fn other_plans(db: State, plan_id: Str?) -> List<Journey> {
 }
 
 fn show(db: State, actor: Actor, now: Moment, id: Str, trailer_ids: [Text]) -> ShownPlan {
+  claim succeeds == (db.plans.row(id) is not none and all_exist(trailer_ids, db))
   claim if succeeds {
     result.id == id
       and db.plans.row(id) is some(plan)
@@ -120,8 +126,8 @@ pub fn is_offered(db: State, trailer_id: Text, plan_id: Text, plan: Journey) -> 
 }
 
 fn forecast_among(db: State, trailer_ids: [Text], plan_id: Str?, trip: Proposal) -> Forecast {
+  claim succeeds == all_exist(trailer_ids, db)
   claim if succeeds { is_right(result, db, plan_id, trip) }
-
   claim if succeeds {
     every id in trailer_ids { is_covered(id, result, db, plan_id, trip) }
   }
@@ -134,6 +140,7 @@ fn forecast_among(db: State, trailer_ids: [Text], plan_id: Str?, trip: Proposal)
 }
 
 fn candidates(db: State, trailer_ids: [Text]) -> List<Candidate> {
+  claim succeeds == all_exist(trailer_ids, db)
   claim if succeeds {
     every it in result { is_saved(it, db) }
   }
@@ -150,6 +157,7 @@ fn candidates(db: State, trailer_ids: [Text]) -> List<Candidate> {
 }
 
 fn candidate(db: State, id: Str) -> Candidate {
+  claim succeeds == (db.trailers.row(id) is not none)
   claim if succeeds { result.trailer.id == id and is_saved(result, db) }
 
   trailer = access.trailer(db, id)
@@ -173,6 +181,10 @@ pub fn job_wear(status: JobStatus) -> JobWear {
 }
 
 // ## What a forecast has to say, going by the saved rows
+
+spec fn all_exist(trailer_ids: [Text], db: State) -> Bool {
+  every id in trailer_ids { db.trailers.row(id) is not none }
+}
 
 // It's true of that plan, and has each of the plan's own trailers.
 pub spec fn is_forecast_of(plan_id: Text, shown: Forecast, db: State) -> Bool {

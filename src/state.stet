@@ -45,8 +45,8 @@ pub const last_volume = 100
 // A trailer's logbook has a volume for each year since 1970, and its last takes any later trips.
 pub fn volume_of(arrival: Moment) -> Int { (arrival.ms() / (365 * 24h).ms()).clamp(0, last_volume) }
 
-// Each of these ends with the time of arrival. A trip has several keys, so a proof can't follow a
-// range of `trailer`. It can follow a look-up in `volume`, so distances are worked out from that.
+// Each of these goes by the time of arrival. A trip has several keys in `trailer`, so a proof can't
+// follow a range of it. It can follow a look-up in `volume`, so the distances come from that.
 pub data TripIndexes {
   arrival: store.Index<Moment>,
   driver: store.Index<(Text, Moment)>,

@@ -98,6 +98,7 @@ fn total_km(db: State, id: Str, trailer: Trailer) -> Int {
 pub data ShownTrailer { details: TrailerDetails, total_km: Int, retired_at: Moment? }
 
 export query one(_user: User, db: State, id: Text) -> ShownTrailer {
+  claim succeeds == (db.trailers.row(id) is not none)
   claim if succeeds { result.total_km == reckoning.odometer(db, id) }
 
   trailer = access.trailer(db, id)
