@@ -5,6 +5,7 @@
 - **What if a service was done partway through a trip?** The log can't say how much of the trip was left, so all of it counts after the service. The next one then comes early and never late.
 - **Does a job that reaches its distance exactly on arrival fall due on the road?** It's taken to, so that trailer isn't offered as a spare.
 - **May the manager do the others' work?** They may: they can log or correct any driver's trip, and claim and sign off a job in their own name.
+- **Should a plan that's waiting to be logged warn of a job that has been done since?** It does if the job has less left today than that plan's distance, though the trip would count before the service. The warning goes once the plan is logged or cancelled.
 - **Who plans trips?** Drivers plan their own, and the manager plans anyone's.
 
 ## Rules that must always hold
@@ -19,15 +20,16 @@ Distance:
 - No trailer is on two trips at once, so two drivers who shared a run can't both log it.
 - A trip counts before or after a service by when it happened, and never by when it was entered.
 - No trip or service is dated in the future.
-- A trip is never erased. Each correction keeps what it said before, and who changed it.
+- A trip is never erased, and says who logged it. Each correction keeps what it said before, and who changed it.
 
 The workshop:
-- A job has one mechanic at a time. Nobody takes it from them, though a manager can put it back on the board.
-- Only the mechanic who has claimed a job signs it off, once, and in their own name.
+- A job has one mechanic at a time. Nobody takes it from them, though a manager can put it back on the board. It isn't removed while it's claimed, and never moves to another trailer.
+- Only the mechanic who has claimed a job signs it off, once, and in their own name. The sign-off names that job's trailer and title.
 - A sign-off is never edited or erased. Its mechanic or a manager can strike it out.
 
 Plans:
 - A plan shows every job that would fall due before the trip ends.
+- The board has each job that a plan warns of, and names the first such plan.
 - No trailer is offered as a spare if one of its jobs would fall due on the way.
 - No trailer is booked on two planned trips at once.
 

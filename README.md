@@ -7,23 +7,43 @@ A service list for road train trailers. Drivers log each trip and tick the trail
 
 Open http://127.0.0.1:8081 and sign in with those, as the first manager. Add the trailers, set their jobs, and invite the others from People. `stet run` prints each invitation in place of mailing it. Any manager can demote or disable another.
 
-NOTES.md has the rules and the open questions. Start reading the code at src/state.stet and src/rules.stet, and then src/distance.stet and src/forecast.stet. The page is in site/, and its tests are in src/scenes/.
+NOTES.md has the rules and the open questions. Start reading the code at src/state.stet and src/rules.stet, and then src/reckoning.stet, which says what each figure means. The page is in site/, and its tests are in src/scenes/.
 
 ## What's proved, and what's tested
-`stet prove` shows these for every change that the server can make, taking Stet's store and sign-in on trust:
-- Only a manager changes a trailer or sets its jobs.
+`stet prove` takes Stet's store, its indexes and its sign-in on trust.
+
+**These are proved for every change that the server can make** (src/rules.stet), and checked again on saving:
+- Only a manager changes a trailer, its jobs or someone's name.
 - A driver changes only their own trips and plans, and a mechanic changes none.
 - A driver can't claim a job, sign one off or strike out a sign-off.
-- Nobody takes over another's claim, and only whoever has claimed a job signs it off, in their own name.
-- No trip or sign-off is erased, or dated over five minutes ahead. A corrected trip keeps what it said before, and a sign-off can only be struck out.
+- Nobody takes over another's claim, and a claimed job isn't removed. Only whoever has claimed a job signs it off, once, in their own name.
+- A sign-off names its job's trailer and title, and isn't dated before that job was last done. A job never moves to another trailer.
+- A new trip says who really logged it, and has no corrections. A corrected trip keeps what it said before, and a sign-off can only be struck out. Neither is erased, or brought back once it's struck out.
+- No trip or service is dated over five minutes ahead, no trip is planned to arrive in the past, and no logged trip lasts over 30 days.
+- No trailer is on two trips at once, or on two plans at once.
+- A trailer that's booked or has a claimed job isn't a retired one. A retired trailer is added to no trip that left after it was retired.
 
-It shows these about the arithmetic:
-- Given a list of trips, each adds its distance once to the trailers that it lists, and to no other. It counts after a service just if it arrived after it, wherever it is in the list. Finding a trailer's trips and a job's last service, and adding the distance that wasn't logged, are only tested.
-- Given each job's distance and the other plans, a forecast warns of just the jobs that would fall due by arrival. Its spares are just the free trailers on which none would. Gathering those facts, and how far into the trip a job falls due, are only tested.
+Those proofs don't cover rows that another release saved. The server tests such rows as it starts, but only for overlaps, for a trip's length, for a trip or a plan whose trailer is missing, and for a retired trailer that's still needed.
 
-That no trailer is on two trips at once, or on two plans at once, is checked on every save, and isn't proved.
+**These are proved of what the server sends to the screens,** going by the saved rows (src/reckoning.stet):
+- A trailer's distance is what it started with, plus each trip that lists it, once. A trip that's struck out adds nothing.
+- A job counts from its latest sign-off that isn't struck out, or else from the manager's later time and the distance that wasn't logged. A trip counts just if it arrived after that, whenever it was entered. A trailer's screen has all of its jobs, and unless it's retired, the list of trailers has the distance to the nearest.
+- A forecast warns of just the jobs that would fall due by arrival, counting the earlier plans. It's right about how far into the trip each does, and how far each trailer has left on arrival.
+- On a plan's screen and form, the spares are just the free trailers on which no job would fall due. A swap for any other is refused.
+- The board has just the jobs that are claimed, due, in their last tenth or due on a planned trip, apart from a retired trailer's. Each is in the right lane, and names the first plan whose forecast warns of it.
 
-The rest is only tested, by `stet test --scripts`. That covers what the screens show, who may read what, people acting at once, lost replies and crashes. The distances are also compared with a plain model, and checked on the built server with 120 trailers and 10,000 trips (which needs Python 3).
+It's also proved that a new trip is saved as it was given, that a sign-off restarts its job from the time that was given, and that a mechanic who is disabled or made a driver loses their claims. No claim rules out a panic.
+
+**The server checks as it runs** that fleet numbers and a trailer's job names are unique, and that a trip lists 1 to 12 different trailers. That isn't proved.
+
+**The rest is only tested,** by `stet test --scripts`:
+- That a valid change is accepted, and that trailers, jobs, plans and corrections are saved as they were given.
+- How the page draws the figures, the names beside them, the order of each list, and that nothing is listed twice.
+- A trailer's badge, the running total in its history, and a forecast's planned distance and reasons for ruling a trailer out.
+- Who may sign in, manage people and read what, including that only a manager can tell an email address.
+- People acting at once, lost replies and crashes.
+
+A plain model of the whole depot (src/scenes/paper.tests) is compared with the server after each of 1,200 random steps, for both its figures and its refusals. The distances are also checked on the built server, with 120 trailers and 10,000 trips (which needs Python 3).
 
 ## Choices
 - No table is `Private`, since everyone who is invited works on the one fleet and sees all of it. Email addresses are only for managers, which is tested.
