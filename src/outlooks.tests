@@ -1,5 +1,5 @@
 import calls { Seen }
-import server/scenarios
+import server/scenarios { wait }
 import ./board
 import ./depot { open_depot, run }
 import ./main { play }
@@ -18,6 +18,26 @@ test "a forecast counts driven trips and earlier plans, but not its own plan twi
     expect listed[0].forecast.train[0].km_left_on_arrival == 700
       and listed[0].forecast.train[0].obstacle is none
     expect listed[1].forecast.train[0].falling_due.map(due => due.after_km) == [700]
+  })
+}
+
+test "a plan that was held up for a service still counts toward the next one" {
+  play(() => {
+    yard = open_depot()
+    yard.set_job(yard.t1, "Grease", 5_000)
+    _ = yard.plan(3_000, 1, 5, [yard.t1])
+    wait(9h)
+    yard.service(yard.t1, "Grease", 8)
+
+    next = yard.plan(3_000, 100, 140, [yard.t1])
+    outlook = copy yard.dee.send(Server.outlooks.one(next)).forecast.train[0]
+    expect outlook.planned_km == 3_000 and outlook.falling_due.map(due => due.after_km) == [2_000]
+    expect yard.mick.send(Server.board.current()).entries.filter_map(it => it.needed_for?.plan_id)
+      == [next]
+
+    another = yard.plan(3_000, 50, 90, [yard.t2])
+    expect yard.dee.send(Server.outlooks.one(another)).forecast.spares.map(it => it.trailer.number)
+      == ["T3"]
   })
 }
 
