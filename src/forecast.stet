@@ -82,6 +82,13 @@ fn outlook(candidate: Candidate, plans: [Journey], trip: Proposal) -> Outlook {
     }
   }
 
+  // A trailer that's said to make the distance has room for the planned trips that it's shown with.
+  claim if result.falling_due.is_empty() {
+    every job in candidate.jobs {
+      job.wear.run_km + result.planned_km + trip.km < job.wear.every_km
+    }
+  }
+
   claim is_outlook_of(result, candidate, plans, trip)
 
   // Each warning is for a place on this trip's road.

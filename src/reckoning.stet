@@ -123,7 +123,15 @@ pub spec fn other_plans(db: State, plan_id: Str?) -> [Journey] {
   db.plans.entries().filter(((id, _)) => plan_id != id).map(((_, plan)) => plan.journey)
 }
 
-// How far the job will be from due at `departure`, after the other plans that leave before then.
+// The distance of the trailer's other plans that leave before `departure`. A plan may be running
+// late, so until it's logged, all of it is still to come, whatever has been serviced since.
+pub spec fn km_planned(db: State, trailer_id: Str, plan_id: Str?, departure: Moment) -> Int {
+  other_plans(db, plan_id).sum(plan => {
+    if plan.trailer_ids.has(trailer_id) and plan.departure < departure { plan.km } else { 0 }
+  })
+}
+
+// How far the job will be from due at `departure`.
 pub spec fn km_left_on_leaving(
   db: State,
   job_id: Str,
@@ -132,16 +140,7 @@ pub spec fn km_left_on_leaving(
   departure: Moment,
 ) -> Int {
   opaque
-  last_done = count_from(db, job_id, job).0
-  km_left(db, job_id, job) - other_plans(db, plan_id).sum(plan => {
-    if plan.trailer_ids.has(job.trailer_id)
-        and last_done < plan.arrival
-        and plan.departure < departure {
-      plan.km
-    } else {
-      0
-    }
-  })
+  km_left(db, job_id, job) - km_planned(db, job.trailer_id, plan_id, departure)
 }
 
 pub spec fn falls_due_on(db: State, job_id: Text, plan_id: Text) -> Bool {

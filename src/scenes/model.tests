@@ -221,14 +221,15 @@ fn compare_forecast(paper: Paper, plan_id: Str, planned: Journey, shown: Forecas
     id => not (planned.trailer_ids.has(id) or spare_ids.has(id) or paper.is_retired(id))
   )
 
-  later = paper.when_leaving(plan_id, planned)
   for outlook in shown.train + shown.spares + shown.ruled_out {
     id = outlook.trailer.id
     expect outlook.falling_due.map(due => (due.job_id, due.after_km)).sorted()
       == paper.falling_due(id, plan_id, planned)
-    expect outlook.planned_km == later.odometer(id) - paper.odometer(id)
+    expect outlook.planned_km == paper.km_planned(id, plan_id, planned)
     expect outlook.km_left_on_arrival
-      == paper.job_ids(id).map(job_id => later.km_left(job_id) - planned.km).min()
+      == paper.job_ids(id)
+        .map(job_id => paper.km_left(job_id) - outlook.planned_km - planned.km)
+        .min()
   }
 }
 

@@ -88,21 +88,18 @@ pub fn Paper.condition(self, trailer_id: Str) -> Condition {
 
 // ## Plans
 
-// The depot as it will be when `run` leaves, with the other plans that leave before it in the log.
-pub fn Paper.when_leaving(self, plan_id: Str, run: Journey) -> Paper {
-  var later = copy self
-  for id, plan in @plans {
-    if id != plan_id and plan.departure < run.departure { later.trips[id] = plan }
-  }
-
-  later
+// How far the trailer has yet to go on the other plans that leave before `run`.
+pub fn Paper.km_planned(self, trailer_id: Str, plan_id: Str, run: Journey) -> Int {
+  earlier = @plan_ids(trailer_id)
+    .filter(id => id != plan_id and @plan(id).departure < run.departure)
+  earlier.sum(id => @plan(id).km)
 }
 
 // The jobs that wouldn't last through `run`, each with how far it would get.
 pub fn Paper.falling_due(self, trailer_id: Str, plan_id: Str, run: Journey) -> List<(Text, Int)> {
-  later = @when_leaving(plan_id, run)
-  due_ids = @job_ids(trailer_id).filter(id => later.km_left(id) <= run.km)
-  due_ids.map(id => (id, max(later.km_left(id), 0))).sorted()
+  planned_km = @km_planned(trailer_id, plan_id, run)
+  due_ids = @job_ids(trailer_id).filter(id => @km_left(id) <= planned_km + run.km)
+  due_ids.map(id => (id, max(@km_left(id) - planned_km, 0))).sorted()
 }
 
 pub fn Paper.is_spare(self, trailer_id: Str, plan_id: Str, run: Journey) -> Bool {
