@@ -5,7 +5,7 @@
 - **What if a service was done partway through a trip?** The log can't say how much of the trip was left, so all of it counts after the service. The next one then comes early and never late.
 - **Does a job that reaches its distance exactly on arrival fall due on the road?** It's taken to, so that trailer isn't offered as a spare.
 - **May the manager do the others' work?** They may: they can log or correct any driver's trip, and claim and sign off a job in their own name.
-- **Should a plan that's waiting to be logged warn of a job that has been done since?** It does if the job has less left today than that plan's distance, though the trip would count before the service. The warning goes once the plan is logged or cancelled.
+- **Has a plan that's past its time been driven, or is it running late?** The app can't tell, so it takes all of it as still to come, even after a service. If it was driven before that service, its own forecast, later ones and the board can warn of the job too early, until it's logged. Taking it as driven on time would end those false alarms, but could send a trailer out unwarned.
 - **Who plans trips?** Drivers plan their own, and the manager plans anyone's.
 
 ## Rules that must always hold

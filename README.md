@@ -28,7 +28,7 @@ Those proofs don't cover rows that another release saved. The server tests such 
 **These are proved of what the server sends to the screens,** going by the saved rows (src/reckoning.stet):
 - A trailer's distance is what it started with, plus each trip that lists it, once. A trip that's struck out adds nothing.
 - A job counts from its latest sign-off that isn't struck out, or else from the manager's later time and the distance that wasn't logged. A trip counts just if it arrived after that, whenever it was entered. A trailer's screen has all of its jobs, and unless it's retired, the list of trailers has the distance to the nearest.
-- A forecast warns of just the jobs that would fall due by arrival, counting the earlier plans. It's right about how far into the trip each does, and how far each trailer has left on arrival.
+- A forecast warns of just the jobs that would fall due by arrival, counting all of each earlier plan, even one that's past its time. It's right about that planned distance, how far into the trip each job falls due, and how far each trailer has left on arrival.
 - On a plan's screen and form, the spares are just the free trailers on which no job would fall due. A swap for any other is refused.
 - The board has just the jobs that are claimed, due, in their last tenth or due on a planned trip, apart from a retired trailer's. Each is in the right lane, and names the first plan whose forecast warns of it.
 
@@ -39,7 +39,7 @@ It's also proved that a new trip is saved as it was given, that a sign-off resta
 **The rest is only tested,** by `stet test --scripts`:
 - That a valid change is accepted, and that trailers, jobs, plans and corrections are saved as they were given.
 - How the page draws the figures, the names beside them, the order of each list, and that nothing is listed twice.
-- A trailer's badge, the running total in its history, and a forecast's planned distance and reasons for ruling a trailer out.
+- A trailer's badge, the running total in its history, and a forecast's reasons for ruling a trailer out.
 - Who may sign in, manage people and read what, including that only a manager can tell an email address.
 - People acting at once, lost replies and crashes.
 

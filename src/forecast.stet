@@ -8,7 +8,7 @@ import ./journeys { TrailerTag }
 // As much of a trip as a forecast needs. It may have no trailers yet.
 pub data Proposal { km: TripKm, departure: Moment, arrival: Moment, trailer_ids: List<Text> }
 
-pub data JobWear { id: Text, title: Text, last_done: Moment, wear: Wear, is_claimed: Bool }
+pub data JobWear { id: Text, title: Text, wear: Wear, is_claimed: Bool }
 pub data Candidate { trailer: TrailerTag, kind: Kind, is_retired: Bool, jobs: List<JobWear> }
 
 // `after_km` is how far into the trip the job falls due, or 0 if it's due before the trip leaves.
@@ -140,10 +140,7 @@ fn km_planned_before(departure: Moment, trailer_id: Str, plans: [Journey]) -> In
 
 // How far a job will be from due at `departure`, once the trips planned before then have been run.
 pub fn km_left_at(departure: Moment, job: JobWear, trailer_id: Str, plans: [Journey]) -> Int {
-  job.wear.km_left() - plans.sum(plan => {
-    counts = plan.departure < departure and plan.arrival > job.last_done
-    if counts { distance.km_on(plan, trailer_id) } else { 0 }
-  })
+  job.wear.km_left() - km_planned_before(departure, trailer_id, plans)
 }
 
 // Whether each trailer is in the right list, with the right figures.
@@ -193,6 +190,7 @@ pub spec fn is_outlook_of(
   opaque
   id = candidate.trailer.id
   shown.trailer.id == id
+    and shown.planned_km == km_before(trip, id, plans)
     and (every job in candidate.jobs {
       left = left_on_arrival(job, id, plans, trip)
       (shown.km_left_on_arrival is some(least) and least <= left)
@@ -223,14 +221,12 @@ pub spec fn left_on_arrival(
 
 // How far the trailer will have gone since the job was last done, when this trip arrives.
 spec fn run_on_arrival(job: JobWear, trailer_id: Str, plans: [Journey], trip: Proposal) -> Int {
-  job.wear.run_km + trip.km + plans.sum(plan => {
-    if plan.trailer_ids.has(trailer_id)
-        and job.last_done < plan.arrival
-        and plan.departure < trip.departure {
-      plan.km
-    } else {
-      0
-    }
+  job.wear.run_km + km_before(trip, trailer_id, plans) + trip.km
+}
+
+pub spec fn km_before(trip: Proposal, trailer_id: Str, plans: [Journey]) -> Int {
+  plans.sum(plan => {
+    if plan.trailer_ids.has(trailer_id) and plan.departure < trip.departure { plan.km } else { 0 }
   })
 }
 

@@ -5,7 +5,6 @@ fn trailer(id: Str, kms_left: [Int]) -> Candidate {
   jobs = kms_left.map(left => JobWear {
     id: "{left}",
     title: "Job",
-    last_done: hour(0),
     wear: Wear { every_km: 10_000, run_km: 10_000 - left },
     is_claimed: false,
   })
@@ -41,14 +40,14 @@ test "a spare has to make the whole journey" {
   expect found.spares.map(it => it.km_left_on_arrival) == [some(1), none]
 }
 
-test "a forecast counts the trailer's earlier plans, unless it has been serviced since" {
+test "a forecast counts the trailer's earlier plans, even one that's past its time" {
   plans = [
     run("dee", 5_000, 70, 90, ["a"]),
     run("dee", 600, 30, 50, ["a"]),
     run("dee", 5_000, 10, 20, ["b"]),
     run("dee", 3_000, -20, -10, ["a"]),
   ]
-  found = forecast([trailer("a", [1_500])], plans, proposal(["a"]))
+  found = forecast([trailer("a", [4_500])], plans, proposal(["a"]))
   expect found.train[0].falling_due.map(due => due.after_km) == [900]
     and found.train[0].obstacle is none
 }

@@ -170,14 +170,8 @@ fn candidate(db: State, id: Str) -> Candidate {
 }
 
 pub fn job_wear(status: JobStatus) -> JobWear {
-  JobStatus { id, job, start, wear } = status
-  JobWear {
-    id,
-    title: job.schedule.title,
-    last_done: start.at,
-    wear,
-    is_claimed: job.claimed is not none,
-  }
+  JobStatus { id, job, wear, .. } = status
+  JobWear { id, title: job.schedule.title, wear, is_claimed: job.claimed is not none }
 }
 
 // ## What a forecast has to say, going by the saved rows
@@ -229,18 +223,19 @@ pub spec fn is_covered(
 }
 
 // It warns of just the jobs that fall due by arrival, says where, and says how far the nearest is
-// from due on arrival.
+// from due on arrival, and how far the trailer has to go on earlier plans.
 pub spec fn has_right_figures(shown: Outlook, db: State, plan_id: Str?, trip: Proposal) -> Bool {
   opaque
-  (every id: Text {
-    if db.jobs.row(id) is some(job) and job.trailer_id == shown.trailer.id {
-      left = reckoning.km_left_on_leaving(db, id, job, plan_id, trip.departure)
-      (shown.km_left_on_arrival is some(least) and least <= left - trip.km)
-        and if left <= trip.km {
-          any due in shown.falling_due { due.job_id == id }
-        }
-    }
-  })
+  shown.planned_km == reckoning.km_planned(db, shown.trailer.id, plan_id, trip.departure)
+    and (every id: Text {
+      if db.jobs.row(id) is some(job) and job.trailer_id == shown.trailer.id {
+        left = reckoning.km_left_on_leaving(db, id, job, plan_id, trip.departure)
+        (shown.km_left_on_arrival is some(least) and least <= left - trip.km)
+          and if left <= trip.km {
+            any due in shown.falling_due { due.job_id == id }
+          }
+      }
+    })
     and (every due in shown.falling_due {
       db.jobs.row(due.job_id) is some(job)
         and job.trailer_id == shown.trailer.id

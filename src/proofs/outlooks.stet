@@ -5,7 +5,8 @@ spec fn is_saved_job(given: JobWear, trailer_id: Str, db: State) -> Bool {
   db.jobs.row(given.id) is some(job)
     and job.trailer_id == trailer_id
     and given.is_claimed == (job.claimed is not none)
-    and reckoning.are_figures_of(db, given.id, given.last_done, given.wear)
+    and given.wear.every_km == job.schedule.every_km
+    and given.wear.run_km == reckoning.km_run(db, given.id, job)
 }
 
 spec fn is_saved(given: Candidate, db: State) -> Bool {
