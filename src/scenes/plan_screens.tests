@@ -1,8 +1,11 @@
+import calls { Edit }
 import test_tabs { css, role }
 import server/scenarios { becomes_true, wait }
 import ../../share/trailer_details { TrailerDetails }
-import ../depot { Depot, add_trailer, open_depot }
+import ../depot { Depot, add_trailer, open_depot, run }
 import ../main { play }
+import ../outlooks
+import ../plans
 import ../trailers
 
 with scenarios, test_tabs
@@ -114,6 +117,24 @@ test "a driver is led to log their planned trip from its plan, which uses the pl
     wait(45s)
     expect tab.address() == "/trips" and tab.count(css(".plan")) == 0
     expect yard.distances() == [400, 1_400, 1_000, 0]
+  })
+}
+
+test "a plan that's moved while it's being logged isn't used up without a warning" {
+  play(() => {
+    yard = open_depot()
+    (planned, moved) =
+      (run(yard.dee_id, 1_000, 1, 5, [yard.t1]), run(yard.dee_id, 1_000, 100, 105, [yard.t2]))
+    id = yard.dee.send(Server.plans.add(planned))
+    wait(9h)
+    tab = yard.manager.open_tab("/plans/{id}/log")
+    tab.type("Departure", "2027-03-01T10:00")
+    tab.type("Arrival", "2027-03-01T14:00")
+    _ = yard.dee.send(Server.plans.update(id, Edit.of(planned, moved)))
+    wait(5s)
+    tab.click("Log trip")
+    expect yard.distances() == [0, 0, 0]
+    expect yard.dee.send(Server.outlooks.one(id)).shown.journey == moved
   })
 }
 
