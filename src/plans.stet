@@ -77,13 +77,16 @@ export mutation log_as_driven(
   edit db: State,
   edit tx: Tx,
   id: Text,
+  seen: Seen<Journey>,
   run: Journey,
 ) -> Text {
   claim if succeeds {
     trips.is_added(run, result, old db, db) and db.plans.row(id) is none
   }
 
-  _ = access.writer(tx).plan_to_change(db, id)
+  claim if succeeds { (old db).plans.row(id)?.journey == seen.value }
+
+  seen.check_unchanged(access.writer(tx).plan_to_change(db, id))
   db.plans.remove(id)
   trips.add_to_log(edit db, edit tx, run)
 }

@@ -9,11 +9,14 @@ with scenarios
 test "a plan adds no distance until it's logged, and can be logged only once" {
   play(() => {
     yard = open_depot()
-    id = yard.plan(1_500, 1, 3, [yard.t1])
+    planned = run(yard.dee_id, 1_500, 1, 3, [yard.t1])
+    (id, seen) = (yard.dee.send(Server.plans.add(planned)), Seen.of(planned))
     wait(9h)
     expect yard.distances() == [0, 0, 0]
-    _ = yard.dee.send(Server.plans.log_as_driven(id, run(yard.dee_id, 1_540, 1, 4, [yard.t1])))
-    again = Server.plans.log_as_driven(id, run(yard.dee_id, 1_500, 5, 8, [yard.t1]))
+    _ = yard.dee.send(Server.plans.log_as_driven(id, seen, run(yard.dee_id, 1_540, 1, 4, [
+      yard.t1,
+    ])))
+    again = Server.plans.log_as_driven(id, seen, run(yard.dee_id, 1_500, 5, 8, [yard.t1]))
     expect yard.manager.send(again) fails e and e.message.contains("logged or cancelled")
     expect yard.distances() == [1_540, 0, 0]
   })
@@ -24,7 +27,7 @@ test "a plan stays if logging it is refused" {
     yard = open_depot()
     planned = run(yard.dee_id, 500, 1, 9, [yard.t1])
     id = yard.dee.send(Server.plans.add(planned))
-    expect yard.dee.send(Server.plans.log_as_driven(id, planned)) fails e
+    expect yard.dee.send(Server.plans.log_as_driven(id, Seen.of(planned), planned)) fails e
       and e.message.contains("in the future")
     yard.dee.send(Server.plans.cancel(id, Seen.of(planned)))
   })
@@ -69,7 +72,8 @@ test "only its driver or the manager makes, changes, cancels or logs a plan" {
     planned = run(yard.dee_id, 500, 1, 9, [yard.t1])
     id = yard.manager.send(Server.plans.add(planned))
     delaying = Server.plans.update(id, Edit.of(planned, Journey { ..planned, arrival: hour(12) }))
-    logging = Server.plans.log_as_driven(id, run(yard.dan_id, 500, -9, -1, [yard.t1]))
+    logging =
+      Server.plans.log_as_driven(id, Seen.of(planned), run(yard.dan_id, 500, -9, -1, [yard.t1]))
     for other in [copy yard.dan, copy yard.mick] {
       expect other.send(Server.plans.add(planned)) fails e and e.kind is :forbidden
       expect other.send(delaying) fails e and e.kind is :forbidden

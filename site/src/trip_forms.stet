@@ -1,15 +1,18 @@
 // Logging a trip, and correcting one.
+import calls
 import editing { Draft }
 import router
 import widgets/toasts
 import ../../share/journey { Journey }
 import ../../src/account { Me }
+import ../../src/journeys { ShownJourney }
 import ../../src/outlooks { ShownPlan }
 import ../../src/plans
 import ../../src/trip_log
 import ../../src/trips
 import ./journey_fields { JourneyFields }
 import ./shell { Shell }
+import ./wording { in_full }
 
 view LogTripScreen() at "/trips/new" in Shell {
   live me = await Server.account.me()
@@ -41,8 +44,26 @@ view OwnPlans(me: Me, planned: [ShownPlan]) {
   }
 }
 
+view NewTripForm(me: Me) {
+  var draft =
+    Draft<Journey>.blank().preset((edit new) => if not me.may_manage { new.driver_id.set(me.id) })
+
+  <form
+    class="card"
+    edits={edit @draft}
+    key={1}
+    on.submit={
+      _ = await Server.trips.log(form)
+      form.reset()
+      show_log()
+    }
+  >
+    <JourneyFields draft={edit @draft}/>
+    <LogButtons/>
+  </form>
+}
+
 view LogPlanScreen(id: Text) at "/plans/{id}/log" in Shell {
-  live me = await Server.account.me()
   live plan = await Server.outlooks.one(id)
 
   <title>"Log a planned trip"</title>
@@ -52,7 +73,7 @@ view LogPlanScreen(id: Text) at "/plans/{id}/log" in Shell {
       <p>"Say when it really left and arrived, and change whatever didn't go to plan."</p>
     </hgroup>
     if @plan.may_change {
-      <NewTripForm me={@me} plan={@plan}/>
+      <PlannedTripForm id={id} planned={@plan.shown}/>
     } else {
       <p class="alert">"Only its driver or the workshop manager can log this trip."</p>
     }
@@ -61,9 +82,7 @@ view LogPlanScreen(id: Text) at "/plans/{id}/log" in Shell {
 
 // The times start blank. A default of now, or of the plan's, could put the trip on the wrong side
 // of a service without anyone noticing.
-fn start_trip(edit draft: Draft<Journey>, me: Me, plan: ShownPlan?) {
-  if not me.may_manage { draft.driver_id.set(me.id) }
-  planned = plan?.shown.journey else return
+fn start_from(edit draft: Draft<Journey>, planned: Journey) {
   draft.driver_id.set(planned.driver_id)
   draft.origin.set(planned.origin)
   draft.destination.set(planned.destination)
@@ -71,30 +90,37 @@ fn start_trip(edit draft: Draft<Journey>, me: Me, plan: ShownPlan?) {
   draft.trailer_ids.set(planned.trailer_ids)
 }
 
-view NewTripForm(me: Me, plan: ShownPlan? = none) {
-  var draft = Draft<Journey>.blank().preset((edit new) => start_trip(edit new, me, plan))
+view PlannedTripForm(id: Text, planned: ShownJourney) {
+  var draft = Draft<Journey>.blank().preset((edit new) => start_from(edit new, planned.journey))
+  live decision = calls.deciding_on(planned.journey)
 
+  // The fields stop following the plan once they've been typed in, but this doesn't.
+  <p class="alert">"The plan says: {in_full(planned)}"</p>
   <form
     class="card"
     edits={edit @draft}
-    key={1}
+    key={id}
     on.submit={
-      if plan is some(driven) {
-        _ = await Server.plans.log_as_driven(driven.id, form)
-      } else {
-        _ = await Server.trips.log(form)
-      }
+      _ = await Server.plans.log_as_driven(id, @decision.seen, form)
       form.reset()
-      toasts.show("The trip is in the log.", kind: :success)
-      router.push("/trips")
+      show_log()
     }
   >
     <JourneyFields draft={edit @draft}/>
-    <footer>
-      <button type="button" on.click={router.push("/trips")}>"Cancel"</button>
-      <button class="primary">"Log trip"</button>
-    </footer>
+    <LogButtons/>
   </form>
+}
+
+view LogButtons() {
+  <footer>
+    <button type="button" on.click={router.push("/trips")}>"Cancel"</button>
+    <button class="primary">"Log trip"</button>
+  </footer>
+}
+
+fn show_log() {
+  toasts.show("The trip is in the log.", kind: :success)
+  router.push("/trips")
 }
 
 view CorrectTripScreen(id: Text) at "/trips/{id}/correct" in Shell {

@@ -2,12 +2,11 @@
 import calls
 import widgets/dialog
 import ../../share/journey { Journey }
-import ../../src/journeys { ShownJourney }
 import ../../src/trip_log { ShownTrip }
 import ../../src/trips
 import ./road_train { JourneyFacts, RoadTrain }
 import ./shell { Shell }
-import ./wording { km, when }
+import ./wording { in_full, km, when }
 
 view TripScreen(id: Text) at "/trips/{id}" in Shell {
   live trip = await Server.trip_log.one(id)
@@ -66,10 +65,4 @@ view Changes(trip: ShownTrip) {
       }
     </ol>
   </section>
-}
-
-fn in_full(shown: ShownJourney) -> Text {
-  run = shown.journey
-  numbers = shown.trailers.map(trailer => trailer.number).join(", ")
-  "{run.route()} · {km(run.km)} · {shown.driver} · {numbers} · {when(run.departure)} to {when(run.arrival)}"
 }

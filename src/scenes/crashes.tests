@@ -1,5 +1,6 @@
 // Each of these sends a call while the server is killed or its disk fails, and then sends it again
 // as the page would.
+import calls { Seen }
 import server/scenarios { wait }
 import ../depot { open_depot, run }
 import ../main { play }
@@ -14,8 +15,10 @@ test "a planned trip becomes exactly one logged trip" {
   set_time_limit(3m)
   play(() => {
     yard = open_depot()
-    id = yard.plan(700, -9, 1, [yard.t1, yard.t2])
-    logging = Server.plans.log_as_driven(id, run(yard.dee_id, 710, -9, 0, [yard.t1, yard.t2]))
+    planned = run(yard.dee_id, 700, -9, 1, [yard.t1, yard.t2])
+    driven = run(yard.dee_id, 710, -9, 0, [yard.t1, yard.t2])
+    id = yard.dee.send(Server.plans.add(planned))
+    logging = Server.plans.log_as_driven(id, Seen.of(planned), driven)
     same_call = yard.dee.with_header("idempotency-key", "k1")
     _ = simulate(() => same_call.post_call(logging))
     _ = same_call.send(logging)

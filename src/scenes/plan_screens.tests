@@ -135,6 +135,15 @@ test "a plan that's moved while it's being logged isn't used up without a warnin
     tab.click("Log trip")
     expect yard.distances() == [0, 0, 0]
     expect yard.dee.send(Server.outlooks.one(id)).shown.journey == moved
+    expect tab.has_text(
+      css("main"),
+      "The plan says: Alice Springs to Darwin · 1,000 km · Dee · T2 · 5 Mar 2027",
+    )
+    expect tab.has_text(css("form"), "this has changed since you opened it")
+
+    // Having been told, they may still say that this was the plan's trip.
+    tab.click("Log trip")
+    expect yard.distances() == [1_000, 0, 0]
   })
 }
 

@@ -199,7 +199,7 @@ pub fn Model.cancel(edit self, id: Str) {
 }
 
 pub fn Model.log_as_driven(edit self, id: Str, trip: Journey) {
-  call = Server.plans.log_as_driven(id, trip)
+  call = Server.plans.log_as_driven(id, Seen.of(@paper.plan(id)), trip)
   trip_id = attempt(@yard.dee, call, @why_not_driven("", trip)) else return
   _ = @paper.plans.swap_remove(id)
   @paper.trips[trip_id] = trip
