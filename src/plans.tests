@@ -2,6 +2,7 @@ import tasks
 import server/scenarios { wait }
 import ./depot { hour, open_depot, run }
 import ./main { play }
+import ./people
 import ./trailers
 
 with scenarios
@@ -30,6 +31,22 @@ test "a plan stays if logging it is refused" {
     expect yard.dee.send(Server.plans.log_as_driven(id, Seen.of(planned), planned)) fails e
       and e.message.contains("in the future")
     yard.dee.send(Server.plans.cancel(id, Seen.of(planned)))
+  })
+}
+
+test "the manager logs the plan of a driver who has left, but can give them no other's" {
+  play(() => {
+    yard = open_depot()
+    (dees, dans) = (run(yard.dee_id, 500, 1, 3, [yard.t1]), run(yard.dan_id, 700, 1, 3, [yard.t2]))
+    (dees_id, dans_id) =
+      (yard.dee.send(Server.plans.add(dees)), yard.dan.send(Server.plans.add(dans)))
+    wait(9h)
+    yard.manager.send(Server.people.set_disabled(yard.dee_id, true))
+    _ = yard.manager.send(Server.plans.log_as_driven(dees_id, Seen.of(dees), dees))
+    handing_over =
+      Server.plans.log_as_driven(dans_id, Seen.of(dans), Journey { ..dans, driver_id: yard.dee_id })
+    expect yard.manager.send(handing_over) fails e and e.message == "Choose one of the drivers."
+    expect yard.distances() == [500, 0, 0]
   })
 }
 
