@@ -6,6 +6,7 @@
 - **Does a job that reaches its distance exactly on arrival fall due on the road?** It's taken to, so that trailer isn't offered as a spare.
 - **May the manager do the others' work?** They may: they can log or correct any driver's trip, and claim and sign off a job in their own name.
 - **Has a plan that's past its time been driven, or is it running late?** The app can't tell, so it takes all of it as still to come, even after a service. If it was driven before that service, its own forecast, later ones and the board can warn of the job too early, until it's logged. Taking it as driven on time would end those false alarms, but could send a trailer out unwarned.
+- **May a manager log an unplanned trip for a driver who has left?** Not in their name, unless they're enabled again for the moment. Allowing it would keep every past driver in the list.
 - **Who plans trips?** Drivers plan their own, and the manager plans anyone's.
 
 ## Rules that must always hold
@@ -46,5 +47,5 @@ Plans:
 - A spare is a trailer that isn't on this trip, booked on another at the same time, retired, or in the workshop with a claimed job.
 - A trip can't be planned to arrive in the past.
 - A trailer can't be retired while it's booked or has a claimed job. Once it is, its jobs leave the board, and it can only be added to trips that left before then.
-- A mechanic who is disabled, or becomes a driver, loses their claims. A driver who is disabled keeps their trips and plans, and can be given no more.
+- A mechanic who is disabled, or becomes a driver, loses their claims. Someone who no longer drives keeps their trips and plans, which a manager can correct or log in their name, and can be given no more.
 - Only a manager can change their own name, so that nobody passes as someone else.

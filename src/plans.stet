@@ -86,9 +86,10 @@ export mutation log_as_driven(
 
   claim if succeeds { (old db).plans.row(id)?.journey == seen.value }
 
-  seen.check_unchanged(access.writer(tx).plan_to_change(db, id))
+  planned = access.writer(tx).plan_to_change(db, id)
+  seen.check_unchanged(planned)
   db.plans.remove(id)
-  trips.add_to_log(edit db, edit tx, run)
+  trips.add_to_log(edit db, edit tx, run, planned_driver: planned.driver_id)
 }
 
 fn check_is_ahead(run: Journey, now: Moment) {

@@ -14,10 +14,11 @@ export mutation log(_user: User, edit db: State, edit tx: Tx, run: Journey) -> T
   add_to_log(edit db, edit tx, run)
 }
 
-pub fn add_to_log(edit db: State, edit tx: Tx, run: Journey) -> Text {
+// `planned_driver` is who had the trip's plan, if there was one.
+pub fn add_to_log(edit db: State, edit tx: Tx, run: Journey, planned_driver: Str? = none) -> Text {
   claim if succeeds { is_added(run, result, old db, db) }
 
-  access.permit_driver(tx, run.driver_id)
+  access.permit_driver(tx, run.driver_id, present_driver: planned_driver)
   id = tx.new_id()
   check_was_driven(db, tx.now, id, run)
   db.trips.insert(id, Trip { journey: run, logged: state.stamp(tx) })

@@ -2,11 +2,12 @@
 import editing { Draft }
 import ../../share/journey { Journey }
 import ../../src/account
-import ../../src/journeys { Route, TrailerChoice }
+import ../../src/journeys { Route, ShownJourney, TrailerChoice }
 import ../../src/people
 import ./layout { Field }
 
-pub view JourneyFields(edit draft: Draft<Journey>) {
+// `saved` is the trip or the plan that the form began from.
+pub view JourneyFields(edit draft: Draft<Journey>, saved: ShownJourney? = none) {
   live me = Server.account.me()
 
   fn fill_in(route: Route) {
@@ -22,7 +23,7 @@ pub view JourneyFields(edit draft: Draft<Journey>) {
   </div>
   <div class="pair">
     <Field label="Distance in km" value={edit @draft.km} inputmode="numeric" required/>
-    if @me?.may_manage == true { <DriverField draft={edit @draft}/> }
+    if @me?.may_manage == true { <DriverField draft={edit @draft} saved={saved}/> }
   </div>
   <div class="pair">
     <Field label="Departure" type="datetime-local" value={edit @draft.departure} required/>
@@ -49,7 +50,7 @@ view RecentRoutes(on.pick: Route) {
   }
 }
 
-view DriverField(edit draft: Draft<Journey>) {
+view DriverField(edit draft: Draft<Journey>, saved: ShownJourney?) {
   live everyone = Server.people.list()
 
   if @everyone is some(everyone) {
@@ -58,7 +59,12 @@ view DriverField(edit draft: Draft<Journey>) {
         "Driver"
         <select value={edit @draft.driver_id} required>
           <option value="">"Choose a driver"</option>
-          for person in everyone if person.may_drive or person.id == @draft.driver_id.text() {
+
+          // They may stay as its driver even if they no longer drive, or have no account.
+          if saved is some(shown) {
+            <option value={shown.journey.driver_id}>{shown.driver}</option>
+          }
+          for person in everyone if person.may_drive and person.id != saved?.journey.driver_id {
             <option value={person.id}>{person.name}</option>
           }
         </select>

@@ -5,6 +5,7 @@ import router
 import ../../share/journey { Journey }
 import ../../src/account { Me }
 import ../../src/forecast { Proposal }
+import ../../src/journeys { ShownJourney }
 import ../../src/outlooks
 import ../../src/plans
 import ./forecast_views { OutlookCard, Spares }
@@ -54,14 +55,14 @@ view EditPlanScreen(id: Text) at "/plans/{id}/edit" in Shell {
   <title>"Change a plan"</title>
   <h1>"Change a plan"</h1>
   if @plan.may_change {
-    <EditPlanForm id={id} saved={@plan.shown.journey}/>
+    <EditPlanForm id={id} saved={@plan.shown}/>
   } else {
     <p class="alert">"Only its driver or the workshop manager can change a planned trip."</p>
   }
 }
 
-view EditPlanForm(id: Text, saved: Journey) {
-  var draft = Draft.of(saved)
+view EditPlanForm(id: Text, saved: ShownJourney) {
+  var draft = Draft.of(saved.journey)
 
   <div class="with-aside">
     <form
@@ -73,7 +74,7 @@ view EditPlanForm(id: Text, saved: Journey) {
         router.push("/plans/{id}")
       }
     >
-      <JourneyFields draft={edit @draft}/>
+      <JourneyFields draft={edit @draft} saved={saved}/>
       <footer>
         <button type="button" on.click={router.push("/plans/{id}")}>"Cancel"</button>
         <button class="primary">"Save plan"</button>

@@ -106,7 +106,7 @@ view PlannedTripForm(id: Text, planned: ShownJourney) {
       show_log()
     }
   >
-    <JourneyFields draft={edit @draft}/>
+    <JourneyFields draft={edit @draft} saved={planned}/>
     <LogButtons/>
   </form>
 }
@@ -130,7 +130,7 @@ view CorrectTripScreen(id: Text) at "/trips/{id}/correct" in Shell {
   <div class="form-page stack">
     <h1>"Correct a trip"</h1>
     if @trip.may_change {
-      <CorrectionForm id={id} saved={@trip.shown.journey}/>
+      <CorrectionForm id={id} saved={@trip.shown}/>
     } else if @trip.struck_out is not none {
       <p class="alert">"This trip has been struck out."</p>
     } else {
@@ -139,8 +139,8 @@ view CorrectTripScreen(id: Text) at "/trips/{id}/correct" in Shell {
   </div>
 }
 
-view CorrectionForm(id: Text, saved: Journey) {
-  var draft = Draft.of(saved)
+view CorrectionForm(id: Text, saved: ShownJourney) {
+  var draft = Draft.of(saved.journey)
 
   <form
     class="card"
@@ -151,7 +151,7 @@ view CorrectionForm(id: Text, saved: Journey) {
       router.push("/trips/{id}")
     }
   >
-    <JourneyFields draft={edit @draft}/>
+    <JourneyFields draft={edit @draft} saved={saved}/>
     <footer>
       <button type="button" on.click={router.push("/trips/{id}")}>"Cancel"</button>
       <button class="primary">"Save correction"</button>
