@@ -120,6 +120,18 @@ test "a driver is led to log their planned trip from its plan, which uses the pl
   })
 }
 
+test "the manager is led to a driver's plan too" {
+  play(() => {
+    yard = open_depot()
+    id = yard.plan(1_000, 1, 20, [yard.t2])
+    wait(30h)
+    tab = yard.manager.open_tab("/trips/new")
+    tab.type("Driver", "Dee")
+    tab.click("Log it from the plan")
+    expect tab.address() == "/plans/{id}/log"
+  })
+}
+
 test "a plan that's moved while it's being logged isn't used up without a warning" {
   play(() => {
     yard = open_depot()
