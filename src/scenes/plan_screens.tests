@@ -132,6 +132,30 @@ test "the manager is led to a driver's plan too" {
   })
 }
 
+test "whoever logs a trip is offered each plan that it could be, if they may log that" {
+  set_time_limit(3m)
+  play(() => {
+    yard = open_depot()
+    id = yard.plan(1_000, 1, 20, [yard.t1, yard.t2])
+    _ = yard.plan(1_000, 100, 120, [yard.t1, yard.t2])
+    wait(each(10h, 30h))
+    (writer, driver) = each(("Dee", "Dee"), ("Dan", "Dan"), ("Manager", "Dee"), ("Manager", "Dan"))
+    client = match writer {
+      "Dee" => yard.dee
+      "Dan" => yard.dan
+      else => yard.manager
+    }
+
+    (tab, ticked) = (client.open_tab("/trips/new"), each("T2", "T3"))
+    if writer == "Manager" { tab.type("Driver", driver) }
+    tab.click(ticked)
+    is_offered = writer != "Dan" and (driver == "Dee" or ticked == "T2")
+    offers = css(".alert a")
+    expect tab.count(offers) == if is_offered { 1 } else { 0 }
+    expect not is_offered or tab.attribute(offers, "href") == "/plans/{id}/log"
+  })
+}
+
 test "a plan that's moved while it's being logged isn't used up without a warning" {
   play(() => {
     yard = open_depot()
