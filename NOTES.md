@@ -7,6 +7,7 @@
 - **May the manager do the others' work?** They may: they can log or correct any driver's trip, and claim and sign off a job in their own name.
 - **Has a plan that's past its time been driven, or is it running late?** The app can't tell, so it takes all of it as still to come, even after a service. If it was driven before that service, its own forecast, later ones and the board can warn of the job too early, until it's logged. Taking it as driven on time would end those false alarms, but could send a trailer out unwarned.
 - **May a manager log an unplanned trip for a driver who has left?** Not in their name, unless they're enabled again for the moment. Allowing it would keep every past driver in the list.
+- **Should logging a trip afresh use up a plan that looks like it?** It doesn't, since it may be only one leg of that plan, or another's. The form offers each plan that has left and has the same driver or a ticked trailer, to whoever may log it. If that's passed over, or another driver took the trip, forecasts count the distance twice until the plan is cancelled.
 - **Who plans trips?** Drivers plan their own, and the manager plans anyone's.
 
 ## Rules that must always hold

@@ -22,32 +22,22 @@ view LogTripScreen() at "/trips/new" in Shell {
   <div class="form-page stack">
     <h1>"Log a trip"</h1>
     if @me.may_drive {
-      <OwnPlans me={@me} planned={@planned}/>
-      <NewTripForm me={@me}/>
+      <NewTripForm me={@me} waiting={@planned.filter(plan => plan.may_change and plan.stage is not :ahead)}/>
     } else {
       <p class="alert">"Only drivers and the workshop manager can log trips."</p>
     }
   </div>
 }
 
-// A planned trip that's logged afresh would go on counting in the forecasts, so this offers those.
-view OwnPlans(me: Me, planned: [ShownPlan]) {
-  mine = planned.filter(plan => plan.shown.journey.driver_id == me.id and plan.stage is not :ahead)
-
-  for plan in mine {
-    <p class="alert">
-      <span>
-        "Is it your planned trip from {plan.shown.journey.route()}? "
-        <a href="/plans/{plan.id}/log">"Log it from the plan"</a>
-      </span>
-    </p>
-  }
-}
-
-view NewTripForm(me: Me) {
+// A planned trip that's logged afresh would go on counting in the forecasts, so this offers the
+// plans that it could be. The user's own come first, and others' once what's typed points to them.
+view NewTripForm(me: Me, waiting: [ShownPlan]) {
   var draft =
     Draft<Journey>.blank().preset((edit new) => if not me.may_manage { new.driver_id.set(me.id) })
 
+  for plan in waiting if plan.shown.journey.driver_id == me.id {
+    <PlanOffer plan={plan} whose="your"/>
+  }
   <form
     class="card"
     edits={edit @draft}
@@ -59,8 +49,28 @@ view NewTripForm(me: Me) {
     }
   >
     <JourneyFields draft={edit @draft}/>
+    for plan in waiting {
+      planned = plan.shown.journey
+      if planned.driver_id != me.id and could_be(@draft, planned) {
+        <PlanOffer plan={plan} whose="{plan.shown.driver}'s"/>
+      }
+    }
     <LogButtons/>
   </form>
+}
+
+fn could_be(draft: Draft<Journey>, planned: Journey) -> Bool {
+  draft.driver_id.text() == planned.driver_id
+    or draft.trailer_ids.any(id => planned.trailer_ids.has(id.text()))
+}
+
+view PlanOffer(plan: ShownPlan, whose: Str) {
+  <p class="alert">
+    <span>
+      "Is it {whose} planned trip from {plan.shown.journey.route()}? "
+      <a href="/plans/{plan.id}/log">"Log it from the plan"</a>
+    </span>
+  </p>
 }
 
 view LogPlanScreen(id: Text) at "/plans/{id}/log" in Shell {
