@@ -14,6 +14,7 @@ import uuid
 from concurrent.futures import ThreadPoolExecutor
 
 TRAILERS, JOBS_EACH, ROUNDS = 120, 5, 250  # Each round has every trailer on a trip, three at a time.
+PLANNED_ROUNDS = 90  # This is a year's timetable.
 START = datetime.datetime.now(datetime.timezone.utc) - datetime.timedelta(days=4 * ROUNDS + 10)
 LOGIN = {"email": "manager@example.com", "password": "a-password"}
 
@@ -79,8 +80,10 @@ def check(client):
     dice.shuffle(trips)
     with ThreadPoolExecutor(8) as pool:
         list(pool.map(lambda trip: client.call("trips/log", run=trip), trips))
-    planned = round_of_trips(dice, driver_id, fleet, 4 * ROUNDS + 20)
-    plan_ids = [client.call("plans/add", run=plan) for plan in planned]
+    planned = [plan for n in range(PLANNED_ROUNDS)
+               for plan in round_of_trips(dice, driver_id, fleet, 4 * (ROUNDS + n) + 20)]
+    with ThreadPoolExecutor(8) as pool:
+        plan_ids = list(pool.map(lambda plan: client.call("plans/add", run=plan), planned))
 
     joined = {id: [trip for trip in trips if id in trip["trailer_ids"]] for id in fleet}
     totals = {trailer["id"]: trailer["total_km"] for trailer in client.timed("trailers/list")}
