@@ -1,12 +1,14 @@
 #!/usr/bin/env python3
 """Fills the built server with years of a large fleet's trips, entered out of order, and checks every
-distance. It also prints how long each screen's query takes."""
+distance. It also times every query, so a new one has to be added here."""
 import datetime
 import fcntl
 import http.client
 import json
 import os
+import pathlib
 import random
+import re
 import subprocess
 import tempfile
 import time
@@ -15,6 +17,7 @@ from concurrent.futures import ThreadPoolExecutor
 
 TRAILERS, JOBS_EACH, ROUNDS = 120, 5, 250  # Each round has every trailer on a trip, three at a time.
 PLANNED_ROUNDS = 90  # This is a year's timetable.
+MAX_SECONDS = 5  # The slowest query takes a twentieth of this, which leaves room for a slow machine.
 START = datetime.datetime.now(datetime.timezone.utc) - datetime.timedelta(days=4 * ROUNDS + 10)
 LOGIN = {"email": "manager@example.com", "password": "a-password"}
 
@@ -25,7 +28,7 @@ def day(number):
 
 class Client:
     def __init__(self, port):
-        self.port, self.cookie = port, ""
+        self.port, self.cookie, self.timed_exports = port, "", set()
 
     def call(self, export, **arguments):
         connection = http.client.HTTPConnection("127.0.0.1", self.port, timeout=60)
@@ -54,8 +57,17 @@ class Client:
     def timed(self, export, **arguments):
         began = time.monotonic()
         result = self.call(export, **arguments)
-        print(f"{export}: {(time.monotonic() - began) * 1000:.0f} ms")
+        seconds = time.monotonic() - began
+        print(f"{export}: {seconds * 1000:.0f} ms")
+        assert seconds < MAX_SECONDS, export
+        self.timed_exports.add(export)
         return result
+
+
+def all_queries():
+    sources = pathlib.Path(__file__).resolve().parent.parent.glob("src/*.stet")
+    return {f"{source.stem}/{name}" for source in sources
+            for name in re.findall(r"^export query (\w+)", source.read_text("utf-8"), re.MULTILINE)}
 
 
 def round_of_trips(dice, driver_id, fleet, first_day):
@@ -68,7 +80,7 @@ def round_of_trips(dice, driver_id, fleet, first_day):
 
 
 def check(client):
-    dice, driver_id = random.Random(1), client.call("account/me")["id"]
+    dice, driver_id = random.Random(1), client.timed("account/me")["id"]
     fleet = [client.call("trailers/add", details={
         "number": f"T{n}", "kind": "tanker", "description": "", "starting_km": 0,
     }) for n in range(TRAILERS)]
@@ -79,7 +91,7 @@ def check(client):
     trips = [trip for n in range(ROUNDS) for trip in round_of_trips(dice, driver_id, fleet, 4 * n)]
     dice.shuffle(trips)
     with ThreadPoolExecutor(8) as pool:
-        list(pool.map(lambda trip: client.call("trips/log", run=trip), trips))
+        trip_ids = list(pool.map(lambda trip: client.call("trips/log", run=trip), trips))
     planned = [plan for n in range(PLANNED_ROUNDS)
                for plan in round_of_trips(dice, driver_id, fleet, 4 * (ROUNDS + n) + 20)]
     with ThreadPoolExecutor(8) as pool:
@@ -101,6 +113,14 @@ def check(client):
     assert client.timed("history/of_trailer", trailer_id=fleet[0], query=query)["total"] == ROUNDS
     assert len(client.timed("outlooks/list")) == len(planned)
     assert len(client.timed("outlooks/one", id=plan_ids[0])["forecast"]["ruled_out"]) == TRAILERS - 3
+    proposal = {name: planned[-1][name] for name in ["km", "departure", "arrival", "trailer_ids"]}
+    client.timed("outlooks/preview", trip=proposal)
+    client.timed("trailers/one", id=fleet[0])
+    client.timed("jobs/of_trailer", trailer_id=fleet[0])
+    client.timed("trip_log/one", id=trip_ids[0])
+    for export in ["journeys/trailer_choices", "journeys/recent_routes", "services/recent", "people/list"]:
+        client.timed(export)
+    assert client.timed_exports == all_queries(), all_queries() - client.timed_exports
 
 
 def wait_for_turn():
