@@ -46,6 +46,7 @@ Plans:
 - Fleet numbers are unique, and so are the names of one trailer's jobs, whatever their case. Removing a job keeps its sign-offs.
 - A forecast counts the trailer's earlier planned trips too, including any that's past its time, until that's logged or cancelled. Logging a planned trip uses up the plan.
 - A spare is a trailer that isn't on this trip, booked on another at the same time, retired, or in the workshop with a claimed job.
+- Plans are listed 24 to a page, by when they leave. The Trips screen has the user's own first two.
 - A trip can't be planned to arrive in the past.
 - A trailer can't be retired while it's booked or has a claimed job. Once it is, its jobs leave the board, and it can only be added to trips that left before then.
 - A mechanic who is disabled, or becomes a driver, loses their claims. Someone who no longer drives keeps their trips and plans, which a manager can correct or log in their name, and can be given no more.

@@ -43,7 +43,7 @@ It's also proved that a new trip is saved as it was given, that a sign-off resta
 - Who may sign in, manage people and read what, including that only a manager can tell an email address.
 - People acting at once, lost replies and crashes.
 
-A plain model of the whole depot (src/scenes/paper.tests) is compared with the server after each of 1,200 random steps, for both its figures and its refusals. The distances are also checked on the built server, with 120 trailers and 10,000 trips (which needs Python 3).
+A plain model of the whole depot (src/scenes/paper.tests) is compared with the server after each of 1,200 random steps, for both its figures and its refusals. The distances are also checked on the built server, with 120 trailers, 10,000 trips and 3,600 plans, where every query is held to a time limit (which needs Python 3).
 
 ## Choices
 - No table is `Private`, since everyone who is invited works on the one fleet and sees all of it. Email addresses are only for managers, which is tested.

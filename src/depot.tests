@@ -7,6 +7,7 @@ import ../share/schedule { Schedule }
 import ../share/trailer_details { TrailerDetails }
 import ./account { signed_in }
 import ./jobs { JobCard, ShownJob }
+import ./outlooks { ShownPlan }
 import ./people { invited }
 import ./plans
 import ./trailers
@@ -72,6 +73,14 @@ pub fn Depot.drive(self, km: Int, departure: Int, arrival: Int, trailer_ids: Lis
 // Has Dee plan a trip, and returns its id.
 pub fn Depot.plan(self, km: Int, departure: Int, arrival: Int, trailer_ids: List<Text>) -> Text {
   @dee.send(Server.plans.add(run(@dee_id, km, departure, arrival, trailer_ids)))
+}
+
+// The plans from every page of the list.
+pub fn Depot.listed_plans(self) -> List<ShownPlan> {
+  first = @mick.send(Server.outlooks.list(1))
+  var plans = copy first.plans
+  for page in 2..first.page_count + 1 { plans.extend(@mick.send(Server.outlooks.list(page)).plans) }
+  plans
 }
 
 // How far each trailer has gone, in the order of their numbers.

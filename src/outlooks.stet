@@ -25,24 +25,54 @@ pub data ShownPlan {
   forecast: Forecast,
 }
 
-// These forecasts cover only each plan's own trailers, and so have no spares.
-export query list(user: User, db: State, now: Now) -> List<ShownPlan> {
-  claim if every (_, plan) in db.plans.entries() { all_exist(plan.journey.trailer_ids, db) } {
-    succeeds
-  }
+// A forecast reads every plan, so a query makes only a few.
+const page_size = 24
+const next_count = 2
 
-  claim if succeeds {
-    every shown in result { is_forecast_of(shown.id, shown.forecast, db) }
-  }
+pub data PlanPage { plans: List<ShownPlan>, number: Size, page_count: Size }
 
-  claim if succeeds {
-    every (id, _) in db.plans.entries() {
-      any shown in result { shown.id == id }
+// If there's no such page, this gives the nearest.
+export query list(user: User, db: State, now: Now, page: Int) -> PlanPage {
+  claim if have_trailers(db.plans.entries(), db) { succeeds }
+  claim if succeeds { are_right(result.plans, db) }
+
+  // Every plan is on one of the pages.
+  claim if succeeds { db.plans.entries().size <= result.page_count * page_size }
+  claim if succeeds and 1 <= page <= result.page_count {
+    every at, (id, _) in plans_in_order(db) {
+      if (page - 1) * page_size <= at < page * page_size {
+        any shown in result.plans { shown.id == id }
+      }
     }
   }
 
+  plans = plans_in_order(db)
+  page_count = max(1, plans.size.ceil_div(page_size))
+  number = page.clamp(1, page_count)
+  on_page = plans[(number - 1) * page_size..min(number * page_size, plans.size)]
+  PlanPage { plans: show_each(db, access.reader(user), now, on_page), number, page_count }
+}
+
+// The first few of the user's own plans.
+export query own_next(user: User, db: State, now: Now) -> List<ShownPlan> {
+  claim if have_trailers(db.plans.entries(), db) { succeeds }
+  claim if succeeds { are_right(result, db) }
+
+  var own = plans_in_order(db).filter(((_, plan)) => plan.journey.driver_id == user.id)
+  own.truncate(next_count)
+  show_each(db, access.reader(user), now, own)
+}
+
+pub data PlanToLog { key id: Text, shown: ShownJourney }
+
+// The plans that are due to have left, and that the user may log.
+export query to_log(user: User, db: State, now: Now) -> List<PlanToLog> {
+  actor = access.reader(user)
   plans_in_order(db)
-    .map(((id, plan)) => show(db, access.reader(user), now, id, plan.journey.trailer_ids))
+    .filter(
+      ((_, plan)) => plan.journey.departure <= now and actor.may_act_for(plan.journey.driver_id)
+    )
+    .map(((id, plan)) => PlanToLog { id, shown: journeys.show(db, plan.journey) })
 }
 
 export query one(user: User, db: State, now: Now, id: Text) -> ShownPlan {
@@ -82,6 +112,18 @@ fn other_plans(db: State, plan_id: Str?) -> List<Journey> {
   claim is_permutation(result, reckoning.other_plans(db, plan_id))
 
   plans_in_order(db).filter(((id, _)) => plan_id != id).map(((_, plan)) => plan.journey)
+}
+
+// These forecasts cover only each plan's own trailers, and so have no spares.
+fn show_each(db: State, actor: Actor, now: Moment, plans: [(Text, Plan)]) -> List<ShownPlan> {
+  proved require every (id, plan) in plans { identical(db.plans.row(id), some(plan)) }
+  claim if have_trailers(plans, db) { succeeds }
+  claim if succeeds { are_right(result, db) }
+  claim if succeeds {
+    result.size == plans.size and every i in 0..plans.size { result[i].id == plans[i].0 }
+  }
+
+  plans.map(((id, plan)) => show(db, actor, now, id, plan.journey.trailer_ids))
 }
 
 fn show(db: State, actor: Actor, now: Moment, id: Str, trailer_ids: [Text]) -> ShownPlan {
@@ -178,6 +220,14 @@ pub fn job_wear(status: JobStatus) -> JobWear {
 
 spec fn all_exist(trailer_ids: [Text], db: State) -> Bool {
   every id in trailer_ids { db.trailers.row(id) is not none }
+}
+
+spec fn have_trailers(plans: [(Text, Plan)], db: State) -> Bool {
+  every (_, plan) in plans { all_exist(plan.journey.trailer_ids, db) }
+}
+
+spec fn are_right(plans: [ShownPlan], db: State) -> Bool {
+  every shown in plans { is_forecast_of(shown.id, shown.forecast, db) }
 }
 
 // It's true of that plan, and has each of the plan's own trailers.

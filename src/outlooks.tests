@@ -14,7 +14,7 @@ test "a forecast counts driven trips and earlier plans, but not its own plan twi
     _ = yard.drive(300, -9, -1, [yard.t1])
     _ = yard.plan(1_500, 50, 70, [yard.t1])
     _ = yard.plan(1_000, 10, 30, [yard.t1])
-    listed = yard.mick.send(Server.outlooks.list())
+    listed = yard.listed_plans()
     expect listed[0].forecast.train[0].km_left_on_arrival == 700
       and listed[0].forecast.train[0].obstacle is none
     expect listed[1].forecast.train[0].falling_due.map(due => due.after_km) == [700]

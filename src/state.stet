@@ -115,7 +115,7 @@ pub type State {
   pub jobs: store.Table<Text, Job, store.InMemory, JobIndexes> = store.Table(),
   pub services: store.Table<Text, Service, store.InMemory, ServiceIndexes> = store.Table(),
 
-  // A plan goes once it's logged or cancelled, so there are few enough to need no index.
+  // A plan goes once it's logged or cancelled, so there are few enough for a call to read them all.
   pub plans: store.Table<Text, Plan> = store.Table(),
 }
 

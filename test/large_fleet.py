@@ -111,7 +111,10 @@ def check(client):
     query = {"search": "darwin", "filter": "", "sort": "", "page": 1, "page_size": 25}
     assert client.timed("trip_log/list", query=query, only_mine=False)["total"] == len(trips)
     assert client.timed("history/of_trailer", trailer_id=fleet[0], query=query)["total"] == ROUNDS
-    assert len(client.timed("outlooks/list")) == len(planned)
+    first, last = (client.timed("outlooks/list", page=page) for page in [1, len(planned)])
+    assert (last["number"] - 1) * len(first["plans"]) + len(last["plans"]) == len(planned)
+    assert len(client.timed("outlooks/own_next")) == 2
+    assert client.timed("outlooks/to_log") == []
     assert len(client.timed("outlooks/one", id=plan_ids[0])["forecast"]["ruled_out"]) == TRAILERS - 3
     proposal = {name: planned[-1][name] for name in ["km", "departure", "arrival", "trailer_ids"]}
     client.timed("outlooks/preview", trip=proposal)

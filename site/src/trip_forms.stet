@@ -6,7 +6,7 @@ import widgets/toasts
 import ../../share/journey { Journey }
 import ../../src/account { Me }
 import ../../src/journeys { ShownJourney }
-import ../../src/outlooks { ShownPlan }
+import ../../src/outlooks { PlanToLog }
 import ../../src/plans
 import ../../src/trip_log
 import ../../src/trips
@@ -16,13 +16,13 @@ import ./wording { in_full }
 
 view LogTripScreen() at "/trips/new" in Shell {
   live me = await Server.account.me()
-  live planned = await Server.outlooks.list()
+  live waiting = await Server.outlooks.to_log()
 
   <title>"Log a trip"</title>
   <div class="form-page stack">
     <h1>"Log a trip"</h1>
     if @me.may_drive {
-      <NewTripForm me={@me} waiting={@planned.filter(plan => plan.may_change and plan.stage is not :ahead)}/>
+      <NewTripForm me={@me} waiting={@waiting}/>
     } else {
       <p class="alert">"Only drivers and the workshop manager can log trips."</p>
     }
@@ -31,7 +31,7 @@ view LogTripScreen() at "/trips/new" in Shell {
 
 // A planned trip that's logged afresh would go on counting in the forecasts, so this offers the
 // plans that it could be. The user's own come first, and others' once what's typed points to them.
-view NewTripForm(me: Me, waiting: [ShownPlan]) {
+view NewTripForm(me: Me, waiting: [PlanToLog]) {
   var draft =
     Draft<Journey>.blank().preset((edit new) => if not me.may_manage { new.driver_id.set(me.id) })
 
@@ -64,7 +64,7 @@ fn could_be(draft: Draft<Journey>, planned: Journey) -> Bool {
     or draft.trailer_ids.any(id => planned.trailer_ids.has(id.text()))
 }
 
-view PlanOffer(plan: ShownPlan, whose: Str) {
+view PlanOffer(plan: PlanToLog, whose: Str) {
   <p class="alert">
     <span>
       "Is it {whose} planned trip from {plan.shown.journey.route()}? "

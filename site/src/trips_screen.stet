@@ -18,8 +18,7 @@ view TripsScreen(
   edit mine: Bool = false,
 ) at "/trips" in Shell {
   live me = await Server.account.me()
-  live planned = await Server.outlooks.list()
-  live my_plans = @planned.filter(plan => plan.shown.journey.driver_id == @me.id)
+  live my_plans = await Server.outlooks.own_next()
   live found = await Server.trip_log.list(
     Query { search: @search, filter: @filter, sort: @sort, page: @page, page_size: @page_size },
     @mine,
@@ -62,7 +61,7 @@ view TripsScreen(
   if not @my_plans.is_empty() {
     <h2>"Your next trips"</h2>
     <ul class="tiles broad">
-      for i, plan in @my_plans if i < 2 { <PlanTile plan={plan}/> }
+      for plan in @my_plans { <PlanTile plan={plan}/> }
     </ul>
     <h2>"The log"</h2>
   }

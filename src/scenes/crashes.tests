@@ -4,7 +4,6 @@ import calls { Seen }
 import server/scenarios { wait }
 import ../depot { open_depot, run }
 import ../main { play }
-import ../outlooks
 import ../plans
 import ../services
 import ../workshop
@@ -22,7 +21,7 @@ test "a planned trip becomes exactly one logged trip" {
     same_call = yard.dee.with_header("idempotency-key", "k1")
     _ = simulate(() => same_call.post_call(logging))
     _ = same_call.send(logging)
-    expect yard.distances() == [710, 710, 0] and yard.dee.send(Server.outlooks.list()).is_empty()
+    expect yard.distances() == [710, 710, 0] and yard.listed_plans().is_empty()
   })
 }
 

@@ -193,7 +193,7 @@ fn compare_board(model: Model) {
 
 fn compare_plans(model: Model) {
   (paper, reader) = (model.paper, model.yard.mo)
-  listed = reader.send(Server.outlooks.list())
+  listed = model.yard.listed_plans()
   expect listed.map(plan => plan.id).sorted() == paper.plans.keys().sorted()
   expect listed.map(plan => paper.plan(plan.id).departure).is_sorted()
   for plan in listed {

@@ -1,5 +1,5 @@
 import calls { Edit }
-import test_tabs { css, role }
+import test_tabs { BrowserTab, css, role }
 import server/scenarios { becomes_true, wait }
 import ../../share/trailer_details { TrailerDetails }
 import ../depot { Depot, add_trailer, open_depot, run }
@@ -76,6 +76,26 @@ test "plans are listed as they leave, and one that's past its time still counts"
     expect tab.is_visible("It has 1,000 km of planned trips before this one.")
     expect tab.count(css("main button")) == 0
   })
+}
+
+test "many plans go on over pages, and a driver starts with just their own next two" {
+  play(() => {
+    yard = open_depot()
+    _ = yard.dan.send(Server.plans.add(run(yard.dan_id, 999, 1, 2, [yard.t2])))
+    for n in reverse 1..=24 { _ = yard.plan(n, 2 * n, 2 * n + 1, [yard.t1]) }
+    tab = yard.dee.open_tab("/trips")
+    expect distances_planned(tab) == ["1 km", "2 km"]
+    tab.click("Plans")
+    expect distances_planned(tab) == ["999 km"] + List.filled_by(23, i => "{i + 1} km")
+    tab.click("Next page")
+    expect distances_planned(tab) == ["24 km"] and tab.address() == "/plans?page=2"
+    tab.visit("/plans?page=9")
+    expect distances_planned(tab) == ["24 km"]
+  })
+}
+
+fn distances_planned(tab: BrowserTab) -> List<Text> {
+  tab.texts(css(".plan p")).map(line => Text(line.split_text(" · ").list()[1]))
 }
 
 test "the forecast follows a plan as it's typed, and as it's changed" {
