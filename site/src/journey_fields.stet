@@ -7,7 +7,7 @@ import ../../src/people
 import ./layout { Field }
 
 // `saved` is the trip or the plan that the form began from.
-pub view JourneyFields(edit draft: Draft<Journey>, saved: ShownJourney? = none) {
+pub view JourneyFields(edit draft: Draft<Journey>, saved: read ShownJourney? = none) {
   live me = Server.account.me()
 
   fn fill_in(route: Route) {
@@ -50,7 +50,7 @@ view RecentRoutes(on.pick: Route) {
   }
 }
 
-view DriverField(edit draft: Draft<Journey>, saved: ShownJourney?) {
+view DriverField(edit draft: Draft<Journey>, saved: read ShownJourney?) {
   live everyone = Server.people.list()
 
   if @everyone is some(everyone) {
