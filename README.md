@@ -29,7 +29,7 @@ Those proofs don't cover rows that another release saved. The server tests such 
 - A trailer's distance is what it started with, plus each trip that lists it, once. A trip that's struck out adds nothing.
 - A job counts from its latest sign-off that isn't struck out, or else from the manager's later time and the distance that wasn't logged. A trip counts just if it arrived after that, whenever it was entered. A trailer's screen has all of its jobs, and unless it's retired, the list of trailers has the distance to the nearest.
 - A forecast warns of just the jobs that would fall due by arrival, counting all of each earlier plan, even one that's past its time. It's right about that planned distance, how far into the trip each job falls due, and how far each trailer has left on arrival.
-- On a plan's screen and form, the spares are just the free trailers on which no job would fall due. A swap for any other is refused.
+- On a plan's screen and form, the spares are just the free trailers on which no job would fall due. A swap for any other is refused, and one for a spare changes just that trailer.
 - The board has just the jobs that are claimed, due, in their last tenth or due on a planned trip, apart from a retired trailer's. Each is in the right lane, and names the first plan whose forecast warns of it.
 
 It's also proved that a new trip is saved as it was given, that a sign-off restarts its job from the time that was given, and that a mechanic who is disabled or made a driver loses their claims. No claim rules out a panic.

@@ -49,6 +49,17 @@ export mutation swap(
       and outlooks.is_spare(old db, spare_id, id, outlooks.proposal(was.journey))
   }
 
+  // It's that spare which goes in, and the rest of the plan stays as it was.
+  claim if succeeds {
+    db.plans.row(id) is some(plan)
+      and (old db).plans.row(id)?.journey == seen.value
+      and plan.journey == Journey { ..seen.value, trailer_ids: plan.journey.trailer_ids }
+      and plan.journey.trailer_ids.size == seen.value.trailer_ids.size
+      and every i, was in seen.value.trailer_ids {
+        plan.journey.trailer_ids[i] == if was == trailer_id { spare_id } else { was }
+      }
+  }
+
   saved = access.writer(tx).plan_to_change(db, id)
   seen.check_unchanged(saved)
   if not saved.trailer_ids.has(trailer_id) {
