@@ -8,6 +8,8 @@
 - **Has a plan that's past its time been driven, or is it running late?** The app can't tell, so it takes all of it as still to come, even after a service. If it was driven before that service, its own forecast, later ones and the board can warn of the job too early, until it's logged. Taking it as driven on time would end those false alarms, but could send a trailer out unwarned.
 - **May a manager log an unplanned trip for a driver who has left?** Not in their name, unless they're enabled again for the moment. Allowing it would keep every past driver in the list.
 - **Should logging a trip afresh use up a plan that looks like it?** It doesn't, since it may be only one leg of that plan, or another's. The form offers each plan that has left and has the same driver or a ticked trailer, to whoever may log it. If that's passed over, or another driver took the trip, forecasts count the distance twice until the plan is cancelled.
+- **How late may a trip be entered?** There's no limit. So one that's typed with last year's date, or 1927's, is accepted without a word, and counts toward no job that has been done since. A limit or a warning would catch that, but get in the way of entering old records.
+- **Who corrects a person's name?** Nobody can once a driver or a mechanic has accepted their invitation, and two people may have the same one, which the list of drivers doesn't tell apart. A manager could be allowed to rename people.
 - **Who plans trips?** Drivers plan their own, and the manager plans anyone's.
 
 ## Rules that must always hold
@@ -44,7 +46,7 @@ Plans:
 - A job counts from when the manager says it was last done, plus any distance since then that they say isn't in the log. A later sign-off starts it from nothing, and a sign-off can't be dated before the last one.
 - A trip or a sign-off that's struck out stays on show, counts for nothing, and can't be brought back.
 - Fleet numbers are unique, and so are the names of one trailer's jobs, whatever their case. Removing a job keeps its sign-offs.
-- A forecast counts the trailer's earlier planned trips too, including any that's past its time, until that's logged or cancelled. Logging a planned trip uses up the plan.
+- A forecast counts the trailer's earlier planned trips too, including any that's past its time, until that's logged or cancelled. Logging a trip from its plan uses up the plan.
 - A spare is a trailer that isn't on this trip, booked on another at the same time, retired, or in the workshop with a claimed job.
 - Plans are listed 24 to a page, by when they leave. The Trips screen has the user's own first two.
 - A trip can't be planned to arrive in the past.

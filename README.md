@@ -10,7 +10,7 @@ Open http://127.0.0.1:8081 and sign in with those, as the first manager. Add the
 NOTES.md has the rules and the open questions. Start reading the code at src/state.stet and src/rules.stet, and then src/reckoning.stet, which says what each figure means. The page is in site/, and its tests are in src/scenes/.
 
 ## What's proved, and what's tested
-`stet prove` takes Stet's store, its indexes and its sign-in on trust.
+`stet prove` takes Stet's store, its indexes and its sign-in on trust. The figures are only as true as what's entered: a trip with the wrong year, or a plan that's left behind after its trip was logged, counts just as it stands.
 
 **These are proved for every change that the server can make** (src/rules.stet), and checked again on saving:
 - Only a manager changes a trailer, its jobs or someone's name.
@@ -32,13 +32,14 @@ Those proofs don't cover rows that another release saved. The server tests such 
 - On a plan's screen and form, the spares are just the free trailers on which no job would fall due. A swap for any other is refused, and one for a spare changes just that trailer.
 - The board has just the jobs that are claimed, due, in their last tenth or due on a planned trip, apart from a retired trailer's. Each is in the right lane, and names the first plan whose forecast warns of it.
 
-It's also proved that a new trip is saved as it was given, that a sign-off restarts its job from the time that was given, and that a mechanic who is disabled or made a driver loses their claims. No claim rules out a panic.
+It's also proved that a new trip is saved as it was given, that logging a plan uses it up and is refused if it has changed since it was seen, that a sign-off restarts its job from the time that was given, and that a mechanic who is disabled or made a driver loses their claims. No claim rules out a panic.
 
 **The server checks as it runs** that fleet numbers and a trailer's job names are unique, and that a trip lists 1 to 12 different trailers. That isn't proved.
 
 **The rest is only tested,** by `stet test --scripts`:
 - That a valid change is accepted, and that trailers, jobs, plans and corrections are saved as they were given.
 - How the page draws the figures, the names beside them, the order of each list, and that nothing is listed twice.
+- Which plans are offered when a trip is logged, and which are shown as the user's next.
 - A trailer's badge, the running total in its history, and a forecast's reasons for ruling a trailer out.
 - Who may sign in, manage people and read what, including that only a manager can tell an email address.
 - People acting at once, lost replies and crashes.
