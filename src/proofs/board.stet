@@ -17,8 +17,7 @@ spec fn booked(plans: [(Text, Plan)], trailer_id: Text) -> [Journey] {
 
 // What `plan` adds to the job's distance before `departure`.
 spec fn km_added(plan: Journey, status: JobStatus, departure: Moment) -> Int {
-  counts = plan.trailer_ids.has(status.job.trailer_id)
-    and plan.departure < departure
+  counts = plan.trailer_ids.has(status.job.trailer_id) and plan.departure < departure
   if counts { plan.km } else { 0 }
 }
 

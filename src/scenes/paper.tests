@@ -90,8 +90,8 @@ pub fn Paper.condition(self, trailer_id: Str) -> Condition {
 
 // How far the trailer has yet to go on the other plans that leave before `run`.
 pub fn Paper.km_planned(self, trailer_id: Str, plan_id: Str, run: Journey) -> Int {
-  earlier = @plan_ids(trailer_id)
-    .filter(id => id != plan_id and @plan(id).departure < run.departure)
+  earlier =
+    @plan_ids(trailer_id).filter(id => id != plan_id and @plan(id).departure < run.departure)
   earlier.sum(id => @plan(id).km)
 }
 
