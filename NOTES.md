@@ -1,16 +1,9 @@
 # Notes
 
 ## Open questions
-- **Miles or kilometres?** The title says miles, but road trains are serviced by the kilometre. The app uses whole kilometres.
-- **What if a service was done partway through a trip?** The log can't say how much of the trip was left, so all of it counts after the service. The next one then comes early and never late.
-- **Does a job that reaches its distance exactly on arrival fall due on the road?** It's taken to, so that trailer isn't offered as a spare.
-- **May the manager do the others' work?** They may: they can log or correct any driver's trip, and claim and sign off a job in their own name.
-- **Has a plan that's past its time been driven, or is it running late?** The app can't tell, so it takes all of it as still to come, even after a service. If it was driven before that service, its own forecast, later ones and the board can warn of the job too early, until it's logged. Taking it as driven on time would end those false alarms, but could send a trailer out unwarned.
-- **May a manager log an unplanned trip for a driver who has left?** Not in their name, unless they're enabled again for the moment. Allowing it would keep every past driver in the list.
 - **Should logging a trip afresh use up a plan that looks like it?** It doesn't, since it may be only one leg of that plan, or another's. The form offers each plan that has left and has the same driver or a ticked trailer, to whoever may log it. If that's passed over, or another driver took the trip, forecasts count the distance twice until the plan is cancelled.
 - **How late may a trip be entered?** There's no limit. So one that's typed with last year's date, or 1927's, is accepted without a word, and counts toward no job that has been done since. A limit or a warning would catch that, but get in the way of entering old records.
 - **Who corrects a person's name?** Nobody can once a driver or a mechanic has accepted their invitation, and two people may have the same one, which the list of drivers doesn't tell apart. A manager could be allowed to rename people.
-- **Who plans trips?** Drivers plan their own, and the manager plans anyone's.
 
 ## Rules that must always hold
 Who may do what:
@@ -38,18 +31,21 @@ Plans:
 - No trailer is booked on two planned trips at once.
 
 ## Other rules
-- A trip that arrived at the very time of a service counts before it. A trailer may leave on one trip at the very time that it arrives from another.
+- Distances are whole kilometres.
+- A manager may do the others' work: log, correct or plan any driver's trip, and claim and sign off a job in their own name. Drivers plan their own trips.
+- A trip that was under way at a service counts wholly after it, and one that arrived at the very time of a service counts before it. A trailer may leave on one trip at the very time that it arrives from another.
 - A device's clock may be five minutes fast before a time counts as the future.
 - A trip is 1 to 20,000 km, lasts up to 30 days, and has 1 to 12 trailers, counting dollies.
 - A job is due once it has run its whole distance. It's coming up in the last tenth of that, and can be claimed and done at any time.
+- A job that reaches its distance exactly on arrival is due on the road, so that trailer isn't a spare.
 - The board also has any job that would fall due on a planned trip. Those come first, by when the trip leaves, and the rest go by distance left.
 - A job counts from when the manager says it was last done, plus any distance since then that they say isn't in the log. A later sign-off starts it from nothing, and a sign-off can't be dated before the last one.
 - A trip or a sign-off that's struck out stays on show, counts for nothing, and can't be brought back.
 - Fleet numbers are unique, and so are the names of one trailer's jobs, whatever their case. Removing a job keeps its sign-offs.
-- A forecast counts the trailer's earlier planned trips too, including any that's past its time, until that's logged or cancelled. Logging a trip from its plan uses up the plan.
+- A forecast counts the trailer's earlier planned trips too. One that's past its time counts in full, even after a service, until it's logged or cancelled. Logging a trip from its plan uses up the plan.
 - A spare is a trailer that isn't on this trip, booked on another at the same time, retired, or in the workshop with a claimed job.
 - Plans are listed 24 to a page, by when they leave. The Trips screen has the user's own first two.
 - A trip can't be planned to arrive in the past.
 - A trailer can't be retired while it's booked or has a claimed job. Once it is, its jobs leave the board, and it can only be added to trips that left before then.
-- A mechanic who is disabled, or becomes a driver, loses their claims. Someone who no longer drives keeps their trips and plans, which a manager can correct or log in their name, and can be given no more.
+- A mechanic who is disabled, or becomes a driver, loses their claims. Someone who no longer drives keeps their trips and plans, which a manager can correct or log in their name, and can be given no more. So no unplanned trip is logged for a driver who has left.
 - Only a manager can change their own name, so that nobody passes as someone else.
