@@ -6,6 +6,9 @@ pub const longest_trip = 720h
 // How fast a device's clock may be before its "now" is refused as the future.
 pub const clock_slack = 5m
 
+// An older arrival may have the wrong month or year, so it has to be confirmed.
+pub const oldest_unconfirmed = 14 * 24h
+
 pub type Place = Text
   where not it.is_blank() and it.char_count() <= 60, "Enter a place of up to 60 characters."
 

@@ -1,7 +1,7 @@
 // The rules that `State.rules` holds every change to. They don't call access.stet, so that one slip
 // can't change both what a mutation allows and what it's checked against.
 import server/saved_state { Tx }
-import ../share/journey { Journey, clock_slack, longest_trip }
+import ../share/journey { Journey, clock_slack, longest_trip, oldest_unconfirmed }
 import ./reckoning
 import ./roles { Role }
 import ./state { Service, Stamp, State, Trip }
@@ -47,6 +47,16 @@ pub fn trips_have_happened(before: State, after: State, tx: Tx) -> Bool {
     trip => trip.journey.arrival,
     arrival => arrival <= tx.now + clock_slack,
   )
+}
+
+pub fn old_arrivals_are_confirmed(before: State, after: State, tx: Tx) -> Bool {
+  after.trips.all_changes(before.trips, (_, old_trip, new_trip) => {
+    trip = new_trip else return true
+    arrival = trip.journey.arrival
+    old_trip?.journey.arrival == arrival
+      or arrival >= tx.now - oldest_unconfirmed
+      or trip.confirmed_arrival == arrival
+  })
 }
 
 pub fn new_trips_have_no_history(before: State, after: State, tx: Tx) -> Bool {

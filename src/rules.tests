@@ -187,6 +187,20 @@ test "no trip is dated in the future" {
   expect who_may_log(early).is_empty()
 }
 
+test "no trip is given an arrival over 14 days old unless that was confirmed" {
+  var late = trip(:dee, -340, -336)
+  expect who_may_log(late) == [:dee, :boss]
+  late.journey.arrival -= 1ms
+  confirmed_arrival = each<Moment?>(late.journey.arrival, hour(-337), none)
+  is_confirmed = confirmed_arrival == late.journey.arrival
+  expect who_may_log(Trip { ..late, confirmed_arrival }).is_empty() != is_confirmed
+  moved = Trip { ..corrected(:dee, late.journey), confirmed_arrival }
+  expect may_replace(trip(:dee, -20, -10), moved) == is_confirmed
+
+  // An arrival that's already saved needs no confirming.
+  expect may_replace(late, Trip { ..late, struck_out: by(:dee) })
+}
+
 test "no trip lasts over 30 days" {
   expect who_may_log(trip(:dan, -720, 0, "spare")) == [:dan, :boss]
   expect who_may_log(trip(:dan, -721, 0, "spare")).is_empty()
@@ -202,11 +216,9 @@ test "a trip's trailers exist, and are on no other trip at the time" {
 test "even the longest trip is seen to overlap one that arrives as it's leaving" {
   var before = sample_state()
   before.trips.put("long", trip(:dee, -720, 0, "spare"))
-  expect not is_allowed_from(
-    before,
-    :dan,
-    db => db.trips.put("new", trip(:dan, -725, -719, "spare")),
-  )
+  (arrival, is_apart) = each((-719, false), (-720, true))
+  earlier = Trip { ..trip(:dan, -725, arrival, "spare"), confirmed_arrival: hour(arrival) }
+  expect is_allowed_from(before, :dan, db => db.trips.put("new", earlier)) == is_apart
 }
 
 test "only a manager sets jobs" {

@@ -38,6 +38,7 @@ pub data Trip {
   logged: Stamp,
   corrections: List<Correction> = [],
   struck_out: Stamp? = none,
+  confirmed_arrival: Moment? = none,  // This is what whoever entered the arrival confirmed.
 } where journey.departure < journey.arrival
 
 pub const last_volume = 100
@@ -162,6 +163,12 @@ pub State is saved_state.Stored {
     kept_past_trips =
       tx.keeps_rule("no trip is dated in the future", rules.trips_have_happened(before, after, tx))
     proved require kept_past_trips
+
+    kept_old_trips = tx.keeps_rule(
+      "no trip is given an arrival over 14 days old unless that was confirmed",
+      rules.old_arrivals_are_confirmed(before, after, tx),
+    )
+    proved require kept_old_trips
 
     kept_new_trips = tx.keeps_rule(
       "a new trip says who logged it, and has no history",
