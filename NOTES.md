@@ -2,7 +2,6 @@
 
 ## Open questions
 - **Should logging a trip afresh use up a plan that looks like it?** It doesn't, since it may be only one leg of that plan, or another's. The form offers each plan that has left and has the same driver or a ticked trailer, to whoever may log it. If that's passed over, or another driver took the trip, forecasts count the distance twice until the plan is cancelled.
-- **How late may a trip be entered?** There's no limit. So one that's typed with last year's date, or 1927's, is accepted without a word, and counts toward no job that has been done since. A limit or a warning would catch that, but get in the way of entering old records.
 - **Who corrects a person's name?** Nobody can once a driver or a mechanic has accepted their invitation, and two people may have the same one, which the list of drivers doesn't tell apart. A manager could be allowed to rename people.
 
 ## Rules that must always hold
@@ -17,6 +16,7 @@ Distance:
 - No trailer is on two trips at once, so two drivers who shared a run can't both log it.
 - A trip counts before or after a service by when it happened, and never by when it was entered.
 - No trip or service is dated in the future.
+- No trip is given an arrival over 14 days old unless whoever entered it confirmed that arrival.
 - A trip is never erased, and says who logged it. Each correction keeps what it said before, and who changed it.
 
 The workshop:
@@ -35,6 +35,7 @@ Plans:
 - A manager may do the others' work: log, correct or plan any driver's trip, and claim and sign off a job in their own name. Drivers plan their own trips.
 - A trip that was under way at a service counts wholly after it, and one that arrived at the very time of a service counts before it. A trailer may leave on one trip at the very time that it arrives from another.
 - A device's clock may be five minutes fast before a time counts as the future.
+- Logging a trip or a plan, or changing a trip's arrival, asks first if that's over 14 days ago, even of a manager. The question gives the date with its year, and the whole days since then by the server's clock. It comes before any refusal over the trip's times or trailers. Once confirmed, an arrival may be of any age.
 - A trip is 1 to 20,000 km, lasts up to 30 days, and has 1 to 12 trailers, counting dollies.
 - A job is due once it has run its whole distance. It's coming up in the last tenth of that, and can be claimed and done at any time.
 - A job that reaches its distance exactly on arrival is due on the road, so that trailer isn't a spare.

@@ -10,7 +10,7 @@ Open http://127.0.0.1:8081 and sign in with those, as the first manager. Add the
 NOTES.md has the rules and the open questions. Start reading the code at src/state.stet and src/rules.stet, and then src/reckoning.stet, which says what each figure means. The page is in site/, and its tests are in src/scenes/.
 
 ## What's proved, and what's tested
-`stet prove` takes Stet's store, its indexes and its sign-in on trust. The figures are only as true as what's entered: a trip with the wrong year, or a plan that's left behind after its trip was logged, counts just as it stands.
+`stet prove` takes Stet's store, its indexes and its sign-in on trust. The figures are only as true as what's entered: a wrong date that's recent or has been confirmed, or a plan that's left behind after its trip was logged, counts just as it stands.
 
 **These are proved for every change that the server can make** (src/rules.stet), and checked again on saving:
 - Only a manager changes a trailer, its jobs or someone's name.
@@ -20,6 +20,7 @@ NOTES.md has the rules and the open questions. Start reading the code at src/sta
 - A sign-off names its job's trailer and title, and isn't dated before that job was last done. A job never moves to another trailer.
 - A new trip says who really logged it, and has no corrections. A corrected trip keeps what it said before, and a sign-off can only be struck out. Neither is erased, or brought back once it's struck out.
 - No trip or service is dated over five minutes ahead, no trip is planned to arrive in the past, and no logged trip lasts over 30 days.
+- No trip is given an arrival over 14 days old unless it's saved with a confirmation of that very arrival. Logging and correcting are proved to save the confirmation that was sent. That the page sends one only after asking is tested.
 - No trailer is on two trips at once, or on two plans at once.
 - A trailer that's booked or has a claimed job isn't a retired one. A retired trailer is added to no trip that left after it was retired.
 

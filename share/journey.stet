@@ -9,6 +9,9 @@ pub const clock_slack = 5m
 // An older arrival may have the wrong month or year, so it has to be confirmed.
 pub const oldest_unconfirmed = 14 * 24h
 
+// The code of the refusal that asks for that.
+pub const unconfirmed_arrival = "unconfirmed_arrival"
+
 pub type Place = Text
   where not it.is_blank() and it.char_count() <= 60, "Enter a place of up to 60 characters."
 

@@ -90,9 +90,10 @@ export mutation log_as_driven(
   id: Text,
   seen: Seen<Journey>,
   run: Journey,
+  confirmed_arrival: Moment? = none,
 ) -> Text {
   claim if succeeds {
-    trips.is_added(run, result, old db, db) and db.plans.row(id) is none
+    trips.is_added(run, confirmed_arrival, result, old db, db) and db.plans.row(id) is none
   }
 
   claim if succeeds { (old db).plans.row(id)?.journey == seen.value }
@@ -100,7 +101,7 @@ export mutation log_as_driven(
   planned = access.writer(tx).plan_to_change(db, id)
   seen.check_unchanged(planned)
   db.plans.remove(id)
-  trips.add_to_log(edit db, edit tx, run, planned_driver: planned.driver_id)
+  trips.add_to_log(edit db, edit tx, run, confirmed_arrival, planned_driver: planned.driver_id)
 }
 
 fn check_is_ahead(run: Journey, now: Moment) {

@@ -1,33 +1,55 @@
 // Logging the trips that have been driven, and putting them right.
 import calls { Edit, Seen }
 import server/backend { Tx, User }
-import ../share/journey { Journey, clock_slack }
+import ../share/journey { Journey, clock_slack, oldest_unconfirmed, unconfirmed_arrival }
 import ./access
 import ./account
 import ./journeys
 import ./reckoning
 import ./state { Correction, State, Trip, last_volume, volume_of }
 
-export mutation log(_user: User, edit db: State, edit tx: Tx, run: Journey) -> Text {
-  claim if succeeds { is_added(run, result, old db, db) }
+// `confirmed_arrival` is the arrival that the person has been asked about, and has said is right.
+export mutation log(
+  _user: User,
+  edit db: State,
+  edit tx: Tx,
+  run: Journey,
+  confirmed_arrival: Moment? = none,
+) -> Text {
+  claim if succeeds { is_added(run, confirmed_arrival, result, old db, db) }
 
-  add_to_log(edit db, edit tx, run)
+  add_to_log(edit db, edit tx, run, confirmed_arrival)
 }
 
 // `planned_driver` is who had the trip's plan, if there was one.
-pub fn add_to_log(edit db: State, edit tx: Tx, run: Journey, planned_driver: Str? = none) -> Text {
-  claim if succeeds { is_added(run, result, old db, db) }
+pub fn add_to_log(
+  edit db: State,
+  edit tx: Tx,
+  run: Journey,
+  confirmed_arrival: Moment?,
+  planned_driver: Str? = none,
+) -> Text {
+  claim if succeeds { is_added(run, confirmed_arrival, result, old db, db) }
 
   access.permit_driver(tx, run.driver_id, present_driver: planned_driver)
+  check_is_recent_or_confirmed(run.arrival, confirmed_arrival, tx.now)
   id = tx.new_id()
   check_was_driven(db, tx.now, id, run)
-  db.trips.insert(id, Trip { journey: run, logged: state.stamp(tx) })
+  db.trips.insert(id, Trip { journey: run, logged: state.stamp(tx), confirmed_arrival })
   id
 }
 
 // The log has gained this trip, just as it was given, and nothing else.
-pub spec fn is_added(run: Journey, id: Text, before: State, after: State) -> Bool {
-  before.trips.row(id) is none and is_saved_alone(run, id, before, after)
+pub spec fn is_added(
+  run: Journey,
+  confirmed_arrival: Moment?,
+  id: Text,
+  before: State,
+  after: State,
+) -> Bool {
+  before.trips.row(id) is none
+    and is_saved_alone(run, id, before, after)
+    and after.trips.row(id)?.confirmed_arrival == confirmed_arrival
 }
 
 spec fn is_saved_alone(run: Journey, id: Text, before: State, after: State) -> Bool {
@@ -43,14 +65,25 @@ export mutation correct(
   edit tx: Tx,
   id: Text,
   change: Edit<Journey>,
+  confirmed_arrival: Moment? = none,
 ) -> Journey {
   claim if succeeds { is_saved_alone(result, id, old db, db) }
+
+  // A new arrival doesn't pass on an earlier confirmation.
+  claim if succeeds and (old db).trips.row(id)?.journey.arrival != result.arrival {
+    db.trips.row(id)?.confirmed_arrival == confirmed_arrival
+  }
 
   var trip = access.writer(tx).trip_to_change(db, id)
   run = change.over(trip.journey)
   if run == trip.journey { return run }
 
   access.permit_driver(tx, run.driver_id, present_driver: trip.journey.driver_id)
+  if run.arrival != trip.journey.arrival {
+    check_is_recent_or_confirmed(run.arrival, confirmed_arrival, tx.now)
+    trip.confirmed_arrival = confirmed_arrival
+  }
+
   check_was_driven(db, tx.now, id, run)
   trip.corrections.push(Correction { stamp: state.stamp(tx), was: copy trip.journey })
   trip.journey = run
@@ -70,6 +103,17 @@ export mutation strike_out(
   seen.check_unchanged(trip.journey)
   trip.struck_out = state.stamp(tx)
   db.trips.put(id, trip)
+}
+
+// This comes before the other checks, since a wrong year would explain what they refuse.
+fn check_is_recent_or_confirmed(arrival: Moment, confirmed_arrival: Moment?, now: Moment) {
+  claim succeeds == (now - arrival <= 14 * 24h or confirmed_arrival == arrival)
+
+  age = now - arrival
+  if age <= oldest_unconfirmed or confirmed_arrival == arrival { return }
+  days = (age.ms() / 24h.ms()).with_commas()
+  fail calls.invalid("That was {days} days ago. Check the date, and its year.", field: "arrival")
+    .with_code(unconfirmed_arrival)
 }
 
 fn check_was_driven(db: State, now: Moment, id: Str, run: Journey) {

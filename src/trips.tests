@@ -75,8 +75,10 @@ test "a trip of the longest kind still holds its trailers, even into the next vo
     long = (-2_480, -1_760)
     short = (-2_481, -2_479)
     (first, second) = each((long, short), (short, long))
-    _ = yard.drive(900, first.0, first.1, [yard.t1])
-    expect yard.drive(100, second.0, second.1, [yard.t1]) fails e
+    trip = run(yard.dee_id, 900, first.0, first.1, [yard.t1])
+    other = run(yard.dee_id, 100, second.0, second.1, [yard.t1])
+    _ = yard.dee.send(Server.trips.log(trip, confirmed_arrival: trip.arrival))
+    expect yard.dee.send(Server.trips.log(other, confirmed_arrival: other.arrival)) fails e
       and e.message.contains("already logged")
   })
 }

@@ -91,7 +91,8 @@ def check(client):
     trips = [trip for n in range(ROUNDS) for trip in round_of_trips(dice, driver_id, fleet, 4 * n)]
     dice.shuffle(trips)
     with ThreadPoolExecutor(8) as pool:
-        trip_ids = list(pool.map(lambda trip: client.call("trips/log", run=trip), trips))
+        trip_ids = list(pool.map(
+            lambda trip: client.call("trips/log", run=trip, confirmed_arrival=trip["arrival"]), trips))
     planned = [plan for n in range(PLANNED_ROUNDS)
                for plan in round_of_trips(dice, driver_id, fleet, 4 * (ROUNDS + n) + 20)]
     with ThreadPoolExecutor(8) as pool:

@@ -1,9 +1,10 @@
 // Logging a trip, and correcting one.
-import calls
+import calls { CallError }
 import editing { Draft }
 import router
+import widgets/dialog
 import widgets/toasts
-import ../../share/journey { Journey }
+import ../../share/journey { Journey, unconfirmed_arrival }
 import ../../src/account { Me }
 import ../../src/journeys { ShownJourney }
 import ../../src/outlooks { PlanToLog }
@@ -12,7 +13,7 @@ import ../../src/trip_log
 import ../../src/trips
 import ./journey_fields { JourneyFields }
 import ./shell { Shell }
-import ./wording { in_full }
+import ./wording { in_full, when }
 
 view LogTripScreen() at "/trips/new" in Shell {
   live me = await Server.account.me()
@@ -43,7 +44,10 @@ view NewTripForm(me: Me, waiting: [PlanToLog]) {
     edits={edit @draft}
     key={1}
     on.submit={
-      _ = await Server.trips.log(form)
+      _ = await Server.trips.log(form) catch e {
+        arrival = await confirm_arrival(e, @draft) else return
+        await Server.trips.log(form, confirmed_arrival: arrival)
+      }
       form.reset()
       show_log()
     }
@@ -111,7 +115,10 @@ view PlannedTripForm(id: Text, planned: ShownJourney) {
     edits={edit @draft}
     key={id}
     on.submit={
-      _ = await Server.plans.log_as_driven(id, @decision.seen, form)
+      _ = await Server.plans.log_as_driven(id, @decision.seen, form) catch e {
+        arrival = await confirm_arrival(e, @draft) else return
+        await Server.plans.log_as_driven(id, @decision.seen, form, confirmed_arrival: arrival)
+      }
       form.reset()
       show_log()
     }
@@ -119,6 +126,21 @@ view PlannedTripForm(id: Text, planned: ShownJourney) {
     <JourneyFields draft={edit @draft} saved={planned}/>
     <LogButtons/>
   </form>
+}
+
+// Puts the server's question about an old arrival, and returns the arrival if they confirm it. Any
+// other refusal is passed on. The server counts the days, since this device's date may be wrong,
+// and the page gives the date, since the server doesn't know this device's time zone.
+fn confirm_arrival(refusal: CallError, draft: Draft<Journey>) -> Moment? {
+  if refusal.code != unconfirmed_arrival { fail refusal }
+  arrival = draft.arrival.value() else fail refusal
+  is_confirmed = await dialog.confirm(
+    "Did it arrive on {when(arrival)}?",
+    detail: "{refusal.message} A trip doesn't count toward a job that has been done since.",
+    accept: "Yes, save it",
+    decline: "No, change it",
+  )
+  if is_confirmed { arrival } else { none }
 }
 
 view LogButtons() {
@@ -157,7 +179,10 @@ view CorrectionForm(id: Text, saved: ShownJourney) {
     edits={edit @draft}
     key={id}
     on.submit={
-      await Server.trips.correct(id, form)
+      await Server.trips.correct(id, form) catch e {
+        arrival = await confirm_arrival(e, @draft) else return
+        await Server.trips.correct(id, form, confirmed_arrival: arrival)
+      }
       router.push("/trips/{id}")
     }
   >

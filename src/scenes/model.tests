@@ -122,7 +122,7 @@ fn change_records(edit model: Model, edit dice: random.Rng) {
   job_id = picked(model.paper.jobs.keys(), pick)
   claimed_id = picked(model.paper.jobs.keys().filter(id => model.paper.job(id).is_claimed), pick)
   sign_off_id = picked(model.paper.sign_offs.keys(), pick)
-  match dice.below(24) {
+  match dice.below(27) {
     0..=4 => model.log(trip)
     5..=6 => if trip_id is some(id) { model.correct(id, trip) }
     7 => if trip_id is some(id) { model.strike_out_trip(id) }
@@ -136,7 +136,19 @@ fn change_records(edit model: Model, edit dice: random.Rng) {
     18 => if sign_off_id is some(id) { model.strike_out_sign_off(id) }
     19 => model.set_retired(trailer_id, true)
     20..=21 => model.set_retired(trailer_id, false)
-    else => model.let_an_hour_pass()
+    22..=23 => model.let_an_hour_pass()
+    else => enter_late(edit model, edit dice, trip_id)
+  }
+}
+
+// Logs or corrects a trip that arrived about 14 days ago.
+fn enter_late(edit model: Model, edit dice: random.Rng, trip_id: Text?) {
+  trip = drawn_run(model, edit dice, model.hours - 14 * 24 - dice.below(6))
+  confirmed = [none, some(trip.departure), some(trip.arrival)][dice.below(3)]
+  if trip_id is some(id) and dice.below(2) == 0 {
+    model.correct(id, trip, confirmed: confirmed)
+  } else {
+    model.log(trip, confirmed: confirmed)
   }
 }
 

@@ -1,11 +1,16 @@
 // A trip with the wrong year counts toward no job, so an arrival over 14 days ago has to be
 // confirmed.
-import test_tabs { BrowserTab, css }
-import server/scenarios
+import calls { Edit, Seen }
+import test_tabs { BrowserTab, css, open_blank_tab }
+import server/scenarios { wait }
+import ../../share/journey { Journey }
 import ../../share/schedule { Schedule }
-import ../depot { hour, open_depot }
+import ../account { sign_in_by_form }
+import ../depot { hour, open_depot, run }
 import ../jobs
 import ../main { play }
+import ../plans
+import ../trips
 
 with scenarios, test_tabs
 
@@ -37,5 +42,89 @@ test "a trip with last year's date is questioned, and reaches the board once it'
     expect tab.address() == "/trips" and yard.distances() == [3_500, 0, 0]
     tab.click("Workshop")
     expect tab.texts(css(".lane-due .heading > *")) == ["T1", "Brakes", "500 km over"]
+  })
+}
+
+test "the manager is asked too, and asked again only for a correction that changes the arrival" {
+  play(() => {
+    yard = open_depot()
+    _ = yard.drive(100, -340, -(13 * 24 + 23), [yard.t2])
+    tab = yard.manager.open_tab("/trips/new")
+    tab.click("Alice Springs to Darwin")
+    tab.type("Driver", "Dee")
+    tab.click("T1")
+    type_times(tab, "2027-02-14")
+    tab.click("Log trip")
+    expect tab.has_text(css("dialog"), "15 days ago") and yard.distances() == [0, 100, 0]
+    tab.set_network(each(:ok, :lost_request(1), :lost_reply(1), :repeat(5s)))
+    tab.click("Yes, save it")
+    wait(45s)
+    expect tab.count(css("tbody tr")) == 2 and yard.distances() == [100, 100, 0]
+
+    tab.set_network(:ok)
+    tab.click(css("tbody tr:last-child a"))
+    tab.click("Correct")
+    tab.type("Distance in km", "700")
+    tab.click("Save correction")
+    expect yard.distances() == [700, 100, 0]
+
+    tab.click("Correct")
+    tab.type("Arrival", "2027-02-14T10:00")
+    tab.click("Save correction")
+    expect tab.has_text(css("dialog"), "Did it arrive on 14 Feb 2027, 10:00 am?")
+    tab.click("Yes, save it")
+    expect tab.texts(css(".facts dd"))[3] == "14 Feb 2027, 10:00 am"
+  })
+}
+
+test "a plan is kept until its old arrival is confirmed, and a changed one is asked about again" {
+  play(() => {
+    yard = open_depot()
+    id = yard.plan(900, -8, 1, [yard.t1])
+
+    // At 9:00 there, it's still the day before in UTC.
+    tab = open_blank_tab()
+    tab.set_time_zone("Australia/Darwin")
+    tab.visit("/plans/{id}/log")
+    sign_in_by_form(tab, "dee", "a-password")
+    type_times(tab, "2026-01-01")
+    tab.click("Log trip")
+    expect tab.has_text(css("dialog"), "Did it arrive on 1 Jan 2026, 9:00 am?")
+    tab.click("No, change it")
+    type_times(tab, "2027-01-01")
+    tab.click("Log trip")
+    expect tab.has_text(css("dialog"), "Did it arrive on 1 Jan 2027, 9:00 am?")
+    expect yard.distances() == [0, 0, 0] and yard.listed_plans().size == 1
+    tab.click("Yes, save it")
+    expect yard.distances() == [900, 0, 0] and yard.listed_plans().is_empty()
+  })
+}
+
+test "the server takes an old arrival, however old, only if that very one is confirmed" {
+  play(() => {
+    yard = open_depot()
+    (driven, planned) =
+      (run(yard.dee_id, 1, -9, -1, [yard.t1]), run(yard.dee_id, 1, 1, 9, [yard.t1]))
+    (trip_id, plan_id) =
+      (yard.dee.send(Server.trips.log(driven)), yard.dee.send(Server.plans.add(planned)))
+    (days, shown_days) = each((15, "15"), (700_000, "700,000"))
+    late = run(yard.dee_id, 500, -24 * days - 5, -24 * days, [yard.t2])
+    (client, way) = (each(copy yard.dee, copy yard.manager), each("log", "log a plan", "correct"))
+    for confirmed in [none, some(late.arrival + 1m), some(late.arrival)] {
+      expect yard.distances() == [1, 0, 0]
+      reply = match way {
+        "log" => client.post_call(Server.trips.log(late, confirmed_arrival: confirmed))
+        "correct" => client.post_call(
+          Server.trips.correct(trip_id, Edit.of(driven, late), confirmed_arrival: confirmed)
+        )
+        else => client.post_call(
+          Server.plans.log_as_driven(plan_id, Seen.of(planned), late, confirmed_arrival: confirmed)
+        )
+      }
+
+      expect reply.contains("{shown_days} days ago") == (confirmed != late.arrival)
+    }
+
+    expect yard.distances()[1] == 500
   })
 }

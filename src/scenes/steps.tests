@@ -57,7 +57,11 @@ fn Model.why_needed(self, trailer_id: Str) -> Str? {
 
 // ## Trips
 
-fn Model.why_not_driven(self, id: Str, trip: Journey) -> Str? {
+fn Model.why_not_driven(self, id: Str, trip: Journey, confirmed: Moment? = none) -> Str? {
+  // It's a little after the hour, so an arrival on the hour 14 days ago is over 14 days old.
+  is_old = trip.arrival <= hour(@hours - 14 * 24)
+  is_entered = @paper.trips.get(id)?.arrival != trip.arrival
+  if is_old and is_entered and confirmed != trip.arrival { return "days ago" }
   if @left_after_retiring(trip) { return "retired" }
   if trip.arrival > hour(@hours) { return "in the future" }
   if clashes(@paper.trips, id, trip) { "already logged" } else { none }
@@ -67,14 +71,18 @@ fn Model.left_after_retiring(self, run: Journey) -> Bool {
   run.trailer_ids.any(id => @paper.trailer(id).retired_at is some(at) and at <= run.departure)
 }
 
-pub fn Model.log(edit self, trip: Journey) {
-  id = attempt(@yard.dee, Server.trips.log(trip), @why_not_driven("", trip)) else return
+pub fn Model.log(edit self, trip: Journey, confirmed: Moment? = none) {
+  call = Server.trips.log(trip, confirmed_arrival: confirmed)
+  id = attempt(@yard.dee, call, @why_not_driven("", trip, confirmed: confirmed)) else return
   @paper.trips[id] = trip
 }
 
-pub fn Model.correct(edit self, id: Str, trip: Journey) {
-  call = Server.trips.correct(id, Edit.of(@paper.trips.get(id) else never, trip))
-  if attempt(@yard.dee, call, @why_not_driven(id, trip)) is not none { @paper.trips[id] = trip }
+pub fn Model.correct(edit self, id: Str, trip: Journey, confirmed: Moment? = none) {
+  change = Edit.of(@paper.trips.get(id) else never, trip)
+  call = Server.trips.correct(id, change, confirmed_arrival: confirmed)
+  if attempt(@yard.dee, call, @why_not_driven(id, trip, confirmed: confirmed)) is not none {
+    @paper.trips[id] = trip
+  }
 }
 
 pub fn Model.strike_out_trip(edit self, id: Str) {
