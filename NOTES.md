@@ -1,7 +1,6 @@
 # Notes
 
 ## Open questions
-- **Should logging a trip afresh use up a plan that looks like it?** It doesn't, since it may be only one leg of that plan, or another's. The form offers each plan that has left and has the same driver or a ticked trailer, to whoever may log it. If that's passed over, or another driver took the trip, forecasts count the distance twice until the plan is cancelled.
 - **Who corrects a person's name?** Nobody can once a driver or a mechanic has accepted their invitation, and two people may have the same one, which the list of drivers doesn't tell apart. A manager could be allowed to rename people.
 
 ## Rules that must always hold
@@ -29,6 +28,7 @@ Plans:
 - The board has each job that a plan warns of, and names the first such plan.
 - No trailer is offered as a spare if one of its jobs would fall due on the way.
 - No trailer is booked on two planned trips at once.
+- A mark never changes a forecast's figures, and never removes a plan.
 
 ## Other rules
 - Distances are whole kilometres.
@@ -44,6 +44,8 @@ Plans:
 - A trip or a sign-off that's struck out stays on show, counts for nothing, and can't be brought back.
 - Fleet numbers are unique, and so are the names of one trailer's jobs, whatever their case. Removing a job keeps its sign-offs.
 - A forecast counts the trailer's earlier planned trips too. One that's past its time counts in full, even after a service, until it's logged or cancelled. Logging a trip from its plan uses up the plan.
+- The form for logging a trip offers each plan that has left and has the same driver or a ticked trailer, to whoever may log it.
+- A plan is marked "May already be logged" while a trip that isn't struck out shares a trailer with it and overlaps its planned times. Times that only touch don't overlap. The mark shows wherever the plan is listed, including the board and that form. Its screen links to each such trip, and its driver or a manager can cancel it there.
 - A spare is a trailer that isn't on this trip, booked on another at the same time, retired, or in the workshop with a claimed job.
 - Plans are listed 24 to a page, by when they leave. The Trips screen has the user's own first two.
 - A trip can't be planned to arrive in the past.

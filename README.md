@@ -10,7 +10,7 @@ Open http://127.0.0.1:8081 and sign in with those, as the first manager. Add the
 NOTES.md has the rules and the open questions. Start reading the code at src/state.stet and src/rules.stet, and then src/reckoning.stet, which says what each figure means. The page is in site/, and its tests are in src/scenes/.
 
 ## What's proved, and what's tested
-`stet prove` takes Stet's store, its indexes and its sign-in on trust. The figures are only as true as what's entered: a wrong date that's recent or has been confirmed, or a plan that's left behind after its trip was logged, counts just as it stands.
+`stet prove` takes Stet's store, its indexes and its sign-in on trust. The figures are only as true as what's entered: a wrong date that's recent or has been confirmed, or a plan that's left behind after its trip was logged, counts just as it stands. Such a plan is marked "May already be logged", but the mark is a guess, and misses a trip driven wholly outside the planned times.
 
 **These are proved for every change that the server can make** (src/rules.stet), and checked again on saving:
 - Only a manager changes a trailer, its jobs or someone's name.
@@ -31,6 +31,7 @@ Those proofs don't cover rows that another release saved. The server tests such 
 - A job counts from its latest sign-off that isn't struck out, or else from the manager's later time and the distance that wasn't logged. A trip counts just if it arrived after that, whenever it was entered. A trailer's screen has all of its jobs, and unless it's retired, the list of trailers has the distance to the nearest.
 - A forecast warns of just the jobs that would fall due by arrival, counting all of each earlier plan, even one that's past its time. It's right about that planned distance, how far into the trip each job falls due, and how far each trailer has left on arrival.
 - On a plan's screen and form, the spares are just the free trailers on which no job would fall due. A swap for any other is refused, and one for a spare changes just that trailer.
+- A plan is marked just while a trip that isn't struck out has one of its trailers during its times, and comes with just those trips. A marked plan counts in the figures above like any other, and logging a trip afresh or correcting one changes no plan.
 - The board has just the jobs that are claimed, due, in their last tenth or due on a planned trip, apart from a retired trailer's. Each is in the right lane, and names the first plan whose forecast warns of it.
 
 It's also proved that a new trip is saved as it was given, that logging a plan uses it up and is refused if it has changed since it was seen, that a sign-off restarts its job from the time that was given, and that a mechanic who is disabled or made a driver loses their claims. No claim rules out a panic.

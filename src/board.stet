@@ -8,6 +8,7 @@ import ./forecast { Forecast }
 import ./outlooks
 import ./jobs
 import ./jobs { ShownJob }
+import ./marks
 import ./reckoning
 import ./reckoning { falls_due_on }
 import ./state { Plan, State }
@@ -21,7 +22,7 @@ pub type Lane = due | coming_up | claimed
 // The first planned trip that a job wouldn't last through.
 pub data NeededFor { plan_id: Text, destination: Text, departure: Moment }
 
-pub data BoardJob { lane: Lane, job: ShownJob, needed_for: NeededFor? }
+pub data BoardJob { lane: Lane, job: ShownJob, needed_for: NeededFor?, is_plan_marked: Bool }
 
 // The counts include what isn't on the board, so that the page can tell a new fleet from one that's
 // up to date.
@@ -70,7 +71,8 @@ fn entry_for(db: State, actor: Actor, status: JobStatus, plans: [(Text, Plan)]) 
   needed_for = first_need(status, plans)
   proof needs_agree(needed_for, status, plans, db)
   lane = try lane_of(status, needed_for is not none)
-  BoardJob { lane, job: jobs.show(db, actor, status), needed_for }
+  is_plan_marked = needed_for is some(need) and db.plans.get(need.plan_id) is some(plan) and marks.is_marked(db, plan.journey)
+  BoardJob { lane, job: jobs.show(db, actor, status), needed_for, is_plan_marked }
 }
 
 // A job that a trip is waiting for comes first, by when that leaves. The rest go by distance left.
@@ -140,6 +142,9 @@ spec fn is_right(entry: BoardJob, db: State) -> Bool {
     and (entry.lane == :claimed) == (job.claimed is not none)
     and (entry.lane == :due) == (job.claimed is none and reckoning.km_left(db, id, job) <= 0)
     and is_first_need(entry.needed_for, id, db)
+    and if entry.needed_for is some(need) and db.plans.row(need.plan_id) is some(plan) {
+      entry.is_plan_marked == reckoning.is_marked(db, plan.journey)
+    }
 }
 
 // It names the first plan on which the job falls due, and is none only if there's no such plan.

@@ -1,6 +1,7 @@
 // Finds the trips that a trailer joined. Those that were struck out are left out.
+import ../share/journey { Journey }
 import ./distance { Leg }
-import ./reckoning { has_pulled, leg_of, legs }
+import ./reckoning { has_pulled, leg_of, legs, was_using }
 import ./state { State, Trip, last_volume, volume_of }
 
 part proofs/logbook
@@ -21,6 +22,38 @@ pub fn legs_since(db: State, trailer_id: Str, moment: Moment) -> List<Leg> {
   var found = volumes_from(db, trailer_id, volume_of(moment))
   found.retain(leg => leg.arrival > moment)
   found
+}
+
+// The ids of those that overlap `run`.
+pub fn trips_during(db: State, trailer_id: Str, run: Journey) -> List<Text> {
+  claim every id: Text { result.has(id) == was_using(db, id, trailer_id, run) }
+
+  var found = List<Text>()
+  for number in volume_of(run.departure)..last_volume + 1 {
+    invariant every id in found { was_using(db, id, trailer_id, run) }
+    invariant every id: Text {
+      if was_using(db, id, trailer_id, run) and db.trips.row(id) is some(trip) {
+        found.has(id) or volume_of(trip.journey.arrival) >= number
+      }
+    }
+
+    for row in db.trips.all_with_key(it => it.volume, (trailer_id, number)) {
+      invariant every id in found { was_using(db, id, trailer_id, run) }
+      invariant every id: Text {
+        if was_using(db, id, trailer_id, run) and db.trips.row(id) is some(trip) {
+          found.has(id) or volume_of(trip.journey.arrival) > number or _rest.rows_left().has(id)
+        }
+      }
+
+      if row.read(trip => trip.journey.overlaps(run.departure, run.arrival)) { found.push(row.key()) }
+    }
+  }
+
+  found
+}
+
+pub fn journey_of(db: State, trip_id: Str) -> Journey {
+  db.trips.get(trip_id)?.journey else panic("an index has only saved trips")
 }
 
 fn volumes_from(db: State, trailer_id: Str, first: Int) -> List<Leg> {

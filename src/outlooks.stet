@@ -8,6 +8,8 @@ import ./forecast
 import ./forecast { Candidate, Forecast, JobWear, Outlook, Proposal }
 import ./journeys
 import ./journeys { ShownJourney }
+import ./marks
+import ./marks { Lookalike }
 import ./reckoning
 import ./state { Plan, State }
 import ./upkeep
@@ -23,6 +25,7 @@ pub data ShownPlan {
   stage: Stage,
   may_change: Bool,
   forecast: Forecast,
+  lookalikes: List<Lookalike>,  // The plan is marked if there are any.
 }
 
 // A forecast reads every plan, so a query makes only a few.
@@ -63,21 +66,25 @@ export query own_next(user: User, db: State, now: Now) -> List<ShownPlan> {
   show_each(db, access.reader(user), now, own)
 }
 
-pub data PlanToLog { key id: Text, shown: ShownJourney }
+pub data PlanToLog { key id: Text, shown: ShownJourney, is_marked: Bool }
 
 // The plans that are due to have left, and that the user may log.
 export query to_log(user: User, db: State, now: Now) -> List<PlanToLog> {
+  claim succeeds and every it in result {
+    db.plans.row(it.id) is some(plan) and it.is_marked == reckoning.is_marked(db, plan.journey)
+  }
+
   actor = access.reader(user)
   plans_in_order(db)
     .filter(
       ((_, plan)) => plan.journey.departure <= now and actor.may_act_for(plan.journey.driver_id)
     )
-    .map(((id, plan)) => PlanToLog { id, shown: journeys.show(db, plan.journey) })
+    .map(((id, plan)) => PlanToLog { id, shown: journeys.show(db, plan.journey), is_marked: marks.is_marked(db, plan.journey) })
 }
 
 export query one(user: User, db: State, now: Now, id: Text) -> ShownPlan {
   claim succeeds == (db.plans.row(id) is not none)
-  claim if succeeds { is_forecast_of(id, result.forecast, db) }
+  claim if succeeds { is_forecast_of(id, result.forecast, db) and has_its_lookalikes(result, db) }
   claim if succeeds {
     db.plans.row(id) is some(plan)
       and covers_the_fleet(result.forecast, db, id, proposal(plan.journey))
@@ -130,6 +137,7 @@ fn show(db: State, actor: Actor, now: Moment, id: Str, trailer_ids: [Text]) -> S
   claim succeeds == (db.plans.row(id) is not none and all_exist(trailer_ids, db))
   claim if succeeds {
     result.id == id
+      and has_its_lookalikes(result, db)
       and db.plans.row(id) is some(plan)
       and is_right(result.forecast, db, id, proposal(plan.journey))
       and every it in trailer_ids {
@@ -144,6 +152,7 @@ fn show(db: State, actor: Actor, now: Moment, id: Str, trailer_ids: [Text]) -> S
     stage: stage(plan, now),
     may_change: actor.may_act_for(plan.driver_id),
     forecast: forecast_among(db, trailer_ids, id, proposal(plan)),
+    lookalikes: marks.lookalikes(db, plan),
   }
 }
 
@@ -227,7 +236,11 @@ spec fn have_trailers(plans: [(Text, Plan)], db: State) -> Bool {
 }
 
 spec fn are_right(plans: [ShownPlan], db: State) -> Bool {
-  every shown in plans { is_forecast_of(shown.id, shown.forecast, db) }
+  every shown in plans { is_forecast_of(shown.id, shown.forecast, db) and has_its_lookalikes(shown, db) }
+}
+
+spec fn has_its_lookalikes(shown: ShownPlan, db: State) -> Bool {
+  db.plans.row(shown.id) is some(plan) and marks.are_lookalikes(shown.lookalikes, db, plan.journey)
 }
 
 // It's true of that plan, and has each of the plan's own trailers.

@@ -160,6 +160,24 @@ pub spec fn are_apart(one: Journey, other: Journey) -> Bool {
     or every id in one.trailer_ids { not other.trailer_ids.has(id) }
 }
 
+// Whether that trip had the trailer at some time during `run`.
+pub spec fn was_using(db: State, trip_id: Str, trailer_id: Str, run: Journey) -> Bool {
+  db.trips.row(trip_id) is some(trip)
+    and has_pulled(trip, trailer_id)
+    and trip.journey.departure < run.arrival
+    and run.departure < trip.journey.arrival
+}
+
+// Whether that trip marks the plan as "May already be logged".
+pub spec fn looks_like(db: State, trip_id: Str, plan: Journey) -> Bool {
+  any id in plan.trailer_ids { was_using(db, trip_id, id, plan) }
+}
+
+pub spec fn is_marked(db: State, plan: Journey) -> Bool {
+  opaque
+  any id: Text { looks_like(db, id, plan) }
+}
+
 pub spec fn is_apart_from_other_trips(db: State, trip_id: Str, run: Journey) -> Bool {
   every id: Text {
     if id != trip_id and db.trips.row(id) is some(other) and other.struck_out is none {

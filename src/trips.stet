@@ -5,8 +5,9 @@ import ../share/journey { Journey, clock_slack, oldest_unconfirmed, unconfirmed_
 import ./access
 import ./account
 import ./journeys
+import ./logbook
 import ./reckoning
-import ./state { Correction, State, Trip, last_volume, volume_of }
+import ./state { Correction, State, Trip }
 
 // `confirmed_arrival` is the arrival that the person has been asked about, and has said is right.
 export mutation log(
@@ -30,6 +31,9 @@ pub fn add_to_log(
   planned_driver: Str? = none,
 ) -> Text {
   claim if succeeds { is_added(run, confirmed_arrival, result, old db, db) }
+
+  // A plan that looks like this trip may be another leg, so it's only marked.
+  claim identical(db.plans, old db.plans)
 
   access.permit_driver(tx, run.driver_id, present_driver: planned_driver)
   check_is_recent_or_confirmed(run.arrival, confirmed_arrival, tx.now)
@@ -68,6 +72,7 @@ export mutation correct(
   confirmed_arrival: Moment? = none,
 ) -> Journey {
   claim if succeeds { is_saved_alone(result, id, old db, db) }
+  claim identical(db.plans, old db.plans)
 
   // A new arrival doesn't pass on an earlier confirmation.
   claim if succeeds and (old db).trips.row(id)?.journey.arrival != result.arrival {
@@ -129,35 +134,15 @@ fn check_was_driven(db: State, now: Moment, id: Str, run: Journey) {
 
 // This is what stops one run from being logged twice, by one driver or by two.
 fn check_was_free(db: State, trip_id: Str, trailer_id: Str, run: Journey) {
-  claim succeeds == every id: Text { id == trip_id or not was_using(db, id, trailer_id, run) }
+  claim succeeds == every id: Text {
+    id == trip_id or not reckoning.was_using(db, id, trailer_id, run)
+  }
 
-  for number in volume_of(run.departure)..last_volume + 1 {
-    invariant every id: Text {
-      if id != trip_id and was_using(db, id, trailer_id, run) and db.trips.row(id) is some(trip) {
-        volume_of(trip.journey.arrival) >= number
-      }
-    }
-
-    for row in db.trips.all_with_key(it => it.volume, (trailer_id, number)) {
-      invariant every id: Text {
-        if id != trip_id and was_using(db, id, trailer_id, run) and db.trips.row(id) is some(trip) {
-          volume_of(trip.journey.arrival) > number or _rest.rows_left().has(id)
-        }
-      }
-
-      overlaps = row.read(trip => trip.journey.overlaps(run.departure, run.arrival))
-      if overlaps and row.key() != trip_id {
-        fail already_logged(db, trailer_id, row.value().journey)
-      }
+  for id in logbook.trips_during(db, trailer_id, run) {
+    if id != trip_id {
+      fail already_logged(db, trailer_id, logbook.journey_of(db, id))
     }
   }
-}
-
-spec fn was_using(db: State, trip_id: Str, trailer_id: Str, run: Journey) -> Bool {
-  db.trips.row(trip_id) is some(trip)
-    and reckoning.has_pulled(trip, trailer_id)
-    and trip.journey.departure < run.arrival
-    and run.departure < trip.journey.arrival
 }
 
 fn already_logged(db: State, trailer_id: Str, other: Journey) -> calls.CallError {

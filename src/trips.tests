@@ -3,6 +3,7 @@ import server/scenarios { anonymous, kill, start }
 import ./depot { hour, open_depot, run }
 import ./main { play }
 import ./people
+import ./state { volume_of }
 import ./trip_log
 
 with scenarios

@@ -8,6 +8,7 @@ import ../../src/forecast { Outlook }
 import ../../src/outlooks { ShownPlan }
 import ../../src/plans
 import ./forecast_views { OutlookCard, Spares, freshest_first }
+import ./mark_views { Lookalikes }
 import ./plan_tile { PlannedTrain }
 import ./road_train { JourneyFacts }
 import ./shell { Shell }
@@ -20,7 +21,8 @@ view PlanScreen(id: Text) at "/plans/{id}" in Shell {
     <hgroup><h1>{@plan.shown.journey.route()}</h1><p>"Planned trip"</p></hgroup>
     if @plan.may_change { <PlanButtons plan={@plan}/> }
   </header>
-  if @plan.stage is :awaiting_log {
+  <Lookalikes trips={@plan.lookalikes}/>
+  if @plan.stage is :awaiting_log and @plan.lookalikes.is_empty() {
     <p class="alert warning">
       "This trip should have arrived. Its distance isn't on the trailers until it's logged."
     </p>

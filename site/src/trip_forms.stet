@@ -12,6 +12,7 @@ import ../../src/plans
 import ../../src/trip_log
 import ../../src/trips
 import ./journey_fields { JourneyFields }
+import ./mark_views { Lookalikes, Mark }
 import ./shell { Shell }
 import ./wording { in_full, when }
 
@@ -73,6 +74,7 @@ view PlanOffer(plan: PlanToLog, whose: Str) {
     <span>
       "Is it {whose} planned trip from {plan.shown.journey.route()}? "
       <a href="/plans/{plan.id}/log">"Log it from the plan"</a>
+      if plan.is_marked { " " <Mark/> }
     </span>
   </p>
 }
@@ -86,6 +88,7 @@ view LogPlanScreen(id: Text) at "/plans/{id}/log" in Shell {
       <h1>"Log a planned trip"</h1>
       <p>"Say when it really left and arrived, and change whatever didn't go to plan."</p>
     </hgroup>
+    <Lookalikes trips={@plan.lookalikes}/>
     if @plan.may_change {
       <PlannedTripForm id={id} planned={@plan.shown}/>
     } else {

@@ -11,8 +11,14 @@ pub fn km_to_go(km_left: Int) -> Text {
   if km_left > 0 { "{km(km_left)} to go" } else { "{km(-km_left)} over" }
 }
 
+fn numbers(shown: ShownJourney) -> Text { shown.trailers.map(trailer => trailer.number).join(", ") }
+
+// This goes under the journey's route.
+pub fn summary(shown: ShownJourney) -> Text {
+  "{when(shown.journey.departure)} · {km(shown.journey.km)} · {shown.driver} · {numbers(shown)}"
+}
+
 pub fn in_full(shown: ShownJourney) -> Text {
   run = shown.journey
-  numbers = shown.trailers.map(trailer => trailer.number).join(", ")
-  "{run.route()} · {km(run.km)} · {shown.driver} · {numbers} · {when(run.departure)} to {when(run.arrival)}"
+  "{run.route()} · {km(run.km)} · {shown.driver} · {numbers(shown)} · {when(run.departure)} to {when(run.arrival)}"
 }

@@ -4,6 +4,7 @@ import ../../src/account
 import ../../src/board { Board, BoardJob, Lane }
 import ../../src/services { ShownService }
 import ./job_tile { JobTile }
+import ./mark_views { Mark }
 import ./plates { PlateLink }
 import ./service_parts { ServiceText, StrikeOutService }
 import ./shell { Shell }
@@ -56,6 +57,7 @@ view BoardLane(lane: Lane, entries: [BoardJob]) {
             <a class="need" href="/plans/{need.plan_id}">
               <Icon name={icons.signpost}/>"Needed for {need.destination} by {when(need.departure)}"
             </a>
+            if entry.is_plan_marked { <div><Mark/></div> }
           }
           <div class="tile-buttons"><WorkButtons job={entry.job}/></div>
         </JobTile>

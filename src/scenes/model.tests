@@ -197,6 +197,8 @@ fn compare_board(model: Model) {
   for entry in entries {
     expect entry.lane == paper.lane(entry.job.id)
     expect entry.needed_for?.plan_id == paper.needed_for(entry.job.id)
+    expect entry.is_plan_marked
+      == (entry.needed_for is some(need) and paper.is_marked(need.plan_id))
     expect entry.job.wear.km_left() == paper.km_left(entry.job.id)
   }
 
@@ -213,6 +215,12 @@ fn compare_plans(model: Model) {
     expect shown.shown.journey == paper.plan(plan.id)
       and shown.forecast.train == plan.forecast.train
     compare_forecast(paper, plan.id, paper.plan(plan.id), shown.forecast)
+    expect plan.lookalikes.map(trip => trip.id).sorted() == paper.lookalike_ids(plan.id)
+    expect shown.lookalikes == plan.lookalikes
+  }
+
+  for plan in model.yard.dee.send(Server.outlooks.to_log()) {
+    expect plan.is_marked == paper.is_marked(plan.id)
   }
 }
 

@@ -33,11 +33,12 @@ pub fn Paper.is_in_workshop(self, trailer_id: Str) -> Bool {
 
 // Whether one of the trailers in `run` is on any of the others at the time. `id` is its own.
 pub fn clashes(others: Map<Text, Journey>, id: Str, run: Journey) -> Bool {
-  others.any((other_id, other) => {
-    other_id != id
-      and max(other.departure, run.departure) < min(other.arrival, run.arrival)
-      and other.trailer_ids.any(it => run.trailer_ids.has(it))
-  })
+  others.any((other_id, other) => other_id != id and clash(other, run))
+}
+
+fn clash(one: Journey, other: Journey) -> Bool {
+  max(one.departure, other.departure) < min(one.arrival, other.arrival)
+    and one.trailer_ids.any(it => other.trailer_ids.has(it))
 }
 
 // ## Distance
@@ -109,6 +110,13 @@ pub fn Paper.is_spare(self, trailer_id: Str, plan_id: Str, run: Journey) -> Bool
     and not clashes(@plans, plan_id, Journey { ..run, trailer_ids: [trailer_id] })
     and @falling_due(trailer_id, plan_id, run).is_empty()
 }
+
+// The trips that mark the plan as "May already be logged".
+pub fn Paper.lookalike_ids(self, plan_id: Str) -> List<Text> {
+  @trips.keys().filter(id => clash(@trips.get(id) else never, @plan(plan_id))).sorted()
+}
+
+pub fn Paper.is_marked(self, plan_id: Str) -> Bool { not @lookalike_ids(plan_id).is_empty() }
 
 // The trailer's plans, with the next to leave first.
 pub fn Paper.plan_ids(self, trailer_id: Str) -> List<Text> {
