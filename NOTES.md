@@ -46,6 +46,7 @@ Plans:
 - A forecast counts the trailer's earlier planned trips too. One that's past its time counts in full, even after a service, until it's logged or cancelled. Logging a trip from its plan uses up the plan.
 - The form for logging a trip offers each plan that has left and has the same driver or a ticked trailer, to whoever may log it.
 - A plan is marked "May already be logged" while a trip that isn't struck out shares a trailer with it and overlaps its planned times. Times that only touch don't overlap. The mark shows wherever the plan is listed, including the board and that form. Its screen links to each such trip, and its driver or a manager can cancel it there.
+- On a plan's screen and form, the forecast names and links each earlier plan that it counts for one of the train's trailers, if that plan is marked or past its arrival time.
 - A spare is a trailer that isn't on this trip, booked on another at the same time, retired, or in the workshop with a claimed job.
 - Plans are listed 24 to a page, by when they leave. The Trips screen has the user's own first two.
 - A trip can't be planned to arrive in the past.

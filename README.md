@@ -32,6 +32,7 @@ Those proofs don't cover rows that another release saved. The server tests such 
 - A forecast warns of just the jobs that would fall due by arrival, counting all of each earlier plan, even one that's past its time. It's right about that planned distance, how far into the trip each job falls due, and how far each trailer has left on arrival.
 - On a plan's screen and form, the spares are just the free trailers on which no job would fall due. A swap for any other is refused, and one for a spare changes just that trailer.
 - A plan is marked just while a trip that isn't struck out has one of its trailers during its times, and comes with just those trips. A marked plan counts in the figures above like any other, and logging a trip afresh or correcting one changes no plan.
+- The plans that are named beside a forecast are just the earlier ones with one of its trailers that are marked or past their arrival time.
 - The board has just the jobs that are claimed, due, in their last tenth or due on a planned trip, apart from a retired trailer's. Each is in the right lane, and names the first plan whose forecast warns of it.
 
 It's also proved that a new trip is saved as it was given, that logging a plan uses it up and is refused if it has changed since it was seen, that a sign-off restarts its job from the time that was given, and that a mechanic who is disabled or made a driver loses their claims. No claim rules out a panic.

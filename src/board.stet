@@ -71,7 +71,9 @@ fn entry_for(db: State, actor: Actor, status: JobStatus, plans: [(Text, Plan)]) 
   needed_for = first_need(status, plans)
   proof needs_agree(needed_for, status, plans, db)
   lane = try lane_of(status, needed_for is not none)
-  is_plan_marked = needed_for is some(need) and db.plans.get(need.plan_id) is some(plan) and marks.is_marked(db, plan.journey)
+  is_plan_marked = needed_for is some(need)
+    and db.plans.get(need.plan_id) is some(plan)
+    and marks.is_marked(db, plan.journey)
   BoardJob { lane, job: jobs.show(db, actor, status), needed_for, is_plan_marked }
 }
 

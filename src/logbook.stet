@@ -45,7 +45,9 @@ pub fn trips_during(db: State, trailer_id: Str, run: Journey) -> List<Text> {
         }
       }
 
-      if row.read(trip => trip.journey.overlaps(run.departure, run.arrival)) { found.push(row.key()) }
+      if row.read(trip => trip.journey.overlaps(run.departure, run.arrival)) {
+        found.push(row.key())
+      }
     }
   }
 

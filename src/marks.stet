@@ -26,7 +26,9 @@ pub fn lookalikes(db: State, plan: Journey) -> List<Lookalike> {
 
 pub spec fn are_lookalikes(shown: [Lookalike], db: State, plan: Journey) -> Bool {
   opaque
-  every id: Text { (any trip in shown { trip.id == id }) == reckoning.looks_like(db, id, plan) }
+  every id: Text {
+    (any trip in shown { trip.id == id }) == reckoning.looks_like(db, id, plan)
+  }
 }
 
 fn lookalike_ids(db: State, plan: Journey) -> List<Text> {

@@ -79,12 +79,19 @@ export query to_log(user: User, db: State, now: Now) -> List<PlanToLog> {
     .filter(
       ((_, plan)) => plan.journey.departure <= now and actor.may_act_for(plan.journey.driver_id)
     )
-    .map(((id, plan)) => PlanToLog { id, shown: journeys.show(db, plan.journey), is_marked: marks.is_marked(db, plan.journey) })
+    .map(((id, plan)) => PlanToLog {
+      id,
+      shown: journeys.show(db, plan.journey),
+      is_marked: marks.is_marked(db, plan.journey),
+    })
 }
 
 export query one(user: User, db: State, now: Now, id: Text) -> ShownPlan {
   claim succeeds == (db.plans.row(id) is not none)
-  claim if succeeds { is_forecast_of(id, result.forecast, db) and has_its_lookalikes(result, db) }
+  claim if succeeds {
+    is_forecast_of(id, result.forecast, db) and has_its_lookalikes(result, db)
+  }
+
   claim if succeeds {
     db.plans.row(id) is some(plan)
       and covers_the_fleet(result.forecast, db, id, proposal(plan.journey))
@@ -100,6 +107,46 @@ export query preview(_user: User, db: State, plan_id: Text?, trip: Proposal) -> 
     and covers_the_fleet(result, db, plan_id, trip)
 
   forecast_among(db, db.trailers.all().keys(), plan_id, trip)
+}
+
+pub data DoubtfulPlan { key id: Text, shown: ShownJourney, is_marked: Bool, is_past: Bool }
+
+// The earlier plans that the forecast for this train counts, though they may be over. `plan_id` is
+// as for `preview`.
+export query doubtful(
+  _user: User,
+  db: State,
+  now: Now,
+  plan_id: Text?,
+  departure: Moment,
+  trailer_ids: List<Text>,
+) -> List<DoubtfulPlan> {
+  claim succeeds and every it in result {
+    db.plans.row(it.id) is some(plan)
+      and reckoning.is_counted(db, it.id, plan_id, departure, trailer_ids)
+      and it.is_marked == reckoning.is_marked(db, plan.journey)
+      and it.is_past == (plan.journey.arrival <= now)
+      and (it.is_marked or it.is_past)
+  }
+
+  claim succeeds and every (id, plan) in db.plans.entries() {
+    if reckoning.is_counted(db, id, plan_id, departure, trailer_ids)
+        and (reckoning.is_marked(db, plan.journey) or plan.journey.arrival <= now) {
+      any it in result { it.id == id }
+    }
+  }
+
+  train = Set.of(trailer_ids)
+  plans_in_order(db).filter_map(((id, plan)) => {
+    run = plan.journey
+    if plan_id == id or run.departure >= departure or not run.trailer_ids.any(it => train.has(it)) {
+      return none
+    }
+
+    (is_marked, is_past) = (marks.is_marked(db, run), stage(run, now) is :awaiting_log)
+    if not (is_marked or is_past) { return none }
+    DoubtfulPlan { id, shown: journeys.show(db, run), is_marked, is_past }
+  })
 }
 
 // The plans and their ids, with the next to leave first.
@@ -236,7 +283,9 @@ spec fn have_trailers(plans: [(Text, Plan)], db: State) -> Bool {
 }
 
 spec fn are_right(plans: [ShownPlan], db: State) -> Bool {
-  every shown in plans { is_forecast_of(shown.id, shown.forecast, db) and has_its_lookalikes(shown, db) }
+  every shown in plans {
+    is_forecast_of(shown.id, shown.forecast, db) and has_its_lookalikes(shown, db)
+  }
 }
 
 spec fn has_its_lookalikes(shown: ShownPlan, db: State) -> Bool {

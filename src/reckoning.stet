@@ -131,6 +131,20 @@ pub spec fn km_planned(db: State, trailer_id: Str, plan_id: Str?, departure: Mom
   })
 }
 
+// Whether the plan `id` is part of `km_planned` for one of these trailers.
+pub spec fn is_counted(
+  db: State,
+  id: Text,
+  plan_id: Str?,
+  departure: Moment,
+  trailer_ids: [Text],
+) -> Bool {
+  plan_id != id
+    and db.plans.row(id) is some(plan)
+    and plan.journey.departure < departure
+    and any it in plan.journey.trailer_ids { trailer_ids.has(it) }
+}
+
 // How far the job will be from due at `departure`.
 pub spec fn km_left_on_leaving(
   db: State,

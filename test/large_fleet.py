@@ -119,6 +119,7 @@ def check(client):
     assert len(client.timed("outlooks/one", id=plan_ids[0])["forecast"]["ruled_out"]) == TRAILERS - 3
     proposal = {name: planned[-1][name] for name in ["km", "departure", "arrival", "trailer_ids"]}
     client.timed("outlooks/preview", trip=proposal)
+    assert client.timed("outlooks/doubtful", departure=proposal["departure"], trailer_ids=fleet) == []
     client.timed("trailers/one", id=fleet[0])
     client.timed("jobs/of_trailer", trailer_id=fleet[0])
     client.timed("trip_log/one", id=trip_ids[0])

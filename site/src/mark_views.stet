@@ -1,5 +1,6 @@
 // What points out a plan that may have been left behind.
 import ../../src/marks { Lookalike }
+import ../../src/outlooks
 import ./wording { summary }
 
 pub view Mark() { <span class="badge warning">"May already be logged"</span> }
@@ -17,6 +18,31 @@ pub view Lookalikes(trips: [Lookalike]) {
             <div>
               <a href="/trips/{trip.id}">{trip.shown.journey.route()}</a>
               <small>{summary(trip.shown)}</small>
+            </div>
+          </li>
+        }
+      </ul>
+    </div>
+  }
+}
+
+// This goes above a forecast. `plan_id` is the plan that that's for, if it has been saved.
+pub view DoubtfulPlans(plan_id: Text?, departure: Moment, trailer_ids: List<Text>) {
+  live found = Server.outlooks.doubtful(plan_id, departure, trailer_ids)
+
+  if @found is some(plans) and not plans.is_empty() {
+    <div class="card caution doubtful">
+      <p>"These earlier plans count in this forecast until they're logged or cancelled."</p>
+      <ul class="list">
+        for plan in plans {
+          <li>
+            <div>
+              <div class="row">
+                <a href="/plans/{plan.id}">{plan.shown.journey.route()}</a>
+                if plan.is_marked { <Mark/> }
+                if plan.is_past { <span class="badge warning">"Past its time"</span> }
+              </div>
+              <small>{summary(plan.shown)}</small>
             </div>
           </li>
         }

@@ -10,6 +10,7 @@ import ../../src/outlooks
 import ../../src/plans
 import ./forecast_views { OutlookCard, Spares }
 import ./journey_fields { JourneyFields }
+import ./mark_views { DoubtfulPlans }
 import ./shell { Shell }
 
 view NewPlanScreen() at "/plans/new" in Shell {
@@ -113,6 +114,7 @@ view LiveForecast(plan_id: Text?, trip: Proposal) {
 
   <div class="stack" class.stale={@kept.is_stale}>
     if not found.train.is_empty() { <h2>"On the road"</h2> }
+    <DoubtfulPlans plan_id={plan_id} departure={trip.departure} trailer_ids={trip.trailer_ids}/>
     <ul class="tiles single">
       for outlook in found.train key outlook.trailer.id {
         <OutlookCard outlook={outlook} trip_km={found.km}/>

@@ -8,7 +8,7 @@ import ../../src/forecast { Outlook }
 import ../../src/outlooks { ShownPlan }
 import ../../src/plans
 import ./forecast_views { OutlookCard, Spares, freshest_first }
-import ./mark_views { Lookalikes }
+import ./mark_views { DoubtfulPlans, Lookalikes }
 import ./plan_tile { PlannedTrain }
 import ./road_train { JourneyFacts }
 import ./shell { Shell }
@@ -32,6 +32,11 @@ view PlanScreen(id: Text) at "/plans/{id}" in Shell {
   <div class="with-aside">
     <section class="stack">
       <h2>"On the road"</h2>
+      <DoubtfulPlans
+        plan_id={id}
+        departure={@plan.shown.journey.departure}
+        trailer_ids={@plan.shown.journey.trailer_ids}
+      />
       <ul class="tiles single">
         for outlook in @plan.forecast.train key outlook.trailer.id {
           <OutlookCard outlook={outlook} trip_km={@plan.forecast.km}>

@@ -230,6 +230,9 @@ fn compare_preview(model: Model, planned: Journey, pick: Int) {
   Journey { km, departure, arrival, trailer_ids, .. } = planned
   call = Server.outlooks.preview(plan_id, Proposal { km, departure, arrival, trailer_ids })
   compare_forecast(model.paper, plan_id else "", planned, model.yard.dee.send(call))
+  named = model.yard.dee.send(Server.outlooks.doubtful(plan_id, departure, trailer_ids))
+  expect named.map(plan => plan.id).sorted()
+    == model.paper.doubtful_ids(plan_id else "", planned, hour(model.hours))
 }
 
 fn compare_forecast(paper: Paper, plan_id: Str, planned: Journey, shown: Forecast) {

@@ -91,9 +91,19 @@ pub fn Paper.condition(self, trailer_id: Str) -> Condition {
 
 // How far the trailer has yet to go on the other plans that leave before `run`.
 pub fn Paper.km_planned(self, trailer_id: Str, plan_id: Str, run: Journey) -> Int {
-  earlier =
-    @plan_ids(trailer_id).filter(id => id != plan_id and @plan(id).departure < run.departure)
-  earlier.sum(id => @plan(id).km)
+  @earlier_plan_ids(trailer_id, plan_id, run).sum(id => @plan(id).km)
+}
+
+fn Paper.earlier_plan_ids(self, trailer_id: Str, plan_id: Str, run: Journey) -> List<Text> {
+  @plan_ids(trailer_id).filter(id => id != plan_id and @plan(id).departure < run.departure)
+}
+
+// The plans that the forecast for `run` has to name.
+pub fn Paper.doubtful_ids(self, plan_id: Str, run: Journey, now: Moment) -> List<Text> {
+  counted = run.trailer_ids.flat_map(id => @earlier_plan_ids(id, plan_id, run))
+  @plans.keys()
+    .filter(id => counted.has(id) and (@is_marked(id) or @plan(id).arrival <= now))
+    .sorted()
 }
 
 // The jobs that wouldn't last through `run`, each with how far it would get.
