@@ -1,5 +1,6 @@
 // The rules that `State.rules` holds every change to. They don't call access.stet, so that one slip
 // can't change both what a mutation allows and what it's checked against.
+import unicode
 import server/saved_state { Tx }
 import ../share/journey { Journey, clock_slack, longest_trip, oldest_unconfirmed }
 import ./reckoning
@@ -21,6 +22,23 @@ pub fn only_manager_names_people(before: State, after: State, tx: Tx) -> Bool {
     before.names,
     (id, old_name, _) => is_manager(tx) or (id == tx.user_id and old_name is none),
   )
+}
+
+// A manager who is added at start-up names themselves, and is always let in. Someone whose
+// invitation was withdrawn still has a name, but is no longer a member.
+pub fn new_names_are_free(before: State, after: State, tx: Tx) -> Bool {
+  after.names.all_changes(before.names, (id, old_name, new_name) => {
+    key = unicode.name_key(new_name else return true)
+    is_exempt = if old_name is some(was) {
+      unicode.name_key(was) == key
+    } else {
+      id == tx.user_id and is_manager(tx)
+    }
+
+    is_exempt or after.names.all().to_list().all(((other_id, other)) => {
+      other_id == id or tx.members.get(other_id) is none or unicode.name_key(other) != key
+    })
+  })
 }
 
 pub fn only_manager_changes_trailers(before: State, after: State, tx: Tx) -> Bool {

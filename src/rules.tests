@@ -1,10 +1,11 @@
 // These tests break each rule on purpose. The mutations never do, so nothing else would notice if a
 // rule were weakened or removed.
+import server/members
 import server/saved_state
 import ../share/schedule { Schedule }
 import ../share/trailer_details { TrailerDetails }
 import ./depot { hour, run }
-import ./state { Correction, Job, Plan, Service, Stamp, Trailer, Trip }
+import ./state { Correction, Job, Plan, Service, Stamp, Trailer, Trip, database }
 
 table Person | role: Role {
   dee        | :driver
@@ -86,6 +87,30 @@ fn who_may(make_edit: fn(edit State)) -> List<Person> {
 test "only a manager changes a name" {
   expect who_may(db => db.names.put("dee", "Mick")) == [:boss]
   expect who_may(db => db.names.put("dan", "Dan")) == [:dan, :boss]
+}
+
+// Whether the boss may give `id` that name, while two members are called Zoë. None is one of them.
+fn may_name(id: Str?, name: Str) -> Bool {
+  var before = sample_state(), tx = saved_state.fake_tx("boss", hour(0), Role.manager.rank())
+  var zoe_id = ""
+  for email in ["zoe@example.com", "zoe2@example.com"] {
+    zoe_id = members.add_account(edit tx, email, members.no_password(), database).to_member().id
+    before.names.put(zoe_id, "Zoë")
+  }
+
+  var after = copy before
+  after.names.put(id else zoe_id, name)
+  saved_state.run_rules(before, after, edit tx)
+  tx.broken_rule is none
+}
+
+test "nobody is given another member's name" {
+  id = each("dee", "new")
+  expect may_name(id, "Zoe") and not may_name(id, " ZOË ")
+
+  // A duplicate that's already saved may stay, a manager who is added at start-up is let in, and
+  // Dee here is no longer a member.
+  expect may_name(none, "ZOË") and may_name("boss", "Zoë") and may_name("new", "Dee")
 }
 
 test "only a manager changes a trailer, and nobody erases one" {

@@ -148,6 +148,12 @@ pub State is saved_state.Stored {
     )
     proved require kept_names
 
+    kept_free_names = tx.keeps_rule(
+      "nobody is given another member's name",
+      rules.new_names_are_free(before, after, tx),
+    )
+    proved require kept_free_names
+
     kept_trailers = tx.keeps_rule(
       "only a manager changes a trailer, and nobody erases one",
       rules.only_manager_changes_trailers(before, after, tx),
