@@ -1,12 +1,13 @@
 # Notes
 
 ## Open questions
-- **Who corrects a person's name?** Nobody can once a driver or a mechanic has accepted their invitation, and two people may have the same one, which the list of drivers doesn't tell apart. A manager could be allowed to rename people.
+There are none.
 
 ## Rules that must always hold
 Who may do what:
 - Only people whom a manager has invited can sign in. They all see the whole fleet, with its trips, jobs and plans. Only managers see email addresses.
 - Only a manager adds, changes or retires a trailer, sets its jobs, or manages people.
+- Only a manager changes anyone's name.
 - A driver logs, corrects, strikes out and plans only their own trips. A mechanic does none of that.
 - A driver can't claim a job, sign off a service or strike one out.
 
@@ -52,4 +53,6 @@ Plans:
 - A trip can't be planned to arrive in the past.
 - A trailer can't be retired while it's booked or has a claimed job. Once it is, its jobs leave the board, and it can only be added to trips that left before then.
 - A mechanic who is disabled, or becomes a driver, loses their claims. Someone who no longer drives keeps their trips and plans, which a manager can correct or log in their name, and can be given no more. So no unplanned trip is logged for a driver who has left.
-- Only a manager can change their own name, so that nobody passes as someone else.
+- A manager can rename anyone in People, and their past records show the new name.
+- An invitation or a renaming is refused if someone else in People has that name, even someone who is disabled, ignoring case and surrounding spaces. Withdrawing an invitation frees its name.
+- Duplicate names that are already saved stay until they're renamed, and such a person's invitation can still be sent again. A manager who is added at start-up is always let in, as "Manager".

@@ -5,7 +5,7 @@ A service list for road train trailers. Drivers log each trip and tick the trail
 ## Starting it
     ADMIN_EMAIL=you@example.com ADMIN_PASSWORD=… stet run --watch    # needs Node 22.15 or later
 
-Open http://127.0.0.1:8081 and sign in with those, as the first manager. Add the trailers, set their jobs, and invite the others from People. `stet run` prints each invitation in place of mailing it. Any manager can demote or disable another.
+Open http://127.0.0.1:8081 and sign in with those, as the first manager. Add the trailers, set their jobs, and invite the others from People. `stet run` prints each invitation in place of mailing it. Any manager can rename anyone there, and demote or disable another.
 
 NOTES.md has the rules and the open questions. Start reading the code at src/state.stet and src/rules.stet, and then src/reckoning.stet, which says what each figure means. The page is in site/, and its tests are in src/scenes/.
 
@@ -14,6 +14,7 @@ NOTES.md has the rules and the open questions. Start reading the code at src/sta
 
 **These are proved for every change that the server can make** (src/rules.stet), and checked again on saving:
 - Only a manager changes a trailer, its jobs or someone's name.
+- Nobody is invited or renamed to a name that someone else in People has, whatever its case or the spaces around it. A duplicate that's already saved may stay, and a manager who is added at start-up may be one.
 - A driver changes only their own trips and plans, and a mechanic changes none.
 - A driver can't claim a job, sign one off or strike out a sign-off.
 - Nobody takes over another's claim, and a claimed job isn't removed. Only whoever has claimed a job signs it off, once, in their own name.

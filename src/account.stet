@@ -1,5 +1,6 @@
 // Joining, signing in, and a user's own account.
 import calls { Edit }
+import unicode
 import server/backend { Password, Session, Staff, Tx, User }
 import ../share/joining { anyone_may_join }
 import ./access
@@ -40,17 +41,36 @@ export query me(user: User, db: State) -> Me {
   }
 }
 
-// The first manager starts out as "Manager". The others keep the names that they were invited by,
-// so that nobody can make their trips or sign-offs look like someone else's.
+// The first manager starts out as "Manager". Only a manager changes a name, so that nobody can make
+// their trips or sign-offs look like someone else's.
 export mutation rename(
   _staff: Staff,
   edit db: State,
   edit tx: Tx,
   change: Edit<UserName>,
 ) -> UserName {
-  name = change.over(db.names.get(tx.user_id) else fail calls.not_found())
-  db.names.put(tx.user_id, name)
+  change_name(edit db, tx, tx.user_id, change)
+}
+
+// Records hold only a person's id, so they all show the new name.
+pub fn change_name(edit db: State, tx: Tx, id: Str, change: Edit<UserName>) -> UserName {
+  name = change.over(db.names.get(id) else fail calls.not_found())
+  check_name_is_free(db, tx, id, name)
+  db.names.put(id, name)
   name
+}
+
+// Someone whose invitation was withdrawn isn't in People, so their name is free again.
+pub fn check_name_is_free(db: State, tx: Tx, id: Str, name: Str) {
+  key = unicode.name_key(name)
+  (_, taken) = db.names.all().to_list().first_where(((other_id, other)) => {
+    other_id != id and tx.members.get(other_id) is not none and unicode.name_key(other) == key
+  }) else return
+
+  fail calls.invalid(
+    "Someone else in People is already called {unicode.trim(taken)}.",
+    field: "name",
+  )
 }
 
 // The page calls this twice: the first call mails a code, and the second brings it. Without that, a

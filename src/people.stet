@@ -1,9 +1,11 @@
-// What managers do to other people's accounts. They can demote or disable each other, but nobody
-// can change their own account, so a manager is always left.
+// What managers do to other people's accounts. They can demote or disable each other, but not
+// themselves, so a manager is always left.
 //
 // Nothing here sets a password or an address, since whoever can do that can sign in as anyone, and
 // read what's private to them. People choose their own passwords, by a link that's mailed to them.
+import calls { Edit }
 import fields
+import unicode
 import server/backend { After, Staff, Tx }
 import server/members
 import server/password_reset
@@ -68,8 +70,24 @@ Invitation is backend.Change {
   fn save(self, staff: Staff, edit db: State, edit tx: Tx) {
     member = password_reset.invite(edit tx, @email, members.as_staff(staff), database)
     members.set_role(edit tx, member.id, @role.rank(), members.as_staff(staff), database)
+
+    // An invitation can be sent again under its own name, even if that was saved as a duplicate.
+    if db.names.get(member.id).map(name => unicode.name_key(name)) != unicode.name_key(@name) {
+      account.check_name_is_free(db, tx, member.id, @name)
+    }
+
     db.names.put(member.id, @name)
   }
+}
+
+export mutation rename(
+  _: Staff,
+  edit db: State,
+  edit tx: Tx,
+  id: Text,
+  change: Edit<UserName>,
+) -> UserName {
+  account.change_name(edit db, tx, id, change)
 }
 
 // Removes someone who hasn't accepted, which ends their link and frees their address. Their name

@@ -24,16 +24,12 @@ pub fn only_manager_names_people(before: State, after: State, tx: Tx) -> Bool {
   )
 }
 
-// A manager who is added at start-up names themselves, and is always let in. Someone whose
-// invitation was withdrawn still has a name, but is no longer a member.
+// Someone who names themselves, as a manager added at start-up does, is always let in. Someone
+// whose invitation was withdrawn still has a name, but is no longer a member.
 pub fn new_names_are_free(before: State, after: State, tx: Tx) -> Bool {
   after.names.all_changes(before.names, (id, old_name, new_name) => {
     key = unicode.name_key(new_name else return true)
-    is_exempt = if old_name is some(was) {
-      unicode.name_key(was) == key
-    } else {
-      id == tx.user_id and is_manager(tx)
-    }
+    is_exempt = if old_name is some(was) { unicode.name_key(was) == key } else { id == tx.user_id }
 
     is_exempt or after.names.all().to_list().all(((other_id, other)) => {
       other_id == id or tx.members.get(other_id) is none or unicode.name_key(other) != key

@@ -1,11 +1,13 @@
 // The managers' list of accounts. For anyone else the query is refused, and they get the error
 // page.
 import avatar { Avatar }
+import editing { Draft }
 import icons { Icon }
 import extra/data_table { DataTable }
 import widgets/dialog { AlertDialog }
 import widgets/menus { Menu, MenuItem }
 import widgets/toasts
+import ../../src/account { UserName }
 import ../../src/people { Person }
 import ../../src/roles { Role }
 import ./layout { Field }
@@ -54,25 +56,62 @@ view PersonCell(person: Person, field: Str) {
     </div>
     "email" => "{person.email}"
     "role" => "{job_title(person.role)}"
-    else => if person.may_change { <PersonMenu person={person}/> }
+    else => <PersonMenu person={person}/>
   }
 }
 
 view PersonMenu(person: Person) {
+  var is_renaming = false
+
   <Menu class="ghost icon small" aria-label="Change {person.email}">
     view label() { <Icon name={icons.ellipsis}/> }
-    for role in Role.all if role != person.role {
-      <MenuItem on.click={await Server.people.set_role(person.id, role)}>
-        "Make {role.name}"
+    <MenuItem on.click={@is_renaming = true}>"Rename"</MenuItem>
+    if person.may_change {
+      for role in Role.all if role != person.role {
+        <MenuItem on.click={await Server.people.set_role(person.id, role)}>
+          "Make {role.name}"
+        </MenuItem>
+      }
+      <MenuItem on.click={await Server.people.set_disabled(person.id, not person.is_disabled)}>
+        if person.is_disabled { "Enable" } else { "Disable" }
       </MenuItem>
     }
-    <MenuItem on.click={await Server.people.set_disabled(person.id, not person.is_disabled)}>
-      if person.is_disabled { "Enable" } else { "Disable" }
-    </MenuItem>
     if person.is_invited {
       <MenuItem on.click={await Server.people.withdraw(person.id)}>"Withdraw invitation"</MenuItem>
     }
   </Menu>
+  if @is_renaming and UserName.of(person.name) is some(name) {
+    <RenameDialog person={person} name={name} on.close={@is_renaming = false}/>
+  }
+}
+
+view RenameDialog(person: Person, name: UserName, on.close) {
+  var draft = Draft.of(name)
+
+  <AlertDialog aria-label="Rename {person.email}" on.close={on.close()}>
+    <form
+      edits={edit @draft}
+      key={person.id}
+      on.submit={
+        await Server.people.rename(person.id, form)
+        on.close()
+      }
+    >
+      <h2>"Rename {person.email}"</h2>
+      <Field
+        label="Name"
+        hint="Their past trips and sign-offs will show it too."
+        value={edit @draft}
+        required
+        autocomplete="off"
+        autofocus
+      />
+      <footer>
+        <button type="button" on.click={on.close()}>"Cancel"</button>
+        <button class="primary">"Change name"</button>
+      </footer>
+    </form>
+  </AlertDialog>
 }
 
 view InviteDialog(on.close) {

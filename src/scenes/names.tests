@@ -1,9 +1,10 @@
 // People are told apart by their names, which only a manager can put right.
-import calls { Seen }
+import calls { Edit, Seen }
+import tasks
 import test_tabs { BrowserTab, css }
-import server/scenarios { checkpoint, wait }
+import server/scenarios { checkpoint, start, wait }
 import ../../share/schedule { Schedule }
-import ../account { signed_in }
+import ../account { mailed_code, signed_in }
 import ../depot { add_trailer, hour, open_depot }
 import ../jobs
 import ../main { play }
@@ -30,7 +31,7 @@ test "a second Dee isn't invited, and gets no mail" {
 fn rename_by_form(tab: BrowserTab, account: Str, name: Str) {
   tab.click("Change {account}@example.com")
   tab.click("Rename")
-  tab.type("Name", name)
+  tab.type(css("dialog input"), name)
   tab.click("Change name")
 }
 
@@ -61,5 +62,77 @@ test "the manager corrects anyone's name from People, and past records show it" 
     rename_by_form(tab, "mik", "MICK")
     rename_by_form(tab, "manager", "Raelene")
     expect manager.send(Server.people.list()).map(it => it.name) == ["Raelene", "MICK", "Dan"]
+  })
+}
+
+test "a driver or a mechanic renames nobody" {
+  play(() => {
+    yard = open_depot()
+    (client, own_id, own_name) =
+      each((yard.dee, yard.dee_id, "Dee"), (yard.mick, yard.mick_id, "Mick"))
+    for call in [
+      Server.account.rename(Edit.of(own_name, "Zed")),
+      Server.people.rename(own_id, Edit.of(own_name, "Zed")),
+      Server.people.rename(yard.dan_id, Edit.of("Dan", "Zed")),
+    ] {
+      expect client.send(call) fails e and e.kind is :forbidden
+    }
+  })
+}
+
+test "a name is held by anyone in People, and is freed by withdrawing their invitation" {
+  play(() => {
+    yard = open_depot()
+    manager = yard.manager
+    manager.send(Server.people.set_disabled(yard.dee_id, true))
+    for _ in 0..2 {
+      manager.send(Server.people.invite("Zoë", "zoe@example.com", :driver))
+    }
+
+    for name in ["DEE", "\tdee ", "ZOË"] {
+      for reply in [
+        manager.post_call(Server.people.invite(name, "other@example.com", :driver)),
+        manager.post_call(Server.people.rename(yard.dan_id, Edit.of("Dan", name))),
+        manager.post_call(Server.account.rename(Edit.of("Manager", name))),
+      ] {
+        expect reply.contains("is already called")
+      }
+    }
+
+    expect manager.send(Server.people.invite("Dan", "zoe@example.com", :driver)) fails e
+      and e.message.contains("already called Dan")
+    zoe_id = manager.send(Server.people.list()).first_where(it => it.is_invited)?.id else never
+    manager.send(Server.people.withdraw(zoe_id))
+    manager.send(Server.people.invite("Zoë", "other@example.com", :driver))
+  })
+}
+
+test "of three people who are given one name at once, only one gets it" {
+  play(() => {
+    yard = open_depot()
+    replies = tasks.map_index(3, i => match i {
+      0 => yard.manager.post_call(Server.people.invite("Sam", "sam@example.com", :driver))
+      1 => yard.manager.post_call(Server.people.rename(yard.dee_id, Edit.of("Dee", "SAM")))
+      else => yard.manager.post_call(Server.people.rename(yard.dan_id, Edit.of("Dan", "sam")))
+    })
+
+    expect replies.count(reply => reply.contains("is already called")) == 2
+    expect yard.manager.send(Server.people.list()).count(it => it.name.lower_ascii() == "sam") == 1
+  })
+}
+
+test "a manager added at start-up is let in under a name that's taken, and the duplicate may stay" {
+  play(() => {
+    first = signed_in("manager")
+    _ = first.send(Server.account.rename(Edit.of("Manager", "Raelene")))
+    inviting = Server.people.invite("Manager", "ann@example.com", :manager)
+    first.send(inviting)
+    start(["ADMIN_EMAIL=second@example.com"])
+    (second, since) = (signed_in("second"), checkpoint())
+    expect second.send(Server.people.list()).map(it => it.name) == ["Raelene", "Manager", "Manager"]
+
+    second.send(inviting)
+    expect not mailed_code("ann", since).is_empty()
+    _ = second.send(Server.account.rename(Edit.of("Manager", "Sam")))
   })
 }
