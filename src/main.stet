@@ -4,6 +4,7 @@
 import cores
 import settings
 import system
+import extra/data_table { Query }
 import server/backend
 import server/built_page
 import server/compression
@@ -14,6 +15,9 @@ import server/saved_state
 import ./people
 import ./routes
 import ./state { database }
+
+// A search's work grows with its words times the rows, so no route may run a long one.
+claim before Query.search_words(query) { query.search.char_count() <= 200 }
 
 fn main() {
   system.private_file_modes()  // so that this machine's other users can't read what it saves

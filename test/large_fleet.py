@@ -30,7 +30,7 @@ class Client:
     def __init__(self, port):
         self.port, self.cookie, self.timed_exports = port, "", set()
 
-    def call(self, export, **arguments):
+    def call(self, export, status=200, **arguments):
         connection = http.client.HTTPConnection("127.0.0.1", self.port, timeout=60)
         connection.request("POST", f"/_calls/{export}", json.dumps(arguments), {
             "content-type": "application/json",
@@ -41,7 +41,7 @@ class Client:
         reply = connection.getresponse()
         body = reply.read()
         connection.close()
-        assert reply.status == 200, (export, reply.status, body)
+        assert reply.status == status, (export, reply.status, body[:200])
         if cookies := reply.headers.get_all("set-cookie"):
             self.cookie = "; ".join(cookie.split(";")[0] for cookie in cookies)
         return json.loads(body)
@@ -54,20 +54,22 @@ class Client:
                 time.sleep(0.1)
         raise TimeoutError("the server didn't start")
 
-    def timed(self, export, **arguments):
+    def timed(self, export, max_seconds=MAX_SECONDS, **arguments):
         began = time.monotonic()
         result = self.call(export, **arguments)
         seconds = time.monotonic() - began
         print(f"{export}: {seconds * 1000:.0f} ms")
-        assert seconds < MAX_SECONDS, export
+        assert seconds < max_seconds, export
         self.timed_exports.add(export)
         return result
 
 
-def all_queries():
+def all_queries(parameter=""):
+    """Given a parameter's type, this finds only the queries that take one."""
     sources = pathlib.Path(__file__).resolve().parent.parent.glob("src/*.stet")
     return {f"{source.stem}/{name}" for source in sources
-            for name in re.findall(r"^export query (\w+)", source.read_text("utf-8"), re.MULTILINE)}
+            for name in re.findall(
+                rf"^export query (\w+)\([^)]*: {parameter}", source.read_text("utf-8"), re.MULTILINE)}
 
 
 def round_of_trips(dice, driver_id, fleet, first_day):
@@ -77,6 +79,18 @@ def round_of_trips(dice, driver_id, fleet, first_day):
         "km": dice.randint(200, 3000), "departure": day(first_day), "arrival": day(first_day + 2),
         "trailer_ids": order[at:at + 3],
     } for at in range(0, len(order), 3)]
+
+
+def check_searches(client, trailer_id):
+    """Every query that takes a search answers the longest, and is quick to refuse a longer one."""
+    searching = {"trip_log/list": {"only_mine": False}, "history/of_trailer": {"trailer_id": trailer_id}}
+    assert searching.keys() == all_queries("Query")
+    longest, flood = "a " * 100, " ".join(f"w{n}" for n in range(120_000))  # Each trip has an "a".
+    for export, arguments in searching.items():
+        query = {"search": longest, "filter": "", "sort": "", "page": 1, "page_size": 25}
+        assert client.timed(export, query=query, **arguments)["total"] > 0
+        for search in [longest + "a", flood]:
+            client.timed(export, max_seconds=1, status=400, query={**query, "search": search}, **arguments)
 
 
 def check(client):
@@ -112,6 +126,7 @@ def check(client):
     query = {"search": "darwin", "filter": "", "sort": "", "page": 1, "page_size": 25}
     assert client.timed("trip_log/list", query=query, only_mine=False)["total"] == len(trips)
     assert client.timed("history/of_trailer", trailer_id=fleet[0], query=query)["total"] == ROUNDS
+    check_searches(client, fleet[0])
     first, last = (client.timed("outlooks/list", page=page) for page in [1, len(planned)])
     assert (last["number"] - 1) * len(first["plans"]) + len(last["plans"]) == len(planned)
     assert len(client.timed("outlooks/own_next")) == 2
