@@ -49,6 +49,7 @@ Plans:
 - A plan is marked "May already be logged" while a trip that isn't struck out shares a trailer with it and overlaps its planned times. Times that only touch don't overlap. The mark shows wherever the plan is listed, including the board and that form. Its screen links to each such trip, and its driver or a manager can cancel it there.
 - On a plan's screen and form, the forecast names and links each earlier plan that it counts for one of the train's trailers, if that plan is marked or past its arrival time.
 - A spare is a trailer that isn't on this trip, booked on another at the same time, retired, or in the workshop with a claimed job.
+- A search of over 200 characters is refused, in the trip log or a trailer's history.
 - Plans are listed 24 to a page, by when they leave. The Trips screen has the user's own first two.
 - A trip can't be planned to arrive in the past.
 - A trailer can't be retired while it's booked or has a claimed job. Once it is, its jobs leave the board, and it can only be added to trips that left before then.

@@ -2,6 +2,7 @@
 import fields
 import extra/data_table { Query, ServerPage }
 import server/backend { User }
+import ../share/searches
 import ./access
 import ./services
 import ./services { ShownService }
@@ -22,6 +23,7 @@ export query of_trailer(
   trailer_id: Text,
   query: Query,
 ) -> ServerPage<Entry> {
+  searches.check_length(query.search)
   var total_km: Int = access.trailer(db, trailer_id).details.starting_km
 
   // The sort is stable, so a trip that arrived at the very time of a service stays before it.

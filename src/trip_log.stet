@@ -4,6 +4,7 @@ import fields
 import text_search
 import extra/data_table { Query, ServerPage }
 import server/backend { User }
+import ../share/searches
 import ./access
 import ./account
 import ./account { Signature }
@@ -26,6 +27,7 @@ pub ListedTrip is fields.Fields
 
 // Trips go by when they arrived, so one that's entered late takes its place among the others.
 export query list(user: User, db: State, query: Query, only_mine: Bool) -> ServerPage<ListedTrip> {
+  searches.check_length(query.search)
   var ids = if only_mine {
     db.trips.all_by(it => it.driver).under(user.id).keys()
   } else {

@@ -1,6 +1,7 @@
 // The log of trips, which the server sends a page at a time.
 import icons { Icon }
 import extra/data_table { DataTable, Query }
+import ../../share/searches
 import ../../src/account
 import ../../src/outlooks
 import ../../src/trip_log { ListedTrip }
@@ -20,9 +21,12 @@ view TripsScreen(
   live me = await Server.account.me()
   live my_plans = await Server.outlooks.own_next()
   live found = await Server.trip_log.list(
-    Query { search: @search, filter: @filter, sort: @sort, page: @page, page_size: @page_size },
+    Query { search: if searches.is_too_long(@search) { "" } else { @search }, filter: @filter, sort: @sort, page: @page, page_size: @page_size },
     @mine,
   )
+
+  // The server's refusal would take the whole screen away, with the box that the search is in.
+  live is_refused = searches.is_too_long(@search)
   live query = Query {
     search: @search,
     filter: @filter,
@@ -39,13 +43,13 @@ view TripsScreen(
     data_table.column("km", "Distance", sortable: false, numeric: true),
   ]
   live table = data_table.table(
-    @found.rows,
+    if @is_refused { [] } else { @found.rows },
     trip => trip.id,
     @columns,
     @query,
     default_sort: "-arrival",
-    server_total: @found.total,
-    is_loading: @found.query != @query,
+    server_total: if @is_refused { 0 } else { @found.total },
+    is_loading: not @is_refused and @found.query != @query,
     on.query: (@search, @filter, @sort, @page, @page_size) = value.parts(),
   )
 
@@ -65,6 +69,7 @@ view TripsScreen(
     </ul>
     <h2>"The log"</h2>
   }
+  if @is_refused { <p class="alert warning" role="alert">{searches.too_long}</p> }
   <DataTable table={@table} label="Trips" empty="No trips have been logged yet.">
     view filters() {
       if @me.may_drive {

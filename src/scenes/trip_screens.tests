@@ -84,6 +84,20 @@ test "the log can be searched, and narrowed to a driver's own trips" {
   })
 }
 
+test "a search that's too long is explained, and can be shortened" {
+  play(() => {
+    yard = open_depot()
+    _ = yard.drive(100, -9, -8, [yard.t1])
+    (tab, search_box) = (yard.dee.open_tab("/trips"), css("input[type=search]"))
+    for length in [201, 200] {
+      tab.type(search_box, "a a ".repeat(51).first_bytes(length))
+      wait(1s)
+      expect tab.is_visible("Keep the search to 200 characters.") == (length == 201)
+      expect tab.is_visible("100 km") == (length == 200)
+    }
+  })
+}
+
 test "a driver corrects their trip, and then strikes it out" {
   play(() => {
     yard = open_depot()
