@@ -1,8 +1,10 @@
 import tasks
 import server/scenarios { kill, start }
+import ../share/schedule { Schedule }
 import ./depot { hour, open_depot }
 import ./main { play }
 import ./people
+import ./services
 
 with scenarios
 
@@ -120,6 +122,27 @@ test "a sign-off can't be dated in the future, or before the last one" {
     yard.service(yard.t1, "Brakes", -10)
     (done, reason) = each((1, "in the future"), (-11, "before this job was last done"))
     expect yard.service(yard.t1, "Brakes", done) fails e and e.message.contains(reason)
+  })
+}
+
+test "a job that a fast clock set as last done is signed off for just now, at that time" {
+  play(() => {
+    yard = open_depot()
+    brakes = Schedule {
+      title: "Brakes",
+      every_km: 1_000,
+      last_done: hour(0) + 4m,
+      unlogged_km: 700,
+    }
+
+    yard.manager.send(Server.jobs.add([yard.t1], brakes))
+    yard.claim_job(yard.t1, "Brakes")
+    card = yard.card(yard.t1, "Brakes")
+    expect yard.mick.send(Server.workshop.sign_off(card, hour(0), "")) fails e
+      and e.message.contains("before this job was last done")
+    yard.mick.send(Server.workshop.sign_off(card, none, ""))
+    expect yard.mo.send(Server.services.recent()).map(it => it.done_at) == [hour(0) + 4m]
+    expect yard.job(yard.t1, "Brakes").wear.run_km == 0
   })
 }
 
