@@ -21,7 +21,13 @@ view TripsScreen(
   live me = await Server.account.me()
   live my_plans = await Server.outlooks.own_next()
   live found = await Server.trip_log.list(
-    Query { search: if searches.is_too_long(@search) { "" } else { @search }, filter: @filter, sort: @sort, page: @page, page_size: @page_size },
+    Query {
+      search: if searches.is_too_long(@search) { "" } else { @search },
+      filter: @filter,
+      sort: @sort,
+      page: @page,
+      page_size: @page_size,
+    },
     @mine,
   )
 
@@ -69,7 +75,9 @@ view TripsScreen(
     </ul>
     <h2>"The log"</h2>
   }
-  if @is_refused { <p class="alert warning" role="alert">{searches.too_long}</p> }
+  if @is_refused {
+    <p class="alert warning" role="alert">{searches.too_long}</p>
+  }
   <DataTable table={@table} label="Trips" empty="No trips have been logged yet.">
     view filters() {
       if @me.may_drive {
