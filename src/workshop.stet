@@ -63,10 +63,21 @@ export mutation sign_off(
   done_at: Moment?,
   note: ServiceNote,
 ) {
-  // The job then counts from the time that was given, with nothing carried over.
+  // The job then counts from the time that was given, with nothing carried over. "Just now" is no
+  // earlier than it was last done.
   claim if succeeds {
     db.jobs.row(seen.value.job_id) is some(job)
-      and reckoning.count_from(db, seen.value.job_id, job) == (done_at else old tx.now, 0)
+      and reckoning.count_from(db, seen.value.job_id, job)
+        == (done_at else max(old tx.now, reckoning.count_from(old db, seen.value.job_id, job).0), 0)
+  }
+
+  // Work that has just been finished is never refused over a time that a fast clock gave.
+  claim if done_at is none
+      and (old db).jobs.row(seen.value.job_id) is some(job)
+      and access.writer(old tx).may_work_on(job, :sign_off)
+      and seen.value == jobs.card(old db, seen.value.job_id, job)
+      and reckoning.count_from(old db, seen.value.job_id, job).0 <= old tx.now + clock_slack {
+    succeeds
   }
 
   job_id = seen.value.job_id
