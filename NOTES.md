@@ -42,6 +42,7 @@ Plans:
 - A job that reaches its distance exactly on arrival is due on the road, so that trailer isn't a spare.
 - The board also has any job that would fall due on a planned trip. Those come first, by when the trip leaves, and the rest go by distance left.
 - A job counts from when the manager says it was last done, plus any distance since then that they say isn't in the log. A later sign-off starts it from nothing, and a sign-off can't be dated before the last one.
+- A sign-off for "just now" is dated at the later of now and when the job was last done, which a fast clock may have put ahead. A typed time that's earlier than the job was last done is refused.
 - A trip or a sign-off that's struck out stays on show, counts for nothing, and can't be brought back.
 - Fleet numbers are unique, and so are the names of one trailer's jobs, whatever their case. Removing a job keeps its sign-offs.
 - A forecast counts the trailer's earlier planned trips too. One that's past its time counts in full, even after a service, until it's logged or cancelled. Logging a trip from its plan uses up the plan.

@@ -36,7 +36,7 @@ Those proofs don't cover rows that another release saved. The server tests such 
 - The plans that are named beside a forecast are just the earlier ones with one of its trailers that are marked or past their arrival time.
 - The board has just the jobs that are claimed, due, in their last tenth or due on a planned trip, apart from a retired trailer's. Each is in the right lane, and names the first plan whose forecast warns of it.
 
-It's also proved that a new trip is saved as it was given, that logging a plan uses it up and is refused if it has changed since it was seen, that no search of the trip log runs with over 200 characters, that a sign-off restarts its job from the time that was given, and that a mechanic who is disabled or made a driver loses their claims. No claim rules out a panic.
+It's also proved that a new trip is saved as it was given, that logging a plan uses it up and is refused if it has changed since it was seen, that no search of the trip log runs with over 200 characters, that a sign-off restarts its job from the time that was given, that one for "just now" isn't refused over a clock up to five minutes fast, and that a mechanic who is disabled or made a driver loses their claims. No claim rules out a panic.
 
 **The server checks as it runs** that fleet numbers and a trailer's job names are unique, and that a trip lists 1 to 12 different trailers. That isn't proved.
 

@@ -83,16 +83,17 @@ export mutation sign_off(
   job_id = seen.value.job_id
   var job = access.writer(tx).job_to_work_on(db, job_id, :sign_off)
   seen.check_unchanged(jobs.card(db, job_id, job))
+  last_done = upkeep.start_of(db, job_id, job).at  // A fast clock may have put this ahead of now.
   service = Service {
     job_id,
     trailer_id: job.trailer_id,
     title: job.schedule.title,
-    done_at: done_at else tx.now,
+    done_at: done_at else max(tx.now, last_done),
     note,
     signed: state.stamp(tx),
   }
 
-  check_time(service.done_at, upkeep.start_of(db, job_id, job).at, tx.now)
+  check_time(service.done_at, last_done, tx.now)
   db.services.insert(tx.new_id(), service)
   job.claimed = none
   db.jobs.put(job_id, job)

@@ -146,6 +146,21 @@ test "a job that a fast clock set as last done is signed off for just now, at th
   })
 }
 
+test "a sign-off from a fast clock doesn't hold up the next one either" {
+  play(() => {
+    yard = open_depot()
+    yard.set_job(yard.t1, "Brakes", 1_000)
+    for done_at in [some(hour(0) + 4m), none] {
+      yard.claim_job(yard.t1, "Brakes")
+      yard.mick.send(Server.workshop.sign_off(yard.card(yard.t1, "Brakes"), done_at, ""))
+    }
+
+    signed = yard.mo.send(Server.services.recent())
+    expect signed.map(it => it.done_at) == [hour(0) + 4m, hour(0) + 4m]
+    expect yard.job(yard.t1, "Brakes").card.last_service_id == signed[0].id
+  })
+}
+
 test "a mechanic who leaves or becomes a driver loses their claims, and the others keep theirs" {
   play(() => {
     yard = open_depot()
