@@ -22,11 +22,16 @@ pub type Lane = due | coming_up | claimed
 // The first planned trip that a job wouldn't last through.
 pub data NeededFor { plan_id: Text, destination: Text, departure: Moment }
 
-pub data BoardJob { lane: Lane, job: ShownJob, needed_for: NeededFor?, is_plan_marked: Bool }
+pub data BoardJob { lane: Lane, job: ShownJob, needed_for: NeededFor? }
 
 // The counts include what isn't on the board, so that the page can tell a new fleet from one that's
 // up to date.
-pub data Board { entries: List<BoardJob> = [], trailer_count: Int = 0, job_count: Int = 0 }
+pub data Board {
+  entries: List<BoardJob> = [],
+  marked_plan_ids: List<Text> = [],  // These are among the plans that the entries name.
+  trailer_count: Int = 0,
+  job_count: Int = 0,
+}
 
 export query current(user: User, db: State) -> Board {
   claim succeeds and every entry in result.entries { is_right(entry, db) }
@@ -35,6 +40,8 @@ export query current(user: User, db: State) -> Board {
       any entry in result.entries { entry.job.id == id }
     }
   }
+
+  claim succeeds and are_marks_of(result.entries, result.marked_plan_ids, db)
 
   var board = Board {}
   plans = outlooks.plans_in_order(db)
@@ -55,7 +62,16 @@ export query current(user: User, db: State) -> Board {
   }
 
   board.entries.sort_by(priority)
+  board.marked_plan_ids = marked_plan_ids(db, board.entries)
   board
+}
+
+// Many jobs name the same plan, so this looks at each plan once.
+fn marked_plan_ids(db: State, entries: [BoardJob]) -> List<Text> {
+  claim are_marks_of(entries, result, db)
+
+  named = Set.of(entries.filter_map(entry => entry.needed_for?.plan_id))
+  named.keys().filter(id => db.plans.get(id) is some(plan) and marks.is_marked(db, plan.journey))
 }
 
 // Returns none if the job can wait.
@@ -71,10 +87,7 @@ fn entry_for(db: State, actor: Actor, status: JobStatus, plans: [(Text, Plan)]) 
   needed_for = first_need(status, plans)
   proof needs_agree(needed_for, status, plans, db)
   lane = try lane_of(status, needed_for is not none)
-  is_plan_marked = needed_for is some(need)
-    and db.plans.get(need.plan_id) is some(plan)
-    and marks.is_marked(db, plan.journey)
-  BoardJob { lane, job: jobs.show(db, actor, status), needed_for, is_plan_marked }
+  BoardJob { lane, job: jobs.show(db, actor, status), needed_for }
 }
 
 // A job that a trip is waiting for comes first, by when that leaves. The rest go by distance left.
@@ -144,9 +157,14 @@ spec fn is_right(entry: BoardJob, db: State) -> Bool {
     and (entry.lane == :claimed) == (job.claimed is not none)
     and (entry.lane == :due) == (job.claimed is none and reckoning.km_left(db, id, job) <= 0)
     and is_first_need(entry.needed_for, id, db)
-    and if entry.needed_for is some(need) and db.plans.row(need.plan_id) is some(plan) {
-      entry.is_plan_marked == reckoning.is_marked(db, plan.journey)
+}
+
+spec fn are_marks_of(entries: [BoardJob], marked_ids: [Text], db: State) -> Bool {
+  every entry in entries {
+    if entry.needed_for is some(need) and db.plans.row(need.plan_id) is some(plan) {
+      marked_ids.has(need.plan_id) == reckoning.is_marked(db, plan.journey)
     }
+  }
 }
 
 // It names the first plan on which the job falls due, and is none only if there's no such plan.

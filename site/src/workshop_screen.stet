@@ -27,7 +27,11 @@ view WorkshopScreen() at "/workshop" in Shell {
   } else {
     <div class="lanes">
       for lane in Lane.all {
-        <BoardLane lane={lane} entries={@current.entries.filter(entry => entry.lane == lane)}/>
+        <BoardLane
+          lane={lane}
+          entries={@current.entries.filter(entry => entry.lane == lane)}
+          marked_plan_ids={@current.marked_plan_ids}
+        />
       }
     </div>
   }
@@ -46,7 +50,7 @@ table when_empty(lane: Lane) -> Str {
   :claimed   => "Nobody has claimed a job."
 }
 
-view BoardLane(lane: Lane, entries: [BoardJob]) {
+view BoardLane(lane: Lane, entries: [BoardJob], marked_plan_ids: [Text]) {
   <div class="lane lane-{lane.name}">
     <h2>"{heading(lane)} " <span class="tally">"{entries.size}"</span></h2>
     if entries.is_empty() { <p class="muted">{when_empty(lane)}</p> }
@@ -57,7 +61,7 @@ view BoardLane(lane: Lane, entries: [BoardJob]) {
             <a class="need" href="/plans/{need.plan_id}">
               <Icon name={icons.signpost}/>"Needed for {need.destination} by {when(need.departure)}"
             </a>
-            if entry.is_plan_marked { <div><Mark/></div> }
+            if marked_plan_ids.has(need.plan_id) { <div><Mark/></div> }
           }
           <div class="tile-buttons"><WorkButtons job={entry.job}/></div>
         </JobTile>

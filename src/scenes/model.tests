@@ -5,7 +5,7 @@ import extra/data_table { Query }
 import server/scenarios
 import ../../share/journey { Journey }
 import ../../share/schedule { Schedule }
-import ../board
+import ../board { Board }
 import ../depot { hour, open_depot, run }
 import ../forecast { Forecast, Outlook, Proposal }
 import ../history
@@ -191,14 +191,16 @@ fn compare_history(model: Model, trailer_id: Str) {
 
 fn compare_board(model: Model) {
   paper = model.paper
-  entries = model.yard.mo.send(Server.board.current()).entries
+  Board { entries, marked_plan_ids, .. } = model.yard.mo.send(Server.board.current())
   expect entries.map(entry => entry.job.id).sorted()
     == paper.jobs.keys().filter(id => paper.lane(id) is not none).sorted()
   for entry in entries {
     expect entry.lane == paper.lane(entry.job.id)
     expect entry.needed_for?.plan_id == paper.needed_for(entry.job.id)
-    expect entry.is_plan_marked
-      == (entry.needed_for is some(need) and paper.is_marked(need.plan_id))
+    if entry.needed_for is some(need) {
+      expect marked_plan_ids.has(need.plan_id) == paper.is_marked(need.plan_id)
+    }
+
     expect entry.job.wear.km_left() == paper.km_left(entry.job.id)
   }
 
