@@ -91,6 +91,7 @@ def check_searches(client, trailer_id):
         assert client.timed(export, query=query, **arguments)["total"] > 0
         for search in [longest + "a", flood]:
             client.timed(export, max_seconds=1, status=400, query={**query, "search": search}, **arguments)
+        client.timed(export, max_seconds=1, query={**query, "sort": flood.replace(" ", ",")}, **arguments)
 
 
 def check(client):
