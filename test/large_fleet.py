@@ -91,7 +91,12 @@ def check_searches(client, trailer_id):
         assert client.timed(export, query=query, **arguments)["total"] > 0
         for search in [longest + "a", flood]:
             client.timed(export, max_seconds=1, status=400, query={**query, "search": search}, **arguments)
-        client.timed(export, max_seconds=1, query={**query, "sort": flood.replace(" ", ",")}, **arguments)
+
+        # No other text in a query can tie up the server either.
+        for field in [name for name, value in query.items() if value == ""]:
+            for separator in [" ", ",", ":,"]:
+                text = flood.replace(" ", separator)[:len(flood)]
+                client.timed(export, max_seconds=1, query={**query, "search": "", field: text}, **arguments)
 
 
 def check(client):
