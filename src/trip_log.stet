@@ -34,7 +34,8 @@ export query list(user: User, db: State, query: Query, only_mine: Bool) -> Serve
     db.trips.all_by(it => it.arrival).keys()
   }
 
-  if query.order("-arrival").is_descending { ids.reverse() }
+  // Only the first sort counts, and reading thousands more would take seconds.
+  if Query { sort: query.sort.cut(',').0 }.order("-arrival").is_descending { ids.reverse() }
   words = query.search_words()
   if not words.is_empty() { ids.retain(id => listed(db, id).mentions(words)) }
   page = query.page_of(ids)
