@@ -67,10 +67,7 @@ pub fn check_name_is_free(db: State, tx: Tx, id: Str, name: Str) {
     other_id != id and tx.members.get(other_id) is not none and unicode.name_key(other) == key
   }) else return
 
-  fail calls.invalid(
-    "Someone else in People is already called {unicode.trim(taken)}.",
-    field: "name",
-  )
+  fail calls.invalid("Someone else in People is already called {unicode.trim(taken)}.")
 }
 
 // The page calls this twice: the first call mails a code, and the second brings it. Without that, a

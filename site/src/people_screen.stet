@@ -23,6 +23,7 @@ view PeopleScreen() at "/people" in Shell {
   ]
   live table = data_table.table(@everyone, person => person.id, @columns, default_sort: "name")
   var is_inviting = false
+  var renaming_id: Text? = none
 
   <title>"People"</title>
   <header>
@@ -35,9 +36,15 @@ view PeopleScreen() at "/people" in Shell {
     </button>
   </header>
   <DataTable table={@table} label="People">
-    view cell(person, field) { <PersonCell person={person} field={field}/> }
+    view cell(person, field) {
+      <PersonCell person={person} field={field} on.rename={@renaming_id = person.id}/>
+    }
   </DataTable>
   if @is_inviting { <InviteDialog on.close={@is_inviting = false}/> }
+  for person in @everyone if person.id == @renaming_id {
+    name = UserName.of(person.name) else continue
+    <RenameDialog person={person} name={name} on.close={@renaming_id = none}/>
+  }
 }
 
 table job_title(role: Role) -> Str {
@@ -46,7 +53,7 @@ table job_title(role: Role) -> Str {
   :manager  => "Workshop manager"
 }
 
-view PersonCell(person: Person, field: Str) {
+view PersonCell(person: Person, field: Str, on.rename) {
   match field {
     "name" => <div class="row">
       <Avatar name={person.name}/>
@@ -56,16 +63,14 @@ view PersonCell(person: Person, field: Str) {
     </div>
     "email" => "{person.email}"
     "role" => "{job_title(person.role)}"
-    else => <PersonMenu person={person}/>
+    else => <PersonMenu person={person} on.rename={on.rename()}/>
   }
 }
 
-view PersonMenu(person: Person) {
-  var is_renaming = false
-
+view PersonMenu(person: Person, on.rename) {
   <Menu class="ghost icon small" aria-label="Change {person.email}">
     view label() { <Icon name={icons.ellipsis}/> }
-    <MenuItem on.click={@is_renaming = true}>"Rename"</MenuItem>
+    <MenuItem on.click={on.rename()}>"Rename"</MenuItem>
     if person.may_change {
       for role in Role.all if role != person.role {
         <MenuItem on.click={await Server.people.set_role(person.id, role)}>
@@ -80,9 +85,6 @@ view PersonMenu(person: Person) {
       <MenuItem on.click={await Server.people.withdraw(person.id)}>"Withdraw invitation"</MenuItem>
     }
   </Menu>
-  if @is_renaming and UserName.of(person.name) is some(name) {
-    <RenameDialog person={person} name={name} on.close={@is_renaming = false}/>
-  }
 }
 
 view RenameDialog(person: Person, name: UserName, on.close) {
