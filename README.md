@@ -36,19 +36,20 @@ Those proofs don't cover rows that another release saved. The server tests such 
 - The plans that are named beside a forecast are just the earlier ones with one of its trailers that are marked or past their arrival time.
 - The board has just the jobs that are claimed, due, in their last tenth or due on a planned trip, apart from a retired trailer's. Each is in the right lane, and names the first plan whose forecast warns of it.
 
-It's also proved that a new trip is saved as it was given, that logging a plan uses it up and is refused if it has changed since it was seen, that no search of the trip log runs with over 200 characters, that a sign-off restarts its job from the time that was given, that one for "just now" isn't refused over a clock up to five minutes fast, and that a mechanic who is disabled or made a driver loses their claims. No claim rules out a panic.
+It's also proved that a new trip is saved as it was given, that logging a plan uses it up and is refused if it has changed since it was seen, that a search of over 200 characters is refused, that a sign-off restarts its job from the time that was given, that one for "just now" isn't refused over a clock up to five minutes fast, and that a mechanic who is disabled or made a driver loses their claims. No claim rules out a panic.
 
 **The server checks as it runs** that fleet numbers and a trailer's job names are unique, and that a trip lists 1 to 12 different trailers. That isn't proved.
 
 **The rest is only tested,** by `stet test --scripts`:
 - That a valid change is accepted, and that trailers, jobs, plans and corrections are saved as they were given.
 - How the page draws the figures, the names beside them, the order of each list, and that nothing is listed twice.
+- The number of days in the question about an old arrival, and that a refused invitation sends no mail.
 - Which plans are offered when a trip is logged, and which are shown as the user's next.
 - A trailer's badge, the running total in its history, and a forecast's reasons for ruling a trailer out.
 - Who may sign in, manage people and read what, including that only a manager can tell an email address.
 - People acting at once, lost replies and crashes.
 
-A plain model of the whole depot (src/scenes/paper.tests) is compared with the server after each of 1,200 random steps, for both its figures and its refusals. The distances are also checked on the built server, with 120 trailers, 10,000 trips and 3,600 plans, where every query is held to a time limit (which needs Python 3).
+A plain model of the whole depot (src/scenes/paper.tests) is compared with the server after each of 1,200 random steps, for both its figures and its refusals. The distances are also checked on the built server, with 120 trailers, 10,000 trips and 3,600 plans, where every query is held to a time limit (which needs Python 3). So is a search or a sort of 120,000 words.
 
 ## Choices
 - No table is `Private`, since everyone who is invited works on the one fleet and sees all of it. Email addresses are only for managers, which is tested.

@@ -23,6 +23,8 @@ export query of_trailer(
   trailer_id: Text,
   query: Query,
 ) -> ServerPage<Entry> {
+  claim if succeeds { query.search.char_count() <= 200 }
+
   searches.check_length(query.search)
   var total_km: Int = access.trailer(db, trailer_id).details.starting_km
 

@@ -27,6 +27,8 @@ pub ListedTrip is fields.Fields
 
 // Trips go by when they arrived, so one that's entered late takes its place among the others.
 export query list(user: User, db: State, query: Query, only_mine: Bool) -> ServerPage<ListedTrip> {
+  claim if succeeds { query.search.char_count() <= 200 }
+
   searches.check_length(query.search)
   var ids = if only_mine {
     db.trips.all_by(it => it.driver).under(user.id).keys()

@@ -18,6 +18,7 @@ export mutation log(
   confirmed_arrival: Moment? = none,
 ) -> Text {
   claim if succeeds { is_added(run, confirmed_arrival, result, old db, db) }
+  claim identical(db.plans, old db.plans)
 
   add_to_log(edit db, edit tx, run, confirmed_arrival)
 }

@@ -61,7 +61,9 @@ view BoardLane(lane: Lane, entries: [BoardJob], marked_plan_ids: [Text]) {
             <a class="need" href="/plans/{need.plan_id}">
               <Icon name={icons.signpost}/>"Needed for {need.destination} by {when(need.departure)}"
             </a>
-            if marked_plan_ids.has(need.plan_id) { <div><small class="muted">"That plan: "</small><Mark/></div> }
+            if marked_plan_ids.has(need.plan_id) {
+              <div><small class="muted">"That plan: "</small><Mark/></div>
+            }
           }
           <div class="tile-buttons"><WorkButtons job={entry.job}/></div>
         </JobTile>

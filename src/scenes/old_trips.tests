@@ -10,6 +10,7 @@ import ../depot { hour, open_depot, run }
 import ../jobs
 import ../main { play }
 import ../plans
+import ../trip_log
 import ../trips
 
 with scenarios, test_tabs
@@ -126,5 +127,26 @@ test "the server takes an old arrival, however old, only if that very one is con
     }
 
     expect yard.distances()[1] == 500
+  })
+}
+
+test "confirming an arrival doesn't wipe out a change that was made while it was being asked" {
+  play(() => {
+    yard = open_depot()
+    saved = run(yard.dee_id, 100, -9, -1, [yard.t1])
+    id = yard.dee.send(Server.trips.log(saved))
+    tab = yard.dee.open_tab("/trips/{id}/correct")
+    type_times(tab, "2027-01-01")
+    tab.click("Save correction")
+    changed = Journey { ..saved, km: 250 }
+    _ = yard.manager.send(Server.trips.correct(id, Edit.of(saved, changed)))
+    wait(each(0s, 5s))
+    tab.click("Yes, save it")
+    expect yard.mick.send(Server.trip_log.one(id)).shown.journey == changed
+
+    tab.click("Save correction")
+    tab.click("Yes, save it")
+    expect tab.texts(css(".facts dd"))
+      == ["250 km", "Dee", "1 Jan 2027, 1:00 am", "1 Jan 2027, 9:00 am"]
   })
 }
