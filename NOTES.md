@@ -5,11 +5,12 @@ There are none.
 
 ## Rules that must always hold
 Who may do what:
-- Only people whom a manager has invited can sign in. They all see the whole fleet, with its trips, jobs and plans. Only managers see email addresses.
+- Only people whom a manager has invited can sign in. They all see the whole fleet, with its trips, jobs, plans and defects. Only managers see email addresses.
 - Only a manager adds, changes or retires a trailer, sets its jobs, or manages people.
 - Only a manager changes anyone's name.
 - A driver logs, corrects, strikes out and plans only their own trips. A mechanic does none of that.
-- A driver can't claim a job, sign off a service or strike one out.
+- A driver can't claim a job or a defect, sign one off or strike out a sign-off.
+- Only a manager lowers a defect to safe or dismisses one, and only with a reason.
 
 Distance:
 - A trip adds its distance once to each trailer that it lists, and to no other.
@@ -31,6 +32,14 @@ Plans:
 - No trailer is booked on two planned trips at once.
 - A mark never changes a forecast's figures, and never removes a plan.
 
+Defects:
+- A trailer with an open unsafe defect is off the road. It's never offered as a spare or added to a plan, even by a manager, and every plan that already has it says so.
+- Only a repair's sign-off, or a manager's recorded reason, puts a trailer back on the road. A driver never does.
+- No defect or repair changes a trailer's distance or any job's count.
+- A report is dated now, names its reporter, and is never reworded or erased. Nor is anything that's done about it.
+- A claimed defect can't be dismissed, and a dismissal is final.
+- A defect is claimed, handed back and signed off under the same rules as a job.
+
 ## Other rules
 - Distances are whole kilometres.
 - A manager may do the others' work: log, correct or plan any driver's trip, and claim and sign off a job in their own name. Drivers plan their own trips.
@@ -49,12 +58,23 @@ Plans:
 - The form for logging a trip offers each plan that has left and has the same driver or a ticked trailer, to whoever may log it.
 - A plan is marked "May already be logged" while a trip that isn't struck out shares a trailer with it and overlaps its planned times. Times that only touch don't overlap. The mark shows wherever the plan is listed, including the board and that form. Its screen links to each such trip, and its driver or a manager can cancel it there.
 - On a plan's screen and form, the forecast names and links each earlier plan that it counts for one of the train's trailers, if that plan is marked or past its arrival time.
-- A spare is a trailer that isn't on this trip, booked on another at the same time, retired, or in the workshop with a claimed job.
+- A spare is a trailer that isn't on this trip, booked on another at the same time, retired, off the road, or in the workshop with a claimed job or defect.
 - A search of over 200 characters is refused, in the trip log or a trailer's history.
 - Plans are listed 24 to a page, by when they leave. The Trips screen has the user's own first two.
 - A trip can't be planned to arrive in the past.
-- A trailer can't be retired while it's booked or has a claimed job. Once it is, its jobs leave the board, and it can only be added to trips that left before then.
-- A mechanic who is disabled, or becomes a driver, loses their claims. Someone who no longer drives keeps their trips and plans, which a manager can correct or log in their name, and can be given no more. So no unplanned trip is logged for a driver who has left.
+- A trailer can't be retired while it's booked or has a claimed job or defect. Once it is, its jobs and defects leave the board, and it can only be added to trips that left before then. Its defects stay open, and return if it does.
+- A mechanic who is disabled, or becomes a driver, loses their claims, on jobs and on defects. Someone who no longer drives keeps their trips and plans, which a manager can correct or log in their name, and can be given no more. So no unplanned trip is logged for a driver who has left.
 - A manager can rename anyone in People, and their past records show the new name.
 - An invitation or a renaming is refused if someone else in People has that name, even someone who is disabled, ignoring case and surrounding spaces. Withdrawing an invitation frees its name.
 - Duplicate names that are already saved stay until they're renamed, and such a person's invitation can still be sent again. A manager who is added at start-up is always let in, as "Manager".
+
+Defects:
+- Anyone can report a defect on a trailer that isn't retired, from its screen or that of a trip that lists it. They say what's wrong in 1 to 200 characters, and choose "Safe to run" or "Unsafe", with neither chosen for them. The form shows the trailer's open defects.
+- Anyone can raise an open defect to unsafe. Raising one that's unsafe already does nothing. A reason for lowering or dismissing is 1 to 200 characters. All three are done on the trailer's screen, even if it's retired, and a claimed defect can be raised or lowered.
+- Lowering, dismissing, claiming, handing back or signing off is refused if the defect has changed since it was seen.
+- A trailer that's off the road reads "Off the road" in the list of trailers, on its screen and wherever trailers are ticked, even if it's also retired. A forecast gives its unsafe defects as the reason that it's no spare, ahead of any other. A trip that was driven with it is logged and counted as usual.
+- A plan that already has such a trailer keeps it, and can be changed, swapped or cancelled. It reads "Trailer off the road" on Plans, Trips and its own screen. Its forecast names the defects, shows the jobs that fall due, and doesn't say that this trailer makes the distance, or how far it has left on arrival.
+- A defect that's safe to run stops nothing until it's claimed. It's shown on the trailer's screen, and beside the trailer in a forecast's train and spares.
+- The board has each open defect, with its reporter, its date and its trailer's first plan, even one that's past its time. Unsafe ones head "Due now": those with a plan first, by when it leaves, and otherwise oldest first. Safe ones follow the jobs in "Coming up", oldest first. Claimed ones head "In the workshop", in that same order.
+- A repair's sign-off is dated now, needs a note of up to 1,000 characters, closes the defect, and is listed with the other recent sign-offs. Striking it out reopens the defect, unclaimed and as safe or unsafe as it last was.
+- A trailer's history has each report, raising, lowering, dismissal and repair, with who, when and their words. Its search finds the entries that have every word, trips and services too, and leaves their running totals as they are.
