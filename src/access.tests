@@ -37,15 +37,15 @@ test "only a manager can tell what someone's email address is" with scenarios {
 }
 
 // These list what a role may use after `except`, so that a route that's added later is refused too.
-const beyond_reading = """
+const beyond_anyone = """
   /_calls/* except /_calls/account/* /_calls/reset/* /_calls/session /_calls/sign_out
   /_calls/trailers/list /_calls/trip_log/* /_calls/journeys/* /_calls/jobs/of_trailer
   /_calls/services/recent /_calls/trailers/one /_calls/board/* /_calls/history/*
-  /_calls/outlooks/*
+  /_calls/outlooks/* /_calls/defects/of_trailer /_calls/defects/report
   """
 
-const not_for_drivers = "{beyond_reading} /_calls/trips/* /_calls/plans/*"
-const not_for_mechanics = "{beyond_reading} /_calls/workshop/* /_calls/services/strike_out"
+const not_for_drivers = "{beyond_anyone} /_calls/trips/* /_calls/plans/*"
+const not_for_mechanics = "{beyond_anyone} /_calls/workshop/* /_calls/services/strike_out"
 
 const not_for_leavers = """
   /_calls/* except /_calls/account/join /_calls/account/sign_in /_calls/reset/* /_calls/session

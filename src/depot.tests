@@ -2,10 +2,12 @@
 import calls { Seen }
 import time
 import server/scenarios { TestClient }
+import ../share/defect { Severity }
 import ../share/journey { Journey }
 import ../share/schedule { Schedule }
 import ../share/trailer_details { TrailerDetails }
 import ./account { signed_in }
+import ./defects { ShownDefect }
 import ./jobs { JobCard, ShownJob }
 import ./outlooks { ShownPlan }
 import ./people { invited }
@@ -115,4 +117,13 @@ pub fn Depot.claim_job(self, trailer_id: Str, title: Str) {
 pub fn Depot.service(self, trailer_id: Str, title: Str, done: Int) {
   @claim_job(trailer_id, title)
   @mick.send(Server.workshop.sign_off(@card(trailer_id, title), hour(done), ""))
+}
+
+// Has Dee report a defect, and returns its id.
+pub fn Depot.report(self, trailer_id: Str, fault: Str, severity: Severity) -> Text {
+  @dee.send(Server.defects.report(trailer_id, fault, severity))
+}
+
+pub fn Depot.defects(self, trailer_id: Str) -> List<ShownDefect> {
+  @mick.send(Server.defects.of_trailer(trailer_id))
 }

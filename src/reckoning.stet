@@ -4,7 +4,7 @@
 import ../share/journey { Journey }
 import ../share/schedule { Wear }
 import ./distance { Leg }
-import ./state { Job, Service, State, Trip }
+import ./state { Defect, Job, Service, State, Trip }
 
 // ## Distance
 
@@ -114,6 +114,12 @@ pub spec fn are_figures_of(db: State, job_id: Str, last_done: Moment, wear: Wear
     and last_done == count_from(db, job_id, job).0
     and wear.every_km == job.schedule.every_km
     and wear.run_km == km_run(db, job_id, job)
+}
+
+// ## Defects
+
+pub spec fn is_open_on(defect: Defect, trailer_id: Str) -> Bool {
+  defect.report.trailer_id == trailer_id
 }
 
 // ## Forecasts

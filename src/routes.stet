@@ -4,6 +4,7 @@ import server/http
 import ./account
 import ./account_mail
 import ./board
+import ./defects
 import ./history
 import ./jobs
 import ./journeys
@@ -29,6 +30,7 @@ pub fn config() -> http.Config {
 pub fn add(edit router: backend.Router) {
   account.add_routes(edit router)
   board.add_routes(edit router)
+  defects.add_routes(edit router)
   history.add_routes(edit router)
   jobs.add_routes(edit router)
   journeys.add_routes(edit router)

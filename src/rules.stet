@@ -5,7 +5,7 @@ import server/saved_state { Tx }
 import ../share/journey { Journey, clock_slack, longest_trip, oldest_unconfirmed }
 import ./reckoning
 import ./roles { Role }
-import ./state { Service, Stamp, State, Trip }
+import ./state { Defect, Service, Stamp, State, Trip }
 
 fn is_manager(tx: Tx) -> Bool { tx.role >= Role.manager.rank() }
 fn is_in_workshop(tx: Tx) -> Bool { tx.role >= Role.mechanic.rank() }
@@ -290,6 +290,31 @@ fn clash(one: Journey, other: Journey) -> Bool {
   one.departure < other.arrival
     and other.departure < one.arrival
     and one.trailer_ids.any(id => other.trailer_ids.has(id))
+}
+
+// ## Defects
+
+pub fn new_defects_are_just_reports(before: State, after: State, tx: Tx) -> Bool {
+  after.defects.all_changes(before.defects, (_, old_defect, new_defect) => {
+    if old_defect is not none { return true }
+    report = new_defect?.report else return true
+    new_defect == Defect { report, severity: report.severity }
+      and is_stamped(report.stamp, tx)
+      and after.trailers.has(report.trailer_id)
+      and not is_retired(after, report.trailer_id)
+  })
+}
+
+pub fn defects_keep_their_record(before: State, after: State) -> Bool {
+  after.defects.all_changes(before.defects, (_, old_defect, _) => old_defect is none)
+}
+
+pub fn defects_leave_distances_alone(before: State, after: State) -> Bool {
+  after.defects.all_changes(before.defects, (_, _, _) => false)
+    or (after.trailers.all_changes(before.trailers, (_, _, _) => false)
+      and after.trips.all_changes(before.trips, (_, _, _) => false)
+      and after.services.all_changes(before.services, (_, _, _) => false)
+      and after.jobs.all_changes(before.jobs, (_, was, job) => was?.schedule == job?.schedule))
 }
 
 // ## Retired trailers

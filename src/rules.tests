@@ -2,10 +2,11 @@
 // rule were weakened or removed.
 import server/members
 import server/saved_state
+import ../share/defect { Severity }
 import ../share/schedule { Schedule }
 import ../share/trailer_details { TrailerDetails }
 import ./depot { hour, run }
-import ./state { Correction, Job, Plan, Service, Stamp, Trailer, Trip, database }
+import ./state { Correction, Defect, Job, Plan, Report, Service, Stamp, Trailer, Trip, database }
 
 table Person | role: Role {
   dee        | :driver
@@ -46,6 +47,10 @@ fn service(mechanic: Person, job_id: Str, done: Int = 0) -> Service {
     note: "",
     signed: by(mechanic),
   }
+}
+
+fn defect(severity: Severity, trailer_id: Str = "t1") -> Defect {
+  Defect { report: Report { trailer_id, fault: "Air leak", severity, stamp: by(:dee) }, severity }
 }
 
 fn sample_state() -> State {
@@ -391,4 +396,59 @@ test "a trailer isn't retired while it's booked or has a claimed job" {
   expect may_retire_spare(job("Brakes"), none)
   expect not may_retire_spare(job("Brakes"), plan(:dan, 10, 20, "spare"))
   expect not may_retire_spare(brakes_claimed_by(:mick), none)
+}
+
+test "a defect begins as a report by the user, now, on a trailer that's in service" {
+  fresh = defect(:unsafe)
+  expect who_may(db => db.defects.put("new", fresh)) == [:dee]
+  forged = each(
+    defect(:unsafe, "retired"),
+    defect(:unsafe, "missing"),
+    Defect { ..fresh, severity: :safe },
+    Defect {
+      ..fresh,
+      report: Report { ..fresh.report, stamp: Stamp { by_id: "dee", at: hour(-1) } },
+    },
+  )
+  expect who_may(db => db.defects.put("new", forged)).is_empty()
+}
+
+// Returns everyone whom the rules would let change a defect to what `changed` gives for them.
+fn who_may_change(was: Defect, changed: fn(Person) -> Defect?) -> List<Person> {
+  var before = sample_state()
+  before.defects.put("leak", was)
+  Person.all.filter(person => is_allowed_from(before, person, db => {
+    if changed(person) is some(now) {
+      db.defects.put("leak", now)
+    } else {
+      db.defects.remove("leak")
+    }
+  }))
+}
+
+test "a report is never reworded or erased" {
+  was = defect(:unsafe)
+  forged = each<Defect?>(
+    none,
+    defect(:safe),
+    defect(:unsafe, "spare"),
+    Defect { ..was, severity: :safe },
+    Defect { ..was, report: Report { ..was.report, fault: "Nothing" } },
+    Defect { ..was, report: Report { ..was.report, stamp: by(:boss) } },
+  )
+  expect who_may_change(was, _ => forged).is_empty()
+}
+
+test "a change to a defect changes nothing that a distance comes from" {
+  reported = Defect { report: Report { ..defect(:safe).report, stamp: by(:boss) }, severity: :safe }
+  (table_number, also_reports) = (each(0..4), each(true, false))
+  expect also_reports != is_allowed(:boss, db => {
+    if also_reports { db.defects.put("new", reported) }
+    match table_number {
+      0 => db.trailers.put("t1", trailer("T9"))
+      1 => db.trips.put("dee's", Trip { ..trip(:dee, -20, -10), struck_out: by(:boss) })
+      2 => db.services.put("mo's", Service { ..service(:mo, "free", -5), struck_out: by(:boss) })
+      else => db.jobs.put("free", job("Grease", 9_000))
+    }
+  })
 }

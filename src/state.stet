@@ -4,6 +4,7 @@ import unicode
 import server/members
 import server/saved_state
 import server/store
+import ../share/defect { Fault, Severity }
 import ../share/journey { Journey }
 import ../share/schedule { JobTitle, Schedule, ServiceNote }
 import ../share/trailer_details { TrailerDetails }
@@ -108,6 +109,17 @@ pub ServiceIndexes is store.Indexes<Text, Service> {
 
 pub data Plan { journey: Journey } where journey.departure < journey.arrival
 
+pub data Report { trailer_id: Text, fault: Fault, severity: Severity, stamp: Stamp }
+
+// `severity` is as it stands now, and the report keeps what was chosen then.
+pub data Defect { report: Report, severity: Severity }
+
+pub data DefectIndexes { open: store.Index<Text> }
+
+pub DefectIndexes is store.Indexes<Text, Defect> {
+  fn add_keys(edit self, _id: Text, defect: Defect) { @open.add(defect.report.trailer_id) }
+}
+
 // Everyone who can sign in may see all of these rows. Each table is keyed by id.
 pub type State {
   pub names: store.Table<Text, UserName> = store.Table(),
@@ -115,6 +127,7 @@ pub type State {
   pub trips: store.Table<Text, Trip, store.InMemory, TripIndexes> = store.Table(),
   pub jobs: store.Table<Text, Job, store.InMemory, JobIndexes> = store.Table(),
   pub services: store.Table<Text, Service, store.InMemory, ServiceIndexes> = store.Table(),
+  pub defects: store.Table<Text, Defect, store.InMemory, DefectIndexes> = store.Table(),
 
   // A plan goes once it's logged or cancelled, so there are few enough for a call to read them all.
   pub plans: store.Table<Text, Plan> = store.Table(),
@@ -140,7 +153,7 @@ pub State is saved_state.Stored {
 
   fn rules(before: State, after: State, edit tx: saved_state.Tx) {
     // A new table won't compile until it's listed here, as a reminder to give it rules.
-    State { names: _, trailers: _, trips: _, jobs: _, services: _, plans: _ } = after
+    State { names: _, trailers: _, trips: _, jobs: _, services: _, defects: _, plans: _ } = after
 
     kept_names = tx.keeps_rule(
       "only a manager changes a name",
@@ -259,6 +272,24 @@ pub State is saved_state.Stored {
       rules.drivers_change_only_own_plans(before, after, tx),
     )
     proved require kept_own_plans
+
+    kept_reports = tx.keeps_rule(
+      "a defect begins as a report by the user, now, on a trailer that's in service",
+      rules.new_defects_are_just_reports(before, after, tx),
+    )
+    proved require kept_reports
+
+    kept_defect_records = tx.keeps_rule(
+      "a defect's record is never reworded or erased",
+      rules.defects_keep_their_record(before, after),
+    )
+    proved require kept_defect_records
+
+    kept_distances = tx.keeps_rule(
+      "a change to a defect changes nothing that a distance comes from",
+      rules.defects_leave_distances_alone(before, after),
+    )
+    proved require kept_distances
 
     // `invariants` tests the rows that a change edits. These say what follows for all of them.
     if not tx.skips_proof {

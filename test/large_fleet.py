@@ -143,6 +143,7 @@ def check(client):
     assert client.timed("outlooks/doubtful", departure=proposal["departure"], trailer_ids=fleet) == []
     client.timed("trailers/one", id=fleet[0])
     client.timed("jobs/of_trailer", trailer_id=fleet[0])
+    client.timed("defects/of_trailer", trailer_id=fleet[0])
     client.timed("trip_log/one", id=trip_ids[0])
     for export in ["journeys/trailer_choices", "journeys/recent_routes", "services/recent", "people/list"]:
         client.timed(export)

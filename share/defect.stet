@@ -1,0 +1,9 @@
+// What people say about a defect. A form shows the message that follows each `where`.
+
+pub type Fault = Text
+  where not it.is_blank() and it.char_count() <= 200, "Say what's wrong, in up to 200 characters."
+
+pub table Severity | label: Str {
+  safe             | "Safe to run"
+  unsafe           | "Unsafe"
+}
