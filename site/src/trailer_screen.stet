@@ -2,10 +2,13 @@
 import extra/data_table { Query }
 import widgets/dialog
 import ../../src/account
+import ../../src/defects
 import ../../src/history
 import ../../src/jobs
+import ../../src/journeys { TrailerTag }
 import ../../src/trailers { ShownTrailer }
 import ./shell { Shell }
+import ./trailer_defects { TrailerDefects }
 import ./trailer_forms { EditTrailerDialog }
 import ./trailer_history { TrailerHistory }
 import ./trailer_jobs { TrailerJobs }
@@ -18,6 +21,7 @@ view TrailerScreen(
 ) at "/trailers/{id}" in Shell {
   live me = await Server.account.me()
   live trailer = await Server.trailers.one(id)
+  live its_defects = await Server.defects.of_trailer(id)
   live its_jobs = await Server.jobs.of_trailer(id)
   live past = await Server.history.of_trailer(id, Query { page: @page, page_size: @page_size })
   live details = @trailer.details
@@ -39,6 +43,7 @@ view TrailerScreen(
   if @trailer.retired_at is some(retired_at) {
     <p class="alert">"This trailer was retired on {when(retired_at)}."</p>
   }
+  <TrailerDefects trailer={TrailerTag { id, number: @details.number }} shown={@its_defects} is_retired={@trailer.retired_at is not none}/>
   <TrailerJobs trailer_id={id} shown={@its_jobs} may_manage={@me.may_manage}/>
   <TrailerHistory found={@past} on.query={(@page, @page_size) = (value.page, value.page_size)}/>
 }

@@ -2,8 +2,10 @@
 import calls
 import widgets/dialog
 import ../../share/journey { Journey }
+import ../../src/journeys { TrailerTag }
 import ../../src/trip_log { ShownTrip }
 import ../../src/trips
+import ./defect_forms { ReportButton }
 import ./road_train { JourneyFacts, RoadTrain }
 import ./shell { Shell }
 import ./wording { in_full, km, when }
@@ -27,7 +29,20 @@ view TripScreen(id: Text) at "/trips/{id}" in Shell {
   }
   <RoadTrain trailers={@trip.shown.trailers}/>
   <JourneyFacts shown={@trip.shown}/>
+  <ReportButtons trailers={@trip.shown.trailers}/>
   <Changes trip={@trip}/>
+}
+
+view ReportButtons(trailers: [TrailerTag]) {
+  live choices = Server.journeys.trailer_choices()
+
+  fleet = @choices else return
+
+  <div class="row">
+    for trailer in trailers if fleet.any(it => it.id == trailer.id and not it.is_retired) {
+      <ReportButton trailer={trailer} label="Report a defect on {trailer.number}"/>
+    }
+  </div>
 }
 
 view StrikeOutButton(id: Text, run: Journey) {

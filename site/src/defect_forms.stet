@@ -1,0 +1,53 @@
+// Reporting a defect.
+import icons { Icon }
+import widgets/dialog { AlertDialog }
+import widgets/toasts
+import ../../share/defect { Severity }
+import ../../src/defects
+import ../../src/journeys { TrailerTag }
+import ./defect_views { DefectLine }
+
+pub view ReportButton(trailer: TrailerTag, label: Str) {
+  var is_reporting = false
+
+  <button on.click={@is_reporting = true}><Icon name={icons.triangle_alert}/>{label}</button>
+  if @is_reporting { <ReportDialog trailer={trailer} on.close={@is_reporting = false}/> }
+}
+
+view ReportDialog(trailer: TrailerTag, on.close) {
+  live known = Server.defects.of_trailer(trailer.id)
+
+  <AlertDialog aria-label="New defect" on.close={on.close()}>
+    <form
+      key={trailer.id}
+      on.submit={
+        _ = await Server.defects.report(trailer.id, form)
+        toasts.show("The defect on {trailer.number} is reported.", kind: :success)
+        on.close()
+      }
+    >
+      <h2>"Report a defect on {trailer.number}"</h2>
+      if @known is some(open) and not open.is_empty() {
+        <div class="known">
+          <b>"Already reported"</b>
+          for defect in open { <DefectLine fault={defect.fault} severity={defect.severity}/> }
+        </div>
+      }
+      <label>"What's wrong?" <textarea name="fault" required autofocus></textarea></label>
+      <fieldset name="severity">
+        <legend>"Can it still run?"</legend>
+        <div class="ticks">
+          for severity in Severity.all {
+            <label class="tick">
+              <input type="radio" name="severity" value={severity.name} required/>{severity.label}
+            </label>
+          }
+        </div>
+      </fieldset>
+      <footer>
+        <button type="button" on.click={on.close()}>"Cancel"</button>
+        <button class="primary">"Report it"</button>
+      </footer>
+    </form>
+  </AlertDialog>
+}

@@ -1,0 +1,6 @@
+.defect { display: flex; flex-direction: column; gap: .55rem; padding: .85rem 1rem; margin: 0 }
+.heading { display: flex; align-items: baseline; gap: .5rem }
+.heading h3 { flex: 1; margin: 0; font-size: 1em; overflow-wrap: anywhere }
+.badge { flex: none }
+.reported { margin: 0; color: var(--muted-foreground); font-size: .9em }
+.defect-line { display: flex; align-items: baseline; gap: .5rem; margin: 0; overflow-wrap: anywhere }
