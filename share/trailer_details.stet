@@ -27,6 +27,7 @@ pub data TrailerDetails {
 }
 
 pub table Condition | label: Str {
+  off_the_road      | "Off the road"
   due               | "Job due"
   soon              | "Coming up"
   fine              | "Up to date"

@@ -25,6 +25,12 @@ pub fn open_on(db: State, trailer_id: Str) -> List<(Text, Defect)> {
   db.defects.all_with_key(it => it.open, trailer_id).to_list()
 }
 
+pub fn is_off_the_road(db: State, trailer_id: Str) -> Bool {
+  claim result == reckoning.is_off_the_road(db, trailer_id)
+
+  open_on(db, trailer_id).any(((_, defect)) => defect.severity is :unsafe)
+}
+
 pub data ShownDefect {
   key id: Text,
   trailer: TrailerTag,

@@ -6,6 +6,7 @@ import server/backend { User }
 import ../share/journey { Journey, Place, TripKm, longest_trip }
 import ../share/trailer_details { Kind }
 import ./account
+import ./defects
 import ./state { State, Trailer }
 
 // Refuses a journey whose times make no sense, or whose trailers weren't there to be pulled.
@@ -58,7 +59,7 @@ pub fn tag(db: State, trailer_id: Str) -> TrailerTag {
 
 // ## What a form offers
 
-pub data TrailerChoice { key id: Text, number: Text, kind: Kind, is_retired: Bool }
+pub data TrailerChoice { key id: Text, number: Text, kind: Kind, is_retired: Bool, is_off_the_road: Bool }
 pub data Route { origin: Place, destination: Place, km: TripKm }
 
 export query trailer_choices(_user: User, db: State) -> List<TrailerChoice> {
@@ -69,6 +70,7 @@ export query trailer_choices(_user: User, db: State) -> List<TrailerChoice> {
       number: details.number,
       kind: details.kind,
       is_retired: retired_at is not none,
+      is_off_the_road: defects.is_off_the_road(db, row.key()),
     }
   })
 

@@ -122,6 +122,15 @@ pub spec fn is_open_on(defect: Defect, trailer_id: Str) -> Bool {
   defect.report.trailer_id == trailer_id
 }
 
+pub spec fn keeps_off_the_road(defect: Defect, trailer_id: Str) -> Bool {
+  is_open_on(defect, trailer_id) and defect.severity == :unsafe
+}
+
+pub spec fn is_off_the_road(db: State, trailer_id: Str) -> Bool {
+  opaque
+  any id: Text { db.defects.row(id) is some(defect) and keeps_off_the_road(defect, trailer_id) }
+}
+
 // ## Forecasts
 
 // `plan_id` is the plan that a forecast is for, or that it would replace.

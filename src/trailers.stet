@@ -7,6 +7,7 @@ import server/backend { Tx, User }
 import ../share/schedule { Urgency }
 import ../share/trailer_details { Condition, Kind, TrailerDetails }
 import ./access
+import ./defects
 import ./distance
 import ./jobs
 import ./logbook
@@ -22,6 +23,7 @@ pub data ListedTrailer {
   description: Text,
   total_km: Int,
   condition: Condition,
+  is_off_the_road: Bool,  // A retired trailer's condition doesn't say this.
   next_job: Text,
   km_to_next_job: Int?,
 }
@@ -31,7 +33,10 @@ pub ListedTrailer is fields.Fields
 spec fn is_right(shown: ListedTrailer, db: State) -> Bool {
   opaque
   shown.total_km == reckoning.odometer(db, shown.id)
-    and if db.trailers.row(shown.id)?.retired_at is none { shows_nearest_job(shown, db) }
+    and shown.is_off_the_road == reckoning.is_off_the_road(db, shown.id)
+    and if db.trailers.row(shown.id)?.retired_at is none {
+      shows_nearest_job(shown, db) and (shown.condition == :off_the_road) == shown.is_off_the_road
+    }
 }
 
 // No job has less distance left than the figure that's shown, and that's one job's own figure.
@@ -66,6 +71,7 @@ fn listed(db: State, id: Str, trailer: Trailer) -> ListedTrailer {
   claim if db.trailers.row(id) == trailer { result.id == id and is_right(result, db) }
 
   is_retired = trailer.retired_at is not none
+  is_off_the_road = defects.is_off_the_road(db, id)
   statuses = upkeep.jobs_of(db, id)
   urgencies = statuses.map(status => status.wear.urgency())
   next = if is_retired { none } else { statuses.first() }
@@ -75,18 +81,20 @@ fn listed(db: State, id: Str, trailer: Trailer) -> ListedTrailer {
     kind: trailer.details.kind,
     description: trailer.details.description,
     total_km: total_km(db, id, trailer),
-    condition: condition(is_retired, urgencies.min_by(urgency => Int(urgency))),
+    condition: condition(is_retired, is_off_the_road, urgencies.min_by(urgency => Int(urgency))),
+    is_off_the_road,
     next_job: next?.job.schedule.title else "",
     km_to_next_job: next?.wear.km_left(),
   }
 }
 
-table condition(is_retired: Bool, worst: Urgency?) -> Condition {
-  true  | _           => :retired
-  false | none        => :no_jobs
-  false | some(:due)  => :due
-  false | some(:soon) => :soon
-  false | some(:fine) => :fine
+table condition(is_retired: Bool, is_off_the_road: Bool, worst: Urgency?) -> Condition {
+  true  | _     | _           => :retired
+  false | true  | _           => :off_the_road
+  false | false | none        => :no_jobs
+  false | false | some(:due)  => :due
+  false | false | some(:soon) => :soon
+  false | false | some(:fine) => :fine
 }
 
 fn total_km(db: State, id: Str, trailer: Trailer) -> Int {
@@ -95,17 +103,24 @@ fn total_km(db: State, id: Str, trailer: Trailer) -> Int {
   trailer.details.starting_km + distance.total_km(logbook.legs_of(db, id))
 }
 
-pub data ShownTrailer { details: TrailerDetails, total_km: Int, retired_at: Moment? }
+pub data ShownTrailer {
+  details: TrailerDetails,
+  total_km: Int,
+  retired_at: Moment?,
+  is_off_the_road: Bool,
+}
 
 export query one(_user: User, db: State, id: Text) -> ShownTrailer {
   claim succeeds == (db.trailers.row(id) is not none)
   claim if succeeds { result.total_km == reckoning.odometer(db, id) }
+  claim if succeeds { result.is_off_the_road == reckoning.is_off_the_road(db, id) }
 
   trailer = access.trailer(db, id)
   ShownTrailer {
     details: trailer.details,
     total_km: total_km(db, id, trailer),
     retired_at: trailer.retired_at,
+    is_off_the_road: defects.is_off_the_road(db, id),
   }
 }
 

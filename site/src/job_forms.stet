@@ -5,6 +5,7 @@ import ../../share/schedule { Schedule }
 import ../../src/jobs { ShownJob }
 import ../../src/journeys
 import ./layout { Field }
+import ./tick_label { TickLabel, warning }
 
 pub view NewJobDialog(trailer_id: Text, on.close) {
   var draft = Draft<Schedule>.blank()
@@ -47,9 +48,10 @@ view OtherTrailers(trailer_id: Str) {
               type="checkbox"
               name="trailer_ids"
               aria-label={trailer.number}
+              aria-description={warning(trailer)}
               value={trailer.id}
             />
-            <span><b>{trailer.number}</b><small>{trailer.kind.label}</small></span>
+            <TickLabel trailer={trailer}/>
           </label>
         }
       </div>

@@ -5,6 +5,7 @@ import ../../src/account
 import ../../src/journeys { Route, ShownJourney, TrailerChoice }
 import ../../src/people
 import ./layout { Field }
+import ./tick_label { TickLabel, warning }
 
 // `saved` is the trip or the plan that the form began from.
 pub view JourneyFields(edit draft: Draft<Journey>, saved: read ShownJourney? = none) {
@@ -106,9 +107,10 @@ view Tick(trailer: TrailerChoice, edit draft: Draft<Journey>) {
     <input
       type="checkbox"
       aria-label={trailer.number}
+      aria-description={warning(trailer)}
       value={trailer.id}
       checked={edit @draft.trailer_ids}
     />
-    <span><b>{trailer.number}</b><small>{trailer.kind.label}</small></span>
+    <TickLabel trailer={trailer}/>
   </label>
 }

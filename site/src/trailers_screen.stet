@@ -46,15 +46,20 @@ view TrailerCell(trailer: ListedTrailer, field: Str) {
       <Plate number={trailer.number}/>
     </a>
     "kind" => <span>"{trailer.kind.label} " <span class="muted">{trailer.description}</span></span>
-    "condition" => <span class="status {tone(trailer.condition)}">{trailer.condition.label}</span>
+    "condition" => {
+      <Status condition={trailer.condition}/>
+      if trailer.condition is :retired and trailer.is_off_the_road { " " <Status condition={:off_the_road}/> }
+    }
     "next_job" => "{trailer.next_job}"
     "km_to_next_job" => if trailer.km_to_next_job is some(left) { "{km_to_go(left)}" }
     else => "{km(trailer.total_km)}"
   }
 }
 
+view Status(condition: Condition) { <span class="status {tone(condition)}">{condition.label}</span> }
+
 table tone(condition: Condition) -> Literal {
-  :due  => "danger"
+  :off_the_road or :due  => "danger"
   :soon => "warning"
   :fine => "success"
   else  => "muted"
