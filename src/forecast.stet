@@ -1,4 +1,5 @@
 // What a planned trip would do to each trailer's jobs. Nothing here reads the store.
+import ../share/defect { Severity }
 import ../share/journey { Journey, TripKm }
 import ../share/schedule { Wear }
 import ../share/trailer_details { Kind }
@@ -9,7 +10,15 @@ import ./journeys { TrailerTag }
 pub data Proposal { km: TripKm, departure: Moment, arrival: Moment, trailer_ids: List<Text> }
 
 pub data JobWear { id: Text, title: Text, wear: Wear, is_claimed: Bool }
-pub data Candidate { trailer: TrailerTag, kind: Kind, is_retired: Bool, jobs: List<JobWear> }
+pub data OpenDefect { key id: Text, fault: Text, severity: Severity }
+
+pub data Candidate {
+  trailer: TrailerTag,
+  kind: Kind,
+  is_retired: Bool,
+  jobs: List<JobWear>,
+  defects: List<OpenDefect> = [],
+}
 
 // `after_km` is how far into the trip the job falls due, or 0 if it's due before the trip leaves.
 pub data FallingDue { key job_id: Text, title: Text, after_km: Int }
@@ -20,6 +29,8 @@ pub data Outlook {
   trailer: TrailerTag,
   kind: Kind,
   obstacle: Obstacle?,
+  is_off_the_road: Bool,  // This isn't an Obstacle, since it's shown as well as one.
+  defects: List<OpenDefect>,
   planned_km: Int,  // This is the distance of its earlier planned trips.
   falling_due: List<FallingDue>,
   km_left_on_arrival: Int?,  // This is negative if a job is overdue, and none if it has no jobs.
@@ -60,6 +71,7 @@ fn is_spare(candidate: Candidate, plans: [Journey], trip: Proposal) -> Bool {
   }
 
   not trip.trailer_ids.has(candidate.trailer.id)
+    and not is_off_the_road(candidate)
     and obstacle(candidate, plans, trip) is none
     and candidate.jobs.all(
       job => km_left_at(trip.departure, job, candidate.trailer.id, plans) > trip.km
@@ -112,10 +124,16 @@ fn outlook(candidate: Candidate, plans: [Journey], trip: Proposal) -> Outlook {
     trailer: candidate.trailer,
     kind: candidate.kind,
     obstacle: obstacle(candidate, plans, trip),
+    is_off_the_road: is_off_the_road(candidate),
+    defects: candidate.defects,
     planned_km: km_planned_before(trip.departure, id, plans),
     falling_due: ahead.filter(due => due.after_km <= trip.km),
     km_left_on_arrival: kms_left.min().map(left => left - trip.km),
   }
+}
+
+fn is_off_the_road(candidate: Candidate) -> Bool {
+  candidate.defects.any(defect => defect.severity is :unsafe)
 }
 
 fn obstacle(candidate: Candidate, plans: [Journey], trip: Proposal) -> Obstacle? {
@@ -175,6 +193,7 @@ pub spec fn can_stand_in(candidate: Candidate, plans: [Journey], trip: Proposal)
   not candidate.is_retired
     and not trip.trailer_ids.has(id)
     and is_unbooked(id, plans, trip)
+    and (every defect in candidate.defects { defect.severity == :safe })
     and every job in candidate.jobs {
       not job.is_claimed and run_on_arrival(job, id, plans, trip) < job.wear.every_km
     }
@@ -190,6 +209,8 @@ pub spec fn is_outlook_of(
   opaque
   id = candidate.trailer.id
   shown.trailer.id == id
+    and identical(shown.defects, candidate.defects)
+    and shown.is_off_the_road == (any defect in candidate.defects { defect.severity == :unsafe })
     and shown.planned_km == km_before(trip, id, plans)
     and (every job in candidate.jobs {
       left = left_on_arrival(job, id, plans, trip)

@@ -4,14 +4,15 @@ import server/backend { Now, User }
 import ../share/journey { Journey }
 import ./access
 import ./access { Actor }
+import ./defects
 import ./forecast
-import ./forecast { Candidate, Forecast, JobWear, Outlook, Proposal }
+import ./forecast { Candidate, Forecast, JobWear, OpenDefect, Outlook, Proposal }
 import ./journeys
 import ./journeys { ShownJourney }
 import ./marks
 import ./marks { Lookalike }
 import ./reckoning
-import ./state { Plan, State }
+import ./state { Defect, Plan, State }
 import ./upkeep
 import ./upkeep { JobStatus }
 
@@ -264,7 +265,15 @@ fn candidate(db: State, id: Str) -> Candidate {
     kind: trailer.details.kind,
     is_retired: trailer.retired_at is not none,
     jobs: upkeep.jobs_of(db, id).map(job_wear),
+    defects: open_defects(db, id),
   }
+}
+
+fn open_defects(db: State, trailer_id: Str) -> List<OpenDefect> {
+  claim are_open_defects(result, db, trailer_id)
+
+  defects.open_on(db, trailer_id)
+    .map(((id, defect)) => OpenDefect { id, fault: defect.report.fault, severity: defect.severity })
 }
 
 pub fn job_wear(status: JobStatus) -> JobWear {
@@ -312,7 +321,7 @@ spec fn covers_the_fleet(shown: Forecast, db: State, plan_id: Str?, trip: Propos
 // All that it shows is true.
 pub spec fn is_right(shown: Forecast, db: State, plan_id: Str?, trip: Proposal) -> Bool {
   (every it in shown.train + shown.spares + shown.ruled_out {
-    has_right_figures(it, db, plan_id, trip)
+    has_right_figures(it, db, plan_id, trip) and has_its_defects(it, db)
   })
     and (every it in shown.train { trip.trailer_ids.has(it.trailer.id) })
     and every it in shown.spares { is_spare(db, it.trailer.id, plan_id, trip) }
@@ -364,11 +373,58 @@ pub spec fn has_right_figures(shown: Outlook, db: State, plan_id: Str?, trip: Pr
     }
 }
 
+spec fn has_its_defects(shown: Outlook, db: State) -> Bool {
+  opaque
+  are_open_defects(shown.defects, db, shown.trailer.id)
+    and shown.is_off_the_road == reckoning.is_off_the_road(db, shown.trailer.id)
+}
+
+// They're just the trailer's open defects, each as it stands.
+spec fn are_open_defects(shown: [OpenDefect], db: State, trailer_id: Str) -> Bool {
+  opaque
+  (every it in shown {
+    db.defects.row(it.id) is some(defect)
+      and reckoning.is_open_on(defect, trailer_id)
+      and it.fault == defect.report.fault
+      and it.severity == defect.severity
+  })
+    and every id: Text {
+      if db.defects.row(id) is some(defect) and reckoning.is_open_on(defect, trailer_id) {
+        any it in shown { it.id == id }
+      }
+    }
+}
+
+// Whatever else a forecast says, it offers no trailer that has an open unsafe defect, and a plan
+// that has that trailer says so, in the reporter's words.
+pub proof fn no_plan_hides_an_unsafe_defect(
+  db: State,
+  plan_id: Text,
+  shown: Forecast,
+  id: Text,
+  defect: Defect,
+) {
+  spec trailer_id = defect.report.trailer_id
+
+  require is_forecast_of(plan_id, shown, db), db.trailers.row(trailer_id) is not none
+  require db.defects.row(id) == defect, reckoning.keeps_off_the_road(defect, trailer_id)
+
+  claim every it in shown.spares { it.trailer.id != trailer_id }
+  claim if db.plans.row(plan_id) is some(plan) and plan.journey.trailer_ids.has(trailer_id) {
+    any it in shown.train {
+      it.trailer.id == trailer_id
+        and it.is_off_the_road
+        and any named in it.defects { named.fault == defect.report.fault }
+    }
+  }
+}
+
 pub spec fn is_spare(db: State, trailer_id: Text, plan_id: Str?, trip: Proposal) -> Bool {
   opaque
   db.trailers.row(trailer_id) is some(trailer)
     and trailer.retired_at is none
     and not trip.trailer_ids.has(trailer_id)
+    and not reckoning.is_off_the_road(db, trailer_id)
     and forecast.is_unbooked(trailer_id, reckoning.other_plans(db, plan_id), trip)
     and every id: Text {
       if db.jobs.row(id) is some(job) and job.trailer_id == trailer_id {

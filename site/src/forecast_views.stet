@@ -1,5 +1,6 @@
 // A forecast: where each trailer's jobs would fall due, and which spares would make the journey.
 import ../../src/forecast { FallingDue, Forecast, Obstacle, Outlook }
+import ./defect_views { DefectLine }
 import ./plates { PlateLink }
 import ./wording { km }
 
@@ -12,6 +13,7 @@ pub view OutlookCard(outlook: Outlook, trip_km: Int, children: view()) {
       <Verdict outlook={outlook}/>
       children()
     </div>
+    <Defects outlook={outlook}/>
     if not outlook.falling_due.is_empty() {
       <RouteStrip falling_due={outlook.falling_due} trip_km={trip_km}/>
       <ul class="falling-due">
@@ -19,7 +21,7 @@ pub view OutlookCard(outlook: Outlook, trip_km: Int, children: view()) {
           <li><b>{due.title}</b>" {timing(due)}"</li>
         }
       </ul>
-    } else {
+    } else if not outlook.is_off_the_road {
       <p class="muted">{margin(outlook)}</p>
     }
     if outlook.planned_km > 0 {
@@ -29,12 +31,19 @@ pub view OutlookCard(outlook: Outlook, trip_km: Int, children: view()) {
   </li>
 }
 
+view Defects(outlook: Outlook) {
+  for defect in outlook.defects.sorted_by(it => it.severity is :safe) {
+    <DefectLine fault={defect.fault} severity={defect.severity}/>
+  }
+}
+
 view Verdict(outlook: Outlook) {
+  if outlook.is_off_the_road { <span class="badge danger">"Off the road"</span> }
   if not outlook.falling_due.is_empty() {
     <span class="badge danger">
       {outlook.falling_due.size.with_noun("job falls due", "jobs fall due")}
     </span>
-  } else if outlook.km_left_on_arrival is not none {
+  } else if outlook.km_left_on_arrival is not none and not outlook.is_off_the_road {
     <span class="badge success">"Makes the distance"</span>
   }
 }
@@ -60,7 +69,7 @@ pub view Spares(forecast: Forecast) {
   }
   <ul class="list spares">
     for spare in freshest_first(forecast.spares) key spare.trailer.id {
-      <TrailerLine outlook={spare} remark={margin(spare)}/>
+      <TrailerLine outlook={spare} remark={margin(spare)}><Defects outlook={spare}/></TrailerLine>
     }
   </ul>
   if not forecast.ruled_out.is_empty() {
@@ -75,9 +84,9 @@ pub view Spares(forecast: Forecast) {
   }
 }
 
-view TrailerLine(outlook: Outlook, remark: Str) {
+view TrailerLine(outlook: Outlook, remark: Str, children: view()) {
   <li>
-    <PlateLink trailer={outlook.trailer}/><div>{outlook.kind.label}<small>{remark}</small></div>
+    <PlateLink trailer={outlook.trailer}/><div>{outlook.kind.label}<small>{remark}</small>children()</div>
   </li>
 }
 
@@ -96,6 +105,11 @@ fn margin(outlook: Outlook) -> Text {
 }
 
 fn objection(outlook: Outlook) -> Text {
+  if outlook.is_off_the_road {
+    faults = outlook.defects.filter(it => it.severity is :unsafe).map(it => "“{it.fault.trim()}”")
+    return "It's off the road for {faults.join(" and ")}."
+  }
+
   if outlook.obstacle is some(obstacle) { return describe(obstacle) }
   outlook.falling_due.map(due => "{due.title} {timing(due)}.").join(" ")
 }

@@ -9,7 +9,7 @@ import ../../src/outlooks { ShownPlan }
 import ../../src/plans
 import ./forecast_views { OutlookCard, Spares, freshest_first }
 import ./mark_views { DoubtfulPlans, Lookalikes }
-import ./plan_tile { PlannedTrain }
+import ./plan_tile { PlannedTrain, has_trailer_off_the_road }
 import ./road_train { JourneyFacts }
 import ./shell { Shell }
 
@@ -21,6 +21,11 @@ view PlanScreen(id: Text) at "/plans/{id}" in Shell {
     <hgroup><h1>{@plan.shown.journey.route()}</h1><p>"Planned trip"</p></hgroup>
     if @plan.may_change { <PlanButtons plan={@plan}/> }
   </header>
+  if has_trailer_off_the_road(@plan) {
+    <p class="alert danger">
+      <span><b>"Trailer off the road"</b>". It has to be swapped or repaired before this trip."</span>
+    </p>
+  }
   <Lookalikes trips={@plan.lookalikes}/>
   if @plan.stage is :awaiting_log and @plan.lookalikes.is_empty() {
     <p class="alert warning">

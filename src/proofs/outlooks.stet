@@ -13,6 +13,7 @@ spec fn is_saved(given: Candidate, db: State) -> Bool {
   opaque
   db.trailers.row(given.trailer.id) is some(trailer)
     and given.is_retired == (trailer.retired_at is not none)
+    and are_open_defects(given.defects, db, given.trailer.id)
     and (every job in given.jobs { is_saved_job(job, given.trailer.id, db) })
     and every id: Text {
       if db.jobs.row(id)?.trailer_id == given.trailer.id {
@@ -68,7 +69,7 @@ proof fn outlooks_agree(
 ) {
   require is_saved(given, db), is_permutation(plans, reckoning.other_plans(db, plan_id))
   require forecast.is_outlook_of(shown, given, plans, trip)
-  claim has_right_figures(shown, db, plan_id, trip)
+  claim has_right_figures(shown, db, plan_id, trip) and has_its_defects(shown, db)
 
   prove every it in given.jobs {
     db.jobs.row(it.id) is some(job)
@@ -101,7 +102,9 @@ proof fn forecasts_agree(
 
   prove every one in shown.train + shown.spares + shown.ruled_out {
     every it in fleet {
-      if forecast.is_outlook_of(one, it, plans, trip) { has_right_figures(one, db, plan_id, trip) }
+      if forecast.is_outlook_of(one, it, plans, trip) {
+        has_right_figures(one, db, plan_id, trip) and has_its_defects(one, db)
+      }
     }
   } by {
     outlooks_agree(one, it, plans, db, plan_id, trip)
