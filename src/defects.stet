@@ -28,7 +28,15 @@ pub fn open_on(db: State, trailer_id: Str) -> List<(Text, Defect)> {
 pub fn is_off_the_road(db: State, trailer_id: Str) -> Bool {
   claim result == reckoning.is_off_the_road(db, trailer_id)
 
-  open_on(db, trailer_id).any(((_, defect)) => defect.severity is :unsafe)
+  unsafe_fault(db, trailer_id) is not none
+}
+
+// The oldest of the faults that keep the trailer off the road.
+pub fn unsafe_fault(db: State, trailer_id: Str) -> Text? {
+  claim (result is not none) == reckoning.is_off_the_road(db, trailer_id)
+
+  (_, defect) = try open_on(db, trailer_id).first_where(((_, it)) => it.severity is :unsafe)
+  defect.report.fault
 }
 
 pub data ShownDefect {

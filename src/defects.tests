@@ -1,6 +1,9 @@
+import calls { Seen }
+import tasks
 import server/scenarios { wait }
-import ./depot { hour, open_depot }
+import ./depot { hour, open_depot, run }
 import ./main { play }
+import ./plans
 import ./trailers
 
 with scenarios
@@ -45,5 +48,40 @@ test "the server refuses a report that's blank, too long, or neither safe nor un
     }
 
     expect yard.defects(yard.t1).size == 1
+  })
+}
+
+test "a plan with a trailer that's off the road can be logged as driven, or cancelled" {
+  play(() => {
+    yard = open_depot()
+    planned = run(yard.dee_id, 700, -9, 1, [yard.t1])
+    id = yard.dee.send(Server.plans.add(planned))
+    _ = yard.report(yard.t1, "Air leak", :unsafe)
+    if each(true, false) {
+      driven = run(yard.dee_id, 710, -9, 0, [yard.t1])
+      _ = yard.dee.send(Server.plans.log_as_driven(id, Seen.of(planned), driven))
+      expect yard.distances() == [710, 0, 0]
+    } else {
+      yard.dee.send(Server.plans.cancel(id, Seen.of(planned)))
+    }
+
+    expect yard.listed_plans().is_empty()
+  })
+}
+
+test "a plan that's made as its trailer is reported is either refused or says so" {
+  play(() => {
+    yard = open_depot()
+    planning = Server.plans.add(run(yard.dan_id, 700, 5, 9, [yard.t1]))
+    reporting = Server.defects.report(yard.t1, "Air leak", :unsafe)
+    simulate(only: [], () => {
+      replies = tasks.map_index(2, i => {
+        if i == 0 { yard.dan.post_call(planning) } else { yard.dee.post_call(reporting) }
+      })
+
+      expect replies[1].status() == 200
+      expect yard.listed_plans().map(plan => plan.forecast.train[0].is_off_the_road)
+        == if replies[0].contains("off the road") { [] } else { [true] }
+    })
   })
 }

@@ -4,6 +4,7 @@ import server/backend { Tx, User }
 import ../share/journey { Journey }
 import ./access
 import ./account
+import ./defects
 import ./journeys
 import ./outlooks
 import ./reckoning
@@ -14,6 +15,7 @@ export mutation add(_user: User, edit db: State, edit tx: Tx, run: Journey) -> T
   access.permit_driver(tx, run.driver_id)
   id = tx.new_id()
   check_can_be_booked(db, id, run)
+  check_are_on_the_road(db, run.trailer_ids)
   check_is_ahead(run, tx.now)
   db.plans.insert(id, Plan { journey: run })
   id
@@ -30,6 +32,7 @@ export mutation update(
   run = change.over(saved)
   access.permit_driver(tx, run.driver_id, present_driver: saved.driver_id)
   check_can_be_booked(db, id, run)
+  check_are_on_the_road(db, run.trailer_ids.filter(it => not saved.trailer_ids.has(it)))
   if run.arrival != saved.arrival { check_is_ahead(run, tx.now) }
   db.plans.put(id, Plan { journey: run })
   run
@@ -110,6 +113,19 @@ fn check_is_ahead(run: Journey, now: Moment) {
       "That time has passed. If the trip has been driven, log it instead.",
       field: "arrival",
     )
+  }
+}
+
+// This is for the trailers that a plan would gain, since it keeps any that it already has.
+fn check_are_on_the_road(db: State, trailer_ids: [Text]) {
+  claim succeeds == every id in trailer_ids { not reckoning.is_off_the_road(db, id) }
+
+  for id in trailer_ids {
+    if defects.unsafe_fault(db, id) is some(fault) {
+      fail journeys.trailer_refusal(
+        "{journeys.number_of(db, id)} is off the road for “{fault.trim()}”."
+      )
+    }
   }
 }
 

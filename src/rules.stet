@@ -292,6 +292,24 @@ fn clash(one: Journey, other: Journey) -> Bool {
     and one.trailer_ids.any(id => other.trailer_ids.has(id))
 }
 
+pub fn plans_gain_no_unsafe_trailer(before: State, after: State) -> Bool {
+  after.plans.all_changes(before.plans, (_, old_plan, new_plan) => {
+    plan = new_plan else return true
+    plan.journey.trailer_ids.all(id => {
+      (old_plan is some(was) and was.journey.trailer_ids.has(id)) or not is_off_the_road(after, id)
+    })
+  })
+}
+
+fn is_off_the_road(db: State, trailer_id: Str) -> Bool {
+  claim result == reckoning.is_off_the_road(db, trailer_id)
+
+  db.defects
+    .all_with_key(it => it.open, trailer_id)
+    .to_list()
+    .any(((_, defect)) => defect.severity is :unsafe)
+}
+
 // ## Defects
 
 pub fn new_defects_are_just_reports(before: State, after: State, tx: Tx) -> Bool {

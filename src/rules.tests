@@ -398,6 +398,17 @@ test "a trailer isn't retired while it's booked or has a claimed job" {
   expect not may_retire_spare(brakes_claimed_by(:mick), none)
 }
 
+test "a trailer that's off the road is added to no plan, and may stay on one" {
+  var before = sample_state()
+  severity = each(Severity.safe, Severity.unsafe)
+  before.defects.put("on t1", defect(severity))
+  before.defects.put("on the spare", defect(severity, "spare"))
+  (id, trailer_id) = each(("new", "t1"), ("dee's", "spare"))
+  expect is_allowed_from(before, :boss, db => db.plans.put(id, plan(:dee, 30, 40, trailer_id)))
+    == (severity is :safe)
+  expect is_allowed_from(before, :dee, db => db.plans.put("dee's", plan(:dee, 30, 40)))
+}
+
 test "a defect begins as a report by the user, now, on a trailer that's in service" {
   fresh = defect(:unsafe)
   expect who_may(db => db.defects.put("new", fresh)) == [:dee]

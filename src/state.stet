@@ -273,6 +273,12 @@ pub State is saved_state.Stored {
     )
     proved require kept_own_plans
 
+    kept_safe_plans = tx.keeps_rule(
+      "a trailer that's off the road is added to no plan",
+      rules.plans_gain_no_unsafe_trailer(before, after),
+    )
+    proved require kept_safe_plans
+
     kept_reports = tx.keeps_rule(
       "a defect begins as a report by the user, now, on a trailer that's in service",
       rules.new_defects_are_just_reports(before, after, tx),

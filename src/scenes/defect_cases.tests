@@ -1,0 +1,92 @@
+// The cases that the owner gave for defects, each from start to end.
+import calls { Edit, Seen }
+import test_tabs { BrowserTab, css }
+import server/scenarios { wait }
+import ../../share/journey { Journey }
+import ../depot { Depot, open_depot, run }
+import ../main { play }
+import ../plans
+
+with scenarios, test_tabs
+
+// T1 and T2 each have a 3,000 km Brakes job that stands at 1,000 km, and T3 has no jobs.
+fn used_depot() -> Depot {
+  yard = open_depot()
+  yard.set_job(yard.t1, "Brakes", 3_000)
+  yard.set_job(yard.t2, "Brakes", 3_000)
+  _ = yard.drive(1_000, -50, -30, [yard.t1, yard.t2])
+  yard
+}
+
+// What the list of trailers says of each.
+fn conditions(yard: Depot) -> List<Text> {
+  yard.mo.open_tab("/trailers").texts(css("tbody .status"))
+}
+
+fn spares(tab: BrowserTab) -> List<Text> { tab.texts(css(".spares a")) }
+
+test "a spare that's reported unsafe can't be planned, even by the manager" {
+  play(() => {
+    yard = used_depot()
+    planned = run(yard.dan_id, 1_500, 24, 40, [yard.t2])
+    id = yard.dan.send(Server.plans.add(planned))
+    tab = yard.dan.open_tab("/plans/{id}")
+    expect spares(tab) == ["T1", "T3"] and tab.is_visible("It arrives with 500 km to its next job.")
+    _ = yard.report(yard.t1, "Air leak", :unsafe)
+    wait(5s)
+    expect conditions(yard)[0] == "Off the road" and spares(tab) == ["T3"]
+    tab.click("Why not the others?")
+    expect tab.texts(css(".ruled-out small")) == ["It's off the road for “Air leak”."]
+
+    refusal = "T1 is off the road for “Air leak”."
+    for person in [copy yard.dan, copy yard.manager] {
+      expect person.send(Server.plans.swap(id, Seen.of(planned), yard.t2, yard.t1)) fails e
+        and e.message == "T1 is no longer a spare for this trip."
+      longer = Journey { ..planned, trailer_ids: [yard.t2, yard.t1] }
+      expect person.send(Server.plans.update(id, Edit.of(planned, longer))) fails e
+        and e.message == refusal
+      expect person.send(Server.plans.add(run(yard.dan_id, 100, 50, 60, [yard.t1]))) fails e
+        and e.message == refusal
+    }
+
+    tab.click("Change")
+    tab.click("T1")
+    tab.click("Save plan")
+    expect tab.is_visible(refusal) and yard.listed_plans().map(it => it.shown.journey) == [planned]
+  })
+}
+
+test "a plan keeps a trailer that goes off the road, until it's swapped out for good" {
+  play(() => {
+    yard = used_depot()
+    id = yard.dan.send(Server.plans.add(run(yard.dan_id, 2_500, 24, 40, [yard.t1, yard.t2])))
+    _ = yard.report(yard.t1, "Air leak", :unsafe)
+    tab = yard.dan.open_tab("/plans/{id}")
+    expect tab.is_visible("Trailer off the road")
+    expect tab.texts(css(".outlook .defect-line")) == ["Unsafe Air leak"]
+    expect tab.texts(css(".falling-due li"))
+      == ["Brakes falls due 2,000 km in", "Brakes falls due 2,000 km in"]
+
+    tab.click("Change")
+    tab.type("Departure", "2027-03-03T09:00")
+    tab.type("Arrival", "2027-03-04T01:00")
+    tab.type("Distance in km", "1500")
+    tab.click("Save plan")
+    expect tab.address() == "/plans/{id}"
+    expect tab.texts(css(".outlook .plate, .outlook .heading .badge, .outlook .muted")) == [
+      "T1",
+      "Off the road",
+      "T2",
+      "Makes the distance",
+      "It arrives with 500 km to its next job.",
+    ]
+
+    tab.click("Swap T1")
+    tab.click("T3 · Flat top")
+    expect not tab.is_visible("Trailer off the road") and spares(tab).is_empty()
+    tab.click("Change")
+    tab.click("T1")
+    tab.click("Save plan")
+    expect tab.is_visible("T1 is off the road for “Air leak”.")
+  })
+}
