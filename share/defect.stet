@@ -3,6 +3,9 @@
 pub type Fault = Text
   where not it.is_blank() and it.char_count() <= 200, "Say what's wrong, in up to 200 characters."
 
+pub type Reason = Text
+  where not it.is_blank() and it.char_count() <= 200, "Give a reason, in up to 200 characters."
+
 pub table Severity | label: Str {
   safe             | "Safe to run"
   unsafe           | "Unsafe"

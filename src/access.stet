@@ -7,7 +7,7 @@ import ../share/journey { Journey }
 import ./account
 import ./roles
 import ./roles { Role }
-import ./state { Job, Service, State, Trailer, Trip }
+import ./state { Defect, Job, Service, State, Trailer, Trip }
 
 // Whoever is asking.
 pub type Actor { pub readonly id: Text, pub readonly role: Role }
@@ -152,4 +152,27 @@ pub fn Actor.service_to_strike_out(self, db: State, id: Str) -> Service {
   }
 
   service
+}
+
+// ## Defects
+
+fn open_defect(db: State, id: Str) -> Defect {
+  defect = db.defects.get(id) else fail calls.not_found("There's no such defect.")
+  if not defect.is_open() { fail calls.invalid("That defect has been dismissed.") }
+  defect
+}
+
+pub type Judgment = raise | lower | dismiss
+
+pub fn Actor.may_judge(self, defect: Defect, judgment: Judgment) -> Bool {
+  defect.is_open() and match judgment {
+    :raise => defect.severity is :safe
+    :lower => @may(:manage) and defect.severity is :unsafe
+    :dismiss => @may(:manage)
+  }
+}
+
+pub fn Actor.defect_to_judge(self, db: State, id: Str, judgment: Judgment) -> Defect {
+  if judgment is not :raise { @permit(:manage) }
+  open_defect(db, id)
 }

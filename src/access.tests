@@ -3,6 +3,7 @@ import server/scenarios { anonymous }
 import server/two_worlds
 import ../share/schedule { Schedule }
 import ./account { signed_in }
+import ./defects
 import ./depot { add_trailer, hour, open_depot, run }
 import ./jobs
 import ./main { play }
@@ -41,7 +42,7 @@ const beyond_anyone = """
   /_calls/* except /_calls/account/* /_calls/reset/* /_calls/session /_calls/sign_out
   /_calls/trailers/list /_calls/trip_log/* /_calls/journeys/* /_calls/jobs/of_trailer
   /_calls/services/recent /_calls/trailers/one /_calls/board/* /_calls/history/*
-  /_calls/outlooks/* /_calls/defects/of_trailer /_calls/defects/report
+  /_calls/outlooks/* /_calls/defects/of_trailer /_calls/defects/report /_calls/defects/raise
   """
 
 const not_for_drivers = "{beyond_anyone} /_calls/trips/* /_calls/plans/*"
@@ -65,6 +66,8 @@ fn set_up_users(name: Str) -> Customer {
     every_km: 400,
     last_done: hour(-99),
   }))
+
+  _ = driver.send(Server.defects.report(trailer_id, name, :unsafe))
 
   Customer {
     people: [manager, copy driver, copy mechanic],

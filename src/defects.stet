@@ -1,14 +1,15 @@
-// Reporting a defect, and finding those that are open.
-import calls
+// Reporting a defect, judging it, and finding those that are open.
+import calls { Seen }
 import server/backend { Tx, User }
-import ../share/defect { Fault, Severity }
+import ../share/defect { Fault, Reason, Severity }
 import ./access
+import ./access { Actor, Judgment }
 import ./account
 import ./account { Signature }
 import ./journeys
 import ./journeys { TrailerTag }
 import ./reckoning { is_open_on }
-import ./state { Defect, Report, State }
+import ./state { Act, Defect, Report, State }
 
 // The trailer's open defects and their ids, oldest first.
 pub fn open_on(db: State, trailer_id: Str) -> List<(Text, Defect)> {
@@ -39,29 +40,41 @@ pub fn unsafe_fault(db: State, trailer_id: Str) -> Text? {
   defect.report.fault
 }
 
+// What someone was looking at when they acted on a defect. Counting its steps catches one that has
+// been raised and then lowered again.
+pub data DefectCard { defect_id: Text, step_count: Int }
+
+pub fn card(id: Str, defect: Defect) -> DefectCard {
+  DefectCard { defect_id: id, step_count: defect.steps.size }
+}
+
 pub data ShownDefect {
   key id: Text,
+  card: DefectCard,
   trailer: TrailerTag,
   fault: Text,
   severity: Severity,
   reported: Signature,
+  judgments: List<Judgment>,
 }
 
-pub fn show(db: State, id: Str, defect: Defect) -> ShownDefect {
+pub fn show(db: State, actor: Actor, id: Str, defect: Defect) -> ShownDefect {
   claim result.id == id and result.trailer.id == defect.report.trailer_id
   claim result.fault == defect.report.fault and result.severity == defect.severity
 
   ShownDefect {
     id,
+    card: card(id, defect),
     trailer: journeys.tag(db, defect.report.trailer_id),
     fault: defect.report.fault,
     severity: defect.severity,
     reported: account.signature(db, defect.report.stamp),
+    judgments: Judgment.all.filter(judgment => actor.may_judge(defect, judgment)),
   }
 }
 
 // Those that are open, oldest first.
-export query of_trailer(_user: User, db: State, trailer_id: Text) -> List<ShownDefect> {
+export query of_trailer(user: User, db: State, trailer_id: Text) -> List<ShownDefect> {
   claim succeeds and every shown in result {
     db.defects.row(shown.id) is some(defect)
       and is_open_on(defect, trailer_id)
@@ -75,7 +88,7 @@ export query of_trailer(_user: User, db: State, trailer_id: Text) -> List<ShownD
     }
   }
 
-  open_on(db, trailer_id).map(((id, defect)) => show(db, id, defect))
+  open_on(db, trailer_id).map(((id, defect)) => show(db, access.reader(user), id, defect))
 }
 
 export mutation report(
@@ -107,4 +120,63 @@ export mutation report(
   })
 
   id
+}
+
+// This takes no Seen, since nothing that has happened to an open defect should hold up a warning.
+export mutation raise(_user: User, edit db: State, edit tx: Tx, id: Text) {
+  claim if (old db).defects.row(id) is some(was) and is_open_on(was, was.report.trailer_id) {
+    succeeds and reckoning.is_off_the_road(db, was.report.trailer_id)
+  }
+
+  var defect = access.writer(tx).defect_to_judge(db, id, :raise)
+  if defect.severity is :unsafe { return }
+  defect.severity = :unsafe
+  defect.add_step(edit tx, :raised)
+  db.defects.put(id, defect)
+}
+
+export mutation lower(
+  _user: User,
+  edit db: State,
+  edit tx: Tx,
+  seen: Seen<DefectCard>,
+  reason: Reason,
+) {
+  claim if succeeds {
+    is_as_seen(seen.value, old db) and ends_with(:lowered(reason), seen.value, db)
+  }
+
+  id = seen.value.defect_id
+  var defect = access.writer(tx).defect_to_judge(db, id, :lower)
+  seen.check_unchanged(card(id, defect))
+  if defect.severity is :safe { fail calls.invalid("That defect is already safe to run.") }
+  defect.severity = :safe
+  defect.add_step(edit tx, :lowered(reason))
+  db.defects.put(id, defect)
+}
+
+export mutation dismiss(
+  _user: User,
+  edit db: State,
+  edit tx: Tx,
+  seen: Seen<DefectCard>,
+  reason: Reason,
+) {
+  claim if succeeds {
+    is_as_seen(seen.value, old db) and ends_with(:dismissed(reason), seen.value, db)
+  }
+
+  id = seen.value.defect_id
+  var defect = access.writer(tx).defect_to_judge(db, id, :dismiss)
+  seen.check_unchanged(card(id, defect))
+  defect.add_step(edit tx, :dismissed(reason))
+  db.defects.put(id, defect)
+}
+
+pub spec fn is_as_seen(seen: DefectCard, db: State) -> Bool {
+  db.defects.row(seen.defect_id) is some(defect) and defect.steps.size == seen.step_count
+}
+
+pub spec fn ends_with(act: Act, seen: DefectCard, db: State) -> Bool {
+  db.defects.row(seen.defect_id) is some(defect) and defect.steps.last()?.act == act
 }

@@ -85,3 +85,79 @@ test "a plan that's made as its trailer is reported is either refused or says so
     })
   })
 }
+
+test "anyone raises a defect, even from a screen that's behind, and only a manager undoes that" {
+  play(() => {
+    yard = open_depot()
+    id = yard.report(yard.t1, "Cracked lens", :safe)
+    for person in [copy yard.dan, copy yard.mick] {
+      person.send(Server.defects.raise(id))
+      card = yard.defect_card(yard.t1, id)
+      expect card.value.step_count == 1
+      for call in [Server.defects.lower(card, "Fine"), Server.defects.dismiss(card, "Fine")] {
+        expect person.send(call) fails e and e.kind is :forbidden
+      }
+
+      expect person.send(Server.defects.of_trailer(yard.t1))[0].judgments.is_empty()
+    }
+
+    expect yard.is_off_the_road(yard.t1)
+    yard.manager.send(Server.defects.lower(yard.defect_card(yard.t1, id), "Taped up"))
+    expect not yard.is_off_the_road(yard.t1)
+    expect yard.manager.send(Server.defects.lower(yard.defect_card(yard.t1, id), "Again")) fails e
+      and e.message.contains("already safe")
+  })
+}
+
+test "a judgment is refused if the defect has changed, even if it has changed back" {
+  play(() => {
+    yard = open_depot()
+    id = yard.report(yard.t1, "Air leak", :unsafe)
+    stale = yard.defect_card(yard.t1, id)
+    yard.manager.send(Server.defects.lower(stale, "Taped up"))
+    yard.dan.send(Server.defects.raise(id))
+    for call in [Server.defects.lower(stale, "Fine"), Server.defects.dismiss(stale, "Fine")] {
+      expect yard.manager.send(call) fails e and e.code == "changed_elsewhere"
+    }
+
+    expect yard.is_off_the_road(yard.t1)
+  })
+}
+
+test "a dismissal is final" {
+  play(() => {
+    yard = open_depot()
+    id = yard.report(yard.t1, "Air leak", each(Severity.safe, Severity.unsafe))
+    card = yard.defect_card(yard.t1, id)
+    yard.manager.send(Server.defects.dismiss(card, "Wrong trailer"))
+    for call in [
+      Server.defects.raise(id),
+      Server.defects.lower(card, "Fine"),
+      Server.defects.dismiss(card, "Fine"),
+    ] {
+      expect yard.manager.send(call) fails e and e.message.contains("dismissed")
+    }
+
+    expect yard.defects(yard.t1).is_empty() and not yard.is_off_the_road(yard.t1)
+  })
+}
+
+test "of a raising and a dismissal at once, just one goes through" {
+  play(() => {
+    yard = open_depot()
+    id = yard.report(yard.t1, "Cracked lens", :safe)
+    dismissing = Server.defects.dismiss(yard.defect_card(yard.t1, id), "Only dirt")
+    simulate(only: [], () => {
+      replies = tasks.map_index(2, i => {
+        if i == 0 {
+          yard.dan.post_call(Server.defects.raise(id))
+        } else {
+          yard.manager.post_call(dismissing)
+        }
+      })
+
+      expect replies.count(reply => reply.status() == 200) == 1
+      expect yard.is_off_the_road(yard.t1) == (replies[0].status() == 200)
+    })
+  })
+}

@@ -7,7 +7,7 @@ import ../share/journey { Journey }
 import ../share/schedule { Schedule }
 import ../share/trailer_details { TrailerDetails }
 import ./account { signed_in }
-import ./defects { ShownDefect }
+import ./defects { DefectCard, ShownDefect }
 import ./jobs { JobCard, ShownJob }
 import ./outlooks { ShownPlan }
 import ./people { invited }
@@ -126,4 +126,13 @@ pub fn Depot.report(self, trailer_id: Str, fault: Str, severity: Severity) -> Te
 
 pub fn Depot.defects(self, trailer_id: Str) -> List<ShownDefect> {
   @mick.send(Server.defects.of_trailer(trailer_id))
+}
+
+// The card of an open defect.
+pub fn Depot.defect_card(self, trailer_id: Str, id: Str) -> Seen<DefectCard> {
+  Seen.of(@defects(trailer_id).first_where(it => it.id == id)?.card else panic("it isn't open"))
+}
+
+pub fn Depot.is_off_the_road(self, trailer_id: Str) -> Bool {
+  @mick.send(Server.trailers.one(trailer_id)).is_off_the_road
 }

@@ -323,8 +323,34 @@ pub fn new_defects_are_just_reports(before: State, after: State, tx: Tx) -> Bool
   })
 }
 
-pub fn defects_keep_their_record(before: State, after: State) -> Bool {
-  after.defects.all_changes(before.defects, (_, old_defect, _) => old_defect is none)
+pub fn defects_keep_their_record(before: State, after: State, tx: Tx) -> Bool {
+  after.defects.all_changes(before.defects, (_, old_defect, new_defect) => {
+    was = old_defect else return true
+    defect = new_defect else return false
+    count = was.steps.size
+    defect.report == was.report
+      and defect.steps.size == count + 1
+      and defect.steps[..count] == was.steps[..]
+      and is_stamped(defect.steps[count].stamp, tx)
+  })
+}
+
+pub fn defect_steps_are_allowed(before: State, after: State, tx: Tx) -> Bool {
+  after.defects.all_changes(before.defects, (_, old_defect, new_defect) => {
+    (some(was), some(defect)) = (old_defect, new_defect) else return true
+    step = defect.steps.get(was.steps.size) else return true
+    (from, to) = (was.severity, defect.severity)
+    is_open(was) and match step.act {
+      :raised => from is :safe and to is :unsafe
+      :lowered(_) => is_manager(tx) and from is :unsafe and to is :safe
+      :dismissed(_) => is_manager(tx) and from == to
+    }
+  })
+}
+
+fn is_open(defect: Defect) -> Bool {
+  last = defect.steps.last() else return true
+  last.act is :raised | :lowered(_)
 }
 
 pub fn defects_leave_distances_alone(before: State, after: State) -> Bool {

@@ -6,7 +6,9 @@ import ../share/defect { Severity }
 import ../share/schedule { Schedule }
 import ../share/trailer_details { TrailerDetails }
 import ./depot { hour, run }
-import ./state { Correction, Defect, Job, Plan, Report, Service, Stamp, Trailer, Trip, database }
+import ./state {
+  Act, Correction, Defect, Job, Plan, Report, Service, Stamp, Step, Trailer, Trip, database,
+}
 
 table Person | role: Role {
   dee        | :driver
@@ -446,6 +448,54 @@ test "a report is never reworded or erased" {
     Defect { ..was, severity: :safe },
     Defect { ..was, report: Report { ..was.report, fault: "Nothing" } },
     Defect { ..was, report: Report { ..was.report, stamp: by(:boss) } },
+  )
+  expect who_may_change(was, _ => forged).is_empty()
+}
+
+fn after_step(was: Defect, person: Person, act: Act, severity: Severity) -> Defect {
+  var changed = Defect { ..was, severity }
+  changed.steps.push(Step { id: "{was.steps.size}", stamp: by(person), act })
+  changed
+}
+
+// Returns everyone whom the rules would let take that step, and leave the defect with `severity`.
+fn who_may_step(was: Defect, act: Act, severity: Severity) -> List<Person> {
+  who_may_change(was, person => after_step(was, person, act, severity))
+}
+
+test "anyone raises a defect, and only a manager lowers or dismisses one" {
+  (safe, unsafe) = (defect(:safe), defect(:unsafe))
+  expect who_may_step(safe, :raised, :unsafe) == Person.all
+  expect who_may_step(unsafe, :lowered("Taped up"), :safe) == [:boss]
+  expect who_may_step(unsafe, :dismissed("Wrong trailer"), :unsafe) == [:boss]
+}
+
+test "a step does just what it says, and none follows a dismissal" {
+  dismissed = after_step(defect(:safe), :boss, :dismissed("Why"), :safe)
+  (was, act, severity) = each<(Defect, Act, Severity)>(
+    (defect(:unsafe), :raised, :safe),
+    (defect(:unsafe), :raised, :unsafe),
+    (defect(:safe), :raised, :safe),
+    (defect(:safe), :lowered("Why"), :safe),
+    (defect(:unsafe), :lowered("Why"), :unsafe),
+    (defect(:unsafe), :dismissed("Why"), :safe),
+    (dismissed, :raised, :unsafe),
+    (dismissed, :dismissed("Why"), :safe),
+  )
+  expect who_may_step(was, act, severity).is_empty()
+}
+
+test "a step is added in the user's own name, and rewrites nothing" {
+  was = after_step(defect(:safe), :dan, :raised, :unsafe)
+  lowered = after_step(was, :boss, :lowered("Taped up"), :safe)
+  (first, second) = (lowered.steps[0], lowered.steps[1])
+  expect who_may_change(was, _ => lowered) == [:boss]
+  forged = each(
+    Defect { ..lowered, steps: [second] },
+    Defect { ..lowered, steps: [second, second] },
+    Defect { ..lowered, steps: [first, second, first] },
+    Defect { ..lowered, steps: [first, Step { ..second, stamp: by(:dan) }] },
+    Defect { ..lowered, report: Report { ..was.report, fault: "Nothing" } },
   )
   expect who_may_change(was, _ => forged).is_empty()
 }

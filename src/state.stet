@@ -4,7 +4,7 @@ import unicode
 import server/members
 import server/saved_state
 import server/store
-import ../share/defect { Fault, Severity }
+import ../share/defect { Fault, Reason, Severity }
 import ../share/journey { Journey }
 import ../share/schedule { JobTitle, Schedule, ServiceNote }
 import ../share/trailer_details { TrailerDetails }
@@ -111,13 +111,26 @@ pub data Plan { journey: Journey } where journey.departure < journey.arrival
 
 pub data Report { trailer_id: Text, fault: Fault, severity: Severity, stamp: Stamp }
 
+pub type Act = raised | lowered(Reason) | dismissed(Reason)
+
+// Something that has been done about a defect.
+pub data Step { id: Text, stamp: Stamp, act: Act }
+
 // `severity` is as it stands now, and the report keeps what was chosen then.
-pub data Defect { report: Report, severity: Severity }
+pub data Defect { report: Report, severity: Severity, steps: List<Step> = [] }
+
+pub fn Defect.is_open(self) -> Bool { @steps.last()?.act is not some(:dismissed(_)) }
+
+pub fn Defect.add_step(edit self, edit tx: saved_state.Tx, take act: Act) {
+  @steps.push(Step { id: tx.new_id(), stamp: stamp(tx), act })
+}
 
 pub data DefectIndexes { open: store.Index<Text> }
 
 pub DefectIndexes is store.Indexes<Text, Defect> {
-  fn add_keys(edit self, _id: Text, defect: Defect) { @open.add(defect.report.trailer_id) }
+  fn add_keys(edit self, _id: Text, defect: Defect) {
+    if defect.is_open() { @open.add(defect.report.trailer_id) }
+  }
 }
 
 // Everyone who can sign in may see all of these rows. Each table is keyed by id.
@@ -287,9 +300,15 @@ pub State is saved_state.Stored {
 
     kept_defect_records = tx.keeps_rule(
       "a defect's record is never reworded or erased",
-      rules.defects_keep_their_record(before, after),
+      rules.defects_keep_their_record(before, after, tx),
     )
     proved require kept_defect_records
+
+    kept_defect_steps = tx.keeps_rule(
+      "each step on a defect is taken by someone who may, and does just what it says",
+      rules.defect_steps_are_allowed(before, after, tx),
+    )
+    proved require kept_defect_steps
 
     kept_distances = tx.keeps_rule(
       "a change to a defect changes nothing that a distance comes from",
