@@ -109,6 +109,24 @@ test "anyone raises a defect, even from a screen that's behind, and only a manag
   })
 }
 
+test "the server refuses a reason that's blank or too long" {
+  play(() => {
+    yard = open_depot()
+    id = yard.report(yard.t1, "Air leak", :unsafe)
+    (seen, path) = ("\{\"defect_id\":\"{id}\",\"step_count\":0}", each("lower", "dismiss"))
+    for (reason, status) in [
+      ("", 400),
+      (" ", 400),
+      ("é".repeat(201)[..], 400),
+      ("é".repeat(200)[..], 200),
+    ] {
+      body = "\{\"seen\":{seen},\"reason\":\"{reason}\"}"
+      expect yard.manager.post("/_calls/defects/{path}", body).status() == status
+      expect yard.is_off_the_road(yard.t1) == (status == 400)
+    }
+  })
+}
+
 test "a judgment is refused if the defect has changed, even if it has changed back" {
   play(() => {
     yard = open_depot()

@@ -1,9 +1,9 @@
-// Reporting a defect.
+// Reporting a defect, and giving a reason for judging one.
 import icons { Icon }
 import widgets/dialog { AlertDialog }
 import widgets/toasts
-import ../../share/defect { Severity }
-import ../../src/defects
+import ../../share/defect { Reason, Severity }
+import ../../src/defects { ShownDefect }
 import ../../src/journeys { TrailerTag }
 import ./defect_views { DefectLine }
 
@@ -47,6 +47,26 @@ view ReportDialog(trailer: TrailerTag, on.close) {
       <footer>
         <button type="button" on.click={on.close()}>"Cancel"</button>
         <button class="primary">"Report it"</button>
+      </footer>
+    </form>
+  </AlertDialog>
+}
+
+// This shows the defect as it stands, since someone may raise it while the reason is being typed.
+pub view ReasonDialog(defect: ShownDefect, question: Str, accept: Str, on.accept: Reason, on.close) {
+  fn send(reason: Reason) {
+    await on.accept(reason)
+    await on.close()
+  }
+
+  <AlertDialog aria-label={question} on.close={on.close()}>
+    <form key="{defect.id} {accept}" on.submit={await send(form)}>
+      <h2>{question}</h2>
+      <DefectLine fault={defect.fault} severity={defect.severity}/>
+      <label>"Reason" <textarea name="reason" required autofocus></textarea></label>
+      <footer>
+        <button type="button" on.click={on.close()}>"Cancel"</button>
+        <button class="primary">{accept}</button>
       </footer>
     </form>
   </AlertDialog>

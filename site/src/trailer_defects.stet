@@ -1,7 +1,9 @@
-// The open defects on a trailer's screen.
+// The open defects on a trailer's screen, where they're judged.
+import calls
+import widgets/dialog
 import ../../src/defects { ShownDefect }
 import ../../src/journeys { TrailerTag }
-import ./defect_forms { ReportButton }
+import ./defect_forms { ReasonDialog, ReportButton }
 import ./defect_views { DefectTile }
 
 pub view TrailerDefects(trailer: TrailerTag, shown: [ShownDefect], is_retired: Bool) {
@@ -12,7 +14,63 @@ pub view TrailerDefects(trailer: TrailerTag, shown: [ShownDefect], is_retired: B
     </header>
     if shown.is_empty() { <p class="muted">"This trailer has no open defects."</p> }
     <ul class="tiles">
-      for defect in shown { <DefectTile defect={defect}/> }
+      for defect in shown {
+        <DefectTile defect={defect}>
+          <div class="tile-buttons"><JudgeButtons defect={defect}/></div>
+        </DefectTile>
+      }
     </ul>
   </section>
+}
+
+view JudgeButtons(defect: ShownDefect) {
+  live decision = calls.deciding_on(defect.card)
+  var is_lowering = false
+  var is_dismissing = false
+
+  if defect.judgments.has(:raise) {
+    <button
+      aria-label="Raise to unsafe: {defect.fault}"
+      on.click={
+        if await dialog.confirm(
+          "Is “{defect.fault}” unsafe?",
+          detail: "{defect.trailer.number} will be off the road until it's repaired, or a manager says otherwise.",
+          accept: "Yes, it's unsafe",
+          is_destructive: true,
+        ) {
+          await Server.defects.raise(defect.id)
+        }
+      }
+    >
+      "Raise to unsafe"
+    </button>
+  }
+  if defect.judgments.has(:lower) {
+    <button class="ghost" aria-label="Lower to safe: {defect.fault}" on.click={@is_lowering = true}>
+      "Lower to safe"
+    </button>
+  }
+  if defect.judgments.has(:dismiss) {
+    <button class="ghost" aria-label="Dismiss: {defect.fault}" on.click={@is_dismissing = true}>
+      "Dismiss"
+    </button>
+  }
+  if @is_lowering {
+    <ReasonDialog
+      defect={defect}
+      question="Why is it safe to run?"
+      accept="Lower it"
+      on.accept={await Server.defects.lower(@decision.seen, value)}
+      on.close={@is_lowering = false}
+    />
+  }
+  if @is_dismissing {
+    <ReasonDialog
+      defect={defect}
+      question="Why dismiss it? This can't be undone."
+      accept="Dismiss it"
+      on.accept={await Server.defects.dismiss(@decision.seen, value)}
+      on.close={@is_dismissing = false}
+    />
+  }
 }

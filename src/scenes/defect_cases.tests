@@ -90,3 +90,44 @@ test "a plan keeps a trailer that goes off the road, until it's swapped out for 
     expect tab.is_visible("T1 is off the road for “Air leak”.")
   })
 }
+
+test "a defect that's raised during a dismissal stays, until the manager says why it's safe" {
+  play(() => {
+    yard = used_depot()
+    _ = yard.report(yard.t2, "Cracked lens", :safe)
+    (manager, dan) =
+      (yard.manager.open_tab("/trailers/{yard.t2}"), yard.dan.open_tab("/trailers/{yard.t2}"))
+    manager.click("Dismiss: Cracked lens")
+    manager.type("Reason", "Only dirt")
+
+    // The manager's page may or may not have heard of the raising.
+    has_heard = each(true, false)
+    if not has_heard {
+      manager.set_network(:late_request(20s))
+      manager.click("Dismiss it")
+    }
+
+    dan.click("Raise to unsafe: Cracked lens")
+    dan.click("Yes, it's unsafe")
+    wait(5s)
+    if has_heard { manager.click("Dismiss it") }
+    manager.set_network(:ok)
+    wait(1m)
+    expect manager.count(css("dialog .form-error")) == 1 and manager.value("Reason") == "Only dirt"
+    expect manager.texts(css("dialog .defect-line")) == ["Unsafe Cracked lens"]
+    expect conditions(yard)[1] == "Off the road"
+    for tab in [copy dan, yard.mick.open_tab("/trailers/{yard.t2}")] {
+      expect not tab.is_visible("Lower to safe") and not tab.is_visible("Dismiss")
+    }
+
+    manager.click("Cancel")
+    manager.click("Lower to safe: Cracked lens")
+    manager.type("Reason", " ")
+    manager.click("Lower it")
+    expect manager.is_visible("Give a reason, in up to 200 characters.")
+    expect yard.is_off_the_road(yard.t2)
+    manager.type("Reason", "Taped up")
+    manager.click("Lower it")
+    expect conditions(yard)[1] == "Up to date" and manager.count(css("dialog")) == 0
+  })
+}

@@ -73,3 +73,16 @@ test "what was typed about one trailer doesn't come back for another" {
     expect tab.value("What's wrong?") == "" and not tab.is_checked("Safe to run")
   })
 }
+
+test "the manager dismisses a defect, which then leaves the trailer's screen" {
+  play(() => {
+    yard = open_depot()
+    _ = yard.report(yard.t1, "Air leak", :unsafe)
+    tab = yard.manager.open_tab("/trailers/{yard.t1}")
+    tab.click("Dismiss: Air leak")
+    tab.type("Reason", "Wrong trailer")
+    tab.click("Dismiss it")
+    expect tab.is_visible("This trailer has no open defects.")
+      and not tab.is_visible("Off the road")
+  })
+}
