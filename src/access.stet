@@ -7,7 +7,7 @@ import ../share/journey { Journey }
 import ./account
 import ./roles
 import ./roles { Role }
-import ./state { Defect, Job, Service, State, Trailer, Trip }
+import ./state { Defect, Job, Service, Stamp, State, Trailer, Trip }
 
 // Whoever is asking.
 pub type Actor { pub readonly id: Text, pub readonly role: Role }
@@ -114,30 +114,34 @@ pub fn Actor.job_to_set(self, db: State, id: Str) -> Job {
 
 pub type JobAction = claim_it | sign_off | hand_back
 
-pub fn Actor.may_work_on(self, job: Job, action: JobAction) -> Bool {
+// `claimed` is that of a job or a defect, which go by the same rules.
+pub fn Actor.may_work_on(self, claimed: Stamp?, action: JobAction) -> Bool {
   claim if @role == :driver { not result }
 
   // The rules would all hold if every job were refused, so these say that one isn't.
-  claim if @role == :mechanic and action == :claim_it { result == (job.claimed is none) }
-  claim if @role == :mechanic and action != :claim_it { result == (job.claimed?.by_id == @id) }
+  claim if @role == :mechanic and action == :claim_it { result == (claimed is none) }
+  claim if @role == :mechanic and action != :claim_it { result == (claimed?.by_id == @id) }
 
-  is_mine = job.claimed?.by_id == @id
+  is_mine = claimed?.by_id == @id
   @may(:repair) and match action {
-    :claim_it => job.claimed is none
+    :claim_it => claimed is none
     :sign_off => is_mine
-    :hand_back => is_mine or (job.claimed is not none and @may(:manage))
+    :hand_back => is_mine or (claimed is not none and @may(:manage))
   }
 }
 
 pub fn Actor.job_to_work_on(self, db: State, id: Str, action: JobAction) -> Job {
   @permit(:repair)
   job = saved_job(db, id)
-  if @may_work_on(job, action) { return job }
+  if not @may_work_on(job.claimed, action) { fail claim_refusal(db, job.claimed, "job") }
+  job
+}
 
-  stamp = job.claimed else fail calls.invalid(
-    "That job isn't claimed. It may just have been signed off or handed back."
+fn claim_refusal(db: State, claimed: Stamp?, noun: Str) -> calls.CallError {
+  stamp = claimed else return calls.invalid(
+    "That {noun} isn't claimed. It may just have been signed off or handed back."
   )
-  fail calls.invalid("{account.name_of(db, stamp.by_id)} has claimed that job.")
+  calls.invalid("{account.name_of(db, stamp.by_id)} has claimed that {noun}.")
 }
 
 pub fn Actor.may_strike_out(self, service: Service) -> Bool {
@@ -168,11 +172,18 @@ pub fn Actor.may_judge(self, defect: Defect, judgment: Judgment) -> Bool {
   defect.is_open() and match judgment {
     :raise => defect.severity is :safe
     :lower => @may(:manage) and defect.severity is :unsafe
-    :dismiss => @may(:manage)
+    :dismiss => @may(:manage) and defect.claimed is none
   }
 }
 
 pub fn Actor.defect_to_judge(self, db: State, id: Str, judgment: Judgment) -> Defect {
   if judgment is not :raise { @permit(:manage) }
   open_defect(db, id)
+}
+
+pub fn Actor.defect_to_work_on(self, db: State, id: Str, action: JobAction) -> Defect {
+  @permit(:repair)
+  defect = open_defect(db, id)
+  if not @may_work_on(defect.claimed, action) { fail claim_refusal(db, defect.claimed, "defect") }
+  defect
 }

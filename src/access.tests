@@ -46,7 +46,9 @@ const beyond_anyone = """
   """
 
 const not_for_drivers = "{beyond_anyone} /_calls/trips/* /_calls/plans/*"
-const not_for_mechanics = "{beyond_anyone} /_calls/workshop/* /_calls/services/strike_out"
+
+const not_for_mechanics =
+  "{beyond_anyone} /_calls/workshop/* /_calls/repairs/* /_calls/services/strike_out"
 
 const not_for_leavers = """
   /_calls/* except /_calls/account/join /_calls/account/sign_in /_calls/reset/* /_calls/session

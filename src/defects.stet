@@ -3,9 +3,10 @@ import calls { Seen }
 import server/backend { Tx, User }
 import ../share/defect { Fault, Reason, Severity }
 import ./access
-import ./access { Actor, Judgment }
+import ./access { Actor, JobAction, Judgment }
 import ./account
 import ./account { Signature }
+import ./jobs
 import ./journeys
 import ./journeys { TrailerTag }
 import ./reckoning { is_open_on }
@@ -42,10 +43,10 @@ pub fn unsafe_fault(db: State, trailer_id: Str) -> Text? {
 
 // What someone was looking at when they acted on a defect. Counting its steps catches one that has
 // been raised and then lowered again.
-pub data DefectCard { defect_id: Text, step_count: Int }
+pub data DefectCard { defect_id: Text, step_count: Int, mechanic_id: Text? }
 
 pub fn card(id: Str, defect: Defect) -> DefectCard {
-  DefectCard { defect_id: id, step_count: defect.steps.size }
+  DefectCard { defect_id: id, step_count: defect.steps.size, mechanic_id: defect.claimed?.by_id }
 }
 
 pub data ShownDefect {
@@ -55,7 +56,9 @@ pub data ShownDefect {
   fault: Text,
   severity: Severity,
   reported: Signature,
+  claimed: Signature?,
   judgments: List<Judgment>,
+  actions: List<JobAction>,
 }
 
 pub fn show(db: State, actor: Actor, id: Str, defect: Defect) -> ShownDefect {
@@ -69,8 +72,16 @@ pub fn show(db: State, actor: Actor, id: Str, defect: Defect) -> ShownDefect {
     fault: defect.report.fault,
     severity: defect.severity,
     reported: account.signature(db, defect.report.stamp),
+    claimed: defect.claimed.map(stamp => account.signature(db, stamp)),
     judgments: Judgment.all.filter(judgment => actor.may_judge(defect, judgment)),
+    actions: JobAction.all.filter(
+      action => actor.may_work_on(defect.claimed, action) and not is_retired(db, defect)
+    ),
   }
+}
+
+pub fn is_retired(db: State, defect: Defect) -> Bool {
+  db.trailers.get(defect.report.trailer_id)?.retired_at is not none
 }
 
 // Those that are open, oldest first.
@@ -168,13 +179,16 @@ export mutation dismiss(
 
   id = seen.value.defect_id
   var defect = access.writer(tx).defect_to_judge(db, id, :dismiss)
+  jobs.check_is_unclaimed(db, defect.claimed, defect.report.fault)
   seen.check_unchanged(card(id, defect))
   defect.add_step(edit tx, :dismissed(reason))
   db.defects.put(id, defect)
 }
 
 pub spec fn is_as_seen(seen: DefectCard, db: State) -> Bool {
-  db.defects.row(seen.defect_id) is some(defect) and defect.steps.size == seen.step_count
+  db.defects.row(seen.defect_id) is some(defect)
+    and defect.steps.size == seen.step_count
+    and defect.claimed?.by_id == seen.mechanic_id
 }
 
 pub spec fn ends_with(act: Act, seen: DefectCard, db: State) -> Bool {

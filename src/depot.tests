@@ -12,6 +12,7 @@ import ./jobs { JobCard, ShownJob }
 import ./outlooks { ShownPlan }
 import ./people { invited }
 import ./plans
+import ./repairs
 import ./trailers
 import ./trips
 import ./workshop
@@ -131,6 +132,11 @@ pub fn Depot.defects(self, trailer_id: Str) -> List<ShownDefect> {
 // The card of an open defect.
 pub fn Depot.defect_card(self, trailer_id: Str, id: Str) -> Seen<DefectCard> {
   Seen.of(@defects(trailer_id).first_where(it => it.id == id)?.card else panic("it isn't open"))
+}
+
+// Has Mick claim a defect.
+pub fn Depot.claim_defect(self, trailer_id: Str, id: Str) {
+  @mick.send(Server.repairs.claim_defect(@defect_card(trailer_id, id)))
 }
 
 pub fn Depot.is_off_the_road(self, trailer_id: Str) -> Bool {

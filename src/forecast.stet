@@ -10,7 +10,7 @@ import ./journeys { TrailerTag }
 pub data Proposal { km: TripKm, departure: Moment, arrival: Moment, trailer_ids: List<Text> }
 
 pub data JobWear { id: Text, title: Text, wear: Wear, is_claimed: Bool }
-pub data OpenDefect { key id: Text, fault: Text, severity: Severity }
+pub data OpenDefect { key id: Text, fault: Text, severity: Severity, is_claimed: Bool }
 
 pub data Candidate {
   trailer: TrailerTag,
@@ -140,6 +140,7 @@ fn obstacle(candidate: Candidate, plans: [Journey], trip: Proposal) -> Obstacle?
   claim (result is none)
     == (not candidate.is_retired
       and is_unbooked(candidate.trailer.id, plans, trip)
+      and (every defect in candidate.defects { not defect.is_claimed })
       and every job in candidate.jobs { not job.is_claimed })
 
   if candidate.is_retired { return :retired }
@@ -149,7 +150,8 @@ fn obstacle(candidate: Candidate, plans: [Journey], trip: Proposal) -> Obstacle?
     }
   }
 
-  if candidate.jobs.any(job => job.is_claimed) { :in_workshop } else { none }
+  is_claimed = candidate.jobs.any(it => it.is_claimed) or candidate.defects.any(it => it.is_claimed)
+  if is_claimed { :in_workshop } else { none }
 }
 
 fn km_planned_before(departure: Moment, trailer_id: Str, plans: [Journey]) -> Int {
@@ -193,7 +195,7 @@ pub spec fn can_stand_in(candidate: Candidate, plans: [Journey], trip: Proposal)
   not candidate.is_retired
     and not trip.trailer_ids.has(id)
     and is_unbooked(id, plans, trip)
-    and (every defect in candidate.defects { defect.severity == :safe })
+    and (every defect in candidate.defects { defect.severity == :safe and not defect.is_claimed })
     and every job in candidate.jobs {
       not job.is_claimed and run_on_arrival(job, id, plans, trip) < job.wear.every_km
     }

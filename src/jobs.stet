@@ -11,7 +11,7 @@ import ./account { Signature }
 import ./journeys
 import ./journeys { TrailerTag }
 import ./reckoning
-import ./state { Job, State }
+import ./state { Job, Stamp, State }
 import ./upkeep
 import ./upkeep { JobStatus }
 
@@ -53,7 +53,7 @@ pub fn show(db: State, actor: Actor, status: JobStatus) -> ShownJob {
     wear,
     claimed: job.claimed.map(stamp => account.signature(db, stamp)),
     actions: JobAction.all.filter(
-      action => actor.may_work_on(job, action) and not is_retired(db, job)
+      action => actor.may_work_on(job.claimed, action) and not is_retired(db, job)
     ),
   }
 }
@@ -123,15 +123,15 @@ export mutation update(
 export mutation remove(_user: User, edit db: State, edit tx: Tx, id: Text, seen: Seen<Schedule>) {
   job = access.writer(tx).job_to_set(db, id)
   seen.check_unchanged(job.schedule)
-  check_is_unclaimed(db, job)
+  check_is_unclaimed(db, job.claimed, job.schedule.title)
   db.jobs.remove(id)
 }
 
-// Keeps a job from vanishing while someone is working on it.
-pub fn check_is_unclaimed(db: State, job: Job) {
-  mechanic = account.name_of(db, job.claimed?.by_id else return)
+// Keeps a job or a defect from vanishing while someone is working on it.
+pub fn check_is_unclaimed(db: State, claimed: Stamp?, title: Str) {
+  mechanic = account.name_of(db, claimed?.by_id else return)
   fail calls.invalid(
-    "{mechanic} has claimed “{job.schedule.title}”. It has to be signed off or handed back first."
+    "{mechanic} has claimed “{title}”. It has to be signed off or handed back first."
   )
 }
 

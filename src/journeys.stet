@@ -59,7 +59,14 @@ pub fn tag(db: State, trailer_id: Str) -> TrailerTag {
 
 // ## What a form offers
 
-pub data TrailerChoice { key id: Text, number: Text, kind: Kind, is_retired: Bool, is_off_the_road: Bool }
+pub data TrailerChoice {
+  key id: Text,
+  number: Text,
+  kind: Kind,
+  is_retired: Bool,
+  is_off_the_road: Bool,
+}
+
 pub data Route { origin: Place, destination: Place, km: TripKm }
 
 export query trailer_choices(_user: User, db: State) -> List<TrailerChoice> {

@@ -272,8 +272,12 @@ fn candidate(db: State, id: Str) -> Candidate {
 fn open_defects(db: State, trailer_id: Str) -> List<OpenDefect> {
   claim are_open_defects(result, db, trailer_id)
 
-  defects.open_on(db, trailer_id)
-    .map(((id, defect)) => OpenDefect { id, fault: defect.report.fault, severity: defect.severity })
+  defects.open_on(db, trailer_id).map(((id, defect)) => OpenDefect {
+    id,
+    fault: defect.report.fault,
+    severity: defect.severity,
+    is_claimed: defect.claimed is not none,
+  })
 }
 
 pub fn job_wear(status: JobStatus) -> JobWear {
@@ -387,6 +391,7 @@ spec fn are_open_defects(shown: [OpenDefect], db: State, trailer_id: Str) -> Boo
       and reckoning.is_open_on(defect, trailer_id)
       and it.fault == defect.report.fault
       and it.severity == defect.severity
+      and it.is_claimed == (defect.claimed is not none)
   })
     and every id: Text {
       if db.defects.row(id) is some(defect) and reckoning.is_open_on(defect, trailer_id) {
@@ -425,6 +430,7 @@ pub spec fn is_spare(db: State, trailer_id: Text, plan_id: Str?, trip: Proposal)
     and trailer.retired_at is none
     and not trip.trailer_ids.has(trailer_id)
     and not reckoning.is_off_the_road(db, trailer_id)
+    and not reckoning.is_under_repair(db, trailer_id)
     and forecast.is_unbooked(trailer_id, reckoning.other_plans(db, plan_id), trip)
     and every id: Text {
       if db.jobs.row(id) is some(job) and job.trailer_id == trailer_id {

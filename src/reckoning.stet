@@ -129,7 +129,18 @@ pub spec fn keeps_off_the_road(defect: Defect, trailer_id: Str) -> Bool {
 
 pub spec fn is_off_the_road(db: State, trailer_id: Str) -> Bool {
   opaque
-  any id: Text { db.defects.row(id) is some(defect) and keeps_off_the_road(defect, trailer_id) }
+  any id: Text {
+    db.defects.row(id) is some(defect) and keeps_off_the_road(defect, trailer_id)
+  }
+}
+
+pub spec fn is_under_repair(db: State, trailer_id: Str) -> Bool {
+  opaque
+  any id: Text {
+    db.defects.row(id) is some(defect)
+      and defect.report.trailer_id == trailer_id
+      and defect.claimed is not none
+  }
 }
 
 // ## Forecasts
@@ -225,12 +236,13 @@ pub spec fn can_be_booked(db: State, plan_id: Str, run: Journey) -> Bool {
     }
 }
 
-// Whether the trailer is on no plan, and has no claimed job.
+// Whether the trailer is on no plan, and has no claimed job or defect.
 pub spec fn is_unneeded(db: State, trailer_id: Str) -> Bool {
   opaque
   (every id: Text {
     if db.plans.row(id) is some(plan) { not plan.journey.trailer_ids.has(trailer_id) }
   })
+    and not is_under_repair(db, trailer_id)
     and every id: Text {
       if db.jobs.row(id) is some(job) and job.trailer_id == trailer_id { job.claimed is none }
     }

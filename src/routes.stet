@@ -11,6 +11,7 @@ import ./journeys
 import ./outlooks
 import ./people
 import ./plans
+import ./repairs
 import ./reset
 import ./services
 import ./state { database }
@@ -37,6 +38,7 @@ pub fn add(edit router: backend.Router) {
   outlooks.add_routes(edit router)
   people.add_routes(edit router)
   plans.add_routes(edit router)
+  repairs.add_routes(edit router)
   reset.add_routes(edit router)
   services.add_routes(edit router)
   trailers.add_routes(edit router)

@@ -171,12 +171,16 @@ pub fn claimed_jobs_stay(before: State, after: State) -> Bool {
 pub fn claims_are_respected(before: State, after: State, tx: Tx) -> Bool {
   after.jobs.all_changes(
     before.jobs,
-    (_, old_job, new_job) => match (old_job?.claimed, new_job?.claimed) {
-      (none, some(stamp)) => is_in_workshop(tx) and is_stamped(stamp, tx)
-      (some(stamp), none) => stamp.by_id == tx.user_id or is_manager(tx)
-      (old_claim, new_claim) => old_claim == new_claim
-    },
+    (_, old_job, new_job) => respects_claim(old_job?.claimed, new_job?.claimed, tx),
   )
+}
+
+fn respects_claim(old_claim: Stamp?, new_claim: Stamp?, tx: Tx) -> Bool {
+  match (old_claim, new_claim) {
+    (none, some(stamp)) => is_in_workshop(tx) and is_stamped(stamp, tx)
+    (some(stamp), none) => stamp.by_id == tx.user_id or is_manager(tx)
+    else => old_claim == new_claim
+  }
 }
 
 fn all_new_sign_offs(before: State, after: State, rule: fn(Text, Service) -> Bool) -> Bool {
@@ -328,6 +332,10 @@ pub fn defects_keep_their_record(before: State, after: State, tx: Tx) -> Bool {
     was = old_defect else return true
     defect = new_defect else return false
     count = was.steps.size
+    if defect.steps == was.steps {
+      return defect.report == was.report and defect.severity == was.severity
+    }
+
     defect.report == was.report
       and defect.steps.size == count + 1
       and defect.steps[..count] == was.steps[..]
@@ -340,10 +348,10 @@ pub fn defect_steps_are_allowed(before: State, after: State, tx: Tx) -> Bool {
     (some(was), some(defect)) = (old_defect, new_defect) else return true
     step = defect.steps.get(was.steps.size) else return true
     (from, to) = (was.severity, defect.severity)
-    is_open(was) and match step.act {
+    is_open(was) and defect.claimed == was.claimed and match step.act {
       :raised => from is :safe and to is :unsafe
       :lowered(_) => is_manager(tx) and from is :unsafe and to is :safe
-      :dismissed(_) => is_manager(tx) and from == to
+      :dismissed(_) => is_manager(tx) and from == to and was.claimed is none
     }
   })
 }
@@ -351,6 +359,13 @@ pub fn defect_steps_are_allowed(before: State, after: State, tx: Tx) -> Bool {
 fn is_open(defect: Defect) -> Bool {
   last = defect.steps.last() else return true
   last.act is :raised | :lowered(_)
+}
+
+pub fn defect_claims_are_respected(before: State, after: State, tx: Tx) -> Bool {
+  after.defects.all_changes(
+    before.defects,
+    (_, old_defect, new_defect) => respects_claim(old_defect?.claimed, new_defect?.claimed, tx),
+  )
 }
 
 pub fn defects_leave_distances_alone(before: State, after: State) -> Bool {
@@ -387,6 +402,14 @@ pub fn claimed_jobs_are_in_service(before: State, after: State) -> Bool {
   })
 }
 
+pub fn claimed_defects_are_in_service(before: State, after: State) -> Bool {
+  after.defects.all_changes(before.defects, (_, old_defect, new_defect) => {
+    defect = new_defect else return true
+    was_claimed = old_defect?.claimed is not none and old_defect?.report == defect.report
+    was_claimed or defect.claimed is none or not is_retired(after, defect.report.trailer_id)
+  })
+}
+
 pub fn needed_trailers_stay(before: State, after: State) -> Bool {
   after.trailers.all_changes(before.trailers, (id, _, _) => {
     is_retired(before, id) or not is_retired(after, id) or is_unneeded(after, id)
@@ -401,4 +424,8 @@ fn is_unneeded(db: State, trailer_id: Str) -> Bool {
       .all_with_key(it => it.trailer, trailer_id)
       .to_list()
       .all(((_, job)) => job.claimed is none)
+    and db.defects
+      .all_with_key(it => it.open, trailer_id)
+      .to_list()
+      .all(((_, defect)) => defect.claimed is none)
 }

@@ -500,6 +500,34 @@ test "a step is added in the user's own name, and rewrites nothing" {
   expect who_may_change(was, _ => forged).is_empty()
 }
 
+fn claimed_by(mechanic: Person, trailer_id: Str = "t1") -> Defect {
+  Defect { ..defect(:unsafe, trailer_id), claimed: by(mechanic) }
+}
+
+test "mechanics claim defects for themselves, and never take another's" {
+  expect who_may_change(defect(:unsafe), person => claimed_by(person)) == [:mick, :mo, :boss]
+  expect who_may_change(defect(:unsafe), _ => claimed_by(:mo)) == [:mo]
+  expect who_may_change(claimed_by(:mick), _ => claimed_by(:mo)).is_empty()
+  expect who_may_change(claimed_by(:mick), _ => defect(:unsafe)) == [:mick, :boss]
+}
+
+test "a claimed defect can be lowered, but not dismissed" {
+  expect who_may_step(claimed_by(:mick), :lowered("Why"), :safe) == [:boss]
+  expect who_may_change(
+    claimed_by(:mick),
+    it => after_step(defect(:unsafe), it, :dismissed("Why"), :unsafe),
+  ).is_empty()
+}
+
+test "a claimed defect's trailer is in service, and stays so" {
+  expect who_may_change(defect(:unsafe, "retired"), it => claimed_by(it, "retired")).is_empty()
+  var before = sample_state()
+  saved = each(defect(:unsafe, "spare"), claimed_by(:mick, "spare"))
+  before.defects.put("leak", saved)
+  expect is_allowed_from(before, :boss, db => db.trailers.put("spare", retired("Spare")))
+    == (saved.claimed is none)
+}
+
 test "a change to a defect changes nothing that a distance comes from" {
   reported = Defect { report: Report { ..defect(:safe).report, stamp: by(:boss) }, severity: :safe }
   (table_number, also_reports) = (each(0..4), each(true, false))

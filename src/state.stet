@@ -117,9 +117,16 @@ pub type Act = raised | lowered(Reason) | dismissed(Reason)
 pub data Step { id: Text, stamp: Stamp, act: Act }
 
 // `severity` is as it stands now, and the report keeps what was chosen then.
-pub data Defect { report: Report, severity: Severity, steps: List<Step> = [] }
+pub data Defect {
+  report: Report,
+  severity: Severity,
+  steps: List<Step> = [],
+  claimed: Stamp? = none,
+} where claimed is none or leave_it_open(steps)
 
-pub fn Defect.is_open(self) -> Bool { @steps.last()?.act is not some(:dismissed(_)) }
+fn leave_it_open(steps: [Step]) -> Bool { steps.last()?.act is not some(:dismissed(_)) }
+
+pub fn Defect.is_open(self) -> Bool { leave_it_open(@steps) }
 
 pub fn Defect.add_step(edit self, edit tx: saved_state.Tx, take act: Act) {
   @steps.push(Step { id: tx.new_id(), stamp: stamp(tx), act })
@@ -133,6 +140,8 @@ pub DefectIndexes is store.Indexes<Text, Defect> {
   }
 }
 
+pub type Defects = store.Table<Text, Defect, store.InMemory, DefectIndexes>
+
 // Everyone who can sign in may see all of these rows. Each table is keyed by id.
 pub type State {
   pub names: store.Table<Text, UserName> = store.Table(),
@@ -140,7 +149,7 @@ pub type State {
   pub trips: store.Table<Text, Trip, store.InMemory, TripIndexes> = store.Table(),
   pub jobs: store.Table<Text, Job, store.InMemory, JobIndexes> = store.Table(),
   pub services: store.Table<Text, Service, store.InMemory, ServiceIndexes> = store.Table(),
-  pub defects: store.Table<Text, Defect, store.InMemory, DefectIndexes> = store.Table(),
+  pub defects: Defects = store.Table(),
 
   // A plan goes once it's logged or cancelled, so there are few enough for a call to read them all.
   pub plans: store.Table<Text, Plan> = store.Table(),
@@ -310,6 +319,12 @@ pub State is saved_state.Stored {
     )
     proved require kept_defect_steps
 
+    kept_defect_claims = tx.keeps_rule(
+      "mechanics claim defects for themselves, and never take another's",
+      rules.defect_claims_are_respected(before, after, tx),
+    )
+    proved require kept_defect_claims
+
     kept_distances = tx.keeps_rule(
       "a change to a defect changes nothing that a distance comes from",
       rules.defects_leave_distances_alone(before, after),
@@ -347,8 +362,14 @@ pub State is saved_state.Stored {
     )
     proved require kept_workshop
 
+    kept_repair_bay = checks.keeps_rule(
+      "a claimed defect's trailer is in service",
+      rules.claimed_defects_are_in_service(before, after),
+    )
+    proved require kept_repair_bay
+
     kept_fleet = checks.keeps_rule(
-      "a trailer isn't retired while it's booked or has a claimed job",
+      "a trailer isn't retired while it's booked or has a claimed job or defect",
       rules.needed_trailers_stay(before, after),
     )
     proved require kept_fleet

@@ -161,7 +161,13 @@ fn check_is_unneeded(db: State, id: Str) {
     fail calls.invalid("It's booked from {plan.journey.route()}. Take it off that plan first.")
   }
 
-  for row in db.jobs.all_with_key(it => it.trailer, id) { jobs.check_is_unclaimed(db, row.value()) }
+  for (_, job) in db.jobs.all_with_key(it => it.trailer, id).to_list() {
+    jobs.check_is_unclaimed(db, job.claimed, job.schedule.title)
+  }
+
+  for (_, defect) in defects.open_on(db, id) {
+    jobs.check_is_unclaimed(db, defect.claimed, defect.report.fault)
+  }
 }
 
 fn check_number_is_free(db: State, id: Str, number: Str) {

@@ -7,6 +7,7 @@ import ./access
 import ./jobs
 import ./jobs { JobCard }
 import ./reckoning
+import ./repairs
 import ./state { Job, Service, State }
 import ./upkeep
 
@@ -30,10 +31,11 @@ export mutation hand_back(_user: User, edit db: State, edit tx: Tx, seen: Seen<J
   db.jobs.put(id, job)
 }
 
-// Puts the jobs of someone who has left the workshop back on the board.
+// Puts the jobs and defects of someone who has left the workshop back on the board.
 pub fn release_claims(edit db: State, mechanic_id: Str) {
   claim has_no_claims(db, mechanic_id)
 
+  repairs.release_claims(edit db.defects, mechanic_id)
   ids = db.jobs.all().keys()
   for at, id in ids {
     invariant every i in 0..at { db.jobs.row(ids[i])?.claimed?.by_id != mechanic_id }
@@ -51,7 +53,10 @@ pub fn release_claims(edit db: State, mechanic_id: Str) {
 }
 
 pub spec fn has_no_claims(db: State, mechanic_id: Str) -> Bool {
-  every id: Text { db.jobs.row(id)?.claimed?.by_id != mechanic_id }
+  every id: Text {
+    db.jobs.row(id)?.claimed?.by_id != mechanic_id
+      and db.defects.row(id)?.claimed?.by_id != mechanic_id
+  }
 }
 
 // `done_at` is none for work that has just been finished.
@@ -74,7 +79,7 @@ export mutation sign_off(
   // Work that has just been finished is never refused over a time that a fast clock gave.
   claim if done_at is none
       and (old db).jobs.row(seen.value.job_id) is some(job)
-      and access.writer(old tx).may_work_on(job, :sign_off)
+      and access.writer(old tx).may_work_on(job.claimed, :sign_off)
       and seen.value == jobs.card(old db, seen.value.job_id, job)
       and reckoning.count_from(old db, seen.value.job_id, job).0 <= old tx.now + clock_slack {
     succeeds

@@ -11,15 +11,17 @@ pub view ReportButton(trailer: TrailerTag, label: Str) {
   var is_reporting = false
 
   <button on.click={@is_reporting = true}><Icon name={icons.triangle_alert}/>{label}</button>
-  if @is_reporting { <ReportDialog trailer={trailer} on.close={@is_reporting = false}/> }
+  if @is_reporting {
+    <ReportDialog trailer={trailer} on.close={@is_reporting = false}/>
+  }
 }
 
 view ReportDialog(trailer: TrailerTag, on.close) {
   live known = Server.defects.of_trailer(trailer.id)
 
   <AlertDialog aria-label="New defect" on.close={on.close()}>
+    // allow(unchecked-edit): the fields start blank, and the saved defects are only shown.
     <form
-      key={trailer.id}
       on.submit={
         _ = await Server.defects.report(trailer.id, form)
         toasts.show("The defect on {trailer.number} is reported.", kind: :success)
@@ -30,7 +32,9 @@ view ReportDialog(trailer: TrailerTag, on.close) {
       if @known is some(open) and not open.is_empty() {
         <div class="known">
           <b>"Already reported"</b>
-          for defect in open { <DefectLine fault={defect.fault} severity={defect.severity}/> }
+          for defect in open {
+            <DefectLine fault={defect.fault} severity={defect.severity}/>
+          }
         </div>
       }
       <label>"What's wrong?" <textarea name="fault" required autofocus></textarea></label>
@@ -53,14 +57,21 @@ view ReportDialog(trailer: TrailerTag, on.close) {
 }
 
 // This shows the defect as it stands, since someone may raise it while the reason is being typed.
-pub view ReasonDialog(defect: ShownDefect, question: Str, accept: Str, on.accept: Reason, on.close) {
+pub view ReasonDialog(
+  defect: ShownDefect,
+  question: Str,
+  accept: Str,
+  on.accept: Reason,
+  on.close,
+) {
   fn send(reason: Reason) {
     await on.accept(reason)
     await on.close()
   }
 
   <AlertDialog aria-label={question} on.close={on.close()}>
-    <form key="{defect.id} {accept}" on.submit={await send(form)}>
+    // allow(unchecked-edit): the field starts blank, and the caller sends the reason with a Seen.
+    <form on.submit={await send(form)}>
       <h2>{question}</h2>
       <DefectLine fault={defect.fault} severity={defect.severity}/>
       <label>"Reason" <textarea name="reason" required autofocus></textarea></label>

@@ -86,7 +86,8 @@ pub view Spares(forecast: Forecast) {
 
 view TrailerLine(outlook: Outlook, remark: Str, children: view()) {
   <li>
-    <PlateLink trailer={outlook.trailer}/><div>{outlook.kind.label}<small>{remark}</small>children()</div>
+    <PlateLink trailer={outlook.trailer}/>
+    <div>{outlook.kind.label}<small>{remark}</small>children()</div>
   </li>
 }
 

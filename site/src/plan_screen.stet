@@ -23,7 +23,9 @@ view PlanScreen(id: Text) at "/plans/{id}" in Shell {
   </header>
   if has_trailer_off_the_road(@plan) {
     <p class="alert danger">
-      <span><b>"Trailer off the road"</b>". It has to be swapped or repaired before this trip."</span>
+      <span>
+        <b>"Trailer off the road"</b>". It has to be swapped or repaired before this trip."
+      </span>
     </p>
   }
   <Lookalikes trips={@plan.lookalikes}/>

@@ -17,7 +17,9 @@ pub view PlanTile(plan: ShownPlan) {
     <div class="row">
       if has_trailer_off_the_road(plan) { <span class="badge danger">"Trailer off the road"</span> }
       if due_count == 0 {
-        <span class="badge" class.success={not has_trailer_off_the_road(plan)}>"No job falls due"</span>
+        <span class="badge" class.success={not has_trailer_off_the_road(plan)}>
+          "No job falls due"
+        </span>
       } else {
         <span class="badge danger">{due_count.with_noun("job falls due", "jobs fall due")}</span>
       }
@@ -33,7 +35,9 @@ pub fn has_trailer_off_the_road(plan: ShownPlan) -> Bool {
 }
 
 pub view PlannedTrain(plan: ShownPlan) {
-  troubled = plan.forecast.train.filter(outlook => outlook.is_off_the_road or not outlook.falling_due.is_empty())
+  troubled = plan.forecast.train.filter(
+    outlook => outlook.is_off_the_road or not outlook.falling_due.is_empty()
+  )
 
   <RoadTrain trailers={plan.shown.trailers} flagged={troubled.map(outlook => outlook.trailer.id)}/>
 }

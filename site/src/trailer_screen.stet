@@ -48,7 +48,11 @@ view TrailerScreen(
       <span><b>"Off the road"</b>". It has an unsafe defect, so it can't be added to a plan."</span>
     </p>
   }
-  <TrailerDefects trailer={TrailerTag { id, number: @details.number }} shown={@its_defects} is_retired={@trailer.retired_at is not none}/>
+  <TrailerDefects
+    trailer={TrailerTag { id, number: @details.number }}
+    shown={@its_defects}
+    is_retired={@trailer.retired_at is not none}
+  />
   <TrailerJobs trailer_id={id} shown={@its_jobs} may_manage={@me.may_manage}/>
   <TrailerHistory found={@past} on.query={(@page, @page_size) = (value.page, value.page_size)}/>
 }

@@ -48,7 +48,9 @@ view TrailerCell(trailer: ListedTrailer, field: Str) {
     "kind" => <span>"{trailer.kind.label} " <span class="muted">{trailer.description}</span></span>
     "condition" => {
       <Status condition={trailer.condition}/>
-      if trailer.condition is :retired and trailer.is_off_the_road { " " <Status condition={:off_the_road}/> }
+      if trailer.condition is :retired and trailer.is_off_the_road {
+        " " <Status condition={:off_the_road}/>
+      }
     }
     "next_job" => "{trailer.next_job}"
     "km_to_next_job" => if trailer.km_to_next_job is some(left) { "{km_to_go(left)}" }
@@ -56,11 +58,13 @@ view TrailerCell(trailer: ListedTrailer, field: Str) {
   }
 }
 
-view Status(condition: Condition) { <span class="status {tone(condition)}">{condition.label}</span> }
+view Status(condition: Condition) {
+  <span class="status {tone(condition)}">{condition.label}</span>
+}
 
 table tone(condition: Condition) -> Literal {
-  :off_the_road or :due  => "danger"
-  :soon => "warning"
-  :fine => "success"
-  else  => "muted"
+  :off_the_road or :due => "danger"
+  :soon                 => "warning"
+  :fine                 => "success"
+  else                  => "muted"
 }

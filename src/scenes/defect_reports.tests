@@ -86,3 +86,17 @@ test "the manager dismisses a defect, which then leaves the trailer's screen" {
       and not tab.is_visible("Off the road")
   })
 }
+
+test "a reason that was typed for one defect doesn't come back for another" {
+  play(() => {
+    yard = open_depot()
+    for fault in ["Air leak", "Bald tyre"] { _ = yard.report(yard.t1, fault, :unsafe) }
+    tab = yard.manager.open_tab("/trailers/{yard.t1}")
+    tab.click("Dismiss: Air leak")
+    tab.type("Reason", "Wrong trailer")
+    wait(5s)
+    tab.reload()
+    tab.click("Dismiss: Bald tyre")
+    expect tab.value("Reason") == ""
+  })
+}
