@@ -6,6 +6,10 @@ pub type Fault = Text
 pub type Reason = Text
   where not it.is_blank() and it.char_count() <= 200, "Give a reason, in up to 200 characters."
 
+pub type RepairNote = Text
+  where not it.is_blank() and it.char_count() <= 1_000,
+    "Say what was done, in up to 1,000 characters."
+
 pub table Severity | label: Str {
   safe             | "Safe to run"
   unsafe           | "Unsafe"

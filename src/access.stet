@@ -7,7 +7,7 @@ import ../share/journey { Journey }
 import ./account
 import ./roles
 import ./roles { Role }
-import ./state { Defect, Job, Service, Stamp, State, Trailer, Trip }
+import ./state { Defect, Job, Service, Stamp, State, Step, Trailer, Trip }
 
 // Whoever is asking.
 pub type Actor { pub readonly id: Text, pub readonly role: Role }
@@ -144,25 +144,35 @@ fn claim_refusal(db: State, claimed: Stamp?, noun: Str) -> calls.CallError {
   calls.invalid("{account.name_of(db, stamp.by_id)} has claimed that {noun}.")
 }
 
-pub fn Actor.may_strike_out(self, service: Service) -> Bool {
-  @may(:manage) or (@may(:repair) and service.signed.by_id == @id)
+pub fn Actor.may_strike_out(self, signed: Stamp) -> Bool {
+  @may(:manage) or (@may(:repair) and signed.by_id == @id)
+}
+
+fn Actor.permit_striking_out(self, signed: Stamp) {
+  if not @may_strike_out(signed) {
+    fail calls.forbidden("Only its mechanic or the workshop manager can strike out a sign-off.")
+  }
 }
 
 pub fn Actor.service_to_strike_out(self, db: State, id: Str) -> Service {
   @permit(:repair)
   service = db.services.get(id) else fail calls.not_found("There's no such sign-off.")
-  if not @may_strike_out(service) {
-    fail calls.forbidden("Only its mechanic or the workshop manager can strike out a sign-off.")
-  }
-
+  @permit_striking_out(service.signed)
   service
 }
 
 // ## Defects
 
+fn saved_defect(db: State, id: Str) -> Defect {
+  db.defects.get(id) else fail calls.not_found("There's no such defect.")
+}
+
 fn open_defect(db: State, id: Str) -> Defect {
-  defect = db.defects.get(id) else fail calls.not_found("There's no such defect.")
-  if not defect.is_open() { fail calls.invalid("That defect has been dismissed.") }
+  defect = saved_defect(db, id)
+  if not defect.is_open() {
+    fail calls.invalid("That defect has been repaired or dismissed.")
+  }
+
   defect
 }
 
@@ -186,4 +196,13 @@ pub fn Actor.defect_to_work_on(self, db: State, id: Str, action: JobAction) -> D
   defect = open_defect(db, id)
   if not @may_work_on(defect.claimed, action) { fail claim_refusal(db, defect.claimed, "defect") }
   defect
+}
+
+pub fn Actor.repair_to_strike_out(self, db: State, defect_id: Str, id: Str) -> (Defect, Step) {
+  @permit(:repair)
+  defect = saved_defect(db, defect_id)
+  repair = defect.steps.last_where(step => step.id == id and step.act is :repaired(_))
+    else fail calls.not_found("There's no such sign-off.")
+  @permit_striking_out(repair.stamp)
+  (copy defect, repair)
 }

@@ -139,6 +139,12 @@ pub fn Depot.claim_defect(self, trailer_id: Str, id: Str) {
   @mick.send(Server.repairs.claim_defect(@defect_card(trailer_id, id)))
 }
 
+// Has Mick claim a defect and sign it off.
+pub fn Depot.repair(self, trailer_id: Str, id: Str, note: Str) {
+  @claim_defect(trailer_id, id)
+  @mick.send(Server.repairs.sign_off(@defect_card(trailer_id, id), note))
+}
+
 pub fn Depot.is_off_the_road(self, trailer_id: Str) -> Bool {
   @mick.send(Server.trailers.one(trailer_id)).is_off_the_road
 }

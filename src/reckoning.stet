@@ -120,7 +120,7 @@ pub spec fn are_figures_of(db: State, job_id: Str, last_done: Moment, wear: Wear
 
 pub spec fn is_open_on(defect: Defect, trailer_id: Str) -> Bool {
   defect.report.trailer_id == trailer_id
-    and if defect.steps.last() is some(step) { step.act is :raised | :lowered(_) }
+    and if defect.steps.last() is some(step) { step.act is :raised | :lowered(_) | :struck_out }
 }
 
 pub spec fn keeps_off_the_road(defect: Defect, trailer_id: Str) -> Bool {

@@ -243,8 +243,12 @@ pub fn sign_offs_stand(before: State, after: State, tx: Tx) -> Bool {
     was.struck_out is none
       and new_service == Service { ..was, struck_out: stamp }
       and is_stamped(stamp, tx)
-      and (is_manager(tx) or (is_in_workshop(tx) and was.signed.by_id == tx.user_id))
+      and may_strike_out(was.signed, tx)
   })
+}
+
+fn may_strike_out(signed: Stamp, tx: Tx) -> Bool {
+  is_manager(tx) or (is_in_workshop(tx) and signed.by_id == tx.user_id)
 }
 
 // ## Plans
@@ -348,17 +352,41 @@ pub fn defect_steps_are_allowed(before: State, after: State, tx: Tx) -> Bool {
     (some(was), some(defect)) = (old_defect, new_defect) else return true
     step = defect.steps.get(was.steps.size) else return true
     (from, to) = (was.severity, defect.severity)
-    is_open(was) and defect.claimed == was.claimed and match step.act {
-      :raised => from is :safe and to is :unsafe
-      :lowered(_) => is_manager(tx) and from is :unsafe and to is :safe
-      :dismissed(_) => is_manager(tx) and from == to and was.claimed is none
+    is_judgment = is_open(was) and defect.claimed == was.claimed
+    is_unclaimed_and_as_it_was = defect.claimed is none and from == to
+    match step.act {
+      :raised => is_judgment and from is :safe and to is :unsafe
+      :lowered(_) => is_judgment and is_manager(tx) and from is :unsafe and to is :safe
+      :dismissed(_) => is_judgment and is_manager(tx) and is_unclaimed_and_as_it_was
+      :repaired(_) =>
+        is_in_workshop(tx) and was.claimed?.by_id == tx.user_id and is_unclaimed_and_as_it_was
+      :struck_out => was.steps.last() is some(repair)
+        and repair.act is :repaired(_)
+        and may_strike_out(repair.stamp, tx)
+        and is_unclaimed_and_as_it_was
     }
   })
 }
 
 fn is_open(defect: Defect) -> Bool {
   last = defect.steps.last() else return true
-  last.act is :raised | :lowered(_)
+  last.act is :raised | :lowered(_) | :struck_out
+}
+
+// This is the harm that the rules above are there to prevent, whichever steps they allow.
+pub fn unsafe_defects_are_answered(before: State, after: State, tx: Tx) -> Bool {
+  after.defects.all_changes(before.defects, (_, old_defect, new_defect) => {
+    was = old_defect else return true
+    defect = new_defect else return false
+    if not is_open(was) or was.severity is :safe { return true }
+    if is_open(defect) and defect.severity is :unsafe { return true }
+    step = defect.steps.get(was.steps.size) else return false
+    is_stamped(step.stamp, tx) and match step.act {
+      :repaired(note) => is_in_workshop(tx) and not note.is_blank()
+      :lowered(reason) | :dismissed(reason) => is_manager(tx) and not reason.is_blank()
+      else => false
+    }
+  })
 }
 
 pub fn defect_claims_are_respected(before: State, after: State, tx: Tx) -> Bool {

@@ -519,6 +519,55 @@ test "a claimed defect can be lowered, but not dismissed" {
   ).is_empty()
 }
 
+test "only the mechanic who has claimed a defect signs it off" {
+  (mechanic, severity) = (each(Person.dee, Person.mick), each(Severity.safe, Severity.unsafe))
+  signers = who_may_change(
+    claimed_by(mechanic),
+    it => after_step(defect(:unsafe), it, :repaired("Done"), severity),
+  )
+  expect signers == if mechanic is :mick and severity is :unsafe { [:mick] } else { [] }
+  expect who_may_step(defect(:unsafe), :repaired("Done"), :unsafe).is_empty()
+}
+
+test "only its mechanic or a manager strikes out a repair, which changes nothing else" {
+  repaired = after_step(defect(:unsafe), :mick, :repaired("Done"), :unsafe)
+  expect who_may_step(repaired, :struck_out, :unsafe) == [:mick, :boss]
+  expect who_may_step(repaired, :struck_out, :safe).is_empty()
+  expect who_may_change(repaired, it => Defect {
+    ..after_step(repaired, it, :struck_out, :unsafe),
+    claimed: by(it),
+  }).is_empty()
+
+  act = each<Act>(:dismissed("Why"), :struck_out)
+  expect who_may_step(after_step(defect(:unsafe), :boss, act, :unsafe), :struck_out, :unsafe)
+    .is_empty()
+}
+
+// The other rules refuse all of these first, so this tries the one rule by itself.
+test "only a repair or a manager's reason puts a trailer back on the road" {
+  var before = sample_state()
+  before.defects.put("leak", defect(:unsafe))
+  (act, allowed) = each<(Act?, List<Person>)>(
+    (none, []),
+    (:raised, []),
+    (:lowered("Why"), [:boss]),
+    (:dismissed("Why"), [:boss]),
+    (:repaired("Done"), [:mick, :mo, :boss]),
+  )
+  expect allowed == Person.all.filter(person => {
+    var after = copy before
+    after.defects.put(
+      "leak",
+      act.map(it => after_step(defect(:unsafe), person, it, :safe)) else defect(:safe),
+    )
+    unsafe_defects_are_answered(
+      before,
+      after,
+      saved_state.fake_tx(person.name, hour(0), person.role.rank()),
+    )
+  })
+}
+
 test "a claimed defect's trailer is in service, and stays so" {
   expect who_may_change(defect(:unsafe, "retired"), it => claimed_by(it, "retired")).is_empty()
   var before = sample_state()

@@ -1,4 +1,4 @@
-// The record of jobs that have been signed off.
+// The record of jobs and repairs that have been signed off.
 import server/backend { Tx, User }
 import ./access
 import ./access { Actor }
@@ -6,10 +6,11 @@ import ./account
 import ./account { Signature }
 import ./journeys
 import ./journeys { TrailerTag }
-import ./state { Service, State }
+import ./state { Defect, Service, State }
 
 pub data ShownService {
   key id: Text,
+  defect_id: Text? = none,  // This is there if it's a repair.
   trailer: TrailerTag,
   title: Text,
   done_at: Moment,
@@ -28,7 +29,31 @@ pub fn show(db: State, actor: Actor, id: Str, service: Service) -> ShownService 
     note: service.note,
     mechanic: account.name_of(db, service.signed.by_id),
     struck_out: service.struck_out.map(stamp => account.signature(db, stamp)),
-    may_strike_out: service.struck_out is none and actor.may_strike_out(service),
+    may_strike_out: service.struck_out is none and actor.may_strike_out(service.signed),
+  }
+}
+
+// Returns none if the step that's at `index` isn't a repair.
+pub fn show_repair(
+  db: State,
+  actor: Actor,
+  defect_id: Str,
+  defect: Defect,
+  index: Int,
+) -> ShownService? {
+  step = defect.steps[index]
+  :repaired(note) = step.act else return none
+  struck_out = defect.steps.get(index + 1).map(next => account.signature(db, next.stamp))
+  ShownService {
+    id: step.id,
+    defect_id,
+    trailer: journeys.tag(db, defect.report.trailer_id),
+    title: defect.report.fault,
+    done_at: step.stamp.at,
+    note,
+    mechanic: account.name_of(db, step.stamp.by_id),
+    struck_out,
+    may_strike_out: struck_out is none and actor.may_strike_out(step.stamp),
   }
 }
 
@@ -36,8 +61,23 @@ const recent_count = 8
 
 // The sign-offs that were entered last, newest first.
 export query recent(user: User, db: State) -> List<ShownService> {
+  actor = access.reader(user)
   newest = db.services.all().reversed().limit(recent_count)
-  newest.map(row => show(db, access.reader(user), row.key(), row.value()))
+  var found = newest.map(row => show(db, actor, row.key(), row.value()))
+  for (id, defect) in db.defects
+      .all_by(it => it.last_repair)
+      .reversed()
+      .limit(recent_count)
+      .to_list() {
+    for index in 0..defect.steps.size {
+      found.push(show_repair(db, actor, id, defect, index) else continue)
+    }
+  }
+
+  found.sort_by(shown => shown.id[..])
+  found.reverse()
+  found.truncate(recent_count)
+  found
 }
 
 // For a job that was signed off by mistake. A sign-off is never edited, so its id is enough to say

@@ -4,7 +4,7 @@ import unicode
 import server/members
 import server/saved_state
 import server/store
-import ../share/defect { Fault, Reason, Severity }
+import ../share/defect { Fault, Reason, RepairNote, Severity }
 import ../share/journey { Journey }
 import ../share/schedule { JobTitle, Schedule, ServiceNote }
 import ../share/trailer_details { TrailerDetails }
@@ -111,7 +111,8 @@ pub data Plan { journey: Journey } where journey.departure < journey.arrival
 
 pub data Report { trailer_id: Text, fault: Fault, severity: Severity, stamp: Stamp }
 
-pub type Act = raised | lowered(Reason) | dismissed(Reason)
+// `struck_out` undoes the repair that's just before it.
+pub type Act = raised | lowered(Reason) | dismissed(Reason) | repaired(RepairNote) | struck_out
 
 // Something that has been done about a defect.
 pub data Step { id: Text, stamp: Stamp, act: Act }
@@ -124,7 +125,9 @@ pub data Defect {
   claimed: Stamp? = none,
 } where claimed is none or leave_it_open(steps)
 
-fn leave_it_open(steps: [Step]) -> Bool { steps.last()?.act is not some(:dismissed(_)) }
+fn leave_it_open(steps: [Step]) -> Bool {
+  steps.last()?.act is not some(:dismissed(_) | :repaired(_))
+}
 
 pub fn Defect.is_open(self) -> Bool { leave_it_open(@steps) }
 
@@ -132,11 +135,15 @@ pub fn Defect.add_step(edit self, edit tx: saved_state.Tx, take act: Act) {
   @steps.push(Step { id: tx.new_id(), stamp: stamp(tx), act })
 }
 
-pub data DefectIndexes { open: store.Index<Text> }
+// `last_repair` has the id of that step, and so goes by when it was signed off.
+pub data DefectIndexes { open: store.Index<Text>, last_repair: store.Index<Text> }
 
 pub DefectIndexes is store.Indexes<Text, Defect> {
   fn add_keys(edit self, _id: Text, defect: Defect) {
     if defect.is_open() { @open.add(defect.report.trailer_id) }
+    if defect.steps.last_where(it => it.act is :repaired(_)) is some(step) {
+      @last_repair.add(step.id)
+    }
   }
 }
 
@@ -318,6 +325,12 @@ pub State is saved_state.Stored {
       rules.defect_steps_are_allowed(before, after, tx),
     )
     proved require kept_defect_steps
+
+    kept_off_the_road = tx.keeps_rule(
+      "only a repair or a manager's reason puts a trailer back on the road",
+      rules.unsafe_defects_are_answered(before, after, tx),
+    )
+    proved require kept_off_the_road
 
     kept_defect_claims = tx.keeps_rule(
       "mechanics claim defects for themselves, and never take another's",

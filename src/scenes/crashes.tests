@@ -2,9 +2,11 @@
 // as the page would.
 import calls { Seen }
 import server/scenarios { wait }
+import ../defects
 import ../depot { open_depot, run }
 import ../main { play }
 import ../plans
+import ../repairs
 import ../services
 import ../workshop
 
@@ -37,5 +39,26 @@ test "a claimed job gets exactly one sign-off" {
     same_call.send(signing)
     expect yard.mo.send(Server.services.recent()).size == 1
       and yard.job(yard.t1, "Brakes").claimed is none
+  })
+}
+
+test "a defect is reported exactly once, and gets exactly one sign-off" {
+  set_time_limit(3m)
+  play(() => {
+    yard = open_depot()
+    same_call = yard.mick.with_header("idempotency-key", "k1")
+    reporting = Server.defects.report(yard.t1, "Air leak", :unsafe)
+    if each(true, false) {
+      _ = simulate(() => same_call.post_call(reporting))
+      id = same_call.send(reporting)
+      expect yard.defects(yard.t1).map(it => it.id) == [id]
+    } else {
+      id = yard.dee.send(reporting)
+      yard.claim_defect(yard.t1, id)
+      signing = Server.repairs.sign_off(yard.defect_card(yard.t1, id), "Replaced hose")
+      _ = simulate(() => same_call.post_call(signing))
+      same_call.send(signing)
+      expect yard.mo.send(Server.services.recent()).size == 1 and yard.defects(yard.t1).is_empty()
+    }
   })
 }
