@@ -1,10 +1,14 @@
 // A sign-off, as it's listed in the workshop and in a trailer's history.
 import widgets/dialog
+import ../../src/repairs
 import ../../src/services { ShownService }
 
 pub view ServiceText(service: ShownService, byline: Str = "") {
   <div>
-    <b class.struck-out={service.struck_out is not none}>{service.title}</b>
+    <b class.struck-out={service.struck_out is not none}>
+      if service.defect_id is not none { "Repaired: " }
+      {service.title}
+    </b>
     if service.struck_out is some(struck) {
       " " <span class="badge">"Struck out by {struck.name}"</span>
     }
@@ -21,14 +25,21 @@ pub view StrikeOutService(service: ShownService) {
       class="small"
       aria-label="Strike out {@name}"
       on.click={
-        detail = "The job will count as if this service had never been done. This can't be undone."
+        effect = if service.defect_id is none {
+          "The job will count as if this service had never been done."
+        } else {
+          "The defect will be open again."
+        }
         if await dialog.confirm(
           "Strike out {@name}?",
-          detail: detail,
+          detail: "{effect} This can't be undone.",
           accept: "Strike it out",
           is_destructive: true,
         ) {
-          await Server.services.strike_out(service.id)
+          match service.defect_id {
+            some(defect_id) => await Server.repairs.strike_out(defect_id, service.id)
+            none => await Server.services.strike_out(service.id)
+          }
         }
       }
     >

@@ -5,6 +5,7 @@ import ../../src/defects { ShownDefect }
 import ../../src/journeys { TrailerTag }
 import ./defect_forms { ReasonDialog, ReportButton }
 import ./defect_views { DefectTile }
+import ./work_buttons { RepairButtons }
 
 pub view TrailerDefects(trailer: TrailerTag, shown: [ShownDefect], is_retired: Bool) {
   <section>
@@ -16,7 +17,9 @@ pub view TrailerDefects(trailer: TrailerTag, shown: [ShownDefect], is_retired: B
     <ul class="tiles">
       for defect in shown {
         <DefectTile defect={defect}>
-          <div class="tile-buttons"><JudgeButtons defect={defect}/></div>
+          <div class="tile-buttons">
+            <RepairButtons defect={defect}/><JudgeButtons defect={defect}/>
+          </div>
         </DefectTile>
       }
     </ul>

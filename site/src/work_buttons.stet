@@ -1,11 +1,16 @@
-// What a mechanic can do with a job: claim it, hand it back and sign it off.
+// What a mechanic can do with a job or a defect: claim it, hand it back and sign it off.
 import avatar { Avatar }
 import calls { Seen }
 import widgets/dialog { AlertDialog }
 import widgets/relative_time { RelativeTime }
 import widgets/toasts
+import ../../src/access { JobAction }
+import ../../src/account { Signature }
+import ../../src/defects { DefectCard, ShownDefect }
 import ../../src/jobs { JobCard, ShownJob }
+import ../../src/repairs
 import ../../src/workshop
+import ./defect_views { DefectLine }
 import ./layout { Field }
 
 pub view WorkButtons(job: ShownJob) {
@@ -13,35 +18,66 @@ pub view WorkButtons(job: ShownJob) {
   live name = "{job.schedule.title} on {job.trailer.number}"
   var is_signing = false
 
-  if job.claimed is some(claimed) {
+  <ClaimButtons
+    name={@name}
+    claimed={job.claimed}
+    actions={job.actions}
+    on.claim_it={await Server.workshop.claim_job(@decision.seen)}
+    on.hand_back={await Server.workshop.hand_back(@decision.seen)}
+    on.sign_off={@is_signing = true}
+  />
+  if @is_signing {
+    <SignOffDialog name={@name} seen={@decision.seen} on.close={@is_signing = false}/>
+  }
+}
+
+pub view RepairButtons(defect: ShownDefect) {
+  live decision = calls.deciding_on(defect.card)
+  live name = "{defect.fault} on {defect.trailer.number}"
+  var is_signing = false
+
+  <ClaimButtons
+    name={@name}
+    claimed={defect.claimed}
+    actions={defect.actions}
+    on.claim_it={await Server.repairs.claim_defect(@decision.seen)}
+    on.hand_back={await Server.repairs.hand_back(@decision.seen)}
+    on.sign_off={@is_signing = true}
+  />
+  if @is_signing {
+    <RepairDialog defect={defect} seen={@decision.seen} on.close={@is_signing = false}/>
+  }
+}
+
+view ClaimButtons(
+  name: Text,
+  claimed: Signature?,
+  actions: [JobAction],
+  on.claim_it,
+  on.hand_back,
+  on.sign_off,
+) {
+  if claimed is some(mechanic) {
     <div class="mechanic">
-      <Avatar name={claimed.name}/>
+      <Avatar name={mechanic.name}/>
       <span>
-        <b>{claimed.name}</b><small>"Claimed "<RelativeTime at={claimed.at} is_past={true}/></small>
+        <b>{mechanic.name}</b>
+        <small>"Claimed "<RelativeTime at={mechanic.at} is_past={true}/></small>
       </span>
     </div>
   }
-  if job.actions.has(:claim_it) {
-    <button aria-label="Claim {@name}" on.click={await Server.workshop.claim_job(@decision.seen)}>
-      "Claim"
-    </button>
+  if actions.has(:claim_it) {
+    <button aria-label="Claim {name}" on.click={await on.claim_it()}>"Claim"</button>
   }
-  if job.actions.has(:hand_back) {
-    <button
-      class="ghost"
-      aria-label="Hand back {@name}"
-      on.click={await Server.workshop.hand_back(@decision.seen)}
-    >
+  if actions.has(:hand_back) {
+    <button class="ghost" aria-label="Hand back {name}" on.click={await on.hand_back()}>
       "Hand back"
     </button>
   }
-  if job.actions.has(:sign_off) {
-    <button class="primary" aria-label="Sign off {@name}" on.click={@is_signing = true}>
+  if actions.has(:sign_off) {
+    <button class="primary" aria-label="Sign off {name}" on.click={on.sign_off()}>
       "Sign off"
     </button>
-  }
-  if @is_signing {
-    <SignOffDialog name={@name} seen={@decision.seen} on.close={@is_signing = false}/>
   }
 }
 
@@ -75,6 +111,26 @@ view SignOffDialog(name: Text, seen: Seen<JobCard>, on.close) {
           required
         />
       }
+      <footer>
+        <button type="button" on.click={on.close()}>"Cancel"</button>
+        <button class="primary">"Sign it off"</button>
+      </footer>
+    </form>
+  </AlertDialog>
+}
+
+view RepairDialog(defect: ShownDefect, seen: Seen<DefectCard>, on.close) {
+  <AlertDialog aria-label="Sign off a repair" on.close={on.close()}>
+    <form
+      on.submit={
+        await Server.repairs.sign_off(seen, form)
+        toasts.show("The repair on {defect.trailer.number} is signed off.", kind: :success)
+        on.close()
+      }
+    >
+      <h2>"Repair on {defect.trailer.number}"</h2>
+      <DefectLine fault={defect.fault} severity={defect.severity}/>
+      <label>"What was done?" <textarea name="note" required autofocus></textarea></label>
       <footer>
         <button type="button" on.click={on.close()}>"Cancel"</button>
         <button class="primary">"Sign it off"</button>
