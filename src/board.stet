@@ -1,8 +1,11 @@
-// The workshop's board, which hands out the jobs that distance has brought round.
+// The workshop's board, which hands out the defects, and the jobs that distance has brought round.
 import server/backend { User }
+import ../share/defect { Severity }
 import ../share/journey { Journey }
 import ./access
 import ./access { Actor }
+import ./defects
+import ./defects { ShownDefect }
 import ./forecast
 import ./forecast { Forecast }
 import ./outlooks
@@ -11,7 +14,7 @@ import ./jobs { ShownJob }
 import ./marks
 import ./reckoning
 import ./reckoning { falls_due_on }
-import ./state { Plan, State }
+import ./state { Defect, Plan, State }
 import ./upkeep
 import ./upkeep { JobStatus }
 
@@ -19,16 +22,18 @@ part proofs/board
 
 pub type Lane = due | coming_up | claimed
 
-// The first planned trip that a job wouldn't last through.
+// The first planned trip that a job wouldn't last through, or that has a defect's trailer.
 pub data NeededFor { plan_id: Text, destination: Text, departure: Moment }
 
 pub data BoardJob { lane: Lane, job: ShownJob, needed_for: NeededFor? }
+pub data BoardDefect { lane: Lane, defect: ShownDefect, needed_for: NeededFor? }
 
 // The counts include what isn't on the board, so that the page can tell a new fleet from one that's
 // up to date.
 pub data Board {
   entries: List<BoardJob> = [],
-  marked_plan_ids: List<Text> = [],  // These are among the plans that the entries name.
+  defects: List<BoardDefect> = [],
+  marked_plan_ids: List<Text> = [],  // These are among the plans that those two name.
   trailer_count: Int = 0,
   job_count: Int = 0,
 }
@@ -41,7 +46,11 @@ export query current(user: User, db: State) -> Board {
     }
   }
 
-  claim succeeds and are_marks_of(result.entries, result.marked_plan_ids, db)
+  claim succeeds and are_its_defects(result.defects, db)
+  claim succeeds
+    and every entry in result.entries { has_its_mark(entry.needed_for, result.marked_plan_ids, db) }
+  claim succeeds
+    and every entry in result.defects { has_its_mark(entry.needed_for, result.marked_plan_ids, db) }
 
   var board = Board {}
   plans = outlooks.plans_in_order(db)
@@ -62,15 +71,20 @@ export query current(user: User, db: State) -> Board {
   }
 
   board.entries.sort_by(priority)
-  board.marked_plan_ids = marked_plan_ids(db, board.entries)
+  board.defects = defect_entries(db, access.reader(user), plans)
+  board.marked_plan_ids = marked_plan_ids(db, board.entries, board.defects)
   board
 }
 
 // Many jobs name the same plan, so this looks at each plan once.
-fn marked_plan_ids(db: State, entries: [BoardJob]) -> List<Text> {
-  claim are_marks_of(entries, result, db)
+fn marked_plan_ids(db: State, entries: [BoardJob], faults: [BoardDefect]) -> List<Text> {
+  claim every entry in entries { has_its_mark(entry.needed_for, result, db) }
+  claim every entry in faults { has_its_mark(entry.needed_for, result, db) }
 
-  named = Set.of(entries.filter_map(entry => entry.needed_for?.plan_id))
+  named = Set.of(
+    entries.filter_map(entry => entry.needed_for?.plan_id)
+      + faults.filter_map(entry => entry.needed_for?.plan_id)
+  )
   named.keys().filter(id => db.plans.get(id) is some(plan) and marks.is_marked(db, plan.journey))
 }
 
@@ -129,6 +143,52 @@ fn lane_of(status: JobStatus, is_needed: Bool) -> Lane? {
   }
 }
 
+// ## Defects
+
+fn defect_entries(db: State, actor: Actor, plans: [(Text, Plan)]) -> List<BoardDefect> {
+  claim if outlooks.are_in_order(plans, db) { are_its_defects(result, db) }
+
+  in_service = db.trailers.all().to_list().filter(((_, trailer)) => trailer.retired_at is none)
+  in_service
+    .flat_map(((id, _)) => defect_entries_of(db, actor, id, plans))
+    .sorted_by(defect_priority)
+}
+
+fn defect_entries_of(
+  db: State,
+  actor: Actor,
+  trailer_id: Text,
+  plans: [(Text, Plan)],
+) -> List<BoardDefect> {
+  open = defects.open_on(db, trailer_id)
+  if open.is_empty() { return [] }
+  needed_for = first_plan(trailer_id, plans)
+  open.map(((id, defect)) => BoardDefect {
+    lane: defect_lane(defect.claimed is not none, defect.severity),
+    defect: defects.show(db, actor, id, defect),
+    needed_for,
+  })
+}
+
+fn first_plan(trailer_id: Str, plans: [(Text, Plan)]) -> NeededFor? {
+  (plan_id, plan) = try plans.first_where(((_, it)) => it.journey.trailer_ids.has(trailer_id))
+  NeededFor { plan_id, destination: plan.journey.destination, departure: plan.journey.departure }
+}
+
+table defect_lane(is_claimed: Bool, severity: Severity) -> Lane {
+  true  | _       => :claimed
+  false | :unsafe => :due
+  false | :safe   => :coming_up
+}
+
+// An unsafe defect that a trip is waiting for comes first, by when that leaves. The rest go by age,
+// which their ids sort by.
+fn defect_priority(entry: BoardDefect) -> (Bool, Int, Text) {
+  is_safe = entry.defect.severity is :safe
+  departure = if is_safe { none } else { entry.needed_for?.departure }
+  (is_safe, departure?.ms() else Int.max_value(), entry.defect.id)
+}
+
 // ## What the board has to say, going by the saved rows
 
 spec fn is_in_service(db: State, job_id: Text) -> Bool {
@@ -159,12 +219,52 @@ spec fn is_right(entry: BoardJob, db: State) -> Bool {
     and is_first_need(entry.needed_for, id, db)
 }
 
-spec fn are_marks_of(entries: [BoardJob], marked_ids: [Text], db: State) -> Bool {
-  every entry in entries {
-    if entry.needed_for is some(need) and db.plans.row(need.plan_id) is some(plan) {
-      marked_ids.has(need.plan_id) == reckoning.is_marked(db, plan.journey)
+spec fn has_its_mark(needed_for: NeededFor?, marked_ids: [Text], db: State) -> Bool {
+  if needed_for is some(need) and db.plans.row(need.plan_id) is some(plan) {
+    marked_ids.has(need.plan_id) == reckoning.is_marked(db, plan.journey)
+  }
+}
+
+// They're just the open defects of the trailers that are in service.
+spec fn are_its_defects(entries: [BoardDefect], db: State) -> Bool {
+  opaque
+  (every entry in entries { is_right_defect(entry, db) }) and every id: Text {
+    if db.defects.row(id) is some(defect) and belongs_on_board(defect, db) {
+      any entry in entries { entry.defect.id == id }
     }
   }
+}
+
+spec fn belongs_on_board(defect: Defect, db: State) -> Bool {
+  reckoning.is_open_on(defect, defect.report.trailer_id)
+    and db.trailers.row(defect.report.trailer_id) is some(trailer)
+    and trailer.retired_at is none
+}
+
+spec fn is_right_defect(entry: BoardDefect, db: State) -> Bool {
+  opaque
+  db.defects.row(entry.defect.id) is some(defect)
+    and belongs_on_board(defect, db)
+    and entry.defect.trailer.id == defect.report.trailer_id
+    and entry.defect.severity == defect.severity
+    and (entry.lane == :claimed) == (defect.claimed is not none)
+    and (entry.lane == :due) == (defect.claimed is none and defect.severity == :unsafe)
+    and is_first_plan(entry.needed_for, defect.report.trailer_id, db)
+}
+
+// It names the trailer's plan that leaves first, and is none only if the trailer has no plan.
+spec fn is_first_plan(needed_for: NeededFor?, trailer_id: Text, db: State) -> Bool {
+  opaque
+  (if needed_for is some(need) {
+    db.plans.row(need.plan_id) is some(plan)
+      and plan.journey.trailer_ids.has(trailer_id)
+      and plan.journey.departure == need.departure
+  })
+    and every id: Text {
+      if db.plans.row(id) is some(plan) and plan.journey.trailer_ids.has(trailer_id) {
+        needed_for is some(need) and need.departure <= plan.journey.departure
+      }
+    }
 }
 
 // It names the first plan on which the job falls due, and is none only if there's no such plan.

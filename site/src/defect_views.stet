@@ -1,12 +1,14 @@
 // An open defect, as a card and as a line.
 import ../../share/defect { Severity }
 import ../../src/defects { ShownDefect }
+import ./plates { PlateLink }
 import ./wording { when }
 
 // The children go at the foot of the card.
-pub view DefectTile(defect: ShownDefect, children: view()) {
+pub view DefectTile(defect: ShownDefect, shows_trailer: Bool = false, children: view()) {
   <li class="card defect">
     <div class="heading">
+      if shows_trailer { <PlateLink trailer={defect.trailer}/> }
       <h3>{defect.fault}</h3>
       <SeverityBadge severity={defect.severity}/>
     </div>

@@ -1,15 +1,16 @@
 // The board where mechanics pick up their work.
 import icons { Icon }
 import ../../src/account
-import ../../src/board { Board, BoardJob, Lane }
+import ../../src/board { Board, BoardDefect, BoardJob, Lane, NeededFor }
 import ../../src/services { ShownService }
+import ./defect_views { DefectTile }
 import ./job_tile { JobTile }
 import ./mark_views { Mark }
 import ./plates { PlateLink }
 import ./service_parts { ServiceText, StrikeOutService }
 import ./shell { Shell }
 import ./wording { when }
-import ./work_buttons { WorkButtons }
+import ./work_buttons { RepairButtons, WorkButtons }
 
 view WorkshopScreen() at "/workshop" in Shell {
   live me = await Server.account.me()
@@ -19,10 +20,13 @@ view WorkshopScreen() at "/workshop" in Shell {
   <title>"Workshop"</title>
   <header>
     <hgroup>
-      <h1>"Workshop"</h1><p>"Jobs come onto the board as the trailers run up their distance."</p>
+      <h1>"Workshop"</h1>
+      <p>
+        "Jobs come onto the board as the trailers run up their distance, and defects as they're reported."
+      </p>
     </hgroup>
   </header>
-  if @current.job_count == 0 {
+  if @current.job_count == 0 and @current.defects.is_empty() {
     <GettingStarted board={@current} may_manage={@me.may_manage}/>
   } else {
     <div class="lanes">
@@ -30,6 +34,7 @@ view WorkshopScreen() at "/workshop" in Shell {
         <BoardLane
           lane={lane}
           entries={@current.entries.filter(entry => entry.lane == lane)}
+          defects={@current.defects.filter(entry => entry.lane == lane)}
           marked_plan_ids={@current.marked_plan_ids}
         />
       }
@@ -50,26 +55,47 @@ table when_empty(lane: Lane) -> Str {
   :claimed   => "Nobody has claimed a job."
 }
 
-view BoardLane(lane: Lane, entries: [BoardJob], marked_plan_ids: [Text]) {
+view BoardLane(lane: Lane, entries: [BoardJob], defects: [BoardDefect], marked_plan_ids: [Text]) {
+  count = entries.size + defects.size
+
   <div class="lane lane-{lane.name}">
-    <h2>"{heading(lane)} " <span class="tally">"{entries.size}"</span></h2>
-    if entries.is_empty() { <p class="muted">{when_empty(lane)}</p> }
+    <h2>"{heading(lane)} " <span class="tally">"{count}"</span></h2>
+    if count == 0 { <p class="muted">{when_empty(lane)}</p> }
     <ul class="tiles">
+      if lane is not :coming_up {
+        <DefectTiles entries={defects} marked_plan_ids={marked_plan_ids}/>
+      }
       for entry in entries key entry.job.id {
         <JobTile job={entry.job} shows_trailer={true}>
-          if entry.needed_for is some(need) {
-            <a class="need" href="/plans/{need.plan_id}">
-              <Icon name={icons.signpost}/>"Needed for {need.destination} by {when(need.departure)}"
-            </a>
-            if marked_plan_ids.has(need.plan_id) {
-              <div><small class="muted">"That plan: "</small><Mark/></div>
-            }
-          }
+          <Need needed_for={entry.needed_for} marked_plan_ids={marked_plan_ids}/>
           <div class="tile-buttons"><WorkButtons job={entry.job}/></div>
         </JobTile>
       }
+      if lane is :coming_up {
+        <DefectTiles entries={defects} marked_plan_ids={marked_plan_ids}/>
+      }
     </ul>
   </div>
+}
+
+view DefectTiles(entries: [BoardDefect], marked_plan_ids: [Text]) {
+  for entry in entries key entry.defect.id {
+    <DefectTile defect={entry.defect} shows_trailer={true}>
+      <Need needed_for={entry.needed_for} marked_plan_ids={marked_plan_ids}/>
+      <div class="tile-buttons"><RepairButtons defect={entry.defect}/></div>
+    </DefectTile>
+  }
+}
+
+view Need(needed_for: NeededFor?, marked_plan_ids: [Text]) {
+  need = needed_for else return
+
+  <a class="need" href="/plans/{need.plan_id}">
+    <Icon name={icons.signpost}/>"Needed for {need.destination} by {when(need.departure)}"
+  </a>
+  if marked_plan_ids.has(need.plan_id) {
+    <div><small class="muted">"That plan: "</small><Mark/></div>
+  }
 }
 
 view GettingStarted(board: Board, may_manage: Bool) {

@@ -1,11 +1,15 @@
 // The cases that the owner gave for defects, each from start to end.
 import calls { Edit, Seen }
 import test_tabs { BrowserTab, css }
-import server/scenarios { wait }
+import server/scenarios { kill, start, wait }
 import ../../share/journey { Journey }
-import ../depot { Depot, open_depot, run }
+import ../defects
+import ../depot { Depot, add_trailer, open_depot, run }
 import ../main { play }
+import ../people
 import ../plans
+import ../trailers
+import ./workshop_screen { lane }
 
 with scenarios, test_tabs
 
@@ -91,6 +95,37 @@ test "a plan keeps a trailer that goes off the road, until it's swapped out for 
   })
 }
 
+test "a trailer is a spare once its last unsafe defect has gone, unless a safe one is claimed" {
+  play(() => {
+    yard = used_depot()
+    id = yard.dan.send(Server.plans.add(run(yard.dan_id, 1_500, 24, 40, [yard.t2])))
+    (leak, tyre) =
+      (yard.report(yard.t1, "Air leak", :unsafe), yard.report(yard.t1, "Bald tyre", :unsafe))
+    mudflap = yard.report(yard.t1, "Torn mudflap", :safe)
+    yard.repair(yard.t1, leak, "Replaced hose")
+    expect conditions(yard)[0] == "Off the road"
+    yard.manager.send(Server.defects.dismiss(yard.defect_card(yard.t1, tyre), "Wrong trailer"))
+    (plan, board) = (yard.dan.open_tab("/plans/{id}"), yard.mo.open_tab("/workshop"))
+    expect plan.texts(css(".spares a, .spares .defect-line"))
+      == ["T1", "Safe to run Torn mudflap", "T3"]
+
+    yard.claim_defect(yard.t1, mudflap)
+    wait(5s)
+    expect spares(plan) == ["T3"] and lane(board, "claimed") == ["T1, Torn mudflap, Safe to run"]
+    for call in [
+      Server.trailers.set_retired(yard.t1, true),
+      Server.defects.dismiss(yard.defect_card(yard.t1, mudflap), "It's fine"),
+    ] {
+      expect yard.manager.send(call) fails e and e.message.contains("Mick has claimed")
+    }
+
+    yard.manager.send(Server.people.set_disabled(yard.mick_id, true))
+    wait(5s)
+    expect spares(plan) == ["T1", "T3"] and lane(board, "claimed").is_empty()
+    expect lane(board, "coming_up") == ["T1, Torn mudflap, Safe to run"]
+  })
+}
+
 test "a defect that's raised during a dismissal stays, until the manager says why it's safe" {
   play(() => {
     yard = used_depot()
@@ -129,5 +164,53 @@ test "a defect that's raised during a dismissal stays, until the manager says wh
     manager.type("Reason", "Taped up")
     manager.click("Lower it")
     expect conditions(yard)[1] == "Up to date" and manager.count(css("dialog")) == 0
+  })
+}
+
+test "unsafe defects head what's due, and safe ones follow what's coming up" {
+  play(() => {
+    yard = used_depot()
+    (t4, t5) = (add_trailer(yard.manager, "T4"), add_trailer(yard.manager, "T5"))
+    _ = yard.report(t4, "Torn mudflap", :safe)
+    _ = yard.report(yard.t1, "Air leak", :unsafe)
+    _ = yard.plan(500, 96, 106, [yard.t2])
+    wait(24h)
+    _ = yard.report(yard.t2, "Bald tyre", :unsafe)
+    yard.set_job(yard.t3, "Grease", 1_400)
+    yard.set_job(t5, "Tyres", 2_000)
+    _ = yard.drive(1_900, -20, -10, [yard.t3, t5])
+    tab = yard.mick.open_tab("/workshop")
+    expect tab.texts(css(".lane h2")) == ["Due now 3", "Coming up 2", "In the workshop 0"]
+    expect lane(tab, "due")
+      == ["T2, Bald tyre, Unsafe", "T1, Air leak, Unsafe", "T3, Grease, 500 km over"]
+    expect tab.texts(css(".lane-due .reported, .need")) == [
+      "Reported by Dee, 2 Mar 2027, 9:00 am",
+      "Needed for Darwin by 5 Mar 2027, 9:00 am",
+      "Reported by Dee, 1 Mar 2027, 9:00 am",
+    ]
+    expect lane(tab, "coming_up") == ["T5, Tyres, 100 km to go", "T4, Torn mudflap, Safe to run"]
+  })
+}
+
+test "a report is saved once, leaves the board with its trailer, and comes back with it" {
+  play(() => {
+    yard = used_depot()
+    tab = yard.dee.open_tab("/trailers/{yard.t1}")
+    tab.click("Report a defect")
+    tab.type("What's wrong?", "Air leak")
+    tab.click("Unsafe")
+    tab.set_network(:lost_reply(1))
+    tab.click("Report it")
+    wait(45s)
+    expect yard.defects(yard.t1).size == 1
+
+    yard.manager.send(Server.trailers.set_retired(yard.t1, true))
+    expect lane(yard.mick.open_tab("/workshop"), "due").is_empty()
+    expect yard.report(yard.t1, "Bald tyre", :unsafe) fails e and e.message.contains("retired")
+    kill()
+    start([])
+    yard.manager.send(Server.trailers.set_retired(yard.t1, false))
+    expect conditions(yard)[0] == "Off the road"
+    expect lane(yard.mick.open_tab("/workshop"), "due") == ["T1, Air leak, Unsafe"]
   })
 }

@@ -19,7 +19,7 @@ fn busy_depot() -> Depot {
   yard
 }
 
-fn lane(tab: BrowserTab, name: Str) -> List<Text> {
+pub fn lane(tab: BrowserTab, name: Str) -> List<Text> {
   tab.texts(css(".lane-{name} .heading > *")).chunks(3).map(parts => parts.join(", "))
 }
 
