@@ -10,6 +10,15 @@ pub type RepairNote = Text
   where not it.is_blank() and it.char_count() <= 1_000,
     "Say what was done, in up to 1,000 characters."
 
+// What a trailer's history says of a defect, apart from its repairs.
+pub table Happening | label: Str {
+  reported_safe     | "Reported as safe to run"
+  reported_unsafe   | "Reported as unsafe"
+  raised            | "Raised to unsafe"
+  lowered           | "Lowered to safe"
+  dismissed         | "Dismissed"
+}
+
 pub table Severity | label: Str {
   safe             | "Safe to run"
   unsafe           | "Unsafe"

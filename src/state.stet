@@ -136,10 +136,15 @@ pub fn Defect.add_step(edit self, edit tx: saved_state.Tx, take act: Act) {
 }
 
 // `last_repair` has the id of that step, and so goes by when it was signed off.
-pub data DefectIndexes { open: store.Index<Text>, last_repair: store.Index<Text> }
+pub data DefectIndexes {
+  trailer: store.Index<Text>,
+  open: store.Index<Text>,
+  last_repair: store.Index<Text>,
+}
 
 pub DefectIndexes is store.Indexes<Text, Defect> {
   fn add_keys(edit self, _id: Text, defect: Defect) {
+    @trailer.add(defect.report.trailer_id)
     if defect.is_open() { @open.add(defect.report.trailer_id) }
     if defect.steps.last_where(it => it.act is :repaired(_)) is some(step) {
       @last_repair.add(step.id)

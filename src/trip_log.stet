@@ -58,8 +58,10 @@ pub fn listed(db: State, id: Str) -> ListedTrip {
   }
 }
 
+pub fn ListedTrip.searched_text(self) -> Text { "{@route} {@driver} {@numbers.join(" ")}" }
+
 fn ListedTrip.mentions(self, words: [Text]) -> Bool {
-  text = "{@route} {@driver} {@numbers.join(" ")}"
+  text = @searched_text()
   words.all(word => text_search.contains(text, word))
 }
 

@@ -1,11 +1,14 @@
-// A trailer's trips and services, newest first.
+// A trailer's trips, services and defects, newest first.
 import icons { Icon }
 import extra/data_table { Query, ServerPage }
+import ../../share/searches
 import ../../src/history { Entry }
 import ./service_parts { ServiceText, StrikeOutService }
 import ./wording { km, when }
 
-pub view TrailerHistory(found: ServerPage<Entry>, on.query: Query) {
+// `search` is as it was typed. If that's too long, it wasn't sent, so `found` isn't its answer.
+pub view TrailerHistory(found: ServerPage<Entry>, search: Text, on.query: Query) {
+  live is_refused = searches.is_too_long(search)
   live columns = [
     data_table.column("what", "What happened", cell_class: "wrap", has_data: false),
     data_table.column("at", "When", sortable: false),
@@ -14,20 +17,25 @@ pub view TrailerHistory(found: ServerPage<Entry>, on.query: Query) {
     data_table.column("total_km", "Total", sortable: false),
   ]
   live table = data_table.table(
-    found.rows,
+    if @is_refused { [] } else { found.rows },
     entry => entry.id,
     @columns,
-    found.query,
-    server_total: found.total,
+    Query { ..found.query, search },
+    server_total: if @is_refused { 0 } else { found.total },
     on.query: on.query(value),
   )
 
   <section>
-    <h2>"History"</h2>
+    <header>
+      <h2>"History"</h2><data_table.Search table={@table} label="Search the history"/>
+    </header>
+    if @is_refused {
+      <p class="alert warning" role="alert">{searches.too_long}</p>
+    }
     <data_table.Table
       table={@table}
       label="History"
-      empty="This trailer has no trips or services yet."
+      empty="This trailer has no trips, services or defects yet."
     >
       view cell(entry, field) { <HistoryCell entry={entry} field={field}/> }
     </data_table.Table>
@@ -45,9 +53,17 @@ view HistoryCell(entry: Entry, field: Str) {
       <ServiceText service={service}/>
       <StrikeOutService service={service}/>
     </div>
+    ("what", :defect(noted)) => <div class="event">
+      <Icon name={icons.triangle_alert}/>
+      <div>
+        <b>"{noted.what.label}: {noted.fault}"</b>
+        if not noted.reason.is_empty() { <small>{noted.reason}</small> }
+      </div>
+    </div>
     ("at", _) => "{when(entry.at)}"
     ("who", :trip(trip)) => "{trip.driver}"
     ("who", :service(service)) => "{service.mechanic}"
+    ("who", :defect(noted)) => "{noted.name}"
     ("km", :trip(trip)) => "+{km(trip.km)}"
     ("total_km", _) => "{km(entry.total_km)}"
     else => ""

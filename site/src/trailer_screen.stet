@@ -1,6 +1,7 @@
-// One trailer, with its jobs and its history.
+// One trailer, with its defects, its jobs and its history.
 import extra/data_table { Query }
 import widgets/dialog
+import ../../share/searches
 import ../../src/account
 import ../../src/defects
 import ../../src/history
@@ -16,6 +17,7 @@ import ./wording { km, when }
 
 view TrailerScreen(
   id: Text,
+  edit search: Text = "",
   edit page: Int = 1,
   edit page_size: Int = 25,
 ) at "/trailers/{id}" in Shell {
@@ -23,7 +25,12 @@ view TrailerScreen(
   live trailer = await Server.trailers.one(id)
   live its_defects = await Server.defects.of_trailer(id)
   live its_jobs = await Server.jobs.of_trailer(id)
-  live past = await Server.history.of_trailer(id, Query { page: @page, page_size: @page_size })
+  live past = await Server.history.of_trailer(id, Query {
+    search: if searches.is_too_long(@search) { "" } else { @search },
+    page: @page,
+    page_size: @page_size,
+  })
+
   live details = @trailer.details
 
   <title>{@details.number}</title>
@@ -54,7 +61,11 @@ view TrailerScreen(
     is_retired={@trailer.retired_at is not none}
   />
   <TrailerJobs trailer_id={id} shown={@its_jobs} may_manage={@me.may_manage}/>
-  <TrailerHistory found={@past} on.query={(@page, @page_size) = (value.page, value.page_size)}/>
+  <TrailerHistory
+    found={@past}
+    search={@search}
+    on.query={(@search, @page, @page_size) = (value.search, value.page, value.page_size)}
+  />
 }
 
 view Odometer(total_km: Int) {
@@ -71,7 +82,7 @@ view ManagerButtons(id: Text, trailer: ShownTrailer) {
   if trailer.retired_at is none {
     <button
       on.click={
-        detail = "Its jobs will leave the board, and its history will stay."
+        detail = "Its jobs and defects will leave the board, and its history will stay."
         if await dialog.confirm(
           "Retire {trailer.details.number}?",
           detail: detail,

@@ -8,6 +8,7 @@ import ../depot { Depot, add_trailer, open_depot, run }
 import ../main { play }
 import ../people
 import ../plans
+import ../repairs
 import ../trailers
 import ./workshop_screen { lane }
 
@@ -95,6 +96,41 @@ test "a plan keeps a trailer that goes off the road, until it's swapped out for 
   })
 }
 
+test "a trip is counted as usual, and a repair that's struck out takes the trailer off the road again" {
+  play(() => {
+    yard = used_depot()
+    id = yard.report(yard.t1, "Air leak", :unsafe)
+    _ = yard.drive(400, -6, -1, [yard.t1])
+    expect yard.job(yard.t1, "Brakes").wear.run_km == 1_400
+    claiming = Server.repairs.claim_defect(yard.defect_card(yard.t1, id))
+    expect yard.dee.send(claiming) fails e and e.kind is :forbidden
+    tab = yard.mick.open_tab("/workshop")
+    tab.click("Claim Air leak on T1")
+    for call in [claiming, Server.repairs.sign_off(yard.defect_card(yard.t1, id), "Done")] {
+      expect yard.mo.send(call) fails e and e.message == "Mick has claimed that defect."
+    }
+
+    tab.click("Sign off Air leak on T1")
+    tab.click("Sign it off")
+    expect tab.count(css(".field-error")) == 1 and yard.is_off_the_road(yard.t1)
+    tab.type("What was done?", "Replaced hose")
+    tab.click("Sign it off")
+    expect conditions(yard)[0] == "Up to date" and yard.job(yard.t1, "Brakes").wear.run_km == 1_400
+
+    tab.visit("/trailers/{yard.t1}")
+    tab.type("Search the history", "hose")
+    wait(1s)
+    expect tab.texts(css("tbody b, tbody small")) == ["Repaired: Air leak", "Replaced hose"]
+    expect tab.texts(css("tbody td:last-child")) == ["1,400 km"]
+    tab.click("Strike out Air leak on T1")
+    tab.click("Strike it out")
+    expect tab.is_visible("Replaced hose") and tab.is_visible("Struck out by Mick")
+    expect tab.is_visible("Off the road")
+    tab.click("Workshop")
+    expect lane(tab, "due") == ["T1, Air leak, Unsafe"] and tab.is_visible("Claim Air leak on T1")
+  })
+}
+
 test "a trailer is a spare once its last unsafe defect has gone, unless a safe one is claimed" {
   play(() => {
     yard = used_depot()
@@ -130,6 +166,7 @@ test "a defect that's raised during a dismissal stays, until the manager says wh
   play(() => {
     yard = used_depot()
     _ = yard.report(yard.t2, "Cracked lens", :safe)
+    wait(2h)
     (manager, dan) =
       (yard.manager.open_tab("/trailers/{yard.t2}"), yard.dan.open_tab("/trailers/{yard.t2}"))
     manager.click("Dismiss: Cracked lens")
@@ -164,6 +201,11 @@ test "a defect that's raised during a dismissal stays, until the manager says wh
     manager.type("Reason", "Taped up")
     manager.click("Lower it")
     expect conditions(yard)[1] == "Up to date" and manager.count(css("dialog")) == 0
+    expect manager.texts(css("tbody b, tbody small, td:nth-child(2), td:nth-child(3)"))[..10] == [
+      "Lowered to safe: Cracked lens", "Taped up", "1 Mar 2027, 11:01 am", "Manager",
+      "Raised to unsafe: Cracked lens", "1 Mar 2027, 11:00 am", "Dan",
+      "Reported as safe to run: Cracked lens", "1 Mar 2027, 9:00 am", "Dee",
+    ]
   })
 }
 

@@ -1,5 +1,5 @@
 import test_tabs { css }
-import server/scenarios
+import server/scenarios { wait }
 import ../../share/trailer_details { TrailerDetails }
 import ../depot { add_trailer, open_depot }
 import ../main { play }
@@ -134,5 +134,19 @@ test "a trailer is coming up if any of its jobs is, even one that isn't next" {
     tab = yard.mo.open_tab("/trailers")
     expect tab.texts(css("tbody tr:first-child td")).join("|")
       == "T1|Flat top|Coming up|Grease|500 km to go|19,000 km"
+  })
+}
+
+test "a search of the history that's too long is explained, and can be shortened" {
+  play(() => {
+    yard = open_depot()
+    _ = yard.drive(100, -9, -8, [yard.t1])
+    tab = yard.dee.open_tab("/trailers/{yard.t1}")
+    for length in [201, 200] {
+      tab.type("Search the history", "a a ".repeat(51).first_bytes(length))
+      wait(1s)
+      expect tab.is_visible("Keep the search to 200 characters.") == (length == 201)
+      expect tab.is_visible("+100 km") == (length == 200)
+    }
   })
 }
