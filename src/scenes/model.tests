@@ -5,7 +5,7 @@ import extra/data_table { Query }
 import server/scenarios
 import ../../share/journey { Journey }
 import ../../share/schedule { Schedule }
-import ../board { Board }
+import ../board { Board, Lane }
 import ../depot { hour, open_depot, run }
 import ../forecast { Forecast, Outlook, Proposal }
 import ../history
@@ -14,7 +14,7 @@ import ../main { play }
 import ../outlooks
 import ../trailers
 import ./paper { Paper }
-import ./steps { Model }
+import ./steps { DefectStep, Model }
 
 with scenarios
 
@@ -47,13 +47,24 @@ test "every distance matches a plain model" {
 
 test "every figure and refusal matches a plain model of the whole depot" {
   set_time_limit(5m)
-  seed = each(0..8)
+  play_at_random(each(0..8))
+}
+
+// Defects keep trailers off plans, so the runs above have none.
+test "they still match as defects come and go" {
+  set_time_limit(5m)
+  play_at_random(each(0..6), has_defects: true)
+}
+
+fn play_at_random(seed: Int, has_defects: Bool = false) {
   play(() => {
     var model = Model(open_depot()), dice = random.new(seed)
     model.add_trailer("T4", 50_000)
     for id in model.paper.trailers.keys() { model.set_job(id, drawn_schedule(edit dice, -12)) }
     for _ in 0..150 {
-      if dice.below(3) == 0 {
+      if has_defects and dice.below(2) == 0 {
+        change_defects(edit model, edit dice)
+      } else if dice.below(3) == 0 {
         change_plans(edit model, edit dice)
       } else {
         change_records(edit model, edit dice)
@@ -141,6 +152,23 @@ fn change_records(edit model: Model, edit dice: random.Rng) {
   }
 }
 
+fn change_defects(edit model: Model, edit dice: random.Rng) {
+  (ids, pick) = (model.paper.defects.keys(), dice.below(60))
+  open_id = picked(ids.filter(id => model.paper.defect(id).is_open()), pick)
+  repaired_id = picked(ids.filter(id => model.paper.defect(id).repair_id is not none), pick)
+  step = DefectStep.all[dice.below(6)]
+  match dice.below(12) {
+    0..=2 => model.report(picked(model.paper.trailers.keys(), pick) else never, dice.below(2) == 0)
+    3..=7 => if open_id is some(id) { model.take_step(id, step) }
+    8 => if picked(ids, pick) is some(id) { model.take_step(id, step) }
+    9..=10 => if open_id is some(id) {
+      model.take_step(id, :claim_it)
+      model.take_step(id, :sign_off)
+    }
+    else => if repaired_id is some(id) { model.strike_out_repair(id) }
+  }
+}
+
 // Logs or corrects a trip that arrived about 14 days ago.
 fn enter_late(edit model: Model, edit dice: random.Rng, trip_id: Text?) {
   trip = drawn_run(model, edit dice, model.hours - 14 * 24 - dice.below(6))
@@ -163,6 +191,7 @@ fn compare_trailers(model: Model) {
     kms_left = job_ids.map(id => paper.km_left(id)).sorted()
     expect trailer.total_km == paper.odometer(trailer.id)
     expect trailer.condition == paper.condition(trailer.id)
+    expect trailer.is_off_the_road == paper.is_off_the_road(trailer.id)
     expect trailer.km_to_next_job
       == if paper.is_retired(trailer.id) { none } else { kms_left.min() }
 
@@ -184,6 +213,10 @@ fn compare_history(model: Model, trailer_id: Str) {
   expect entries.map(entry => entry.at).reversed().is_sorted()
   expect entries.count(entry => entry.event is :trip(_))
     == paper.trips.count((_, trip) => trip.trailer_ids.has(trailer_id))
+  expect entries.count(
+    entry => entry.event is :defect(_) or (entry.event is :service(it) and it.defect_id is not none)
+  ) == paper.defects.values().filter(it => it.trailer_id == trailer_id).sum(it => it.entry_count)
+  expect model.yard.defects(trailer_id).map(it => it.id) == paper.open_defect_ids(trailer_id)
   for entry in entries {
     expect entry.total_km == paper.odometer_at(trailer_id, entry.at)
   }
@@ -191,7 +224,7 @@ fn compare_history(model: Model, trailer_id: Str) {
 
 fn compare_board(model: Model) {
   paper = model.paper
-  Board { entries, marked_plan_ids, .. } = model.yard.mo.send(Server.board.current())
+  Board { entries, defects, marked_plan_ids, .. } = model.yard.mo.send(Server.board.current())
   expect entries.map(entry => entry.job.id).sorted()
     == paper.jobs.keys().filter(id => paper.lane(id) is not none).sorted()
   for entry in entries {
@@ -205,6 +238,16 @@ fn compare_board(model: Model) {
   }
 
   expect entries.map(entry => paper.place_on_board(entry.job.id)).is_sorted()
+  for lane in Lane.all {
+    expect defects.filter(it => it.lane == lane).map(it => it.defect.id) == paper.defects_in(lane)
+  }
+
+  for entry in defects {
+    expect entry.needed_for?.plan_id == paper.first_plan_id(entry.defect.id)
+    if entry.needed_for is some(need) {
+      expect marked_plan_ids.has(need.plan_id) == paper.is_marked(need.plan_id)
+    }
+  }
 }
 
 fn compare_plans(model: Model) {
@@ -250,6 +293,9 @@ fn compare_forecast(paper: Paper, plan_id: Str, planned: Journey, shown: Forecas
     id = outlook.trailer.id
     expect outlook.falling_due.map(due => (due.job_id, due.after_km)).sorted()
       == paper.falling_due(id, plan_id, planned)
+    expect outlook.is_off_the_road == paper.is_off_the_road(id)
+    expect outlook.defects.map(it => (it.id, it.severity is :unsafe))
+      == paper.open_defect_ids(id).map(it => (it, paper.defect(it).is_unsafe))
     expect outlook.planned_km == paper.km_planned(id, plan_id, planned)
     expect outlook.km_left_on_arrival
       == paper.job_ids(id)

@@ -9,6 +9,19 @@ pub data PaperTrailer { starting_km: Int = 0, retired_at: Moment? = none }
 pub data PaperJob { trailer_id: Text, schedule: Schedule, is_claimed: Bool = false }
 pub data SignOff { job_id: Text, done_at: Moment }
 
+// `repair_id` is that of the repair that closed it. `entry_count` is how many lines it has in the
+// history.
+pub data PaperDefect {
+  trailer_id: Text,
+  is_unsafe: Bool,
+  is_claimed: Bool = false,
+  is_dismissed: Bool = false,
+  repair_id: Text? = none,
+  entry_count: Int = 1,
+}
+
+pub fn PaperDefect.is_open(self) -> Bool { not @is_dismissed and @repair_id is none }
+
 // Each is by id, and holds only what hasn't been struck out, removed or used up.
 pub data Paper {
   trailers: Map<Text, PaperTrailer> = Map(),
@@ -16,11 +29,13 @@ pub data Paper {
   jobs: Map<Text, PaperJob> = Map(),
   sign_offs: Map<Text, SignOff> = Map(),
   plans: Map<Text, Journey> = Map(),
+  defects: Map<Text, PaperDefect> = Map(),  // These are all kept, oldest first.
 }
 
 pub fn Paper.trailer(self, id: Str) -> PaperTrailer { @trailers.get(id) else never }
 pub fn Paper.job(self, id: Str) -> PaperJob { @jobs.get(id) else never }
 pub fn Paper.plan(self, id: Str) -> Journey { @plans.get(id) else never }
+pub fn Paper.defect(self, id: Str) -> PaperDefect { @defects.get(id) else never }
 pub fn Paper.is_retired(self, id: Str) -> Bool { @trailer(id).retired_at is not none }
 
 pub fn Paper.job_ids(self, trailer_id: Str) -> List<Text> {
@@ -29,6 +44,15 @@ pub fn Paper.job_ids(self, trailer_id: Str) -> List<Text> {
 
 pub fn Paper.is_in_workshop(self, trailer_id: Str) -> Bool {
   @job_ids(trailer_id).any(id => @job(id).is_claimed)
+    or @open_defect_ids(trailer_id).any(id => @defect(id).is_claimed)
+}
+
+pub fn Paper.open_defect_ids(self, trailer_id: Str) -> List<Text> {
+  @defects.keys().filter(id => @defect(id).trailer_id == trailer_id and @defect(id).is_open())
+}
+
+pub fn Paper.is_off_the_road(self, trailer_id: Str) -> Bool {
+  @open_defect_ids(trailer_id).any(id => @defect(id).is_unsafe)
 }
 
 // Whether one of the trailers in `run` is on any of the others at the time. `id` is its own.
@@ -82,6 +106,7 @@ fn Paper.is_close(self, job_id: Str) -> Bool {
 pub fn Paper.condition(self, trailer_id: Str) -> Condition {
   ids = @job_ids(trailer_id)
   if @is_retired(trailer_id) { return :retired }
+  if @is_off_the_road(trailer_id) { return :off_the_road }
   if ids.is_empty() { return :no_jobs }
   if ids.any(id => @km_left(id) <= 0) { return :due }
   if ids.any(id => @is_close(id)) { :soon } else { :fine }
@@ -117,6 +142,7 @@ pub fn Paper.is_spare(self, trailer_id: Str, plan_id: Str, run: Journey) -> Bool
   not run.trailer_ids.has(trailer_id)
     and not @is_retired(trailer_id)
     and not @is_in_workshop(trailer_id)
+    and not @is_off_the_road(trailer_id)
     and not clashes(@plans, plan_id, Journey { ..run, trailer_ids: [trailer_id] })
     and @falling_due(trailer_id, plan_id, run).is_empty()
 }
@@ -157,4 +183,26 @@ pub fn Paper.lane(self, job_id: Str) -> Lane? {
 pub fn Paper.place_on_board(self, job_id: Str) -> (Bool, Int, Int) {
   leaves = @needed_for(job_id).map(id => @plan(id).departure.ms())
   (leaves is none, leaves else 0, @km_left(job_id))
+}
+
+// The defects in that lane, from the top.
+pub fn Paper.defects_in(self, lane: Lane) -> List<Text> {
+  listed = @defects.keys().filter(id => {
+    defect = @defect(id)
+    defect.is_open() and not @is_retired(defect.trailer_id) and match lane {
+      :due => not defect.is_claimed and defect.is_unsafe
+      :coming_up => not defect.is_claimed and not defect.is_unsafe
+      :claimed => defect.is_claimed
+    }
+  })
+
+  unsafe_ids = listed.filter(id => @defect(id).is_unsafe)
+  planned = unsafe_ids.filter(id => @first_plan_id(id) is not none)
+  planned.sorted_by(id => @plan(@first_plan_id(id) else never).departure)
+    + unsafe_ids.filter(id => not planned.has(id))
+    + listed.filter(id => not unsafe_ids.has(id))
+}
+
+pub fn Paper.first_plan_id(self, defect_id: Str) -> Text? {
+  @plan_ids(@defect(defect_id).trailer_id).first()
 }

@@ -4,14 +4,16 @@ import server/scenarios { TestClient, wait }
 import ../../share/journey { Journey }
 import ../../share/schedule { Schedule }
 import ../../share/trailer_details { TrailerDetails }
+import ../defects { DefectCard }
 import ../depot { Depot, hour }
 import ../jobs { JobCard }
 import ../plans
+import ../repairs
 import ../services
 import ../trailers
 import ../trips
 import ../workshop
-import ./paper { Paper, PaperJob, PaperTrailer, SignOff, clashes }
+import ./paper { Paper, PaperDefect, PaperJob, PaperTrailer, SignOff, clashes }
 
 // `hours` is how many have passed since the scene began.
 pub data Model { yard: Depot, paper: Paper, hours: Int = 0 }
@@ -170,12 +172,76 @@ pub fn Model.strike_out_sign_off(edit self, id: Str) {
   _ = @paper.sign_offs.swap_remove(id)
 }
 
+// ## Defects
+
+pub fn Model.report(edit self, trailer_id: Str, is_unsafe: Bool) {
+  call = Server.defects.report(trailer_id, "Air leak", if is_unsafe { :unsafe } else { :safe })
+  refusal: Str? = if @paper.is_retired(trailer_id) { "retired" } else { none }
+  id = attempt(@yard.dee, call, refusal) else return
+  @paper.defects[id] = PaperDefect { trailer_id, is_unsafe }
+}
+
+pub type DefectStep = raise | lower | dismiss | claim_it | hand_back | sign_off
+
+fn Model.why_not_taken(self, step: DefectStep, defect: PaperDefect) -> Str? {
+  if not defect.is_open() { return "repaired or dismissed" }
+  match step {
+    :lower if not defect.is_unsafe => "already safe"
+    :dismiss | :claim_it if defect.is_claimed => "has claimed"
+    :claim_it if @paper.is_retired(defect.trailer_id) => "retired"
+    :hand_back | :sign_off if not defect.is_claimed => "isn't claimed"
+    else => none
+  }
+}
+
+pub fn Model.take_step(edit self, id: Str, step: DefectStep) {
+  var defect = @paper.defect(id)
+  card = if defect.is_open() {
+    @yard.defect_card(defect.trailer_id, id)
+  } else {
+    Seen.of(DefectCard { defect_id: id, step_count: 0, mechanic_id: none })
+  }
+
+  (client, call) = match step {
+    :raise => (copy @yard.dan, Server.defects.raise(id))
+    :lower => (copy @yard.manager, Server.defects.lower(card, "Taped up"))
+    :dismiss => (copy @yard.manager, Server.defects.dismiss(card, "Wrong trailer"))
+    :claim_it => (copy @yard.mick, Server.repairs.claim_defect(card))
+    :hand_back => (copy @yard.mick, Server.repairs.hand_back(card))
+    :sign_off => (copy @yard.mick, Server.repairs.sign_off(card, "Replaced hose"))
+  }
+
+  if attempt(client, call, @why_not_taken(step, defect)) is none { return }
+  if step is :lower | :dismiss | :sign_off or (step is :raise and not defect.is_unsafe) {
+    defect.entry_count += 1
+  }
+
+  match step {
+    :raise | :lower => defect.is_unsafe = step is :raise
+    :dismiss => defect.is_dismissed = true
+    :claim_it | :hand_back => defect.is_claimed = step is :claim_it
+    :sign_off => {
+      defect.is_claimed = false
+      defect.repair_id = @yard.mick.send(Server.services.recent())[0].id
+    }
+  }
+
+  @paper.defects[id] = defect
+}
+
+pub fn Model.strike_out_repair(edit self, id: Str) {
+  @yard.mick.send(Server.repairs.strike_out(id, @paper.defect(id).repair_id else return))
+  @paper.defects[id] = PaperDefect { ..@paper.defect(id), repair_id: none }
+}
+
 // ## Plans
 
 fn Model.why_not_planned(self, id: Str, run: Journey) -> Str? {
   if @left_after_retiring(run) { return "retired" }
   if clashes(@paper.plans, id, run) { return "is booked on" }
   if run.trailer_ids.any(it => @paper.is_retired(it)) { return "retired" }
+  added = run.trailer_ids.filter(it => not @paper.plan_ids(it).has(id))
+  if added.any(it => @paper.is_off_the_road(it)) { return "off the road" }
   is_same_arrival = @paper.plans.get(id)?.arrival == run.arrival
   if run.arrival <= hour(@hours) and not is_same_arrival { "has passed" } else { none }
 }
