@@ -72,20 +72,21 @@ export query current(user: User, db: State) -> Board {
 
   board.entries.sort_by(priority)
   board.defects = defect_entries(db, access.reader(user), plans)
-  board.marked_plan_ids = marked_plan_ids(db, board.entries, board.defects)
+  named = board.entries.filter_map(entry => entry.needed_for?.plan_id)
+    + board.defects.filter_map(entry => entry.needed_for?.plan_id)
+  board.marked_plan_ids = marked_plan_ids(db, named)
   board
 }
 
 // Many jobs name the same plan, so this looks at each plan once.
-fn marked_plan_ids(db: State, entries: [BoardJob], faults: [BoardDefect]) -> List<Text> {
-  claim every entry in entries { has_its_mark(entry.needed_for, result, db) }
-  claim every entry in faults { has_its_mark(entry.needed_for, result, db) }
+fn marked_plan_ids(db: State, plan_ids: [Text]) -> List<Text> {
+  claim every id in plan_ids {
+    if db.plans.row(id) is some(plan) { result.has(id) == reckoning.is_marked(db, plan.journey) }
+  }
 
-  named = Set.of(
-    entries.filter_map(entry => entry.needed_for?.plan_id)
-      + faults.filter_map(entry => entry.needed_for?.plan_id)
-  )
-  named.keys().filter(id => db.plans.get(id) is some(plan) and marks.is_marked(db, plan.journey))
+  Set.of(plan_ids)
+    .keys()
+    .filter(id => db.plans.get(id) is some(plan) and marks.is_marked(db, plan.journey))
 }
 
 // Returns none if the job can wait.
@@ -148,10 +149,23 @@ fn lane_of(status: JobStatus, is_needed: Bool) -> Lane? {
 fn defect_entries(db: State, actor: Actor, plans: [(Text, Plan)]) -> List<BoardDefect> {
   claim if outlooks.are_in_order(plans, db) { are_its_defects(result, db) }
 
-  in_service = db.trailers.all().to_list().filter(((_, trailer)) => trailer.retired_at is none)
-  in_service
-    .flat_map(((id, _)) => defect_entries_of(db, actor, id, plans))
-    .sorted_by(defect_priority)
+  var entries = List<BoardDefect>()
+  fleet = db.trailers.all().to_list()
+  for at, (trailer_id, trailer) in fleet {
+    invariant if outlooks.are_in_order(plans, db) {
+      every entry in entries { is_right_defect(entry, db) }
+    }
+
+    invariant every i in 0..at {
+      if fleet[i].1.retired_at is none { has_defects_of(fleet[i].0, entries, db) }
+    }
+
+    if trailer.retired_at is none {
+      entries.append(defect_entries_of(db, actor, trailer_id, plans))
+    }
+  }
+
+  entries.sorted_by(defect_priority)
 }
 
 fn defect_entries_of(
@@ -160,6 +174,15 @@ fn defect_entries_of(
   trailer_id: Text,
   plans: [(Text, Plan)],
 ) -> List<BoardDefect> {
+  spec is_given_right = outlooks.are_in_order(plans, db)
+    and db.trailers.row(trailer_id) is some(trailer)
+    and trailer.retired_at is none
+  claim if is_given_right {
+    every entry in result { is_right_defect(entry, db) }
+  }
+
+  claim has_defects_of(trailer_id, result, db)
+
   open = defects.open_on(db, trailer_id)
   if open.is_empty() { return [] }
   needed_for = first_plan(trailer_id, plans)

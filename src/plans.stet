@@ -28,6 +28,12 @@ export mutation update(
   id: Text,
   change: Edit<Journey>,
 ) -> Journey {
+  claim if succeeds and (old db).plans.row(id) is some(was) {
+    db.plans.row(id)?.journey == result and every it in result.trailer_ids {
+      was.journey.trailer_ids.has(it) or not reckoning.is_off_the_road(db, it)
+    }
+  }
+
   saved = access.writer(tx).plan_to_change(db, id)
   run = change.over(saved)
   access.permit_driver(tx, run.driver_id, present_driver: saved.driver_id)
@@ -62,6 +68,8 @@ export mutation swap(
         plan.journey.trailer_ids[i] == if was == trailer_id { spare_id } else { was }
       }
   }
+
+  claim if succeeds { not reckoning.is_off_the_road(db, spare_id) }
 
   saved = access.writer(tx).plan_to_change(db, id)
   seen.check_unchanged(saved)

@@ -9,6 +9,14 @@ spec fn has_jobs_of(trailer_id: Text, entries: [BoardJob], db: State) -> Bool {
   }
 }
 
+spec fn has_defects_of(trailer_id: Text, entries: [BoardDefect], db: State) -> Bool {
+  every id: Text {
+    if db.defects.row(id) is some(defect) and reckoning.is_open_on(defect, trailer_id) {
+      any entry in entries { entry.defect.id == id }
+    }
+  }
+}
+
 spec fn booked(plans: [(Text, Plan)], trailer_id: Text) -> [Journey] {
   plans
     .filter(((_, plan)) => plan.journey.trailer_ids.has(trailer_id))
