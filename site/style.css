@@ -98,6 +98,7 @@ fieldset[name=code] { display: contents }
 .tiles:not(:has(li)), .tile-buttons:not(:has(*)) { display: none }
 
 .event { display: flex; align-items: center; gap: .6rem }
+.event > div { overflow-wrap: anywhere }
 .event > svg { flex: none; color: var(--muted-foreground) }
 tr:has(.serviced) { --row-background: color-mix(in srgb, var(--road-paint) 12%, var(--background)) }
 

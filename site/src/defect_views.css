@@ -3,4 +3,5 @@
 .heading h3 { flex: 1; margin: 0; font-size: 1em; overflow-wrap: anywhere }
 .badge { flex: none }
 .reported { margin: 0; color: var(--muted-foreground); font-size: .9em }
-.defect-line { display: flex; align-items: baseline; gap: .5rem; margin: 0; overflow-wrap: anywhere }
+.defect-line { display: flex; align-items: baseline; gap: .5rem; margin: 0 }
+.defect-line span { overflow-wrap: anywhere }

@@ -24,7 +24,7 @@ view PlanScreen(id: Text) at "/plans/{id}" in Shell {
   if has_trailer_off_the_road(@plan) {
     <p class="alert danger">
       <span>
-        <b>"Trailer off the road"</b>". It has to be swapped or repaired before this trip."
+        <b>"Trailer off the road"</b>". Its unsafe defect is named below."
       </span>
     </p>
   }

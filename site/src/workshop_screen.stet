@@ -81,17 +81,22 @@ view BoardLane(lane: Lane, entries: [BoardJob], defects: [BoardDefect], marked_p
 view DefectTiles(entries: [BoardDefect], marked_plan_ids: [Text]) {
   for entry in entries key entry.defect.id {
     <DefectTile defect={entry.defect} shows_trailer={true}>
-      <Need needed_for={entry.needed_for} marked_plan_ids={marked_plan_ids}/>
+      <Need needed_for={entry.needed_for} marked_plan_ids={marked_plan_ids} is_defect={true}/>
       <div class="tile-buttons"><RepairButtons defect={entry.defect}/></div>
     </DefectTile>
   }
 }
 
-view Need(needed_for: NeededFor?, marked_plan_ids: [Text]) {
+view Need(needed_for: NeededFor?, marked_plan_ids: [Text], is_defect: Bool = false) {
   need = needed_for else return
+  words = if is_defect {
+    "Booked for {need.destination} on"
+  } else {
+    "Needed for {need.destination} by"
+  }
 
   <a class="need" href="/plans/{need.plan_id}">
-    <Icon name={icons.signpost}/>"Needed for {need.destination} by {when(need.departure)}"
+    <Icon name={icons.signpost}/>"{words} {when(need.departure)}"
   </a>
   if marked_plan_ids.has(need.plan_id) {
     <div><small class="muted">"That plan: "</small><Mark/></div>

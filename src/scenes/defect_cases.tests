@@ -227,7 +227,7 @@ test "unsafe defects head what's due, and safe ones follow what's coming up" {
       == ["T2, Bald tyre, Unsafe", "T1, Air leak, Unsafe", "T3, Grease, 500 km over"]
     expect tab.texts(css(".lane-due .reported, .need")) == [
       "Reported by Dee, 2 Mar 2027, 9:00 am",
-      "Needed for Darwin by 5 Mar 2027, 9:00 am",
+      "Booked for Darwin on 5 Mar 2027, 9:00 am",
       "Reported by Dee, 1 Mar 2027, 9:00 am",
     ]
     expect lane(tab, "coming_up") == ["T5, Tyres, 100 km to go", "T4, Torn mudflap, Safe to run"]

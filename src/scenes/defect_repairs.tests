@@ -70,9 +70,9 @@ test "only an unsafe defect is moved up by a plan, and the board needs no jobs t
     expect tab.texts(css(".lane h3"))
       == if severity is :safe { ["A", "B", "C", "D"] } else { ["C", "B", "D", "A"] }
     expect tab.texts(css(".need")).sorted() == [
-      "Needed for Darwin by 1 Mar 2027, 7:00 pm",
-      "Needed for Darwin by 2 Mar 2027, 3:00 pm",
-      "Needed for Darwin by 2 Mar 2027, 3:00 pm",
+      "Booked for Darwin on 1 Mar 2027, 7:00 pm",
+      "Booked for Darwin on 2 Mar 2027, 3:00 pm",
+      "Booked for Darwin on 2 Mar 2027, 3:00 pm",
     ]
   })
 }
