@@ -17,6 +17,7 @@ from concurrent.futures import ThreadPoolExecutor
 
 TRAILERS, JOBS_EACH, ROUNDS = 120, 5, 250  # Each round has every trailer on a trip, three at a time.
 PLANNED_ROUNDS = 90  # This is a year's timetable.
+DEFECTS_EACH, OPEN_EACH = 40, 10  # The rest have been repaired.
 MAX_SECONDS = 5  # The slowest query takes a twentieth of this, which leaves room for a slow machine.
 START = datetime.datetime.now(datetime.timezone.utc) - datetime.timedelta(days=4 * ROUNDS + 10)
 LOGIN = {"email": "manager@example.com", "password": "a-password"}
@@ -99,6 +100,40 @@ def check_searches(client, trailer_id):
                 client.timed(export, max_seconds=1, query={**query, "search": "", field: text}, **arguments)
 
 
+def check_defects(client, fleet, plan_id, mechanic_id):
+    """Gives every trailer the longest reports and repairs, and takes every other one off the road."""
+    unsafe_ids = set(fleet[::2])
+
+    def fill(trailer_id):
+        for n in range(DEFECTS_EACH):
+            is_unsafe = n >= OPEN_EACH or (n == OPEN_EACH - 1 and trailer_id in unsafe_ids)
+            id = client.call("defects/report", trailer_id=trailer_id, fault="é" * 200,
+                             severity="unsafe" if is_unsafe else "safe")
+            if n >= OPEN_EACH:
+                seen = {"defect_id": id, "step_count": 0}
+                client.call("repairs/claim_defect", seen=seen)
+                client.call("repairs/sign_off", seen={**seen, "mechanic_id": mechanic_id}, note="é" * 995 + " hose")
+
+    totals = {trailer["id"]: trailer["total_km"] for trailer in client.call("trailers/list")}
+    with ThreadPoolExecutor(8) as pool:
+        list(pool.map(fill, fleet))
+
+    listed = client.timed("trailers/list")
+    assert {trailer["id"]: trailer["total_km"] for trailer in listed} == totals
+    for trailers in [listed, client.timed("journeys/trailer_choices")]:
+        assert {trailer["id"] for trailer in trailers if trailer["is_off_the_road"]} == unsafe_ids
+    lanes = [entry["lane"] for entry in client.timed("board/current")["defects"]]
+    assert lanes == ["due"] * len(unsafe_ids) + ["coming_up"] * (TRAILERS * OPEN_EACH - len(unsafe_ids))
+    for plan in client.timed("outlooks/list", page=1)["plans"] + [client.timed("outlooks/one", id=plan_id)]:
+        for outlook in plan["forecast"]["train"] + plan["forecast"]["ruled_out"]:
+            assert outlook["is_off_the_road"] == (outlook["trailer"]["id"] in unsafe_ids)
+    assert len(client.timed("defects/of_trailer", trailer_id=fleet[0])) == OPEN_EACH
+    assert len(client.timed("services/recent")) == 8
+    query = {"search": "hose " * 40, "filter": "", "sort": "", "page": 1, "page_size": 25}
+    found = client.timed("history/of_trailer", trailer_id=fleet[0], query=query)
+    assert found["total"] == DEFECTS_EACH - OPEN_EACH
+
+
 def check(client):
     dice, driver_id = random.Random(1), client.timed("account/me")["id"]
     fleet = [client.call("trailers/add", details={
@@ -143,10 +178,10 @@ def check(client):
     assert client.timed("outlooks/doubtful", departure=proposal["departure"], trailer_ids=fleet) == []
     client.timed("trailers/one", id=fleet[0])
     client.timed("jobs/of_trailer", trailer_id=fleet[0])
-    client.timed("defects/of_trailer", trailer_id=fleet[0])
     client.timed("trip_log/one", id=trip_ids[0])
     for export in ["journeys/trailer_choices", "journeys/recent_routes", "services/recent", "people/list"]:
         client.timed(export)
+    check_defects(client, fleet, plan_ids[0], driver_id)
     assert client.timed_exports == all_queries(), all_queries() - client.timed_exports
 
 
