@@ -70,6 +70,12 @@ export query current(user: User, db: State) -> Board {
     board.entries.append(added)
   }
 
+  prove every id: Text {
+    if db.trailers.row(id) is some(trailer) and trailer.retired_at is none {
+      has_jobs_of(id, board.entries, db)
+    }
+  }
+
   board.entries.sort_by(priority)
   board.defects = defect_entries(db, access.reader(user), plans)
   named = board.entries.filter_map(entry => entry.needed_for?.plan_id)
