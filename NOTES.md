@@ -1,7 +1,7 @@
 # Notes
 
 ## Open questions
-There are none.
+- **What should happen when an unsafe defect is marked as a repeat of a safe one?** The ticket doesn't say, and just closing it would put the trailer back on the road with no repair and no manager's reason. For now the kept defect is raised to unsafe, in the name of whoever marked it, and the form says so first. The other choice is to refuse until one of them has been raised or lowered.
 
 ## Rules that must always hold
 Who may do what:
@@ -11,6 +11,7 @@ Who may do what:
 - A driver logs, corrects, strikes out and plans only their own trips. A mechanic does none of that.
 - A driver can't claim a job or a defect, sign one off or strike out a sign-off.
 - Only a manager lowers a defect to safe or dismisses one, and only with a reason.
+- A driver never marks a defect as a repeat.
 
 Distance:
 - A trip adds its distance once to each trailer that it lists, and to no other.
@@ -34,11 +35,12 @@ Plans:
 
 Defects:
 - A trailer with an open unsafe defect is off the road. It's never offered as a spare or added to a plan, even by a manager, and every plan that already has it says so.
-- Only a repair's sign-off, or a manager's recorded reason, puts a trailer back on the road. A driver never does.
+- Only a repair's sign-off, or a manager's recorded reason, puts a trailer back on the road. A driver never does, and nor does marking a repeat.
 - No defect or repair changes a trailer's distance or any job's count.
 - A report is dated now, names its reporter, and is never reworded or erased. Nor is anything that's done about it.
 - A claimed defect can't be dismissed, and a dismissal is final.
 - A defect is claimed, handed back and signed off under the same rules as a job.
+- Every repeat is shown under exactly one defect that isn't itself a repeat, on the same trailer, with its words, reporter and date intact.
 
 ## Other rules
 - Distances are whole kilometres.
@@ -71,10 +73,18 @@ Defects:
 Defects:
 - Anyone can report a defect on a trailer that isn't retired, from its screen or that of a trip that lists it. They say what's wrong in 1 to 200 characters, and choose "Safe to run" or "Unsafe", with neither chosen for them. The form shows the trailer's open defects.
 - Anyone can raise an open defect to unsafe. Raising one that's unsafe already does nothing. A reason for lowering or dismissing is 1 to 200 characters. All three are done on the trailer's screen, even if it's retired, and a claimed defect can be raised or lowered.
-- Lowering, dismissing, claiming, handing back or signing off is refused if the defect has changed since it was seen.
+- Lowering, dismissing, claiming, handing back or signing off is refused if the defect has changed since it was seen. Gaining a repeat is a change.
 - A trailer that's off the road reads "Off the road" in the list of trailers, on its screen and wherever trailers are ticked, even if it's also retired. A forecast gives its unsafe defects as the reason that it's no spare, ahead of any other. A trip that was driven with it is logged and counted as usual.
 - A plan that already has such a trailer keeps it, and can be changed, swapped or cancelled. It reads "Trailer off the road" on Plans, Trips and its own screen. Its forecast names the defects, shows the jobs that fall due, and doesn't say that this trailer makes the distance, or how far it has left on arrival.
 - A defect that's safe to run stops nothing until it's claimed. It's shown on the trailer's screen, and beside the trailer in a forecast's train and spares.
 - The board has each open defect, with its reporter, its date and its trailer's first plan, even one that's past its time. Unsafe ones head "Due now": those with a plan first, by when it leaves, and otherwise oldest first. Safe ones follow the jobs in "Coming up", oldest first. Claimed ones head "In the workshop", in that same order.
 - A repair's sign-off is dated now, needs a note of up to 1,000 characters, closes the defect, and is listed with the other recent sign-offs. Striking it out reopens the defect, unclaimed and as safe or unsafe as it last was.
-- A trailer's history has each report, raising, lowering, dismissal and repair, with who, when and their words. Its search finds the entries that have every word, trips and services too, and leaves their running totals as they are.
+- A trailer's history has each report, raising, lowering, dismissal, repair and marking as a repeat, with who, when and their words. Its search finds the entries that have every word, trips and services too, and leaves their running totals as they are.
+
+Repeats:
+- On a trailer's screen, even if it's retired, a mechanic or a manager can choose "Same as…" on an open, unclaimed defect, and pick another open defect of that trailer to keep. That one may be claimed, and stays with its mechanic. No reason is asked for, and the choice isn't offered if there's nothing to pick.
+- Marking is refused if the two are the same defect or on different trailers, or if either is closed or has changed since it was seen.
+- The repeat is closed for good. It leaves the board, the trailer's open defects and the forecasts, and isn't a sign-off. The kept defect is unsafe if either of them was.
+- The kept defect has its own wording, reporter and date. Under them, on the board, the trailer's screen and the form for signing off its repair, each repeat reads "Also reported by", with its reporter, date and words, oldest report first.
+- If the kept defect is marked as a repeat itself, its repeats go along with it. One repair or dismissal deals with them all, and they're then only in the history. Striking out that repair reopens just the kept defect, with its repeats under it.
+- The history's "Marked as a repeat" entry has the words of the repeat and of the defect that was picked then, and is found by either.
