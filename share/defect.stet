@@ -17,6 +17,7 @@ pub table Happening | label: Str {
   raised            | "Raised to unsafe"
   lowered           | "Lowered to safe"
   dismissed         | "Dismissed"
+  marked_as_repeat  | "Marked as a repeat"
 }
 
 pub table Severity | label: Str {

@@ -169,6 +169,10 @@ fn saved_defect(db: State, id: Str) -> Defect {
 
 fn open_defect(db: State, id: Str) -> Defect {
   defect = saved_defect(db, id)
+  if defect.steps.last()?.act is some(:marked_as_repeat(_)) {
+    fail calls.invalid("That defect has been marked as a repeat of another.")
+  }
+
   if not defect.is_open() {
     fail calls.invalid("That defect has been repaired or dismissed.")
   }
@@ -189,6 +193,15 @@ pub fn Actor.may_judge(self, defect: Defect, judgment: Judgment) -> Bool {
 pub fn Actor.defect_to_judge(self, db: State, id: Str, judgment: Judgment) -> Defect {
   if judgment is not :raise { @permit(:manage) }
   open_defect(db, id)
+}
+
+// Returns the repeat, and the defect to keep.
+pub fn Actor.defects_to_fold(self, db: State, id: Str, kept_id: Str) -> (Defect, Defect) {
+  if not @may(:repair) {
+    fail calls.forbidden("Only mechanics and the workshop manager can mark a repeat.")
+  }
+
+  (open_defect(db, id), open_defect(db, kept_id))
 }
 
 pub fn Actor.defect_to_work_on(self, db: State, id: Str, action: JobAction) -> Defect {

@@ -47,8 +47,7 @@ const beyond_anyone = """
 
 const not_for_drivers = "{beyond_anyone} /_calls/trips/* /_calls/plans/*"
 
-const not_for_mechanics =
-  "{beyond_anyone} /_calls/workshop/* /_calls/repairs/* /_calls/services/strike_out"
+const not_for_mechanics = "{beyond_anyone} /_calls/workshop/* /_calls/repairs/* /_calls/repeats/* /_calls/services/strike_out"
 
 const not_for_leavers = """
   /_calls/* except /_calls/account/join /_calls/account/sign_in /_calls/reset/* /_calls/session

@@ -43,10 +43,26 @@ pub fn unsafe_fault(db: State, trailer_id: Str) -> Text? {
 
 // What someone was looking at when they acted on a defect. Counting its steps catches one that has
 // been raised and then lowered again.
-pub data DefectCard { defect_id: Text, step_count: Int, mechanic_id: Text? }
+pub data DefectCard { defect_id: Text, step_count: Int, mechanic_id: Text?, repeat_count: Int = 0 }
 
-pub fn card(id: Str, defect: Defect) -> DefectCard {
-  DefectCard { defect_id: id, step_count: defect.steps.size, mechanic_id: defect.claimed?.by_id }
+pub fn card(db: State, id: Str, defect: Defect) -> DefectCard {
+  DefectCard {
+    defect_id: id,
+    step_count: defect.steps.size,
+    mechanic_id: defect.claimed?.by_id,
+    repeat_count: db.defects.count_by(it => it.kept, id),
+  }
+}
+
+pub data ShownRepeat { key id: Text, fault: Text, reported: Signature }
+
+// Oldest report first, which is how their ids sort.
+fn repeats_of(db: State, kept_id: Str) -> List<ShownRepeat> {
+  db.defects.all_with_key(it => it.kept, kept_id).to_list().map(((id, repeat)) => ShownRepeat {
+    id,
+    fault: repeat.report.fault,
+    reported: account.signature(db, repeat.report.stamp),
+  })
 }
 
 pub data ShownDefect {
@@ -56,6 +72,7 @@ pub data ShownDefect {
   fault: Text,
   severity: Severity,
   reported: Signature,
+  repeats: List<ShownRepeat>,
   claimed: Signature?,
   judgments: List<Judgment>,
   actions: List<JobAction>,
@@ -67,11 +84,12 @@ pub fn show(db: State, actor: Actor, id: Str, defect: Defect) -> ShownDefect {
 
   ShownDefect {
     id,
-    card: card(id, defect),
+    card: card(db, id, defect),
     trailer: journeys.tag(db, defect.report.trailer_id),
     fault: defect.report.fault,
     severity: defect.severity,
     reported: account.signature(db, defect.report.stamp),
+    repeats: repeats_of(db, id),
     claimed: defect.claimed.map(stamp => account.signature(db, stamp)),
     judgments: Judgment.all.filter(judgment => actor.may_judge(defect, judgment)),
     actions: JobAction.all.filter(
@@ -159,7 +177,7 @@ export mutation lower(
 
   id = seen.value.defect_id
   var defect = access.writer(tx).defect_to_judge(db, id, :lower)
-  seen.check_unchanged(card(id, defect))
+  seen.check_unchanged(card(db, id, defect))
   if defect.severity is :safe { fail calls.invalid("That defect is already safe to run.") }
   defect.severity = :safe
   defect.add_step(edit tx, :lowered(reason))
@@ -180,7 +198,7 @@ export mutation dismiss(
   id = seen.value.defect_id
   var defect = access.writer(tx).defect_to_judge(db, id, :dismiss)
   jobs.check_is_unclaimed(db, defect.claimed, defect.report.fault)
-  seen.check_unchanged(card(id, defect))
+  seen.check_unchanged(card(db, id, defect))
   defect.add_step(edit tx, :dismissed(reason))
   db.defects.put(id, defect)
 }

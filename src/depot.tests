@@ -13,6 +13,7 @@ import ./outlooks { ShownPlan }
 import ./people { invited }
 import ./plans
 import ./repairs
+import ./repeats
 import ./trailers
 import ./trips
 import ./workshop
@@ -143,6 +144,16 @@ pub fn Depot.claim_defect(self, trailer_id: Str, id: Str) {
 pub fn Depot.repair(self, trailer_id: Str, id: Str, note: Str) {
   @claim_defect(trailer_id, id)
   @mick.send(Server.repairs.sign_off(@defect_card(trailer_id, id), note))
+}
+
+// Has Mick mark a defect as a repeat.
+pub fn Depot.mark(self, trailer_id: Str, id: Str, kept_id: Str) {
+  @mick.send(Server.repeats.mark(@defect_card(trailer_id, id), @defect_card(trailer_id, kept_id)))
+}
+
+// The words of each open defect, followed by those of its repeats.
+pub fn Depot.faults(self, trailer_id: Str) -> List<Text> {
+  @defects(trailer_id).map(it => ([it.fault] + it.repeats.map(repeat => repeat.fault)).join(" + "))
 }
 
 pub fn Depot.is_off_the_road(self, trailer_id: Str) -> Bool {

@@ -89,6 +89,10 @@ fn defect_entries(db: State, actor: Actor, id: Str, defect: Defect) -> List<Entr
       :raised => noted(db, defect, step.stamp, :raised)
       :lowered(reason) => noted(db, defect, step.stamp, :lowered, reason: reason)
       :dismissed(reason) => noted(db, defect, step.stamp, :dismissed, reason: reason)
+      :marked_as_repeat(picked_id) => {
+        picked = db.defects.get(picked_id) else panic("a defect is never erased")
+        noted(db, defect, step.stamp, :marked_as_repeat, reason: "Same as “{picked.report.fault}”")
+      }
 
       // A striking out is shown on its repair.
       :repaired(_) | :struck_out =>

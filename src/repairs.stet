@@ -10,7 +10,7 @@ import ./state { Defect, Defects, State }
 export mutation claim_defect(_user: User, edit db: State, edit tx: Tx, seen: Seen<DefectCard>) {
   id = seen.value.defect_id
   var defect = access.writer(tx).defect_to_work_on(db, id, :claim_it)
-  seen.check_unchanged(defects.card(id, defect))
+  seen.check_unchanged(defects.card(db, id, defect))
   if defects.is_retired(db, defect) { fail calls.invalid("That trailer has been retired.") }
   defect.claimed = state.stamp(tx)
   db.defects.put(id, defect)
@@ -19,7 +19,7 @@ export mutation claim_defect(_user: User, edit db: State, edit tx: Tx, seen: See
 export mutation hand_back(_user: User, edit db: State, edit tx: Tx, seen: Seen<DefectCard>) {
   id = seen.value.defect_id
   var defect = access.writer(tx).defect_to_work_on(db, id, :hand_back)
-  seen.check_unchanged(defects.card(id, defect))
+  seen.check_unchanged(defects.card(db, id, defect))
   defect.claimed = none
   db.defects.put(id, defect)
 }
@@ -56,7 +56,7 @@ export mutation sign_off(
 
   id = seen.value.defect_id
   var defect = access.writer(tx).defect_to_work_on(db, id, :sign_off)
-  seen.check_unchanged(defects.card(id, defect))
+  seen.check_unchanged(defects.card(db, id, defect))
   defect.claimed = none
   defect.add_step(edit tx, :repaired(note))
   db.defects.put(id, defect)

@@ -12,6 +12,7 @@ import ./outlooks
 import ./people
 import ./plans
 import ./repairs
+import ./repeats
 import ./reset
 import ./services
 import ./state { database }
@@ -39,6 +40,7 @@ pub fn add(edit router: backend.Router) {
   people.add_routes(edit router)
   plans.add_routes(edit router)
   repairs.add_routes(edit router)
+  repeats.add_routes(edit router)
   reset.add_routes(edit router)
   services.add_routes(edit router)
   trailers.add_routes(edit router)

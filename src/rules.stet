@@ -5,7 +5,7 @@ import server/saved_state { Tx }
 import ../share/journey { Journey, clock_slack, longest_trip, oldest_unconfirmed }
 import ./reckoning
 import ./roles { Role }
-import ./state { Defect, Service, Stamp, State, Trip }
+import ./state { Act, Defect, Service, Stamp, State, Trip }
 
 fn is_manager(tx: Tx) -> Bool { tx.role >= Role.manager.rank() }
 fn is_in_workshop(tx: Tx) -> Bool { tx.role >= Role.mechanic.rank() }
@@ -364,6 +364,12 @@ pub fn defect_steps_are_allowed(before: State, after: State, tx: Tx) -> Bool {
         and repair.act is :repaired(_)
         and may_strike_out(repair.stamp, tx)
         and is_unclaimed_and_as_it_was
+      :marked_as_repeat(picked_id) => is_judgment
+        and is_in_workshop(tx)
+        and is_unclaimed_and_as_it_was
+        and defect.kept_id == picked_id
+        and after.defects.get(picked_id) is some(kept)
+        and is_open(kept)
     }
   })
 }
@@ -384,6 +390,12 @@ pub fn unsafe_defects_are_answered(before: State, after: State, tx: Tx) -> Bool 
     is_stamped(step.stamp, tx) and match step.act {
       :repaired(note) => is_in_workshop(tx) and not note.is_blank()
       :lowered(reason) | :dismissed(reason) => is_manager(tx) and not reason.is_blank()
+
+      // This answers nothing, so the kept defect has to hold the trailer in its place.
+      :marked_as_repeat(picked_id) => after.defects.get(picked_id) is some(kept)
+        and kept.report.trailer_id == was.report.trailer_id
+        and is_open(kept)
+        and kept.severity is :unsafe
       else => false
     }
   })
@@ -394,6 +406,28 @@ pub fn defect_claims_are_respected(before: State, after: State, tx: Tx) -> Bool 
     before.defects,
     (_, old_defect, new_defect) => respects_claim(old_defect?.claimed, new_defect?.claimed, tx),
   )
+}
+
+pub fn repeats_move_only_by_marking(before: State, after: State, tx: Tx) -> Bool {
+  after.defects.all_changes(before.defects, (_, old_defect, new_defect) => {
+    if old_defect?.kept_id == new_defect?.kept_id { return true }
+    kept_id = new_defect?.kept_id else return false
+    marked = if old_defect?.kept_id is some(id) { after.defects.get(id) } else { new_defect }
+    is_in_workshop(tx) and marked?.steps.last()?.act == Act.marked_as_repeat(kept_id)
+  })
+}
+
+pub fn repeats_have_their_kept_defects(before: State, after: State) -> Bool {
+  after.defects.all_changes(before.defects, (id, _, changed) => {
+    defect = changed else return true
+    is_marked = defect.steps.last()?.act is some(:marked_as_repeat(_))
+    kept_id = defect.kept_id else return not is_marked
+    is_marked
+      and after.defects.count_by(it => it.kept, id) == 0
+      and after.defects.get(kept_id) is some(kept)
+      and kept.kept_id is none
+      and kept.report.trailer_id == defect.report.trailer_id
+  })
 }
 
 pub fn defects_leave_distances_alone(before: State, after: State) -> Bool {

@@ -7,7 +7,8 @@ import ../share/schedule { Schedule }
 import ../share/trailer_details { TrailerDetails }
 import ./depot { hour, run }
 import ./state {
-  Act, Correction, Defect, Job, Plan, Report, Service, Stamp, Step, Trailer, Trip, database,
+  Act, Correction, Defect, Defects, Job, Plan, Report, Service, Stamp, Step, Trailer, Trip,
+  database,
 }
 
 table Person | role: Role {
@@ -566,6 +567,71 @@ test "only a repair or a manager's reason puts a trailer back on the road" {
       saved_state.fake_tx(person.name, hour(0), person.role.rank()),
     )
   })
+}
+
+fn marked_by(person: Person, kept_id: Str, was: Defect = defect(:safe)) -> Defect {
+  Defect { ..after_step(was, person, :marked_as_repeat(kept_id), was.severity), kept_id }
+}
+
+// Returns everyone whom the rules would let make this edit. "repeat" is under "kept".
+fn who_may_fold(make_edit: fn(edit Defects, Person)) -> List<Person> {
+  var before = sample_state()
+  for id in ["leak", "kept", "other"] { before.defects.put(id, defect(:safe)) }
+  before.defects.put("repeat", marked_by(:mo, "kept"))
+  before.defects.put("unsafe", defect(:unsafe))
+  before.defects.put("claimed", claimed_by(:mick))
+  before.defects.put("elsewhere", defect(:safe, "spare"))
+  before.defects.put("closed", after_step(defect(:safe), :boss, :dismissed("Why"), :safe))
+  Person.all.filter(it => is_allowed_from(before, it, db => make_edit(edit db.defects, it)))
+}
+
+test "a driver never marks a repeat, which goes under another open defect of its trailer" {
+  kept_id = each("kept", "claimed", "leak", "repeat", "elsewhere", "closed", "missing")
+  expect who_may_fold((saved, it) => saved.put("leak", marked_by(it, kept_id)))
+    == if kept_id is "kept" | "claimed" { [:mick, :mo, :boss] } else { [] }
+}
+
+test "a marking is recorded, of an open and unclaimed defect, and is for good" {
+  repeat = marked_by(:boss, "kept")
+  (id, forged) = each(
+    ("leak", Defect { ..defect(:safe), kept_id: "kept" }),
+    ("leak", Defect { ..repeat, kept_id: none }),
+    ("leak", Defect { ..repeat, kept_id: "other" }),
+    ("claimed", marked_by(:boss, "unsafe", was: defect(:unsafe))),
+    (
+      "closed",
+      marked_by(:boss, "kept", was: after_step(defect(:safe), :boss, :dismissed("Why"), :safe)),
+    ),
+    ("repeat", Defect { ..marked_by(:mo, "kept"), kept_id: none }),
+    ("repeat", Defect { ..marked_by(:mo, "kept"), kept_id: "other" }),
+    ("repeat", marked_by(:boss, "other", was: marked_by(:mo, "kept"))),
+    ("repeat", after_step(marked_by(:mo, "kept"), :boss, :raised, :unsafe)),
+  )
+  expect who_may_fold((saved, _) => saved.put(id, forged)).is_empty()
+}
+
+test "repeats go along with their kept defect, and nowhere else" {
+  moved_to = each("other", "kept", "leak")
+  markers = who_may_fold((saved, it) => {
+    saved.put("kept", marked_by(it, "other"))
+    if moved_to != "kept" {
+      saved.put("repeat", Defect { ..marked_by(:mo, "kept"), kept_id: moved_to })
+    }
+  })
+
+  expect markers == if moved_to == "other" { [:mick, :mo, :boss] } else { [] }
+}
+
+test "an unsafe defect is only a repeat of one that's unsafe too" {
+  is_raised = each(true, false)
+  markers = who_may_fold((saved, it) => {
+    saved.put("unsafe", marked_by(it, "leak", was: defect(:unsafe)))
+    if is_raised {
+      saved.put("leak", after_step(defect(:safe), it, :raised, :unsafe))
+    }
+  })
+
+  expect markers == if is_raised { [:mick, :mo, :boss] } else { [] }
 }
 
 test "a claimed defect's trailer is in service, and stays so" {

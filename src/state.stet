@@ -112,21 +112,30 @@ pub data Plan { journey: Journey } where journey.departure < journey.arrival
 pub data Report { trailer_id: Text, fault: Fault, severity: Severity, stamp: Stamp }
 
 // `struck_out` undoes the repair that's just before it.
-pub type Act = raised | lowered(Reason) | dismissed(Reason) | repaired(RepairNote) | struck_out
+pub type Act =
+  | raised
+  | lowered(Reason)
+  | dismissed(Reason)
+  | repaired(RepairNote)
+  | struck_out
+  | marked_as_repeat(picked_id: Text)
 
 // Something that has been done about a defect.
 pub data Step { id: Text, stamp: Stamp, act: Act }
 
-// `severity` is as it stands now, and the report keeps what was chosen then.
+// `severity` is as it stands now, and the report keeps what was chosen then. In the same way, a
+// repeat's `kept_id` is the defect that it's under now, and its last step keeps the one picked
+// then.
 pub data Defect {
   report: Report,
   severity: Severity,
   steps: List<Step> = [],
   claimed: Stamp? = none,
+  kept_id: Text? = none,
 } where claimed is none or leave_it_open(steps)
 
 fn leave_it_open(steps: [Step]) -> Bool {
-  steps.last()?.act is not some(:dismissed(_) | :repaired(_))
+  steps.last()?.act is not some(:dismissed(_) | :repaired(_) | :marked_as_repeat(_))
 }
 
 pub fn Defect.is_open(self) -> Bool { leave_it_open(@steps) }
@@ -140,12 +149,14 @@ pub data DefectIndexes {
   trailer: store.Index<Text>,
   open: store.Index<Text>,
   last_repair: store.Index<Text>,
+  kept: store.Index<Text>,
 }
 
 pub DefectIndexes is store.Indexes<Text, Defect> {
   fn add_keys(edit self, _id: Text, defect: Defect) {
     @trailer.add(defect.report.trailer_id)
     if defect.is_open() { @open.add(defect.report.trailer_id) }
+    if defect.kept_id is some(id) { @kept.add(id) }
     if defect.steps.last_where(it => it.act is :repaired(_)) is some(step) {
       @last_repair.add(step.id)
     }
@@ -343,6 +354,12 @@ pub State is saved_state.Stored {
     )
     proved require kept_defect_claims
 
+    kept_repeats = tx.keeps_rule(
+      "a driver never marks a repeat, and one only moves along with its kept defect",
+      rules.repeats_move_only_by_marking(before, after, tx),
+    )
+    proved require kept_repeats
+
     kept_distances = tx.keeps_rule(
       "a change to a defect changes nothing that a distance comes from",
       rules.defects_leave_distances_alone(before, after),
@@ -385,6 +402,11 @@ pub State is saved_state.Stored {
       rules.claimed_defects_are_in_service(before, after),
     )
     proved require kept_repair_bay
+
+    checks.guard_rule(
+      "a repeat is under a defect of its own trailer that isn't a repeat",
+      rules.repeats_have_their_kept_defects(before, after),
+    )
 
     kept_fleet = checks.keeps_rule(
       "a trailer isn't retired while it's booked or has a claimed job or defect",
