@@ -12,9 +12,20 @@ pub view DefectTile(defect: ShownDefect, shows_trailer: Bool = false, children: 
       <h3>{defect.fault}</h3>
       <SeverityBadge severity={defect.severity}/>
     </div>
-    <p class="reported">"Reported by {defect.reported.name}, {when(defect.reported.at)}"</p>
+    <Reports defect={defect}/>
     children()
   </li>
+}
+
+// Who reported the defect, and then each of its repeats.
+pub view Reports(defect: ShownDefect) {
+  <p class="reported">"Reported by {defect.reported.name}, {when(defect.reported.at)}"</p>
+  for repeat in defect.repeats {
+    <p class="repeat">
+      "Also reported by {repeat.reported.name}, {when(repeat.reported.at)}: "
+      <span>"“{repeat.fault}”"</span>
+    </p>
+  }
 }
 
 pub view DefectLine(fault: Str, severity: Severity) {
