@@ -195,6 +195,10 @@ pub fn Actor.defect_to_judge(self, db: State, id: Str, judgment: Judgment) -> De
   open_defect(db, id)
 }
 
+pub fn Actor.may_mark_as_repeat(self, defect: Defect) -> Bool {
+  @may(:repair) and defect.is_open() and defect.claimed is none
+}
+
 // Returns the repeat, and the defect to keep.
 pub fn Actor.defects_to_fold(self, db: State, id: Str, kept_id: Str) -> (Defect, Defect) {
   if not @may(:repair) {

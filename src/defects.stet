@@ -75,6 +75,7 @@ pub data ShownDefect {
   repeats: List<ShownRepeat>,
   claimed: Signature?,
   judgments: List<Judgment>,
+  may_mark_as_repeat: Bool,  // The page offers this only if there's another defect to keep.
   actions: List<JobAction>,
 }
 
@@ -92,6 +93,7 @@ pub fn show(db: State, actor: Actor, id: Str, defect: Defect) -> ShownDefect {
     repeats: repeats_of(db, id),
     claimed: defect.claimed.map(stamp => account.signature(db, stamp)),
     judgments: Judgment.all.filter(judgment => actor.may_judge(defect, judgment)),
+    may_mark_as_repeat: actor.may_mark_as_repeat(defect),
     actions: JobAction.all.filter(
       action => actor.may_work_on(defect.claimed, action) and not is_retired(db, defect)
     ),

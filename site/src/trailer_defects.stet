@@ -5,6 +5,7 @@ import ../../src/defects { ShownDefect }
 import ../../src/journeys { TrailerTag }
 import ./defect_forms { ReasonDialog, ReportButton }
 import ./defect_views { DefectTile }
+import ./repeat_forms { SameAsButton }
 import ./work_buttons { RepairButtons }
 
 pub view TrailerDefects(trailer: TrailerTag, shown: [ShownDefect], is_retired: Bool) {
@@ -19,6 +20,7 @@ pub view TrailerDefects(trailer: TrailerTag, shown: [ShownDefect], is_retired: B
         <DefectTile defect={defect}>
           <div class="tile-buttons">
             <RepairButtons defect={defect}/><JudgeButtons defect={defect}/>
+            <SameAsButton defect={defect} open={shown}/>
           </div>
         </DefectTile>
       }
