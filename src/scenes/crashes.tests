@@ -7,6 +7,7 @@ import ../depot { open_depot, run }
 import ../main { play }
 import ../plans
 import ../repairs
+import ../repeats
 import ../services
 import ../workshop
 
@@ -60,5 +61,21 @@ test "a defect is reported exactly once, and gets exactly one sign-off" {
       same_call.send(signing)
       expect yard.mo.send(Server.services.recent()).size == 1 and yard.defects(yard.t1).is_empty()
     }
+  })
+}
+
+test "a marking closes the repeat, moves its repeats and raises the kept defect, all or nothing" {
+  set_time_limit(3m)
+  play(() => {
+    yard = open_depot()
+    (kept_id, id) = (yard.report(yard.t1, "A", :safe), yard.report(yard.t1, "B", :unsafe))
+    yard.mark(yard.t1, yard.report(yard.t1, "C", :safe), id)
+    marking = Server.repeats.mark(yard.defect_card(yard.t1, id), yard.defect_card(yard.t1, kept_id))
+    same_call = yard.mick.with_header("idempotency-key", "k1")
+    _ = simulate(() => same_call.post_call(marking))
+    expect yard.is_off_the_road(yard.t1)
+      and yard.faults(yard.t1).join(", ") is "A, B + C" | "A + B + C"
+    same_call.send(marking)
+    expect yard.is_off_the_road(yard.t1) and yard.faults(yard.t1) == ["A + B + C"]
   })
 }

@@ -56,13 +56,20 @@ test "they still match as defects come and go" {
   play_at_random(each(0..6), has_defects: true)
 }
 
-fn play_at_random(seed: Int, has_defects: Bool = false) {
+test "they still match as defects are marked as repeats" {
+  set_time_limit(5m)
+  play_at_random(each(0..4), has_defects: true, has_repeats: true)
+}
+
+fn play_at_random(seed: Int, has_defects: Bool = false, has_repeats: Bool = false) {
   play(() => {
     var model = Model(open_depot()), dice = random.new(seed)
     model.add_trailer("T4", 50_000)
     for id in model.paper.trailers.keys() { model.set_job(id, drawn_schedule(edit dice, -12)) }
     for _ in 0..150 {
-      if has_defects and dice.below(2) == 0 {
+      if has_repeats and dice.below(2) == 0 {
+        change_repeats(edit model, edit dice)
+      } else if has_defects and dice.below(2) == 0 {
         change_defects(edit model, edit dice)
       } else if dice.below(3) == 0 {
         change_plans(edit model, edit dice)
@@ -169,6 +176,15 @@ fn change_defects(edit model: Model, edit dice: random.Rng) {
   }
 }
 
+// Most markings are of two open defects of one trailer, and the rest are of any two.
+fn change_repeats(edit model: Model, edit dice: random.Rng) {
+  trailer_id = picked(model.paper.trailers.keys(), dice.below(60)) else never
+  var ids = model.paper.open_defect_ids(trailer_id)
+  if ids.size < 2 + dice.below(2) { return model.report(trailer_id, dice.below(3) == 0) }
+  if dice.below(4) == 0 { ids = model.paper.defects.keys() }
+  model.mark(ids[dice.below(ids.size)], ids[dice.below(ids.size)])
+}
+
 // Logs or corrects a trip that arrived about 14 days ago.
 fn enter_late(edit model: Model, edit dice: random.Rng, trip_id: Text?) {
   trip = drawn_run(model, edit dice, model.hours - 14 * 24 - dice.below(6))
@@ -216,7 +232,8 @@ fn compare_history(model: Model, trailer_id: Str) {
   expect entries.count(
     entry => entry.event is :defect(_) or (entry.event is :service(it) and it.defect_id is not none)
   ) == paper.defects.values().filter(it => it.trailer_id == trailer_id).sum(it => it.entry_count)
-  expect model.yard.defects(trailer_id).map(it => it.id) == paper.open_defect_ids(trailer_id)
+  expect model.yard.defects(trailer_id).map(it => (it.id, it.repeats.map(repeat => repeat.id)))
+    == paper.open_defect_ids(trailer_id).map(id => (id, paper.repeat_ids(id)))
   for entry in entries {
     expect entry.total_km == paper.odometer_at(trailer_id, entry.at)
   }
@@ -243,6 +260,7 @@ fn compare_board(model: Model) {
   }
 
   for entry in defects {
+    expect entry.defect.repeats.map(it => it.id) == paper.repeat_ids(entry.defect.id)
     expect entry.needed_for?.plan_id == paper.first_plan_id(entry.defect.id)
     if entry.needed_for is some(need) {
       expect marked_plan_ids.has(need.plan_id) == paper.is_marked(need.plan_id)

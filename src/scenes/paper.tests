@@ -10,17 +10,18 @@ pub data PaperJob { trailer_id: Text, schedule: Schedule, is_claimed: Bool = fal
 pub data SignOff { job_id: Text, done_at: Moment }
 
 // `repair_id` is that of the repair that closed it. `entry_count` is how many lines it has in the
-// history.
+// history. `same_as` is the defect that was picked when it was marked as a repeat.
 pub data PaperDefect {
   trailer_id: Text,
   is_unsafe: Bool,
   is_claimed: Bool = false,
   is_dismissed: Bool = false,
   repair_id: Text? = none,
+  same_as: Text? = none,
   entry_count: Int = 1,
 }
 
-pub fn PaperDefect.is_open(self) -> Bool { not @is_dismissed and @repair_id is none }
+pub fn PaperDefect.is_open(self) -> Bool { not @is_dismissed and @repair_id is none and @same_as is none }
 
 // Each is by id, and holds only what hasn't been struck out, removed or used up.
 pub data Paper {
@@ -50,6 +51,13 @@ pub fn Paper.is_in_workshop(self, trailer_id: Str) -> Bool {
 pub fn Paper.open_defect_ids(self, trailer_id: Str) -> List<Text> {
   @defects.keys().filter(id => @defect(id).trailer_id == trailer_id and @defect(id).is_open())
 }
+
+// The repeats that are shown under that defect, oldest report first.
+pub fn Paper.repeat_ids(self, kept_id: Str) -> List<Text> {
+  @defects.keys().filter(id => id != kept_id and @last_in_chain(id) == kept_id)
+}
+
+fn Paper.last_in_chain(self, id: Str) -> Text { @last_in_chain(@defect(id).same_as else return id) }
 
 pub fn Paper.is_off_the_road(self, trailer_id: Str) -> Bool {
   @open_defect_ids(trailer_id).any(id => @defect(id).is_unsafe)

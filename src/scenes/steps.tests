@@ -9,6 +9,7 @@ import ../depot { Depot, hour }
 import ../jobs { JobCard }
 import ../plans
 import ../repairs
+import ../repeats
 import ../services
 import ../trailers
 import ../trips
@@ -183,8 +184,18 @@ pub fn Model.report(edit self, trailer_id: Str, is_unsafe: Bool) {
 
 pub type DefectStep = raise | lower | dismiss | claim_it | hand_back | sign_off
 
+fn why_closed(is_repeat: Bool) -> Str {
+  if is_repeat { "marked as a repeat" } else { "repaired or dismissed" }
+}
+
+fn Model.defect_card(self, id: Str) -> Seen<DefectCard> {
+  defect = @paper.defect(id)
+  if defect.is_open() { return @yard.defect_card(defect.trailer_id, id) }
+  Seen.of(DefectCard { defect_id: id, step_count: 0, mechanic_id: none })
+}
+
 fn Model.why_not_taken(self, step: DefectStep, defect: PaperDefect) -> Str? {
-  if not defect.is_open() { return "repaired or dismissed" }
+  if not defect.is_open() { return why_closed(defect.same_as is not none) }
   match step {
     :lower if not defect.is_unsafe => "already safe"
     :dismiss | :claim_it if defect.is_claimed => "has claimed"
@@ -196,12 +207,7 @@ fn Model.why_not_taken(self, step: DefectStep, defect: PaperDefect) -> Str? {
 
 pub fn Model.take_step(edit self, id: Str, step: DefectStep) {
   var defect = @paper.defect(id)
-  card = if defect.is_open() {
-    @yard.defect_card(defect.trailer_id, id)
-  } else {
-    Seen.of(DefectCard { defect_id: id, step_count: 0, mechanic_id: none })
-  }
-
+  card = @defect_card(id)
   (client, call) = match step {
     :raise => (copy @yard.dan, Server.defects.raise(id))
     :lower => (copy @yard.manager, Server.defects.lower(card, "Taped up"))
@@ -232,6 +238,25 @@ pub fn Model.take_step(edit self, id: Str, step: DefectStep) {
 pub fn Model.strike_out_repair(edit self, id: Str) {
   @yard.mick.send(Server.repairs.strike_out(id, @paper.defect(id).repair_id else return))
   @paper.defects[id] = PaperDefect { ..@paper.defect(id), repair_id: none }
+}
+
+fn Model.why_not_marked(self, id: Str, kept_id: Str) -> Str? {
+  (repeat, kept) = (@paper.defect(id), @paper.defect(kept_id))
+  if not repeat.is_open() { return why_closed(repeat.same_as is not none) }
+  if not kept.is_open() { return why_closed(kept.same_as is not none) }
+  if id == kept_id { return "itself" }
+  if repeat.trailer_id != kept.trailer_id { return "different trailers" }
+  if repeat.is_claimed { "has claimed" } else { none }
+}
+
+pub fn Model.mark(edit self, id: Str, kept_id: Str) {
+  call = Server.repeats.mark(@defect_card(id), @defect_card(kept_id))
+  if attempt(@yard.mo, call, @why_not_marked(id, kept_id)) is none { return }
+  (repeat, kept) = (@paper.defect(id), @paper.defect(kept_id))
+  @paper.defects[id] = PaperDefect { ..repeat, same_as: kept_id, entry_count: repeat.entry_count + 1 }
+  if repeat.is_unsafe and not kept.is_unsafe {
+    @paper.defects[kept_id] = PaperDefect { ..kept, is_unsafe: true, entry_count: kept.entry_count + 1 }
+  }
 }
 
 // ## Plans
