@@ -18,6 +18,7 @@ from concurrent.futures import ThreadPoolExecutor
 TRAILERS, JOBS_EACH, ROUNDS = 120, 5, 250  # Each round has every trailer on a trip, three at a time.
 PLANNED_ROUNDS = 90  # This is a year's timetable.
 DEFECTS_EACH, OPEN_EACH = 40, 10  # The rest have been repaired.
+REPEATS = 2_000  # These are all of one defect.
 MAX_SECONDS = 5  # The slowest query takes a twentieth of this, which leaves room for a slow machine.
 START = datetime.datetime.now(datetime.timezone.utc) - datetime.timedelta(days=4 * ROUNDS + 10)
 LOGIN = {"email": "manager@example.com", "password": "a-password"}
@@ -134,6 +135,30 @@ def check_defects(client, fleet, plan_id, mechanic_id):
     assert found["total"] == DEFECTS_EACH - OPEN_EACH
 
 
+def check_repeats(client, trailer_id):
+    """Folds many of the longest reports into one, and then moves them all under another."""
+    def report(_):
+        return client.call("defects/report", trailer_id=trailer_id, fault="é" * 200, severity="safe")
+
+    def card(id, repeat_count=0):
+        return {"defect_id": id, "step_count": 0, "repeat_count": repeat_count}
+
+    with ThreadPoolExecutor(8) as pool:
+        *ids, kept_id = sorted(pool.map(report, range(REPEATS + 1)))
+    for count, id in enumerate(ids[1:]):
+        client.call("repeats/mark", seen=card(id), seen_kept=card(ids[0], count))
+    began = time.monotonic()
+    client.call("repeats/mark", seen=card(ids[0], REPEATS - 1), seen_kept=card(kept_id))
+    assert time.monotonic() - began < MAX_SECONDS
+
+    on_board = [entry["defect"] for entry in client.timed("board/current")["defects"]]
+    for shown in [on_board, client.timed("defects/of_trailer", trailer_id=trailer_id)]:
+        assert [(defect["id"], repeat["id"]) for defect in shown for repeat in defect["repeats"]] \
+            == [(kept_id, id) for id in ids]
+    query = {"search": "repeat " * 28, "filter": "", "sort": "", "page": 1, "page_size": 25}
+    assert client.timed("history/of_trailer", trailer_id=trailer_id, query=query)["total"] == REPEATS
+
+
 def check(client):
     dice, driver_id = random.Random(1), client.timed("account/me")["id"]
     fleet = [client.call("trailers/add", details={
@@ -182,6 +207,7 @@ def check(client):
     for export in ["journeys/trailer_choices", "journeys/recent_routes", "services/recent", "people/list"]:
         client.timed(export)
     check_defects(client, fleet, plan_ids[0], driver_id)
+    check_repeats(client, fleet[0])
     assert client.timed_exports == all_queries(), all_queries() - client.timed_exports
 
 
