@@ -276,6 +276,7 @@ spec fn is_right_defect(entry: BoardDefect, db: State) -> Bool {
     and belongs_on_board(defect, db)
     and entry.defect.trailer.id == defect.report.trailer_id
     and entry.defect.severity == defect.severity
+    and defects.are_repeats_of(entry.defect.repeats, db, entry.defect.id)
     and (entry.lane == :claimed) == (defect.claimed is not none)
     and (entry.lane == :due) == (defect.claimed is none and defect.severity == :unsafe)
     and is_first_plan(entry.needed_for, defect.report.trailer_id, db)

@@ -58,11 +58,30 @@ pub data ShownRepeat { key id: Text, fault: Text, reported: Signature }
 
 // Oldest report first, which is how their ids sort.
 fn repeats_of(db: State, kept_id: Str) -> List<ShownRepeat> {
+  claim are_repeats_of(result, db, kept_id)
+
   db.defects.all_with_key(it => it.kept, kept_id).to_list().map(((id, repeat)) => ShownRepeat {
     id,
     fault: repeat.report.fault,
     reported: account.signature(db, repeat.report.stamp),
   })
+}
+
+// They're just the repeats that are under that defect, each as it was reported.
+pub spec fn are_repeats_of(shown: [ShownRepeat], db: State, kept_id: Str) -> Bool {
+  opaque
+  (every it in shown {
+    db.defects.row(it.id) is some(repeat)
+      and repeat.kept_id == kept_id
+      and it.fault == repeat.report.fault
+      and it.reported.at == repeat.report.stamp.at
+      and if db.names.row(repeat.report.stamp.by_id) is some(name) { it.reported.name == name }
+  })
+    and every id: Text {
+      if db.defects.row(id)?.kept_id == kept_id {
+        any it in shown { it.id == id }
+      }
+    }
 }
 
 pub data ShownDefect {
@@ -82,6 +101,7 @@ pub data ShownDefect {
 pub fn show(db: State, actor: Actor, id: Str, defect: Defect) -> ShownDefect {
   claim result.id == id and result.trailer.id == defect.report.trailer_id
   claim result.fault == defect.report.fault and result.severity == defect.severity
+  claim are_repeats_of(result.repeats, db, id)
 
   ShownDefect {
     id,
@@ -111,6 +131,7 @@ export query of_trailer(user: User, db: State, trailer_id: Text) -> List<ShownDe
       and is_open_on(defect, trailer_id)
       and shown.fault == defect.report.fault
       and shown.severity == defect.severity
+      and are_repeats_of(shown.repeats, db, shown.id)
   }
 
   claim succeeds and every id: Text {
@@ -209,6 +230,7 @@ pub spec fn is_as_seen(seen: DefectCard, db: State) -> Bool {
   db.defects.row(seen.defect_id) is some(defect)
     and defect.steps.size == seen.step_count
     and defect.claimed?.by_id == seen.mechanic_id
+    and db.defects.count_by(it => it.kept, seen.defect_id) == seen.repeat_count
 }
 
 pub spec fn ends_with(act: Act, seen: DefectCard, db: State) -> Bool {

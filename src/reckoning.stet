@@ -123,6 +123,10 @@ pub spec fn is_open_on(defect: Defect, trailer_id: Str) -> Bool {
     and if defect.steps.last() is some(step) { step.act is :raised | :lowered(_) | :struck_out }
 }
 
+pub spec fn is_repeat(defect: Defect) -> Bool {
+  defect.steps.last()?.act is some(:marked_as_repeat(_))
+}
+
 pub spec fn keeps_off_the_road(defect: Defect, trailer_id: Str) -> Bool {
   is_open_on(defect, trailer_id) and defect.severity == :unsafe
 }
@@ -276,8 +280,23 @@ pub spec fn no_retired_trailer_is_needed(db: State) -> Bool {
   }
 }
 
+// A row has one `kept_id`, so no repeat can be under two defects.
+pub spec fn every_repeat_has_its_kept_defect(db: State) -> Bool {
+  every id: Text {
+    if db.defects.row(id) is some(defect) {
+      is_repeat(defect) == (defect.kept_id is not none)
+        and if defect.kept_id is some(kept_id) {
+          db.defects.row(kept_id) is some(kept)
+            and not is_repeat(kept)
+            and kept.report.trailer_id == defect.report.trailer_id
+        }
+    }
+  }
+}
+
 pub proof fn a_new_server_keeps_the_rules() {
   claim no_trailer_is_on_two_trips(State {})
   claim no_trailer_is_booked_twice(State {})
   claim no_retired_trailer_is_needed(State {})
+  claim every_repeat_has_its_kept_defect(State {})
 }

@@ -594,7 +594,6 @@ test "a driver never marks a repeat, which goes under another open defect of its
 test "a marking is recorded, of an open and unclaimed defect, and is for good" {
   repeat = marked_by(:boss, "kept")
   (id, forged) = each(
-    ("leak", Defect { ..defect(:safe), kept_id: "kept" }),
     ("leak", Defect { ..repeat, kept_id: none }),
     ("leak", Defect { ..repeat, kept_id: "other" }),
     ("claimed", marked_by(:boss, "unsafe", was: defect(:unsafe))),
@@ -605,7 +604,10 @@ test "a marking is recorded, of an open and unclaimed defect, and is for good" {
     ("repeat", Defect { ..marked_by(:mo, "kept"), kept_id: none }),
     ("repeat", Defect { ..marked_by(:mo, "kept"), kept_id: "other" }),
     ("repeat", marked_by(:boss, "other", was: marked_by(:mo, "kept"))),
-    ("repeat", after_step(marked_by(:mo, "kept"), :boss, :raised, :unsafe)),
+    (
+      "repeat",
+      after_step(Defect { ..marked_by(:mo, "kept"), kept_id: none }, :boss, :raised, :unsafe),
+    ),
   )
   expect who_may_fold((saved, _) => saved.put(id, forged)).is_empty()
 }

@@ -9,7 +9,8 @@ import ../share/journey { Journey }
 import ../share/schedule { JobTitle, Schedule, ServiceNote }
 import ../share/trailer_details { TrailerDetails }
 import ./reckoning {
-  has_pulled, no_retired_trailer_is_needed, no_trailer_is_booked_twice, no_trailer_is_on_two_trips,
+  every_repeat_has_its_kept_defect, has_pulled, no_retired_trailer_is_needed,
+  no_trailer_is_booked_twice, no_trailer_is_on_two_trips,
 }
 import ./roles { Role }
 import ./rules
@@ -132,7 +133,9 @@ pub data Defect {
   steps: List<Step> = [],
   claimed: Stamp? = none,
   kept_id: Text? = none,
-} where claimed is none or leave_it_open(steps)
+}
+  where (claimed is none or leave_it_open(steps))
+    and (kept_id is none or steps.last()?.act is some(:marked_as_repeat(_)))
 
 fn leave_it_open(steps: [Step]) -> Bool {
   steps.last()?.act is not some(:dismissed(_) | :repaired(_) | :marked_as_repeat(_))
@@ -371,6 +374,9 @@ pub State is saved_state.Stored {
       proved require if no_trailer_is_on_two_trips(before) { no_trailer_is_on_two_trips(after) }
       proved require if no_trailer_is_booked_twice(before) { no_trailer_is_booked_twice(after) }
       proved require if no_retired_trailer_is_needed(before) { no_retired_trailer_is_needed(after) }
+      proved require if every_repeat_has_its_kept_defect(before) {
+        every_repeat_has_its_kept_defect(after)
+      }
     }
   }
 

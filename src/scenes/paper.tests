@@ -21,7 +21,9 @@ pub data PaperDefect {
   entry_count: Int = 1,
 }
 
-pub fn PaperDefect.is_open(self) -> Bool { not @is_dismissed and @repair_id is none and @same_as is none }
+pub fn PaperDefect.is_open(self) -> Bool {
+  not @is_dismissed and @repair_id is none and @same_as is none
+}
 
 // Each is by id, and holds only what hasn't been struck out, removed or used up.
 pub data Paper {

@@ -253,9 +253,18 @@ pub fn Model.mark(edit self, id: Str, kept_id: Str) {
   call = Server.repeats.mark(@defect_card(id), @defect_card(kept_id))
   if attempt(@yard.mo, call, @why_not_marked(id, kept_id)) is none { return }
   (repeat, kept) = (@paper.defect(id), @paper.defect(kept_id))
-  @paper.defects[id] = PaperDefect { ..repeat, same_as: kept_id, entry_count: repeat.entry_count + 1 }
+  @paper.defects[id] = PaperDefect {
+    ..repeat,
+    same_as: kept_id,
+    entry_count: repeat.entry_count + 1,
+  }
+
   if repeat.is_unsafe and not kept.is_unsafe {
-    @paper.defects[kept_id] = PaperDefect { ..kept, is_unsafe: true, entry_count: kept.entry_count + 1 }
+    @paper.defects[kept_id] = PaperDefect {
+      ..kept,
+      is_unsafe: true,
+      entry_count: kept.entry_count + 1,
+    }
   }
 }
 
