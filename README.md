@@ -1,6 +1,6 @@
 # Miles Behind the Truck
 
-A service list for road train trailers. Drivers log each trip and tick the trailers that they pulled, and the app works out how far each trailer has gone. The workshop manager sets repeating jobs by distance, and mechanics claim them from a board and sign them off. A planned trip shows where on the road each job would fall due, and which spares could be swapped in. Anyone can report a defect, which goes on the same board, and an unsafe one keeps its trailer off the road.
+A service list for road train trailers. Drivers log each trip and tick the trailers that they pulled, and the app works out how far each trailer has gone. The workshop manager sets repeating jobs by distance, and mechanics claim them from a board and sign them off. A planned trip shows where on the road each job would fall due, and which spares could be swapped in. Anyone can report a defect, which goes on the same board, and an unsafe one keeps its trailer off the road. The workshop can fold several reports of the same fault into one.
 
 ## Starting it
     ADMIN_EMAIL=you@example.com ADMIN_PASSWORD=… stet run --watch    # needs Node 22.15 or later
@@ -25,13 +25,15 @@ NOTES.md has the rules and the open questions. Start reading the code at src/sta
 - No trailer is on two trips at once, or on two plans at once.
 - A trailer that's booked or has a claimed job or defect isn't a retired one. A retired trailer is added to no trip that left after it was retired, and gets no new defect.
 - A trailer with an open unsafe defect is added to no plan.
-- An open unsafe defect stays so until a mechanic or a manager signs it off with a note, or a manager records a reason. A driver never ends one.
-- A report is dated now and names its reporter. It's never reworded or erased, and nor is any raising, lowering, dismissal or repair.
+- An open unsafe defect stays so until a mechanic or a manager signs it off with a note, or a manager records a reason. It closes as a repeat only under an open unsafe defect of the same trailer. A driver never ends one.
+- A report is dated now and names its reporter. It's never reworded or erased, and nor is any raising, lowering, dismissal, repair or marking as a repeat.
 - Only a manager lowers or dismisses a defect. A claimed one isn't dismissed, and a dismissed one never reopens.
 - A defect is claimed, handed back and signed off by the same people as a job. Only its mechanic or a manager strikes out a repair, which leaves the defect open, unclaimed and as safe or unsafe as it was.
+- A driver never marks a repeat. Only an open, unclaimed defect is marked, as the same as another that's open, and it never reopens.
+- Every repeat is under exactly one defect that isn't a repeat, on the same trailer. It moves only along with that defect, when that's marked in turn.
 - A change to a defect changes no trailer, trip, job's schedule or job's sign-off, which are all that a distance or a job's count comes from.
 
-Those proofs don't cover rows that another release saved. The server tests such rows as it starts, but only for overlaps, for a trip's length, for a trip or a plan whose trailer is missing, and for a retired trailer that's still needed.
+Those proofs don't cover rows that another release saved. The server tests such rows as it starts, but only for overlaps, for a trip's length, for a trip or a plan whose trailer is missing, for a retired trailer that's still needed, and for a repeat that isn't under such a defect.
 
 **These are proved of what the server sends to the screens,** going by the saved rows (src/reckoning.stet):
 - A trailer's distance is what it started with, plus each trip that lists it, once. A trip that's struck out adds nothing.
@@ -43,8 +45,9 @@ Those proofs don't cover rows that another release saved. The server tests such 
 - The plans that are named beside a forecast are just the earlier ones with one of its trailers that are marked or past their arrival time.
 - The board has just the jobs that are claimed, due, in their last tenth or due on a planned trip, apart from a retired trailer's. Each is in the right lane, and names the first plan whose forecast warns of it.
 - The board also has just the open defects, apart from a retired trailer's. Each is in the right lane, and names its trailer's first plan. A trailer's screen has just its own.
+- On both, each defect comes with just the repeats that are under it, with their own words, reporters and dates.
 
-It's also proved that a new trip is saved as it was given, that logging a plan uses it up and is refused if it has changed since it was seen, that a search of over 200 characters is refused, that a sign-off restarts its job from the time that was given, that one for "just now" isn't refused over a clock up to five minutes fast, and that a mechanic who is disabled or made a driver loses their claims on jobs and defects. Of defects, it's proved that a report on a trailer in service is accepted and saved as it was given, that raising an open one always takes its trailer off the road, and that lowering, dismissing and signing off save the words that were given, and are refused if its record or its mechanic has changed since it was seen. No claim rules out a panic.
+It's also proved that a new trip is saved as it was given, that logging a plan uses it up and is refused if it has changed since it was seen, that a search of over 200 characters is refused, that a sign-off restarts its job from the time that was given, that one for "just now" isn't refused over a clock up to five minutes fast, and that a mechanic who is disabled or made a driver loses their claims on jobs and defects. Of defects, it's proved that a report on a trailer in service is accepted and saved as it was given, that raising an open one always takes its trailer off the road, and that lowering, dismissing and signing off save the words that were given, and are refused if its record, its mechanic or its number of repeats has changed since it was seen. Marking a repeat is proved to be accepted just from a mechanic or a manager, for two different open defects of one trailer that are both as they were seen, of which the repeat is unclaimed. It puts the repeat and its own repeats under the kept defect, leaves that with its mechanic, and never changes which trailers are off the road. No claim rules out a panic.
 
 **The server checks as it runs** that fleet numbers and a trailer's job names are unique, that a trip lists 1 to 12 different trailers, and that the words about a defect aren't blank or too long. That isn't proved.
 
@@ -55,14 +58,15 @@ It's also proved that a new trip is saved as it was given, that logging a plan u
 - Which plans are offered when a trip is logged, and which are shown as the user's next.
 - A trailer's other badges, its history with its running total and its search, the latest sign-offs, and a forecast's reasons for ruling a trailer out.
 - That the page says "Off the road" and "Trailer off the road", including where trailers are ticked, and never says that such a trailer makes the distance.
+- When "Same as…" is offered, and that the page draws each repeat under its defect, including on the sign-off form.
 - Who may sign in, manage people and read what, including that only a manager can tell an email address.
 - People acting at once, lost replies and crashes.
 
-A plain model of the whole depot (src/scenes/paper.tests) is compared with the server after each of 2,100 random steps, for both its figures and its refusals. The distances are also checked on the built server, with 120 trailers, 10,000 trips, 3,600 plans and 4,800 defects, where every query is held to a time limit (which needs Python 3). So is a search or a sort of 120,000 words.
+A plain model of the whole depot (src/scenes/paper.tests) is compared with the server after each of 2,700 random steps, for both its figures and its refusals. The distances are also checked on the built server, with 120 trailers, 10,000 trips, 3,600 plans, 4,800 defects and 2,000 repeats of one more, where every query is held to a time limit (which needs Python 3). So is a search or a sort of 120,000 words.
 
 ## Choices
 - No table is `Private`, since everyone who is invited works on the one fleet and sees all of it. Email addresses are only for managers, which is tested.
-- Trailers are ticked in checkboxes and not in combobox's MultiSelect, so that a driver needn't type. The board doesn't use extra/sortable, since distance decides a job's place on it.
+- Trailers are ticked in checkboxes and not in combobox's MultiSelect, so that a driver needn't type. The board doesn't use extra/sortable, since distance decides a job's place on it. "Same as…" lists cards and not a combobox, since repeats often have the same words, and are told apart by who reported them and when.
 
 ## Putting it online
 For a hosting service, run `stet release --verify --target x86_64-linux-gnu` and then `stet deploy docker`, which adds a Dockerfile and out/backup. Ship everything in out/, and give it these settings. `stet doc DEPLOY BACKUPS` has the rest.
