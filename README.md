@@ -10,56 +10,71 @@ Open http://127.0.0.1:8081 and sign in with those, as the first manager. Add the
 NOTES.md has the rules and the open questions. Start reading the code at src/state.stet and src/rules.stet, and then src/reckoning.stet, which says what each figure means. The page is in site/, and its tests are in src/scenes/.
 
 ## What's proved, and what's tested
-`stet prove` takes Stet's store, its indexes and its sign-in on trust. The figures are only as true as what's entered: a wrong date that's recent or has been confirmed, or a plan that's left behind after its trip was logged, counts just as it stands. Such a plan is marked "May already be logged", but the mark is a guess, and misses a trip driven wholly outside the planned times.
+The proofs are about the server, and none is about the page. They take Stet's store, its indexes and its sign-in on trust, and none rules out a panic.
+
+The figures are only as true as what's entered. A wrong date counts as it stands, if it's recent or has been confirmed. So does a plan that's left behind after its trip was logged. Such a plan is marked "May already be logged", but the mark is a guess, and misses a trip driven wholly outside the planned times.
 
 **These are proved for every change that the server can make** (src/rules.stet), and checked again on saving:
-- Only a manager changes a trailer, its jobs or someone's name.
-- Nobody is invited or renamed to a name that someone else in People has, whatever its case or the spaces around it. A duplicate that's already saved may stay, and a manager who is added at start-up may be one.
+- Only a manager changes a trailer, sets its jobs or renames someone.
+- Nobody is invited or renamed to a name that someone else in People has, ignoring case and the spaces around it. Duplicates that are already saved may stay, and a manager who is added at start-up may share a name.
 - A driver changes only their own trips and plans, and a mechanic changes none.
 - A driver can't claim a job, sign one off or strike out a sign-off.
-- Nobody takes over another's claim, and a claimed job isn't removed. Only whoever has claimed a job signs it off, once, in their own name.
+- Nobody takes over another's claim, though a manager can put it back on the board. A claimed job isn't removed. Only whoever has claimed a job signs it off, once, in their own name.
 - A sign-off names its job's trailer and title, and isn't dated before that job was last done. A job never moves to another trailer.
-- A new trip says who really logged it, and has no corrections. A corrected trip keeps what it said before, and a sign-off can only be struck out. Neither is erased, or brought back once it's struck out.
+- A new trip says who really logged it, and a corrected one keeps what it said before. A sign-off is never edited. Neither a trip nor a sign-off is erased, or brought back once it's struck out.
 - No trip or service is dated over five minutes ahead, no trip is planned to arrive in the past, and no logged trip lasts over 30 days.
-- No trip is given an arrival over 14 days old unless it's saved with a confirmation of that very arrival. Logging and correcting are proved to save the confirmation that was sent. That the page sends one only after asking is tested.
+- No trip is given an arrival over 14 days old unless the request confirms that very arrival.
 - No trailer is on two trips at once, or on two plans at once.
-- A trailer that's booked or has a claimed job or defect isn't a retired one. A retired trailer is added to no trip that left after it was retired, and gets no new defect.
-- A trailer with an open unsafe defect is added to no plan.
-- An open unsafe defect stays so until a mechanic or a manager signs it off with a note, or a manager records a reason. It closes as a repeat only under an open unsafe defect of the same trailer. A driver never ends one.
-- A report is dated now and names its reporter. It's never reworded or erased, and nor is any raising, lowering, dismissal, repair or marking as a repeat.
+- No trailer is retired while it's booked or has a claimed job or defect. Once retired, it gets no new booking, claim or defect, and is added to no trip that left after then.
+- A trailer with an open unsafe defect is added to no plan. A plan that already has it may keep it, even if the plan's route and times change.
+- An open unsafe defect stays open and unsafe until a mechanic or a manager signs it off with a note, or a manager records a reason. The one other way to close it is as a repeat of an open defect of the same trailer, which has to end up unsafe. A driver does none of these.
+- A report is dated when it's made, and names its reporter. It's never reworded or erased, and nor is any raising, lowering, dismissal, repair or marking as a repeat.
 - Only a manager lowers or dismisses a defect. A claimed one isn't dismissed, and a dismissed one never reopens.
 - A defect is claimed, handed back and signed off by the same people as a job. Only its mechanic or a manager strikes out a repair, which leaves the defect open, unclaimed and as safe or unsafe as it was.
 - A driver never marks a repeat. Only an open, unclaimed defect is marked, as the same as another that's open, and it never reopens.
 - Every repeat is under exactly one defect that isn't a repeat, on the same trailer. It moves only along with that defect, when that's marked in turn.
-- A change to a defect changes no trailer, trip, job's schedule or job's sign-off, which are all that a distance or a job's count comes from.
+- No change to a defect changes a trailer's distance or a job's count.
 
-Those proofs don't cover rows that another release saved. The server tests such rows as it starts, but only for overlaps, for a trip's length, for a trip or a plan whose trailer is missing, for a retired trailer that's still needed, and for a repeat that isn't under such a defect.
+Those proofs don't cover data that another release of the app saved. As it starts, the server checks such data for just these faults: a trailer in two places at once, a trip that's too long, a trip or a plan whose trailer is missing, a retired trailer that's booked or claimed, and a repeat that's under the wrong defect.
 
-**These are proved of what the server sends to the screens,** going by the saved rows (src/reckoning.stet):
+**These are proved of what the server sends to the screens,** going by what's saved (src/reckoning.stet):
 - A trailer's distance is what it started with, plus each trip that lists it, once. A trip that's struck out adds nothing.
-- A job counts from its latest sign-off that isn't struck out, or else from the manager's later time and the distance that wasn't logged. A trip counts just if it arrived after that, whenever it was entered. A trailer's screen has all of its jobs, and unless it's retired, the list of trailers has the distance to the nearest.
-- A forecast warns of just the jobs that would fall due by arrival, counting all of each earlier plan, even one that's past its time. It's right about that planned distance, how far into the trip each job falls due, and how far each trailer has left on arrival.
-- On a plan's screen and form, the spares are just the free trailers that have no unsafe or claimed defect, and on which no job would fall due. A swap for any other is refused, and one for a spare changes just that trailer.
-- A trailer is given as off the road just while it has an open unsafe defect: in the list of trailers, on its own screen, and in the forecast of every plan that has it. Each trailer in a forecast comes with just its open defects.
-- A plan is marked just while a trip that isn't struck out has one of its trailers during its times, and comes with just those trips. A marked plan counts in the figures above like any other, and logging a trip afresh or correcting one changes no plan.
-- The plans that are named beside a forecast are just the earlier ones with one of its trailers that are marked or past their arrival time.
-- The board has just the jobs that are claimed, due, in their last tenth or due on a planned trip, apart from a retired trailer's. Each is in the right lane, and names the first plan whose forecast warns of it.
-- The board also has just the open defects, apart from a retired trailer's. Each is in the right lane, and names its trailer's first plan. A trailer's screen has just its own.
-- On both, each defect comes with just the repeats that are under it, with their own words, reporters and dates.
+- A job counts from its latest sign-off that isn't struck out. If there's none, or the manager gave a later "Last done", it counts from that and adds the manager's "Extra km". The trips that count are those that arrived after that time, whenever they were entered.
+- A trailer's screen has all of its jobs. The list of trailers has the distance to each one's nearest job, unless it's retired.
+- A forecast warns of exactly the jobs that would fall due by arrival. It counts each earlier plan in full, even one that's past its time. It's right about that planned distance, how far into the trip each job falls due, and how far each trailer has left on arrival.
+- On a plan's screen and form, the spares are exactly the other trailers that aren't retired or planned for those times, have no claimed job and no unsafe or claimed defect, and would have no job fall due on the way. So a spare may still be out on a trip that's running late, and may no longer make a later plan of its own.
+- A trailer is off the road exactly while it has an open unsafe defect: in the list of trailers, on its own screen, and in the forecast of every plan that has it. Each trailer in a forecast comes with exactly its open defects.
+- A plan is marked "May already be logged" exactly while a trip that isn't struck out has one of its trailers during its times, and it comes with those trips. A marked plan counts like any other.
+- Beside a forecast, the plans that are named are exactly the earlier ones that share a trailer with it, and are marked or past their arrival time.
+- The board has exactly the jobs that are claimed, due, in the last tenth of their distance or due on a planned trip. Each is in the right lane, and names the first plan whose forecast warns of it.
+- The board has exactly the open defects. Each is in the right lane, and names its trailer's first plan. A retired trailer's jobs and defects are left off the board.
+- A trailer's screen has exactly its open defects. There and on the board, each comes with exactly its repeats, and each repeat has its own words, reporter and date.
 
-It's also proved that a new trip is saved as it was given, that logging a plan uses it up and is refused if it has changed since it was seen, that a search of over 200 characters is refused, that a sign-off restarts its job from the time that was given, that one for "just now" isn't refused over a clock up to five minutes fast, and that a mechanic who is disabled or made a driver loses their claims on jobs and defects. Of defects, it's proved that a report on a trailer in service is accepted and saved as it was given, that raising an open one always takes its trailer off the road, and that lowering, dismissing and signing off save the words that were given, and are refused if its record, its mechanic or its number of repeats has changed since it was seen. Marking a repeat is proved to be accepted just from a mechanic or a manager, for two different open defects of one trailer that are both as they were seen, of which the repeat is unclaimed. It puts the repeat and its own repeats under the kept defect, leaves that with its mechanic, and never changes which trailers are off the road. No claim rules out a panic.
+**These are proved of single actions:**
+- A new trip is saved as it was sent. Logging it from a plan uses up the plan, and is refused if the plan has changed since it was seen. Logging a trip afresh, or correcting one, changes no plan.
+- A swap puts in only a spare, and changes nothing else in that plan.
+- A sign-off restarts its job from the time that was given. One for "just now" isn't refused because a clock up to five minutes fast dated the last one.
+- A mechanic who is disabled or made a driver loses their claims on jobs and defects.
+- A report on a trailer that isn't retired is accepted, and saved as it was sent. Raising an open defect always leaves its trailer off the road.
+- Lowering, dismissing or signing off a defect saves the words that were sent. It's refused if the defect's record, mechanic or number of repeats has changed since it was seen.
+- Marking a repeat is accepted exactly when a mechanic or a manager picks two different open defects of one trailer, neither has changed since it was seen, and the repeat is unclaimed. It puts the repeat and its own repeats under the kept defect, leaves that with its mechanic, and never changes which trailers are off the road.
+- A search of over 200 characters is refused.
 
 **The server checks as it runs** that fleet numbers and a trailer's job names are unique, that a trip lists 1 to 12 different trailers, and that the words about a defect aren't blank or too long. That isn't proved.
 
 **The rest is only tested,** by `stet test --scripts`:
-- That any other valid change is accepted, and that trailers, jobs, plans and corrections are saved as they were given.
-- How the page draws the figures, the names beside them, the order of each list, and that nothing is listed twice.
+- That any other valid change is accepted and takes effect, and that trailers, jobs, plans and corrections are saved as they were sent.
+- That the limits above are five minutes and 30 days. The proofs take both numbers from the code.
+- That a form sends what was typed, in the device's time zone, and that the page confirms an old arrival only after asking.
+- How the page draws the figures, which buttons it offers, the order of each list, and that nothing is listed twice.
+- The details beside the figures: names, routes, job titles, a defect's own reporter and date, and its words on the board.
+- That a job isn't claimed or signed off from a screen that's out of date.
 - The number of days in the question about an old arrival, and that a refused invitation sends no mail.
 - Which plans are offered when a trip is logged, and which are shown as the user's next.
-- A trailer's other badges, its history with its running total and its search, the latest sign-offs, and a forecast's reasons for ruling a trailer out.
+- The trip log and a trailer's history, with their searches and the running total, a trailer's other badges, the latest sign-offs, and a forecast's reasons for ruling a trailer out.
 - That the page says "Off the road" and "Trailer off the road", including where trailers are ticked, and never says that such a trailer makes the distance.
 - When "Same as…" is offered, and that the page draws each repeat under its defect, including on the sign-off form.
-- Who may sign in, manage people and read what, including that only a manager can tell an email address.
+- Who may sign in, manage people and read what, including that only a manager can see an email address.
 - People acting at once, lost replies and crashes.
 
 A plain model of the whole depot (src/scenes/paper.tests) is compared with the server after each of 2,700 random steps, for both its figures and its refusals. The distances are also checked on the built server, with 120 trailers, 10,000 trips, 3,600 plans, 4,800 defects and 2,000 repeats of one more, where every query is held to a time limit (which needs Python 3). So is a search or a sort of 120,000 words.
