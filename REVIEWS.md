@@ -23,3 +23,22 @@ Each of these was seen, and is allowed by NOTES.md or README.md, but could hurt 
 6. **A swap can spoil the spare's later plan without saying so.** T2 has 1,000 km left and a 600 km plan tomorrow. It's offered for a 600 km trip today. After the swap, its job falls due 400 km into tomorrow's trip, which the screen that made the swap doesn't mention.
 7. **A plan that's left behind isn't marked if the trip was driven wholly outside its times.** Its 600 km then count twice, and a later forecast says that a job with 400 km left "is due before it leaves". Nothing names that plan until its arrival time has passed.
 8. **Fleet numbers and names can look the same.** `RT 1` and `RT  1` (with two spaces) are both accepted, and a driver gets two boxes that look alike. `Jo Hill` and `Jo  Hill` can both be invited.
+
+## 8 January 2027, a second review, at 0f27f10
+No new bug was found. This looked where the review above didn't. The code hasn't changed since then, so that review's bug and questions are still open.
+
+**Tried on the built server:** a mail relay that hangs, refuses or defers, and a kill while a mail waits. Saved data that's cut short or damaged, a file that can't grow, a second server on the same folder, and the start-up settings. A claim racing a demotion or a disabling, two swaps racing for one spare, a stale hand-back, and a report sent again across a kill. Invitations that are repeated, expired, disabled or withdrawn.
+
+**Tried on the page, in scenes and Chromium:** a session that ends under an open dialog, the next person on a shared device, and a demotion with People open. A device that changes time zone while a form is open. Reload and Back in the trip forms, two people editing one record, and cards that move under a dialog. The tables' searches, filters and sorts, odd distances, a forecast while offline, a 12-trailer train on a phone, and random presses in each role. With the large fleet, the slowest screen was the board, at 3.5 seconds.
+
+**Not tried:** backups and `stet deploy docker`, since this copy of the toolchain lacks their tools.
+
+### For the owner to decide
+Each of these was seen, and no rule forbids it. The worst come first.
+1. **A late sign-off drops the trips since the work, with no warning.** Mick claims T1's 1,000 km job, and T1 then runs 900 km. Three days after claiming, he signs it off without ticking "I finished it earlier". The job reads 0 km run, though it's 900 if he did the work before that trip. The form doesn't say that the trailer has been out since he claimed it.
+2. **An overdue job can be cleared with no trace on its trailer's screen.** T1's job is 200 km over. Dee corrects her 1,200 km trip to untick T1, or strikes it out. The job leaves the board, and T1's history is empty. Only the trip records it, and T1 no longer links to that. A manager who moves the job's "Last done" forward clears it too, and nothing records that.
+3. **A job's form saves a "Last done" that it has stopped showing.** The manager types 1 March there, just as Mick signs the job off as done on 16 February. The field vanishes, but Save still applies it, with no warning. The job reads 0 km run, though T1 has gone 1,200 km since that sign-off.
+4. **A departure in the wrong month isn't questioned, and blocks other drivers.** Dee logs 500 km with T1, as leaving 29 days ago and arriving yesterday. Dan's real trip with T1 four days ago is then refused. The refusal names her route but not its dates, and he can't correct it.
+5. **Mending a mistyped address splits a driver in two.** The manager invites Jo, logs and plans trips for her, withdraws the invitation and invites her at the right address. Those records still read "Jo", but she can't correct the trip or log the plan. The plan's form offers the manager two drivers called "Jo".
+6. **An invitation can go wrong unnoticed.** If the relay refuses the address, the invitation still succeeds, and only the server's log says that no mail went. Inviting an address again also replaces its name and role without asking, so an invited mechanic becomes a driver if the role is left as the form starts.
+7. **Two lists can mislead.** Filtering Trailers by "Job due" leaves out a trailer that's 200 km over if it's also off the road. Searching Trips for `T1` also finds the trips of T12.
