@@ -1,0 +1,61 @@
+// A repeat may be the report that makes its defect unsafe, so whoever decides has to see it.
+import test_tabs { BrowserTab, css }
+import server/scenarios { wait }
+import ../../share/defect { Severity }
+import ../defects
+import ../depot { open_depot }
+import ../main { play }
+
+with scenarios, test_tabs
+
+const brakes_line = "Also reported by Dan, 1 Mar 2027, 9:00 am: “Brakes failed” Unsafe"
+
+fn in_form(tab: BrowserTab, button: Str) -> List<Text> {
+  tab.click(button)
+  lines = tab.texts(css("dialog .repeat"))
+  tab.click("Cancel")
+  lines
+}
+
+test "failed brakes that are marked as a rattle show, as unsafe, wherever the rattle is judged" {
+  play(() => {
+    yard = open_depot()
+    plan_id = yard.plan(100, 24, 40, [yard.t1])
+    rattle = yard.report(yard.t1, "Rattle", :safe)
+    brakes = yard.dan.send(Server.defects.report(yard.t1, "Brakes failed", :unsafe))
+    for id in [brakes, yard.report(yard.t1, "Knocking", :safe)] { yard.mark(yard.t1, id, rattle) }
+    lines: List<Text> = [brakes_line, "Also reported by Dee, 1 Mar 2027, 9:00 am: “Knocking”"]
+
+    tab = yard.manager.open_tab("/trailers/{yard.t1}")
+    expect in_form(tab, "Lower to safe: Rattle") == lines
+    expect in_form(tab, "Dismiss: Rattle") == lines
+    expect tab.texts(css(".repeat")) == lines
+    board = yard.mick.open_tab("/workshop")
+    expect board.texts(css(".repeat")) == lines
+    board.click("Claim Rattle on T1")
+    expect in_form(board, "Sign off Rattle on T1") == lines
+    for address in ["/plans/{plan_id}", "/plans/{plan_id}/edit"] {
+      expect yard.dee.open_tab(address).texts(css(".outlook .defect-line, .outlook .repeat"))
+        == ["Unsafe Rattle", lines[0], lines[1]]
+    }
+  })
+}
+
+test "a repeat that's added while a reason is being typed is shown, and stops the first press" {
+  play(() => {
+    yard = open_depot()
+    (button, accept, severity) =
+      each(("Dismiss", "Dismiss it", Severity.safe), ("Lower to safe", "Lower it", Severity.unsafe))
+    rattle = yard.report(yard.t1, "Rattle", severity)
+    brakes = yard.dan.send(Server.defects.report(yard.t1, "Brakes failed", :unsafe))
+    tab = yard.manager.open_tab("/trailers/{yard.t1}")
+    tab.click("{button}: Rattle")
+    tab.type("Reason", "Only a loose chain")
+    yard.mark(yard.t1, brakes, rattle)
+    wait(5s)
+    expect tab.texts(css("dialog .repeat")) == [brakes_line]
+    expect tab.value("Reason") == "Only a loose chain"
+    tab.click(accept)
+    expect tab.count(css("dialog .form-error")) == 1 and yard.is_off_the_road(yard.t1)
+  })
+}
