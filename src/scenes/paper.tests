@@ -13,6 +13,7 @@ pub data SignOff { job_id: Text, done_at: Moment }
 // history. `same_as` is the defect that was picked when it was marked as a repeat.
 pub data PaperDefect {
   trailer_id: Text,
+  fault: Text,
   is_unsafe: Bool,
   is_claimed: Bool = false,
   is_dismissed: Bool = false,

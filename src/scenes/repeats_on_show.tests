@@ -1,10 +1,13 @@
 // A repeat may be the report that makes its defect unsafe, so whoever decides has to see it.
+import random
 import test_tabs { BrowserTab, css }
 import server/scenarios { wait }
 import ../../share/defect { Severity }
 import ../defects
 import ../depot { open_depot }
 import ../main { play }
+import ./paper { Paper }
+import ./steps { Model }
 
 with scenarios, test_tabs
 
@@ -57,5 +60,58 @@ test "a repeat that's added while a reason is being typed is shown, and stops th
     expect tab.value("Reason") == "Only a loose chain"
     tab.click(accept)
     expect tab.count(css("dialog .form-error")) == 1 and yard.is_off_the_road(yard.t1)
+  })
+}
+
+// The end of each of the defect's "Also reported by" lines, going by the paper.
+fn endings(paper: Paper, id: Str) -> List<Text> {
+  paper.repeat_ids(id).map(it => {
+    repeat = paper.defect(it)
+    "“{repeat.fault}”{if repeat.is_unsafe { " Unsafe" } else { "" }}"
+  })
+}
+
+fn shown_endings(tab: BrowserTab, within: Str) -> List<Text> {
+  tab.texts(css("{within} .repeat")).map(line => line.cut_text(": ").1 else line)
+}
+
+// Lowering, dismissing and signing off all ask for words, so this finds their forms by that.
+test "whatever is marked, a forecast and each form that answers a defect have all of its repeats" {
+  set_time_limit(3m)
+  seed = each(0..3)
+  play(() => {
+    var model = Model(open_depot()), dice = random.new(seed)
+    t1 = copy model.yard.t1
+    plan = model.yard.dee.open_tab("/plans/{model.yard.plan(100, 24, 40, [t1])}")
+    tab = model.yard.manager.open_tab("/trailers/{t1}")
+    model.report(t1, false)
+    for _ in 0..6 {
+      model.report(t1, dice.below(2) == 0)
+      var ids = model.paper.open_defect_ids(t1)
+      dice.shuffle(edit ids)
+      model.take_step(ids[0], if dice.below(2) == 0 { :raise } else { :lower })
+      model.mark(ids[0], ids[1])
+      wait(5s)
+      (fault, expected) = (model.paper.defect(ids[1]).fault, endings(model.paper, ids[1]))
+      expect shown_endings(plan, ".outlook") == expected
+
+      var form_count = 0
+      for toggle in ["Claim", "Hand back"] {
+        for label in tab.texts(css(".defect button")) {
+          if label is "Claim" | "Hand back" { continue }
+          tab.click(css(".defect button", text: label))
+          if tab.count(css("dialog textarea")) > 0 {
+            expect shown_endings(tab, "dialog") == expected
+            form_count += 1
+          }
+
+          tab.press("escape")
+        }
+
+        tab.click("{toggle} {fault} on T1")
+      }
+
+      expect form_count == if model.paper.is_off_the_road(t1) { 4 } else { 2 }
+    }
   })
 }

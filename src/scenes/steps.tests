@@ -176,10 +176,11 @@ pub fn Model.strike_out_sign_off(edit self, id: Str) {
 // ## Defects
 
 pub fn Model.report(edit self, trailer_id: Str, is_unsafe: Bool) {
-  call = Server.defects.report(trailer_id, "Air leak", if is_unsafe { :unsafe } else { :safe })
+  fault = "Fault {@paper.defects.size}"
+  call = Server.defects.report(trailer_id, fault, if is_unsafe { :unsafe } else { :safe })
   refusal: Str? = if @paper.is_retired(trailer_id) { "retired" } else { none }
   id = attempt(@yard.dee, call, refusal) else return
-  @paper.defects[id] = PaperDefect { trailer_id, is_unsafe }
+  @paper.defects[id] = PaperDefect { trailer_id, fault, is_unsafe }
 }
 
 pub type DefectStep = raise | lower | dismiss | claim_it | hand_back | sign_off
