@@ -1,7 +1,7 @@
 # Notes
 
 ## Open questions
-- **What should happen when an unsafe defect is marked as a repeat of a safe one?** The ticket doesn't say, and just closing it would put the trailer back on the road with no repair and no manager's reason. For now the kept defect is raised to unsafe, in the name of whoever marked it, and the form says so first. The other choice is to refuse until one of them has been raised or lowered.
+There are none.
 
 ## Rules that must always hold
 Who may do what:
@@ -41,6 +41,7 @@ Defects:
 - A claimed defect can't be dismissed, and a dismissal is final.
 - A defect is claimed, handed back and signed off under the same rules as a job.
 - Every repeat is shown under exactly one defect that isn't itself a repeat, on the same trailer, with its words, reporter and date intact.
+- Every form that lowers, dismisses or signs off a defect shows all of its repeats.
 
 ## Other rules
 - Distances are whole kilometres.
@@ -84,7 +85,8 @@ Defects:
 Repeats:
 - On a trailer's screen, even if it's retired, a mechanic or a manager can choose "Same as…" on an open, unclaimed defect, and pick another open defect of that trailer to keep. That one may be claimed, and stays with its mechanic. No reason is asked for, and the choice isn't offered if there's nothing to pick.
 - Marking is refused if the two are the same defect or on different trailers, or if either is closed or has changed since it was seen.
-- The repeat is closed for good. It leaves the board, the trailer's open defects and the forecasts, and isn't a sign-off. The kept defect is unsafe if either of them was.
-- The kept defect has its own wording, reporter and date. Under them, on the board, the trailer's screen and the form for signing off its repair, each repeat reads "Also reported by", with its reporter, date and words, oldest report first.
+- The repeat is closed for good. It's no longer listed as a defect of its own, and isn't a sign-off. The kept defect is unsafe if either of them was. If that raises it, it's in the name of whoever marked it, and the form says so first.
+- The kept defect has its own wording, reporter and date. Under them, on the board, the trailer's screen and the forms for lowering, dismissing and signing off, each repeat reads "Also reported by", with its reporter, date and words, oldest report first. The line says "Unsafe" if that repeat was unsafe when it was marked. A form that's open gains a new repeat, and keeps what was typed.
+- A forecast has those lines under each defect in its train, and not under a spare's.
 - If the kept defect is marked as a repeat itself, its repeats go along with it. One repair or dismissal deals with them all, and they're then only in the history. Striking out that repair reopens just the kept defect, with its repeats under it.
 - The history's "Marked as a repeat" entry has the words of the repeat and of the defect that was picked then, and is found by either.

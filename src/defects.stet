@@ -54,26 +54,29 @@ pub fn card(db: State, id: Str, defect: Defect) -> DefectCard {
   }
 }
 
-pub data ShownRepeat { key id: Text, fault: Text, reported: Signature }
+// Nothing changes a repeat's severity, so it's as it was when it was marked.
+pub data ShownRepeat { key id: Text, fault: Text, severity: Severity, reported: Signature }
 
 // Oldest report first, which is how their ids sort.
-fn repeats_of(db: State, kept_id: Str) -> List<ShownRepeat> {
+pub fn repeats_of(db: State, kept_id: Str) -> List<ShownRepeat> {
   claim are_repeats_of(result, db, kept_id)
 
   db.defects.all_with_key(it => it.kept, kept_id).to_list().map(((id, repeat)) => ShownRepeat {
     id,
     fault: repeat.report.fault,
+    severity: repeat.severity,
     reported: account.signature(db, repeat.report.stamp),
   })
 }
 
-// They're just the repeats that are under that defect, each as it was reported.
+// They're just the repeats that are under that defect, each as it was when it was marked.
 pub spec fn are_repeats_of(shown: [ShownRepeat], db: State, kept_id: Str) -> Bool {
   opaque
   (every it in shown {
     db.defects.row(it.id) is some(repeat)
       and repeat.kept_id == kept_id
       and it.fault == repeat.report.fault
+      and it.severity == repeat.severity
       and it.reported.at == repeat.report.stamp.at
       and if db.names.row(repeat.report.stamp.by_id) is some(name) { it.reported.name == name }
   })

@@ -3,6 +3,7 @@ import ../share/defect { Severity }
 import ../share/journey { Journey, TripKm }
 import ../share/schedule { Wear }
 import ../share/trailer_details { Kind }
+import ./defects { ShownRepeat }
 import ./distance
 import ./journeys { TrailerTag }
 
@@ -10,7 +11,14 @@ import ./journeys { TrailerTag }
 pub data Proposal { km: TripKm, departure: Moment, arrival: Moment, trailer_ids: List<Text> }
 
 pub data JobWear { id: Text, title: Text, wear: Wear, is_claimed: Bool }
-pub data OpenDefect { key id: Text, fault: Text, severity: Severity, is_claimed: Bool }
+
+pub data OpenDefect {
+  key id: Text,
+  fault: Text,
+  severity: Severity,
+  is_claimed: Bool,
+  repeats: List<ShownRepeat> = [],  // These are only given for the trailers in the train.
+}
 
 pub data Candidate {
   trailer: TrailerTag,

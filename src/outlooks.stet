@@ -231,17 +231,17 @@ fn forecast_among(db: State, trailer_ids: [Text], plan_id: Str?, trip: Proposal)
     every id in trailer_ids { is_covered(id, result, db, plan_id, trip) }
   }
 
-  fleet = candidates(db, trailer_ids)
+  fleet = candidates(db, trailer_ids, trip)
   others = other_plans(db, plan_id)
   found = forecast.forecast(fleet, others, trip)
   proof forecasts_agree(found, fleet, others, db, plan_id, trip)
   found
 }
 
-fn candidates(db: State, trailer_ids: [Text]) -> List<Candidate> {
+fn candidates(db: State, trailer_ids: [Text], trip: Proposal) -> List<Candidate> {
   claim succeeds == all_exist(trailer_ids, db)
   claim if succeeds {
-    every it in result { is_saved(it, db) }
+    every it in result { is_saved(it, db) and has_repeats_for(trip, it, db) }
   }
 
   claim if succeeds {
@@ -250,14 +250,14 @@ fn candidates(db: State, trailer_ids: [Text]) -> List<Candidate> {
     }
   }
 
-  var fleet = trailer_ids.map(id => candidate(db, id))
+  var fleet = trailer_ids.map(id => candidate(db, id, trip))
   text_order.sort_by(edit fleet, it => it.trailer.number)
   fleet
 }
 
-fn candidate(db: State, id: Str) -> Candidate {
+fn candidate(db: State, id: Str, trip: Proposal) -> Candidate {
   claim succeeds == (db.trailers.row(id) is not none)
-  claim if succeeds { result.trailer.id == id and is_saved(result, db) }
+  claim if succeeds { result.trailer.id == id and is_saved(result, db) and has_repeats_for(trip, result, db) }
 
   trailer = access.trailer(db, id)
   Candidate {
@@ -265,18 +265,20 @@ fn candidate(db: State, id: Str) -> Candidate {
     kind: trailer.details.kind,
     is_retired: trailer.retired_at is not none,
     jobs: upkeep.jobs_of(db, id).map(job_wear),
-    defects: open_defects(db, id),
+    defects: open_defects(db, id, trip.trailer_ids.has(id)),
   }
 }
 
-fn open_defects(db: State, trailer_id: Str) -> List<OpenDefect> {
+fn open_defects(db: State, trailer_id: Str, is_in_train: Bool) -> List<OpenDefect> {
   claim are_open_defects(result, db, trailer_id)
+  claim if is_in_train { have_their_repeats(result, db) }
 
   defects.open_on(db, trailer_id).map(((id, defect)) => OpenDefect {
     id,
     fault: defect.report.fault,
     severity: defect.severity,
     is_claimed: defect.claimed is not none,
+    repeats: if is_in_train { defects.repeats_of(db, id) } else { [] },
   })
 }
 
@@ -327,7 +329,7 @@ pub spec fn is_right(shown: Forecast, db: State, plan_id: Str?, trip: Proposal) 
   (every it in shown.train + shown.spares + shown.ruled_out {
     has_right_figures(it, db, plan_id, trip) and has_its_defects(it, db)
   })
-    and (every it in shown.train { trip.trailer_ids.has(it.trailer.id) })
+    and (every it in shown.train { trip.trailer_ids.has(it.trailer.id) and have_their_repeats(it.defects, db) })
     and every it in shown.spares { is_spare(db, it.trailer.id, plan_id, trip) }
 }
 
@@ -398,6 +400,11 @@ spec fn are_open_defects(shown: [OpenDefect], db: State, trailer_id: Str) -> Boo
         any it in shown { it.id == id }
       }
     }
+}
+
+spec fn have_their_repeats(shown: [OpenDefect], db: State) -> Bool {
+  opaque
+  every it in shown { defects.are_repeats_of(it.repeats, db, it.id) }
 }
 
 // Whatever else a forecast says, it offers no trailer that has an open unsafe defect, and a plan

@@ -5,7 +5,7 @@ import widgets/toasts
 import ../../share/defect { Reason, Severity }
 import ../../src/defects { ShownDefect }
 import ../../src/journeys { TrailerTag }
-import ./defect_views { DefectLine }
+import ./defect_views { DefectInFull, DefectLine }
 
 pub view ReportButton(trailer: TrailerTag, label: Str) {
   var is_reporting = false
@@ -56,7 +56,7 @@ view ReportDialog(trailer: TrailerTag, on.close) {
   </AlertDialog>
 }
 
-// This shows the defect as it stands, since someone may raise it while the reason is being typed.
+// This shows the defect as it stands, since it may be raised or gain a repeat during the typing.
 pub view ReasonDialog(
   defect: ShownDefect,
   question: Str,
@@ -73,7 +73,7 @@ pub view ReasonDialog(
     // allow(unchecked-edit): the field starts blank, and the caller sends the reason with a Seen.
     <form on.submit={await send(form)}>
       <h2>{question}</h2>
-      <DefectLine fault={defect.fault} severity={defect.severity}/>
+      <DefectInFull defect={defect}/>
       <label>"Reason" <textarea name="reason" required autofocus></textarea></label>
       <footer>
         <button type="button" on.click={on.close()}>"Cancel"</button>

@@ -4,6 +4,7 @@
 .badge { flex: none }
 .reported, .repeat { margin: 0; color: var(--muted-foreground); font-size: .9em }
 .repeat { padding-inline-start: .6rem; border-inline-start: 2px solid var(--border) }
-.repeat span { color: var(--foreground); overflow-wrap: anywhere }
+.words { color: var(--foreground); overflow-wrap: anywhere }
 .defect-line { display: flex; align-items: baseline; gap: .5rem; margin: 0 }
 .defect-line span { overflow-wrap: anywhere }
+.in-full { --gap: .55rem }

@@ -1,6 +1,6 @@
 // An open defect, as a card and as a line.
 import ../../share/defect { Severity }
-import ../../src/defects { ShownDefect }
+import ../../src/defects { ShownDefect, ShownRepeat }
 import ./plates { PlateLink }
 import ./wording { when }
 
@@ -18,14 +18,27 @@ pub view DefectTile(defect: ShownDefect, shows_trailer: Bool = false, children: 
 }
 
 // Who reported the defect, and then each of its repeats.
-pub view Reports(defect: ShownDefect) {
+view Reports(defect: ShownDefect) {
   <p class="reported">"Reported by {defect.reported.name}, {when(defect.reported.at)}"</p>
-  for repeat in defect.repeats {
+  <Repeats repeats={defect.repeats}/>
+}
+
+pub view Repeats(repeats: [ShownRepeat]) {
+  for repeat in repeats {
     <p class="repeat">
       "Also reported by {repeat.reported.name}, {when(repeat.reported.at)}: "
-      <span>"“{repeat.fault}”"</span>
+      <span class="words">"“{repeat.fault}”"</span>
+      if repeat.severity is :unsafe { " " <SeverityBadge severity={repeat.severity}/> }
     </p>
   }
+}
+
+// For a form that lowers, dismisses or signs off the defect, and so answers all of its reports.
+pub view DefectInFull(defect: ShownDefect) {
+  <div class="stack in-full">
+    <DefectLine fault={defect.fault} severity={defect.severity}/>
+    <Reports defect={defect}/>
+  </div>
 }
 
 pub view DefectLine(fault: Str, severity: Severity) {

@@ -1,6 +1,6 @@
 // A forecast: where each trailer's jobs would fall due, and which spares would make the journey.
 import ../../src/forecast { FallingDue, Forecast, Obstacle, Outlook }
-import ./defect_views { DefectLine }
+import ./defect_views { DefectLine, Repeats }
 import ./plates { PlateLink }
 import ./wording { km }
 
@@ -34,6 +34,7 @@ pub view OutlookCard(outlook: Outlook, trip_km: Int, children: view()) {
 view Defects(outlook: Outlook) {
   for defect in outlook.defects.sorted_by(it => it.severity is :safe) {
     <DefectLine fault={defect.fault} severity={defect.severity}/>
+    <Repeats repeats={defect.repeats}/>
   }
 }
 

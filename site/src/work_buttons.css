@@ -7,4 +7,3 @@
 }
 .mechanic b { font-weight: 600 }
 .mechanic small { display: block; color: var(--muted-foreground) }
-.reports { --gap: .55rem }

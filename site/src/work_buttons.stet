@@ -10,7 +10,7 @@ import ../../src/defects { DefectCard, ShownDefect }
 import ../../src/jobs { JobCard, ShownJob }
 import ../../src/repairs
 import ../../src/workshop
-import ./defect_views { DefectLine, Reports }
+import ./defect_views { DefectInFull }
 import ./layout { Field }
 
 pub view WorkButtons(job: ShownJob) {
@@ -129,10 +129,7 @@ view RepairDialog(defect: ShownDefect, seen: Seen<DefectCard>, on.close) {
       }
     >
       <h2>"Repair on {defect.trailer.number}"</h2>
-      <div class="stack reports">
-        <DefectLine fault={defect.fault} severity={defect.severity}/>
-        <Reports defect={defect}/>
-      </div>
+      <DefectInFull defect={defect}/>
       <label>"What was done?" <textarea name="note" required autofocus></textarea></label>
       <footer>
         <button type="button" on.click={on.close()}>"Cancel"</button>

@@ -22,6 +22,10 @@ spec fn is_saved(given: Candidate, db: State) -> Bool {
     }
 }
 
+spec fn has_repeats_for(trip: Proposal, given: Candidate, db: State) -> Bool {
+  if trip.trailer_ids.has(given.trailer.id) { have_their_repeats(given.defects, db) }
+}
+
 proof fn distances_agree(
   given: JobWear,
   trailer_id: Str,
@@ -88,7 +92,7 @@ proof fn forecasts_agree(
   plan_id: Str?,
   trip: Proposal,
 ) {
-  require every it in fleet { is_saved(it, db) }
+  require every it in fleet { is_saved(it, db) and has_repeats_for(trip, it, db) }
   require is_permutation(plans, reckoning.other_plans(db, plan_id))
   require forecast.is_forecast_of(shown, fleet, plans, trip)
   claim is_right(shown, db, plan_id, trip)

@@ -314,6 +314,12 @@ fn compare_forecast(paper: Paper, plan_id: Str, planned: Journey, shown: Forecas
     expect outlook.is_off_the_road == paper.is_off_the_road(id)
     expect outlook.defects.map(it => (it.id, it.severity is :unsafe))
       == paper.open_defect_ids(id).map(it => (it, paper.defect(it).is_unsafe))
+    for defect in outlook.defects {
+      repeat_ids = if planned.trailer_ids.has(id) { paper.repeat_ids(defect.id) } else { [] }
+      expect defect.repeats.map(it => (it.id, it.severity is :unsafe))
+        == repeat_ids.map(it => (it, paper.defect(it).is_unsafe))
+    }
+
     expect outlook.planned_km == paper.km_planned(id, plan_id, planned)
     expect outlook.km_left_on_arrival
       == paper.job_ids(id)

@@ -37,7 +37,7 @@ test "one repair deals with both reports, and striking it out brings back one ca
     card: List<Text> = [
       "Air leak",
       "Reported by Dee, 1 Mar 2027, 9:00 am",
-      "Also reported by Dan, 1 Mar 2027, 10:00 am: “Losing air at the rear”",
+      "Also reported by Dan, 1 Mar 2027, 10:00 am: “Losing air at the rear” Unsafe",
     ]
     expect cards(tab) == card
     tab.click("Workshop")

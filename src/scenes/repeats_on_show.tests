@@ -6,6 +6,7 @@ import ../../share/defect { Severity }
 import ../defects
 import ../depot { open_depot }
 import ../main { play }
+import ../repairs
 import ./paper { Paper }
 import ./steps { Model }
 
@@ -92,11 +93,11 @@ test "whatever is marked, a forecast and each form that answers a defect have al
       model.take_step(ids[0], if dice.below(2) == 0 { :raise } else { :lower })
       model.mark(ids[0], ids[1])
       wait(5s)
-      (fault, expected) = (model.paper.defect(ids[1]).fault, endings(model.paper, ids[1]))
+      expected = endings(model.paper, ids[1])
       expect shown_endings(plan, ".outlook") == expected
 
       var form_count = 0
-      for toggle in ["Claim", "Hand back"] {
+      for is_claimed in [false, true] {
         for label in tab.texts(css(".defect button")) {
           if label is "Claim" | "Hand back" { continue }
           tab.click(css(".defect button", text: label))
@@ -108,7 +109,15 @@ test "whatever is marked, a forecast and each form that answers a defect have al
           tab.press("escape")
         }
 
-        tab.click("{toggle} {fault} on T1")
+        card = model.yard.defect_card(t1, ids[1])
+        model.yard.manager.send(
+          if is_claimed {
+            Server.repairs.hand_back(card)
+          } else {
+            Server.repairs.claim_defect(card)
+          }
+        )
+        wait(5s)
       }
 
       expect form_count == if model.paper.is_off_the_road(t1) { 4 } else { 2 }
