@@ -183,11 +183,34 @@ export mutation raise(_user: User, edit db: State, edit tx: Tx, id: Text) {
     succeeds and reckoning.is_off_the_road(db, was.report.trailer_id)
   }
 
+  // A warning is only turned away once the report that it's about has been answered.
+  spec standing_id = (old db).defects.row(id)?.kept_id else id
+  claim succeeds
+    == ((old db).defects.row(standing_id) is some(was) and is_open_on(was, was.report.trailer_id))
+  claim if succeeds { is_raised(standing_id, old tx.user_id, old db, db) }
+
+  // Whatever has become of the report, a raising that's accepted leaves its trailer off the road.
+  claim if succeeds and reckoning.every_repeat_has_its_kept_defect(old db) {
+    (old db).defects.row(id) is some(was) and reckoning.is_off_the_road(db, was.report.trailer_id)
+  }
+
   var defect = access.writer(tx).defect_to_judge(db, id, :raise)
   if defect.severity is :unsafe { return }
   defect.severity = :unsafe
   defect.add_step(edit tx, :raised)
   db.defects.put(id, defect)
+}
+
+// That defect has been raised in that person's name, unless it was unsafe already. No other changes.
+spec fn is_raised(id: Text, by_id: Text, before: State, after: State) -> Bool {
+  after.defects.differs_only_at(before.defects, id)
+    and before.defects.row(id) is some(was)
+    and after.defects.row(id) is some(defect)
+    and if was.severity == :unsafe {
+      defect == was
+    } else {
+      defect.steps.last() is some(step) and step.act == :raised and step.stamp.by_id == by_id
+    }
 }
 
 export mutation lower(

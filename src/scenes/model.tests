@@ -179,6 +179,11 @@ fn change_defects(edit model: Model, edit dice: random.Rng) {
 // Most markings are of two open defects of one trailer, and the rest are of any two.
 fn change_repeats(edit model: Model, edit dice: random.Rng) {
   trailer_id = picked(model.paper.trailers.keys(), dice.below(60)) else never
+  repeat_ids = model.paper.defects.keys().filter(id => model.paper.defect(id).same_as is not none)
+  if dice.below(5) == 0 and picked(repeat_ids, dice.below(60)) is some(id) {
+    return model.take_step(id, :raise)
+  }
+
   var ids = model.paper.open_defect_ids(trailer_id)
   if ids.size < 2 + dice.below(2) { return model.report(trailer_id, dice.below(3) == 0) }
   if dice.below(4) == 0 { ids = model.paper.defects.keys() }

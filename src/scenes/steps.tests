@@ -207,7 +207,9 @@ fn Model.why_not_taken(self, step: DefectStep, defect: PaperDefect) -> Str? {
 }
 
 pub fn Model.take_step(edit self, id: Str, step: DefectStep) {
-  var defect = @paper.defect(id)
+  // A raising that's sent for a repeat goes to the defect that it's now under.
+  target_id = if step is :raise { @paper.last_in_chain(id) } else { Text(id) }
+  var defect = @paper.defect(target_id)
   card = @defect_card(id)
   (client, call) = match step {
     :raise => (copy @yard.dan, Server.defects.raise(id))
@@ -233,7 +235,7 @@ pub fn Model.take_step(edit self, id: Str, step: DefectStep) {
     }
   }
 
-  @paper.defects[id] = defect
+  @paper.defects[target_id] = defect
 }
 
 pub fn Model.strike_out_repair(edit self, id: Str) {
