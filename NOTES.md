@@ -36,6 +36,7 @@ Plans:
 Defects:
 - A trailer with an open unsafe defect is off the road. It's never offered as a spare or added to a plan, even by a manager, and every plan that already has it says so.
 - Only a repair's sign-off, or a manager's recorded reason, puts a trailer back on the road. A driver never does, and nor does marking a repeat.
+- An accepted raising always leaves its trailer off the road.
 - No defect or repair changes a trailer's distance or any job's count.
 - A report is dated now, names its reporter, and is never reworded or erased. Nor is anything that's done about it.
 - A claimed defect can't be dismissed, and a dismissal is final.
@@ -86,6 +87,7 @@ Repeats:
 - On a trailer's screen, even if it's retired, a mechanic or a manager can choose "Same as…" on an open, unclaimed defect, and pick another open defect of that trailer to keep. That one may be claimed, and stays with its mechanic. No reason is asked for, and the choice isn't offered if there's nothing to pick.
 - Marking is refused if the two are the same defect or on different trailers, or if either is closed or has changed since it was seen.
 - The repeat is closed for good. It's no longer listed as a defect of its own, and isn't a sign-off. The kept defect is unsafe if either of them was. If that raises it, it's in the name of whoever marked it, and the form says so first.
+- A raising that arrives for a repeat raises the defect that it's now under, in the name of whoever sent it. Nothing changes if that one is unsafe already, and it's refused if that one has been repaired or dismissed. The repeat stays closed, and has no button.
 - The kept defect has its own wording, reporter and date. Under them, on the board, the trailer's screen and the forms for lowering, dismissing and signing off, each repeat reads "Also reported by", with its reporter, date and words, oldest report first. The line says "Unsafe" if that repeat was unsafe when it was marked. A form that's open gains a new repeat, and keeps what was typed.
 - A forecast has those lines under each defect in its train, and not under a spare's.
 - If the kept defect is marked as a repeat itself, its repeats go along with it. One repair or dismissal deals with them all, and they're then only in the history. Striking out that repair reopens just the kept defect, with its repeats under it.

@@ -178,6 +178,7 @@ export mutation report(
 }
 
 // This takes no Seen, since nothing that has happened to an open defect should hold up a warning.
+// If it has been marked as a repeat meanwhile, the warning goes to the defect that it's now under.
 export mutation raise(_user: User, edit db: State, edit tx: Tx, id: Text) {
   claim if (old db).defects.row(id) is some(was) and is_open_on(was, was.report.trailer_id) {
     succeeds and reckoning.is_off_the_road(db, was.report.trailer_id)
@@ -194,14 +195,16 @@ export mutation raise(_user: User, edit db: State, edit tx: Tx, id: Text) {
     (old db).defects.row(id) is some(was) and reckoning.is_off_the_road(db, was.report.trailer_id)
   }
 
-  var defect = access.writer(tx).defect_to_judge(db, id, :raise)
+  kept_id = db.defects.get(id)?.kept_id else id
+  var defect = access.writer(tx).defect_to_judge(db, kept_id, :raise)
   if defect.severity is :unsafe { return }
   defect.severity = :unsafe
   defect.add_step(edit tx, :raised)
-  db.defects.put(id, defect)
+  db.defects.put(kept_id, defect)
 }
 
-// That defect has been raised in that person's name, unless it was unsafe already. No other changes.
+// That defect has been raised in that person's name, unless it was unsafe already. No other
+// changes.
 spec fn is_raised(id: Text, by_id: Text, before: State, after: State) -> Bool {
   after.defects.differs_only_at(before.defects, id)
     and before.defects.row(id) is some(was)

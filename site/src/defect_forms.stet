@@ -1,4 +1,4 @@
-// Reporting a defect, and giving a reason for judging one.
+// Reporting a defect, raising one, and giving a reason for judging one.
 import icons { Icon }
 import widgets/dialog { AlertDialog }
 import widgets/toasts
@@ -51,6 +51,28 @@ view ReportDialog(trailer: TrailerTag, on.close) {
       <footer>
         <button type="button" on.click={on.close()}>"Cancel"</button>
         <button class="primary">"Report it"</button>
+      </footer>
+    </form>
+  </AlertDialog>
+}
+
+pub view RaiseDialog(defect: ShownDefect, on.close) {
+  question = "Is “{defect.fault}” unsafe?"
+
+  <AlertDialog aria-label={question} on.close={on.close()}>
+    <form
+      on.submit={
+        await Server.defects.raise(defect.id)
+        on.close()
+      }
+    >
+      <h2>{question}</h2>
+      <p>
+        "{defect.trailer.number} will be off the road until it's repaired, or a manager says otherwise."
+      </p>
+      <footer>
+        <button type="button" autofocus on.click={on.close()}>"Cancel"</button>
+        <button class="danger">"Yes, it's unsafe"</button>
       </footer>
     </form>
   </AlertDialog>

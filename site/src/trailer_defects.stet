@@ -1,14 +1,16 @@
 // The open defects on a trailer's screen, where they're judged.
 import calls
-import widgets/dialog
 import ../../src/defects { ShownDefect }
 import ../../src/journeys { TrailerTag }
-import ./defect_forms { ReasonDialog, ReportButton }
+import ./defect_forms { RaiseDialog, ReasonDialog, ReportButton }
 import ./defect_views { DefectTile }
 import ./repeat_forms { SameAsButton }
 import ./work_buttons { RepairButtons }
 
 pub view TrailerDefects(trailer: TrailerTag, shown: [ShownDefect], is_retired: Bool) {
+  // A question that its card asked would go with the card, if that were marked as a repeat.
+  var to_raise: ShownDefect? = none
+
   <section>
     <header>
       <h2>"Defects"</h2>
@@ -19,36 +21,26 @@ pub view TrailerDefects(trailer: TrailerTag, shown: [ShownDefect], is_retired: B
       for defect in shown {
         <DefectTile defect={defect}>
           <div class="tile-buttons">
-            <RepairButtons defect={defect}/><JudgeButtons defect={defect}/>
+            <RepairButtons defect={defect}/>
+            <JudgeButtons defect={defect} on.raise={@to_raise = defect}/>
             <SameAsButton defect={defect} open={shown}/>
           </div>
         </DefectTile>
       }
     </ul>
   </section>
+  if @to_raise is some(defect) {
+    <RaiseDialog defect={defect} on.close={@to_raise = none}/>
+  }
 }
 
-view JudgeButtons(defect: ShownDefect) {
+view JudgeButtons(defect: ShownDefect, on.raise) {
   live decision = calls.deciding_on(defect.card)
   var is_lowering = false
   var is_dismissing = false
 
   if defect.judgments.has(:raise) {
-    <button
-      aria-label="Raise to unsafe: {defect.fault}"
-      on.click={
-        if await dialog.confirm(
-          "Is “{defect.fault}” unsafe?",
-          detail: "{defect.trailer.number} will be off the road until it's repaired, or a manager says otherwise.",
-          accept: "Yes, it's unsafe",
-          is_destructive: true,
-        ) {
-          await Server.defects.raise(defect.id)
-        }
-      }
-    >
-      "Raise to unsafe"
-    </button>
+    <button aria-label="Raise to unsafe: {defect.fault}" on.click={on.raise()}>"Raise to unsafe"</button>
   }
   if defect.judgments.has(:lower) {
     <button class="ghost" aria-label="Lower to safe: {defect.fault}" on.click={@is_lowering = true}>

@@ -59,6 +59,8 @@ test "a repeat isn't raised once the defect that it's under has been repaired or
   play(() => {
     yard = open_depot()
     (hiss, leak) = (yard.report(yard.t1, "Hiss", :safe), yard.report(yard.t1, "Air leak", :safe))
+    tab = yard.dan.open_tab("/trailers/{yard.t1}")
+    tab.click("Raise to unsafe: Hiss")
     yard.mark(yard.t1, hiss, leak)
     if each(true, false) {
       yard.repair(yard.t1, leak, "Replaced hose")
@@ -66,8 +68,11 @@ test "a repeat isn't raised once the defect that it's under has been repaired or
       yard.manager.send(Server.defects.dismiss(yard.defect_card(yard.t1, leak), "Wrong trailer"))
     }
 
-    expect yard.dan.send(Server.defects.raise(hiss)) fails e
-      and e.message == "That defect has been repaired or dismissed."
+    refusal = "That defect has been repaired or dismissed."
+    expect yard.dan.send(Server.defects.raise(hiss)) fails e and e.message == refusal
+    wait(5s)
+    tab.click("Yes, it's unsafe")
+    expect tab.texts(css("dialog .form-error")) == [refusal]
     expect yard.defects(yard.t1).is_empty() and not yard.is_off_the_road(yard.t1)
   })
 }

@@ -174,7 +174,6 @@ test "of two defects that are each marked as the other at once, one is kept" {
       (repeat, kept) = (seen[winner], Seen.of(yard.defects(yard.t1)[0].card))
       for call in [
         Server.repairs.claim_defect(repeat),
-        Server.defects.raise(repeat.value.defect_id),
         Server.defects.dismiss(repeat, "Wrong trailer"),
         Server.repeats.mark(repeat, kept),
       ] {
