@@ -150,3 +150,45 @@ test "confirming an arrival doesn't wipe out a change that was made while it was
       == ["250 km", "Dee", "1 Jan 2027, 1:00 am", "1 Jan 2027, 9:00 am"]
   })
 }
+
+// The toasts, and anything else that the page has to say for itself.
+fn messages(tab: BrowserTab) -> List<Text> {
+  tab.texts(css(".toast, #notices > *, .form-error, .field-error, dialog"))
+    .map(it => it.replace("×", "").trim())
+}
+
+fn type_kununurra(tab: BrowserTab) {
+  tab.type("From", "Katherine")
+  tab.type("To", "Kununurra")
+  tab.type("Distance in km", "1515")
+  tab.type("Departure", "2027-01-27T06:00")
+  tab.type("Arrival", "2027-01-28T14:30")
+}
+
+test "an old trip that's confirmed is said to be saved, and nothing warns that it may not be" {
+  play(() => {
+    yard = open_depot()
+    plan_id = yard.plan(100, 1, 5, [yard.t1])
+    tab = yard.dee.open_tab("/trips/new")
+    type_kununurra(tab)
+    tab.click("T2")
+    tab.click("Log trip")
+    tab.click("Yes, save it")
+    expect messages(tab) == ["The trip is in the log."] and tab.count(css("tbody tr")) == 1
+    wait(1m)
+    tab.click("Katherine to Kununurra")
+    expect messages(tab).is_empty()
+
+    tab.click("Correct")
+    tab.type("Arrival", "2027-01-28T15:30")
+    tab.click("Save correction")
+    tab.click("Yes, save it")
+    expect messages(tab).is_empty() and tab.is_visible("28 Jan 2027, 3:30 pm")
+
+    tab.visit("/plans/{plan_id}/log")
+    type_kununurra(tab)
+    tab.click("Log trip")
+    tab.click("Yes, save it")
+    expect messages(tab) == ["The trip is in the log."] and yard.distances() == [1_515, 1_515, 0]
+  })
+}
