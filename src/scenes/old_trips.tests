@@ -1,8 +1,9 @@
 // A trip with the wrong year counts toward no job, so an arrival over 14 days ago has to be
 // confirmed.
 import calls { Edit, Seen }
+import random
 import test_tabs { BrowserTab, css, open_blank_tab }
-import server/scenarios { wait }
+import server/scenarios { becomes_true, wait }
 import ../../share/journey { Journey }
 import ../../share/schedule { Schedule }
 import ../account { sign_in_by_form }
@@ -190,5 +191,69 @@ test "an old trip that's confirmed is said to be saved, and nothing warns that i
     tab.click("Log trip")
     tab.click("Yes, save it")
     expect messages(tab) == ["The trip is in the log."] and yard.distances() == [1_515, 1_515, 0]
+  })
+}
+
+// A double isn't refused until its arrival has been confirmed, if that's old.
+type Detour = declined | escaped | no_distance | double
+
+test "however a trip's form gets to a save, the page then says only that it's saved" {
+  set_time_limit(3m)
+  (way, is_old) = (each("log", "log a plan", "correct"), each(true, false))
+  seed = each(0..4)
+  play(() => {
+    yard = open_depot()
+    var dice = random.new(seed)
+    (day, start) = if is_old { ("2027-02-01", -28 * 24 - 8) } else { ("2027-02-28", -24 - 8) }
+    other = run(yard.dan_id, 1, start, start + 1, [yard.t3])
+    _ = yard.dan.send(Server.trips.log(other, confirmed_arrival: other.arrival))
+    (address, button) = match way {
+      "log" => (Text("/trips/new"), "Log trip")
+      "correct" => ("/trips/{yard.drive(100, -5, -1, [yard.t1])}/correct", "Save correction")
+      else => ("/plans/{yard.plan(100, 1, 5, [yard.t1])}/log", "Log trip")
+    }
+
+    tab = yard.dee.open_tab(address)
+    type_kununurra(tab)
+    type_times(tab, day)
+    if way == "log" { tab.click("T1") }
+    for _ in 0..seed {
+      match Detour.all[dice.below(4)] {
+        :declined if is_old => {
+          tab.click(button)
+          tab.click("No, change it")
+        }
+        :escaped if is_old => {
+          tab.click(button)
+          tab.press("escape")
+        }
+        :double => {
+          tab.click("T3")
+          tab.click(button)
+          if is_old { tab.click("Yes, save it") }
+          expect messages(tab).any(it => it.contains("T3 is already logged"))
+          tab.click("T3")
+        }
+        else => {
+          tab.type("Distance in km", "0")
+          tab.click(button)
+          tab.type("Distance in km", "1515")
+        }
+      }
+    }
+
+    if is_old { tab.click(button) }
+    tab.set_network(match dice.below(3) {
+      0 => :ok
+      1 => :lost_request(1)
+      else => :lost_reply(1)
+    })
+
+    tab.click(if is_old { "Yes, save it" } else { button })
+    expect becomes_true(45s, () => tab.address() != address)
+    expect messages(tab) == if way == "correct" { [] } else { ["The trip is in the log."] }
+    wait(1m)
+    tab.click("Trailers")
+    expect messages(tab).is_empty() and yard.distances() == [1_515, 0, 1]
   })
 }
