@@ -49,7 +49,7 @@ Defects:
 - A manager may do the others' work: log, correct or plan any driver's trip, and claim and sign off a job in their own name. Drivers plan their own trips.
 - A trip that was under way at a service counts wholly after it, and one that arrived at the very time of a service counts before it. A trailer may leave on one trip at the very time that it arrives from another.
 - A device's clock may be five minutes fast before a time counts as the future.
-- Logging a trip or a plan, or changing a trip's arrival, asks first if that's over 14 days ago, even of a manager. The question gives the date with its year, and the whole days since then by the server's clock. It comes before any refusal over the trip's times or trailers. Once confirmed, an arrival may be of any age.
+- Logging a trip or a plan, or changing a trip's arrival, asks first if that's over 14 days ago, even of a manager. The question gives the date with its year, and the whole days since then by the server's clock. It comes before any refusal over the trip's times or trailers. Once confirmed, an arrival may be of any age, and the page says just what it does for a recent one.
 - A trip is 1 to 20,000 km, lasts up to 30 days, and has 1 to 12 trailers, counting dollies.
 - A job is due once it has run its whole distance. It's coming up in the last tenth of that, and can be claimed and done at any time.
 - A job that reaches its distance exactly on arrival is due on the road, so that trailer isn't a spare.

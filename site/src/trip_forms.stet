@@ -2,7 +2,6 @@
 import calls { CallError }
 import editing { Draft }
 import router
-import widgets/dialog
 import widgets/toasts
 import ../../share/journey { Journey, unconfirmed_arrival }
 import ../../src/account { Me }
@@ -13,6 +12,7 @@ import ../../src/trip_log
 import ../../src/trips
 import ./journey_fields { JourneyFields }
 import ./mark_views { Lookalikes, Mark }
+import ./question { Question }
 import ./shell { Shell }
 import ./wording { in_full, when }
 
@@ -36,6 +36,7 @@ view LogTripScreen() at "/trips/new" in Shell {
 view NewTripForm(me: Me, waiting: [PlanToLog]) {
   var draft =
     Draft<Journey>.blank().preset((edit new) => if not me.may_manage { new.driver_id.set(me.id) })
+  var asked: OldArrival? = none
 
   for plan in waiting if plan.shown.journey.driver_id == me.id {
     <PlanOffer plan={plan} whose="your"/>
@@ -45,9 +46,10 @@ view NewTripForm(me: Me, waiting: [PlanToLog]) {
     edits={edit @draft}
     key={1}
     on.submit={
-      _ = await Server.trips.log(form) catch e {
-        arrival = await confirm_arrival(e, @draft) else return
-        await Server.trips.log(form, confirmed_arrival: arrival)
+      confirmed = @asked.take()?.arrival
+      _ = await Server.trips.log(form, confirmed_arrival: confirmed) catch e {
+        @asked = old_arrival(e, @draft)
+        return
       }
       form.reset()
       show_log()
@@ -61,6 +63,7 @@ view NewTripForm(me: Me, waiting: [PlanToLog]) {
       }
     }
     <LogButtons/>
+    <ArrivalQuestion asked={edit @asked}/>
   </form>
 }
 
@@ -109,6 +112,7 @@ fn start_from(edit draft: Draft<Journey>, planned: Journey) {
 
 view PlannedTripForm(id: Text, planned: ShownJourney) {
   var draft = Draft<Journey>.blank().preset((edit new) => start_from(edit new, planned.journey))
+  var asked: OldArrival? = none
   live decision = calls.deciding_on(planned.journey)
 
   // The fields stop following the plan once they've been typed in, but this doesn't.
@@ -118,9 +122,10 @@ view PlannedTripForm(id: Text, planned: ShownJourney) {
     edits={edit @draft}
     key={id}
     on.submit={
-      _ = await Server.plans.log_as_driven(id, @decision.seen, form) catch e {
-        arrival = await confirm_arrival(e, @draft) else return
-        await Server.plans.log_as_driven(id, @decision.seen, form, confirmed_arrival: arrival)
+      confirmed = @asked.take()?.arrival
+      _ = await Server.plans.log_as_driven(id, @decision.seen, form, confirmed_arrival: confirmed) catch e {
+        @asked = old_arrival(e, @draft)
+        return
       }
       form.reset()
       show_log()
@@ -128,22 +133,30 @@ view PlannedTripForm(id: Text, planned: ShownJourney) {
   >
     <JourneyFields draft={edit @draft} saved={planned}/>
     <LogButtons/>
+    <ArrivalQuestion asked={edit @asked}/>
   </form>
 }
 
-// Puts the server's question about an old arrival, and returns the arrival if they confirm it. Any
-// other refusal is passed on. The server counts the days, since this device's date may be wrong,
-// and the page gives the date, since the server doesn't know this device's time zone.
-fn confirm_arrival(refusal: CallError, draft: Draft<Journey>) -> Moment? {
+// The server counts the days, since this device's date may be wrong, and the page gives the date,
+// since the server doesn't know this device's time zone.
+data OldArrival { arrival: Moment, how_old: Text }
+
+// Any other refusal is passed on.
+fn old_arrival(refusal: CallError, draft: Draft<Journey>) -> OldArrival {
   if refusal.code != unconfirmed_arrival { fail refusal }
-  arrival = draft.arrival.value() else fail refusal
-  is_confirmed = await dialog.confirm(
-    "Did it arrive on {when(arrival)}?",
-    detail: "{refusal.message} A trip doesn't count toward a job that has been done since.",
-    accept: "Yes, save it",
-    decline: "No, change it",
-  )
-  if is_confirmed { arrival } else { none }
+  OldArrival { arrival: draft.arrival.value() else fail refusal, how_old: refusal.message }
+}
+
+view ArrivalQuestion(edit asked: OldArrival?) {
+  if @asked is some(it) {
+    <Question
+      title="Did it arrive on {when(it.arrival)}?"
+      detail="{it.how_old} A trip doesn't count toward a job that has been done since."
+      accept="Yes, save it"
+      decline="No, change it"
+      on.decline={@asked = none}
+    />
+  }
 }
 
 view LogButtons() {
@@ -176,15 +189,17 @@ view CorrectTripScreen(id: Text) at "/trips/{id}/correct" in Shell {
 
 view CorrectionForm(id: Text, saved: ShownJourney) {
   var draft = Draft.of(saved.journey)
+  var asked: OldArrival? = none
 
   <form
     class="card"
     edits={edit @draft}
     key={id}
     on.submit={
-      await Server.trips.correct(id, form) catch e {
-        arrival = await confirm_arrival(e, @draft) else return
-        await Server.trips.correct(id, form, confirmed_arrival: arrival)
+      confirmed = @asked.take()?.arrival
+      await Server.trips.correct(id, form, confirmed_arrival: confirmed) catch e {
+        @asked = old_arrival(e, @draft)
+        return
       }
       router.push("/trips/{id}")
     }
@@ -194,5 +209,6 @@ view CorrectionForm(id: Text, saved: ShownJourney) {
       <button type="button" on.click={router.push("/trips/{id}")}>"Cancel"</button>
       <button class="primary">"Save correction"</button>
     </footer>
+    <ArrivalQuestion asked={edit @asked}/>
   </form>
 }

@@ -200,10 +200,11 @@ type Detour = declined | escaped | no_distance | double
 test "however a trip's form gets to a save, the page then says only that it's saved" {
   set_time_limit(3m)
   (way, is_old) = (each("log", "log a plan", "correct"), each(true, false))
-  seed = each(0..4)
+  detour_count = each(0..5)
   play(() => {
     yard = open_depot()
-    var dice = random.new(seed)
+    var dice = random.new(detour_count), detours: List<Detour> = Detour.all
+    dice.shuffle(edit detours)
     (day, start) = if is_old { ("2027-02-01", -28 * 24 - 8) } else { ("2027-02-28", -24 - 8) }
     other = run(yard.dan_id, 1, start, start + 1, [yard.t3])
     _ = yard.dan.send(Server.trips.log(other, confirmed_arrival: other.arrival))
@@ -217,8 +218,8 @@ test "however a trip's form gets to a save, the page then says only that it's sa
     type_kununurra(tab)
     type_times(tab, day)
     if way == "log" { tab.click("T1") }
-    for _ in 0..seed {
-      match Detour.all[dice.below(4)] {
+    for detour in detours[..detour_count] {
+      match detour {
         :declined if is_old => {
           tab.click(button)
           tab.click("No, change it")
@@ -243,7 +244,7 @@ test "however a trip's form gets to a save, the page then says only that it's sa
     }
 
     if is_old { tab.click(button) }
-    tab.set_network(match dice.below(3) {
+    tab.set_network(match detour_count % 3 {
       0 => :ok
       1 => :lost_request(1)
       else => :lost_reply(1)
