@@ -116,6 +116,14 @@ pub spec fn are_figures_of(db: State, job_id: Str, last_done: Moment, wear: Wear
     and wear.run_km == km_run(db, job_id, job)
 }
 
+// Whether the job is claimed, and its trailer has left on a logged trip at that time or since.
+pub spec fn has_left_since_claim(db: State, job: Job) -> Bool {
+  opaque
+  job.claimed is some(stamp) and any (_, trip) in db.trips.entries() {
+    has_pulled(trip, job.trailer_id) and trip.journey.departure >= stamp.at
+  }
+}
+
 // ## Defects
 
 pub spec fn is_open_on(defect: Defect, trailer_id: Str) -> Bool {

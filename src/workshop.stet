@@ -76,6 +76,11 @@ export mutation sign_off(
         == (done_at else max(old tx.now, reckoning.count_from(old db, seen.value.job_id, job).0), 0)
   }
 
+  // No trip since the claim is dropped from the count without the mechanic's say.
+  claim if succeeds and done_at is none and (old db).jobs.row(seen.value.job_id) is some(job) {
+    not reckoning.has_left_since_claim(old db, job)
+  }
+
   // Work that has just been finished is never refused over a time that a fast clock gave.
   claim if done_at is none
       and (old db).jobs.row(seen.value.job_id) is some(job)

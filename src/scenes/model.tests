@@ -45,6 +45,32 @@ test "every distance matches a plain model" {
   })
 }
 
+test "a sign-off for just now is questioned exactly when the model has trips since the claim" {
+  set_time_limit(3m)
+  seed = each(0..4)
+  play(() => {
+    var model = Model(open_depot()), dice = random.new(seed)
+    for id in model.paper.trailers.keys() { model.set_job(id, drawn_schedule(edit dice, -12)) }
+    for _ in 0..80 {
+      model.let_an_hour_pass()
+      (start, pick) = (model.hours - 3 - dice.below(4), dice.below(60))
+      trip = drawn_run(model, edit dice, start)
+      trip_id = picked(model.paper.trips.keys(), pick)
+      job_id = picked(model.paper.jobs.keys(), pick) else never
+      match dice.below(10) {
+        0..=3 => model.log(trip)
+        4 => if trip_id is some(id) { model.correct(id, trip) }
+        5 => if model.paper.trips.keys().last() is some(id) { model.strike_out_trip(id) }
+        6 => model.hand_back(job_id)
+        _ if model.paper.job(job_id).is_claimed() => model.sign_off_now(job_id)
+        else => model.claim_job(job_id)
+      }
+
+      compare_trailers(model)
+    }
+  })
+}
+
 test "every figure and refusal matches a plain model of the whole depot" {
   set_time_limit(5m)
   play_at_random(each(0..8))
@@ -138,7 +164,7 @@ fn change_records(edit model: Model, edit dice: random.Rng) {
   trailer_id = picked(model.paper.trailers.keys(), pick) else never
   trip_id = picked(model.paper.trips.keys(), pick)
   job_id = picked(model.paper.jobs.keys(), pick)
-  claimed_id = picked(model.paper.jobs.keys().filter(id => model.paper.job(id).is_claimed), pick)
+  claimed_id = picked(model.paper.jobs.keys().filter(id => model.paper.job(id).is_claimed()), pick)
   sign_off_id = picked(model.paper.sign_offs.keys(), pick)
   match dice.below(27) {
     0..=4 => model.log(trip)

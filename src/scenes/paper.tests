@@ -6,8 +6,10 @@ import ../../share/trailer_details { Condition }
 import ../board { Lane }
 
 pub data PaperTrailer { starting_km: Int = 0, retired_at: Moment? = none }
-pub data PaperJob { trailer_id: Text, schedule: Schedule, is_claimed: Bool = false }
+pub data PaperJob { trailer_id: Text, schedule: Schedule, claimed_at: Moment? = none }
 pub data SignOff { job_id: Text, done_at: Moment }
+
+pub fn PaperJob.is_claimed(self) -> Bool { @claimed_at is not none }
 
 // `repair_id` is that of the repair that closed it. `entry_count` is how many lines it has in the
 // history. `same_as` is the defect that was picked when it was marked as a repeat.
@@ -47,7 +49,7 @@ pub fn Paper.job_ids(self, trailer_id: Str) -> List<Text> {
 }
 
 pub fn Paper.is_in_workshop(self, trailer_id: Str) -> Bool {
-  @job_ids(trailer_id).any(id => @job(id).is_claimed)
+  @job_ids(trailer_id).any(id => @job(id).is_claimed())
     or @open_defect_ids(trailer_id).any(id => @defect(id).is_claimed)
 }
 
@@ -102,6 +104,15 @@ pub fn Paper.last_done(self, job_id: Str) -> (Moment, Int) {
   }
 
   last
+}
+
+// The distances of the trips that a sign-off for just now has to ask about.
+pub fn Paper.kms_since_claim(self, job_id: Str) -> List<Int> {
+  job = @job(job_id)
+  claimed_at = job.claimed_at else return []
+  @trips.values()
+    .filter(trip => trip.trailer_ids.has(job.trailer_id) and trip.departure >= claimed_at)
+    .map(trip => Int(trip.km))
 }
 
 pub fn Paper.km_left(self, job_id: Str) -> Int {
@@ -185,7 +196,7 @@ pub fn Paper.needed_for(self, job_id: Str) -> Text? {
 pub fn Paper.lane(self, job_id: Str) -> Lane? {
   job = @job(job_id)
   if @is_retired(job.trailer_id) { return none }
-  if job.is_claimed { return :claimed }
+  if job.is_claimed() { return :claimed }
   if @km_left(job_id) <= 0 { return :due }
   if @is_close(job_id) or @needed_for(job_id) is not none { :coming_up } else { none }
 }

@@ -116,7 +116,7 @@ pub fn Model.edit_job(edit self, id: Str, schedule: Schedule) {
 
 pub fn Model.remove_job(edit self, id: Str) {
   job = @paper.job(id)
-  refusal: Str? = if job.is_claimed { "has claimed" } else { none }
+  refusal: Str? = if job.is_claimed() { "has claimed" } else { none }
   if attempt(@yard.manager, Server.jobs.remove(id, Seen.of(job.schedule)), refusal) is not none {
     _ = @paper.jobs.swap_remove(id)
   }
@@ -130,13 +130,14 @@ fn Model.card(self, job_id: Str) -> Seen<JobCard> {
 }
 
 fn Model.mark_claimed(edit self, job_id: Str, is_claimed: Bool) {
-  @paper.jobs[job_id] = PaperJob { ..@paper.job(job_id), is_claimed }
+  claimed_at = if is_claimed { some(hour(@hours) + 1m) } else { none }  // as for `retired_at`
+  @paper.jobs[job_id] = PaperJob { ..@paper.job(job_id), claimed_at }
 }
 
 pub fn Model.claim_job(edit self, id: Str) {
   job = @paper.job(id)
   var refusal: Str? = none
-  if job.is_claimed { refusal = "has claimed" }
+  if job.is_claimed() { refusal = "has claimed" }
   if @paper.is_retired(job.trailer_id) { refusal = "retired" }
   if attempt(@yard.mick, Server.workshop.claim_job(@card(id)), refusal) is not none {
     @mark_claimed(id, true)
@@ -144,13 +145,13 @@ pub fn Model.claim_job(edit self, id: Str) {
 }
 
 pub fn Model.hand_back(edit self, id: Str) {
-  refusal: Str? = if @paper.job(id).is_claimed { none } else { "isn't claimed" }
+  refusal: Str? = if @paper.job(id).is_claimed() { none } else { "isn't claimed" }
   _ = attempt(@yard.mick, Server.workshop.hand_back(@card(id)), refusal)
   @mark_claimed(id, false)
 }
 
 fn Model.why_not_signed(self, job_id: Str, done_at: Moment) -> Str? {
-  if not @paper.job(job_id).is_claimed { return "isn't claimed" }
+  if not @paper.job(job_id).is_claimed() { return "isn't claimed" }
   if done_at > hour(@hours) { return "in the future" }
   if done_at < @paper.last_done(job_id).0 { "before this job was last done" } else { none }
 }
@@ -160,6 +161,18 @@ pub fn Model.sign_off(edit self, job_id: Str, done_at: Moment) {
   if attempt(@yard.mick, call, @why_not_signed(job_id, done_at)) is none { return }
   @mark_claimed(job_id, false)
   @paper.sign_offs[@yard.mick.send(Server.services.recent())[0].id] = SignOff { job_id, done_at }
+}
+
+// Signs a claimed job off as done just now, unless that's questioned.
+pub fn Model.sign_off_now(edit self, job_id: Str) {
+  kms = @paper.kms_since_claim(job_id)
+  question = "{kms.sum().with_commas()} km on {kms.size} trip"
+  call = Server.workshop.sign_off(@card(job_id), none, "")
+  if attempt(@yard.mick, call, if kms.is_empty() { none } else { question[..] }) is none { return }
+  @mark_claimed(job_id, false)
+  signed = @yard.mick.send(Server.services.recent())[0]
+  expect hour(@hours) <= signed.done_at < hour(@hours) + 1m
+  @paper.sign_offs[signed.id] = SignOff { job_id, done_at: signed.done_at }
 }
 
 // Claims a job and signs it off, no earlier than it may be.
