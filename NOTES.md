@@ -1,7 +1,7 @@
 # Notes
 
 ## Open questions
-There are none.
+- **Should a trip that left in the same minute as a claim be asked about at sign-off?** A claim is dated to the instant, and a departure is typed to the minute. For now they're compared as they stand, so a trip that left at 9:00 is before a claim that was made at 9:00 and 20 seconds, and raises no question.
 
 ## Rules that must always hold
 Who may do what:
@@ -24,6 +24,7 @@ Distance:
 The workshop:
 - A job has one mechanic at a time. Nobody takes it from them, though a manager can put it back on the board. It isn't removed while it's claimed, and never moves to another trailer.
 - Only the mechanic who has claimed a job signs it off, once, and in their own name. The sign-off names that job's trailer and title.
+- A job isn't signed off as done just now if its trailer has left on a logged trip since the claim, unless its mechanic has confirmed that.
 - A sign-off is never edited or erased. Its mechanic or a manager can strike it out.
 
 Plans:
@@ -56,6 +57,7 @@ Defects:
 - The board also has any job that would fall due on a planned trip. Those come first, by when the trip leaves, and the rest go by distance left.
 - A job counts from when the manager says it was last done, plus any distance since then that they say isn't in the log. A later sign-off starts it from nothing, and a sign-off can't be dated before the last one.
 - A sign-off for "just now" is dated at the later of now and when the job was last done, which a fast clock may have put ahead. A typed time that's earlier than the job was last done is refused.
+- Signing a job off for "just now" asks first, even of a manager, if its trailer has a logged trip that left at or after the present claim and isn't struck out. The question gives their number and total distance, and is asked again if those change before it's answered. Declining goes back to the form, with its notes. A typed time isn't questioned, and nor is a repair.
 - A trip or a sign-off that's struck out stays on show, counts for nothing, and can't be brought back.
 - Fleet numbers are unique, and so are the names of one trailer's jobs, whatever their case. Removing a job keeps its sign-offs.
 - A forecast counts the trailer's earlier planned trips too. One that's past its time counts in full, even after a service, until it's logged or cancelled. Logging a trip from its plan uses up the plan.

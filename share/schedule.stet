@@ -8,6 +8,9 @@ pub type Interval = Int where 1 <= it <= 9_999_999, "Enter whole kilometres, fro
 
 pub type ServiceNote = Text where it.char_count() <= 1_000, "Keep the note to 1,000 characters."
 
+// The code of the refusal that asks about the trips since a job was claimed.
+pub const unconfirmed_trips = "unconfirmed_trips"
+
 // `last_done` and `unlogged_km` give the count its start, until there's a later sign-off.
 pub data Schedule {
   title: JobTitle,

@@ -3,7 +3,7 @@
 import ../share/journey { Journey, TripKm }
 
 // What one trip added to a trailer that it listed.
-pub data Leg { km: TripKm, arrival: Moment }
+pub data Leg { km: TripKm, departure: Moment, arrival: Moment }
 
 pub fn total_km(legs: [Leg]) -> Int { legs.sum(leg => leg.km) }
 

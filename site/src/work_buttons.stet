@@ -4,6 +4,7 @@ import calls { Seen }
 import widgets/dialog { AlertDialog }
 import widgets/relative_time { RelativeTime }
 import widgets/toasts
+import ../../share/schedule { unconfirmed_trips }
 import ../../src/access { JobAction }
 import ../../src/account { Signature }
 import ../../src/defects { DefectCard, ShownDefect }
@@ -12,6 +13,7 @@ import ../../src/repairs
 import ../../src/workshop
 import ./defect_views { DefectInFull }
 import ./layout { Field }
+import ./question { Question }
 
 pub view WorkButtons(job: ShownJob) {
   live decision = calls.deciding_on(job.card)
@@ -83,11 +85,17 @@ view ClaimButtons(
 
 view SignOffDialog(name: Text, seen: Seen<JobCard>, on.close) {
   var was_earlier = false
+  var asked: Text? = none
 
   <AlertDialog aria-label="Sign off a job" on.close={on.close()}>
     <form
       on.submit={
-        await Server.workshop.sign_off(seen, form)
+        confirmed = @asked.take()
+        await Server.workshop.sign_off(seen, form, confirmed_question: confirmed) catch e {
+          if e.code != unconfirmed_trips { fail e }
+          @asked = e.message
+          return
+        }
         toasts.show("{name} is signed off.", kind: :success)
         on.close()
       }
@@ -115,6 +123,15 @@ view SignOffDialog(name: Text, seen: Seen<JobCard>, on.close) {
         <button type="button" on.click={on.close()}>"Cancel"</button>
         <button class="primary">"Sign it off"</button>
       </footer>
+      if @asked is some(question) {
+        <Question
+          title="Did you finish it just now?"
+          detail={question}
+          accept="Yes, sign it off"
+          decline="No, go back"
+          on.decline={@asked = none}
+        />
+      }
     </form>
   </AlertDialog>
 }

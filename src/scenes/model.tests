@@ -62,7 +62,7 @@ test "a sign-off for just now is questioned exactly when the model has trips sin
         4 => if trip_id is some(id) { model.correct(id, trip) }
         5 => if model.paper.trips.keys().last() is some(id) { model.strike_out_trip(id) }
         6 => model.hand_back(job_id)
-        _ if model.paper.job(job_id).is_claimed() => model.sign_off_now(job_id)
+        _ if model.paper.job(job_id).is_claimed() => model.sign_off_now(job_id, pick % 2 == 0)
         else => model.claim_job(job_id)
       }
 

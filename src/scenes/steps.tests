@@ -163,12 +163,18 @@ pub fn Model.sign_off(edit self, job_id: Str, done_at: Moment) {
   @paper.sign_offs[@yard.mick.send(Server.services.recent())[0].id] = SignOff { job_id, done_at }
 }
 
-// Signs a claimed job off as done just now, unless that's questioned.
-pub fn Model.sign_off_now(edit self, job_id: Str) {
+// Signs a claimed job off as done just now. If that's questioned, `confirms` is the answer.
+pub fn Model.sign_off_now(edit self, job_id: Str, confirms: Bool) {
   kms = @paper.kms_since_claim(job_id)
-  question = "{kms.sum().with_commas()} km on {kms.size} trip"
-  call = Server.workshop.sign_off(@card(job_id), none, "")
-  if attempt(@yard.mick, call, if kms.is_empty() { none } else { question[..] }) is none { return }
+  var question: Text? = none
+  @yard.mick.send(Server.workshop.sign_off(@card(job_id), none, "")) catch e { question = e.message }
+  expect (question is none) == kms.is_empty()
+  if question is some(asked) {
+    expect asked.contains(" {kms.sum().with_commas()} km on {kms.size} trip")
+    if not confirms { return }
+    @yard.mick.send(Server.workshop.sign_off(@card(job_id), none, "", confirmed_question: asked))
+  }
+
   @mark_claimed(job_id, false)
   signed = @yard.mick.send(Server.services.recent())[0]
   expect hour(@hours) <= signed.done_at < hour(@hours) + 1m
