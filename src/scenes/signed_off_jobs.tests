@@ -1,0 +1,58 @@
+// A job may be signed off while the manager is changing when it was last done.
+import calls { Edit }
+import test_tabs { BrowserTab, css }
+import server/scenarios { wait }
+import ../../share/schedule { Schedule }
+import ../depot { Depot, hour }
+import ../jobs
+import ../main { play }
+import ../services
+import ./late_sign_offs { depot_with_brakes }
+
+with scenarios, test_tabs
+
+const refusal = "This job has been signed off, and counts from then. Its “Last done” and extra km can't be changed. Save again to keep any other change."
+
+fn edit_brakes(yard: Depot) -> BrowserTab {
+  tab = yard.manager.open_tab("/trailers/{yard.t1}")
+  tab.click("More for Brakes")
+  tab.click("Edit job")
+  tab
+}
+
+fn count(tab: BrowserTab) -> List<Text> { tab.texts(css(".job .count span")) }
+
+test "a date that was typed before a sign-off is refused, and a second Save keeps the rest" {
+  play(() => {
+    yard = depot_with_brakes()
+    _ = yard.drive(1_200, -4 * 24, -4 * 24 + 14, [yard.t1])
+    tab = edit_brakes(yard)
+    tab.type("Last done", "2027-03-01T08:00")
+    tab.type("Repeat every (km)", "1100")
+    yard.service(yard.t1, "Brakes", -13 * 24)
+    wait(5s)
+    tab.click("Save")
+    expect count(tab) == ["1,200 of 1,000 km", "Last done 16 Feb 2027"]
+    expect tab.texts(css("dialog .form-error")) == [refusal]
+    tab.click("Save")
+    expect count(tab) == ["1,200 of 1,100 km", "Last done 16 Feb 2027"]
+    expect tab.count(css("dialog, #notices > *")) == 0
+
+    job = yard.job(yard.t1, "Brakes")
+    for changed in [
+      Schedule { ..job.schedule, last_done: hour(-1) },
+      Schedule { ..job.schedule, last_done: hour(-99 * 24) },
+      Schedule { ..job.schedule, unlogged_km: 50 },
+    ] {
+      expect yard.manager.send(Server.jobs.update(job.id, Edit.of(job.schedule, changed))) fails e
+        and e.message == refusal
+    }
+
+    expect yard.job(yard.t1, "Brakes") == job
+    yard.mick.send(Server.services.strike_out(job.card.last_service_id else never))
+    later = edit_brakes(yard)
+    later.type("Last done", "2027-03-01T08:00")
+    later.click("Save")
+    expect count(later) == ["0 of 1,100 km", "Last done 1 Mar 2027"]
+  })
+}
