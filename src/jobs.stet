@@ -113,6 +113,11 @@ export mutation update(
   id: Text,
   change: Edit<Schedule>,
 ) -> Schedule {
+  // While a job counts from a sign-off, editing it never changes how far it has run.
+  claim if succeeds and (old db).jobs.row(id) is some(was) and reckoning.counts_from_sign_off(old db, id, was) {
+    db.jobs.row(id) is some(job) and reckoning.km_run(db, id, job) == reckoning.km_run(old db, id, was)
+  }
+
   var job = access.writer(tx).job_to_set(db, id)
   job.schedule = change.over(job.schedule)
   check_schedule(db, tx.now, id, job)

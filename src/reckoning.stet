@@ -97,6 +97,10 @@ pub spec fn count_from(db: State, job_id: Str, job: Job) -> (Moment, Int) {
   }
 }
 
+pub spec fn counts_from_sign_off(db: State, job_id: Str, job: Job) -> Bool {
+  latest_time(db.services.entries(), job_id) is some(done_at) and done_at >= job.schedule.last_done
+}
+
 // How far the trailer has gone since the job was last done.
 pub spec fn km_run(db: State, job_id: Str, job: Job) -> Int {
   opaque

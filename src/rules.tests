@@ -267,11 +267,34 @@ test "a job stays with the trailer that it was set for" {
 }
 
 test "no job was last done in the future" {
-  var changed = job("Grease")
+  var changed = Job { ..job("Kingpin"), claimed: by(:mick) }
   changed.schedule.last_done = hour(0) + 5m
-  expect who_may(db => db.jobs.put("free", changed)) == [:boss]
+  expect who_may(db => db.jobs.put("never done", changed)) == [:boss]
   changed.schedule.last_done = hour(0) + 6m
-  expect who_may(db => db.jobs.put("free", changed)).is_empty()
+  expect who_may(db => db.jobs.put("never done", changed)).is_empty()
+}
+
+test "a job that counts from a sign-off keeps its last done and its extra km" {
+  // Its sign-off was at hour -5. An earlier release may have saved a later time than that.
+  (last_done, is_struck_out) = (each(-99, -5, -4), each(false, true))
+  var before = sample_state()
+  _ = before.jobs.update("free", saved => { saved.schedule.last_done = hour(last_done) })
+  if is_struck_out {
+    _ = before.services.update("mo's", saved => { saved.struck_out = by(:mo) })
+  }
+
+  was = before.jobs.get("free")?.schedule else never
+  for (schedule, moves_start) in [
+    (Schedule { ..was, title: "Oil", every_km: 9 }, false),
+    (Schedule { ..was, last_done: hour(-1) }, true),
+    (Schedule { ..was, last_done: hour(-100) }, true),
+    (Schedule { ..was, unlogged_km: 1 }, true),
+  ] {
+    expect is_allowed_from(before, :boss, db => db.jobs.put("free", Job {
+      trailer_id: "t1",
+      schedule,
+    })) == (not moves_start or is_struck_out or last_done == -4)
+  }
 }
 
 test "a claimed job isn't removed" { expect who_may(db => db.jobs.remove("mick's")).is_empty() }

@@ -271,6 +271,12 @@ pub State is saved_state.Stored {
     )
     proved require kept_past_jobs
 
+    kept_job_starts = tx.keeps_rule(
+      "a job that counts from a sign-off keeps its last done and its extra km",
+      rules.signed_off_jobs_keep_their_start(before, after),
+    )
+    proved require kept_job_starts
+
     kept_claimed_jobs =
       tx.keeps_rule("a claimed job isn't removed", rules.claimed_jobs_stay(before, after))
     proved require kept_claimed_jobs

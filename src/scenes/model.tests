@@ -171,7 +171,11 @@ fn change_records(edit model: Model, edit dice: random.Rng) {
     5..=6 => if trip_id is some(id) { model.correct(id, trip) }
     7 => if trip_id is some(id) { model.strike_out_trip(id) }
     8..=9 => model.set_job(trailer_id, schedule)
-    10..=11 => if job_id is some(id) { model.edit_job(id, schedule) }
+    10 => if job_id is some(id) { model.edit_job(id, schedule) }
+    11 => if job_id is some(id) {
+      Schedule { last_done, unlogged_km, .. } = model.paper.job(id).schedule
+      model.edit_job(id, Schedule { ..schedule, last_done, unlogged_km })
+    }
     12 => if job_id is some(id) { model.remove_job(id) }
     13 => if job_id is some(id) { model.claim_job(id) }
     14 => if job_id is some(id) { model.hand_back(id) }

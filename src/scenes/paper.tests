@@ -106,6 +106,10 @@ pub fn Paper.last_done(self, job_id: Str) -> (Moment, Int) {
   last
 }
 
+pub fn Paper.counts_from_sign_off(self, job_id: Str) -> Bool {
+  @sign_offs.any((_, it) => it.job_id == job_id and it.done_at == @last_done(job_id).0)
+}
+
 // The distances of the trips that a sign-off for just now has to ask about.
 pub fn Paper.kms_since_claim(self, job_id: Str) -> List<Int> {
   job = @job(job_id)

@@ -3,7 +3,7 @@ import calls { Edit }
 import test_tabs { BrowserTab, css }
 import server/scenarios { wait }
 import ../../share/schedule { Schedule }
-import ../depot { Depot, hour }
+import ../depot { Depot, hour, open_depot }
 import ../jobs
 import ../main { play }
 import ../services
@@ -54,5 +54,53 @@ test "a date that was typed before a sign-off is refused, and a second Save keep
     later.type("Last done", "2027-03-01T08:00")
     later.click("Save")
     expect count(later) == ["0 of 1,100 km", "Last done 1 Mar 2027"]
+  })
+}
+
+test "whatever was typed in a field that has gone, one Save is refused and the next is saved" {
+  set_time_limit(3m)
+  play(() => {
+    yard = open_depot()
+
+    // The field shows only the minutes of this time.
+    brakes = Schedule {
+      title: "Brakes",
+      every_km: 1_000,
+      last_done: hour(-50) + 1_234ms,
+      unlogged_km: 70,
+    }
+
+    yard.manager.send(Server.jobs.add([yard.t1], brakes))
+    tab = edit_brakes(yard)
+    (field, text) = each(
+      ("Last done", "2027-03-01T08:00"),
+      ("Last done", "2027-01-01T08:00"),
+      ("Last done", "2028-01-01T08:00"),
+      ("Last done", ""),
+      ("Extra km since then", "500"),
+      ("Extra km since then", "lots"),
+      ("Job", "Brakes"),
+    )
+    tab.type(field, text)
+    tab.type("Repeat every (km)", "1100")
+
+    // The page may or may not have heard of the sign-off. Text that doesn't fit is never sent.
+    has_heard = text is "" | "lots" or each(true, false)
+    if not has_heard {
+      tab.set_network(:late_request(1s))
+      tab.click("Save")
+    }
+
+    yard.service(yard.t1, "Brakes", -10)
+    wait(5s)
+    if has_heard { tab.click("Save") }
+    if field != "Job" {
+      expect tab.texts(css(".form-error, .field-error")) == [refusal]
+      expect yard.job(yard.t1, "Brakes").schedule == brakes
+      tab.click("Save")
+    }
+
+    expect yard.job(yard.t1, "Brakes").schedule == Schedule { ..brakes, every_km: 1_100 }
+    expect tab.count(css("dialog, #notices > *")) == 0
   })
 }

@@ -110,8 +110,11 @@ pub fn Model.set_job(edit self, trailer_id: Str, schedule: Schedule) {
 
 pub fn Model.edit_job(edit self, id: Str, schedule: Schedule) {
   job = PaperJob { ..@paper.job(id), schedule }
-  call = Server.jobs.update(id, Edit.of(@paper.job(id).schedule, schedule))
-  if attempt(@yard.manager, call, @why_not_set(id, job)) is not none { @paper.jobs[id] = job }
+  was = copy @paper.job(id).schedule
+  moves_start = (schedule.last_done, schedule.unlogged_km) != (was.last_done, was.unlogged_km)
+  refusal: Str? = if moves_start and @paper.counts_from_sign_off(id) { "signed off" } else { @why_not_set(id, job) }
+  call = Server.jobs.update(id, Edit.of(was, schedule))
+  if attempt(@yard.manager, call, refusal) is not none { @paper.jobs[id] = job }
 }
 
 pub fn Model.remove_job(edit self, id: Str) {
