@@ -25,6 +25,7 @@ The workshop:
 - A job has one mechanic at a time. Nobody takes it from them, though a manager can put it back on the board. It isn't removed while it's claimed, and never moves to another trailer.
 - Only the mechanic who has claimed a job signs it off, once, and in their own name. The sign-off names that job's trailer and title.
 - A job isn't signed off as done just now if its trailer has left on a logged trip since the claim, unless its mechanic has confirmed that.
+- While a job counts from a sign-off, editing the job never changes how far it has run.
 - A sign-off is never edited or erased. Its mechanic or a manager can strike it out.
 
 Plans:
@@ -56,6 +57,7 @@ Defects:
 - A job that reaches its distance exactly on arrival is due on the road, so that trailer isn't a spare.
 - The board also has any job that would fall due on a planned trip. Those come first, by when the trip leaves, and the rest go by distance left.
 - A job counts from when the manager says it was last done, plus any distance since then that they say isn't in the log. A later sign-off starts it from nothing, and a sign-off can't be dated before the last one.
+- While a job counts from a sign-off, its form hides "Last done" and the extra km, and a change to either is refused, saying that it has been signed off. That Save changes nothing, and the next saves just the fields that are on show. A job that's already saved with a "Last done" later than its sign-off still counts from that.
 - A sign-off for "just now" is dated at the later of now and when the job was last done, which a fast clock may have put ahead. A typed time that's earlier than the job was last done is refused.
 - Signing a job off for "just now" asks first, even of a manager, if its trailer has a logged trip that left at or after the present claim and isn't struck out. The question gives their number and total distance, and is asked again if those change before it's answered. Declining goes back to the form, with its notes. A typed time isn't questioned, and nor is a repair.
 - A trip or a sign-off that's struck out stays on show, counts for nothing, and can't be brought back.

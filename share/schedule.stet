@@ -1,4 +1,5 @@
 // A repeating job, and how close it is to falling due.
+import calls { CallError }
 import ./trailer_details { UnloggedKm }
 
 pub type JobTitle = Text
@@ -17,6 +18,15 @@ pub data Schedule {
   every_km: Interval,
   last_done: Moment,
   unlogged_km: UnloggedKm = 0,
+}
+
+pub const signed_off = "signed_off"
+
+// Refuses a change to `last_done` or `unlogged_km`, while the job counts from a sign-off.
+pub fn signed_off_refusal() -> CallError {
+  calls.invalid(
+    "This job has been signed off, and counts from then. Its “Last done” and extra km can't be changed. Save again to keep any other change."
+  ).with_code(signed_off)
 }
 
 // `run_km` is how far the trailer has gone since the job was last done.

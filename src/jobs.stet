@@ -3,7 +3,7 @@ import calls { Edit, Seen }
 import unicode
 import server/backend { Tx, User }
 import ../share/journey { clock_slack }
-import ../share/schedule { Schedule, Wear }
+import ../share/schedule { Schedule, Wear, signed_off_refusal }
 import ./access
 import ./access { Actor, JobAction }
 import ./account
@@ -114,12 +114,22 @@ export mutation update(
   change: Edit<Schedule>,
 ) -> Schedule {
   // While a job counts from a sign-off, editing it never changes how far it has run.
-  claim if succeeds and (old db).jobs.row(id) is some(was) and reckoning.counts_from_sign_off(old db, id, was) {
-    db.jobs.row(id) is some(job) and reckoning.km_run(db, id, job) == reckoning.km_run(old db, id, was)
+  claim if succeeds
+      and (old db).jobs.row(id) is some(was)
+      and reckoning.counts_from_sign_off(old db, id, was) {
+    db.jobs.row(id) is some(job)
+      and reckoning.km_run(db, id, job) == reckoning.km_run(old db, id, was)
   }
 
   var job = access.writer(tx).job_to_set(db, id)
-  job.schedule = change.over(job.schedule)
+  schedule = change.over(job.schedule)
+  keeps_start = schedule.last_done == job.schedule.last_done
+    and schedule.unlogged_km == job.schedule.unlogged_km
+  if not keeps_start and upkeep.start_of(db, id, job).service_id is not none {
+    fail signed_off_refusal()
+  }
+
+  job.schedule = schedule
   check_schedule(db, tx.now, id, job)
   db.jobs.put(id, job)
   job.schedule

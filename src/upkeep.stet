@@ -79,6 +79,7 @@ proof fn older_legs_add_nothing(
 // That's the latest sign-off, unless the manager has given a later time.
 pub fn start_of(db: State, job_id: Str, job: Job) -> Start {
   claim (result.at, result.unlogged_km) == reckoning.count_from(db, job_id, job)
+  claim (result.service_id is not none) == reckoning.counts_from_sign_off(db, job_id, job)
 
   // No sign-off that stands is passed over.
   claim every id: Text {

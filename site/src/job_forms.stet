@@ -1,7 +1,7 @@
 // Setting a repeating job, and changing one.
 import editing { Draft }
 import widgets/dialog { AlertDialog }
-import ../../share/schedule { Schedule }
+import ../../share/schedule { Schedule, signed_off, signed_off_refusal }
 import ../../src/jobs { ShownJob }
 import ../../src/journeys
 import ./layout { Field }
@@ -62,19 +62,34 @@ view OtherTrailers(trailer_id: Str) {
 pub view EditJobDialog(job: ShownJob, on.close) {
   var draft = Draft.of(job.schedule)
 
+  // Once a job has been signed off, its count goes from there.
+  live shows_start = job.card.last_service_id is none
+  live keeps_start = @draft.last_done.value() == job.schedule.last_done
+    and @draft.unlogged_km.value() == job.schedule.unlogged_km
+
+  // The draft keeps what was typed in fields that have gone, which would stop every later Save.
+  fn refuse_start() {
+    @draft.last_done.set(job.schedule.last_done)
+    @draft.unlogged_km.set(job.schedule.unlogged_km)
+    fail signed_off_refusal()
+  }
+
   <AlertDialog aria-label="Change a job" on.close={on.close()}>
     <form
       edits={edit @draft}
       key={job.id}
       on.submit={
-        await Server.jobs.update(job.id, form)
+        // The server refuses this too, but text that doesn't fit its field would never reach it.
+        if not (@shows_start or @keeps_start) { refuse_start() }
+        await Server.jobs.update(job.id, form) catch e {
+          if e.code == signed_off { refuse_start() }
+          fail e
+        }
         on.close()
       }
     >
       <h2>"Change a job on {job.trailer.number}"</h2>
-
-      // Once a job has been signed off, its count goes from there.
-      <ScheduleFields draft={edit @draft} shows_start={job.card.last_service_id is none}/>
+      <ScheduleFields draft={edit @draft} shows_start={@shows_start}/>
       <footer>
         <button type="button" on.click={on.close()}>"Cancel"</button>
         <button class="primary">"Save"</button>

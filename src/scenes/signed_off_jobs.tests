@@ -101,6 +101,11 @@ test "whatever was typed in a field that has gone, one Save is refused and the n
     }
 
     expect yard.job(yard.t1, "Brakes").schedule == Schedule { ..brakes, every_km: 1_100 }
-    expect tab.count(css("dialog, #notices > *")) == 0
+
+    // If a field goes while its text is being refused, the page quotes that text, which wasn't
+    // saved.
+    quoted =
+      tab.texts(css("dialog, #notices > *")).map(it => it.cut_text("You had typed: ").1 else it)
+    expect quoted == if has_heard or field == "Job" { [] } else { ["“{text}” Dismiss"] }
   })
 }
