@@ -19,6 +19,7 @@ TRAILERS, JOBS_EACH, ROUNDS = 120, 5, 250  # Each round has every trailer on a t
 PLANNED_ROUNDS = 90  # This is a year's timetable.
 DEFECTS_EACH, OPEN_EACH = 40, 10  # The rest have been repaired.
 REPEATS = 2_000  # These are all of one defect.
+LATE_TRIPS = 2_000  # These all leave between one job's claim and its sign-off.
 MAX_SECONDS = 5  # The slowest query takes a twentieth of this, which leaves room for a slow machine.
 START = datetime.datetime.now(datetime.timezone.utc) - datetime.timedelta(days=4 * ROUNDS + 10)
 LOGIN = {"email": "manager@example.com", "password": "a-password"}
@@ -135,7 +136,7 @@ def check_defects(client, fleet, plan_id, mechanic_id):
     assert found["total"] == DEFECTS_EACH - OPEN_EACH
 
 
-def check_repeats(client, trailer_id):
+def check_repeats(client, trailer_id, plan_id):
     """Folds many of the longest reports into one, and then moves them all under another."""
     def report(_):
         return client.call("defects/report", trailer_id=trailer_id, fault="é" * 200, severity="safe")
@@ -157,6 +158,40 @@ def check_repeats(client, trailer_id):
             == [(kept_id, id) for id in ids]
     query = {"search": "repeat " * 28, "filter": "", "sort": "", "page": 1, "page_size": 25}
     assert client.timed("history/of_trailer", trailer_id=trailer_id, query=query)["total"] == REPEATS
+
+    train = client.timed("outlooks/one", id=plan_id)["forecast"]["train"]
+    assert [repeat["id"] for outlook in train for defect in outlook["defects"]
+            for repeat in defect["repeats"]] == ids
+    client.timed("outlooks/list", page=1)
+    client.timed("defects/raise", id=ids[-1])
+    assert client.call("defects/of_trailer", trailer_id=trailer_id)[-1]["severity"] == "unsafe"
+
+
+def check_late_sign_off(client, trailer_id, driver_id):
+    """Signs a job off after many short trips since its claim, and then tries to move its start."""
+    def job():
+        return min(client.call("jobs/of_trailer", trailer_id=trailer_id), key=lambda it: it["id"])
+
+    client.call("workshop/claim_job", seen=job()["card"])
+    claimed_at = datetime.datetime.fromisoformat(job()["claimed"]["at"].replace("Z", "+00:00"))
+
+    def log(n):
+        departure, arrival = ((claimed_at + datetime.timedelta(milliseconds=ms)).isoformat()
+                              for ms in [n, n + 1])
+        client.call("trips/log", run={
+            "driver_id": driver_id, "origin": "Yard", "destination": "Yard", "km": 20_000,
+            "departure": departure, "arrival": arrival, "trailer_ids": [trailer_id],
+        })
+
+    with ThreadPoolExecutor(8) as pool:
+        list(pool.map(log, range(1, LATE_TRIPS + 1)))
+    signing = {"seen": job()["card"], "note": ""}
+    question = client.timed("workshop/sign_off", status=400, **signing)["message"]
+    assert f"{LATE_TRIPS * 20_000:,} km on {LATE_TRIPS:,} trips" in question, question
+    client.timed("workshop/sign_off", confirmed_question=question, **signing)
+    signed = job()
+    change = {"was": signed["schedule"], "now": {**signed["schedule"], "unlogged_km": 1}}
+    assert client.timed("jobs/update", status=400, id=signed["id"], change=change)["code"] == "signed_off"
 
 
 def check(client):
@@ -207,8 +242,9 @@ def check(client):
     for export in ["journeys/trailer_choices", "journeys/recent_routes", "services/recent", "people/list"]:
         client.timed(export)
     check_defects(client, fleet, plan_ids[0], driver_id)
-    check_repeats(client, fleet[0])
-    assert client.timed_exports == all_queries(), all_queries() - client.timed_exports
+    check_repeats(client, planned[0]["trailer_ids"][0], plan_ids[0])
+    check_late_sign_off(client, fleet[0], driver_id)
+    assert client.timed_exports >= all_queries(), all_queries() - client.timed_exports
 
 
 def wait_for_turn():
