@@ -20,6 +20,7 @@ pub data Schedule {
   unlogged_km: UnloggedKm = 0,
 }
 
+// The code of the refusal below.
 pub const signed_off = "signed_off"
 
 // Refuses a change to `last_done` or `unlogged_km`, while the job counts from a sign-off.

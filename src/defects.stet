@@ -203,8 +203,7 @@ export mutation raise(_user: User, edit db: State, edit tx: Tx, id: Text) {
   db.defects.put(kept_id, defect)
 }
 
-// That defect has been raised in that person's name, unless it was unsafe already. No other
-// changes.
+// Only that defect has changed. It's raised in that person's name, unless it was unsafe already.
 spec fn is_raised(id: Text, by_id: Text, before: State, after: State) -> Bool {
   after.defects.differs_only_at(before.defects, id)
     and before.defects.row(id) is some(was)

@@ -96,7 +96,12 @@ fn volume(db: State, trailer_id: Str, number: Int) -> List<Leg> {
       }
     }
 
-    found.push(row.read(trip => Leg { km: trip.journey.km, departure: trip.journey.departure, arrival: trip.journey.arrival }))
+    found.push(row.read(trip => Leg {
+      km: trip.journey.km,
+      departure: trip.journey.departure,
+      arrival: trip.journey.arrival,
+    }))
+
     spec rows = rows + [(row.key(), row.value())]
   }
 

@@ -257,7 +257,9 @@ fn candidates(db: State, trailer_ids: [Text], trip: Proposal) -> List<Candidate>
 
 fn candidate(db: State, id: Str, trip: Proposal) -> Candidate {
   claim succeeds == (db.trailers.row(id) is not none)
-  claim if succeeds { result.trailer.id == id and is_saved(result, db) and has_repeats_for(trip, result, db) }
+  claim if succeeds {
+    result.trailer.id == id and is_saved(result, db) and has_repeats_for(trip, result, db)
+  }
 
   trailer = access.trailer(db, id)
   Candidate {
@@ -329,7 +331,9 @@ pub spec fn is_right(shown: Forecast, db: State, plan_id: Str?, trip: Proposal) 
   (every it in shown.train + shown.spares + shown.ruled_out {
     has_right_figures(it, db, plan_id, trip) and has_its_defects(it, db)
   })
-    and (every it in shown.train { trip.trailer_ids.has(it.trailer.id) and have_their_repeats(it.defects, db) })
+    and (every it in shown.train {
+      trip.trailer_ids.has(it.trailer.id) and have_their_repeats(it.defects, db)
+    })
     and every it in shown.spares { is_spare(db, it.trailer.id, plan_id, trip) }
 }
 

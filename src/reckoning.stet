@@ -12,7 +12,9 @@ pub spec fn has_pulled(trip: Trip, trailer_id: Str) -> Bool {
   trip.struck_out is none and trip.journey.trailer_ids.has(trailer_id)
 }
 
-pub spec fn leg_of(trip: Trip) -> Leg { Leg { km: trip.journey.km, departure: trip.journey.departure, arrival: trip.journey.arrival } }
+pub spec fn leg_of(trip: Trip) -> Leg {
+  Leg { km: trip.journey.km, departure: trip.journey.departure, arrival: trip.journey.arrival }
+}
 
 pub spec fn legs(log: [(Text, Trip)], trailer_id: Str) -> [Leg] {
   log.filter(((_, trip)) => has_pulled(trip, trailer_id)).map(((_, trip)) => leg_of(trip))

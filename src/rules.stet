@@ -161,7 +161,8 @@ pub fn jobs_were_last_done_in_the_past(before: State, after: State, tx: Tx) -> B
   )
 }
 
-// Its old start is kept too, since the job goes back to that if the sign-off is struck out.
+// A later start would override the sign-off. Any other would count, unseen, if that were struck
+// out.
 pub fn signed_off_jobs_keep_their_start(before: State, after: State) -> Bool {
   after.jobs.all_changes(before.jobs, (id, old_job, new_job) => {
     (some(was), some(job)) = (old_job?.schedule, new_job?.schedule) else return true

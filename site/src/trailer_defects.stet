@@ -40,7 +40,9 @@ view JudgeButtons(defect: ShownDefect, on.raise) {
   var is_dismissing = false
 
   if defect.judgments.has(:raise) {
-    <button aria-label="Raise to unsafe: {defect.fault}" on.click={on.raise()}>"Raise to unsafe"</button>
+    <button aria-label="Raise to unsafe: {defect.fault}" on.click={on.raise()}>
+      "Raise to unsafe"
+    </button>
   }
   if defect.judgments.has(:lower) {
     <button class="ghost" aria-label="Lower to safe: {defect.fault}" on.click={@is_lowering = true}>

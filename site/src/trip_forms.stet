@@ -123,7 +123,12 @@ view PlannedTripForm(id: Text, planned: ShownJourney) {
     key={id}
     on.submit={
       confirmed = @asked.take()?.arrival
-      _ = await Server.plans.log_as_driven(id, @decision.seen, form, confirmed_arrival: confirmed) catch e {
+      _ = await Server.plans.log_as_driven(
+        id,
+        @decision.seen,
+        form,
+        confirmed_arrival: confirmed,
+      ) catch e {
         @asked = old_arrival(e, @draft)
         return
       }

@@ -62,7 +62,9 @@ pub fn Paper.repeat_ids(self, kept_id: Str) -> List<Text> {
   @defects.keys().filter(id => id != kept_id and @last_in_chain(id) == kept_id)
 }
 
-pub fn Paper.last_in_chain(self, id: Str) -> Text { @last_in_chain(@defect(id).same_as else return id) }
+pub fn Paper.last_in_chain(self, id: Str) -> Text {
+  @last_in_chain(@defect(id).same_as else return id)
+}
 
 pub fn Paper.is_off_the_road(self, trailer_id: Str) -> Bool {
   @open_defect_ids(trailer_id).any(id => @defect(id).is_unsafe)

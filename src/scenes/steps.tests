@@ -112,7 +112,12 @@ pub fn Model.edit_job(edit self, id: Str, schedule: Schedule) {
   job = PaperJob { ..@paper.job(id), schedule }
   was = copy @paper.job(id).schedule
   moves_start = (schedule.last_done, schedule.unlogged_km) != (was.last_done, was.unlogged_km)
-  refusal: Str? = if moves_start and @paper.counts_from_sign_off(id) { "signed off" } else { @why_not_set(id, job) }
+  refusal: Str? = if moves_start and @paper.counts_from_sign_off(id) {
+    "signed off"
+  } else {
+    @why_not_set(id, job)
+  }
+
   call = Server.jobs.update(id, Edit.of(was, schedule))
   if attempt(@yard.manager, call, refusal) is not none { @paper.jobs[id] = job }
 }
@@ -170,7 +175,10 @@ pub fn Model.sign_off(edit self, job_id: Str, done_at: Moment) {
 pub fn Model.sign_off_now(edit self, job_id: Str, confirms: Bool) {
   kms = @paper.kms_since_claim(job_id)
   var question: Text? = none
-  @yard.mick.send(Server.workshop.sign_off(@card(job_id), none, "")) catch e { question = e.message }
+  @yard.mick.send(Server.workshop.sign_off(@card(job_id), none, "")) catch e {
+    question = e.message
+  }
+
   expect (question is none) == kms.is_empty()
   if question is some(asked) {
     expect asked.contains(" {kms.sum().with_commas()} km on {kms.size} trip")
