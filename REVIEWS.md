@@ -1,5 +1,7 @@
 # Reviews
 
+Fixed since: the first review's bug and its items 1 and 3, and the second review's items 1 and 3. The rest still stand.
+
 ## 8 January 2027, at 9edd8a3
 One bug was found, and it loses no data. No distance, forecast or permission was found to be wrong.
 
