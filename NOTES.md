@@ -1,8 +1,5 @@
 # Notes
 
-## Open questions
-- **Should a trip that left in the same minute as a claim be asked about at sign-off?** A claim is dated to the instant, and a departure is typed to the minute. For now they're compared as they stand, so a trip that left at 9:00 is before a claim that was made at 9:00 and 20 seconds, and raises no question.
-
 ## Rules that must always hold
 Who may do what:
 - Only people whom a manager has invited can sign in. They all see the whole fleet, with its trips, jobs, plans and defects. Only managers see email addresses.
@@ -59,7 +56,7 @@ Defects:
 - A job counts from when the manager says it was last done, plus any distance since then that they say isn't in the log. A later sign-off starts it from nothing, and a sign-off can't be dated before the last one.
 - While a job counts from a sign-off, its form hides "Last done" and the extra km, and a change to either is refused, saying that it has been signed off. That Save changes nothing, and the next saves just the fields that are on show. A job that's already saved with a "Last done" later than its sign-off still counts from that.
 - A sign-off for "just now" is dated at the later of now and when the job was last done, which a fast clock may have put ahead. A typed time that's earlier than the job was last done is refused.
-- Signing a job off for "just now" asks first, even of a manager, if its trailer has a logged trip that left at or after the present claim and isn't struck out. The question gives their number and total distance, and is asked again if those change before it's answered. Declining goes back to the form, with its notes. A typed time isn't questioned, and nor is a repair.
+- Signing a job off for "just now" asks first, even of a manager, if its trailer has a logged trip that left at or after the present claim and isn't struck out. The two times are compared as they stand, so a trip that left at 9:00 is before a claim made at 9:00:20. The question gives their number and total distance, and is asked again if those change before it's answered. Declining goes back to the form, with its notes. A typed time isn't questioned, and nor is a repair.
 - A trip or a sign-off that's struck out stays on show, counts for nothing, and can't be brought back.
 - Fleet numbers are unique, and so are the names of one trailer's jobs, whatever their case. Removing a job keeps its sign-offs.
 - A forecast counts the trailer's earlier planned trips too. One that's past its time counts in full, even after a service, until it's logged or cancelled. Logging a trip from its plan uses up the plan.

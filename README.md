@@ -7,7 +7,7 @@ A service list for road train trailers. Drivers log each trip and tick the trail
 
 Open http://127.0.0.1:8081 and sign in with those, as the first manager. Add the trailers, set their jobs, and invite the others from People. `stet run` prints each invitation in place of mailing it. Any manager can rename anyone there, and demote or disable another.
 
-NOTES.md has the rules and the open questions. Start reading the code at src/state.stet and src/rules.stet, and then src/reckoning.stet, which says what each figure means. The page is in site/, and its tests are in src/scenes/.
+NOTES.md has the rules. Start reading the code at src/state.stet and src/rules.stet, and then src/reckoning.stet, which says what each figure means. The page is in site/, and its tests are in src/scenes/.
 
 ## What's proved, and what's tested
 The proofs are about the server, and none is about the page. They take Stet's store, its indexes and its sign-in on trust, and none rules out a panic.
