@@ -13,7 +13,7 @@ test "anyone reports a defect, which is dated now and names them" {
     yard = open_depot()
     wait(1h)
     for person in [copy yard.dan, copy yard.mo, copy yard.manager] {
-      _ = person.send(Server.defects.report(yard.t1, "Air leak", :unsafe))
+      _ = yard.report(yard.t1, "Air leak", :unsafe, by: person)
     }
 
     found = yard.defects(yard.t1)

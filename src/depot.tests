@@ -42,6 +42,13 @@ pub fn open_depot() -> Depot {
   Depot { manager, dee, dan, mick, mo, dee_id, dan_id, mick_id, t1, t2, t3 }
 }
 
+// T1's "Brakes" is every 1,000 km, and was last done on 1 February.
+pub fn depot_with_brakes() -> Depot {
+  yard = open_depot()
+  yard.set_job(yard.t1, "Brakes", 1_000, last_done: -28 * 24)
+  yard
+}
+
 pub fn add_trailer(manager: TestClient, number: Str) -> Text {
   manager.send(Server.trailers.add(TrailerDetails { number }))
 }
@@ -92,12 +99,12 @@ pub fn Depot.distances(self) -> List<Int> {
   @mick.send(Server.trailers.list()).map(trailer => trailer.total_km)
 }
 
-// Sets a job that was last done before any of a scene's trips.
-pub fn Depot.set_job(self, trailer_id: Str, title: Str, every_km: Int) {
+// `last_done` is an hour, which by default is before any of a scene's trips.
+pub fn Depot.set_job(self, trailer_id: Str, title: Str, every_km: Int, last_done: Int = -1_000) {
   @manager.send(Server.jobs.add([trailer_id], Schedule {
     title,
     every_km,
-    last_done: hour(-1_000),
+    last_done: hour(last_done),
   }))
 }
 
@@ -121,9 +128,15 @@ pub fn Depot.service(self, trailer_id: Str, title: Str, done: Int) {
   @mick.send(Server.workshop.sign_off(@card(trailer_id, title), hour(done), ""))
 }
 
-// Has Dee report a defect, and returns its id.
-pub fn Depot.report(self, trailer_id: Str, fault: Str, severity: Severity) -> Text {
-  @dee.send(Server.defects.report(trailer_id, fault, severity))
+// Has Dee report a defect, unless `by` is someone else, and returns its id.
+pub fn Depot.report(
+  self,
+  trailer_id: Str,
+  fault: Str,
+  severity: Severity,
+  by: TestClient? = none,
+) -> Text {
+  (by else @dee).send(Server.defects.report(trailer_id, fault, severity))
 }
 
 pub fn Depot.defects(self, trailer_id: Str) -> List<ShownDefect> {

@@ -10,7 +10,7 @@ import ../people
 import ../plans
 import ../repairs
 import ../trailers
-import ./workshop_screen { lane }
+import ./page { lane }
 
 with scenarios, test_tabs
 

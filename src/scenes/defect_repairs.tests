@@ -4,7 +4,7 @@ import ../../share/defect { Severity }
 import ../defects
 import ../depot { open_depot }
 import ../main { play }
-import ./workshop_screen { lane }
+import ./page { lane }
 
 with scenarios, test_tabs
 

@@ -3,24 +3,15 @@ import calls { Seen }
 import test_tabs { BrowserTab, css }
 import server/scenarios { TestClient, wait }
 import ../../share/journey { Journey }
-import ../../share/schedule { Schedule }
-import ../depot { Depot, hour, open_depot, run }
-import ../jobs
+import ../depot { Depot, depot_with_brakes, hour, open_depot, run }
 import ../main { play }
 import ../repairs
 import ../services
 import ../trips
 import ../workshop
+import ./page { messages }
 
 with scenarios, test_tabs
-
-// T1's "Brakes" is every 1,000 km, and was last done on 1 February.
-pub fn depot_with_brakes() -> Depot {
-  yard = open_depot()
-  brakes = Schedule { title: "Brakes", every_km: 1_000, last_done: hour(-28 * 24) }
-  yard.manager.send(Server.jobs.add([yard.t1], brakes))
-  yard
-}
 
 fn claim_for_three_days(yard: Depot, person: TestClient) {
   person.send(Server.workshop.claim_job(yard.card(yard.t1, "Brakes")))
@@ -60,7 +51,7 @@ test "a late sign-off asks about the trips since the claim, and a typed time kee
     tab.type("Finished", "2027-03-01T15:00")
     tab.click("Sign it off")
     expect tab.is_visible("900 of 1,000 km") and sign_off_notes(yard) == ["New linings"]
-    expect tab.count(css("dialog, #notices > *")) == 0
+    expect messages(tab) == ["Brakes on T1 is signed off."]
   })
 }
 
@@ -73,9 +64,9 @@ test "a late sign-off that's confirmed is saved once, and nothing warns that it 
     tab.set_network(each(:ok, :lost_request(1), :lost_reply(1), :repeat(5s)))
     tab.click("Yes, sign it off")
     wait(45s)
-    expect sign_off_notes(yard) == ["New linings"] and tab.count(css("dialog, #notices > *")) == 0
+    expect sign_off_notes(yard) == ["New linings"] and messages(tab).is_empty()
     tab.visit("/trailers/{yard.t1}")
-    expect tab.is_visible("0 of 1,000 km") and tab.count(css("#notices > *")) == 0
+    expect tab.is_visible("0 of 1,000 km") and messages(tab).is_empty()
   })
 }
 

@@ -5,14 +5,13 @@ import random
 import test_tabs { BrowserTab, css, open_blank_tab }
 import server/scenarios { becomes_true, wait }
 import ../../share/journey { Journey }
-import ../../share/schedule { Schedule }
 import ../account { sign_in_by_form }
-import ../depot { hour, open_depot, run }
-import ../jobs
+import ../depot { open_depot, run }
 import ../main { play }
 import ../plans
 import ../trip_log
 import ../trips
+import ./page { fill_in_trip, messages }
 
 with scenarios, test_tabs
 
@@ -24,8 +23,7 @@ fn type_times(tab: BrowserTab, day: Str, arrival: Str = "09:00") {
 test "a trip with last year's date is questioned, and reaches the board once it's put right" {
   play(() => {
     yard = open_depot()
-    brakes = Schedule { title: "Brakes", every_km: 3_000, last_done: hour(-30 * 24) }
-    yard.manager.send(Server.jobs.add([yard.t1], brakes))
+    yard.set_job(yard.t1, "Brakes", 3_000, last_done: -30 * 24)
     _ = yard.drive(2_000, -120, -100, [yard.t1])
     tab = yard.dee.open_tab("/trips/new")
     tab.click("Alice Springs to Darwin")
@@ -152,26 +150,12 @@ test "confirming an arrival doesn't wipe out a change that was made while it was
   })
 }
 
-// The toasts, and anything else that the page has to say for itself.
-fn messages(tab: BrowserTab) -> List<Text> {
-  tab.texts(css(".toast, #notices > *, .form-error, .field-error, dialog"))
-    .map(it => it.replace("×", "").trim())
-}
-
-fn type_kununurra(tab: BrowserTab) {
-  tab.type("From", "Katherine")
-  tab.type("To", "Kununurra")
-  tab.type("Distance in km", "1515")
-  tab.type("Departure", "2027-01-27T06:00")
-  tab.type("Arrival", "2027-01-28T14:30")
-}
-
 test "an old trip that's confirmed is said to be saved, and nothing warns that it may not be" {
   play(() => {
     yard = open_depot()
     plan_id = yard.plan(100, 1, 5, [yard.t1])
     tab = yard.dee.open_tab("/trips/new")
-    type_kununurra(tab)
+    fill_in_trip(tab, month: "2027-01")
     tab.click("T2")
     tab.click("Log trip")
     tab.click("Yes, save it")
@@ -187,7 +171,7 @@ test "an old trip that's confirmed is said to be saved, and nothing warns that i
     expect messages(tab).is_empty() and tab.is_visible("28 Jan 2027, 3:30 pm")
 
     tab.visit("/plans/{plan_id}/log")
-    type_kununurra(tab)
+    fill_in_trip(tab, month: "2027-01")
     tab.click("Log trip")
     tab.click("Yes, save it")
     expect messages(tab) == ["The trip is in the log."] and yard.distances() == [1_515, 1_515, 0]
@@ -215,7 +199,7 @@ test "however a trip's form gets to a save, the page then says only that it's sa
     }
 
     tab = yard.dee.open_tab(address)
-    type_kununurra(tab)
+    fill_in_trip(tab)
     type_times(tab, day)
     if way == "log" { tab.click("T1") }
     for detour in detours[..detour_count] {

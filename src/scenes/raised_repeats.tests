@@ -8,6 +8,7 @@ import ../depot { Depot, open_depot }
 import ../history
 import ../main { play }
 import ../repeats
+import ./page { messages }
 
 with scenarios, test_tabs
 
@@ -40,7 +41,8 @@ test "a raising that arrives for a repeat raises the defect that it's now under,
     wait(5s)
     if not has_answered { tab.click("Yes, it's unsafe") }
     expect yard.is_off_the_road(yard.t1)
-    expect tab.texts(css(".defect .badge, .defect button, #notices")) == ["Unsafe"]
+    expect tab.texts(css(".defect .badge, .defect button")) == ["Unsafe"]
+      and messages(tab).is_empty()
 
     yard.dan.send(Server.defects.raise(ids[0]))
     if each(false, true) {

@@ -2,23 +2,15 @@
 import calls { Seen }
 import tasks
 import test_tabs { BrowserTab, css }
-import server/scenarios { TestClient, kill, start, wait }
-import ../../share/defect { Severity }
+import server/scenarios { kill, start, wait }
 import ../defects
 import ../depot { open_depot }
 import ../main { play }
 import ../repairs
 import ../repeats
-import ./workshop_screen { lane }
+import ./page { lane, messages }
 
 with scenarios, test_tabs
-
-// An hour then passes, so that each report has a time of its own.
-fn report(person: TestClient, trailer_id: Str, fault: Str, severity: Severity) -> Text {
-  id = person.send(Server.defects.report(trailer_id, fault, severity))
-  wait(1h)
-  id
-}
 
 fn cards(tab: BrowserTab) -> List<Text> { tab.texts(css(".defect h3, .reported, .repeat")) }
 
@@ -30,8 +22,10 @@ fn mark(tab: BrowserTab, fault: Str, kept_fault: Str) {
 test "one repair deals with both reports, and striking it out brings back one card" {
   play(() => {
     yard = open_depot()
-    _ = report(yard.dee, yard.t1, "Air leak", :unsafe)
-    _ = report(yard.dan, yard.t1, "Losing air at the rear", :unsafe)
+    _ = yard.report(yard.t1, "Air leak", :unsafe)
+    wait(1h)
+    _ = yard.report(yard.t1, "Losing air at the rear", :unsafe, by: yard.dan)
+    wait(1h)
     tab = yard.mick.open_tab("/trailers/{yard.t1}")
     mark(tab, "Losing air at the rear", "Air leak")
     card: List<Text> = [
@@ -61,9 +55,12 @@ test "one repair deals with both reports, and striking it out brings back one ca
 test "repeats follow their kept defect, outlast a restart, and are dismissed with it" {
   play(() => {
     yard = open_depot()
-    _ = report(yard.dee, yard.t1, "Torn mudflap", :safe)
-    _ = report(yard.dan, yard.t1, "Mudflap hanging", :safe)
-    _ = report(yard.mo, yard.t1, "Flap loose", :safe)
+    _ = yard.report(yard.t1, "Torn mudflap", :safe)
+    wait(1h)
+    _ = yard.report(yard.t1, "Mudflap hanging", :safe, by: yard.dan)
+    wait(1h)
+    _ = yard.report(yard.t1, "Flap loose", :safe, by: yard.mo)
+    wait(1h)
     micks = yard.mick.open_tab("/trailers/{yard.t1}")
     mark(micks, "Torn mudflap", "Flap loose")
     mark(micks, "Flap loose", "Mudflap hanging")
@@ -96,8 +93,10 @@ test "repeats follow their kept defect, outlast a restart, and are dismissed wit
 test "a claimed defect can gain a repeat, and its mechanic has to look again" {
   play(() => {
     yard = open_depot()
-    lens = report(yard.dee, yard.t1, "Cracked lens", :safe)
-    light = report(yard.dan, yard.t1, "Broken light", :safe)
+    lens = yard.report(yard.t1, "Cracked lens", :safe)
+    wait(1h)
+    light = yard.report(yard.t1, "Broken light", :safe, by: yard.dan)
+    wait(1h)
     yard.mo.send(Server.repairs.claim_defect(yard.defect_card(yard.t1, lens)))
     (mick, mo) = (yard.mick.open_tab("/trailers/{yard.t1}"), yard.mo.open_tab("/workshop"))
     expect not mick.is_visible("Same as…: Cracked lens")
@@ -186,14 +185,16 @@ test "of two defects that are each marked as the other at once, one is kept" {
 test "a marking whose reply is lost is in the history once, and is found by either wording" {
   play(() => {
     yard = open_depot()
-    _ = report(yard.dee, yard.t1, "Torn mudflap", :safe)
-    _ = report(yard.dan, yard.t1, "Flap loose", :safe)
+    _ = yard.report(yard.t1, "Torn mudflap", :safe)
+    wait(1h)
+    _ = yard.report(yard.t1, "Flap loose", :safe, by: yard.dan)
+    wait(1h)
     tab = yard.mick.open_tab("/trailers/{yard.t1}")
     tab.click("Same as…: Flap loose")
     tab.set_network(:lost_reply(1))
     tab.click("Keep this one: Torn mudflap")
     wait(45s)
-    expect tab.count(css("dialog, .form-error, .toast[data-kind=error]")) == 0
+    expect messages(tab).is_empty()
     marking: List<Text> = [
       "Marked as a repeat: Flap loose",
       "Same as “Torn mudflap”",

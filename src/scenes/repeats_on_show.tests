@@ -3,7 +3,6 @@ import random
 import test_tabs { BrowserTab, css }
 import server/scenarios { wait }
 import ../../share/defect { Severity }
-import ../defects
 import ../depot { open_depot }
 import ../main { play }
 import ../repairs
@@ -26,7 +25,7 @@ test "failed brakes that are marked as a rattle show, as unsafe, wherever the ra
     yard = open_depot()
     plan_id = yard.plan(100, 24, 40, [yard.t1])
     rattle = yard.report(yard.t1, "Rattle", :safe)
-    brakes = yard.dan.send(Server.defects.report(yard.t1, "Brakes failed", :unsafe))
+    brakes = yard.report(yard.t1, "Brakes failed", :unsafe, by: yard.dan)
     for id in [brakes, yard.report(yard.t1, "Knocking", :safe)] { yard.mark(yard.t1, id, rattle) }
     lines: List<Text> = [brakes_line, "Also reported by Dee, 1 Mar 2027, 9:00 am: “Knocking”"]
 
@@ -51,7 +50,7 @@ test "a repeat that's added while a reason is being typed is shown, and stops th
     (button, accept, severity) =
       each(("Dismiss", "Dismiss it", Severity.safe), ("Lower to safe", "Lower it", Severity.unsafe))
     rattle = yard.report(yard.t1, "Rattle", severity)
-    brakes = yard.dan.send(Server.defects.report(yard.t1, "Brakes failed", :unsafe))
+    brakes = yard.report(yard.t1, "Brakes failed", :unsafe, by: yard.dan)
     tab = yard.manager.open_tab("/trailers/{yard.t1}")
     tab.click("{button}: Rattle")
     tab.type("Reason", "Only a loose chain")

@@ -3,11 +3,11 @@ import calls { Edit }
 import test_tabs { BrowserTab, css }
 import server/scenarios { wait }
 import ../../share/schedule { Schedule }
-import ../depot { Depot, hour, open_depot }
+import ../depot { Depot, depot_with_brakes, hour, open_depot }
 import ../jobs
 import ../main { play }
 import ../services
-import ./late_sign_offs { depot_with_brakes }
+import ./page { messages }
 
 with scenarios, test_tabs
 
@@ -36,7 +36,7 @@ test "a date that was typed before a sign-off is refused, and a second Save keep
     expect tab.texts(css("dialog .form-error")) == [refusal]
     tab.click("Save")
     expect count(tab) == ["1,200 of 1,100 km", "Last done 16 Feb 2027"]
-    expect tab.count(css("dialog, #notices > *")) == 0
+    expect messages(tab).is_empty()
 
     job = yard.job(yard.t1, "Brakes")
     for changed in [
@@ -104,8 +104,7 @@ test "whatever was typed in a field that has gone, one Save is refused and the n
 
     // If a field goes while its text is being refused, the page quotes that text, which wasn't
     // saved.
-    quoted =
-      tab.texts(css("dialog, #notices > *")).map(it => it.cut_text("You had typed: ").1 else it)
+    quoted = messages(tab).map(it => it.cut_text("You had typed: ").1 else it)
     expect quoted == if has_heard or field == "Job" { [] } else { ["“{text}” Dismiss"] }
   })
 }

@@ -1,19 +1,12 @@
 import calls { Seen }
-import test_tabs { BrowserTab, css }
+import test_tabs { css }
 import server/scenarios { wait }
 import ../depot { open_depot, run }
 import ../main { play }
 import ../trips
+import ./page { fill_in_trip }
 
 with scenarios, test_tabs
-
-fn fill_in_trip(tab: BrowserTab) {
-  tab.type("From", "Katherine")
-  tab.type("To", "Kununurra")
-  tab.type("Distance in km", "1515")
-  tab.type("Departure", "2027-02-27T06:00")
-  tab.type("Arrival", "2027-02-28T14:30")
-}
 
 test "a driver logs a trip, and it's added once whatever the network does" {
   play(() => {

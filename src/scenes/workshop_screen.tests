@@ -1,9 +1,10 @@
-import test_tabs { BrowserTab, css, open_blank_tab }
+import test_tabs { css, open_blank_tab }
 import server/scenarios { becomes_true, wait }
 import ../account { sign_in_by_form }
 import ../depot { Depot, open_depot }
 import ../main { play }
 import ../services
+import ./page { lane }
 
 with scenarios, test_tabs
 
@@ -17,10 +18,6 @@ fn busy_depot() -> Depot {
   _ = yard.drive(1_500, -50, -30, [yard.t1, yard.t2])
   _ = yard.drive(400, -10, -5, [yard.t1])
   yard
-}
-
-pub fn lane(tab: BrowserTab, name: Str) -> List<Text> {
-  tab.texts(css(".lane-{name} .heading > *")).chunks(3).map(parts => parts.join(", "))
 }
 
 test "the board has what's due and what's coming up, most pressing first" {
