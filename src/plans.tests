@@ -83,6 +83,17 @@ test "a trailer isn't retired while it's booked" {
   })
 }
 
+test "a trailer that isn't on a plan can't be swapped out of it" {
+  play(() => {
+    yard = open_depot()
+    planned = run(yard.dee_id, 500, 1, 9, [yard.t1])
+    id = yard.dee.send(Server.plans.add(planned))
+    expect yard.dee.send(Server.plans.swap(id, Seen.of(planned), yard.t2, yard.t3)) fails e
+      and e.message == "That trailer isn't on this trip."
+    expect yard.listed_plans().map(it => it.shown.journey) == [planned]
+  })
+}
+
 test "only its driver or the manager makes, changes, cancels or logs a plan" {
   play(() => {
     yard = open_depot()

@@ -1,9 +1,10 @@
 import tasks
 import server/scenarios { kill, start }
 import ../share/schedule { Schedule }
-import ./depot { hour, open_depot }
+import ./depot { depot_with_brakes, hour, open_depot }
 import ./main { play }
 import ./people
+import ./repairs
 import ./services
 
 with scenarios
@@ -96,6 +97,38 @@ test "only its mechanic signs off a claimed job, though the manager can hand it 
       and e.message == "Mick has claimed that job."
     yard.manager.send(Server.workshop.hand_back(card))
     expect yard.mick.send(signing) fails e and e.message.contains("isn't claimed")
+  })
+}
+
+test "a hand-back from a screen that's behind doesn't take a job or a defect from its next mechanic" {
+  play(() => {
+    yard = depot_with_brakes()
+    rattle = yard.report(yard.t1, "Rattle", :safe)
+    yard.claim_job(yard.t1, "Brakes")
+    yard.claim_defect(yard.t1, rattle)
+    hand_backs = [
+      Server.workshop.hand_back(yard.card(yard.t1, "Brakes")),
+      Server.repairs.hand_back(yard.defect_card(yard.t1, rattle)),
+    ]
+    for call in hand_backs { yard.mick.send(call) }
+    yard.mo.send(Server.workshop.claim_job(yard.card(yard.t1, "Brakes")))
+    yard.mo.send(Server.repairs.claim_defect(yard.defect_card(yard.t1, rattle)))
+    for call in hand_backs {
+      expect yard.manager.send(call) fails e and e.code == "changed_elsewhere"
+    }
+
+    expect yard.job(yard.t1, "Brakes").claimed?.name == "Mo"
+    expect yard.defects(yard.t1).map(it => it.claimed?.name) == [some("Mo")]
+  })
+}
+
+test "a job that has been removed can't be claimed from a screen that's behind" {
+  play(() => {
+    yard = depot_with_brakes()
+    job = yard.job(yard.t1, "Brakes")
+    yard.manager.send(Server.jobs.remove(job.id, Seen.of(job.schedule)))
+    expect yard.mick.send(Server.workshop.claim_job(Seen.of(job.card))) fails e
+      and e.message == "That job has been removed."
   })
 }
 

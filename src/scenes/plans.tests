@@ -26,7 +26,7 @@ fn worn_depot() -> Depot {
   yard
 }
 
-// ## Forecasts and spares
+// ## Planning, forecasts and spares
 
 test "a plan shows where each job falls due, and which spares would make it" {
   play(() => {
@@ -45,6 +45,19 @@ test "a plan shows where each job falls due, and which spares would make it" {
     expect becomes_true(5s, () => tab.is_visible("Grease falls due 300 km in"))
     expect tab.attribute(css(".clear"), "style") == "width: 20%;"
     expect tab.attribute(css(".post:last-child"), "style") == "left: 40%;"
+  })
+}
+
+test "a trailer whose job falls due on arrival is no spare, which leaves nothing to swap in" {
+  play(() => {
+    yard = open_depot()
+    yard.set_job(yard.t3, "Grease", 1_500)
+    tab = yard.dee.open_tab("/plans/{yard.plan(1_500, 24, 38, [yard.t1, yard.t2])}")
+    expect tab.is_visible("No spare trailer could make the whole journey.")
+    expect not tab.screen().contains("Swap")
+    tab.click("Why not the others?")
+    expect tab.texts(css(".ruled-out a, .ruled-out small"))
+      == ["T3", "Grease falls due 1,500 km in."]
   })
 }
 
@@ -101,6 +114,14 @@ test "a plan counts its jobs, offers spares of the same kind first, and says why
       == ["It's booked from Alice Springs to Darwin at that time.", "It's in the workshop now."]
     tab.click("Swap T1")
     expect tab.texts(role(:menuitem)) == ["T4 · Flat top", "A1 · Tanker"]
+  })
+}
+
+test "a mechanic gets no form for planning a trip" {
+  play(() => {
+    tab = open_depot().mick.open_tab("/plans/new")
+    expect tab.count(css("form")) == 0
+    expect tab.is_visible("Only drivers and the workshop manager can plan trips.")
   })
 }
 

@@ -115,6 +115,30 @@ test "a long history goes on over pages, and a job shows when it was last signed
   })
 }
 
+test "a repair and a service of the same name are told apart, and each is struck out as what it is" {
+  play(() => {
+    yard = depot_with_brakes()
+    yard.service(yard.t1, "Brakes", -1)
+    yard.repair(yard.t1, yard.report(yard.t1, "Brakes", :unsafe), "New linings")
+    tab = yard.mick.open_tab("/trailers/{yard.t1}")
+    tab.type("Search the history", "repaired")
+    wait(1s)
+    expect tab.texts(css("tbody b")) == ["Repaired: Brakes"]
+    tab.click("Strike out Brakes on T1")
+    expect tab.texts(css("dialog p")) == ["The defect will be open again. This can't be undone."]
+    expect not yard.is_off_the_road(yard.t1)
+    tab.click("Strike it out")
+    expect tab.is_visible("Off the road") and yard.job(yard.t1, "Brakes").last_done == hour(-1)
+
+    tab.type("Search the history", "")
+    wait(1s)
+    expect tab.texts(css("tbody b")) == ["Repaired: Brakes", "Reported as unsafe: Brakes", "Brakes"]
+    tab.click("Strike out Brakes on T1")
+    expect tab.texts(css("dialog p"))
+      == ["The job will count as if this service had never been done. This can't be undone."]
+  })
+}
+
 test "a search of the history that's too long is explained, and can be shortened" {
   play(() => {
     yard = open_depot()

@@ -83,6 +83,36 @@ test "a recent route has the distance of its latest trip that wasn't struck out"
   })
 }
 
+test "a retired trailer is listed apart, and can be logged on a trip from before then" {
+  play(() => {
+    yard = open_depot()
+    office = yard.manager.open_tab("/trailers/{yard.t3}")
+    office.click("Retire")
+    office.click("Retire it")
+    expect office.is_visible("This trailer was retired on 1 Mar 2027, 9:00 am.")
+
+    tab = yard.dee.open_tab("/trips/new")
+    tab.click("Retired trailers")
+    expect tab.texts(css("details .tick b")) == ["T3"]
+    expect tab.texts(css("fieldset > .ticks b")) == ["T1", "T2"]
+    fill_in_trip(tab)
+    tab.type("Distance in km", "320")
+    tab.type("Departure", "2027-02-28T06:00")
+    tab.type("Arrival", "2027-02-28T10:00")
+    tab.click("T3")
+    tab.click("Log trip")
+    expect yard.distances() == [0, 0, 320]
+  })
+}
+
+test "a mechanic gets no form for logging a trip" {
+  play(() => {
+    tab = open_depot().mick.open_tab("/trips/new")
+    expect tab.count(css("form")) == 0
+    expect tab.is_visible("Only drivers and the workshop manager can log trips.")
+  })
+}
+
 // ## The log
 
 test "the log can be searched, and narrowed to a driver's own trips" {

@@ -62,6 +62,10 @@ test "a board with no jobs says how to begin" {
 
 // ## Claiming and signing off
 
+fn sign_off_notes(yard: Depot) -> List<Text> {
+  yard.mo.send(Server.services.recent()).map(it => it.note)
+}
+
 test "a mechanic claims a job and signs it off once, whatever the network does" {
   play(() => {
     yard = busy_depot()
@@ -76,6 +80,24 @@ test "a mechanic claims a job and signs it off once, whatever the network does" 
     expect lane(tab, "claimed").is_empty() and lane(tab, "due") == ["T1, Brakes, Due now"]
     expect tab.is_visible("New left tail lamp") and tab.is_visible("Mick, 1 Mar 2027, 9:00 am")
     expect yard.mo.send(Server.services.recent()).size == 1
+  })
+}
+
+test "a sign-off's note can have 1,000 characters, and no more" {
+  play(() => {
+    yard = depot_with_brakes()
+    yard.claim_job(yard.t1, "Brakes")
+    tab = yard.mick.open_tab("/workshop")
+    tab.click("Sign off Brakes on T1")
+    tab.type("Notes", "é".repeat(1_001))
+    tab.click("Sign it off")
+    expect tab.texts(css(".field-error")) == ["Keep the note to 1,000 characters."]
+    expect yard.job(yard.t1, "Brakes").claimed?.name == "Mick" and sign_off_notes(yard).is_empty()
+
+    tab.type("Notes", "é".repeat(1_000))
+    tab.click("Sign it off")
+    expect yard.job(yard.t1, "Brakes").claimed is none
+    expect sign_off_notes(yard) == ["é".repeat(1_000)]
   })
 }
 
@@ -135,10 +157,6 @@ fn sign_off_now(person: TestClient) -> BrowserTab {
 }
 
 fn question(tab: BrowserTab) -> List<Text> { tab.texts(css("dialog.confirm p")) }
-
-fn sign_off_notes(yard: Depot) -> List<Text> {
-  yard.mo.send(Server.services.recent()).map(it => it.note)
-}
 
 const two_trips = "Since this job was claimed, T1 has run 900 km on 2 trips. They won't count toward the next service."
 
