@@ -112,10 +112,10 @@ pub fn Actor.job_to_set(self, db: State, id: Str) -> Job {
   saved_job(db, id)
 }
 
-pub type JobAction = claim_it | sign_off | hand_back
+pub type WorkAction = claim_it | sign_off | hand_back
 
 // `claimed` is that of a job or a defect, which go by the same rules.
-pub fn Actor.may_work_on(self, claimed: Stamp?, action: JobAction) -> Bool {
+pub fn Actor.may_work_on(self, claimed: Stamp?, action: WorkAction) -> Bool {
   claim if @role == :driver { not result }
 
   // The rules would all hold if every job were refused, so these say that one isn't.
@@ -130,7 +130,7 @@ pub fn Actor.may_work_on(self, claimed: Stamp?, action: JobAction) -> Bool {
   }
 }
 
-pub fn Actor.job_to_work_on(self, db: State, id: Str, action: JobAction) -> Job {
+pub fn Actor.job_to_work_on(self, db: State, id: Str, action: WorkAction) -> Job {
   @permit(:repair)
   job = saved_job(db, id)
   if not @may_work_on(job.claimed, action) { fail claim_refusal(db, job.claimed, "job") }
@@ -208,7 +208,7 @@ pub fn Actor.defects_to_fold(self, db: State, id: Str, kept_id: Str) -> (Defect,
   (open_defect(db, id), open_defect(db, kept_id))
 }
 
-pub fn Actor.defect_to_work_on(self, db: State, id: Str, action: JobAction) -> Defect {
+pub fn Actor.defect_to_work_on(self, db: State, id: Str, action: WorkAction) -> Defect {
   @permit(:repair)
   defect = open_defect(db, id)
   if not @may_work_on(defect.claimed, action) { fail claim_refusal(db, defect.claimed, "defect") }

@@ -3,14 +3,14 @@ import calls { Seen }
 import server/backend { Tx, User }
 import ../share/defect { Fault, Reason, Severity }
 import ./access
-import ./access { Actor, JobAction, Judgment }
+import ./access { Actor, WorkAction, Judgment }
 import ./account
 import ./account { Signature }
-import ./jobs
 import ./journeys
 import ./journeys { TrailerTag }
 import ./reckoning { is_open_on }
 import ./state { Act, Defect, Report, State }
+import ./work
 
 // The trailer's open defects and their ids, oldest first.
 pub fn open_on(db: State, trailer_id: Str) -> List<(Text, Defect)> {
@@ -98,7 +98,7 @@ pub data ShownDefect {
   claimed: Signature?,
   judgments: List<Judgment>,
   may_mark_as_repeat: Bool,  // The page offers this only if there's another defect to keep.
-  actions: List<JobAction>,
+  actions: List<WorkAction>,
 }
 
 pub fn show(db: State, actor: Actor, id: Str, defect: Defect) -> ShownDefect {
@@ -117,14 +117,8 @@ pub fn show(db: State, actor: Actor, id: Str, defect: Defect) -> ShownDefect {
     claimed: defect.claimed.map(stamp => account.signature(db, stamp)),
     judgments: Judgment.all.filter(judgment => actor.may_judge(defect, judgment)),
     may_mark_as_repeat: actor.may_mark_as_repeat(defect),
-    actions: JobAction.all.filter(
-      action => actor.may_work_on(defect.claimed, action) and not is_retired(db, defect)
-    ),
+    actions: work.actions(db, actor, defect.report.trailer_id, defect.claimed),
   }
-}
-
-pub fn is_retired(db: State, defect: Defect) -> Bool {
-  db.trailers.get(defect.report.trailer_id)?.retired_at is not none
 }
 
 // Those that are open, oldest first.
@@ -248,7 +242,7 @@ export mutation dismiss(
 
   id = seen.value.defect_id
   var defect = access.writer(tx).defect_to_judge(db, id, :dismiss)
-  jobs.check_is_unclaimed(db, defect.claimed, defect.report.fault)
+  work.check_is_unclaimed(db, defect.claimed, defect.report.fault)
   seen.check_unchanged(card(db, id, defect))
   defect.add_step(edit tx, :dismissed(reason))
   db.defects.put(id, defect)

@@ -5,15 +5,16 @@ import server/backend { Tx, User }
 import ../share/journey { clock_slack }
 import ../share/schedule { Schedule, Wear, signed_off_refusal }
 import ./access
-import ./access { Actor, JobAction }
+import ./access { Actor, WorkAction }
 import ./account
 import ./account { Signature }
 import ./journeys
 import ./journeys { TrailerTag }
 import ./reckoning
-import ./state { Job, Stamp, State }
+import ./state { Job, State }
 import ./upkeep
 import ./upkeep { JobStatus }
+import ./work
 
 // What a mechanic was looking at when they acted on a job. A job comes round again, so this names
 // the last service to say which round it was.
@@ -36,7 +37,7 @@ pub data ShownJob {
   last_done: Moment,
   wear: Wear,
   claimed: Signature?,
-  actions: List<JobAction>,
+  actions: List<WorkAction>,
 }
 
 pub fn show(db: State, actor: Actor, status: JobStatus) -> ShownJob {
@@ -52,14 +53,8 @@ pub fn show(db: State, actor: Actor, status: JobStatus) -> ShownJob {
     last_done: start.at,
     wear,
     claimed: job.claimed.map(stamp => account.signature(db, stamp)),
-    actions: JobAction.all.filter(
-      action => actor.may_work_on(job.claimed, action) and not is_retired(db, job)
-    ),
+    actions: work.actions(db, actor, job.trailer_id, job.claimed),
   }
-}
-
-pub fn is_retired(db: State, job: Job) -> Bool {
-  db.trailers.get(job.trailer_id)?.retired_at is not none
 }
 
 export query of_trailer(user: User, db: State, trailer_id: Text) -> List<ShownJob> {
@@ -138,16 +133,8 @@ export mutation update(
 export mutation remove(_user: User, edit db: State, edit tx: Tx, id: Text, seen: Seen<Schedule>) {
   job = access.writer(tx).job_to_set(db, id)
   seen.check_unchanged(job.schedule)
-  check_is_unclaimed(db, job.claimed, job.schedule.title)
+  work.check_is_unclaimed(db, job.claimed, job.schedule.title)
   db.jobs.remove(id)
-}
-
-// Keeps a job or a defect from vanishing while someone is working on it.
-pub fn check_is_unclaimed(db: State, claimed: Stamp?, title: Str) {
-  mechanic = account.name_of(db, claimed?.by_id else return)
-  fail calls.invalid(
-    "{mechanic} has claimed “{title}”. It has to be signed off or handed back first."
-  )
 }
 
 fn check_schedule(db: State, now: Moment, id: Str, job: Job) {

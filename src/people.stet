@@ -16,7 +16,7 @@ import ./account_mail
 import ./roles
 import ./roles { Role }
 import ./state { database, State }
-import ./workshop
+import ./work
 
 // If the role went to whoever joined first, a stranger could take over a new server. If no manager
 // can sign in, a new ADMIN_EMAIL adds another, who can then disable the old ones.
@@ -97,10 +97,10 @@ export mutation withdraw(staff: Staff, edit _db: State, edit tx: Tx, id: Text) {
 }
 
 export mutation set_role(staff: Staff, edit db: State, edit tx: Tx, id: Text, role: Role) {
-  claim if succeeds and role is :driver { workshop.has_no_claims(db, id) }
+  claim if succeeds and role is :driver { work.has_no_claims(db, id) }
 
   members.set_role(edit tx, id, role.rank(), members.as_staff(staff), database)
-  if role is :driver { workshop.release_claims(edit db, id) }
+  if role is :driver { work.release_claims(edit db, id) }
 }
 
 // For someone who has left. They're signed out and can't sign in, and their rows stay.
@@ -111,11 +111,11 @@ export mutation set_disabled(
   id: Text,
   is_disabled: Bool,
 ) {
-  claim if succeeds and is_disabled { workshop.has_no_claims(db, id) }
+  claim if succeeds and is_disabled { work.has_no_claims(db, id) }
 
   if is_disabled {
     members.disable(edit tx, id, members.as_staff(staff), database)
-    workshop.release_claims(edit db, id)
+    work.release_claims(edit db, id)
   } else {
     members.enable(edit tx, id, members.as_staff(staff), database)
   }

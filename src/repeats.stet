@@ -4,10 +4,10 @@ import server/backend { Tx, User }
 import ./access
 import ./defects
 import ./defects { DefectCard }
-import ./jobs
 import ./reckoning { is_off_the_road, is_open_on }
 import ./roles { Role }
 import ./state { Defect, Defects, State }
+import ./work
 
 export mutation mark(
   _user: User,
@@ -34,7 +34,7 @@ export mutation mark(
     fail calls.invalid("Those defects are on different trailers.")
   }
 
-  jobs.check_is_unclaimed(db, repeat.claimed, repeat.report.fault)
+  work.check_is_unclaimed(db, repeat.claimed, repeat.report.fault)
   seen.check_unchanged(defects.card(db, id, repeat))
   seen_kept.check_unchanged(defects.card(db, kept_id, kept))
   move_repeats(edit db.defects, id, kept_id)

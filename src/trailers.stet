@@ -9,11 +9,11 @@ import ../share/trailer_details { Condition, Kind, TrailerDetails }
 import ./access
 import ./defects
 import ./distance
-import ./jobs
 import ./logbook
 import ./reckoning
 import ./state { State, Trailer }
 import ./upkeep
+import ./work
 
 // This is flat so that the page's table can sort and filter by each field.
 pub data ListedTrailer {
@@ -162,11 +162,11 @@ fn check_is_unneeded(db: State, id: Str) {
   }
 
   for (_, job) in db.jobs.all_with_key(it => it.trailer, id).to_list() {
-    jobs.check_is_unclaimed(db, job.claimed, job.schedule.title)
+    work.check_is_unclaimed(db, job.claimed, job.schedule.title)
   }
 
   for (_, defect) in defects.open_on(db, id) {
-    jobs.check_is_unclaimed(db, defect.claimed, defect.report.fault)
+    work.check_is_unclaimed(db, defect.claimed, defect.report.fault)
   }
 }
 

@@ -10,9 +10,9 @@ import ./jobs { JobCard }
 import ./journeys
 import ./logbook
 import ./reckoning
-import ./repairs
 import ./state { Job, Service, State }
 import ./upkeep
+import ./work
 
 export mutation claim_job(_user: User, edit db: State, edit tx: Tx, seen: Seen<JobCard>) {
   id = seen.value.job_id
@@ -21,7 +21,7 @@ export mutation claim_job(_user: User, edit db: State, edit tx: Tx, seen: Seen<J
     jobs.card(db, id, job),
     message: "That job has just been signed off or changed. Have another look.",
   )
-  if jobs.is_retired(db, job) { fail calls.invalid("That trailer has been retired.") }
+  work.check_is_in_service(db, job.trailer_id)
   job.claimed = state.stamp(tx)
   db.jobs.put(id, job)
 }
@@ -32,34 +32,6 @@ export mutation hand_back(_user: User, edit db: State, edit tx: Tx, seen: Seen<J
   seen.check_unchanged(jobs.card(db, id, job))
   job.claimed = none
   db.jobs.put(id, job)
-}
-
-// Puts the jobs and defects of someone who has left the workshop back on the board.
-pub fn release_claims(edit db: State, mechanic_id: Str) {
-  claim has_no_claims(db, mechanic_id)
-
-  repairs.release_claims(edit db.defects, mechanic_id)
-  ids = db.jobs.all().keys()
-  for at, id in ids {
-    invariant every i in 0..at { db.jobs.row(ids[i])?.claimed?.by_id != mechanic_id }
-    invariant every job_id: Text {
-      db.jobs.row(job_id) == (old db).jobs.row(job_id)
-        or ((old db).jobs.row(job_id) is some(was)
-          and db.jobs.row(job_id) == Job { ..was, claimed: none })
-    }
-
-    var job = db.jobs.get(id) else continue
-    if job.claimed?.by_id != mechanic_id { continue }
-    job.claimed = none
-    db.jobs.put(id, job)
-  }
-}
-
-pub spec fn has_no_claims(db: State, mechanic_id: Str) -> Bool {
-  every id: Text {
-    db.jobs.row(id)?.claimed?.by_id != mechanic_id
-      and db.defects.row(id)?.claimed?.by_id != mechanic_id
-  }
 }
 
 // `done_at` is none for work that has just been finished. `confirmed_question` is what the person

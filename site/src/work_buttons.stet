@@ -5,7 +5,7 @@ import widgets/dialog { AlertDialog }
 import widgets/relative_time { RelativeTime }
 import widgets/toasts
 import ../../share/schedule { unconfirmed_trips }
-import ../../src/access { JobAction }
+import ../../src/access { WorkAction }
 import ../../src/account { Signature }
 import ../../src/defects { DefectCard, ShownDefect }
 import ../../src/jobs { JobCard, ShownJob }
@@ -54,7 +54,7 @@ pub view RepairButtons(defect: ShownDefect) {
 view ClaimButtons(
   name: Text,
   claimed: Signature?,
-  actions: [JobAction],
+  actions: [WorkAction],
   on.claim_it,
   on.hand_back,
   on.sign_off,
