@@ -5,7 +5,7 @@ import ../../src/journeys { TrailerTag }
 import ./defect_forms { RaiseDialog, ReasonDialog, ReportButton }
 import ./defect_views { DefectTile }
 import ./repeat_forms { SameAsButton }
-import ./work_buttons { RepairButtons }
+import ./work_buttons { DefectButtons }
 
 pub view TrailerDefects(trailer: TrailerTag, shown: [ShownDefect], is_retired: Bool) {
   // A question that its card asked would go with the card, if that were marked as a repeat.
@@ -21,7 +21,7 @@ pub view TrailerDefects(trailer: TrailerTag, shown: [ShownDefect], is_retired: B
       for defect in shown {
         <DefectTile defect={defect}>
           <div class="tile-buttons">
-            <RepairButtons defect={defect}/>
+            <DefectButtons defect={defect}/>
             <JudgeButtons defect={defect} on.raise={@to_raise = defect}/>
             <SameAsButton defect={defect} open={shown}/>
           </div>

@@ -6,7 +6,7 @@ import widgets/menus { Menu, MenuItem }
 import ../../src/jobs { ShownJob }
 import ./job_forms { EditJobDialog, NewJobDialog }
 import ./job_tile { JobTile }
-import ./work_buttons { WorkButtons }
+import ./work_buttons { JobButtons }
 
 pub view TrailerJobs(trailer_id: Text, shown: [ShownJob], may_manage: Bool) {
   var is_adding = false
@@ -27,7 +27,7 @@ pub view TrailerJobs(trailer_id: Text, shown: [ShownJob], may_manage: Bool) {
       for job in shown {
         <JobTile job={job}>
           <div class="tile-buttons">
-            <WorkButtons job={job}/>
+            <JobButtons job={job}/>
             if may_manage { <JobMenu job={job}/> }
           </div>
         </JobTile>

@@ -15,50 +15,51 @@ import ./defect_views { DefectInFull }
 import ./layout { Field }
 import ./question { Question }
 
-pub view WorkButtons(job: ShownJob) {
-  live decision = calls.deciding_on(job.card)
+pub view JobButtons(job: ShownJob) {
   live name = "{job.schedule.title} on {job.trailer.number}"
-  var is_signing = false
 
-  <ClaimButtons
+  <WorkButtons
     name={@name}
+    card={job.card}
     claimed={job.claimed}
     actions={job.actions}
-    on.claim_it={await Server.workshop.claim_job(@decision.seen)}
-    on.hand_back={await Server.workshop.hand_back(@decision.seen)}
-    on.sign_off={@is_signing = true}
-  />
-  if @is_signing {
-    <SignOffDialog name={@name} seen={@decision.seen} on.close={@is_signing = false}/>
-  }
+    on.claim_it={await Server.workshop.claim_job(value)}
+    on.hand_back={await Server.workshop.hand_back(value)}
+  >
+    view sign_off(seen, dialog) {
+      <ServiceDialog name={@name} seen={seen} on.close={dialog.close()}/>
+    }
+  </WorkButtons>
 }
 
-pub view RepairButtons(defect: ShownDefect) {
-  live decision = calls.deciding_on(defect.card)
-  live name = "{defect.fault} on {defect.trailer.number}"
-  var is_signing = false
-
-  <ClaimButtons
-    name={@name}
+pub view DefectButtons(defect: ShownDefect) {
+  <WorkButtons
+    name="{defect.fault} on {defect.trailer.number}"
+    card={defect.card}
     claimed={defect.claimed}
     actions={defect.actions}
-    on.claim_it={await Server.repairs.claim_defect(@decision.seen)}
-    on.hand_back={await Server.repairs.hand_back(@decision.seen)}
-    on.sign_off={@is_signing = true}
-  />
-  if @is_signing {
-    <RepairDialog defect={defect} seen={@decision.seen} on.close={@is_signing = false}/>
-  }
+    on.claim_it={await Server.repairs.claim_defect(value)}
+    on.hand_back={await Server.repairs.hand_back(value)}
+  >
+    view sign_off(seen, dialog) {
+      <RepairDialog defect={defect} seen={seen} on.close={dialog.close()}/>
+    }
+  </WorkButtons>
 }
 
-view ClaimButtons(
+// Jobs and defects differ only in the calls that these make, and in the dialog for signing off.
+view WorkButtons<Card: Copy + Owned + Equal>(
   name: Text,
+  card: Card,
   claimed: Signature?,
   actions: [WorkAction],
-  on.claim_it,
-  on.hand_back,
-  on.sign_off,
+  sign_off: view(Seen<Card>, opening),
+  on.claim_it: Seen<Card>,
+  on.hand_back: Seen<Card>,
 ) {
+  live decision = calls.deciding_on(card)
+  live dialog = opening()
+
   if claimed is some(mechanic) {
     <div class="mechanic">
       <Avatar name={mechanic.name}/>
@@ -69,21 +70,34 @@ view ClaimButtons(
     </div>
   }
   if actions.has(:claim_it) {
-    <button aria-label="Claim {name}" on.click={await on.claim_it()}>"Claim"</button>
+    <button aria-label="Claim {name}" on.click={await on.claim_it(@decision.seen)}>"Claim"</button>
   }
   if actions.has(:hand_back) {
-    <button class="ghost" aria-label="Hand back {name}" on.click={await on.hand_back()}>
+    <button
+      class="ghost"
+      aria-label="Hand back {name}"
+      on.click={await on.hand_back(@decision.seen)}
+    >
       "Hand back"
     </button>
   }
   if actions.has(:sign_off) {
-    <button class="primary" aria-label="Sign off {name}" on.click={on.sign_off()}>
+    <button class="primary" aria-label="Sign off {name}" on.click={@dialog.open()}>
       "Sign off"
     </button>
   }
+  if @dialog.is_open { sign_off(@decision.seen, @dialog) }
 }
 
-view SignOffDialog(name: Text, seen: Seen<JobCard>, on.close) {
+// Markup that's passed to a view can't be given a handler, so a dialog closes itself by this.
+helper opening() {
+  pub var is_open = false
+
+  pub fn open() { @is_open = true }
+  pub fn close() { @is_open = false }
+}
+
+view ServiceDialog(name: Text, seen: Seen<JobCard>, on.close) {
   var was_earlier = false
   var asked: Text? = none
 

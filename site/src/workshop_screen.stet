@@ -10,7 +10,7 @@ import ./plates { PlateLink }
 import ./service_parts { ServiceText, StrikeOutService }
 import ./shell { Shell }
 import ./wording { when }
-import ./work_buttons { RepairButtons, WorkButtons }
+import ./work_buttons { DefectButtons, JobButtons }
 
 view WorkshopScreen() at "/workshop" in Shell {
   live me = await Server.account.me()
@@ -68,7 +68,7 @@ view BoardLane(lane: Lane, entries: [BoardJob], defects: [BoardDefect], marked_p
       for entry in entries key entry.job.id {
         <JobTile job={entry.job} shows_trailer={true}>
           <Need needed_for={entry.needed_for} marked_plan_ids={marked_plan_ids}/>
-          <div class="tile-buttons"><WorkButtons job={entry.job}/></div>
+          <div class="tile-buttons"><JobButtons job={entry.job}/></div>
         </JobTile>
       }
       if lane is :coming_up {
@@ -82,7 +82,7 @@ view DefectTiles(entries: [BoardDefect], marked_plan_ids: [Text]) {
   for entry in entries key entry.defect.id {
     <DefectTile defect={entry.defect} shows_trailer={true}>
       <Need needed_for={entry.needed_for} marked_plan_ids={marked_plan_ids} is_defect={true}/>
-      <div class="tile-buttons"><RepairButtons defect={entry.defect}/></div>
+      <div class="tile-buttons"><DefectButtons defect={entry.defect}/></div>
     </DefectTile>
   }
 }
