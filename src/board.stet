@@ -31,7 +31,7 @@ pub data BoardDefect { lane: Lane, defect: ShownDefect, needed_for: NeededFor? }
 // The counts include what isn't on the board, so that the page can tell a new fleet from one that's
 // up to date.
 pub data Board {
-  entries: List<BoardJob> = [],
+  jobs: List<BoardJob> = [],
   defects: List<BoardDefect> = [],
   marked_plan_ids: List<Text> = [],  // These are among the plans that those two name.
   trailer_count: Int = 0,
@@ -39,16 +39,16 @@ pub data Board {
 }
 
 export query current(user: User, db: State) -> Board {
-  claim succeeds and every entry in result.entries { is_right(entry, db) }
+  claim succeeds and every entry in result.jobs { is_right_job(entry, db) }
   claim succeeds and every id: Text {
     if is_in_service(db, id) and needs_attention(db, id) {
-      any entry in result.entries { entry.job.id == id }
+      any entry in result.jobs { entry.job.id == id }
     }
   }
 
   claim succeeds and are_its_defects(result.defects, db)
   claim succeeds
-    and every entry in result.entries { has_its_mark(entry.needed_for, result.marked_plan_ids, db) }
+    and every entry in result.jobs { has_its_mark(entry.needed_for, result.marked_plan_ids, db) }
   claim succeeds
     and every entry in result.defects { has_its_mark(entry.needed_for, result.marked_plan_ids, db) }
 
@@ -56,29 +56,29 @@ export query current(user: User, db: State) -> Board {
   plans = outlooks.plans_in_order(db)
   fleet = db.trailers.all().to_list()
   for at, (trailer_id, trailer) in fleet {
-    invariant every entry in board.entries { is_right(entry, db) }
+    invariant every entry in board.jobs { is_right_job(entry, db) }
     invariant every i in 0..at {
-      if fleet[i].1.retired_at is none { has_jobs_of(fleet[i].0, board.entries, db) }
+      if fleet[i].1.retired_at is none { has_jobs_of(fleet[i].0, board.jobs, db) }
     }
 
     if trailer.retired_at is not none { continue }
     statuses = upkeep.jobs_of(db, trailer_id)
     board.trailer_count += 1
     board.job_count += statuses.size
-    added = statuses.filter_map(status => entry_for(db, access.reader(user), status, plans))
+    added = statuses.filter_map(status => job_entry(db, access.reader(user), status, plans))
     prove has_jobs_of(trailer_id, added, db)
-    board.entries.append(added)
+    board.jobs.append(added)
   }
 
   prove every id: Text {
     if db.trailers.row(id) is some(trailer) and trailer.retired_at is none {
-      has_jobs_of(id, board.entries, db)
+      has_jobs_of(id, board.jobs, db)
     }
   }
 
-  board.entries.sort_by(priority)
+  board.jobs.sort_by(job_priority)
   board.defects = defect_entries(db, access.reader(user), plans)
-  named = board.entries.filter_map(entry => entry.needed_for?.plan_id)
+  named = board.jobs.filter_map(entry => entry.needed_for?.plan_id)
     + board.defects.filter_map(entry => entry.needed_for?.plan_id)
   board.marked_plan_ids = marked_plan_ids(db, named)
   board
@@ -95,24 +95,26 @@ fn marked_plan_ids(db: State, plan_ids: [Text]) -> List<Text> {
     .filter(id => db.plans.get(id) is some(plan) and marks.is_marked(db, plan.journey))
 }
 
+// ## Jobs
+
 // Returns none if the job can wait.
-fn entry_for(db: State, actor: Actor, status: JobStatus, plans: [(Text, Plan)]) -> BoardJob? {
+fn job_entry(db: State, actor: Actor, status: JobStatus, plans: [(Text, Plan)]) -> BoardJob? {
   spec is_given_right = upkeep.is_right(status, db)
     and outlooks.are_in_order(plans, db)
     and is_in_service(db, status.id)
   claim if is_given_right { (result is not none) == needs_attention(db, status.id) }
   claim if is_given_right and result is some(entry) {
-    entry.job.id == status.id and is_right(entry, db)
+    entry.job.id == status.id and is_right_job(entry, db)
   }
 
   needed_for = first_need(status, plans)
   proof needs_agree(needed_for, status, plans, db)
-  lane = try lane_of(status, needed_for is not none)
+  lane = try job_lane(status, needed_for is not none)
   BoardJob { lane, job: jobs.show(db, actor, status), needed_for }
 }
 
 // A job that a trip is waiting for comes first, by when that leaves. The rest go by distance left.
-fn priority(entry: BoardJob) -> (Int, Int) {
+fn job_priority(entry: BoardJob) -> (Int, Int) {
   (entry.needed_for?.departure.ms() else Int.max_value(), entry.job.wear.km_left())
 }
 
@@ -138,7 +140,7 @@ fn first_need(status: JobStatus, plans: [(Text, Plan)]) -> NeededFor? {
   none
 }
 
-fn lane_of(status: JobStatus, is_needed: Bool) -> Lane? {
+fn job_lane(status: JobStatus, is_needed: Bool) -> Lane? {
   claim if status.wear.run_km >= status.wear.every_km { result is some(:due | :claimed) }
   claim if is_needed { result is not none }
 
@@ -235,7 +237,7 @@ spec fn needs_attention(db: State, job_id: Text) -> Bool {
       or any plan_id: Text { falls_due_on(db, job_id, plan_id) })
 }
 
-spec fn is_right(entry: BoardJob, db: State) -> Bool {
+spec fn is_right_job(entry: BoardJob, db: State) -> Bool {
   opaque
   id = entry.job.id
   db.jobs.row(id) is some(job)
@@ -318,7 +320,7 @@ pub proof fn the_board_agrees_with_the_forecast(
   plan_id: Text,
   shown: Forecast,
 ) {
-  require is_right(entry, db), outlooks.is_forecast_of(plan_id, shown, db)
+  require is_right_job(entry, db), outlooks.is_forecast_of(plan_id, shown, db)
 
   spec warns = any it in shown.train {
     any due in it.falling_due { due.job_id == entry.job.id }

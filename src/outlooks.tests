@@ -32,7 +32,7 @@ test "a plan that was held up for a service still counts toward the next one" {
     next = yard.plan(3_000, 100, 140, [yard.t1])
     outlook = copy yard.dee.send(Server.outlooks.one(next)).forecast.train[0]
     expect outlook.planned_km == 3_000 and outlook.falling_due.map(due => due.after_km) == [2_000]
-    expect yard.mick.send(Server.board.current()).entries.filter_map(it => it.needed_for?.plan_id)
+    expect yard.mick.send(Server.board.current()).jobs.filter_map(it => it.needed_for?.plan_id)
       == [next]
 
     another = yard.plan(3_000, 50, 90, [yard.t2])
@@ -48,12 +48,10 @@ test "the board brings a job forward for the first plan that it would fall due o
     yard.set_job(yard.t2, "Grease", 500)
     _ = yard.plan(999, 80, 90, [yard.t1])
     middle = yard.plan(1_500, 50, 70, [yard.t1])
-    expect yard.mick.send(Server.board.current()).entries.is_empty()
+    expect yard.mick.send(Server.board.current()).jobs.is_empty()
     _ = yard.plan(1_000, 10, 20, [yard.t1])
-    entries = yard.mick.send(Server.board.current()).entries
-    expect entries.size == 1
-      and entries[0].lane == :coming_up
-      and entries[0].needed_for?.plan_id == middle
+    jobs = yard.mick.send(Server.board.current()).jobs
+    expect jobs.size == 1 and jobs[0].lane == :coming_up and jobs[0].needed_for?.plan_id == middle
   })
 }
 
@@ -89,7 +87,7 @@ test "the board puts first the jobs that the next trips are waiting for" {
     _ = yard.drive(900, -9, -1, [yard.t1, yard.t2, yard.t3])
     _ = yard.plan(50, 30, 31, [yard.t2])
     _ = yard.plan(50, 10, 11, [yard.t3])
-    entries = yard.mick.send(Server.board.current()).entries
-    expect entries.map(entry => entry.job.trailer.number) == ["T3", "T2", "T1"]
+    jobs = yard.mick.send(Server.board.current()).jobs
+    expect jobs.map(entry => entry.job.trailer.number) == ["T3", "T2", "T1"]
   })
 }

@@ -47,12 +47,12 @@ test "a retired trailer's jobs leave the board and can't be claimed, until it's 
     yard.set_job(yard.t1, "Brakes", 1_000)
     _ = yard.drive(1_200, -20, -2, [yard.t1])
     yard.manager.send(Server.trailers.set_retired(yard.t1, true))
-    expect yard.mick.send(Server.board.current()).entries.is_empty()
+    expect yard.mick.send(Server.board.current()).jobs.is_empty()
     expect yard.job(yard.t1, "Brakes").actions.is_empty()
     expect yard.claim_job(yard.t1, "Brakes") fails e
       and e.message == "That trailer has been retired."
     yard.manager.send(Server.trailers.set_retired(yard.t1, false))
-    expect yard.mick.send(Server.board.current()).entries.map(entry => entry.lane) == [:due]
+    expect yard.mick.send(Server.board.current()).jobs.map(entry => entry.lane) == [:due]
   })
 }
 

@@ -218,7 +218,7 @@ def check(client):
     assert totals == {id: sum(trip["km"] for trip in joined[id]) for id in fleet}
 
     # No job has been done for months, so they're all on the board.
-    jobs = [entry["job"] for entry in client.timed("board/current")["entries"]]
+    jobs = [entry["job"] for entry in client.timed("board/current")["jobs"]]
     assert len(jobs) == TRAILERS * JOBS_EACH
     for job in jobs:
         since = [trip for trip in joined[job["trailer"]["id"]] if trip["arrival"] > job["last_done"]]

@@ -33,7 +33,7 @@ view WorkshopScreen() at "/workshop" in Shell {
       for lane in Lane.all {
         <BoardLane
           lane={lane}
-          entries={@current.entries.filter(entry => entry.lane == lane)}
+          jobs={@current.jobs.filter(entry => entry.lane == lane)}
           defects={@current.defects.filter(entry => entry.lane == lane)}
           marked_plan_ids={@current.marked_plan_ids}
         />
@@ -55,8 +55,8 @@ table when_empty(lane: Lane) -> Str {
   :claimed   => "Nobody has claimed a job."
 }
 
-view BoardLane(lane: Lane, entries: [BoardJob], defects: [BoardDefect], marked_plan_ids: [Text]) {
-  count = entries.size + defects.size
+view BoardLane(lane: Lane, jobs: [BoardJob], defects: [BoardDefect], marked_plan_ids: [Text]) {
+  count = jobs.size + defects.size
 
   <div class="lane lane-{lane.name}">
     <h2>"{heading(lane)} " <span class="tally">"{count}"</span></h2>
@@ -65,7 +65,7 @@ view BoardLane(lane: Lane, entries: [BoardJob], defects: [BoardDefect], marked_p
       if lane is not :coming_up {
         <DefectTiles entries={defects} marked_plan_ids={marked_plan_ids}/>
       }
-      for entry in entries key entry.job.id {
+      for entry in jobs key entry.job.id {
         <JobTile job={entry.job} shows_trailer={true}>
           <Need needed_for={entry.needed_for} marked_plan_ids={marked_plan_ids}/>
           <div class="tile-buttons"><JobButtons job={entry.job}/></div>

@@ -276,7 +276,7 @@ fn compare_history(model: Model, trailer_id: Str) {
 
 fn compare_board(model: Model) {
   paper = model.paper
-  Board { entries, defects, marked_plan_ids, .. } = model.yard.mo.send(Server.board.current())
+  Board { jobs: entries, defects, marked_plan_ids, .. } = model.yard.mo.send(Server.board.current())
   expect entries.map(entry => entry.job.id).sorted()
     == paper.jobs.keys().filter(id => paper.lane(id) is not none).sorted()
   for entry in entries {
