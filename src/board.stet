@@ -8,7 +8,8 @@ import ./defects
 import ./defects { ShownDefect }
 import ./forecast
 import ./forecast { Forecast }
-import ./outlooks
+import ./forecast_spec
+import ./forecaster
 import ./jobs
 import ./jobs { ShownJob }
 import ./marks
@@ -17,6 +18,7 @@ import ./reckoning { falls_due_on }
 import ./state { Defect, Plan, State }
 import ./upkeep
 import ./upkeep { JobStatus }
+import ./timetable
 
 part proofs/board
 
@@ -53,7 +55,7 @@ export query current(user: User, db: State) -> Board {
     and every entry in result.defects { has_its_mark(entry.needed_for, result.marked_plan_ids, db) }
 
   var board = Board {}
-  plans = outlooks.plans_in_order(db)
+  plans = timetable.in_order(db)
   fleet = db.trailers.all().to_list()
   for at, (trailer_id, trailer) in fleet {
     invariant every entry in board.jobs { is_right_job(entry, db) }
@@ -100,7 +102,7 @@ fn marked_plan_ids(db: State, plan_ids: [Text]) -> List<Text> {
 // Returns none if the job can wait.
 fn job_entry(db: State, actor: Actor, status: JobStatus, plans: [(Text, Plan)]) -> BoardJob? {
   spec is_given_right = upkeep.is_right(status, db)
-    and outlooks.are_in_order(plans, db)
+    and timetable.are_in_order(plans, db)
     and is_in_service(db, status.id)
   claim if is_given_right { (result is not none) == needs_attention(db, status.id) }
   claim if is_given_right and result is some(entry) {
@@ -121,7 +123,7 @@ fn job_priority(entry: BoardJob) -> (Int, Int) {
 fn first_need(status: JobStatus, plans: [(Text, Plan)]) -> NeededFor? {
   claim is_first_in(plans, result, status)
 
-  (trailer_id, job) = (status.job.trailer_id, outlooks.job_wear(status))
+  (trailer_id, job) = (status.job.trailer_id, forecaster.job_wear(status))
   var earlier = List<Journey>()
   for at, (plan_id, booking) in plans {
     invariant identical(earlier, booked(plans[..at], trailer_id))
@@ -155,12 +157,12 @@ fn job_lane(status: JobStatus, is_needed: Bool) -> Lane? {
 // ## Defects
 
 fn defect_entries(db: State, actor: Actor, plans: [(Text, Plan)]) -> List<BoardDefect> {
-  claim if outlooks.are_in_order(plans, db) { are_its_defects(result, db) }
+  claim if timetable.are_in_order(plans, db) { are_its_defects(result, db) }
 
   var entries = List<BoardDefect>()
   fleet = db.trailers.all().to_list()
   for at, (trailer_id, trailer) in fleet {
-    invariant if outlooks.are_in_order(plans, db) {
+    invariant if timetable.are_in_order(plans, db) {
       every entry in entries { is_right_defect(entry, db) }
     }
 
@@ -182,7 +184,7 @@ fn defect_entries_of(
   trailer_id: Text,
   plans: [(Text, Plan)],
 ) -> List<BoardDefect> {
-  spec is_given_right = outlooks.are_in_order(plans, db)
+  spec is_given_right = timetable.are_in_order(plans, db)
     and db.trailers.row(trailer_id) is some(trailer)
     and trailer.retired_at is none
   claim if is_given_right {
@@ -320,7 +322,7 @@ pub proof fn the_board_agrees_with_the_forecast(
   plan_id: Text,
   shown: Forecast,
 ) {
-  require is_right_job(entry, db), outlooks.is_forecast_of(plan_id, shown, db)
+  require is_right_job(entry, db), forecast_spec.is_forecast_of(plan_id, shown, db)
 
   spec warns = any it in shown.train {
     any due in it.falling_due { due.job_id == entry.job.id }

@@ -10,6 +10,14 @@ import ./journeys { TrailerTag }
 // As much of a trip as a forecast needs. It may have no trailers yet.
 pub data Proposal { km: TripKm, departure: Moment, arrival: Moment, trailer_ids: List<Text> }
 
+pub fn proposal(plan: Journey) -> Proposal {
+  claim result.km == plan.km and result.trailer_ids == plan.trailer_ids
+  claim result.departure == plan.departure and result.arrival == plan.arrival
+
+  Journey { km, departure, arrival, trailer_ids, .. } = plan
+  Proposal { km, departure, arrival, trailer_ids }
+}
+
 pub data JobWear { id: Text, title: Text, wear: Wear, is_claimed: Bool }
 
 pub data OpenDefect {

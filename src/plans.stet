@@ -5,8 +5,10 @@ import ../share/journey { Journey }
 import ./access
 import ./account
 import ./defects
+import ./forecast
+import ./forecast_spec
+import ./forecaster
 import ./journeys
-import ./outlooks
 import ./reckoning
 import ./state { Plan, State }
 import ./trips
@@ -55,7 +57,7 @@ export mutation swap(
 ) {
   claim if succeeds {
     (old db).plans.row(id) is some(was)
-      and outlooks.is_spare(old db, spare_id, id, outlooks.proposal(was.journey))
+      and forecast_spec.is_spare(old db, spare_id, id, forecast.proposal(was.journey))
   }
 
   // It's that spare which goes in, and the rest of the plan stays as it was.
@@ -77,7 +79,7 @@ export mutation swap(
     fail calls.invalid("That trailer isn't on this trip.")
   }
 
-  if not outlooks.is_offered(db, spare_id, id, saved) {
+  if not forecaster.is_offered(db, spare_id, id, saved) {
     fail calls.invalid("{journeys.number_of(db, spare_id)} is no longer a spare for this trip.")
   }
 

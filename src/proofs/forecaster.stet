@@ -1,5 +1,5 @@
 // Shows that what forecast.stet proves of the facts that it's given is also true of the saved rows.
-part of outlooks
+part of forecaster
 
 spec fn is_saved_job(given: JobWear, trailer_id: Str, db: State) -> Bool {
   db.jobs.row(given.id) is some(job)
