@@ -30,11 +30,9 @@ pub spec fn covers_the_fleet(shown: Forecast, db: State, plan_id: Str?, trip: Pr
 // All that it shows is true.
 pub spec fn is_right(shown: Forecast, db: State, plan_id: Str?, trip: Proposal) -> Bool {
   (every it in shown.train + shown.spares + shown.ruled_out {
-    has_right_figures(it, db, plan_id, trip) and has_its_defects(it, db)
+    has_right_figures(it, db, plan_id, trip) and has_its_defects(it, db, trip)
   })
-    and (every it in shown.train {
-      trip.trailer_ids.has(it.trailer.id) and have_their_repeats(it.defects, db)
-    })
+    and (every it in shown.train { trip.trailer_ids.has(it.trailer.id) })
     and every it in shown.spares { is_spare(db, it.trailer.id, plan_id, trip) }
 }
 
@@ -84,14 +82,20 @@ pub spec fn has_right_figures(shown: Outlook, db: State, plan_id: Str?, trip: Pr
     }
 }
 
-pub spec fn has_its_defects(shown: Outlook, db: State) -> Bool {
+pub spec fn has_its_defects(shown: Outlook, db: State, trip: Proposal) -> Bool {
   opaque
-  are_open_defects(shown.defects, db, shown.trailer.id)
+  are_open_defects(shown.defects, db, shown.trailer.id, trip)
     and shown.is_off_the_road == reckoning.is_off_the_road(db, shown.trailer.id)
 }
 
-// They're just the trailer's open defects, each as it stands.
-pub spec fn are_open_defects(shown: [OpenDefect], db: State, trailer_id: Str) -> Bool {
+// They're just the trailer's open defects, each as it stands. Only in the train do they come with
+// their repeats.
+pub spec fn are_open_defects(
+  shown: [OpenDefect],
+  db: State,
+  trailer_id: Text,
+  trip: Proposal,
+) -> Bool {
   opaque
   (every it in shown {
     db.defects.row(it.id) is some(defect)
@@ -99,17 +103,17 @@ pub spec fn are_open_defects(shown: [OpenDefect], db: State, trailer_id: Str) ->
       and it.fault == defect.report.fault
       and it.severity == defect.severity
       and it.is_claimed == (defect.claimed is not none)
+      and if trip.trailer_ids.has(trailer_id) {
+        defects.are_repeats_of(it.repeats, db, it.id)
+      } else {
+        it.repeats.is_empty()
+      }
   })
     and every id: Text {
       if db.defects.row(id) is some(defect) and reckoning.is_open_on(defect, trailer_id) {
         any it in shown { it.id == id }
       }
     }
-}
-
-pub spec fn have_their_repeats(shown: [OpenDefect], db: State) -> Bool {
-  opaque
-  every it in shown { defects.are_repeats_of(it.repeats, db, it.id) }
 }
 
 pub spec fn is_spare(db: State, trailer_id: Text, plan_id: Str?, trip: Proposal) -> Bool {

@@ -6,8 +6,7 @@ import ./defects
 import ./forecast
 import ./forecast { Candidate, Forecast, JobWear, OpenDefect, Outlook, Proposal, proposal }
 import ./forecast_spec {
-  all_exist, are_open_defects, has_its_defects, has_right_figures, have_their_repeats, is_covered,
-  is_right, is_spare,
+  all_exist, are_open_defects, has_its_defects, has_right_figures, is_covered, is_right, is_spare,
 }
 import ./journeys
 import ./reckoning
@@ -43,7 +42,7 @@ pub fn among(db: State, trailer_ids: [Text], plan_id: Str?, trip: Proposal) -> F
 fn candidates(db: State, trailer_ids: [Text], trip: Proposal) -> List<Candidate> {
   claim succeeds == all_exist(trailer_ids, db)
   claim if succeeds {
-    every it in result { is_saved(it, db) and has_repeats_for(trip, it, db) }
+    every it in result { is_saved(it, db, trip) }
   }
 
   claim if succeeds {
@@ -57,11 +56,9 @@ fn candidates(db: State, trailer_ids: [Text], trip: Proposal) -> List<Candidate>
   fleet
 }
 
-fn candidate(db: State, id: Str, trip: Proposal) -> Candidate {
+fn candidate(db: State, id: Text, trip: Proposal) -> Candidate {
   claim succeeds == (db.trailers.row(id) is not none)
-  claim if succeeds {
-    result.trailer.id == id and is_saved(result, db) and has_repeats_for(trip, result, db)
-  }
+  claim if succeeds { result.trailer.id == id and is_saved(result, db, trip) }
 
   trailer = access.trailer(db, id)
   Candidate {
@@ -69,20 +66,19 @@ fn candidate(db: State, id: Str, trip: Proposal) -> Candidate {
     kind: trailer.details.kind,
     is_retired: trailer.retired_at is not none,
     jobs: upkeep.jobs_of(db, id).map(job_wear),
-    defects: open_defects(db, id, trip.trailer_ids.has(id)),
+    defects: open_defects(db, id, trip),
   }
 }
 
-fn open_defects(db: State, trailer_id: Str, is_in_train: Bool) -> List<OpenDefect> {
-  claim are_open_defects(result, db, trailer_id)
-  claim if is_in_train { have_their_repeats(result, db) }
+fn open_defects(db: State, trailer_id: Text, trip: Proposal) -> List<OpenDefect> {
+  claim are_open_defects(result, db, trailer_id, trip)
 
   defects.open_on(db, trailer_id).map(((id, defect)) => OpenDefect {
     id,
     fault: defect.report.fault,
     severity: defect.severity,
     is_claimed: defect.claimed is not none,
-    repeats: if is_in_train { defects.repeats_of(db, id) } else { [] },
+    repeats: if trip.trailer_ids.has(trailer_id) { defects.repeats_of(db, id) } else { [] },
   })
 }
 

@@ -9,21 +9,17 @@ spec fn is_saved_job(given: JobWear, trailer_id: Str, db: State) -> Bool {
     and given.wear.run_km == reckoning.km_run(db, given.id, job)
 }
 
-spec fn is_saved(given: Candidate, db: State) -> Bool {
+spec fn is_saved(given: Candidate, db: State, trip: Proposal) -> Bool {
   opaque
   db.trailers.row(given.trailer.id) is some(trailer)
     and given.is_retired == (trailer.retired_at is not none)
-    and are_open_defects(given.defects, db, given.trailer.id)
+    and are_open_defects(given.defects, db, given.trailer.id, trip)
     and (every job in given.jobs { is_saved_job(job, given.trailer.id, db) })
     and every id: Text {
       if db.jobs.row(id)?.trailer_id == given.trailer.id {
         any job in given.jobs { job.id == id }
       }
     }
-}
-
-spec fn has_repeats_for(trip: Proposal, given: Candidate, db: State) -> Bool {
-  if trip.trailer_ids.has(given.trailer.id) { have_their_repeats(given.defects, db) }
 }
 
 proof fn distances_agree(
@@ -48,7 +44,7 @@ proof fn spares_agree(
   plan_id: Str?,
   trip: Proposal,
 ) {
-  require is_saved(given, db), is_permutation(plans, reckoning.other_plans(db, plan_id))
+  require is_saved(given, db, trip), is_permutation(plans, reckoning.other_plans(db, plan_id))
   claim forecast.can_stand_in(given, plans, trip) == is_spare(db, given.trailer.id, plan_id, trip)
 
   prove every it in given.jobs {
@@ -71,9 +67,9 @@ proof fn outlooks_agree(
   plan_id: Str?,
   trip: Proposal,
 ) {
-  require is_saved(given, db), is_permutation(plans, reckoning.other_plans(db, plan_id))
+  require is_saved(given, db, trip), is_permutation(plans, reckoning.other_plans(db, plan_id))
   require forecast.is_outlook_of(shown, given, plans, trip)
-  claim has_right_figures(shown, db, plan_id, trip) and has_its_defects(shown, db)
+  claim has_right_figures(shown, db, plan_id, trip) and has_its_defects(shown, db, trip)
 
   prove every it in given.jobs {
     db.jobs.row(it.id) is some(job)
@@ -92,7 +88,7 @@ proof fn forecasts_agree(
   plan_id: Str?,
   trip: Proposal,
 ) {
-  require every it in fleet { is_saved(it, db) and has_repeats_for(trip, it, db) }
+  require every it in fleet { is_saved(it, db, trip) }
   require is_permutation(plans, reckoning.other_plans(db, plan_id))
   require forecast.is_forecast_of(shown, fleet, plans, trip)
   claim is_right(shown, db, plan_id, trip)
@@ -107,7 +103,7 @@ proof fn forecasts_agree(
   prove every one in shown.train + shown.spares + shown.ruled_out {
     every it in fleet {
       if forecast.is_outlook_of(one, it, plans, trip) {
-        has_right_figures(one, db, plan_id, trip) and has_its_defects(one, db)
+        has_right_figures(one, db, plan_id, trip) and has_its_defects(one, db, trip)
       }
     }
   } by {
