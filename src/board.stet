@@ -101,7 +101,7 @@ fn marked_plan_ids(db: State, plan_ids: [Text]) -> List<Text> {
 
 // Returns none if the job can wait.
 fn job_entry(db: State, actor: Actor, status: JobStatus, plans: [(Text, Plan)]) -> BoardJob? {
-  spec is_given_right = upkeep.is_right(status, db)
+  spec is_given_right = upkeep.is_right_status(status, db)
     and timetable.are_in_order(plans, db)
     and is_in_service(db, status.id)
   claim if is_given_right { (result is not none) == needs_attention(db, status.id) }

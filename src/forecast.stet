@@ -64,11 +64,11 @@ pub fn forecast(fleet: [Candidate], plans: [Journey], trip: Proposal) -> Forecas
   claim result.train
     == fleet.filter(it => trip.trailer_ids.has(it.trailer.id)).map(it => outlook(it, plans, trip))
   claim result.spares
-    == fleet.filter(it => is_spare(it, plans, trip)).map(it => outlook(it, plans, trip))
-  claim is_forecast_of(result, fleet, plans, trip)
+    == fleet.filter(it => would_do_as_spare(it, plans, trip)).map(it => outlook(it, plans, trip))
+  claim follows_from(result, fleet, plans, trip)
 
   train = fleet.filter(it => trip.trailer_ids.has(it.trailer.id))
-  spares = fleet.filter(it => is_spare(it, plans, trip))
+  spares = fleet.filter(it => would_do_as_spare(it, plans, trip))
   ruled_out = fleet.filter(it => not (it.is_retired or train.has(it) or spares.has(it)))
   Forecast {
     km: trip.km,
@@ -78,7 +78,7 @@ pub fn forecast(fleet: [Candidate], plans: [Journey], trip: Proposal) -> Forecas
   }
 }
 
-fn is_spare(candidate: Candidate, plans: [Journey], trip: Proposal) -> Bool {
+fn would_do_as_spare(candidate: Candidate, plans: [Journey], trip: Proposal) -> Bool {
   claim result == can_stand_in(candidate, plans, trip)
 
   // Whatever else is planned, a spare never needs more distance than one of its jobs has left.
@@ -180,7 +180,7 @@ pub fn km_left_at(departure: Moment, job: JobWear, trailer_id: Str, plans: [Jour
 }
 
 // Whether each trailer is in the right list, with the right figures.
-pub spec fn is_forecast_of(
+pub spec fn follows_from(
   shown: Forecast,
   fleet: [Candidate],
   plans: [Journey],

@@ -13,7 +13,7 @@ pub spec fn all_exist(trailer_ids: [Text], db: State) -> Bool {
 // It's true of that plan, and has each of the plan's own trailers.
 pub spec fn is_forecast_of(plan_id: Text, shown: Forecast, db: State) -> Bool {
   db.plans.row(plan_id) is some(plan)
-    and is_right(shown, db, plan_id, proposal(plan.journey))
+    and is_right_forecast(shown, db, plan_id, proposal(plan.journey))
     and every id in plan.journey.trailer_ids {
       if db.trailers.row(id) is not none {
         any it in shown.train { it.trailer.id == id }
@@ -28,7 +28,7 @@ pub spec fn covers_the_fleet(shown: Forecast, db: State, plan_id: Str?, trip: Pr
 }
 
 // All that it shows is true.
-pub spec fn is_right(shown: Forecast, db: State, plan_id: Str?, trip: Proposal) -> Bool {
+pub spec fn is_right_forecast(shown: Forecast, db: State, plan_id: Str?, trip: Proposal) -> Bool {
   (every it in shown.train + shown.spares + shown.ruled_out {
     has_right_figures(it, db, plan_id, trip) and has_its_defects(it, db, trip)
   })

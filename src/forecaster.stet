@@ -6,7 +6,8 @@ import ./defects
 import ./forecast
 import ./forecast { Candidate, Forecast, JobWear, OpenDefect, Outlook, Proposal, proposal }
 import ./forecast_spec {
-  all_exist, are_open_defects, has_its_defects, has_right_figures, is_covered, is_right, is_spare,
+  all_exist, are_open_defects, has_its_defects, has_right_figures, is_covered, is_right_forecast,
+  is_spare,
 }
 import ./journeys
 import ./reckoning
@@ -27,7 +28,7 @@ pub fn is_offered(db: State, trailer_id: Text, plan_id: Text, plan: Journey) -> 
 // The forecast has only these trailers. `plan_id` is the plan that it's for, or would replace.
 pub fn among(db: State, trailer_ids: [Text], plan_id: Str?, trip: Proposal) -> Forecast {
   claim succeeds == all_exist(trailer_ids, db)
-  claim if succeeds { is_right(result, db, plan_id, trip) }
+  claim if succeeds { is_right_forecast(result, db, plan_id, trip) }
   claim if succeeds {
     every id in trailer_ids { is_covered(id, result, db, plan_id, trip) }
   }

@@ -4,7 +4,9 @@ import ../share/journey { Journey }
 import ./access
 import ./access { Actor }
 import ./forecast { Forecast, Proposal, proposal }
-import ./forecast_spec { all_exist, covers_the_fleet, is_covered, is_forecast_of, is_right }
+import ./forecast_spec {
+  all_exist, covers_the_fleet, is_covered, is_forecast_of, is_right_forecast,
+}
 import ./forecaster
 import ./journeys
 import ./journeys { ShownJourney }
@@ -34,7 +36,7 @@ pub data PlanPage { plans: List<ShownPlan>, number: Size, page_count: Size }
 // If there's no such page, this gives the nearest.
 export query list(user: User, db: State, now: Now, page: Int) -> PlanPage {
   claim if have_trailers(db.plans.entries(), db) { succeeds }
-  claim if succeeds { are_right(result.plans, db) }
+  claim if succeeds { are_right_plans(result.plans, db) }
 
   // Every plan is on one of the pages.
   claim if succeeds { db.plans.entries().size <= result.page_count * page_size }
@@ -56,7 +58,7 @@ export query list(user: User, db: State, now: Now, page: Int) -> PlanPage {
 // The first few of the user's own plans.
 export query own_next(user: User, db: State, now: Now) -> List<ShownPlan> {
   claim if have_trailers(db.plans.entries(), db) { succeeds }
-  claim if succeeds { are_right(result, db) }
+  claim if succeeds { are_right_plans(result, db) }
 
   var own = timetable.in_order(db).filter(((_, plan)) => plan.journey.driver_id == user.id)
   own.truncate(next_count)
@@ -100,7 +102,7 @@ export query one(user: User, db: State, now: Now, id: Text) -> ShownPlan {
 // The forecast for a form that's being filled in. `plan_id` is the plan that it would replace.
 export query preview(_user: User, db: State, plan_id: Text?, trip: Proposal) -> Forecast {
   claim succeeds
-    and is_right(result, db, plan_id, trip)
+    and is_right_forecast(result, db, plan_id, trip)
     and covers_the_fleet(result, db, plan_id, trip)
 
   forecaster.among(db, db.trailers.all().keys(), plan_id, trip)
@@ -150,7 +152,7 @@ export query doubtful(
 fn show_each(db: State, actor: Actor, now: Moment, plans: [(Text, Plan)]) -> List<ShownPlan> {
   proved require every (id, plan) in plans { identical(db.plans.row(id), some(plan)) }
   claim if have_trailers(plans, db) { succeeds }
-  claim if succeeds { are_right(result, db) }
+  claim if succeeds { are_right_plans(result, db) }
   claim if succeeds {
     result.size == plans.size and every i in 0..plans.size { result[i].id == plans[i].0 }
   }
@@ -164,7 +166,7 @@ fn show(db: State, actor: Actor, now: Moment, id: Str, trailer_ids: [Text]) -> S
     result.id == id
       and has_its_lookalikes(result, db)
       and db.plans.row(id) is some(plan)
-      and is_right(result.forecast, db, id, proposal(plan.journey))
+      and is_right_forecast(result.forecast, db, id, proposal(plan.journey))
       and every it in trailer_ids {
         is_covered(it, result.forecast, db, id, proposal(plan.journey))
       }
@@ -192,7 +194,7 @@ spec fn have_trailers(plans: [(Text, Plan)], db: State) -> Bool {
   every (_, plan) in plans { all_exist(plan.journey.trailer_ids, db) }
 }
 
-spec fn are_right(plans: [ShownPlan], db: State) -> Bool {
+spec fn are_right_plans(plans: [ShownPlan], db: State) -> Bool {
   every shown in plans {
     is_forecast_of(shown.id, shown.forecast, db) and has_its_lookalikes(shown, db)
   }

@@ -30,7 +30,7 @@ pub data ListedTrailer {
 
 pub ListedTrailer is fields.Fields
 
-spec fn is_right(shown: ListedTrailer, db: State) -> Bool {
+spec fn is_right_listing(shown: ListedTrailer, db: State) -> Bool {
   opaque
   shown.total_km == reckoning.odometer(db, shown.id)
     and shown.is_off_the_road == reckoning.is_off_the_road(db, shown.id)
@@ -60,7 +60,7 @@ export query list(_user: User, db: State) -> List<ListedTrailer> {
     any trailer in result { trailer.id == id }
   }
 
-  claim succeeds and every trailer in result { is_right(trailer, db) }
+  claim succeeds and every trailer in result { is_right_listing(trailer, db) }
 
   var fleet = db.trailers.all().to_list().map(((id, trailer)) => listed(db, id, trailer))
   text_order.sort_by(edit fleet, trailer => trailer.number)
@@ -68,7 +68,7 @@ export query list(_user: User, db: State) -> List<ListedTrailer> {
 }
 
 fn listed(db: State, id: Str, trailer: Trailer) -> ListedTrailer {
-  claim if db.trailers.row(id) == trailer { result.id == id and is_right(result, db) }
+  claim if db.trailers.row(id) == trailer { result.id == id and is_right_listing(result, db) }
 
   is_retired = trailer.retired_at is not none
   is_off_the_road = defects.is_off_the_road(db, id)

@@ -12,14 +12,17 @@ pub data JobStatus { id: Text, job: Job, start: Start, wear: Wear }
 // What a job's distance is counted from.
 pub data Start { at: Moment, unlogged_km: Int = 0, service_id: Text? = none }
 
-pub spec fn is_right(status: JobStatus, db: State) -> Bool {
+pub spec fn is_right_status(status: JobStatus, db: State) -> Bool {
   identical(db.jobs.row(status.id), some(status.job))
     and reckoning.are_figures_of(db, status.id, status.start.at, status.wear)
 }
 
 // The most pressing job comes first.
 pub fn jobs_of(db: State, trailer_id: Str) -> List<JobStatus> {
-  claim every status in result { is_right(status, db) and status.job.trailer_id == trailer_id }
+  claim every status in result {
+    is_right_status(status, db) and status.job.trailer_id == trailer_id
+  }
+
   claim every id: Text {
     if db.jobs.row(id)?.trailer_id == trailer_id {
       any status in result { status.id == id }
@@ -42,7 +45,7 @@ pub fn jobs_of(db: State, trailer_id: Str) -> List<JobStatus> {
   for i, start in starts {
     invariant statuses.size == i and every k in 0..i { statuses[k].id == jobs[k].0 }
     invariant every status in statuses {
-      is_right(status, db) and status.job.trailer_id == trailer_id
+      is_right_status(status, db) and status.job.trailer_id == trailer_id
     }
 
     (id, job) = jobs[i]

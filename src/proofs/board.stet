@@ -56,7 +56,9 @@ spec fn is_first_in(plans: [(Text, Plan)], needed_for: NeededFor?, status: JobSt
 
 // A plan itself, and those that are later in the list, add nothing before it leaves.
 proof fn only_earlier_plans_count(at: Int, plans: [(Text, Plan)], status: JobStatus, db: State) {
-  require 0 <= at < plans.size, upkeep.is_right(status, db), timetable.are_in_order(plans, db)
+  require 0 <= at < plans.size,
+    upkeep.is_right_status(status, db),
+    timetable.are_in_order(plans, db)
   claim is_needed_at(at, plans, status) == falls_due_on(db, status.id, plans[at].0)
 
   spec plan_id = plans[at].0
@@ -74,11 +76,11 @@ proof fn only_earlier_plans_count(at: Int, plans: [(Text, Plan)], status: JobSta
 
 proof fn needs_agree(needed_for: NeededFor?, status: JobStatus, plans: [(Text, Plan)], db: State) {
   require is_first_in(plans, needed_for, status)
-  claim if upkeep.is_right(status, db) and timetable.are_in_order(plans, db) {
+  claim if upkeep.is_right_status(status, db) and timetable.are_in_order(plans, db) {
     is_first_need(needed_for, status.id, db)
   }
 
-  if upkeep.is_right(status, db) and timetable.are_in_order(plans, db) {
+  if upkeep.is_right_status(status, db) and timetable.are_in_order(plans, db) {
     prove every at in 0..plans.size {
       is_needed_at(at, plans, status) == falls_due_on(db, status.id, plans[at].0)
     } by {

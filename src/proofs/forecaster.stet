@@ -90,8 +90,8 @@ proof fn forecasts_agree(
 ) {
   require every it in fleet { is_saved(it, db, trip) }
   require is_permutation(plans, reckoning.other_plans(db, plan_id))
-  require forecast.is_forecast_of(shown, fleet, plans, trip)
-  claim is_right(shown, db, plan_id, trip)
+  require forecast.follows_from(shown, fleet, plans, trip)
+  claim is_right_forecast(shown, db, plan_id, trip)
   claim every it in fleet { is_covered(it.trailer.id, shown, db, plan_id, trip) }
 
   prove every it in fleet {
