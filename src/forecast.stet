@@ -95,32 +95,7 @@ fn would_do_as_spare(candidate: Candidate, plans: [Journey], trip: Proposal) -> 
 }
 
 fn outlook(candidate: Candidate, plans: [Journey], trip: Proposal) -> Outlook {
-  // Nobody sets off unwarned of a job that would fall due before they arrive.
-  claim every job in candidate.jobs {
-    if run_on_arrival(job, candidate.trailer.id, plans, trip) >= job.wear.every_km {
-      any due in result.falling_due { due.job_id == job.id }
-    }
-  }
-
-  // Nor is there a warning about a job that would last.
-  claim every due in result.falling_due {
-    any job in candidate.jobs {
-      job.id == due.job_id
-        and run_on_arrival(job, candidate.trailer.id, plans, trip) >= job.wear.every_km
-    }
-  }
-
-  // A trailer that's said to make the distance has room for the planned trips that it's shown with.
-  claim if result.falling_due.is_empty() {
-    every job in candidate.jobs {
-      job.wear.run_km + result.planned_km + trip.km < job.wear.every_km
-    }
-  }
-
   claim is_outlook_of(result, candidate, plans, trip)
-
-  // Each warning is for a place on this trip's road.
-  claim every due in result.falling_due { 0 <= due.after_km <= trip.km }
 
   id = candidate.trailer.id
   kms_left = candidate.jobs.map(job => km_left_at(trip.departure, job, id, plans))
@@ -178,6 +153,8 @@ fn km_planned_before(departure: Moment, trailer_id: Str, plans: [Journey]) -> In
 pub fn km_left_at(departure: Moment, job: JobWear, trailer_id: Str, plans: [Journey]) -> Int {
   job.wear.km_left() - km_planned_before(departure, trailer_id, plans)
 }
+
+// ## What a forecast has to say, going by the facts that it was given
 
 // Whether each trailer is in the right list, with the right figures.
 pub spec fn follows_from(
@@ -246,6 +223,41 @@ pub spec fn is_outlook_of(
     and if shown.km_left_on_arrival is some(least) {
       any job in candidate.jobs { least == left_on_arrival(job, id, plans, trip) }
     }
+}
+
+// These harms are worded without `is_outlook_of`, so that a slip in it would be caught here.
+pub proof fn an_outlook_misleads_nobody(
+  shown: Outlook,
+  candidate: Candidate,
+  plans: [Journey],
+  trip: Proposal,
+) {
+  require is_outlook_of(shown, candidate, plans, trip)
+
+  // Nobody sets off unwarned of a job that would fall due before they arrive.
+  claim every job in candidate.jobs {
+    if run_on_arrival(job, candidate.trailer.id, plans, trip) >= job.wear.every_km {
+      any due in shown.falling_due { due.job_id == job.id }
+    }
+  }
+
+  // Nor is there a warning about a job that would last.
+  claim every due in shown.falling_due {
+    any job in candidate.jobs {
+      job.id == due.job_id
+        and run_on_arrival(job, candidate.trailer.id, plans, trip) >= job.wear.every_km
+    }
+  }
+
+  // A trailer that's said to make the distance has room for the planned trips that it's shown with.
+  claim if shown.falling_due.is_empty() {
+    every job in candidate.jobs {
+      job.wear.run_km + shown.planned_km + trip.km < job.wear.every_km
+    }
+  }
+
+  // Each warning is for a place on this trip's road.
+  claim every due in shown.falling_due { 0 <= due.after_km <= trip.km }
 }
 
 pub spec fn left_on_arrival(
