@@ -1,4 +1,4 @@
-// A trailer's trips, services and defects in one list, in the order in which they happened.
+// A trailer's trips, sign-offs and defects in one list, in the order in which they happened.
 import fields
 import text_search
 import extra/data_table { Query, ServerPage }
@@ -9,15 +9,16 @@ import ./access
 import ./access { Actor }
 import ./account
 import ./services
-import ./services { ShownService }
+import ./services { ShownSignOff }
 import ./state { Defect, Stamp, State }
 import ./trip_log
 import ./trip_log { ListedTrip }
 
-pub data DefectEvent { what: Happening, fault: Text, reason: Text, name: Text }
+// `detail` is the manager's reason, or the defect that a repeat was the same as. Otherwise it's
+// empty.
+pub data DefectEvent { what: Happening, fault: Text, detail: Text, name: Text }
 
-// A repair is listed as a service.
-pub type Event = trip(ListedTrip) | service(ShownService) | defect(DefectEvent)
+pub type Event = trip(ListedTrip) | sign_off(ShownSignOff) | defect(DefectEvent)
 
 // `total_km` is how far the trailer had gone once this had happened.
 pub data Entry { key id: Text, at: Moment, event: Event, total_km: Int = 0 }
@@ -56,9 +57,8 @@ export query of_trailer(
 fn Event.mentions(self, words: [Text]) -> Bool {
   text = match self {
     :trip(trip) => trip.searched_text()
-    :service(it) =>
-      "{if it.defect_id is none { "" } else { "Repaired:" }} {it.title} {it.note} {it.mechanic}"
-    :defect(it) => "{it.what.label}: {it.fault} {it.reason} {it.name}"
+    :sign_off(it) => "{it.kind.heading(it.title)} {it.note} {it.mechanic}"
+    :defect(it) => "{it.what.label}: {it.fault} {it.detail} {it.name}"
   }
 
   words.all(word => text_search.contains(text, word))
@@ -73,8 +73,8 @@ fn trip_entries(db: State, trailer_id: Str) -> List<Entry> {
 
 fn service_entries(db: State, user: User, trailer_id: Str) -> List<Entry> {
   db.services.all_with_key(it => it.trailer, trailer_id).map(row => {
-    service = services.show(db, access.reader(user), row.key(), row.value())
-    Entry { id: row.key(), at: service.done_at, event: :service(service) }
+    service = services.show_service(db, access.reader(user), row.key(), row.value())
+    Entry { id: row.key(), at: service.done_at, event: :sign_off(service) }
   })
 }
 
@@ -87,16 +87,16 @@ fn defect_entries(db: State, actor: Actor, id: Str, defect: Defect) -> List<Entr
   for index, step in defect.steps {
     event = match step.act {
       :raised => noted(db, defect, step.stamp, :raised)
-      :lowered(reason) => noted(db, defect, step.stamp, :lowered, reason: reason)
-      :dismissed(reason) => noted(db, defect, step.stamp, :dismissed, reason: reason)
+      :lowered(reason) => noted(db, defect, step.stamp, :lowered, detail: reason)
+      :dismissed(reason) => noted(db, defect, step.stamp, :dismissed, detail: reason)
       :marked_as_repeat(picked_id) => {
         picked = db.defects.get(picked_id) else panic("a defect is never erased")
-        noted(db, defect, step.stamp, :marked_as_repeat, reason: "Same as “{picked.report.fault}”")
+        noted(db, defect, step.stamp, :marked_as_repeat, detail: "Same as “{picked.report.fault}”")
       }
 
       // A striking out is shown on its repair.
       :repaired(_) | :struck_out =>
-        Event.service(services.show_repair(db, actor, id, defect, index) else continue)
+        Event.sign_off(services.show_repair(db, actor, id, defect, index) else continue)
     }
 
     entries.push(Entry { id: step.id, at: step.stamp.at, event })
@@ -105,11 +105,11 @@ fn defect_entries(db: State, actor: Actor, id: Str, defect: Defect) -> List<Entr
   entries
 }
 
-fn noted(db: State, defect: Defect, stamp: Stamp, what: Happening, reason: Str = "") -> Event {
+fn noted(db: State, defect: Defect, stamp: Stamp, what: Happening, detail: Str = "") -> Event {
   :defect(DefectEvent {
     what,
     fault: defect.report.fault,
-    reason,
+    detail,
     name: account.name_of(db, stamp.by_id),
   })
 }

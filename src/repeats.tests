@@ -25,7 +25,7 @@ test "repeats go along with their kept defect, oldest report first, even on a re
     // The history still says which defect was picked at the time.
     found = yard.mo.send(Server.history.of_trailer(yard.t1, Query { search: "marked F3" }))
     expect found.rows.filter_map(row => {
-      if row.event is :defect(it) { "{it.fault}: {it.reason}" } else { none }
+      if row.event is :defect(it) { "{it.fault}: {it.detail}" } else { none }
     }) == ["F3: Same as “F2”", "F0: Same as “F3”", "F4: Same as “F3”"]
   })
 }

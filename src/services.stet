@@ -1,5 +1,6 @@
 // The record of jobs and repairs that have been signed off.
 import server/backend { Tx, User }
+import ../share/sign_off { SignOffKind }
 import ./access
 import ./access { Actor }
 import ./account
@@ -8,11 +9,11 @@ import ./journeys
 import ./journeys { TrailerTag }
 import ./state { Defect, Service, State }
 
-pub data ShownService {
+pub data ShownSignOff {
   key id: Text,
-  defect_id: Text? = none,  // This is there if it's a repair.
+  kind: SignOffKind,
   trailer: TrailerTag,
-  title: Text,
+  title: Text,  // This is the job's title, or the defect's words.
   done_at: Moment,
   note: Text,
   mechanic: Text,
@@ -20,9 +21,10 @@ pub data ShownService {
   may_strike_out: Bool,
 }
 
-pub fn show(db: State, actor: Actor, id: Str, service: Service) -> ShownService {
-  ShownService {
+pub fn show_service(db: State, actor: Actor, id: Str, service: Service) -> ShownSignOff {
+  ShownSignOff {
     id,
+    kind: :service,
     trailer: journeys.tag(db, service.trailer_id),
     title: service.title,
     done_at: service.done_at,
@@ -40,13 +42,15 @@ pub fn show_repair(
   defect_id: Str,
   defect: Defect,
   index: Int,
-) -> ShownService? {
+) -> ShownSignOff? {
   step = defect.steps[index]
   :repaired(note) = step.act else return none
-  struck_out = defect.steps.get(index + 1).map(next => account.signature(db, next.stamp))
-  ShownService {
+
+  // A repair closes its defect, so the rules let no step follow it but its own striking out.
+  struck_out = defect.steps.get(index + 1).map(striking => account.signature(db, striking.stamp))
+  ShownSignOff {
     id: step.id,
-    defect_id,
+    kind: :repair(defect_id),
     trailer: journeys.tag(db, defect.report.trailer_id),
     title: defect.report.fault,
     done_at: step.stamp.at,
@@ -60,10 +64,10 @@ pub fn show_repair(
 const recent_count = 8
 
 // The sign-offs that were entered last, newest first.
-export query recent(user: User, db: State) -> List<ShownService> {
+export query recent(user: User, db: State) -> List<ShownSignOff> {
   actor = access.reader(user)
   newest = db.services.all().reversed().limit(recent_count)
-  var found = newest.map(row => show(db, actor, row.key(), row.value()))
+  var found = newest.map(row => show_service(db, actor, row.key(), row.value()))
   for (id, defect) in db.defects
       .all_by(it => it.last_repair)
       .reversed()

@@ -1,9 +1,9 @@
-// A trailer's trips, services and defects, newest first.
+// A trailer's trips, sign-offs and defects, newest first.
 import icons { Icon }
 import extra/data_table { Query, ServerPage }
 import ../../share/searches
 import ../../src/history { Entry }
-import ./service_parts { ServiceText, StrikeOutService }
+import ./sign_off_parts { SignOffText, StrikeOutButton }
 import ./wording { km, when }
 
 // `search` is as it was typed. If that's too long, it wasn't sent, so `found` isn't its answer.
@@ -48,21 +48,21 @@ view HistoryCell(entry: Entry, field: Str) {
     ("what", :trip(trip)) => <div class="event">
       <Icon name={icons.route}/><a href="/trips/{trip.id}">{trip.route}</a>
     </div>
-    ("what", :service(service)) => <div class="event serviced">
+    ("what", :sign_off(sign_off)) => <div class="event serviced">
       <Icon name={icons.wrench}/>
-      <ServiceText service={service}/>
-      <StrikeOutService service={service}/>
+      <SignOffText sign_off={sign_off}/>
+      <StrikeOutButton sign_off={sign_off}/>
     </div>
     ("what", :defect(noted)) => <div class="event">
       <Icon name={icons.triangle_alert}/>
       <div>
         <b>"{noted.what.label}: {noted.fault}"</b>
-        if not noted.reason.is_empty() { <small>{noted.reason}</small> }
+        if not noted.detail.is_empty() { <small>{noted.detail}</small> }
       </div>
     </div>
     ("at", _) => "{when(entry.at)}"
     ("who", :trip(trip)) => "{trip.driver}"
-    ("who", :service(service)) => "{service.mechanic}"
+    ("who", :sign_off(sign_off)) => "{sign_off.mechanic}"
     ("who", :defect(noted)) => "{noted.name}"
     ("km", :trip(trip)) => "+{km(trip.km)}"
     ("total_km", _) => "{km(entry.total_km)}"

@@ -2,12 +2,12 @@
 import icons { Icon }
 import ../../src/account
 import ../../src/board { Board, BoardDefect, BoardJob, Lane, NeededFor }
-import ../../src/services { ShownService }
+import ../../src/services { ShownSignOff }
 import ./defect_views { DefectTile }
 import ./job_tile { JobTile }
 import ./mark_views { Mark }
 import ./plates { PlateLink }
-import ./service_parts { ServiceText, StrikeOutService }
+import ./sign_off_parts { SignOffText, StrikeOutButton }
 import ./shell { Shell }
 import ./wording { when }
 import ./work_buttons { DefectButtons, JobButtons }
@@ -40,7 +40,7 @@ view WorkshopScreen() at "/workshop" in Shell {
       }
     </div>
   }
-  if not @recent.is_empty() { <RecentServices recent={@recent}/> }
+  if not @recent.is_empty() { <LatestSignOffs recent={@recent}/> }
 }
 
 table heading(lane: Lane) -> Str {
@@ -122,15 +122,15 @@ view GettingStarted(board: Board, may_manage: Bool) {
   </div>
 }
 
-view RecentServices(recent: [ShownService]) {
+view LatestSignOffs(recent: [ShownSignOff]) {
   <section>
     <h2>"Latest sign-offs"</h2>
     <ul class="list">
-      for service in recent {
+      for sign_off in recent {
         <li>
-          <PlateLink trailer={service.trailer}/>
-          <ServiceText service={service} byline="{service.mechanic}, {when(service.done_at)}"/>
-          <StrikeOutService service={service}/>
+          <PlateLink trailer={sign_off.trailer}/>
+          <SignOffText sign_off={sign_off} byline="{sign_off.mechanic}, {when(sign_off.done_at)}"/>
+          <StrikeOutButton sign_off={sign_off}/>
         </li>
       }
     </ul>

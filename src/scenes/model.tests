@@ -265,7 +265,7 @@ fn compare_history(model: Model, trailer_id: Str) {
   expect entries.count(entry => entry.event is :trip(_))
     == paper.trips.count((_, trip) => trip.trailer_ids.has(trailer_id))
   expect entries.count(
-    entry => entry.event is :defect(_) or (entry.event is :service(it) and it.defect_id is not none)
+    entry => entry.event is :defect(_) or (entry.event is :sign_off(it) and it.kind is :repair(_))
   ) == paper.defects.values().filter(it => it.trailer_id == trailer_id).sum(it => it.entry_count)
   expect model.yard.defects(trailer_id).map(it => (it.id, it.repeats.map(repeat => repeat.id)))
     == paper.open_defect_ids(trailer_id).map(id => (id, paper.repeat_ids(id)))
