@@ -1,20 +1,18 @@
 // Logging a trip, and correcting one.
-import calls { CallError }
+import calls
 import editing { Draft }
 import router
 import widgets/toasts
-import ../../share/journey { Journey, unconfirmed_arrival }
+import ../../share/journey { Journey }
 import ../../src/account { Me }
 import ../../src/journeys { ShownJourney }
 import ../../src/outlooks { PlanToLog }
-import ../../src/plans
 import ../../src/trip_log
-import ../../src/trips
 import ./journey_fields { JourneyFields }
 import ./mark_views { Lookalikes, Mark }
-import ./question { Question }
 import ./shell { Shell }
-import ./wording { in_full, when }
+import ./trip_saver { ArrivalQuestion, trip_saver }
+import ./wording { in_full }
 
 view LogTripScreen() at "/trips/new" in Shell {
   live me = await Server.account.me()
@@ -36,7 +34,7 @@ view LogTripScreen() at "/trips/new" in Shell {
 view NewTripForm(me: Me, waiting: [PlanToLog]) {
   var draft =
     Draft<Journey>.blank().preset((edit new) => if not me.may_manage { new.driver_id.set(me.id) })
-  var asked: OldArrival? = none
+  live saver = trip_saver(@draft)
 
   for plan in waiting if plan.shown.journey.driver_id == me.id {
     <PlanOffer plan={plan} whose="your"/>
@@ -46,11 +44,7 @@ view NewTripForm(me: Me, waiting: [PlanToLog]) {
     edits={edit @draft}
     key={1}
     on.submit={
-      confirmed = @asked.take()?.arrival
-      _ = await Server.trips.log(form, confirmed_arrival: confirmed) catch e {
-        @asked = old_arrival(e, @draft)
-        return
-      }
+      if not await @saver.log(@saver.close_question(), form) { return }
       form.reset()
       show_log()
     }
@@ -63,7 +57,7 @@ view NewTripForm(me: Me, waiting: [PlanToLog]) {
       }
     }
     <LogButtons/>
-    <ArrivalQuestion asked={edit @asked}/>
+    <ArrivalQuestion saver={@saver}/>
   </form>
 }
 
@@ -112,7 +106,7 @@ fn start_from(edit draft: Draft<Journey>, planned: Journey) {
 
 view PlannedTripForm(id: Text, planned: ShownJourney) {
   var draft = Draft<Journey>.blank().preset((edit new) => start_from(edit new, planned.journey))
-  var asked: OldArrival? = none
+  live saver = trip_saver(@draft)
   live decision = calls.deciding_on(planned.journey)
 
   // The fields stop following the plan once they've been typed in, but this doesn't.
@@ -122,46 +116,15 @@ view PlannedTripForm(id: Text, planned: ShownJourney) {
     edits={edit @draft}
     key={id}
     on.submit={
-      confirmed = @asked.take()?.arrival
-      _ = await Server.plans.log_as_driven(
-        id,
-        @decision.seen,
-        form,
-        confirmed_arrival: confirmed,
-      ) catch e {
-        @asked = old_arrival(e, @draft)
-        return
-      }
+      if not await @saver.log_plan(@saver.close_question(), id, @decision.seen, form) { return }
       form.reset()
       show_log()
     }
   >
     <JourneyFields draft={edit @draft} saved={planned}/>
     <LogButtons/>
-    <ArrivalQuestion asked={edit @asked}/>
+    <ArrivalQuestion saver={@saver}/>
   </form>
-}
-
-// The server counts the days, since this device's date may be wrong, and the page gives the date,
-// since the server doesn't know this device's time zone.
-data OldArrival { arrival: Moment, how_old: Text }
-
-// Any other refusal is passed on.
-fn old_arrival(refusal: CallError, draft: Draft<Journey>) -> OldArrival {
-  if refusal.code != unconfirmed_arrival { fail refusal }
-  OldArrival { arrival: draft.arrival.value() else fail refusal, how_old: refusal.message }
-}
-
-view ArrivalQuestion(edit asked: OldArrival?) {
-  if @asked is some(it) {
-    <Question
-      title="Did it arrive on {when(it.arrival)}?"
-      detail="{it.how_old} A trip doesn't count toward a job that has been done since."
-      accept="Yes, save it"
-      decline="No, change it"
-      on.decline={@asked = none}
-    />
-  }
 }
 
 view LogButtons() {
@@ -194,18 +157,14 @@ view CorrectTripScreen(id: Text) at "/trips/{id}/correct" in Shell {
 
 view CorrectionForm(id: Text, saved: ShownJourney) {
   var draft = Draft.of(saved.journey)
-  var asked: OldArrival? = none
+  live saver = trip_saver(@draft)
 
   <form
     class="card"
     edits={edit @draft}
     key={id}
     on.submit={
-      confirmed = @asked.take()?.arrival
-      await Server.trips.correct(id, form, confirmed_arrival: confirmed) catch e {
-        @asked = old_arrival(e, @draft)
-        return
-      }
+      if not await @saver.correct(@saver.close_question(), id, form) { return }
       router.push("/trips/{id}")
     }
   >
@@ -214,6 +173,6 @@ view CorrectionForm(id: Text, saved: ShownJourney) {
       <button type="button" on.click={router.push("/trips/{id}")}>"Cancel"</button>
       <button class="primary">"Save correction"</button>
     </footer>
-    <ArrivalQuestion asked={edit @asked}/>
+    <ArrivalQuestion saver={@saver}/>
   </form>
 }

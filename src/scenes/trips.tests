@@ -52,6 +52,16 @@ test "a mistake in a trip is explained, and what was typed stays" {
   })
 }
 
+test "a form that's sent blank says what each field needs" {
+  play(() => {
+    tab = open_depot().dee.open_tab("/trips/new")
+    tab.click("Log trip")
+    (place, required) = ("Enter a place of up to 60 characters.", "This is required.")
+    expect messages(tab)
+      == [place, place, required, required, required, "Tick from 1 to 12 different trailers."]
+  })
+}
+
 test "the manager logs a recent route for a driver" {
   play(() => {
     yard = open_depot()
