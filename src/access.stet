@@ -200,7 +200,7 @@ pub fn Actor.may_mark_as_repeat(self, defect: Defect) -> Bool {
 }
 
 // Returns the repeat, and the defect to keep.
-pub fn Actor.defects_to_fold(self, db: State, id: Str, kept_id: Str) -> (Defect, Defect) {
+pub fn Actor.defects_to_mark(self, db: State, id: Str, kept_id: Str) -> (Defect, Defect) {
   if not @may(:repair) {
     fail calls.forbidden("Only mechanics and the workshop manager can mark a repeat.")
   }

@@ -12,13 +12,13 @@ import ./forecast_spec
 import ./forecaster
 import ./jobs
 import ./jobs { ShownJob }
-import ./marks
+import ./lookalikes
 import ./reckoning
 import ./reckoning { falls_due_on }
 import ./state { Defect, Plan, State }
+import ./timetable
 import ./upkeep
 import ./upkeep { JobStatus }
-import ./timetable
 
 part proofs/board
 
@@ -35,7 +35,7 @@ pub data BoardDefect { lane: Lane, defect: ShownDefect, needed_for: NeededFor? }
 pub data Board {
   jobs: List<BoardJob> = [],
   defects: List<BoardDefect> = [],
-  marked_plan_ids: List<Text> = [],  // These are among the plans that those two name.
+  looks_logged_ids: List<Text> = [],  // These are among the plans that those two name.
   trailer_count: Int = 0,
   job_count: Int = 0,
 }
@@ -49,10 +49,13 @@ export query current(user: User, db: State) -> Board {
   }
 
   claim succeeds and are_its_defects(result.defects, db)
-  claim succeeds
-    and every entry in result.jobs { has_its_mark(entry.needed_for, result.marked_plan_ids, db) }
-  claim succeeds
-    and every entry in result.defects { has_its_mark(entry.needed_for, result.marked_plan_ids, db) }
+  claim succeeds and every entry in result.jobs {
+    says_if_it_looks_logged(entry.needed_for, result.looks_logged_ids, db)
+  }
+
+  claim succeeds and every entry in result.defects {
+    says_if_it_looks_logged(entry.needed_for, result.looks_logged_ids, db)
+  }
 
   var board = Board {}
   plans = timetable.in_order(db)
@@ -82,19 +85,19 @@ export query current(user: User, db: State) -> Board {
   board.defects = defect_entries(db, access.reader(user), plans)
   named = board.jobs.filter_map(entry => entry.needed_for?.plan_id)
     + board.defects.filter_map(entry => entry.needed_for?.plan_id)
-  board.marked_plan_ids = marked_plan_ids(db, named)
+  board.looks_logged_ids = those_that_look_logged(db, named)
   board
 }
 
 // Many jobs name the same plan, so this looks at each plan once.
-fn marked_plan_ids(db: State, plan_ids: [Text]) -> List<Text> {
+fn those_that_look_logged(db: State, plan_ids: [Text]) -> List<Text> {
   claim every id in plan_ids {
-    if db.plans.row(id) is some(plan) { result.has(id) == reckoning.is_marked(db, plan.journey) }
+    if db.plans.row(id) is some(plan) { result.has(id) == reckoning.looks_logged(db, plan.journey) }
   }
 
   Set.of(plan_ids)
     .keys()
-    .filter(id => db.plans.get(id) is some(plan) and marks.is_marked(db, plan.journey))
+    .filter(id => db.plans.get(id) is some(plan) and lookalikes.looks_logged(db, plan.journey))
 }
 
 // ## Jobs
@@ -252,9 +255,13 @@ spec fn is_right_job(entry: BoardJob, db: State) -> Bool {
     and is_first_need(entry.needed_for, id, db)
 }
 
-spec fn has_its_mark(needed_for: NeededFor?, marked_ids: [Text], db: State) -> Bool {
+spec fn says_if_it_looks_logged(
+  needed_for: NeededFor?,
+  looks_logged_ids: [Text],
+  db: State,
+) -> Bool {
   if needed_for is some(need) and db.plans.row(need.plan_id) is some(plan) {
-    marked_ids.has(need.plan_id) == reckoning.is_marked(db, plan.journey)
+    looks_logged_ids.has(need.plan_id) == reckoning.looks_logged(db, plan.journey)
   }
 }
 

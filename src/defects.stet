@@ -3,7 +3,7 @@ import calls { Seen }
 import server/backend { Tx, User }
 import ../share/defect { Fault, Reason, Severity }
 import ./access
-import ./access { Actor, WorkAction, Judgment }
+import ./access { Actor, Judgment, WorkAction }
 import ./account
 import ./account { Signature }
 import ./journeys

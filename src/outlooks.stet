@@ -10,8 +10,8 @@ import ./forecast_spec {
 import ./forecaster
 import ./journeys
 import ./journeys { ShownJourney }
-import ./marks
-import ./marks { Lookalike }
+import ./lookalikes
+import ./lookalikes { Lookalike }
 import ./reckoning
 import ./state { Plan, State }
 import ./timetable
@@ -24,7 +24,7 @@ pub data ShownPlan {
   stage: Stage,
   may_change: Bool,
   forecast: Forecast,
-  lookalikes: List<Lookalike>,  // The plan is marked if there are any.
+  lookalikes: List<Lookalike>,  // The plan looks logged if there are any.
 }
 
 // A forecast reads every plan, so a query makes only a few.
@@ -65,12 +65,13 @@ export query own_next(user: User, db: State, now: Now) -> List<ShownPlan> {
   show_each(db, access.reader(user), now, own)
 }
 
-pub data PlanToLog { key id: Text, shown: ShownJourney, is_marked: Bool }
+pub data PlanToLog { key id: Text, shown: ShownJourney, looks_logged: Bool }
 
 // The plans that are due to have left, and that the user may log.
 export query to_log(user: User, db: State, now: Now) -> List<PlanToLog> {
   claim succeeds and every it in result {
-    db.plans.row(it.id) is some(plan) and it.is_marked == reckoning.is_marked(db, plan.journey)
+    db.plans.row(it.id) is some(plan)
+      and it.looks_logged == reckoning.looks_logged(db, plan.journey)
   }
 
   actor = access.reader(user)
@@ -81,7 +82,7 @@ export query to_log(user: User, db: State, now: Now) -> List<PlanToLog> {
     .map(((id, plan)) => PlanToLog {
       id,
       shown: journeys.show(db, plan.journey),
-      is_marked: marks.is_marked(db, plan.journey),
+      looks_logged: lookalikes.looks_logged(db, plan.journey),
     })
 }
 
@@ -108,7 +109,7 @@ export query preview(_user: User, db: State, plan_id: Text?, trip: Proposal) -> 
   forecaster.among(db, db.trailers.all().keys(), plan_id, trip)
 }
 
-pub data DoubtfulPlan { key id: Text, shown: ShownJourney, is_marked: Bool, is_past: Bool }
+pub data DoubtfulPlan { key id: Text, shown: ShownJourney, looks_logged: Bool, is_past: Bool }
 
 // The earlier plans that the forecast for this train counts, though they may be over. `plan_id` is
 // as for `preview`.
@@ -123,14 +124,14 @@ export query doubtful(
   claim succeeds and every it in result {
     db.plans.row(it.id) is some(plan)
       and reckoning.is_counted(db, it.id, plan_id, departure, trailer_ids)
-      and it.is_marked == reckoning.is_marked(db, plan.journey)
+      and it.looks_logged == reckoning.looks_logged(db, plan.journey)
       and it.is_past == (plan.journey.arrival <= now)
-      and (it.is_marked or it.is_past)
+      and (it.looks_logged or it.is_past)
   }
 
   claim succeeds and every (id, plan) in db.plans.entries() {
     if reckoning.is_counted(db, id, plan_id, departure, trailer_ids)
-        and (reckoning.is_marked(db, plan.journey) or plan.journey.arrival <= now) {
+        and (reckoning.looks_logged(db, plan.journey) or plan.journey.arrival <= now) {
       any it in result { it.id == id }
     }
   }
@@ -142,9 +143,9 @@ export query doubtful(
       return none
     }
 
-    (is_marked, is_past) = (marks.is_marked(db, run), stage(run, now) is :awaiting_log)
-    if not (is_marked or is_past) { return none }
-    DoubtfulPlan { id, shown: journeys.show(db, run), is_marked, is_past }
+    (looks_logged, is_past) = (lookalikes.looks_logged(db, run), stage(run, now) is :awaiting_log)
+    if not (looks_logged or is_past) { return none }
+    DoubtfulPlan { id, shown: journeys.show(db, run), looks_logged, is_past }
   })
 }
 
@@ -179,7 +180,7 @@ fn show(db: State, actor: Actor, now: Moment, id: Str, trailer_ids: [Text]) -> S
     stage: stage(plan, now),
     may_change: actor.may_act_for(plan.driver_id),
     forecast: forecaster.among(db, trailer_ids, id, proposal(plan)),
-    lookalikes: marks.lookalikes(db, plan),
+    lookalikes: lookalikes.of_plan(db, plan),
   }
 }
 
@@ -201,5 +202,6 @@ spec fn are_right_plans(plans: [ShownPlan], db: State) -> Bool {
 }
 
 spec fn has_its_lookalikes(shown: ShownPlan, db: State) -> Bool {
-  db.plans.row(shown.id) is some(plan) and marks.are_lookalikes(shown.lookalikes, db, plan.journey)
+  db.plans.row(shown.id) is some(plan)
+    and lookalikes.are_lookalikes(shown.lookalikes, db, plan.journey)
 }

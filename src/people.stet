@@ -15,7 +15,7 @@ import ./account { UserName }
 import ./account_mail
 import ./roles
 import ./roles { Role }
-import ./state { database, State }
+import ./state { State, database }
 import ./work
 
 // If the role went to whoever joined first, a stranger could take over a new server. If no manager

@@ -227,12 +227,12 @@ pub spec fn was_using(db: State, trip_id: Str, trailer_id: Str, run: Journey) ->
     and run.departure < trip.journey.arrival
 }
 
-// Whether that trip marks the plan as "May already be logged".
+// Whether that trip makes the plan look logged, so that it reads "May already be logged".
 pub spec fn looks_like(db: State, trip_id: Str, plan: Journey) -> Bool {
   any id in plan.trailer_ids { was_using(db, trip_id, id, plan) }
 }
 
-pub spec fn is_marked(db: State, plan: Journey) -> Bool {
+pub spec fn looks_logged(db: State, plan: Journey) -> Bool {
   opaque
   any id: Text { looks_like(db, id, plan) }
 }

@@ -1,4 +1,4 @@
-// Folding two reports of the same fault into one defect.
+// Marking a defect as a repeat of another, which then stands for both reports.
 import calls { Seen }
 import server/backend { Tx, User }
 import ./access
@@ -17,9 +17,9 @@ export mutation mark(
   seen_kept: Seen<DefectCard>,
 ) {
   claim succeeds
-    == (old tx.role >= Role.mechanic.rank() and can_be_folded(seen.value, seen_kept.value, old db))
+    == (old tx.role >= Role.mechanic.rank() and can_be_marked(seen.value, seen_kept.value, old db))
   claim if succeeds {
-    is_folded(seen.value.defect_id, seen_kept.value.defect_id, old db, db)
+    is_marked(seen.value.defect_id, seen_kept.value.defect_id, old db, db)
   }
 
   // Whatever is marked, no trailer goes back on the road, and none is taken off it.
@@ -28,7 +28,7 @@ export mutation mark(
   }
 
   (id, kept_id) = (seen.value.defect_id, seen_kept.value.defect_id)
-  var (repeat, kept) = access.writer(tx).defects_to_fold(db, id, kept_id)
+  var (repeat, kept) = access.writer(tx).defects_to_mark(db, id, kept_id)
   if id == kept_id { fail calls.invalid("A defect can't be a repeat of itself.") }
   if repeat.report.trailer_id != kept.report.trailer_id {
     fail calls.invalid("Those defects are on different trailers.")
@@ -76,7 +76,7 @@ spec fn moved(row: Defect?, from_id: Str, to_id: Str) -> Defect? {
   }
 }
 
-spec fn can_be_folded(seen: DefectCard, seen_kept: DefectCard, db: State) -> Bool {
+spec fn can_be_marked(seen: DefectCard, seen_kept: DefectCard, db: State) -> Bool {
   seen.defect_id != seen_kept.defect_id
     and db.defects.row(seen.defect_id) is some(repeat)
     and db.defects.row(seen_kept.defect_id) is some(kept)
@@ -88,7 +88,7 @@ spec fn can_be_folded(seen: DefectCard, seen_kept: DefectCard, db: State) -> Boo
 }
 
 // The repeat and its own repeats are under the kept defect, which is still with its mechanic.
-spec fn is_folded(id: Text, kept_id: Text, before: State, after: State) -> Bool {
+spec fn is_marked(id: Text, kept_id: Text, before: State, after: State) -> Bool {
   after.defects.row(kept_id)?.claimed == before.defects.row(kept_id)?.claimed
     and every other_id: Text {
       was_under = before.defects.row(other_id)?.kept_id

@@ -597,7 +597,7 @@ fn marked_by(person: Person, kept_id: Str, was: Defect = defect(:safe)) -> Defec
 }
 
 // Returns everyone whom the rules would let make this edit. "repeat" is under "kept".
-fn who_may_fold(make_edit: fn(edit Defects, Person)) -> List<Person> {
+fn who_may_mark(make_edit: fn(edit Defects, Person)) -> List<Person> {
   var before = sample_state()
   for id in ["leak", "kept", "other"] { before.defects.put(id, defect(:safe)) }
   before.defects.put("repeat", marked_by(:mo, "kept"))
@@ -610,7 +610,7 @@ fn who_may_fold(make_edit: fn(edit Defects, Person)) -> List<Person> {
 
 test "a driver never marks a repeat, which goes under another open defect of its trailer" {
   kept_id = each("kept", "claimed", "leak", "repeat", "elsewhere", "closed", "missing")
-  expect who_may_fold((saved, it) => saved.put("leak", marked_by(it, kept_id)))
+  expect who_may_mark((saved, it) => saved.put("leak", marked_by(it, kept_id)))
     == if kept_id is "kept" | "claimed" { [:mick, :mo, :boss] } else { [] }
 }
 
@@ -632,12 +632,12 @@ test "a marking is recorded, of an open and unclaimed defect, and is for good" {
       after_step(Defect { ..marked_by(:mo, "kept"), kept_id: none }, :boss, :raised, :unsafe),
     ),
   )
-  expect who_may_fold((saved, _) => saved.put(id, forged)).is_empty()
+  expect who_may_mark((saved, _) => saved.put(id, forged)).is_empty()
 }
 
 test "repeats go along with their kept defect, and nowhere else" {
   moved_to = each("other", "kept", "leak")
-  markers = who_may_fold((saved, it) => {
+  markers = who_may_mark((saved, it) => {
     saved.put("kept", marked_by(it, "other"))
     if moved_to != "kept" {
       saved.put("repeat", Defect { ..marked_by(:mo, "kept"), kept_id: moved_to })
@@ -649,7 +649,7 @@ test "repeats go along with their kept defect, and nowhere else" {
 
 test "an unsafe defect is only a repeat of one that's unsafe too" {
   is_raised = each(true, false)
-  markers = who_may_fold((saved, it) => {
+  markers = who_may_mark((saved, it) => {
     saved.put("unsafe", marked_by(it, "leak", was: defect(:unsafe)))
     if is_raised {
       saved.put("leak", after_step(defect(:safe), it, :raised, :unsafe))

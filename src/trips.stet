@@ -33,7 +33,7 @@ pub fn add_to_log(
 ) -> Text {
   claim if succeeds { is_added(run, confirmed_arrival, result, old db, db) }
 
-  // A plan that looks like this trip may be another leg, so it's only marked.
+  // A plan that looks like this trip may be another leg, so it stays.
   claim identical(db.plans, old db.plans)
 
   access.permit_driver(tx, run.driver_id, present_driver: planned_driver)

@@ -137,7 +137,7 @@ def check_defects(client, fleet, plan_id, mechanic_id):
 
 
 def check_repeats(client, trailer_id, plan_id):
-    """Folds many of the longest reports into one, and then moves them all under another."""
+    """Marks many of the longest reports as repeats of one, and then moves them all under another."""
     def report(_):
         return client.call("defects/report", trailer_id=trailer_id, fault="é" * 200, severity="safe")
 

@@ -8,9 +8,9 @@ import ../../src/forecast { Proposal }
 import ../../src/journeys { ShownJourney }
 import ../../src/outlooks
 import ../../src/plans
+import ./doubtful_plans { DoubtfulPlans }
 import ./forecast_views { OutlookCard, Spares }
 import ./journey_fields { JourneyFields }
-import ./mark_views { DoubtfulPlans }
 import ./shell { Shell }
 
 view NewPlanScreen() at "/plans/new" in Shell {

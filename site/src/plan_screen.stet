@@ -7,8 +7,8 @@ import widgets/menus { Menu, MenuItem }
 import ../../src/forecast { Outlook }
 import ../../src/outlooks { ShownPlan }
 import ../../src/plans
+import ./doubtful_plans { DoubtfulPlans, Lookalikes }
 import ./forecast_views { OutlookCard, Spares, freshest_first }
-import ./mark_views { DoubtfulPlans, Lookalikes }
 import ./plan_tile { PlannedTrain, has_trailer_off_the_road }
 import ./road_train { JourneyFacts }
 import ./shell { Shell }

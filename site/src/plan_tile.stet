@@ -1,6 +1,6 @@
 // A planned trip as a card, with its forecast in a few words.
 import ../../src/outlooks { ShownPlan }
-import ./mark_views { Mark }
+import ./doubtful_plans { LooksLogged }
 import ./road_train { RoadTrain }
 import ./wording { km, when }
 
@@ -25,7 +25,7 @@ pub view PlanTile(plan: ShownPlan) {
       }
       if plan.stage is :on_the_road { <span class="badge">"Due to have left"</span> }
       if plan.stage is :awaiting_log { <span class="badge warning">"Waiting to be logged"</span> }
-      if not plan.lookalikes.is_empty() { <Mark/> }
+      if not plan.lookalikes.is_empty() { <LooksLogged/> }
     </div>
   </li>
 }

@@ -8,8 +8,8 @@ import ../../src/account { Me }
 import ../../src/journeys { ShownJourney }
 import ../../src/outlooks { PlanToLog }
 import ../../src/trip_log
+import ./doubtful_plans { Lookalikes, LooksLogged }
 import ./journey_fields { JourneyFields }
-import ./mark_views { Lookalikes, Mark }
 import ./shell { Shell }
 import ./trip_saver { ArrivalQuestion, trip_saver }
 import ./wording { in_full }
@@ -71,7 +71,7 @@ view PlanOffer(plan: PlanToLog, whose: Str) {
     <span>
       "Is it {whose} planned trip from {plan.shown.journey.route()}? "
       <a href="/plans/{plan.id}/log">"Log it from the plan"</a>
-      if plan.is_marked { " " <Mark/> }
+      if plan.looks_logged { " " <LooksLogged/> }
     </span>
   </p>
 }

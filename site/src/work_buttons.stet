@@ -89,7 +89,7 @@ view WorkButtons<Card: Copy + Owned + Equal>(
   if @dialog.is_open { sign_off(@decision.seen, @dialog) }
 }
 
-// Markup that's passed to a view can't be given a handler, so a dialog closes itself by this.
+// `sign_off` can't be given a handler, so its dialog closes itself through this.
 helper opening() {
   pub var is_open = false
 

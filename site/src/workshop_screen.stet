@@ -4,11 +4,11 @@ import ../../src/account
 import ../../src/board { Board, BoardDefect, BoardJob, Lane, NeededFor }
 import ../../src/services { ShownSignOff }
 import ./defect_views { DefectTile }
+import ./doubtful_plans { LooksLogged }
 import ./job_tile { JobTile }
-import ./mark_views { Mark }
 import ./plates { PlateLink }
-import ./sign_off_parts { SignOffText, StrikeOutButton }
 import ./shell { Shell }
+import ./sign_off_parts { SignOffText, StrikeOutButton }
 import ./wording { when }
 import ./work_buttons { DefectButtons, JobButtons }
 
@@ -35,7 +35,7 @@ view WorkshopScreen() at "/workshop" in Shell {
           lane={lane}
           jobs={@current.jobs.filter(entry => entry.lane == lane)}
           defects={@current.defects.filter(entry => entry.lane == lane)}
-          marked_plan_ids={@current.marked_plan_ids}
+          looks_logged_ids={@current.looks_logged_ids}
         />
       }
     </div>
@@ -55,7 +55,7 @@ table when_empty(lane: Lane) -> Str {
   :claimed   => "Nobody has claimed a job."
 }
 
-view BoardLane(lane: Lane, jobs: [BoardJob], defects: [BoardDefect], marked_plan_ids: [Text]) {
+view BoardLane(lane: Lane, jobs: [BoardJob], defects: [BoardDefect], looks_logged_ids: [Text]) {
   count = jobs.size + defects.size
 
   <div class="lane lane-{lane.name}">
@@ -63,31 +63,31 @@ view BoardLane(lane: Lane, jobs: [BoardJob], defects: [BoardDefect], marked_plan
     if count == 0 { <p class="muted">{when_empty(lane)}</p> }
     <ul class="tiles">
       if lane is not :coming_up {
-        <DefectTiles entries={defects} marked_plan_ids={marked_plan_ids}/>
+        <DefectTiles entries={defects} looks_logged_ids={looks_logged_ids}/>
       }
       for entry in jobs key entry.job.id {
         <JobTile job={entry.job} shows_trailer={true}>
-          <Need needed_for={entry.needed_for} marked_plan_ids={marked_plan_ids}/>
+          <Need needed_for={entry.needed_for} looks_logged_ids={looks_logged_ids}/>
           <div class="tile-buttons"><JobButtons job={entry.job}/></div>
         </JobTile>
       }
       if lane is :coming_up {
-        <DefectTiles entries={defects} marked_plan_ids={marked_plan_ids}/>
+        <DefectTiles entries={defects} looks_logged_ids={looks_logged_ids}/>
       }
     </ul>
   </div>
 }
 
-view DefectTiles(entries: [BoardDefect], marked_plan_ids: [Text]) {
+view DefectTiles(entries: [BoardDefect], looks_logged_ids: [Text]) {
   for entry in entries key entry.defect.id {
     <DefectTile defect={entry.defect} shows_trailer={true}>
-      <Need needed_for={entry.needed_for} marked_plan_ids={marked_plan_ids} is_defect={true}/>
+      <Need needed_for={entry.needed_for} looks_logged_ids={looks_logged_ids} is_defect={true}/>
       <div class="tile-buttons"><DefectButtons defect={entry.defect}/></div>
     </DefectTile>
   }
 }
 
-view Need(needed_for: NeededFor?, marked_plan_ids: [Text], is_defect: Bool = false) {
+view Need(needed_for: NeededFor?, looks_logged_ids: [Text], is_defect: Bool = false) {
   need = needed_for else return
   words = if is_defect {
     "Booked for {need.destination} on"
@@ -98,8 +98,8 @@ view Need(needed_for: NeededFor?, marked_plan_ids: [Text], is_defect: Bool = fal
   <a class="need" href="/plans/{need.plan_id}">
     <Icon name={icons.signpost}/>"{words} {when(need.departure)}"
   </a>
-  if marked_plan_ids.has(need.plan_id) {
-    <div><small class="muted">"That plan: "</small><Mark/></div>
+  if looks_logged_ids.has(need.plan_id) {
+    <div><small class="muted">"That plan: "</small><LooksLogged/></div>
   }
 }
 

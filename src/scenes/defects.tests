@@ -251,7 +251,7 @@ test "only an unsafe defect is moved up by a plan, and the board needs no jobs t
   })
 }
 
-test "a defect's plan has its mark on the board" {
+test "the board says if a defect's plan looks logged" {
   play(() => {
     yard = open_depot()
     _ = yard.plan(100, -5, 5, [yard.t1])

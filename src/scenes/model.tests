@@ -276,14 +276,15 @@ fn compare_history(model: Model, trailer_id: Str) {
 
 fn compare_board(model: Model) {
   paper = model.paper
-  Board { jobs: entries, defects, marked_plan_ids, .. } = model.yard.mo.send(Server.board.current())
+  Board { jobs: entries, defects, looks_logged_ids, .. } =
+    model.yard.mo.send(Server.board.current())
   expect entries.map(entry => entry.job.id).sorted()
     == paper.jobs.keys().filter(id => paper.lane(id) is not none).sorted()
   for entry in entries {
     expect entry.lane == paper.lane(entry.job.id)
     expect entry.needed_for?.plan_id == paper.needed_for(entry.job.id)
     if entry.needed_for is some(need) {
-      expect marked_plan_ids.has(need.plan_id) == paper.is_marked(need.plan_id)
+      expect looks_logged_ids.has(need.plan_id) == paper.looks_logged(need.plan_id)
     }
 
     expect entry.job.wear.km_left() == paper.km_left(entry.job.id)
@@ -298,7 +299,7 @@ fn compare_board(model: Model) {
     expect entry.defect.repeats.map(it => it.id) == paper.repeat_ids(entry.defect.id)
     expect entry.needed_for?.plan_id == paper.first_plan_id(entry.defect.id)
     if entry.needed_for is some(need) {
-      expect marked_plan_ids.has(need.plan_id) == paper.is_marked(need.plan_id)
+      expect looks_logged_ids.has(need.plan_id) == paper.looks_logged(need.plan_id)
     }
   }
 }
@@ -318,7 +319,7 @@ fn compare_plans(model: Model) {
   }
 
   for plan in model.yard.dee.send(Server.outlooks.to_log()) {
-    expect plan.is_marked == paper.is_marked(plan.id)
+    expect plan.looks_logged == paper.looks_logged(plan.id)
   }
 }
 

@@ -155,7 +155,7 @@ fn Paper.earlier_plan_ids(self, trailer_id: Str, plan_id: Str, run: Journey) -> 
 pub fn Paper.doubtful_ids(self, plan_id: Str, run: Journey, now: Moment) -> List<Text> {
   counted = run.trailer_ids.flat_map(id => @earlier_plan_ids(id, plan_id, run))
   @plans.keys()
-    .filter(id => counted.has(id) and (@is_marked(id) or @plan(id).arrival <= now))
+    .filter(id => counted.has(id) and (@looks_logged(id) or @plan(id).arrival <= now))
     .sorted()
 }
 
@@ -175,12 +175,12 @@ pub fn Paper.is_spare(self, trailer_id: Str, plan_id: Str, run: Journey) -> Bool
     and @falling_due(trailer_id, plan_id, run).is_empty()
 }
 
-// The trips that mark the plan as "May already be logged".
+// The trips that make the plan read "May already be logged".
 pub fn Paper.lookalike_ids(self, plan_id: Str) -> List<Text> {
   @trips.keys().filter(id => clash(@trips.get(id) else never, @plan(plan_id))).sorted()
 }
 
-pub fn Paper.is_marked(self, plan_id: Str) -> Bool { not @lookalike_ids(plan_id).is_empty() }
+pub fn Paper.looks_logged(self, plan_id: Str) -> Bool { not @lookalike_ids(plan_id).is_empty() }
 
 // The trailer's plans, with the next to leave first.
 pub fn Paper.plan_ids(self, trailer_id: Str) -> List<Text> {

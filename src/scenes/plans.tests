@@ -256,7 +256,7 @@ test "a plan that's moved while it's being logged isn't used up without a warnin
 // ## Plans that are left behind
 // A plan whose trip was logged afresh goes on counting, so the screens have to point it out.
 
-const mark = "May already be logged"
+const badge = "May already be logged"
 
 // Returns Dee's plan, which ends in an hour, and next week's. Both have T2, with 3,000 km to go.
 fn plan_two_trips(yard: Depot) -> (Text, Text) {
@@ -264,13 +264,13 @@ fn plan_two_trips(yard: Depot) -> (Text, Text) {
   (yard.plan(1_000, -10, 1, [yard.t2]), yard.plan(1_500, 168, 188, [yard.t2]))
 }
 
-test "a plan that Dan drove is marked, and is named in the next forecast until it's cancelled" {
+test "a plan that Dan drove looks logged, and is named in the next forecast until it's cancelled" {
   play(() => {
     yard = open_depot()
     (dees, next) = plan_two_trips(yard)
     dans = yard.dan.send(Server.trips.log(run(yard.dan_id, 1_000, -10, -1, [yard.t2])))
     cab = yard.dan.open_tab("/plans/{dees}")
-    expect cab.is_visible(mark) and not cab.is_visible("Cancel plan")
+    expect cab.is_visible(badge) and not cab.is_visible("Cancel plan")
     cab.click(css(".lookalikes a"))
     expect cab.address() == "/trips/{dans}"
 
@@ -298,7 +298,7 @@ table Timing | from: Int | to: Int | overlaps: Bool {
   after      | -4        | -2      | false
 }
 
-test "every screen marks a plan just while a trip has one of its trailers in its times" {
+test "every screen says that a plan looks logged just while a trip has one of its trailers in its times" {
   set_time_limit(3m)
   play(() => {
     yard = open_depot()
@@ -319,7 +319,7 @@ test "every screen marks a plan just while a trip has one of its trailers in its
         yard.dan.send(Server.trips.strike_out(trip_id, Seen.of(trip)))
       }
 
-      is_marked = timing.overlaps and is_shared and not is_struck_out
+      looks_logged = timing.overlaps and is_shared and not is_struck_out
       for address in [
         "/plans",
         "/trips",
@@ -329,15 +329,15 @@ test "every screen marks a plan just while a trip has one of its trailers in its
         "/plans/{id}",
       ] {
         tab.visit(address)
-        expect tab.is_visible(mark) == is_marked
+        expect tab.is_visible(badge) == looks_logged
       }
 
-      expect tab.count(css(".lookalikes a")) == if is_marked { 1 } else { 0 }
+      expect tab.count(css(".lookalikes a")) == if looks_logged { 1 } else { 0 }
     }
   })
 }
 
-test "a forecast names an earlier plan just while that's marked or past its time" {
+test "a forecast names an earlier plan just while that looks logged or is past its time" {
   set_time_limit(3m)
   play(() => {
     yard = open_depot()
@@ -347,16 +347,16 @@ test "a forecast names an earlier plan just while that's marked or past its time
     _ = yard.drive(1_000, -10, 0, [yard.t3])
     dans = run(yard.dan_id, 1_000, -10, -1, [yard.t2])
     dans_id = yard.dan.send(Server.trips.log(dans))
-    (is_marked, is_past) = (each(true, false), each(true, false))
-    if not is_marked {
+    (looks_logged, is_past) = (each(true, false), each(true, false))
+    if not looks_logged {
       yard.dan.send(Server.trips.strike_out(dans_id, Seen.of(dans)))
     }
 
     if is_past { wait(2h) }
 
     tab = yard.dee.open_tab(each("/plans/{next}", "/plans/{next}/edit"))
-    expect tab.count(css(".doubtful a")) == if is_marked or is_past { 1 } else { 0 }
-    expect tab.is_visible(mark) == is_marked and tab.is_visible("Past its time") == is_past
+    expect tab.count(css(".doubtful a")) == if looks_logged or is_past { 1 } else { 0 }
+    expect tab.is_visible(badge) == looks_logged and tab.is_visible("Past its time") == is_past
 
     // It counts in full either way.
     expect tab.is_visible("It has 1,000 km of planned trips before this one.")

@@ -137,7 +137,7 @@ fn Model.card(self, job_id: Str) -> Seen<JobCard> {
   @yard.card(job.trailer_id, job.schedule.title)
 }
 
-fn Model.mark_claimed(edit self, job_id: Str, is_claimed: Bool) {
+fn Model.set_claimed(edit self, job_id: Str, is_claimed: Bool) {
   claimed_at = if is_claimed { some(hour(@hours) + 1m) } else { none }  // as for `retired_at`
   @paper.jobs[job_id] = PaperJob { ..@paper.job(job_id), claimed_at }
 }
@@ -148,14 +148,14 @@ pub fn Model.claim_job(edit self, id: Str) {
   if job.is_claimed() { refusal = "has claimed" }
   if @paper.is_retired(job.trailer_id) { refusal = "retired" }
   if attempt(@yard.mick, Server.workshop.claim_job(@card(id)), refusal) is not none {
-    @mark_claimed(id, true)
+    @set_claimed(id, true)
   }
 }
 
 pub fn Model.hand_back(edit self, id: Str) {
   refusal: Str? = if @paper.job(id).is_claimed() { none } else { "isn't claimed" }
   _ = attempt(@yard.mick, Server.workshop.hand_back(@card(id)), refusal)
-  @mark_claimed(id, false)
+  @set_claimed(id, false)
 }
 
 fn Model.why_not_signed(self, job_id: Str, done_at: Moment) -> Str? {
@@ -167,7 +167,7 @@ fn Model.why_not_signed(self, job_id: Str, done_at: Moment) -> Str? {
 pub fn Model.sign_off(edit self, job_id: Str, done_at: Moment) {
   call = Server.workshop.sign_off(@card(job_id), done_at, "")
   if attempt(@yard.mick, call, @why_not_signed(job_id, done_at)) is none { return }
-  @mark_claimed(job_id, false)
+  @set_claimed(job_id, false)
   @paper.sign_offs[@yard.mick.send(Server.services.recent())[0].id] = SignOff { job_id, done_at }
 }
 
@@ -186,7 +186,7 @@ pub fn Model.sign_off_now(edit self, job_id: Str, confirms: Bool) {
     @yard.mick.send(Server.workshop.sign_off(@card(job_id), none, "", confirmed_question: asked))
   }
 
-  @mark_claimed(job_id, false)
+  @set_claimed(job_id, false)
   signed = @yard.mick.send(Server.services.recent())[0]
   expect hour(@hours) <= signed.done_at < hour(@hours) + 1m
   @paper.sign_offs[signed.id] = SignOff { job_id, done_at: signed.done_at }

@@ -7,8 +7,8 @@ import ./logbook
 import ./reckoning
 import ./state { State }
 
-pub fn is_marked(db: State, plan: Journey) -> Bool {
-  claim result == reckoning.is_marked(db, plan)
+pub fn looks_logged(db: State, plan: Journey) -> Bool {
+  claim result == reckoning.looks_logged(db, plan)
 
   not lookalike_ids(db, plan).is_empty()
 }
@@ -16,7 +16,7 @@ pub fn is_marked(db: State, plan: Journey) -> Bool {
 // A logged trip that may be the plan's.
 pub data Lookalike { key id: Text, shown: ShownJourney }
 
-pub fn lookalikes(db: State, plan: Journey) -> List<Lookalike> {
+pub fn of_plan(db: State, plan: Journey) -> List<Lookalike> {
   claim are_lookalikes(result, db, plan)
 
   lookalike_ids(db, plan)

@@ -1,14 +1,14 @@
 // What points out a plan that may have been left behind.
-import ../../src/marks { Lookalike }
+import ../../src/lookalikes { Lookalike }
 import ../../src/outlooks
 import ./wording { summary }
 
-pub view Mark() { <span class="badge warning">"May already be logged"</span> }
+pub view LooksLogged() { <span class="badge warning">"May already be logged"</span> }
 
 pub view Lookalikes(trips: [Lookalike]) {
   if not trips.is_empty() {
     <div class="card caution lookalikes">
-      <Mark/>
+      <LooksLogged/>
       <p>
         "One of its trailers is in the log at these times. If that was this trip, its driver or the workshop manager should cancel the plan, or forecasts will count it twice."
       </p>
@@ -39,7 +39,7 @@ pub view DoubtfulPlans(plan_id: Text?, departure: Moment, trailer_ids: List<Text
             <div>
               <div class="row">
                 <a href="/plans/{plan.id}">{plan.shown.journey.route()}</a>
-                if plan.is_marked { <Mark/> }
+                if plan.looks_logged { <LooksLogged/> }
                 if plan.is_past { <span class="badge warning">"Past its time"</span> }
               </div>
               <small>{summary(plan.shown)}</small>
