@@ -16,6 +16,8 @@ fn drives_or_manages(tx: Tx, driver_id: Str) -> Bool {
 
 fn is_stamped(stamp: Stamp, tx: Tx) -> Bool { stamp.by_id == tx.user_id and stamp.at == tx.now }
 
+// ## People and trailers
+
 // If share/joining.stet lets people join by themselves, they give their own name as they do.
 pub fn only_manager_names_people(before: State, after: State, tx: Tx) -> Bool {
   after.names.all_changes(

@@ -203,6 +203,8 @@ pub State is saved_state.Stored {
     // A new table won't compile until it's listed here, as a reminder to give it rules.
     State { names: _, trailers: _, trips: _, jobs: _, services: _, defects: _, plans: _ } = after
 
+    // ## People and trailers
+
     kept_names = tx.keeps_rule(
       "only a manager changes a name",
       rules.only_manager_names_people(before, after, tx),
@@ -220,6 +222,8 @@ pub State is saved_state.Stored {
       rules.only_manager_changes_trailers(before, after, tx),
     )
     proved require kept_trailers
+
+    // ## Trips
 
     kept_own_trips = tx.keeps_rule(
       "a driver changes only their own trips",
@@ -249,11 +253,7 @@ pub State is saved_state.Stored {
     )
     proved require kept_trip_history
 
-    kept_retirements = tx.keeps_rule(
-      "a trailer joins no trip that left after it was retired",
-      rules.trips_left_before_retirement(before, after),
-    )
-    proved require kept_retirements
+    // ## The workshop
 
     kept_schedules =
       tx.keeps_rule("only a manager sets jobs", rules.only_manager_sets_jobs(before, after, tx))
@@ -315,6 +315,8 @@ pub State is saved_state.Stored {
     )
     proved require kept_services
 
+    // ## Plans
+
     kept_future_plans = tx.keeps_rule(
       "no trip is planned to arrive in the past",
       rules.plans_are_ahead(before, after, tx),
@@ -332,6 +334,8 @@ pub State is saved_state.Stored {
       rules.plans_gain_no_unsafe_trailer(before, after),
     )
     proved require kept_safe_plans
+
+    // ## Defects
 
     kept_reports = tx.keeps_rule(
       "a defect begins as a report by the user, now, on a trailer that's in service",
@@ -374,6 +378,16 @@ pub State is saved_state.Stored {
       rules.defects_leave_distances_alone(before, after),
     )
     proved require kept_distances
+
+    // ## Retired trailers
+
+    kept_retirements = tx.keeps_rule(
+      "a trailer joins no trip that left after it was retired",
+      rules.trips_left_before_retirement(before, after),
+    )
+    proved require kept_retirements
+
+    // ## What's true of all the rows
 
     // `invariants` tests the rows that a change edits. These say what follows for all of them.
     if not tx.skips_proof {
